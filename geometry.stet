@@ -1,0 +1,40 @@
+// The values that go into a clip and come out of it.
+
+// A position `[x, y, z, w]` and `n` attributes, such as a color's channels. For an ordinary point
+// in space, w is 1.
+pub data Vertex<n> { position: [F32; 4], attributes: [F32; n] }
+
+// A position is outside the plane if its dot product with these four numbers is negative. A
+// position on the plane counts as inside. The normal `(x, y, z)` needn't have length 1.
+pub data Plane { x: F32, y: F32, z: F32, w: F32 }
+
+// Returns the plane through `point` whose inside is the side that `normal` points to.
+pub fn Plane.through(point: [F32; 3], normal: [F32; 3]) -> Plane {
+  [x, y, z] = normal
+  Plane { x, y, z, w: -(x * point[0] + y * point[1] + z * point[2]) }
+}
+
+pub fn Plane.is_finite(self) -> Bool {
+  @x.is_finite() and @y.is_finite() and @z.is_finite() and @w.is_finite()
+}
+
+// The range of z / w that a view shows. OpenGL's starts at -1. Vulkan's, Direct3D's, Metal's and
+// WebGPU's start at 0.
+pub type DepthRange = minus_one_to_one | zero_to_one
+
+// Returns the left, right, bottom, top, near and far planes of a view, for positions in clip space.
+pub fn view_planes(depth: DepthRange) -> [Plane; 6] {
+  near_w: F32 = match depth {
+    :minus_one_to_one => 1.0
+    :zero_to_one => 0.0
+  }
+
+  [
+    Plane { x: 1.0, y: 0.0, z: 0.0, w: 1.0 },
+    Plane { x: -1.0, y: 0.0, z: 0.0, w: 1.0 },
+    Plane { x: 0.0, y: 1.0, z: 0.0, w: 1.0 },
+    Plane { x: 0.0, y: -1.0, z: 0.0, w: 1.0 },
+    Plane { x: 0.0, y: 0.0, z: 1.0, w: near_w },
+    Plane { x: 0.0, y: 0.0, z: -1.0, w: 1.0 },
+  ]
+}
