@@ -38,3 +38,22 @@ pub fn view_planes(depth: DepthRange) -> [Plane; 6] {
     Plane { x: 0.0, y: 0.0, z: -1.0, w: 1.0 },
   ]
 }
+
+// Why a clip was refused. Planes, vertices and triangles are numbered from 0.
+// - `partial_triangle`: the number of indices isn't a multiple of 3.
+// - `bad_plane`: one of the plane's numbers is infinite or NaN.
+// - `bad_position`: the vertex's position is infinite or NaN, or its distance from a plane is too
+//   large for an F32.
+// - `bad_index`: the triangle names a vertex that isn't there.
+pub type Problem = partial_triangle | bad_plane(Int) | bad_position(Int) | bad_index(Int)
+
+Problem is Shown {
+  fn text(self) -> Text {
+    match self {
+      :partial_triangle => "the number of indices isn't a multiple of 3"
+      :bad_plane(plane) => "plane {plane} isn't finite"
+      :bad_position(vertex) => "vertex {vertex} isn't at a finite distance from every plane"
+      :bad_index(triangle) => "triangle {triangle} names a vertex that isn't there"
+    }
+  }
+}

@@ -1,0 +1,129 @@
+// The plain version, which the package is compared with. It takes one triangle at a time through
+// one plane at a time, and has no queues, tables or shortcuts. It shares only types with the
+// package. Keep it that way, so that one slip can't change both.
+
+import ../geometry { Plane, Problem, Vertex }
+
+pub data Piece<n> { corners: [Vertex<n>; 3], source: Int }
+pub data Segment<n> { from: Vertex<n>, to: Vertex<n>, source: Int }
+
+// `cuts` has a list for each plane.
+pub data Clipped<n> { pieces: List<Piece<n>>, cuts: List<List<Segment<n>>> }
+
+// A vertex, and its distance from each plane.
+type Point<n> { vertex: Vertex<n>, distances: List<F32> }
+type Border<n> { from: Point<n>, to: Point<n>, plane: Int }
+
+pub fn clip<n>(vertices: [Vertex<n>], indices: [u32], planes: [Plane]) -> Clipped<n> {
+  points = checked_points(vertices, indices, planes)
+  var clipped = Clipped<n> { pieces: [], cuts: List.filled(planes.size, []) }
+  for source in 0..indices.size / 3 {
+    var triangles = [indices[3 * source..3 * source + 3].map(index => points[Int(index)])].list()
+    var borders = List<Border<n>>()
+    for plane in 0..planes.size {
+      borders = borders.filter_map(border => trim(border, plane))
+      triangles = triangles.flat_map(triangle => cut(triangle, plane, edit borders))
+    }
+
+    for triangle in triangles {
+      corners = [triangle[0].vertex, triangle[1].vertex, triangle[2].vertex]
+      clipped.pieces.push(Piece { corners, source })
+    }
+
+    for border in borders {
+      segment = Segment { from: border.from.vertex, to: border.to.vertex, source }
+      clipped.cuts[border.plane].push(segment)
+    }
+  }
+
+  clipped
+}
+
+fn checked_points<n>(vertices: [Vertex<n>], indices: [u32], planes: [Plane]) -> List<Point<n>> {
+  if indices.size % 3 != 0 { fail Problem.partial_triangle }
+  for number, plane in planes {
+    if not all_finite([plane.x, plane.y, plane.z, plane.w]) { fail Problem.bad_plane(number) }
+  }
+
+  var points = List<Point<n>>()
+  for number, vertex in vertices {
+    [x, y, z, w] = vertex.position
+    distances = planes.map(plane => (plane.x * x + plane.y * y) + (plane.z * z + plane.w * w))
+    if not (all_finite(vertex.position) and all_finite(distances)) {
+      fail Problem.bad_position(number)
+    }
+
+    points.push(Point { vertex, distances })
+  }
+
+  for at, index in indices {
+    if index >= vertices.size { fail Problem.bad_index(at / 3) }
+  }
+
+  points
+}
+
+fn all_finite(numbers: [F32]) -> Bool { numbers.all(number => number.is_finite()) }
+
+// Returns the triangles that are left inside the plane, and adds the edge along the cut.
+fn cut<n>(corners: [Point<n>], plane: Int, edit borders: List<Border<n>>) -> List<List<Point<n>>> {
+  outside = corners.map(corner => corner.distances[plane] < 0.0)
+  if not outside.has(true) { return [copy corners] }
+  start = [0, 1, 2].find_where(k => outside[k] and not outside[(k + 1) % 3]) else return []
+
+  // Walks around the triangle from the last corner outside, and keeps what's inside.
+  var outline = List<Point<n>>()
+  for k in start..start + 3 {
+    here = corners[k % 3]
+    next = corners[(k + 1) % 3]
+    if here.distances[plane] < 0.0 and next.distances[plane] > 0.0 {
+      outline.push(meet(next, here, plane))
+    }
+
+    if here.distances[plane] > 0.0 and next.distances[plane] < 0.0 {
+      outline.push(meet(here, next, plane))
+    }
+
+    if next.distances[plane] >= 0.0 { outline.push(next) }
+  }
+
+  if outline.size >= 2 {
+    borders.push(Border { from: outline[outline.size - 1], to: outline[0], plane })
+  }
+
+  var fan = List<List<Point<n>>>()
+  for k in 2..outline.size { fan.push([outline[0], outline[k - 1], outline[k]]) }
+  fan
+}
+
+fn trim<n>(border: Border<n>, plane: Int) -> Border<n>? {
+  at_start = border.from.distances[plane]
+  at_end = border.to.distances[plane]
+  if at_start >= 0.0 and at_end >= 0.0 {
+    border
+  } else if at_start > 0.0 {
+    Border { ..border, to: meet(border.from, border.to, plane) }
+  } else if at_end > 0.0 {
+    Border { ..border, from: meet(border.to, border.from, plane) }
+  } else {
+    none
+  }
+}
+
+// Returns where an edge meets the plane, working from the end that's nearer to it.
+fn meet<n>(inside: Point<n>, outside: Point<n>, plane: Int) -> Point<n> {
+  is_inside_nearer = inside.distances[plane] <= -outside.distances[plane]
+  near = if is_inside_nearer { inside } else { outside }
+  far = if is_inside_nearer { outside } else { inside }
+  t = F32(F64(near.distances[plane]) / (F64(near.distances[plane]) - F64(far.distances[plane])))
+
+  var point = copy near
+  move_toward(edit point.vertex.position, far.vertex.position, t)
+  move_toward(edit point.vertex.attributes, far.vertex.attributes, t)
+  move_toward(edit point.distances, far.distances, t)
+  point
+}
+
+fn move_toward(edit numbers: [F32], targets: [F32], t: F32) {
+  for k in 0..numbers.size { numbers[k] += t * targets[k] - t * numbers[k] }
+}
