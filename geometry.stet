@@ -39,13 +39,23 @@ pub fn view_planes(depth: DepthRange) -> [Plane; 6] {
   ]
 }
 
+// The most vertices or triangles that a clip can be given, and the most vertices that it can
+// return. An index has 32 bits, and the clipper uses one of them as a flag.
+pub const max_count = 1 << 31
+
 // Why a clip was refused. Planes, vertices and triangles are numbered from 0.
 // - `partial_triangle`: the number of indices isn't a multiple of 3.
 // - `bad_plane`: one of the plane's numbers is infinite or NaN.
 // - `bad_position`: the vertex's position is infinite or NaN, or its distance from a plane is too
 //   large for an F32.
 // - `bad_index`: the triangle names a vertex that isn't there.
-pub type Problem = partial_triangle | bad_plane(Int) | bad_position(Int) | bad_index(Int)
+// - `too_large`: there would be more than `max_count` vertices, or more source triangles than that.
+pub type Problem =
+  | partial_triangle
+  | bad_plane(Int)
+  | bad_position(Int)
+  | bad_index(Int)
+  | too_large
 
 Problem is Shown {
   fn text(self) -> Text {
@@ -54,6 +64,7 @@ Problem is Shown {
       :bad_plane(plane) => "plane {plane} isn't finite"
       :bad_position(vertex) => "vertex {vertex} isn't at a finite distance from every plane"
       :bad_index(triangle) => "triangle {triangle} names a vertex that isn't there"
+      :too_large => "the mesh has more than {max_count} vertices or triangles"
     }
   }
 }

@@ -1,0 +1,88 @@
+import random
+import ../geometry { Plane }
+import ./distances { group_planes }
+import ./marking { outside_flag }
+
+const right_of_zero = Plane { x: 1.0, y: 0.0, z: 0.0, w: 0.0 }
+const above_zero = Plane { x: 0.0, y: 1.0, z: 0.0, w: 0.0 }
+
+fn vertex(x: F32, y: F32, shade: F32) -> Vertex<1> {
+  Vertex { position: [x, y, 0.0, 1.0], attributes: [shade] }
+}
+
+fn Points.measure_planes(edit self, planes: [Plane]) {
+  var groups = List<PlaneGroup>()
+  group_planes(planes, edit groups)
+  @measure(groups[0])
+}
+
+// Returns points 0 and 1, measured against x >= 0 and then y >= 0.
+fn edge(inside: Vertex<1>, outside: Vertex<1>) -> Points<1> {
+  var points = Points<1>.new()
+  _ = points.add_corner(inside, 0)
+  _ = points.add_corner(outside, outside_flag)
+  points.measure_planes([right_of_zero, above_zero])
+  points
+}
+
+fn published(edit points: Points<1>) -> List<Vertex<1>> {
+  var vertices = List<Vertex<1>>()
+  points.publish(edit vertices)
+  vertices
+}
+
+fn meeting(inside: Vertex<1>, outside: Vertex<1>) -> List<Vertex<1>> {
+  var points = edge(inside, outside)
+  _ = points.cut(0, 1, 0)
+  published(edit points)
+}
+
+test "a cut blends the position and the attributes" {
+  expect meeting(vertex(1, 0, 8), vertex(-3, 4, 0)) == [vertex(0, 1, 6)]
+  expect meeting(vertex(3, 0, 8), vertex(-1, 4, 0)) == [vertex(0, 3, 2)]
+}
+
+test "an end that's on the plane is used as it is" {
+  var points = edge(vertex(0, 1, 1), vertex(-1, 1, 1))
+  expect points.cut(0, 1, 0) == 0
+  expect published(edit points).is_empty()
+}
+
+test "a very long edge is cut accurately, and the longest doesn't overflow" {
+  expect meeting(vertex(1 << 40, 1 << 40, 0), vertex(-1, 2, 0)) == [vertex(0, 3, 0)]
+
+  huge = F32.max_value()
+  expect meeting(vertex(huge, huge, huge), vertex(-huge, huge, -huge)) == [vertex(0, huge, 0)]
+}
+
+test "a point that's outside a later plane isn't published" {
+  var points = edge(vertex(1, 1, 0), vertex(-1, -3, 0))
+  expect points.outside(points.cut(0, 1, 0)) == 0b10
+  expect published(edit points).is_empty()
+}
+
+test "nor is one that's outside a later group" {
+  var points = edge(vertex(1, 1, 0), vertex(-1, 3, 0))
+  point = points.cut(0, 1, 0)
+  points.measure_planes([Plane.through([0.0, 1.5, 0.0], [0.0, -1.0, 0.0])])
+  expect points.outside(point) == 0b1
+
+  points.measure_planes([above_zero])
+  expect published(edit points).is_empty()
+}
+
+// Rounding is most likely to overshoot between close numbers, at the ends of the range of floats
+// and where the exponent changes.
+test "a blend stays between its ends" (seed: u64) {
+  var rng = random.new(seed)
+  for _ in 0..2000 {
+    exponent = [0, 1, 2, 127, 254, rng.below(255)][rng.below(6)]
+    low = (exponent << 23) + [0, (1 << 23) - 8, rng.below((1 << 23) - 8)][rng.below(3)]
+    high = min(low + rng.below(16), Int(F32.max_value().bits()))
+    fraction: F32 = [0.5, F32(0.5).nextafter(0.0), F32(rng.float() / 2.0)][rng.below(3)]
+    a = F32.from_bits(u32(low))
+    b = F32.from_bits(u32(high))
+    expect a <= between(a, b, fraction) <= b and a <= between(b, a, fraction) <= b
+    expect -a <= between(-a, b, fraction) <= b
+  }
+}
