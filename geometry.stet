@@ -39,6 +39,10 @@ pub fn view_planes(depth: DepthRange) -> [Plane; 6] {
   ]
 }
 
+// A new edge along a cut. `from` and `to` are indexes of visible vertices, in the order that the
+// visible piece beside the edge winds. `source` is the number of the triangle that was cut.
+pub data Edge { from: u32, to: u32, source: u32 }
+
 // The most vertices or triangles that a clip can be given, and the most vertices that it can
 // return. An index has 32 bits, and the clipper uses one of them as a flag.
 pub const max_count = 1 << 31

@@ -1,0 +1,65 @@
+import ../geometry { Plane }
+import ../tests/plain
+import ./distances { group_planes }
+import ./marking { mark_vertices }
+
+const right_of_zero = Plane { x: 1.0, y: 0.0, z: 0.0, w: 0.0 }
+const above_zero = Plane { x: 0.0, y: 1.0, z: 0.0, w: 0.0 }
+
+// Gives the cutter one triangle, even if sorting would have kept or discarded it.
+fn cut_triangle(corners: [Vertex<1>; 3], planes: [Plane]) -> plain.Clipped<1> {
+  var groups = List<PlaneGroup>(), marks = [u32(0); 3], vertices = List<Vertex<1>>()
+  group_planes(planes, edit groups)
+  mark_vertices(corners, groups, edit marks, edit vertices)
+
+  var cutter = Cutter<1>.new(), cuts = List.filled(planes.size, List<Edge>())
+  cutter.load([0], corners, [0, 1, 2], marks)
+  cutter.cut(groups, edit vertices, edit cuts)
+
+  var pieces = List<plain.Piece<1>>()
+  cutter.each_piece(0, ([a, b, c]) => {
+    piece = [vertices[Int(a)], vertices[Int(b)], vertices[Int(c)]]
+    pieces.push(plain.Piece { corners: piece, source: 0 })
+  })
+
+  plain.Clipped { pieces, cuts: cuts.map(cut => cut.map(edge => segment(edge, vertices))) }
+}
+
+fn segment(edge: Edge, vertices: [Vertex<1>]) -> plain.Segment<1> {
+  plain.Segment { from: vertices[Int(edge.from)], to: vertices[Int(edge.to)], source: edge.source }
+}
+
+fn in_any_order(segments: [plain.Segment<1>]) -> List<Text> { segments.map(s => "{s}").sorted() }
+
+fn expect_as_plain(corners: [Vertex<1>; 3], planes: [Plane]) {
+  actual = cut_triangle(corners, planes)
+  expected = plain.clip(corners, [0, 1, 2], planes)
+  expect actual.pieces == expected.pieces
+  expect actual.cuts.map(in_any_order) == expected.cuts.map(in_any_order)
+}
+
+// Corner k is outside, on or inside each of the two planes.
+fn any_corner(k: Int) -> Vertex<1> {
+  x = each(-1, 0, 1) * (k + 1)
+  y = each(-1, 0, 1) * (7 - 2 * k)
+  Vertex { position: [F32(x), F32(y), F32(k * k), 1.0], attributes: [F32(k)] }
+}
+
+test "every way that three corners can lie against two planes is cut as the plain version does" {
+  expect_as_plain([any_corner(0), any_corner(1), any_corner(2)], [right_of_zero, above_zero])
+}
+
+test "pieces and borders carry over from one group of planes to the next" {
+  corners = [
+    Vertex<1> { position: [-3.0, -1.0, 0.0, 1.0], attributes: [0.0] },
+    Vertex<1> { position: [3.0, -1.0, 0.0, 1.0], attributes: [1.0] },
+    Vertex<1> { position: [0.0, 4.0, 0.0, 1.0], attributes: [2.0] },
+  ]
+
+  circle = List.filled_by(each(8, 9, 16, 40), k => {
+    angle = F32(k) * 2.4
+    Plane { x: angle.cos(), y: angle.sin(), z: 0.0, w: 1.1 }
+  })
+
+  expect_as_plain(corners, circle)
+}
