@@ -1,0 +1,107 @@
+// Meshes and planes for the tests and the benchmark.
+
+import clipper { Plane, Vertex }
+import math { tau }
+import random
+
+pub data Scene { vertices: List<Vertex<4>>, indices: List<u32>, planes: List<Plane> }
+
+// Returns a number from `-reach` to `reach`.
+pub fn any_number(edit rng: random.Rng, reach: F64) -> F32 {
+  F32((2.0 * rng.float() - 1.0) * reach)
+}
+
+pub fn any_vertex(edit rng: random.Rng, position: [F32; 4]) -> Vertex<4> {
+  var attributes = [F32(0); 4]
+  for edit attribute in attributes { attribute = F32(rng.float()) }
+  Vertex { position, attributes }
+}
+
+// Triangles that share no vertices, at random places up to `reach` from the origin along each axis.
+// Each corner is up to `size` from its triangle's place.
+pub fn scattered(edit rng: random.Rng, count: Size, reach: F64, size: F64) -> Scene {
+  var vertices = List<Vertex<4>>()
+  for _ in 0..count {
+    place = List.filled_by(3, _ => any_number(edit rng, reach))
+    for _ in 0..3 {
+      var position = [F32(1); 4]
+      for k in 0..3 { position[k] = place[k] + any_number(edit rng, size) }
+      vertices.push(any_vertex(edit rng, position))
+    }
+  }
+
+  Scene { vertices, indices: List.filled_by(3 * count, index => u32(index)), planes: [] }
+}
+
+// A closed ring around the z axis, of `2 * side * side` triangles that face outward. It reaches 1.4
+// from the axis.
+pub fn torus(edit rng: random.Rng, side: Size) -> Scene {
+  var vertices = List<Vertex<4>>(), indices = List<u32>()
+  for i in 0..side {
+    for j in 0..side {
+      around = tau * F64(i) / F64(side)
+      across = tau * F64(j) / F64(side)
+      radius = 1.0 + 0.4 * across.cos()
+      x = F32(radius * around.cos())
+      y = F32(radius * around.sin())
+      vertices.push(any_vertex(edit rng, [x, y, F32(0.4 * across.sin()), 1.0]))
+
+      a = u32(i * side + j)
+      b = u32((i + 1) % side * side + j)
+      c = u32((i + 1) % side * side + (j + 1) % side)
+      d = u32(i * side + (j + 1) % side)
+      indices.extend([a, b, c, a, c, d])
+    }
+  }
+
+  Scene { vertices, indices, planes: [] }
+}
+
+// Planes that face any way, with the origin inside them.
+pub fn any_planes(edit rng: random.Rng, count: Size) -> List<Plane> {
+  List.filled_by(count, _ => Plane {
+    x: any_number(edit rng, 1.0),
+    y: any_number(edit rng, 1.0),
+    z: any_number(edit rng, 1.0),
+    w: F32(0.2 + rng.float()),
+  })
+}
+
+// Rounds every position and plane to halves. Many corners are then exactly on a plane, many
+// distances tie, and some triangles have no area.
+pub fn Scene.snap(edit self) {
+  for edit vertex in @vertices {
+    for edit number in vertex.position { number = to_half(number) }
+  }
+
+  for edit plane in @planes {
+    plane = Plane {
+      x: to_half(plane.x),
+      y: to_half(plane.y),
+      z: to_half(plane.z),
+      w: to_half(plane.w),
+    }
+  }
+}
+
+fn to_half(number: F32) -> F32 { (2.0 * number).round() / 2.0 }
+
+// Returns a small scene of any of the kinds above, sometimes with perspective or a repeated plane.
+pub fn any_scene(seed: u64) -> Scene {
+  var rng = random.new(seed)
+  var scene = if rng.chance(0.5) {
+    torus(edit rng, rng.between(3, 7))
+  } else {
+    scattered(edit rng, rng.below(50), 1.0, 2.0 * rng.float())
+  }
+
+  if rng.chance(0.3) {
+    for edit vertex in scene.vertices { vertex.position[3] += any_number(edit rng, 1.5) }
+  }
+
+  scene.planes = any_planes(edit rng, [0, 1, 1, 2, 3, 6, 8, 9, 17, 35][rng.below(10)])
+  if rng.chance(0.3) { scene.planes.extend(clipper.view_planes(:zero_to_one)) }
+  if rng.chance(0.2) and rng.choice(scene.planes) is some(again) { scene.planes.push(again) }
+  if rng.chance(0.4) { scene.snap() }
+  scene
+}
