@@ -1,0 +1,120 @@
+import arrays
+import ./tests/comparing { difference, spelled_out }
+import ./tests/plain
+
+const right_of_zero = Plane { x: 1.0, y: 0.0, z: 0.0, w: 0.0 }
+
+fn vertex(x: F32, y: F32, shade: F32) -> Vertex<1> {
+  Vertex { position: [x, y, 0.0, 1.0], attributes: [shade] }
+}
+
+const corners = [vertex(-1, 0, 0), vertex(1, 0, 4), vertex(3, 4, 8), vertex(3, 0, 8)]
+
+test "the result lists the vertices inside first, and triangles in their sources' order" {
+  visible = clip(corners, [0, 0, 0, 0, 1, 2, 1, 3, 2], [right_of_zero])
+  expect visible == Visible {
+    vertices: [corners[1], corners[2], corners[3], vertex(0, 0, 2), vertex(0, 1, 2)],
+    indices: [3, 0, 1, 3, 1, 4, 0, 2, 1],
+    sources: [1, 1, 2],
+    cuts: [[Edge { from: 4, to: 3, source: 1 }]],
+    counts: Counts { kept: 1, discarded: 1, crossing: 1 },
+  }
+}
+
+test "no planes keep everything, and no triangles give none" {
+  whole = clip(corners, [2, 1, 0], [])
+  expect whole.vertices == corners and whole.indices == [2, 1, 0] and whole.cuts.is_empty()
+  expect clip(List<Vertex<1>>(), [], [right_of_zero]) == Visible { cuts: [[]] }
+}
+
+test "a plane with no normal keeps everything or nothing" {
+  expect clip(corners, [0, 1, 2], [Plane { x: 0.0, y: 0.0, z: 0.0, w: 0.0 }]).sources == [0]
+  expect clip(corners, [0, 1, 2], [Plane { x: 0.0, y: 0.0, z: 0.0, w: -1.0 }]).sources == []
+}
+
+// The eye is at w = 0, and the near plane at w = 1. At a height of -1, the floor meets the near and
+// bottom planes along the same line, so rounding decides which of them cuts it.
+test "a floor that reaches behind the eye ends at the near plane, to within rounding" {
+  height: F32 = each(-0.5, -1.0)
+  floor = [
+    Vertex<0> { position: [-1.0, height, 3.0, 4.0], attributes: [] },
+    Vertex<0> { position: [1.0, height, 3.0, 4.0], attributes: [] },
+    Vertex<0> { position: [0.0, height, -5.0, -4.0], attributes: [] },
+  ]
+
+  visible = clip(floor, [0, 1, 2], view_planes(:zero_to_one))
+  nearest = visible.vertices.min_by(point => point.position[3]) else panic("the floor is visible")
+  expect (nearest.position[3] - 1.0).abs() <= 4.0 * F32.epsilon()
+}
+
+test "a plane that's given again and again doesn't multiply the pieces without end" {
+  plane = Plane { x: 0.7, y: 0.1, z: 0.0, w: 0.03 }
+  expect clip(corners, [0, 1, 2], List.filled(200, plane)).sources.size <= 50
+}
+
+test "bad input is refused with a reason" {
+  nowhere = Plane { ..right_of_zero, w: F32.infinity() }
+  expect clip(corners, [0, 1], []) fails :partial_triangle
+  expect clip(corners, [0, 1, 2], [right_of_zero, nowhere]) fails :bad_plane(1)
+  expect clip([corners[0], vertex(0, F32.nan(), 0)], [], []) fails :bad_position(1)
+  expect clip(corners, [0, 1, 2, 1, 4, 2], []) fails :bad_index(1)
+  expect clip(List<Vertex<1>>(), [0, 0, 0], []) fails :bad_index(0)
+}
+
+fn message(problem: Problem) -> Text { "{problem}" }
+
+test message {
+  :partial_triangle => "the number of indices isn't a multiple of 3"
+  :bad_plane(1)     => "plane 1 isn't finite"
+  :bad_position(2)  => "vertex 2 isn't at a finite distance from every plane"
+  :bad_index(3)     => "triangle 3 names a vertex that isn't there"
+  :too_large        => "the mesh has more than 2147483648 vertices or triangles"
+}
+
+test "a clip that fails partway doesn't affect the next one" {
+  var reused = Clipper<1>.new()
+  indices = [u32(0), 1, 2].repeat(batch_size) + [0, 1, 9]
+  expect reused.clip(corners, indices, [right_of_zero, right_of_zero]) fails :bad_index(512)
+
+  fresh = clip(corners, [0, 1, 2], [right_of_zero])
+  expect reused.clip(corners, [0, 1, 2], [right_of_zero]) == fresh
+}
+
+fn expect_as_plain<n>(vertices: [Vertex<n>], indices: [u32], planes: [Plane]) {
+  expected = plain.clip(vertices, indices, planes) catch problem {
+    expect clip(vertices, indices, planes) fails Problem(actual) and actual == problem
+    return
+  }
+
+  expect difference(spelled_out(clip(vertices, indices, planes)), expected) == none
+}
+
+test "any input is clipped or refused as the plain version does it" (
+  vertices: [Vertex<2>],
+  indices: [u32],
+  planes: [Plane],
+) {
+  expect_as_plain(vertices, indices, planes)
+}
+
+// Random floats are nearly all refused or far apart in size, so these come from a short list.
+type Extreme = Int where 0 <= it < 8
+
+fn extreme(choice: Extreme, is_negative: Bool) -> F32 {
+  sizes: [F32; 8] = [0.0, F32.from_bits(1), F32.smallest_normal(), 1e-20, 0.3, 1.0, 1e20, 1e38]
+  if is_negative { -sizes[choice] } else { sizes[choice] }
+}
+
+test "huge and tiny numbers agree too, and give finite positions" (
+  numbers: [[(Extreme, Bool); 4]; 3],
+) {
+  vertices = numbers.map(row => Vertex<9> {
+    position: arrays.map(row, ((choice, is_negative)) => extreme(choice, is_negative)),
+    attributes: [extreme(row[0].0, row[1].1); 9],
+  })
+
+  planes = view_planes(:minus_one_to_one)
+  expect_as_plain(vertices, [0, 1, 2], planes)
+  visible = clip(vertices, [0, 1, 2], planes)
+  expect visible.vertices.all(point => point.position.all(x => x.is_finite()))
+}
