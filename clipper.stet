@@ -86,7 +86,7 @@ pub fn Clipper.clip(
 
   for start in 0..count by batch_size {
     end = min(start + batch_size, count)
-    @sorted.sort(indices[3 * start..3 * end], u32(start), @marks)
+    @sorted.sort(indices[3 * start..3 * end], u32(start), @marks, indices[3 * end..])
     if @sorted.crossing.size > 0 {
       @cutter.load(@sorted.crossing.items(), vertices, indices, @marks)
       @cutter.cut(@groups, edit @visible.vertices, edit @visible.cuts)

@@ -24,7 +24,7 @@ pub fn mark_vertices<n>(
   for start in 0..vertices.size by batch_size {
     end = min(start + batch_size, vertices.size)
     batch = vertices[start..end]
-    if not find_outside(batch, groups, edit marks[start..end]) {
+    if not find_outside(batch, vertices[end..], groups, edit marks[start..end]) {
       bad = batch.find_where(vertex => not is_measurable(vertex.position, groups))
       fail :bad_position(start + (bad else panic("a distance in this batch wasn't finite")))
     }
@@ -38,8 +38,14 @@ fn is_measurable(position: [F32; 4], groups: [PlaneGroup]) -> Bool {
 }
 
 // Sets each mark to the bits of the planes that its vertex is outside of. Planes that have no bit
-// of their own share the top one. Returns false if a distance isn't finite.
-simd fn find_outside<n>(vertices: [Vertex<n>], groups: [PlaneGroup], edit marks: [u32]) -> Bool {
+// of their own share the top one. Returns false if a distance isn't finite. Meanwhile it fetches
+// the start of `upcoming` into the cache.
+simd fn find_outside<n>(
+  vertices: [Vertex<n>],
+  upcoming: [Vertex<n>],
+  groups: [PlaneGroup],
+  edit marks: [u32],
+) -> Bool {
   require marks.size == vertices.size
 
   marks.fill(0)
@@ -50,6 +56,7 @@ simd fn find_outside<n>(vertices: [Vertex<n>], groups: [PlaneGroup], edit marks:
     group = groups[number]
     first_plane = number * group_size
     for i, vertex in vertices {
+      upcoming.prefetch(i)
       distances = group.measure(vertex.position)
       for k in 0..group_size { zero_if_finite[k] += distances[k] - distances[k] }
       bits = outside_bits(distances)

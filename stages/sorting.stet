@@ -28,8 +28,10 @@ pub fn Sorted.new() -> Sorted {
 // Returns three indexes of output vertices for each kept triangle.
 pub fn Sorted.kept_corners(self) -> [u32] { @corner_slots[..3 * @kept.size] }
 
-// Sorts the triangles in `indices`, the first of which has the number `first`.
-pub simd fn Sorted.sort(edit self, indices: [u32], first: u32, marks: [u32]) fails Problem {
+// Sorts the triangles in `indices`, the first of which has the number `first`. Meanwhile it fetches
+// the start of `upcoming` into the cache.
+pub simd fn Sorted.sort(edit self, indices: [u32], first: u32, marks: [u32], upcoming: [u32] = [])
+    fails Problem {
   require indices.size % 3 == 0
 
   simd.enable_gathers()
@@ -47,6 +49,8 @@ pub simd fn Sorted.sort(edit self, indices: [u32], first: u32, marks: [u32]) fai
 
   whole = count - count % lanes
   for at in 0..whole by lanes {
+    upcoming.prefetch(3 * at)
+    upcoming.prefetch(3 * at + block_size / 2)
     @sort_block(indices[3 * at..3 * at + block_size], first + u32(at), marks, 0xff)
   }
 
