@@ -1,4 +1,3 @@
-import arrays
 import ./tests/comparing { difference, spelled_out }
 import ./tests/plain
 
@@ -108,9 +107,9 @@ fn extreme(choice: Extreme, is_negative: Bool) -> F32 {
 test "huge and tiny numbers agree too, and give finite positions" (
   numbers: [[(Extreme, Bool); 4]; 3],
 ) {
-  vertices = numbers.map(row => Vertex<9> {
-    position: arrays.map(row, ((choice, is_negative)) => extreme(choice, is_negative)),
-    attributes: [extreme(row[0].0, row[1].1); 9],
+  vertices = numbers.map(([x, y, z, w]) => Vertex<9> {
+    position: [extreme(x.0, x.1), extreme(y.0, y.1), extreme(z.0, z.1), extreme(w.0, w.1)],
+    attributes: [extreme(x.0, y.1); 9],
   })
 
   planes = view_planes(:minus_one_to_one)

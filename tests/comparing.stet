@@ -1,6 +1,5 @@
 // Compares the package's answer with the plain version's.
 
-import arrays
 import clipper { Vertex, Visible }
 import ./plain
 
@@ -14,8 +13,8 @@ pub fn spelled_out<n>(visible: Visible<n>) -> plain.Clipped<n> {
   require visible.indices.size == 3 * visible.sources.size
 
   pieces = List.filled_by(visible.sources.size, at => {
-    corners = arrays.map([0, 1, 2], k => visible.vertices[Int(visible.indices[3 * at + k])])
-    plain.Piece { corners, source: visible.sources[at] }
+    found = visible.indices[3 * at..3 * at + 3].map(index => visible.vertices[Int(index)])
+    plain.Piece { corners: [found[0], found[1], found[2]], source: visible.sources[at] }
   })
 
   cuts = visible.cuts.map(cut => cut.map(edge => plain.Segment {
