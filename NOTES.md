@@ -12,3 +12,14 @@
 5. The edges along the cuts are exactly the border that clipping made, so a closed mesh gives closed outlines.
 6. The pieces and their source numbers are those of the plain version, bit for bit and in the same order.
 7. Bad input is refused with a reason. It never crashes my program or gives me a wrong mesh.
+
+## Other rules that a user would notice
+- A triangle that lies in a plane is kept. One that only touches a plane from outside leaves no piece.
+- If a triangle touches a plane from outside along a whole side, that side is one of the cut's edges, with that triangle as its source. Otherwise a section along the mesh's own edges would have gaps.
+- The edges of a cut are trimmed by the other planes, and run the way the visible piece beside them winds.
+- Every given vertex that's inside is returned, even if no visible triangle uses it. Every given position is checked, too.
+- Attributes aren't checked. An infinite or NaN one is copied as it is, and spoils only that attribute of the points that are blended from it.
+- Triangles with no area aren't filtered out.
+- The planes' order can change how a triangle is divided, and the last bits of new points.
+- `counts.discarded` is the triangles that are wholly outside one of the first 31 planes. Any other that isn't kept counts as crossing, even if nothing of it is visible.
+- If the input has several faults, the first of these is reported: an incomplete triangle, its size, a plane, a position, an index.

@@ -1,2 +1,72 @@
 # clipper
-A Stet package that trims batches of triangles against planes. SPEC.md describes it, and NOTES.md lists its rules.
+A Stet package that trims triangle meshes against planes, such as the six around a view or those of a section. It returns the visible mesh, the source of each of its triangles, and the new edges along each cut.
+
+Add it to a project with `stet add PATH/TO/THIS/FOLDER geometry/clipper`. Then:
+
+```stet
+import geometry/clipper { Plane, Vertex }
+
+fn main() {
+  // Each vertex has a position and, here, three attributes for its color.
+  vertices = [
+    Vertex<3> { position: [-1.0, 0.0, 0.0, 1.0], attributes: [1.0, 0.0, 0.0] },
+    Vertex<3> { position: [1.0, 0.0, 0.0, 1.0], attributes: [0.0, 1.0, 0.0] },
+    Vertex<3> { position: [1.0, 2.0, 0.0, 1.0], attributes: [0.0, 0.0, 1.0] },
+  ]
+
+  // The normal points to the side that's kept, which is x >= 0.
+  plane = Plane.through([0.0, 0.0, 0.0], [1.0, 0.0, 0.0])
+  visible = clipper.clip(vertices, [0, 1, 2], [plane])
+
+  Console.print("{visible.indices}")  // [2, 0, 1, 2, 1, 3]
+  Console.print("{visible.sources}")  // [0, 0]
+  for edge in visible.cuts[0] {
+    from = visible.vertices[Int(edge.from)]
+    Console.print("{from.position} {from.attributes}")  // [0, 1, 0, 1] [0.5, 0, 0.5]
+  }
+}
+```
+
+| Call | What it does |
+|-|-|
+| `clip(vertices, indices, planes)` | Returns the `Visible` part of a mesh. Each three indices name a triangle. |
+| `Clipper<n>.new()`, and its `clip` | The same, but it reuses its memory and lends you the result. Keep one if you clip in every frame. |
+| `view_planes(:zero_to_one)`, or `:minus_one_to_one` | The six planes of a view, for positions in clip space, before they're divided by w. |
+| `Plane.through(point, normal)` | A plane for ordinary positions, whose w is 1. |
+
+A `Visible` has `vertices`, `indices`, `sources` (one for each triangle), `cuts` (a list of edges for each plane) and `counts` of the kept, discarded and crossing triangles. Triangles stay in their sources' order, so blending still works. A point on a plane is inside it. New points are on their plane to within rounding, and their attributes are blended linearly.
+
+A clip fails with a `Problem` if an index is out of range, the last triangle is incomplete, a plane, a position or the distance between them isn't finite, or there are more than 2^31 vertices or triangles.
+
+demo/main.stet is a small section viewer, which slices a colored ring and draws it:
+
+    stet build demo/main.stet -o tmp/demo && tmp/demo > tmp/ring.svg
+
+## How it works
+1. stages/marking.stet measures each vertex against eight planes at once, and copies those that are inside.
+2. stages/sorting.stet sorts eight triangles at once into kept, discarded and crossing groups.
+3. For each plane, stages/cutting.stet queues the pieces that have one corner outside and those that have two. One shuffle from the table in stages/piece.stet rotates a piece into its standard case, and it's cut into one or two.
+
+## Speed
+    stet build bench/main.stet -o tmp/bench && tmp/bench
+
+These times are for a million triangles with four attributes, on one core of a shared Xeon with AVX2. They vary by up to a factor of two with its load.
+
+| Mesh | Planes | Crossing | `Clipper.clip` | The plain version |
+|-|-:|-:|-:|-:|
+| Smooth, with shared vertices | 1 | 0.3% | 8 ms | 290 ms |
+| The same | 6 | 0.7% | 9 ms | 610 ms |
+| Small scattered triangles | 6 | 14% | 71 ms | 940 ms |
+| Large scattered triangles | 6 | 92% | 400 ms | 3,300 ms |
+
+Any number of planes is allowed, but each one cuts the pieces that the last one left. A triangle that's crossed by very many can leave about the square of that number: 64 planes around a circle leave some 400 pieces, and 1,024 leave 70,000 and take seconds.
+
+## What's proved and what's tested
+**Proved:** each shuffle is a rotation, so it never turns a triangle over. It brings the corner that's alone on its side of the plane to the front, and keeps the piece's source number. The test of eight distances at once flags exactly those that are negative. Working out the distances, choosing the shuffle and the cut that follows are only tested.
+
+**Tested:**
+- The pieces, their source numbers and the edges match the plain version in tests/plain.stet bit for bit, on random scenes, on every way that three corners can lie against two planes, on extreme numbers, and on a million triangles.
+- By geometry alone, in tests/rules.tests: what's inside is covered once and what's outside isn't, triangles that are wholly inside keep their exact vertices, pieces thicker than rounding keep their facing, and a closed mesh has no cracks and no border but the cuts.
+- A blended number stays between its two ends, and bad input is refused. The refusal of more than 2^31 vertices or triangles isn't tested.
+
+**Checked at run time:** the package's own indexes and sums, wherever the compiler couldn't show that they're safe. That it never panics and always ends isn't proved.
