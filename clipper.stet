@@ -9,8 +9,8 @@ pub module
 import ./geometry
 import ./stages/cutting { Cutter }
 import ./stages/distances { PlaneGroup, group_planes }
-import ./stages/marking { mark_vertices }
-import ./stages/sorting { Sorted }
+import ./stages/marking { Marks }
+import ./stages/sorting { Sorted, block_size, each_bit }
 
 pub type Vertex<n> = geometry.Vertex<n>
 pub type Plane = geometry.Plane
@@ -53,14 +53,20 @@ pub fn clip<n>(vertices: [Vertex<n>], indices: [u32], planes: [Plane]) -> Visibl
 // Working memory for meshes whose vertices have `n` attributes. No clip affects a later one.
 pub type Clipper<n> {
   groups: List<PlaneGroup>,
-  marks: List<u32>,
+  marks: Marks,
   sorted: Sorted,
   cutter: Cutter<n>,
   visible: Visible<n>,
 }
 
 pub fn Clipper.new() -> Clipper<n> {
-  Clipper { groups: [], marks: [], sorted: Sorted.new(), cutter: Cutter.new(), visible: Visible {} }
+  Clipper {
+    groups: [],
+    marks: Marks.new(),
+    sorted: Sorted.new(),
+    cutter: Cutter.new(),
+    visible: Visible {},
+  }
 }
 
 // This many triangles go through sorting and cutting together, so that their queues stay cached.
@@ -79,20 +85,25 @@ pub fn Clipper.clip(
   if planes.find_where(plane => not plane.is_finite()) is some(bad) { fail :bad_plane(bad) }
 
   group_planes(planes, edit @groups)
-  @marks.grow_to(vertices.size, 0)
-  @marks.truncate(vertices.size)
-  mark_vertices(vertices, @groups, edit @marks, edit @visible.vertices)
+  @marks.mark(vertices, planes)
+  @visible.vertices.grow_to(@marks.inside_count, Vertex {
+    position: [0.0; 4],
+    attributes: [0.0; n],
+  })
+
+  @visible.vertices.truncate(@marks.inside_count)
+  @marks.copy_inside(vertices, edit @visible.vertices)
   @visible.clear_triangles(planes.size)
 
   for start in 0..count by batch_size {
     end = min(start + batch_size, count)
-    @sorted.sort(indices[3 * start..3 * end], u32(start), @marks, indices[3 * end..])
+    @sorted.sort(indices[3 * start..3 * end], u32(start), @marks)
     if @sorted.crossing.size > 0 {
-      @cutter.load(@sorted.crossing.items(), vertices, indices, @marks)
+      @cutter.load(@sorted.crossing, vertices, indices, @marks)
       @cutter.cut(@groups, edit @visible.vertices, edit @visible.cuts)
     }
 
-    @visible.add_batch(@sorted, @cutter)
+    @visible.add_batch(start, indices, @marks, @sorted, @cutter)
   }
 
   @visible.counts.discarded = count - @visible.counts.kept - @visible.counts.crossing
@@ -109,24 +120,41 @@ fn Visible.clear_triangles(edit self, plane_count: Size) {
 }
 
 // Merges a batch's kept triangles with its pieces, in their sources' order.
-simd fn Visible.add_batch(edit self, sorted: Sorted, cutter: Cutter<n>) {
-  kept = sorted.kept.items()
-  corners = sorted.kept_corners()
-  var done: Size = 0
-  for at, source in sorted.crossing.items() {
-    end = done + kept[done..].partition_point(number => number < source)
-    @sources.extend(kept[done..end])
-    @indices.extend(corners[3 * done..3 * end])
-    done = end
+simd fn Visible.add_batch(
+  edit self,
+  first: Size,
+  indices: [u32],
+  marks: Marks,
+  sorted: Sorted,
+  cutter: Cutter<n>,
+) {
+  var next = 0
+  for number, kept in sorted.kept {
+    start = first + number * block_size
+    var left = kept
+    while next < sorted.crossing.size and sorted.crossing[next] < start + block_size {
+      source = sorted.crossing[next]
+      earlier = left & ((u64(1) << (Int(source) - start)) - 1)
+      @add_kept(start, earlier, indices, marks)
+      left ^= earlier
+      cutter.each_piece(next, piece => {
+        @sources.push(source)
+        @indices.extend(piece)
+      })
 
-    cutter.each_piece(at, piece => {
-      @sources.push(source)
-      @indices.extend(piece)
-    })
+      next += 1
+    }
+
+    @add_kept(start, left, indices, marks)
   }
 
-  @sources.extend(kept[done..])
-  @indices.extend(corners[3 * done..])
-  @counts.kept += kept.size
+  @counts.kept += sorted.kept_count
   @counts.crossing += sorted.crossing.size
+}
+
+inline fn Visible.add_kept(edit self, start: Size, kept: u64, indices: [u32], marks: Marks) {
+  each_bit(kept, at => {
+    @sources.push(u32(start + at))
+    for index in indices.chunk(start + at, 3) { @indices.push(marks.rank(index)) }
+  })
 }

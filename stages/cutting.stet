@@ -6,6 +6,7 @@
 
 import ../geometry { Edge, Problem, Vertex }
 import ./distances { PlaneGroup, group_size }
+import ./marking { Marks }
 import ./piece { Piece, first_bits_lane, lone_corner_first, next_lane, no_piece, source_lane }
 import ./points { PlaneLane, PointId, Points }
 import ./queues { Queue, lanes, lanes_where }
@@ -47,7 +48,7 @@ pub simd fn Cutter.load(
   sources: [u32],
   vertices: [Vertex<n>],
   indices: [u32],
-  marks: [u32],
+  marks: Marks,
 ) {
   @points.clear()
   @borders.clear()
@@ -55,8 +56,8 @@ pub simd fn Cutter.load(
   for source in sources {
     var corners = [u32(0); 3]
     for k in 0..3 {
-      index = Int(indices[3 * Int(source) + k])
-      corners[k] = @points.add_corner(vertices[index], marks[index])
+      index = indices[3 * Int(source) + k]
+      corners[k] = @points.add_corner(vertices[Int(index)], marks.rank(index))
     }
 
     @pieces.push([corners[0], corners[1], corners[2], source, 0, 0, 0, no_piece])

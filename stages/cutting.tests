@@ -1,16 +1,17 @@
 import ../geometry { Plane }
 import ../tests/plain
 import ./distances { group_planes }
-import ./marking { mark_vertices }
 
 const right_of_zero = Plane { x: 1.0, y: 0.0, z: 0.0, w: 0.0 }
 const above_zero = Plane { x: 0.0, y: 1.0, z: 0.0, w: 0.0 }
 
 // Gives the cutter one triangle, even if sorting would have kept or discarded it.
 fn cut_triangle(corners: [Vertex<1>; 3], planes: [Plane]) -> plain.Clipped<1> {
-  var groups = List<PlaneGroup>(), marks = [u32(0); 3], vertices = List<Vertex<1>>()
+  var groups = List<PlaneGroup>(), marks = Marks.new()
   group_planes(planes, edit groups)
-  mark_vertices(corners, groups, edit marks, edit vertices)
+  marks.mark(corners, planes)
+  var vertices = corners[..marks.inside_count].list()
+  marks.copy_inside(corners, edit vertices)
 
   var cutter = Cutter<1>.new(), cuts = List.filled(planes.size, List<Edge>())
   cutter.load([0], corners, [0, 1, 2], marks)

@@ -1,96 +1,176 @@
-// The first stage. It copies the vertices that are inside every plane to the output, and gives
-// each vertex a mark, which is all that sorting needs to know about it.
+// The first stage. It finds the planes that each vertex is outside of, and so where in the output
+// each of the others goes.
 
-import ../geometry { Problem, Vertex }
-import ./distances { PlaneGroup, group_size, outside_bits }
+import masks
+import ../geometry { Plane, Problem, Vertex }
 
-// A mark below this is the index in the output of a vertex that's inside. Any other vertex's mark
-// has this bit, and a bit for each of the first 31 planes that the vertex is outside of.
-pub const outside_flag: u32 = 1 << 31
+// One vector measures this many vertices against a plane.
+const row_size = 16
+const block_size = 64
 
-// This many vertices are still in the cache when they're copied.
-const batch_size = 256
+// A vertex has a byte in each layer, with a bit for each plane that it's outside of. All the planes
+// after the first 31 share the last bit of the last layer.
+const max_layers = 4
+const layer_planes = 8
+const last_bit: u8 = 0x80
 
-// Sets each vertex's mark, and replaces `inside` with the vertices that are inside, in order.
-pub fn mark_vertices<n>(
-  vertices: [Vertex<n>],
-  groups: [PlaneGroup],
-  edit marks: [u32],
-  edit inside: List<Vertex<n>>,
-) fails Problem {
-  require marks.size == vertices.size, vertices.size <= outside_flag
+// A bit for each of 64 vertices that's inside, and the number of earlier ones that are.
+type Block { inside: u64 = 0, before: u32 = 0 }
 
-  inside.clear()
-  for start in 0..vertices.size by batch_size {
-    end = min(start + batch_size, vertices.size)
-    batch = vertices[start..end]
-    if not find_outside(batch, vertices[end..], groups, edit marks[start..end]) {
-      bad = batch.find_where(vertex => not is_measurable(vertex.position, groups))
-      fail :bad_position(start + (bad else panic("a distance in this batch wasn't finite")))
-    }
+// The lists never shrink, so that a large mesh after a small one doesn't have to fill them again.
+pub type Marks {
+  layers: [List<u8>; max_layers] = [[], [], [], []],
+  blocks: List<Block> = [],
+  pub readonly layer_count: Int where 1 <= it <= max_layers = 1,
+  pub readonly vertex_count: Size = 0,
+  pub readonly inside_count: Size = 0,
+}
 
-    copy_inside(batch, edit marks[start..end], edit inside)
+pub fn Marks.new() -> Marks { Marks {} }
+
+pub inline fn Marks.layer(self, number: Int) -> [u8] { @layers[number][..@vertex_count] }
+
+// Returns the bits of a layer that each stand for just one plane.
+pub inline fn single_planes(layer: Int) -> u8 {
+  if layer == max_layers - 1 { ~last_bit } else { 0xff }
+}
+
+// Returns the number of earlier vertices that are inside, which is an inside one's output index.
+pub inline fn Marks.rank(self, vertex: u32) -> u32 {
+  block = @blocks[Int(vertex) / block_size]
+  block.before + u32((block.inside & ((u64(1) << (vertex & 63)) - 1)).count_ones())
+}
+
+pub fn Marks.mark<n>(edit self, vertices: [Vertex<n>], planes: [Plane]) fails Problem {
+  block_count = vertices.size.ceil_div(block_size)
+  @blocks.grow_to(block_count, Block {})
+  @vertex_count = vertices.size
+  @layer_count = planes.size.ceil_div(layer_planes).clamp(1, max_layers)
+
+  // With no planes, positions are still measured, so that one that isn't finite is noticed.
+  var is_finite = true
+  for layer in 0..@layer_count {
+    rest = if planes.is_empty() { keep_all[..] } else { planes[layer * layer_planes..] }
+    own = if layer == max_layers - 1 { rest } else { rest.first_items(layer_planes) }
+    @layers[layer].grow_to(block_count * block_size, 0)
+    edit codes = @layers[layer][..block_count * block_size]
+    is_finite &= mark_layer(vertices, own, layer == 0, edit codes, edit @blocks[..block_count])
   }
+
+  if not is_finite
+      and vertices.find_where(vertex => not is_measurable(vertex.position, planes)) is some(bad) {
+    fail :bad_position(bad)
+  }
+
+  @inside_count = count_inside(edit @blocks[..block_count])
 }
 
-fn is_measurable(position: [F32; 4], groups: [PlaneGroup]) -> Bool {
-  groups.all(group => group.measure(position).all(distance => distance.is_finite()))
+const keep_all = [Plane { x: 0.0, y: 0.0, z: 0.0, w: 0.0 }]
+
+fn is_measurable(position: [F32; 4], planes: [Plane]) -> Bool {
+  [x, y, z, w] = position
+  position.all(number => number.is_finite())
+    and planes.all(plane => distance(plane, x, y, z, w).is_finite())
 }
 
-// Sets each mark to the bits of the planes that its vertex is outside of. Planes that have no bit
-// of their own share the top one. Returns false if a distance isn't finite. Meanwhile it fetches
-// the start of `upcoming` into the cache.
-simd fn find_outside<n>(
+inline fn distance(plane: Plane, x: F32, y: F32, z: F32, w: F32) -> F32 {
+  (plane.x * x + plane.y * y) + (plane.z * z + plane.w * w)
+}
+
+// Fills in one layer. Returns whether the sums of its distances are finite. They aren't if one of
+// the distances isn't, and also if the distances are huge.
+simd fn mark_layer<n>(
   vertices: [Vertex<n>],
-  upcoming: [Vertex<n>],
-  groups: [PlaneGroup],
-  edit marks: [u32],
+  planes: [Plane],
+  is_first: Bool,
+  edit codes: [u8],
+  edit blocks: [Block],
 ) -> Bool {
-  require marks.size == vertices.size
-
-  marks.fill(0)
-
-  // `d - d` is NaN unless d is finite, and a sum stays NaN.
-  var zero_if_finite = [F32(0); group_size]
-  for number in 0..groups.size {
-    group = groups[number]
-    first_plane = number * group_size
-    for i, vertex in vertices {
-      upcoming.prefetch(i)
-      distances = group.measure(vertex.position)
-      for k in 0..group_size { zero_if_finite[k] += distances[k] - distances[k] }
-      bits = outside_bits(distances)
-      marks[i] |= if first_plane < 32 { bits <<% first_plane } else { u32(bits != 0) << 31 }
+  var sums = [F32(0); row_size]
+  for number, edit block in blocks {
+    own = vertices.chunk_up_to(number, block_size)
+    edit own_codes = codes.chunk(number, block_size)
+    var inside: u64 = 0, at = 0
+    while at + row_size <= own.size {
+      inside |= mark_row(
+        own[at..at + row_size],
+        planes,
+        edit own_codes[at..at + row_size],
+        edit sums,
+      ) <<% at
+      at += row_size
     }
+
+    if at < own.size {
+      var padded = [own[at]; row_size]
+      padded[..own.size - at].copy_from(own[at..])
+      found = mark_row(padded, planes, edit own_codes[at..at + row_size], edit sums)
+      inside |= (found & ((u64(1) << (own.size - at)) - 1)) <<% at
+    }
+
+    block.inside = if is_first { inside } else { block.inside & inside }
   }
 
-  zero_if_finite.all(sum => sum == 0.0)
+  masks.bitmask_x16(k => sums[k] - sums[k] != 0.0) == 0
 }
 
-// Appends the vertices that have no bits in `marks` to `inside`, and finishes the marks.
-simd fn copy_inside<n>(vertices: [Vertex<n>], edit marks: [u32], edit inside: List<Vertex<n>>) {
-  require marks.size == vertices.size, inside.size + vertices.size <= outside_flag
+// Returns a bit for each vertex that's inside all the planes.
+inline fn mark_row<n>(
+  row: [Vertex<n>],
+  planes: [Plane],
+  edit codes: [u8],
+  edit sums: [F32; row_size],
+) -> u64 {
+  require row.size == row_size, codes.size == row_size
 
-  var count: u32 = 0
-  for mark in marks { count +%= u32(mark == 0) }
+  var x = [F32(0); row_size], y = [F32(0); row_size], z = [F32(0); row_size], w = [F32(0); row_size]
+  for k in 0..row_size {
+    x[k] = row[k].position[0]
+    y[k] = row[k].position[1]
+    z[k] = row[k].position[2]
+    w[k] = row[k].position[3]
+  }
 
-  first = inside.size
-  if count == 0 {
-    for edit mark in marks { mark |= outside_flag }
-  } else if count == vertices.size {
-    inside.extend(vertices)
-    for i in 0..marks.size { marks[i] = u32(first + i) }
-  } else {
-    // To avoid a branch, every vertex is written, and the next one overwrites it if it's outside.
-    inside.grow_by(count + 1, vertices[0])
-    var next = first
-    for i, vertex in vertices {
-      is_inside = marks[i] == 0
-      inside[next] = vertex
-      marks[i] = if is_inside { u32(next) } else { marks[i] | outside_flag }
-      next += Int(is_inside)
+  var outside = [u32(0); row_size], bit: u32 = 1
+  for plane in planes {
+    for k in 0..row_size {
+      height = distance(plane, x[k], y[k], z[k], w[k])
+      sums[k] += height
+      outside[k] = if height < 0.0 { outside[k] | bit } else { outside[k] }
     }
 
-    inside.pop()
+    bit = min(2 * bit, u32(last_bit))
+  }
+
+  for k in 0..row_size { codes[k] = u8.wrap(outside[k]) }
+  masks.bitmask_x16(k => outside[k] == 0)
+}
+
+simd fn count_inside(edit blocks: [Block]) -> Size {
+  var count: u32 = 0
+  for edit block in blocks {
+    block.before = count
+    count += u32(block.inside.count_ones())
+  }
+
+  count
+}
+
+// Copies the vertices that are inside to `out`, in order.
+pub simd fn Marks.copy_inside<n>(self, vertices: [Vertex<n>], edit out: [Vertex<n>]) {
+  var at = 0
+  for number, block in @blocks[..vertices.size.ceil_div(block_size)] {
+    own = vertices.chunk_up_to(number, block_size)
+    if block.inside == u64.max_value() {
+      out[at..at + block_size].copy_from(own)
+      at += block_size
+    } else {
+      var left = block.inside
+      while left != 0 {
+        out[at] = own[masks.first_set_bit(left)]
+        left = masks.clear_first_set_bit(left)
+        at += 1
+      }
+    }
   }
 }

@@ -21,8 +21,8 @@ type Point<n> {
   // planes after the one that made it.
   outside: u32,
 
-  // A corner's is its vertex's mark. A new point's is 0 if it's been inside every plane so far,
-  // until `publish` makes it an index in the output.
+  // A corner's is its vertex's index in the output. A new point's is 0 if it's been inside every
+  // plane so far, until `publish` makes it an index in the output.
   mark: u32,
 
   // A new point is this fraction of the way from `near` to `far`.

@@ -1,7 +1,6 @@
 import random
 import ../geometry { Plane }
 import ./distances { group_planes }
-import ./marking { outside_flag }
 
 const right_of_zero = Plane { x: 1.0, y: 0.0, z: 0.0, w: 0.0 }
 const above_zero = Plane { x: 0.0, y: 1.0, z: 0.0, w: 0.0 }
@@ -20,7 +19,7 @@ fn Points.measure_planes(edit self, planes: [Plane]) {
 fn edge(inside: Vertex<1>, outside: Vertex<1>) -> Points<1> {
   var points = Points<1>.new()
   _ = points.add_corner(inside, 0)
-  _ = points.add_corner(outside, outside_flag)
+  _ = points.add_corner(outside, 1)
   points.measure_planes([right_of_zero, above_zero])
   points
 }
