@@ -6,11 +6,11 @@
 
 pub module
 
+import parallel
 import ./geometry
-import ./stages/cutting { Cutter }
 import ./stages/distances { PlaneGroup, group_planes }
-import ./stages/marking { Marks }
-import ./stages/sorting { Sorted, block_size, each_bit }
+import ./stages/marking { Marks, stretch_size }
+import ./stages/share { Share, batch_size }
 
 pub type Vertex<n> = geometry.Vertex<n>
 pub type Plane = geometry.Plane
@@ -45,32 +45,24 @@ pub data Counts { kept: Int = 0, discarded: Int = 0, crossing: Int = 0 }
 // Returns the part of a mesh that's inside every plane. Each three indices name the corners of one
 // triangle.
 pub fn clip<n>(vertices: [Vertex<n>], indices: [u32], planes: [Plane]) -> Visible<n> fails Problem {
-  var clipper = Clipper<n>.new()
-  _ = clipper.clip(vertices, indices, planes)
-  take clipper.visible
+  var work = Work<n>.new(), visible = Visible<n> {}
+  work.clip(vertices, indices, planes, edit visible)
+  visible
 }
 
 // Working memory for meshes whose vertices have `n` attributes. No clip affects a later one.
 pub type Clipper<n> {
-  groups: List<PlaneGroup>,
-  marks: Marks,
-  sorted: Sorted,
-  cutter: Cutter<n>,
-  visible: Visible<n>,
+  work: Work<n>,
+
+  // Threads can only write to items that a list already has, and adding items fills them. So large
+  // meshes have their own result, whose lists the small meshes in between don't shorten.
+  small: Visible<n>,
+  large: Visible<n>,
 }
 
 pub fn Clipper.new() -> Clipper<n> {
-  Clipper {
-    groups: [],
-    marks: Marks.new(),
-    sorted: Sorted.new(),
-    cutter: Cutter.new(),
-    visible: Visible {},
-  }
+  Clipper { work: Work.new(), small: Visible {}, large: Visible {} }
 }
-
-// This many triangles go through sorting and cutting together, so that their queues stay cached.
-const batch_size = 512
 
 // Like the function `clip`, but the result is only lent, until the next call.
 pub fn Clipper.clip(
@@ -79,6 +71,41 @@ pub fn Clipper.clip(
   indices: [u32],
   planes: [Plane],
 ) -> edit Visible<n> fails Problem {
+  edit visible = if indices.size / 3 > most_sorted_alone { @large } else { @small }
+  @work.clip(vertices, indices, planes, edit visible)
+  visible
+}
+
+// More triangles than this are worth sharing among threads, as are more crossing ones than this.
+const most_sorted_alone = 8192
+const most_cut_alone = 256
+
+// There are many more shares than cores, since some take much longer than others.
+const max_shares = 64
+
+type Work<n> {
+  groups: List<PlaneGroup>,
+  marks: Marks,
+
+  // Only the first few may be in use.
+  shares: List<Share<n>>,
+
+  // Where each thread's part of a list starts, and then where the last one ends.
+  bounds: List<Int>,
+  point_bounds: List<Int>,
+}
+
+fn Work.new() -> Work<n> {
+  Work { groups: [], marks: Marks.new(), shares: [Share.new()], bounds: [], point_bounds: [] }
+}
+
+fn Work.clip(
+  edit self,
+  vertices: [Vertex<n>],
+  indices: [u32],
+  planes: [Plane],
+  edit visible: Visible<n>,
+) fails Problem {
   if indices.size % 3 != 0 { fail :partial_triangle }
   count = indices.size / 3
   if max(count, vertices.size) > geometry.max_count { fail :too_large }
@@ -86,75 +113,98 @@ pub fn Clipper.clip(
 
   group_planes(planes, edit @groups)
   @marks.mark(vertices, planes)
-  @visible.vertices.grow_to(@marks.inside_count, Vertex {
-    position: [0.0; 4],
-    attributes: [0.0; n],
+  share_count = @sort_and_cut(vertices, indices)
+  shares = @shares[..share_count]
+
+  set_bounds(edit @point_bounds, shares, share => share.made.points.size)
+  vertex_count = @marks.inside_count + @point_bounds[share_count]
+  if vertex_count > geometry.max_count { fail :too_large }
+
+  stretches = vertices.size.ceil_div(stretch_size)
+  @bounds.clear()
+  for k in 0..stretches { @bounds.push(@marks.rank(u32(k * stretch_size))) }
+  for bound in @point_bounds { @bounds.push(@marks.inside_count + bound) }
+  resize(edit visible.vertices, vertex_count, Vertex { position: [0.0; 4], attributes: [0.0; n] })
+  in_parts(edit visible.vertices, @bounds, stretches > 1, (k, edit part) => {
+    if k < stretches {
+      @marks.copy_inside(vertices, k, edit part)
+    } else {
+      part.copy_from(shares[k - stretches].made.points)
+    }
   })
 
-  @visible.vertices.truncate(@marks.inside_count)
-  @marks.copy_inside(vertices, edit @visible.vertices)
-  @visible.clear_triangles(planes.size)
+  set_bounds(edit @bounds, shares, share => share.triangle_count())
+  resize(edit visible.sources, @bounds[share_count], 0)
+  in_parts(
+    edit visible.sources,
+    @bounds,
+    share_count > 1,
+    (k, edit part) => shares[k].write_sources(edit part),
+  )
 
-  for start in 0..count by batch_size {
-    end = min(start + batch_size, count)
-    @sorted.sort(indices[3 * start..3 * end], u32(start), @marks)
-    if @sorted.crossing.size > 0 {
-      @cutter.load(@sorted.crossing, vertices, indices, @marks)
-      @cutter.cut(@groups, edit @visible.vertices, edit @visible.cuts)
+  for edit bound in @bounds { bound *= 3 }
+  resize(edit visible.indices, @bounds[share_count], 0)
+  in_parts(edit visible.indices, @bounds, share_count > 1, (k, edit part) => {
+    shares[k].write_indices(indices, @marks, u32(@point_bounds[k]), edit part)
+  })
+
+  resize(edit visible.cuts, planes.size, [])
+  for edit cut in visible.cuts { cut.clear() }
+  for k, share in shares { share.add_edges(u32(@point_bounds[k]), edit visible.cuts) }
+
+  kept = shares.sum(share => share.sorted.kept_count)
+  crossing = shares.sum(share => share.sorted.crossing.size)
+  visible.counts = Counts { kept, discarded: count - kept - crossing, crossing }
+}
+
+// Returns the number of shares that it used.
+fn Work.sort_and_cut(edit self, vertices: [Vertex<n>], indices: [u32]) -> Size fails Problem {
+  count = indices.size / 3
+  if count <= most_sorted_alone {
+    @shares[0].sort(indices, 0, count, @marks)
+    if @shares[0].sorted.crossing.size <= most_cut_alone or count <= batch_size {
+      @shares[0].cut(vertices, indices, @marks, @groups)
+      return 1
     }
-
-    @visible.add_batch(start, indices, @marks, @sorted, @cutter)
   }
 
-  @visible.counts.discarded = count - @visible.counts.kept - @visible.counts.crossing
-  @visible
+  share_size = count.ceil_div(max_shares).round_up(batch_size)
+  share_count = count.ceil_div(share_size)
+  while @shares.size < share_count { @shares.push(Share.new()) }
+  marks = @marks
+  groups = @groups[..]
+  @shares[..share_count].parallel_each((k, edit share) => {
+    share.sort(indices, k * share_size, min((k + 1) * share_size, count), marks)
+    share.cut(vertices, indices, marks, groups)
+  })
+
+  share_count
 }
 
-fn Visible.clear_triangles(edit self, plane_count: Size) {
-  @indices.clear()
-  @sources.clear()
-  @cuts.grow_to(plane_count, [])
-  @cuts.truncate(plane_count)
-  for edit cut in @cuts { cut.clear() }
-  @counts = Counts {}
+inline fn set_bounds<n>(edit bounds: List<Int>, shares: [Share<n>], size: fn(Share<n>) -> Int) {
+  var end = 0
+  bounds.clear()
+  bounds.push(end)
+  for share in shares {
+    end += size(share)
+    bounds.push(end)
+  }
 }
 
-// Merges a batch's kept triangles with its pieces, in their sources' order.
-simd fn Visible.add_batch(
-  edit self,
-  first: Size,
-  indices: [u32],
-  marks: Marks,
-  sorted: Sorted,
-  cutter: Cutter<n>,
+inline fn resize<T: Copy + Owned>(edit items: List<T>, size: Size, filler: T) {
+  items.truncate(size)
+  items.grow_to(size, filler)
+}
+
+inline fn in_parts<T: Owned>(
+  edit items: [T],
+  bounds: [Int],
+  has_threads: Bool,
+  write: pure fn(Int, edit [T]),
 ) {
-  var next = 0
-  for number, kept in sorted.kept {
-    start = first + number * block_size
-    var left = kept
-    while next < sorted.crossing.size and sorted.crossing[next] < start + block_size {
-      source = sorted.crossing[next]
-      earlier = left & ((u64(1) << (Int(source) - start)) - 1)
-      @add_kept(start, earlier, indices, marks)
-      left ^= earlier
-      cutter.each_piece(next, piece => {
-        @sources.push(source)
-        @indices.extend(piece)
-      })
-
-      next += 1
-    }
-
-    @add_kept(start, left, indices, marks)
+  if has_threads {
+    parallel.parts(edit items, bounds, (k, edit part) => write(k, edit part))
+  } else {
+    for k in 0..bounds.size - 1 { write(k, edit items[bounds[k]..bounds[k + 1]]) }
   }
-
-  @counts.kept += sorted.kept_count
-  @counts.crossing += sorted.crossing.size
-}
-
-inline fn Visible.add_kept(edit self, start: Size, kept: u64, indices: [u32], marks: Marks) {
-  each_bit(kept, at => {
-    @sources.push(u32(start + at))
-    for index in indices.chunk(start + at, 3) { @indices.push(marks.rank(index)) }
-  })
 }

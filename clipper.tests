@@ -79,6 +79,17 @@ test "a clip that fails partway doesn't affect the next one" {
   expect reused.clip(corners, [0, 1, 2], [right_of_zero]) == fresh
 }
 
+test "in a mesh that's shared among threads, the first fault is named" {
+  var vertices = corners.repeat(stretch_size), indices = [u32(0), 1, 2].repeat(20_000)
+  indices[3 * 9000 + 1] = u32(vertices.size)
+  indices[3 * 15_000] = u32.max_value()
+  expect clip(vertices, indices, [right_of_zero]) fails :bad_index(9000)
+
+  vertices[10_000].position[2] = F32.infinity()
+  vertices[30_000].position[0] = F32.nan()
+  expect clip(vertices, indices, [right_of_zero]) fails :bad_position(10_000)
+}
+
 fn expect_as_plain<n>(vertices: [Vertex<n>], indices: [u32], planes: [Plane]) {
   expected = plain.clip(vertices, indices, planes) catch problem {
     expect clip(vertices, indices, planes) fails Problem(actual) and actual == problem

@@ -18,6 +18,35 @@ const gone: u32 = 1 << 31
 // An edge along a cut, which later planes may still trim.
 type Border { from: PointId, to: PointId, source: u32, plane: Int }
 
+pub data Triangle { corners: [u32; 3], source: u32 }
+
+// What's visible of some crossing triangles. New points are numbered from `first_point`, as if they
+// came straight after the given vertices that are inside.
+pub type Made<n> {
+  first_point: Size = 0,
+  pub readonly points: List<Vertex<n>> = [],
+
+  // These are in the sources' order.
+  pub readonly pieces: List<Triangle> = [],
+
+  // Each edge comes with its plane's number.
+  pub readonly edges: List<(Int, Edge)> = [],
+}
+
+pub fn Made.new() -> Made<n> { Made {} }
+
+pub fn Made.clear(edit self, first_point: Size) {
+  @first_point = first_point
+  @points.clear()
+  @pieces.clear()
+  @edges.clear()
+}
+
+// Returns a corner's index in the output, if `earlier` other new points come before these.
+pub inline fn Made.placed(self, corner: u32, earlier: u32) -> u32 {
+  corner + earlier * u32(corner >= @first_point)
+}
+
 pub type Cutter<n> {
   points: Points<n>,
 
@@ -67,14 +96,9 @@ pub simd fn Cutter.load(
   @states.grow_by(sources.size, 0)
 }
 
-// Cuts the batch by every plane. It appends the new points that are visible to `vertices`, and the
-// new edges to their planes' lists in `cuts`.
-pub simd fn Cutter.cut(
-  edit self,
-  groups: [PlaneGroup],
-  edit vertices: List<Vertex<n>>,
-  edit cuts: [List<Edge>],
-) fails Problem {
+// Cuts the batch by every plane, and adds what's visible to `made`.
+pub simd fn Cutter.cut(edit self, groups: [PlaneGroup], edit made: Made<n>) fails Problem {
+  count = @pieces.size
   for number, group in groups {
     crossed = @measure(group)
     for plane in 0..group_size {
@@ -87,25 +111,25 @@ pub simd fn Cutter.cut(
     @trim_borders()
   }
 
-  @points.publish(edit vertices)
+  @points.publish(made.first_point, edit made.points)
   for border in @borders {
     from = @points.output_index(border.from)
     to = @points.output_index(border.to)
-    cuts[border.plane].push(Edge { from, to, source: border.source })
+    made.edges.push((border.plane, Edge { from, to, source: border.source }))
   }
+
+  for head in 0..count { @add_pieces(head, edit made.pieces) }
 }
 
-// Visits what's left of the batch's triangle `at` after `cut`, as indexes of output vertices.
-pub inline fn Cutter.each_piece(self, at: Size, visit: fn([u32; 3])) {
-  var id = u32(at)
+// Adds what's left of one of the batch's triangles.
+inline fn Cutter.add_pieces(self, head: Size, edit visible: List<Triangle>) {
+  var id = u32(head)
   while id != no_piece {
     piece = @pieces[Int(id)]
     if @states[Int(id)] != gone {
-      visit([
-        @points.output_index(piece[0]),
-        @points.output_index(piece[1]),
-        @points.output_index(piece[2]),
-      ])
+      var corners = [u32(0); 3]
+      for k in 0..3 { corners[k] = @points.output_index(piece[k]) }
+      visible.push(Triangle { corners, source: piece[source_lane] })
     }
 
     id = piece[next_lane]

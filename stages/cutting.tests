@@ -11,19 +11,21 @@ fn cut_triangle(corners: [Vertex<1>; 3], planes: [Plane]) -> plain.Clipped<1> {
   group_planes(planes, edit groups)
   marks.mark(corners, planes)
   var vertices = corners[..marks.inside_count].list()
-  marks.copy_inside(corners, edit vertices)
+  marks.copy_inside(corners, 0, edit vertices)
 
-  var cutter = Cutter<1>.new(), cuts = List.filled(planes.size, List<Edge>())
+  var cutter = Cutter<1>.new(), made = Made<1>.new()
+  made.clear(vertices.size)
   cutter.load([0], corners, [0, 1, 2], marks)
-  cutter.cut(groups, edit vertices, edit cuts)
+  cutter.cut(groups, edit made)
+  vertices.extend(made.points)
 
-  var pieces = List<plain.Piece<1>>()
-  cutter.each_piece(0, ([a, b, c]) => {
-    piece = [vertices[Int(a)], vertices[Int(b)], vertices[Int(c)]]
-    pieces.push(plain.Piece { corners: piece, source: 0 })
+  pieces = made.pieces.map((Triangle { corners: [a, b, c], source }) => {
+    plain.Piece { corners: [vertices[Int(a)], vertices[Int(b)], vertices[Int(c)]], source }
   })
 
-  plain.Clipped { pieces, cuts: cuts.map(cut => cut.map(edge => segment(edge, vertices))) }
+  var cuts = List.filled(planes.size, List<plain.Segment<1>>())
+  for (plane, edge) in made.edges { cuts[plane].push(segment(edge, vertices)) }
+  plain.Clipped { pieces, cuts }
 }
 
 fn segment(edge: Edge, vertices: [Vertex<1>]) -> plain.Segment<1> {

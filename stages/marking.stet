@@ -2,11 +2,16 @@
 // each of the others goes.
 
 import masks
+import parallel
 import ../geometry { Plane, Problem, Vertex }
 
 // One vector measures this many vertices against a plane.
 const row_size = 16
 const block_size = 64
+
+// One thread marks or copies this many vertices at a time.
+pub const stretch_size = 8192
+const stretch_blocks = stretch_size / block_size
 
 // A vertex has a byte in each layer, with a bit for each plane that it's outside of. All the planes
 // after the first 31 share the last bit of the last layer.
@@ -54,7 +59,23 @@ pub fn Marks.mark<n>(edit self, vertices: [Vertex<n>], planes: [Plane]) fails Pr
     own = if layer == max_layers - 1 { rest } else { rest.first_items(layer_planes) }
     @layers[layer].grow_to(block_count * block_size, 0)
     edit codes = @layers[layer][..block_count * block_size]
-    is_finite &= mark_layer(vertices, own, layer == 0, edit codes, edit @blocks[..block_count])
+    edit blocks = @blocks[..block_count]
+    if vertices.size <= stretch_size {
+      is_finite &= mark_layer(vertices, own, layer == 0, edit codes, edit blocks)
+    } else {
+      var found = List.filled(vertices.size.ceil_div(stretch_size), true)
+      parallel.each_index(found.size, k => {
+        found[k] = mark_layer(
+          vertices.chunk_up_to(k, stretch_size),
+          own,
+          layer == 0,
+          edit codes.chunk_up_to(k, stretch_size),
+          edit blocks.chunk_up_to(k, stretch_blocks),
+        )
+      })
+
+      is_finite &= not found.has(false)
+    }
   }
 
   if not is_finite
@@ -156,11 +177,17 @@ simd fn count_inside(edit blocks: [Block]) -> Size {
   count
 }
 
-// Copies the vertices that are inside to `out`, in order.
-pub simd fn Marks.copy_inside<n>(self, vertices: [Vertex<n>], edit out: [Vertex<n>]) {
+// Copies the vertices of one stretch that are inside to `out`, in order.
+pub simd fn Marks.copy_inside<n>(
+  self,
+  vertices: [Vertex<n>],
+  stretch: Size,
+  edit out: [Vertex<n>],
+) {
+  run = vertices.chunk_up_to(stretch, stretch_size)
   var at = 0
-  for number, block in @blocks[..vertices.size.ceil_div(block_size)] {
-    own = vertices.chunk_up_to(number, block_size)
+  for number, block in @blocks[stretch * stretch_blocks..][..run.size.ceil_div(block_size)] {
+    own = run.chunk_up_to(number, block_size)
     if block.inside == u64.max_value() {
       out[at..at + block_size].copy_from(own)
       at += block_size

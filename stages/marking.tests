@@ -9,7 +9,7 @@ fn marked(xs: [F32], planes: [Plane]) -> (Marks, List<F32>) {
   var marks = Marks.new()
   marks.mark(vertices, planes)
   var inside = vertices[..marks.inside_count].list()
-  marks.copy_inside(vertices, edit inside)
+  marks.copy_inside(vertices, 0, edit inside)
   (marks, inside.map(vertex => vertex.position[0]))
 }
 

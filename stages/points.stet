@@ -108,12 +108,14 @@ pub inline fn Points.cut(
   u32(@all.size - 1)
 }
 
-// Appends the new points that are inside every plane to `vertices`.
-pub simd fn Points.publish(edit self, edit vertices: List<Vertex<n>>) fails Problem {
+// Appends the new points that are inside every plane to `vertices`, whose first item has
+// `first_index` in the output.
+pub simd fn Points.publish(edit self, first_index: Size, edit vertices: List<Vertex<n>>)
+    fails Problem {
   for edit point in @all[@corner_count..] {
     if point.mark == 0 {
-      if vertices.size >= max_count { fail :too_large }
-      point.mark = u32(vertices.size)
+      if first_index + vertices.size >= max_count { fail :too_large }
+      point.mark = u32(first_index + vertices.size)
       vertices.push(point.vertex)
     }
   }

@@ -26,7 +26,7 @@ fn edge(inside: Vertex<1>, outside: Vertex<1>) -> Points<1> {
 
 fn published(edit points: Points<1>) -> List<Vertex<1>> {
   var vertices = List<Vertex<1>>()
-  points.publish(edit vertices)
+  points.publish(0, edit vertices)
   vertices
 }
 

@@ -29,3 +29,19 @@ test "scenes of several batches" {
   scene.planes = clipper.view_planes(:minus_one_to_one).list()
   expect_as_plain(edit reused, scene)
 }
+
+// The lists of a large result keep their old items until they're overwritten.
+test "meshes that are shared among threads, with small ones in between" {
+  var rng = random.new(2), reused = Clipper<4>.new()
+  large = if each(true, false) {
+    scenes.torus(edit rng, 92)
+  } else {
+    scenes.scattered(edit rng, 8300, 1.2, 0.05)
+  }
+
+  view = clipper.view_planes(:minus_one_to_one).list()
+  for planes in [view[..1].list(), view, []] {
+    expect_as_plain(edit reused, Scene { ..large, planes })
+    expect_as_plain(edit reused, any_scene(u64(planes.size)))
+  }
+}

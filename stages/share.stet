@@ -1,0 +1,133 @@
+// A run of a mesh's triangles that one thread sorts and cuts. Once every share knows how much it
+// has, each one writes its own part of the result.
+
+import ../geometry { Edge, Problem, Vertex }
+import ./cutting { Cutter, Made, Triangle }
+import ./distances { PlaneGroup }
+import ./marking { Marks }
+import ./sorting { Sorted, block_size, each_bit }
+
+// The crossing triangles among this many are cut together, so that their queues stay cached. Shares
+// are made of whole batches, so the result doesn't depend on how a mesh is shared out.
+pub const batch_size = 512
+
+pub type Share<n> {
+  // The number of the share's first triangle.
+  first: u32,
+  pub readonly sorted: Sorted,
+  cutter: Cutter<n>,
+  pub readonly made: Made<n>,
+}
+
+pub fn Share.new() -> Share<n> {
+  Share { first: 0, sorted: Sorted.new(), cutter: Cutter.new(), made: Made.new() }
+}
+
+// Takes the triangles from `start` up to `end`.
+pub fn Share.sort(edit self, indices: [u32], start: Size, end: Size, marks: Marks) fails Problem {
+  @first = u32(start)
+  @sorted.sort(indices[3 * start..3 * end], @first, marks)
+}
+
+pub fn Share.cut(
+  edit self,
+  vertices: [Vertex<n>],
+  indices: [u32],
+  marks: Marks,
+  groups: [PlaneGroup],
+) fails Problem {
+  @made.clear(marks.inside_count)
+  var rest = @sorted.crossing[..]
+  while rest.first() is some(first) {
+    count = rest.find_where(source => source / batch_size != first / batch_size) else rest.size
+    @cutter.load(rest[..count], vertices, indices, marks)
+    @cutter.cut(groups, edit @made)
+    rest = rest[count..]
+  }
+}
+
+pub fn Share.triangle_count(self) -> Size { @sorted.kept_count + @made.pieces.size }
+
+// Visits the visible triangles in their sources' order. Kept ones come as a mask of the block that
+// starts at a given triangle. Each function also gets the place of its first triangle in the share.
+inline fn Share.merge(
+  self,
+  edit out: [u32],
+  write_kept: fn(edit [u32], Int, u32, u64),
+  write_piece: fn(edit [u32], Int, Triangle),
+) {
+  pieces = @made.pieces[..]
+  var next = 0, at = 0
+  for number, kept in @sorted.kept {
+    start = @first + u32(number * block_size)
+    var left = kept
+    loop {
+      is_last = next == pieces.size or pieces[next].source - start >= block_size
+      earlier = if is_last { left } else { left & ((u64(1) << (pieces[next].source - start)) - 1) }
+      if earlier != 0 { write_kept(edit out, at, start, earlier) }
+      at += earlier.count_ones()
+      if is_last { break }
+
+      left ^= earlier
+      write_piece(edit out, at, pieces[next])
+      at += 1
+      next += 1
+    }
+  }
+}
+
+pub simd fn Share.write_sources(self, edit sources: [u32]) {
+  @merge(
+    edit sources,
+    (edit out, at, start, kept) => {
+      if kept == u64.max_value() {
+        for k, edit source in out[at..at + block_size] { source = start +% u32(k) }
+      } else {
+        var to = at
+        each_bit(kept, k => {
+          out[to] = start + u32(k)
+          to += 1
+        })
+      }
+    },
+    (edit out, at, piece) => { out[at] = piece.source },
+  )
+}
+
+// `earlier` is the number of new points that the shares before this one made.
+pub simd fn Share.write_indices(
+  self,
+  indices: [u32],
+  marks: Marks,
+  earlier: u32,
+  edit visible: [u32],
+) {
+  @merge(
+    edit visible,
+    (edit out, at, start, kept) => {
+      block = indices[3 * Int(start)..]
+      if kept == u64.max_value() {
+        for k, edit index in out[3 * at..3 * (at + block_size)] { index = marks.rank(block[k]) }
+      } else {
+        var to = at
+        each_bit(kept, k => {
+          for corner in 0..3 { out[3 * to + corner] = marks.rank(block[3 * k + corner]) }
+          to += 1
+        })
+      }
+    },
+    (edit out, at, piece) => {
+      for corner in 0..3 {
+        out[3 * at + corner] = @made.placed(piece.corners[corner], earlier)
+      }
+    },
+  )
+}
+
+pub fn Share.add_edges(self, earlier: u32, edit cuts: [List<Edge>]) {
+  for (plane, edge) in @made.edges {
+    from = @made.placed(edge.from, earlier)
+    to = @made.placed(edge.to, earlier)
+    cuts[plane].push(Edge { ..edge, from, to })
+  }
+}
