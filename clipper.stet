@@ -8,9 +8,11 @@ pub module
 
 import parallel
 import ./geometry
+import ./stages/bounds { place }
 import ./stages/distances { PlaneGroup, group_planes }
 import ./stages/marking { Marks, stretch_size }
 import ./stages/share { Share, batch_size }
+import ./stages/sorting { check_indices }
 
 pub type Vertex<n> = geometry.Vertex<n>
 pub type Plane = geometry.Plane
@@ -112,6 +114,24 @@ fn Work.clip(
   if planes.find_where(plane => not plane.is_finite()) is some(bad) { fail :bad_plane(bad) }
 
   group_planes(planes, edit @groups)
+  resize(edit visible.cuts, planes.size, [])
+  for edit cut in visible.cuts { cut.clear() }
+
+  if max(count, vertices.size) <= most_sorted_alone {
+    placement = place(vertices, @groups, indices)
+    if placement is not :unknown {
+      check_indices(indices, vertices.size)
+      visible.clear()
+      if placement is :inside {
+        visible.keep_all(vertices, indices)
+      } else {
+        visible.counts.discarded = count
+      }
+
+      return
+    }
+  }
+
   @marks.mark(vertices, planes)
   share_count = @sort_and_cut(vertices, indices)
   shares = @shares[..share_count]
@@ -148,13 +168,26 @@ fn Work.clip(
     shares[k].write_indices(indices, @marks, u32(@point_bounds[k]), edit part)
   })
 
-  resize(edit visible.cuts, planes.size, [])
-  for edit cut in visible.cuts { cut.clear() }
   for k, share in shares { share.add_edges(u32(@point_bounds[k]), edit visible.cuts) }
 
   kept = shares.sum(share => share.sorted.kept_count)
   crossing = shares.sum(share => share.sorted.crossing.size)
   visible.counts = Counts { kept, discarded: count - kept - crossing, crossing }
+}
+
+fn Visible.clear(edit self) {
+  @vertices.clear()
+  @indices.clear()
+  @sources.clear()
+  @counts = Counts {}
+}
+
+simd fn Visible.keep_all(edit self, vertices: [Vertex<n>], indices: [u32]) {
+  @vertices.extend(vertices)
+  @indices.extend(indices)
+  count = u32(indices.size / 3)
+  for source in 0..count { @sources.push(u32(source)) }
+  @counts.kept = count
 }
 
 // Returns the number of shares that it used.

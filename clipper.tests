@@ -57,6 +57,7 @@ test "bad input is refused with a reason" {
   expect clip(corners, [0, 1, 2], [right_of_zero, nowhere]) fails :bad_plane(1)
   expect clip([corners[0], vertex(0, F32.nan(), 0)], [], []) fails :bad_position(1)
   expect clip(corners, [0, 1, 2, 1, 4, 2], []) fails :bad_index(1)
+  expect clip(corners[..1], [0, 0, 0, 0, 1, 0], [right_of_zero]) fails :bad_index(1)
   expect clip(List<Vertex<1>>(), [0, 0, 0], []) fails :bad_index(0)
 }
 

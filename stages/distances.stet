@@ -42,6 +42,26 @@ pub inline fn PlaneGroup.measure(self, position: [F32; 4]) -> Distances {
   distances
 }
 
+// Returns the distances of the corners of a box that `pick` prefers, which is one corner for each
+// plane. The sum has to be grouped as `measure`'s is.
+pub inline fn PlaneGroup.extreme(
+  self,
+  start: [F32; 4],
+  end: [F32; 4],
+  pick: fn(F32, F32) -> F32,
+) -> Distances {
+  var distances = [F32(0); group_size]
+  for k in 0..group_size {
+    x = pick(@x[k] * start[0], @x[k] * end[0])
+    y = pick(@y[k] * start[1], @y[k] * end[1])
+    z = pick(@z[k] * start[2], @z[k] * end[2])
+    w = pick(@w[k] * start[3], @w[k] * end[3])
+    distances[k] = (x + y) + (z + w)
+  }
+
+  distances
+}
+
 // Returns a bit for each plane of the group that the position is outside of.
 pub inline fn outside_bits(distances: Distances) -> u32 {
   claim result < 1 << group_size

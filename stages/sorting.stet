@@ -65,6 +65,12 @@ inline fn look_up(block: [u32], layer: [u8], edit codes: Codes) -> Bool {
   true
 }
 
+pub simd fn check_indices(indices: [u32], vertex_count: Size) fails Problem {
+  var highest: u32 = 0
+  for index in indices { highest = max(highest, index) }
+  if indices.size > 0 and highest >= vertex_count { fail first_bad_index(indices, 0, vertex_count) }
+}
+
 fn first_bad_index(indices: [u32], first: Int, vertex_count: Size) -> Problem {
   bad = indices.find_where(index => index >= vertex_count) else panic("one of the indices is bad")
   :bad_index(first + bad / 3)

@@ -1,6 +1,6 @@
 // The package gives the plain version's answers, bit for bit.
 
-import clipper { Clipper }
+import clipper { Clipper, Counts, Plane, Vertex }
 import random
 import ./comparing { difference, spelled_out }
 import ./plain
@@ -10,12 +10,52 @@ fn expect_as_plain(edit reused: Clipper<4>, scene: Scene) {
   visible = reused.clip(scene.vertices, scene.indices, scene.planes)
   expected = plain.clip(scene.vertices, scene.indices, scene.planes)
   expect difference(spelled_out(visible), expected) == none
+  expect visible.counts == counted(scene)
+
+  inside = scene.vertices.filter(vertex => not scene.planes.any(plane => is_outside(vertex, plane)))
+  expect visible.vertices.starts_with(inside)
+}
+
+fn is_outside(vertex: Vertex<4>, plane: Plane) -> Bool {
+  [x, y, z, w] = vertex.position
+  (plane.x * x + plane.y * y) + (plane.z * z + plane.w * w) < 0.0
+}
+
+// The counts that NOTES.md describes.
+fn counted(scene: Scene) -> Counts {
+  var counts = Counts {}
+  for triangle in scene.indices.chunks(3) {
+    corners = triangle.map(index => scene.vertices[Int(index)])
+    outside = scene.planes.map(plane => corners.count(corner => is_outside(corner, plane)))
+    if outside.all(count => count == 0) {
+      counts.kept += 1
+    } else if outside.first_items(31).has(3) {
+      counts.discarded += 1
+    } else {
+      counts.crossing += 1
+    }
+  }
+
+  counts
 }
 
 test "small scenes, one after another in the same clipper" (first: u64, second: u64) {
   var reused = Clipper<4>.new()
   expect_as_plain(edit reused, any_scene(first))
   expect_as_plain(edit reused, any_scene(second))
+}
+
+// Here the box around a mesh is often clear of every plane, or only just not.
+test "scenes that are shrunk and moved" (seed: u64) {
+  var rng = random.new(seed), reused = Clipper<4>.new(), scene = any_scene(seed)
+  scale = [F32(0), 1e-7, 0.01, 0.2][rng.below(4)]
+  place = List.filled_by(3, _ => F32(rng.between(-3, 3)) / 2.0)
+  expect_as_plain(edit reused, scene)
+  for edit vertex in scene.vertices {
+    for k in 0..3 { vertex.position[k] = place[k] + scale * vertex.position[k] }
+  }
+
+  expect_as_plain(edit reused, scene)
 }
 
 test "scenes of several batches" {
