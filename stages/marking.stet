@@ -3,7 +3,7 @@
 
 import masks
 import parallel
-import ../geometry { Plane, Problem, Vertex }
+import ../geometry { Plane, Problem, Vertex, max_count }
 
 // One vector measures this many vertices against a plane.
 const row_size = 16
@@ -20,7 +20,9 @@ const layer_planes = 8
 const last_bit: u8 = 0x80
 
 // A bit for each of 64 vertices that's inside, and the number of earlier ones that are.
-type Block { inside: u64 = 0, before: u32 = 0 }
+type Block { inside: u64 = 0, before: Rank = 0 }
+
+type Rank = Int where 0 <= it <= max_count
 
 // The lists never shrink, so that a large mesh after a small one doesn't have to fill them again.
 pub type Marks {
@@ -43,7 +45,29 @@ pub inline fn single_planes(layer: Int) -> u8 {
 // Returns the number of earlier vertices that are inside, which is an inside one's output index.
 pub inline fn Marks.rank(self, vertex: u32) -> u32 {
   block = @blocks[Int(vertex) / block_size]
-  block.before + u32((block.inside & ((u64(1) << (vertex & 63)) - 1)).count_ones())
+  u32(block.before + (block.inside & ((u64(1) << (vertex & 63)) - 1)).count_ones())
+}
+
+// If the vertices from `low` to `high` are all inside, their indexes all go down by the same amount
+// in the output, which this returns.
+pub inline fn Marks.shift(self, low: u32, high: u32) -> u32? {
+  first = @rank(low)
+  is_last_inside = (@blocks[Int(high) / block_size].inside >> (high & 63)) & 1 == 1
+  if is_last_inside & (@rank(high) - first == high - low) { low - first } else { none }
+}
+
+// Returns whether the vertices from `low` to `high` are all outside a plane of the first layer.
+pub inline fn Marks.are_outside(self, low: u32, high: u32, plane_bit: u8) -> Bool {
+  for at in Int(low)..=Int(high) by block_size {
+    // This can reach into the layer's padding.
+    codes = @layers[0][at..at + block_size]
+    if masks.bitmask_x64(k => codes[k] & plane_bit == 0).trailing_zeros()
+        <= min(Int(high) - at, block_size - 1) {
+      return false
+    }
+  }
+
+  true
 }
 
 pub fn Marks.mark<n>(edit self, vertices: [Vertex<n>], planes: [Plane]) fails Problem {
@@ -57,7 +81,7 @@ pub fn Marks.mark<n>(edit self, vertices: [Vertex<n>], planes: [Plane]) fails Pr
   for layer in 0..@layer_count {
     rest = if planes.is_empty() { keep_all[..] } else { planes[layer * layer_planes..] }
     own = if layer == max_layers - 1 { rest } else { rest.first_items(layer_planes) }
-    @layers[layer].grow_to(block_count * block_size, 0)
+    @layers[layer].grow_to((block_count + 1) * block_size, 0)
     edit codes = @layers[layer][..block_count * block_size]
     edit blocks = @blocks[..block_count]
     if vertices.size <= stretch_size {
@@ -168,10 +192,10 @@ inline fn mark_row<n>(
 }
 
 simd fn count_inside(edit blocks: [Block]) -> Size {
-  var count: u32 = 0
+  var count: Rank = 0
   for edit block in blocks {
     block.before = count
-    count += u32(block.inside.count_ones())
+    count += block.inside.count_ones()
   }
 
   count

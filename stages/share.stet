@@ -5,7 +5,7 @@ import ../geometry { Edge, Problem, Vertex }
 import ./cutting { Cutter, Made, Triangle }
 import ./distances { PlaneGroup }
 import ./marking { Marks }
-import ./sorting { Sorted, block_size, each_bit }
+import ./sorting { Kept, Sorted, block_indices, block_size, each_bit }
 
 // The crossing triangles among this many are cut together, so that their queues stay cached. Shares
 // are made of whole batches, so the result doesn't depend on how a mesh is shared out.
@@ -53,18 +53,21 @@ pub fn Share.triangle_count(self) -> Size { @sorted.kept_count + @made.pieces.si
 inline fn Share.merge(
   self,
   edit out: [u32],
-  write_kept: fn(edit [u32], Int, u32, u64),
+  write_kept: fn(edit [u32], Int, u32, Kept),
   write_piece: fn(edit [u32], Int, Triangle),
 ) {
   pieces = @made.pieces[..]
   var next = 0, at = 0
   for number, kept in @sorted.kept {
     start = @first + u32(number * block_size)
-    var left = kept
+    var left = kept.mask
     loop {
       is_last = next == pieces.size or pieces[next].source - start >= block_size
       earlier = if is_last { left } else { left & ((u64(1) << (pieces[next].source - start)) - 1) }
-      if earlier != 0 { write_kept(edit out, at, start, earlier) }
+      if earlier != 0 {
+        write_kept(edit out, at, start, Kept { ..kept, mask: earlier })
+      }
+
       at += earlier.count_ones()
       if is_last { break }
 
@@ -80,11 +83,11 @@ pub simd fn Share.write_sources(self, edit sources: [u32]) {
   @merge(
     edit sources,
     (edit out, at, start, kept) => {
-      if kept == u64.max_value() {
+      if kept.mask == u64.max_value() {
         for k, edit source in out[at..at + block_size] { source = start +% u32(k) }
       } else {
         var to = at
-        each_bit(kept, k => {
+        each_bit(kept.mask, k => {
           out[to] = start + u32(k)
           to += 1
         })
@@ -106,12 +109,25 @@ pub simd fn Share.write_indices(
     edit visible,
     (edit out, at, start, kept) => {
       block = indices[3 * Int(start)..]
-      if kept == u64.max_value() {
-        for k, edit index in out[3 * at..3 * (at + block_size)] { index = marks.rank(block[k]) }
-      } else {
-        var to = at
-        each_bit(kept, k => {
-          for corner in 0..3 { out[3 * to + corner] = marks.rank(block[3 * k + corner]) }
+      var to = at
+      match kept.layout {
+        :shifted(shift) => {
+          from = block[..block_indices]
+          edit corners = out[3 * at..][..block_indices]
+          for k in 0..block_indices {
+            corners[k] = from[k] -% if from[k] < shift.pivot { shift.low } else { shift.high }
+          }
+        }
+        :in_order(lowest) => each_bit(kept.mask, k => {
+          first = marks.rank(lowest + u32(3 * k))
+          edit corners = out[3 * to..3 * to + 3]
+          for corner in 0..3 { corners[corner] = first + u32(corner) }
+          to += 1
+        })
+        :any => each_bit(kept.mask, k => {
+          from = block[3 * k..3 * k + 3]
+          edit corners = out[3 * to..3 * to + 3]
+          for corner in 0..3 { corners[corner] = marks.rank(from[corner]) }
           to += 1
         })
       }

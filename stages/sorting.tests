@@ -39,7 +39,10 @@ fn sorted(indices: [u32], first: u32) -> Sorted {
 
 fn Sorted.kept_places(self) -> List<Int> {
   var places = List<Int>()
-  for number, mask in @kept { each_bit(mask, at => places.push(number * block_size + at)) }
+  for number, kept in @kept {
+    each_bit(kept.mask, at => places.push(number * block_size + at))
+  }
+
   places
 }
 
@@ -97,4 +100,66 @@ test "the first triangle with a bad index is named" {
   indices[3 * earlier + each(12, 14)] = each(8, 1 << 31, u32.max_value())
   indices[3 * earlier + 29] = 9
   expect sorted(indices, 50) fails :bad_index(triangle) and triangle == earlier + 54
+}
+
+// Vertex k is outside the first plane if `sides[k]` has bit 0, and the second if it has bit 1.
+fn marks_of(sides: [u8]) -> Marks {
+  vertices = sides.map(side => Vertex<0> {
+    position: [-F32(side & 1), -F32(side & 2), 0.0, 1.0],
+    attributes: [],
+  })
+
+  var marks = Marks.new()
+  marks.mark(vertices, [
+    Plane { x: 1.0, y: 0.0, z: 0.0, w: 0.0 },
+    Plane { x: 0.0, y: 1.0, z: 0.0, w: 0.0 },
+  ])
+  marks
+}
+
+// One block of a strip between two rows of vertices.
+fn strip(low: u32, high: u32) -> List<u32> {
+  List
+    .filled_by(block_size / 2, k => u32(k))
+    .flat_map(k => [low + k, high + k, high + k + 1, low + k, high + k + 1, low + k + 1])
+}
+
+fn sorted_by(sides: [u8], indices: [u32]) -> Sorted {
+  var groups = Sorted.new()
+  groups.sort(indices, 0, marks_of(sides))
+  groups
+}
+
+test "a strip that's inside is shifted past the vertices that are left out" {
+  sides = List.filled_by(300, k => u8(k < 3 or 36 <= k < 200 or k > 232))
+  layout = Layout.shifted(Shift { pivot: 102, low: 3, high: 167 })
+  expect sorted_by(sides, strip(3, 200)).kept == [Kept { mask: u64.max_value(), layout }]
+}
+
+test "no shortcut for a whole block misses one vertex that's on another side" {
+  indices = match each(0..4) {
+    0 => strip(40, 120)
+    1 => strip(50, 60)
+    2 => List.filled_by(block_indices, k => u32(k + 5))
+    else => List.filled_by(block_indices, k => u32(if k == 100 { 7 } else { k + 5 }))
+  }
+
+  var sides = List.filled(197, u8(each(0, 1, 3)))
+  sides[each(0..197)] = each(0, 2)
+
+  var kept = List<Int>(), crossing = List<u32>()
+  for at in 0..block_size {
+    [a, b, c] = indices.chunk(at, 3).map(index => sides[Int(index)]) else panic("it's a triangle")
+    if a | b | c == 0 { kept.push(at) } else if a & b & c == 0 { crossing.push(u32(at)) }
+  }
+
+  groups = sorted_by(sides, indices)
+  expect groups.kept_places() == kept and groups.crossing == crossing
+}
+
+test "nor does one miss a bad index" {
+  sides = List.filled(block_indices, u8(each(0, 1)))
+  expect sorted_by(sides, List.filled_by(block_indices, k => u32(k + 1))) fails :bad_index(63)
+  expect sorted_by(sides, List.filled_by(block_indices, k => u32(k) -% 1)) fails :bad_index(0)
+  expect sorted_by(sides, strip(0, 161)) fails :bad_index(60)
 }
