@@ -1,3 +1,5 @@
+import ./stages/marking { stretch_size }
+import ./stages/share { batch_size }
 import ./tests/comparing { difference, spelled_out }
 import ./tests/plain
 
@@ -81,7 +83,7 @@ test "a clip that fails partway doesn't affect the next one" {
 }
 
 test "in a mesh that's shared among threads, the first fault is named" {
-  var vertices = corners.repeat(stretch_size), indices = [u32(0), 1, 2].repeat(20_000)
+  var vertices = corners.repeat(2 * stretch_size), indices = [u32(0), 1, 2].repeat(20_000)
   indices[3 * 9000 + 1] = u32(vertices.size)
   indices[3 * 15_000] = u32.max_value()
   expect clip(vertices, indices, [right_of_zero]) fails :bad_index(9000)

@@ -4,6 +4,8 @@
 // in space, w is 1.
 pub data Vertex<n> { position: [F32; 4], attributes: [F32; n] }
 
+pub inline fn blank_vertex<n>() -> Vertex<n> { Vertex { position: [0.0; 4], attributes: [0.0; n] } }
+
 // A position is outside the plane if its dot product with these four numbers is negative. A
 // position on the plane counts as inside. The normal `(x, y, z)` needn't have length 1.
 pub data Plane { x: F32, y: F32, z: F32, w: F32 }

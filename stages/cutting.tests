@@ -9,9 +9,8 @@ const above_zero = Plane { x: 0.0, y: 1.0, z: 0.0, w: 0.0 }
 fn cut_triangle(corners: [Vertex<1>; 3], planes: [Plane]) -> plain.Clipped<1> {
   var groups = List<PlaneGroup>(), marks = Marks.new()
   group_planes(planes, edit groups)
-  marks.mark(corners, planes)
-  var vertices = corners[..marks.inside_count].list()
-  marks.copy_inside(corners, 0, edit vertices)
+  var vertices = List<Vertex<1>>()
+  marks.mark(corners, planes, edit vertices)
 
   var cutter = Cutter<1>.new(), made = Made<1>.new()
   made.clear(vertices.size)

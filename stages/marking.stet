@@ -3,15 +3,19 @@
 
 import masks
 import parallel
-import ../geometry { Plane, Problem, Vertex, max_count }
+import ../geometry { Plane, Problem, Vertex, blank_vertex, max_count }
+import ./threads { set_bounds, write_parts }
 
 // One vector measures this many vertices against a plane.
 const row_size = 16
 const block_size = 64
 
 // One thread marks or copies this many vertices at a time.
-pub const stretch_size = 8192
+pub const stretch_size = 4096
 const stretch_blocks = stretch_size / block_size
+
+// This many are marked, and then copied while they're still in the cache.
+const wave_size = 32 * stretch_size
 
 // A vertex has a byte in each layer, with a bit for each plane that it's outside of. All the planes
 // after the first 31 share the last bit of the last layer.
@@ -28,6 +32,7 @@ type Rank = Int where 0 <= it <= max_count
 pub type Marks {
   layers: [List<u8>; max_layers] = [[], [], [], []],
   blocks: List<Block> = [],
+  bounds: List<Int> = [],
   pub readonly layer_count: Int where 1 <= it <= max_layers = 1,
   pub readonly vertex_count: Size = 0,
   pub readonly inside_count: Size = 0,
@@ -70,27 +75,60 @@ pub inline fn Marks.are_outside(self, low: u32, high: u32, plane_bit: u8) -> Boo
   true
 }
 
-pub fn Marks.mark<n>(edit self, vertices: [Vertex<n>], planes: [Plane]) fails Problem {
+// Marks the vertices, and copies those that are inside to the start of `inside`, in order.
+pub fn Marks.mark<n>(
+  edit self,
+  vertices: [Vertex<n>],
+  planes: [Plane],
+  edit inside: List<Vertex<n>>,
+) fails Problem {
   block_count = vertices.size.ceil_div(block_size)
-  @blocks.grow_to(block_count, Block {})
   @vertex_count = vertices.size
+  @inside_count = 0
   @layer_count = planes.size.ceil_div(layer_planes).clamp(1, max_layers)
+  @blocks.grow_to(block_count, Block {})
+  for edit layer in @layers[..@layer_count] { layer.grow_to((block_count + 1) * block_size, 0) }
 
-  // With no planes, positions are still measured, so that one that isn't finite is noticed.
+  for start in 0..vertices.size by wave_size {
+    wave = vertices[start..].first_items(wave_size)
+    if not @mark_wave(wave, start, planes) {
+      bad = wave.find_where(vertex => not is_measurable(vertex.position, planes))
+      if bad is some(at) { fail :bad_position(start + at) }
+    }
+
+    edit blocks = @blocks[start / block_size..][..wave.size.ceil_div(block_size)]
+    first = @inside_count
+    @inside_count = count_inside(first, edit blocks)
+
+    @bounds.clear()
+    for at in 0..blocks.size by stretch_blocks { @bounds.push(blocks[at].before) }
+    @bounds.push(@inside_count)
+    write_parts(edit inside, @bounds, blank_vertex<n>(), (k, edit part) => {
+      copy_inside(
+        wave.chunk_up_to(k, stretch_size),
+        blocks.chunk_up_to(k, stretch_blocks),
+        edit part,
+      )
+    })
+  }
+}
+
+// Returns false if a distance may not be finite.
+fn Marks.mark_wave<n>(edit self, wave: [Vertex<n>], start: Size, planes: [Plane]) -> Bool {
+  edit blocks = @blocks[start / block_size..][..wave.size.ceil_div(block_size)]
   var is_finite = true
   for layer in 0..@layer_count {
+    // With no planes, positions are still measured, so that one that isn't finite is noticed.
     rest = if planes.is_empty() { keep_all[..] } else { planes[layer * layer_planes..] }
     own = if layer == max_layers - 1 { rest } else { rest.first_items(layer_planes) }
-    @layers[layer].grow_to((block_count + 1) * block_size, 0)
-    edit codes = @layers[layer][..block_count * block_size]
-    edit blocks = @blocks[..block_count]
-    if vertices.size <= stretch_size {
-      is_finite &= mark_layer(vertices, own, layer == 0, edit codes, edit blocks)
+    edit codes = @layers[layer][start..][..blocks.size * block_size]
+    if wave.size <= stretch_size {
+      is_finite &= mark_layer(wave, own, layer == 0, edit codes, edit blocks)
     } else {
-      var found = List.filled(vertices.size.ceil_div(stretch_size), true)
-      parallel.each_index(found.size, k => {
+      var found = [true; wave_size / stretch_size]
+      parallel.each_index(wave.size.ceil_div(stretch_size), k => {
         found[k] = mark_layer(
-          vertices.chunk_up_to(k, stretch_size),
+          wave.chunk_up_to(k, stretch_size),
           own,
           layer == 0,
           edit codes.chunk_up_to(k, stretch_size),
@@ -102,12 +140,7 @@ pub fn Marks.mark<n>(edit self, vertices: [Vertex<n>], planes: [Plane]) fails Pr
     }
   }
 
-  if not is_finite
-      and vertices.find_where(vertex => not is_measurable(vertex.position, planes)) is some(bad) {
-    fail :bad_position(bad)
-  }
-
-  @inside_count = count_inside(edit @blocks[..block_count])
+  is_finite
 }
 
 const keep_all = [Plane { x: 0.0, y: 0.0, z: 0.0, w: 0.0 }]
@@ -137,6 +170,7 @@ simd fn mark_layer<n>(
     edit own_codes = codes.chunk(number, block_size)
     var inside: u64 = 0, at = 0
     while at + row_size <= own.size {
+      for k in 0..row_size { own.prefetch(at + k + 96) }
       inside |= mark_row(
         own[at..at + row_size],
         planes,
@@ -191,8 +225,8 @@ inline fn mark_row<n>(
   masks.bitmask_x16(k => outside[k] == 0)
 }
 
-simd fn count_inside(edit blocks: [Block]) -> Size {
-  var count: Rank = 0
+simd fn count_inside(earlier: Rank, edit blocks: [Block]) -> Size {
+  var count = earlier
   for edit block in blocks {
     block.before = count
     count += block.inside.count_ones()
@@ -201,17 +235,10 @@ simd fn count_inside(edit blocks: [Block]) -> Size {
   count
 }
 
-// Copies the vertices of one stretch that are inside to `out`, in order.
-pub simd fn Marks.copy_inside<n>(
-  self,
-  vertices: [Vertex<n>],
-  stretch: Size,
-  edit out: [Vertex<n>],
-) {
-  run = vertices.chunk_up_to(stretch, stretch_size)
+simd fn copy_inside<n>(vertices: [Vertex<n>], blocks: [Block], edit out: [Vertex<n>]) {
   var at = 0
-  for number, block in @blocks[stretch * stretch_blocks..][..run.size.ceil_div(block_size)] {
-    own = run.chunk_up_to(number, block_size)
+  for number, block in blocks {
+    own = vertices.chunk_up_to(number, block_size)
     if block.inside == u64.max_value() {
       out[at..at + block_size].copy_from(own)
       at += block_size

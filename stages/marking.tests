@@ -6,10 +6,8 @@ fn walls(count: Size) -> List<Plane> {
 // Returns the marks of vertices along the x axis, and the x of each one that was copied.
 fn marked(xs: [F32], planes: [Plane]) -> (Marks, List<F32>) {
   vertices = xs.map(x => Vertex<0> { position: [x, 0.0, 0.0, 1.0], attributes: [] })
-  var marks = Marks.new()
-  marks.mark(vertices, planes)
-  var inside = vertices[..marks.inside_count].list()
-  marks.copy_inside(vertices, 0, edit inside)
+  var marks = Marks.new(), inside = List<Vertex<0>>()
+  marks.mark(vertices, planes, edit inside)
   (marks, inside.map(vertex => vertex.position[0]))
 }
 
@@ -54,4 +52,15 @@ test "a distance that overflows is refused" {
 
 test "distances that are only too large to add up are accepted" {
   expect marked(List.filled(40, F32.max_value()), walls(2)).1.size == 40
+}
+
+test "indexes and faults are counted on from one wave to the next" {
+  var xs =
+    List.filled_by(wave_size + stretch_size + 5, i => F32(if i % 1000 < 700 { i } else { -1 }))
+  (marks, inside) = marked(xs, walls(1))
+  expect inside == xs.filter(x => x >= 0.0)
+  expect inside[Int(marks.rank(135_100))] == 135_100.0
+
+  xs[135_170] = F32.nan()
+  expect marked(xs, walls(1)) fails :bad_position(135_170)
 }

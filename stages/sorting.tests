@@ -20,11 +20,12 @@ fn sample_marks() -> Marks {
   planes[31].z = 1.0
   planes[30].w = 1.0
 
-  var marks = Marks.new()
-  marks.mark(places.map(position => Vertex<0> { position, attributes: [] }), planes) catch _ {
-    panic("the places are finite")
-  }
+  marked(places.map(position => Vertex<0> { position, attributes: [] }), planes)
+}
 
+fn marked(vertices: [Vertex<0>], planes: [Plane]) -> Marks {
+  var marks = Marks.new(), inside = List<Vertex<0>>()
+  marks.mark(vertices, planes, edit inside) catch _ { panic("the positions are finite") }
   marks
 }
 
@@ -109,12 +110,10 @@ fn marks_of(sides: [u8]) -> Marks {
     attributes: [],
   })
 
-  var marks = Marks.new()
-  marks.mark(vertices, [
+  marked(vertices, [
     Plane { x: 1.0, y: 0.0, z: 0.0, w: 0.0 },
     Plane { x: 0.0, y: 1.0, z: 0.0, w: 0.0 },
   ])
-  marks
 }
 
 // One block of a strip between two rows of vertices.
