@@ -126,7 +126,7 @@ fn Work.write_wave(edit self, count: Size, indices: [u32], edit visible: Visible
     edit visible.vertices,
     @point_bounds,
     blank_vertex<n>(),
-    (k, edit part) => part.copy_from(shares[k].made.points),
+    (k, edit part) => part.copy_from(shares[k].made.points.items()),
   )
 
   @triangle_count =

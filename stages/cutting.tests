@@ -14,11 +14,10 @@ fn cut_triangle(corners: [Vertex<1>; 3], planes: [Plane]) -> plain.Clipped<1> {
 
   var cutter = Cutter<1>.new(), made = Made<1>.new()
   made.clear(vertices.size)
-  cutter.load([0], corners, [0, 1, 2], marks)
-  cutter.cut(groups, edit made)
-  vertices.extend(made.points)
+  cutter.cut([0], corners, [0, 1, 2], marks, groups, edit made)
+  vertices.extend(made.points.items())
 
-  pieces = made.pieces.map((Triangle { corners: [a, b, c], source }) => {
+  pieces = made.pieces.items().map((Triangle { corners: [a, b, c], source }) => {
     plain.Piece { corners: [vertices[Int(a)], vertices[Int(b)], vertices[Int(c)]], source }
   })
 

@@ -10,9 +10,8 @@ pub const first_bits_lane = 4
 // The number of the triangle that the piece came from.
 pub const source_lane = 3
 
-// The next piece of the same source, or `no_piece`.
+// The piece that comes after this one in the output.
 pub const next_lane = 7
-pub const no_piece = u32.max_value()
 
 // A bit for each corner that's outside a plane.
 pub type CornerMask = u32 where it < 8

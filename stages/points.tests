@@ -9,25 +9,26 @@ fn vertex(x: F32, y: F32, shade: F32) -> Vertex<1> {
   Vertex { position: [x, y, 0.0, 1.0], attributes: [shade] }
 }
 
-fn Points.measure_planes(edit self, planes: [Plane]) {
+fn group_of(planes: [Plane]) -> PlaneGroup {
   var groups = List<PlaneGroup>()
   group_planes(planes, edit groups)
-  @measure(groups[0])
+  groups[0]
 }
 
 // Returns points 0 and 1, measured against x >= 0 and then y >= 0.
 fn edge(inside: Vertex<1>, outside: Vertex<1>) -> Points<1> {
   var points = Points<1>.new()
-  _ = points.add_corner(inside, 0)
-  _ = points.add_corner(outside, 1)
-  points.measure_planes([right_of_zero, above_zero])
+  points.clear(2)
+  _ = points.add_corner(inside, 0, group_of([right_of_zero, above_zero]))
+  _ = points.add_corner(outside, 1, group_of([right_of_zero, above_zero]))
+  points.reserve(1)
   points
 }
 
 fn published(edit points: Points<1>) -> List<Vertex<1>> {
-  var vertices = List<Vertex<1>>()
+  var vertices = Queue<Vertex<1>>.new()
   points.publish(0, edit vertices)
-  vertices
+  vertices.items().list()
 }
 
 fn meeting(inside: Vertex<1>, outside: Vertex<1>) -> List<Vertex<1>> {
@@ -43,7 +44,7 @@ test "a cut blends the position and the attributes" {
 
 test "an end that's on the plane is used as it is" {
   var points = edge(vertex(0, 1, 1), vertex(-1, 1, 1))
-  expect points.cut(0, 1, 0) == 0
+  expect points.cut(0, 1, 0).id == 0
   expect published(edit points).is_empty()
 }
 
@@ -56,17 +57,17 @@ test "a very long edge is cut accurately, and the longest doesn't overflow" {
 
 test "a point that's outside a later plane isn't published" {
   var points = edge(vertex(1, 1, 0), vertex(-1, -3, 0))
-  expect points.outside(points.cut(0, 1, 0)) == 0b10
+  expect points.outside(points.cut(0, 1, 0).id) == 0b10
   expect published(edit points).is_empty()
 }
 
 test "nor is one that's outside a later group" {
   var points = edge(vertex(1, 1, 0), vertex(-1, 3, 0))
-  point = points.cut(0, 1, 0)
-  points.measure_planes([Plane.through([0.0, 1.5, 0.0], [0.0, -1.0, 0.0])])
+  point = points.cut(0, 1, 0).id
+  points.measure(group_of([Plane.through([0.0, 1.5, 0.0], [0.0, -1.0, 0.0])]))
   expect points.outside(point) == 0b1
 
-  points.measure_planes([above_zero])
+  points.measure(group_of([above_zero]))
   expect published(edit points).is_empty()
 }
 

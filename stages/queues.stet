@@ -1,5 +1,7 @@
 // Queues that are filled eight candidates at a time, without a branch.
 
+import hint
+
 pub const lanes = 8
 
 // A bit for each lane.
@@ -32,23 +34,45 @@ pub inline fn lanes_where(is_set: fn(Int) -> Bool) -> LaneMask {
   mask
 }
 
-// A list of numbers. The slots after `size` are spare, so that a whole vector can be stored there.
-pub type Queue { slots: List<u32> = [], pub readonly size: Size = 0 }
+// A list that makes room ahead of time, so that adding to it takes no call and no branch. The slots
+// after `size` are spare, and hold anything.
+pub type Queue<T: Plain> { slots: List<T> = [], pub readonly size: Size = 0 }
 
-pub fn Queue.new() -> Queue { Queue {} }
+pub fn Queue.new() -> Queue<T> { Queue {} }
+pub inline fn Queue.items(self) -> edit [T] { @slots[..@size] }
+pub inline fn Queue.item(self, at: Int) -> edit T { @slots[at] }
 
-// Empties the queue, and makes room for `candidates` numbers.
-pub fn Queue.reset(edit self, candidates: Size) {
-  @slots.grow_to(candidates + lanes, 0)
-  @size = 0
+// Returns the slots of one vector, which may run on into the spare ones.
+pub inline fn Queue.row(self, at: Size) -> edit [T] { @slots[at..at + lanes] }
+
+pub inline fn Queue.truncate(edit self, size: Size) {
+  require size <= @size
+
+  @size = size
 }
 
-pub fn Queue.items(self) -> [u32] { @slots[..@size] }
+// Makes room for `more` items. New slots are set to `filler`.
+pub inline fn Queue.reserve(edit self, more: Size, filler: T) {
+  if @slots.size - @size < more { @grow(more, filler) }
+}
 
-// Adds `first + lane` for each lane in `mask`.
-pub inline fn Queue.add_lanes(edit self, first: u32, mask: LaneMask) {
+fn Queue.grow(edit self, more: Size, filler: T) {
+  hint.no_inline()
+  @slots.grow_to(@size + more, filler)
+}
+
+pub inline fn Queue.add(edit self, item: T) { @add_if(true, item) }
+
+// This needs room for the item even if it isn't wanted.
+pub inline fn Queue.add_if(edit self, is_wanted: Bool, item: T) {
+  @slots[@size] = item
+  @size += Int(is_wanted)
+}
+
+// Adds `first + lane` for each lane in `mask`. This needs room for every lane.
+pub inline fn add_lanes(edit queue: Queue<u32>, first: u32, mask: LaneMask) {
   chosen = lanes_in(mask)
-  edit spare = @slots[@size..@size + lanes]
+  edit spare = queue.row(queue.size)
   for k in 0..lanes { spare[k] = first + chosen[k] }
-  @size += mask.count_ones()
+  queue.size += mask.count_ones()
 }

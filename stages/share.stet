@@ -38,10 +38,15 @@ pub fn Share.cut(
 ) fails Problem {
   @made.clear(marks.inside_count)
   var rest = @sorted.crossing[..]
+
+  // A batch may have only a few crossing triangles, and would wait for each one's corners.
+  for source in rest.first_items(batch_size) {
+    for index in indices.chunk(Int(source), 3) { vertices.prefetch(Int(index)) }
+  }
+
   while rest.first() is some(first) {
     count = rest.find_where(source => source / batch_size != first / batch_size) else rest.size
-    @cutter.load(rest[..count], vertices, indices, marks)
-    @cutter.cut(groups, edit @made)
+    @cutter.cut(rest[..count], vertices, indices, marks, groups, edit @made)
     rest = rest[count..]
   }
 }
@@ -56,7 +61,7 @@ inline fn Share.merge(
   write_kept: fn(edit [u32], Int, u32, Kept),
   write_piece: fn(edit [u32], Int, Triangle),
 ) {
-  pieces = @made.pieces[..]
+  pieces = @made.pieces.items()
   var next = 0, at = 0
   for number, kept in @sorted.kept {
     start = @first + u32(number * block_size)
