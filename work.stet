@@ -16,7 +16,7 @@ const most_cut_alone = 256
 // A wave of shares is sorted and cut, and then written while its indices are still in the cache.
 // There are many more shares than cores, since some take much longer than others.
 const wave_shares = 32
-const max_share_size = 8192
+const max_share_size = 16384
 
 pub type Work<n> {
   groups: List<PlaneGroup> = [],

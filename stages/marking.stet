@@ -15,7 +15,7 @@ pub const stretch_size = 4096
 const stretch_blocks = stretch_size / block_size
 
 // This many are marked, and then copied while they're still in the cache.
-const wave_size = 32 * stretch_size
+const wave_size = 64 * stretch_size
 
 // A vertex has a byte in each layer, with a bit for each plane that it's outside of. All the planes
 // after the first 31 share the last bit of the last layer.

@@ -59,8 +59,8 @@ test "indexes and faults are counted on from one wave to the next" {
     List.filled_by(wave_size + stretch_size + 5, i => F32(if i % 1000 < 700 { i } else { -1 }))
   (marks, inside) = marked(xs, walls(1))
   expect inside == xs.filter(x => x >= 0.0)
-  expect inside[Int(marks.rank(135_100))] == 135_100.0
+  expect inside[Int(marks.rank(266_100))] == 266_100.0
 
-  xs[135_170] = F32.nan()
-  expect marked(xs, walls(1)) fails :bad_position(135_170)
+  xs[266_242] = F32.nan()
+  expect marked(xs, walls(1)) fails :bad_position(266_242)
 }
