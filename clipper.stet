@@ -68,7 +68,20 @@ pub fn Clipper.clip(
   indices: [u32],
   planes: [Plane],
 ) -> edit Visible<n> fails Problem {
-  edit visible = if indices.size / 3 > most_sorted_alone { @large } else { @small }
+  is_large = indices.size / 3 > most_sorted_alone
+  if is_large {
+    make_room(edit @large.vertices, vertices.size)
+    make_room(edit @large.indices, indices.size)
+    make_room(edit @large.sources, indices.size / 3)
+  }
+
+  edit visible = if is_large { @large } else { @small }
   @work.clip(vertices, indices, planes, edit visible)
   visible
+}
+
+// Room that's never written takes no memory, but a list that outgrows its room leaves its old block
+// behind. Cuts can make the result a little larger than the mesh.
+fn make_room<T>(edit items: List<T>, given: Size) {
+  items.reserve(max(0, given + given / 8 - items.size))
 }

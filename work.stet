@@ -15,8 +15,8 @@ const most_cut_alone = 256
 
 // A wave of shares is sorted and cut, and then written while its indices are still in the cache.
 // There are many more shares than cores, since some take much longer than others.
-const wave_shares = 32
-const max_share_size = 16384
+const wave_shares = 16
+const max_share_size = 32768
 
 pub type Work<n> {
   groups: List<PlaneGroup> = [],
