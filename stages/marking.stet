@@ -10,6 +10,9 @@ import ./threads { set_bounds, write_parts }
 const row_size = 16
 const block_size = 64
 
+// Vertices are fetched into the cache this far ahead.
+const fetch_ahead = 96
+
 // One thread marks or copies this many vertices at a time.
 pub const stretch_size = 4096
 const stretch_blocks = stretch_size / block_size
@@ -170,21 +173,23 @@ simd fn mark_layer<n>(
     edit own_codes = codes.chunk(number, block_size)
     var inside: u64 = 0, at = 0
     while at + row_size <= own.size {
-      for k in 0..row_size { own.prefetch(at + k + 96) }
-      inside |= mark_row(
-        own[at..at + row_size],
-        planes,
-        edit own_codes[at..at + row_size],
-        edit sums,
-      ) <<% at
+      for k in 0..row_size { own.prefetch(at + k + fetch_ahead) }
+      row = own[at..at + row_size]
+      inside |= mark_row(k => row[k].position, planes, edit own_codes[at..at + row_size], edit sums)
+        <<% at
       at += row_size
     }
 
+    // The last vertex fills up the last row.
     if at < own.size {
-      var padded = [own[at]; row_size]
-      padded[..own.size - at].copy_from(own[at..])
-      found = mark_row(padded, planes, edit own_codes[at..at + row_size], edit sums)
-      inside |= (found & ((u64(1) << (own.size - at)) - 1)) <<% at
+      rest = own[at..]
+      found = mark_row(
+        k => rest[min(k, rest.size - 1)].position,
+        planes,
+        edit own_codes[at..at + row_size],
+        edit sums,
+      )
+      inside |= (found & ((u64(1) << rest.size) - 1)) <<% at
     }
 
     block.inside = if is_first { inside } else { block.inside & inside }
@@ -194,20 +199,17 @@ simd fn mark_layer<n>(
 }
 
 // Returns a bit for each vertex that's inside all the planes.
-inline fn mark_row<n>(
-  row: [Vertex<n>],
+inline fn mark_row(
+  position: fn(Int) -> [F32; 4],
   planes: [Plane],
   edit codes: [u8],
   edit sums: [F32; row_size],
 ) -> u64 {
-  require row.size == row_size, codes.size == row_size
+  require codes.size == row_size
 
   var x = [F32(0); row_size], y = [F32(0); row_size], z = [F32(0); row_size], w = [F32(0); row_size]
   for k in 0..row_size {
-    x[k] = row[k].position[0]
-    y[k] = row[k].position[1]
-    z[k] = row[k].position[2]
-    w[k] = row[k].position[3]
+    (x[k], y[k], z[k], w[k]) = (position(k)[0], position(k)[1], position(k)[2], position(k)[3])
   }
 
   var outside = [u32(0); row_size], bit: u32 = 1
