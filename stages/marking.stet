@@ -176,7 +176,7 @@ simd fn mark_layer<n>(
       for k in 0..row_size { own.prefetch(at + k + fetch_ahead) }
       row = own[at..at + row_size]
       inside |= mark_row(k => row[k].position, planes, edit own_codes[at..at + row_size], edit sums)
-        <<% at
+        << at
       at += row_size
     }
 
@@ -189,7 +189,7 @@ simd fn mark_layer<n>(
         edit own_codes[at..at + row_size],
         edit sums,
       )
-      inside |= (found & ((u64(1) << rest.size) - 1)) <<% at
+      inside |= (found & ((u64(1) << rest.size) - 1)) << at
     }
 
     block.inside = if is_first { inside } else { block.inside & inside }
@@ -223,7 +223,7 @@ inline fn mark_row(
     bit = min(2 * bit, u32(last_bit))
   }
 
-  for k in 0..row_size { codes[k] = u8.wrap(outside[k]) }
+  for k in 0..row_size { codes[k] = u8(outside[k]) }
   masks.bitmask_x16(k => outside[k] == 0)
 }
 

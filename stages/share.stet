@@ -89,7 +89,7 @@ pub simd fn Share.write_sources(self, edit sources: [u32]) {
     edit sources,
     (edit out, at, start, kept) => {
       if kept.mask == u64.max_value() {
-        for k, edit source in out[at..at + block_size] { source = start +% u32(k) }
+        for k, edit source in out[at..at + block_size] { source = start + u32(k) }
       } else {
         var to = at
         each_bit(kept.mask, k => {
@@ -120,7 +120,7 @@ pub simd fn Share.write_indices(
           from = block[..block_indices]
           edit corners = out[3 * at..][..block_indices]
           for k in 0..block_indices {
-            corners[k] = from[k] -% if from[k] < shift.pivot { shift.low } else { shift.high }
+            corners[k] = from[k] - if from[k] < shift.pivot { shift.low } else { shift.high }
           }
         }
         :in_order(lowest) => each_bit(kept.mask, k => {
