@@ -14,7 +14,7 @@ pub const most_sorted_alone = 8192
 const most_cut_alone = 256
 
 // A wave of shares is sorted and cut, and then written while its indices are still in the cache.
-// There are many more shares than cores, since some take much longer than others.
+// There are more shares than cores, since some take much longer than others.
 const wave_shares = 16
 const max_share_size = 32768
 

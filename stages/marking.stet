@@ -4,7 +4,7 @@
 import masks
 import parallel
 import ../geometry { Plane, Problem, Vertex, blank_vertex, max_count }
-import ./threads { set_bounds, write_parts }
+import ./threads { write_parts }
 
 // One vector measures this many vertices against a plane.
 const row_size = 16
@@ -122,7 +122,7 @@ fn Marks.mark_wave<n>(edit self, wave: [Vertex<n>], start: Size, planes: [Plane]
   var is_finite = true
   for layer in 0..@layer_count {
     // With no planes, positions are still measured, so that one that isn't finite is noticed.
-    rest = if planes.is_empty() { keep_all[..] } else { planes[layer * layer_planes..] }
+    rest = if planes.is_empty() { blank_planes[..] } else { planes[layer * layer_planes..] }
     own = if layer == max_layers - 1 { rest } else { rest.first_items(layer_planes) }
     edit codes = @layers[layer][start..][..blocks.size * block_size]
     if wave.size <= stretch_size {
@@ -146,7 +146,7 @@ fn Marks.mark_wave<n>(edit self, wave: [Vertex<n>], start: Size, planes: [Plane]
   is_finite
 }
 
-const keep_all = [Plane { x: 0.0, y: 0.0, z: 0.0, w: 0.0 }]
+const blank_planes = [Plane { x: 0.0, y: 0.0, z: 0.0, w: 0.0 }]
 
 fn is_measurable(position: [F32; 4], planes: [Plane]) -> Bool {
   [x, y, z, w] = position
@@ -154,6 +154,7 @@ fn is_measurable(position: [F32; 4], planes: [Plane]) -> Bool {
     and planes.all(plane => distance(plane, x, y, z, w).is_finite())
 }
 
+// This has to round just as `PlaneGroup.measure` does, or cutting would disagree with sorting.
 inline fn distance(plane: Plane, x: F32, y: F32, z: F32, w: F32) -> F32 {
   (plane.x * x + plane.y * y) + (plane.z * z + plane.w * w)
 }
@@ -175,8 +176,8 @@ simd fn mark_layer<n>(
     while at + row_size <= own.size {
       for k in 0..row_size { own.prefetch(at + k + fetch_ahead) }
       row = own[at..at + row_size]
-      inside |= mark_row(k => row[k].position, planes, edit own_codes[at..at + row_size], edit sums)
-        << at
+      found = mark_row(k => row[k].position, planes, edit own_codes[at..at + row_size], edit sums)
+      inside |= found << at
       at += row_size
     }
 

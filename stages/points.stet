@@ -5,7 +5,6 @@
 // That's what lets sorting keep or discard a triangle by its corners alone, and still agree with a
 // neighbor that's cut.
 
-import hint
 import ../geometry { Problem, Vertex, blank_vertex, max_count }
 import ./distances { Distances, PlaneGroup, group_size, outside_bits }
 import ./queues { Queue }
@@ -106,10 +105,7 @@ pub simd fn Points.measure(edit self, group: PlaneGroup) {
 pub inline fn Points.cut(edit self, inside: PointId, outside: PointId, plane: PlaneLane) -> Corner {
   height = @all.item(Int(inside)).distances[plane]
   depth = -@all.item(Int(outside)).distances[plane]
-  if height == 0.0 {
-    hint.cold_path()
-    return Corner { id: inside, outside: @outside(inside) }
-  }
+  if height == 0.0 { return Corner { id: inside, outside: @outside(inside) } }
 
   // Starting from the nearer end keeps a long edge's point accurate, and the fraction at most 0.5.
   // The sum is an F64 so that it can't overflow.

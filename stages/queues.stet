@@ -1,7 +1,5 @@
 // Queues that are filled eight candidates at a time, without a branch.
 
-import hint
-
 pub const lanes = 8
 
 // A bit for each lane.
@@ -40,6 +38,8 @@ pub type Queue<T: Plain> { slots: List<T> = [], pub readonly size: Size = 0 }
 
 pub fn Queue.new() -> Queue<T> { Queue {} }
 pub inline fn Queue.items(self) -> edit [T] { @slots[..@size] }
+
+// Returns any slot, which may be a spare one.
 pub inline fn Queue.item(self, at: Int) -> edit T { @slots[at] }
 
 // Returns the slots of one vector, which may run on into the spare ones.
@@ -53,11 +53,6 @@ pub inline fn Queue.truncate(edit self, size: Size) {
 
 // Makes room for `more` items. New slots are set to `filler`.
 pub inline fn Queue.reserve(edit self, more: Size, filler: T) {
-  if @slots.size - @size < more { @grow(more, filler) }
-}
-
-fn Queue.grow(edit self, more: Size, filler: T) {
-  hint.no_inline()
   @slots.grow_to(@size + more, filler)
 }
 

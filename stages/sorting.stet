@@ -2,7 +2,6 @@
 // marks.
 
 import masks
-import cpu/simd512
 import ../geometry { Problem }
 import ./marking { Marks, single_planes }
 
@@ -44,13 +43,13 @@ type Codes = [[u8; block_size]; 3]
 pub simd fn Sorted.sort(edit self, indices: [u32], first: u32, marks: Marks) fails Problem {
   require indices.size % 3 == 0
 
-  simd512.enable()
   @kept.clear()
   @kept_count = 0
   @crossing.clear()
 
   var codes: Codes = [[0; block_size]; 3]
   for start in 0..indices.size / 3 by block_size {
+    // This fetches the fourth block from here into the cache.
     for line in 0..block_indices by row_size {
       indices.prefetch(3 * start + 4 * block_indices + line)
     }
@@ -94,7 +93,7 @@ pub simd fn Sorted.sort(edit self, indices: [u32], first: u32, marks: Marks) fai
 type Spans { pivot: u32, lowest: u32, low_end: u32, high_start: u32, highest: u32 }
 
 // Checking a longer range would take as long as looking up the corners.
-const longest_outside_span = 203 * row_size
+const longest_outside_span = 2048
 
 inline fn Spans.of(block: [u32]) -> Spans {
   require block.size == block_indices
