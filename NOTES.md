@@ -12,6 +12,7 @@
 5. The edges along the cuts are exactly the border that clipping made, so a closed mesh gives closed outlines.
 6. The pieces and their source numbers are those of the plain version, bit for bit and in the same order.
 7. Bad input is refused with a reason. It never crashes my program or gives me a wrong mesh.
+8. The result doesn't depend on the number of cores, or on what the same `Clipper` clipped before.
 
 ## Other rules that a user would notice
 - A triangle that lies in a plane is kept. One that only touches a plane from outside leaves no piece.
@@ -22,4 +23,5 @@
 - Triangles with no area aren't filtered out.
 - The planes' order can change how a triangle is divided, and the last bits of new points.
 - `counts.discarded` is the triangles that are wholly outside one of the first 31 planes. Any other that isn't kept counts as crossing, even if nothing of it is visible.
+- A `Clipper` holds on to the memory that its largest clips needed, until it's dropped.
 - If the input has several faults, the first of these is reported: an incomplete triangle, its size, a plane, a position, an index.

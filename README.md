@@ -43,29 +43,50 @@ demo/main.stet is a small section viewer, which slices a colored ring and draws 
     stet build demo/main.stet -o tmp/demo && tmp/demo > tmp/ring.svg
 
 ## How it works
-1. stages/marking.stet measures each vertex against eight planes at once, and copies those that are inside.
-2. stages/sorting.stet sorts eight triangles at once into kept, discarded and crossing groups.
-3. For each plane, stages/cutting.stet queues the pieces that have one corner outside and those that have two. One shuffle from the table in stages/piece.stet rotates a piece into its standard case, and it's cut into one or two.
+work.stet takes a mesh through these stages:
+1. stages/bounds.stet measures the box around a small mesh. If that's wholly inside or outside, only the indices are left to check.
+2. stages/marking.stet measures sixteen vertices at once against each plane, and copies those that are inside.
+3. stages/sorting.stet sorts 64 triangles at once into kept, discarded and crossing groups. It can often tell from the ranges of their indices alone.
+4. For each plane, stages/cutting.stet queues the pieces that have one corner outside and those that have two. One shuffle from the table in stages/piece.stet rotates a piece into its standard case, and it's cut into one or two.
+5. stages/share.stet merges the kept triangles and the pieces, in their sources' order.
+
+A mesh with thousands of vertices or triangles, or hundreds of crossing ones, is shared among the cores by std's parallel loops. The result is the same on any number of them. `STET_CORES` or your program's `cores.at_most` sets a limit. On a machine whose cores are all busy, one can be faster than several.
 
 ## Speed
+These times are from a shared AMD EPYC with four cores, and vary with its load. AVX-512 makes little difference, since large meshes mostly wait for memory.
+
+    stet build bench/frames.stet -o tmp/frames && tmp/frames
+
+That's a viewer with about two million triangles, which clips them mesh by mesh against a view, a section plane or a section box, and reads each result. It peaks at 157 MB, of which the scene takes about 80.
+
+| In each frame | One core | Four cores |
+|-|-:|-:|
+| A smooth mesh of a million triangles | 3.0 ms | 1.6 ms |
+| A thousand small parts | 1.6 ms | 1.6 ms |
+| 200,000 leaves | 1.9 ms | 1.0 ms |
+| 3,000 walls and floors | 0.5 ms | 0.25 ms |
+| Reading the results | 0.8 ms | 0.9 ms |
+| In all | 7.8 ms | 5.3 ms |
+
     stet build bench/main.stet -o tmp/bench && tmp/bench
 
-These times are for a million triangles with four attributes, on one core of a shared Xeon with AVX2. They vary by up to a factor of two with its load.
+That times `Clipper.clip` on a million triangles with four attributes. The function `clip` takes up to 2.4 times as long on them, since it allocates its result.
 
-| Mesh | Planes | Crossing | `Clipper.clip` | The plain version |
-|-|-:|-:|-:|-:|
-| Smooth, with shared vertices | 1 | 0.3% | 8 ms | 290 ms |
-| The same | 6 | 0.7% | 9 ms | 610 ms |
-| Small scattered triangles | 6 | 14% | 71 ms | 940 ms |
-| Large scattered triangles | 6 | 92% | 400 ms | 3,300 ms |
+| Mesh | Planes | Crossing | One core | Four cores | The plain version |
+|-|-:|-:|-:|-:|-:|
+| Smooth, with shared vertices | 1 | 0.3% | 2.5 ms | 0.9 ms | 120 ms |
+| The same | 6 | 0.7% | 2.7 ms | 1.1 ms | 310 ms |
+| Small scattered triangles | 6 | 14% | 26 ms | 10 ms | 420 ms |
+| Large scattered triangles | 6 | 92% | 146 ms | 51 ms | 1,400 ms |
 
 Any number of planes is allowed, but each one cuts the pieces that the last one left. A triangle that's crossed by very many can leave about the square of that number: 64 planes around a circle leave some 400 pieces, and 1,024 leave 70,000 and take seconds.
 
 ## What's proved and what's tested
-**Proved:** each shuffle is a rotation, so it never turns a triangle over. It brings the corner that's alone on its side of the plane to the front, and keeps the piece's source number. The test of eight distances at once flags exactly those that are negative. Working out the distances, choosing the shuffle and the cut that follows are only tested.
+**Proved:** each shuffle is a rotation, so it never turns a triangle over. It brings the corner that's alone on its side of the plane to the front, and keeps the piece's source number. The test of eight distances at once, which cutting and the box around a small mesh use, flags exactly those that are negative. Working out the distances and the box, marking, sorting, choosing the shuffle and the cut that follows are only tested.
 
 **Tested:**
-- The pieces, their source numbers and the edges match the plain version in tests/plain.stet bit for bit, on random scenes, on every way that three corners can lie against two planes, on extreme numbers, and on a million triangles.
+- The pieces, their source numbers and the edges match the plain version in tests/plain.stet bit for bit, on random scenes, on every way that three corners can lie against two planes, on extreme numbers, and, with threads, on a million triangles and on three frames of the viewer's scene.
+- On the random scenes, the counts and the copied vertices match a separate reckoning.
 - By geometry alone, in tests/rules.tests: what's inside is covered once and what's outside isn't, triangles that are wholly inside keep their exact vertices, pieces thicker than rounding keep their facing, and a closed mesh has no cracks and no border but the cuts.
 - A blended number stays between its two ends, and bad input is refused. The refusal of more than 2^31 vertices or triangles isn't tested.
 
