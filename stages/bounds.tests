@@ -51,3 +51,10 @@ test "a plane in a later group counts against being inside" {
   expect placed(along_x([1.0, 2.0]), planes) is :inside
   expect placed(along_x([-1.0, -2.0]), planes) is :unknown
 }
+
+// In F32, (0.1 + 0.1) + (0.1 - 0.3) is negative, but 0.1 + 0.1 + 0.1 - 0.3 is 0.
+test "a box rounds as its vertices do" {
+  places: [[F32; 4]; 3] = [[0.1, 0.1, 0.1, 1.0], [1.1, 0.1, 0.1, 1.0], [0.1, 1.1, 0.1, 1.0]]
+  vertices = places.map(position => Vertex<3> { position, attributes: [0.0; 3] })
+  expect placed(vertices, [Plane { x: 1.0, y: 1.0, z: 1.0, w: -0.3 }]) is :unknown
+}

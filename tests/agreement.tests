@@ -4,7 +4,7 @@ import clipper { Clipper, Counts, Plane, Vertex }
 import random
 import ./comparing { difference, spelled_out }
 import ./plain
-import ./scenes { Scene, any_scene }
+import ./scenes { Scene, any_number, any_scene, any_vertex }
 
 fn expect_as_plain(edit reused: Clipper<4>, scene: Scene) {
   visible = reused.clip(scene.vertices, scene.indices, scene.planes)
@@ -56,6 +56,25 @@ test "scenes that are shrunk and moved" (seed: u64) {
   }
 
   expect_as_plain(edit reused, scene)
+}
+
+// The first vertex is a corner of the mesh's box, and the plane goes through it. So rounding alone
+// decides whether the mesh is wholly on one side, and every stage has to round the same way.
+test "a mesh that touches a plane with a corner of its box" (seed: u64) {
+  var rng = random.new(seed), reused = Clipper<4>.new()
+  for _ in 0..20 {
+    corner = [any_number(edit rng, 2.0), any_number(edit rng, 2.0), any_number(edit rng, 2.0)]
+    normal = [any_number(edit rng, 1.0), any_number(edit rng, 1.0), any_number(edit rng, 1.0)]
+    side: F32 = if rng.chance(0.5) { 1.0 } else { -1.0 }
+    var vertices = List.filled(3, any_vertex(edit rng, [corner[0], corner[1], corner[2], 1.0]))
+    for edit vertex in vertices[1..] {
+      for k in 0..3 { vertex.position[k] += side * normal[k] * F32(rng.float()) }
+    }
+
+    planes = List.filled(rng.below(10), Plane { x: 0.0, y: 0.0, z: 0.0, w: 1.0 })
+      + [Plane.through(corner, normal)]
+    expect_as_plain(edit reused, Scene { vertices, indices: [0, 1, 2], planes })
+  }
 }
 
 test "scenes of several batches" {
