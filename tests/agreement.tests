@@ -2,7 +2,7 @@
 
 import clipper { Clipper, Counts, Plane, Vertex }
 import random
-import ./comparing { difference, spelled_out }
+import ./comparing { difference, exact_difference, spelled_out }
 import ./plain
 import ./scenes { Scene, any_number, any_scene, any_vertex }
 
@@ -11,6 +11,10 @@ fn expect_as_plain(edit reused: Clipper<4>, scene: Scene) {
   expected = plain.clip(scene.vertices, scene.indices, scene.planes)
   expect difference(spelled_out(visible), expected) == none
   expect visible.counts == counted(scene)
+
+  // What the clipper did before doesn't even change the order of the vertices or the edges.
+  fresh = clipper.clip(scene.vertices, scene.indices, scene.planes)
+  expect exact_difference(visible, fresh) == none
 
   inside = scene.vertices.filter(vertex => not scene.planes.any(plane => is_outside(vertex, plane)))
   expect visible.vertices.starts_with(inside)

@@ -46,6 +46,20 @@ pub fn difference<n>(actual: plain.Clipped<n>, expected: plain.Clipped<n>) -> Te
   none
 }
 
+// Says where two of the package's results first differ, in any bit or in the order of any list.
+pub fn exact_difference<n>(actual: Visible<n>, expected: Visible<n>) -> Text? {
+  if actual.vertices.size != expected.vertices.size { return "the numbers of vertices differ" }
+  for at, vertex in actual.vertices {
+    if bits(vertex) != bits(expected.vertices[at]) { return "vertex {at} differs" }
+  }
+
+  if actual.indices != expected.indices { return "the indices differ" }
+  if actual.sources != expected.sources { return "the sources differ" }
+  if actual.cuts != expected.cuts { return "the cuts differ" }
+  if actual.counts != expected.counts { return "the counts differ" }
+  none
+}
+
 fn piece_bits<n>(piece: plain.Piece<n>) -> (Int, List<u32>) {
   (piece.source, piece.corners.flat_map(corner => bits(corner)))
 }

@@ -1,3 +1,5 @@
+import clipper { Edge }
+
 test "a difference in any one part is noticed, down to the sign of a zero" {
   point = Vertex<1> { position: [0.0, 1.0, 2.0, 1.0], attributes: [0.0] }
   expected = plain.Clipped {
@@ -19,4 +21,28 @@ test "a difference in any one part is noticed, down to the sign of a zero" {
   }
 
   expect difference(actual, expected) is not none
+}
+
+test "an exact comparison notices any part, and the order of the edges" {
+  point = Vertex<1> { position: [0.0, 1.0, 2.0, 1.0], attributes: [F32.nan()] }
+  expected = Visible {
+    vertices: [point, point],
+    indices: [0, 1, 1],
+    sources: [0],
+    cuts: [[Edge { from: 0, to: 1, source: 0 }, Edge { from: 1, to: 0, source: 0 }]],
+  }
+
+  var actual = copy expected
+  expect exact_difference(actual, expected) is none
+
+  match each(0..6) {
+    0 => actual.vertices.push(point)
+    1 => actual.vertices[1].position[0] = -0.0
+    2 => actual.indices[1] = 0
+    3 => actual.sources[0] = 1
+    4 => actual.cuts[0].reverse()
+    else => actual.counts.discarded = 1
+  }
+
+  expect exact_difference(actual, expected) is not none
 }

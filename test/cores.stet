@@ -1,0 +1,50 @@
+// Clips the same meshes on all the cores and then on fewer, in a built program, and compares the
+// whole results, with the order of their vertices and their edges.
+
+import clipper { Clipper }
+import cores
+import io
+import random
+import system
+import ../tests/comparing { exact_difference }
+import ../tests/scenes { Scene }
+
+data Disagreement { cores: Int, scene: Int, difference: Text }
+
+// The first two take several waves. The last is small, and only its cutting is shared out.
+fn shared_scenes() -> List<Scene> {
+  var rng = random.new(1)
+  view = clipper.view_planes(:minus_one_to_one).list()
+  [
+    Scene { ..scenes.torus(edit rng, 600), planes: view },
+    Scene { ..scenes.scattered(edit rng, 530_000, 1.3, 0.05), planes: view },
+    Scene {
+      ..scenes.scattered(edit rng, 20_000, 0.5, 1.0),
+      planes: scenes.any_planes(edit rng, 35),
+    },
+    Scene { ..scenes.scattered(edit rng, 2000, 0.5, 1.5), planes: view },
+  ]
+}
+
+fn main() {
+  most = cores.count()
+  if most == 1 and Env.get("SKIP_FILE") is some(file) {
+    io.save(system.any_path(file), "this machine has only one core")
+    return
+  }
+
+  all = shared_scenes()
+  expected = all.map(scene => clipper.clip(scene.vertices, scene.indices, scene.planes))
+
+  // The limit can only be lowered.
+  var reused = Clipper<4>.new()
+  for limit in [most, 3, 2, 1] {
+    cores.at_most(limit)
+    for number, scene in all {
+      visible = reused.clip(scene.vertices, scene.indices, scene.planes)
+      if exact_difference(visible, expected[number]) is some(difference) {
+        fail Disagreement { cores: cores.count(), scene: number, difference }
+      }
+    }
+  }
+}
