@@ -56,6 +56,7 @@ pub const max_count = 1 << 31
 //   large for an F32.
 // - `bad_index`: the triangle names a vertex that isn't there.
 // - `too_large`: there would be more than `max_count` vertices, or more source triangles than that.
+//   The points that one batch of cuts makes count too, even if later planes would cut them away.
 pub type Problem =
   | partial_triangle
   | bad_plane(Int)

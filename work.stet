@@ -19,6 +19,8 @@ const wave_shares = 16
 const max_share_size = 32768
 
 pub type Work<n> {
+  // The most vertices or triangles that a mesh can have. Only tests lower it.
+  limit: Int where 0 <= it <= max_count = max_count,
   groups: List<PlaneGroup> = [],
   marks: Marks,
 
@@ -43,7 +45,7 @@ pub fn Work.clip(
 ) fails Problem {
   if indices.size % 3 != 0 { fail :partial_triangle }
   count = indices.size / 3
-  if max(count, vertices.size) > max_count { fail :too_large }
+  if max(count, vertices.size) > @limit { fail :too_large }
   if planes.find_where(plane => not plane.is_finite()) is some(bad) { fail :bad_plane(bad) }
 
   group_planes(planes, edit @groups)
@@ -121,7 +123,7 @@ fn Work.write_wave(edit self, count: Size, indices: [u32], edit visible: Visible
   shares = @shares[..count]
   @vertex_count =
     set_bounds(edit @point_bounds, @vertex_count, count, k => shares[k].made.points.size)
-  if @vertex_count > max_count { fail :too_large }
+  if @vertex_count > @limit { fail :too_large }
   write_parts(
     edit visible.vertices,
     @point_bounds,

@@ -194,7 +194,7 @@ fn Cutter.measure(edit self, group: PlaneGroup) -> u32 {
 
 // Queues the pieces that cross a plane, drops those that are wholly outside it, and makes room for
 // what the cuts will add.
-inline fn Cutter.fill_queues(edit self, plane: PlaneLane) {
+inline fn Cutter.fill_queues(edit self, plane: PlaneLane) fails Problem {
   count = @pieces.all.size
   @one_outside.truncate(0)
   @one_outside.reserve(count + lanes, 0)
@@ -273,7 +273,7 @@ simd fn Cutter.cut_two_outside(edit self, plane: PlaneLane, plane_number: Size) 
 }
 
 // Trims every border by the group's planes that come after its own.
-simd fn Cutter.trim_borders(edit self) {
+simd fn Cutter.trim_borders(edit self) fails Problem {
   count = @borders.size
   @borders.truncate(0)
   for at in 0..count {
@@ -284,7 +284,7 @@ simd fn Cutter.trim_borders(edit self) {
 }
 
 // Returns false if nothing is left of the border, or just a point.
-inline fn trim<n>(edit border: Border, edit points: Points<n>) -> Bool {
+inline fn trim<n>(edit border: Border, edit points: Points<n>) -> Bool fails Problem {
   loop {
     at_start = points.outside(border.from)
     at_end = points.outside(border.to)

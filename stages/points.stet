@@ -53,8 +53,11 @@ pub inline fn Points.clear(edit self, corners: Size) {
   @corner_count = 0
 }
 
-// Makes room for this many cuts.
-pub inline fn Points.reserve(edit self, cuts: Size) { @all.reserve(cuts, Point {}) }
+// Makes room for this many cuts, unless their points' ids might not fit.
+pub inline fn Points.reserve(edit self, cuts: Size) fails Problem {
+  if @all.size + cuts > max_count { fail :too_large }
+  @all.reserve(cuts, Point {})
+}
 
 pub inline fn Points.outside(self, point: PointId) -> u32 { @all.item(Int(point)).outside }
 

@@ -71,6 +71,20 @@ test "nor is one that's outside a later group" {
   expect published(edit points).is_empty()
 }
 
+test "points are refused once their ids or their indexes wouldn't fit" {
+  var points = edge(vertex(1, 0, 8), vertex(-3, 4, 0))
+  expect points.reserve(max_count - 1) fails :too_large
+
+  _ = points.cut(0, 1, 0)
+  var vertices = Queue<Vertex<1>>.new()
+  if each(true, false) {
+    points.publish(max_count - 1, edit vertices)
+    expect points.output_index(2) == max_count - 1
+  } else {
+    expect points.publish(max_count, edit vertices) fails :too_large
+  }
+}
+
 // Rounding is most likely to overshoot between close numbers, at the ends of the range of floats
 // and where the exponent changes.
 test "a blend stays between its ends" (seed: u64) {
