@@ -8,6 +8,7 @@
 import ../geometry { Problem, Vertex, blank_vertex, max_count }
 import ./distances { Distances, PlaneGroup, group_size, outside_bits }
 import ./queues { Queue }
+import ./rounding { at_most_half, stays_inside, stays_outside }
 
 pub type PointId = u32
 
@@ -111,15 +112,27 @@ pub inline fn Points.cut(edit self, inside: PointId, outside: PointId, plane: Pl
   if height == 0.0 { return Corner { id: inside, outside: @outside(inside) } }
 
   // Starting from the nearer end keeps a long edge's point accurate, and the fraction at most 0.5.
-  // The sum is an F64 so that it can't overflow.
   near = inside ^ ((inside ^ outside) * u32(depth < height))
   far = inside ^ outside ^ near
-  fraction = F32(F64(if depth < height { depth } else { height }) / (F64(height) + F64(depth)))
+  fraction = nearer_fraction(height, depth)
 
   distances = blend(@all.item(Int(near)).distances, @all.item(Int(far)).distances, fraction)
   later = outside_bits(distances) & (u32(0xfe) << plane)
   @all.add(Point { distances, near, far, fraction, outside: u8(later) })
   Corner { id: u32(@all.size - 1), outside: later }
+}
+
+// Returns how far along an edge a plane is, from the end that's nearer to it.
+inline fn nearer_fraction(height: F32, depth: F32) -> F32 {
+  claim if height.is_finite() and depth.is_finite() and height > 0.0 and depth > 0.0 {
+    0.0 <= result <= 0.5
+  } by {
+    at_most_half(height, depth)
+    at_most_half(depth, height)
+  }
+
+  // The sum is an F64 so that it can't overflow.
+  F32(F64(if depth < height { depth } else { height }) / (F64(height) + F64(depth)))
 }
 
 // Blends the new points' vertices, and adds those that are inside every plane to `vertices`, whose
@@ -152,9 +165,18 @@ inline fn blend<size>(near: [F32; size], far: [F32; size], fraction: F32) -> [F3
 
 // This doesn't subtract `near` from `far`, which could overflow.
 inline fn between(near: F32, far: F32, fraction: F32) -> F32 {
-  tested claim if near.is_finite() and far.is_finite() and 0.0 <= fraction <= 0.5 {
-    min(near, far) <= result <= max(near, far)
+  spec is_ordinary = near.is_finite() and far.is_finite() and 0.0 <= fraction <= 0.5
+
+  // If an edge's ends are on one side of a plane, so is every point that's cut from it.
+  claim if is_ordinary and near >= 0.0 and far >= 0.0 { result >= 0.0 } by {
+    stays_inside(near, far, fraction)
   }
+
+  claim if is_ordinary and near < 0.0 and far < 0.0 { result < 0.0 } by {
+    stays_outside(near, far, fraction)
+  }
+
+  tested claim if is_ordinary { min(near, far) <= result <= max(near, far) }
 
   near + (fraction * far - fraction * near)
 }
