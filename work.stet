@@ -57,7 +57,7 @@ pub fn Work.clip(
   @triangle_count = 0
 
   is_small = max(count, vertices.size) <= most_sorted_alone
-  match if is_small { place(vertices, @groups, indices) } else { :unknown } {
+  match if is_small { place(vertices, @groups, indices, proof_only(planes)) } else { :unknown } {
     :inside => {
       check_indices(indices, vertices.size)
       keep_all(vertices, indices, edit visible)

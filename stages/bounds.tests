@@ -11,7 +11,7 @@ fn along_x(xs: [F32]) -> List<Vertex<3>> {
 fn placed(vertices: [Vertex<3>], planes: [Plane]) -> Placement {
   var groups = List<PlaneGroup>()
   group_planes(planes, edit groups)
-  place(vertices, groups, [])
+  place(vertices, groups, [], proof_only(planes))
 }
 
 fn against_zero(xs: [F32]) -> Placement { placed(along_x(xs), [right_of_zero]) }

@@ -24,6 +24,8 @@ fn pack_lanes(mask: Int) -> [u32; lanes] {
 pub inline fn lanes_in(mask: LaneMask) -> [u32; lanes] { packed_lanes[Int(mask)] }
 
 pub inline fn lanes_where(is_set: fn(Int) -> Bool) -> LaneMask {
+  claim every lane in 0..lanes { ((result >> lane) & 1 == 1) == is_set(lane) }
+
   var mask: u32 = 0
   for lane in 0..lanes {
     mask |= if is_set(lane) { u32(1) << lane } else { 0 }

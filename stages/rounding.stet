@@ -48,3 +48,25 @@ proof fn half_is_smaller(x: F32) {
     prove 0.5 * x > x
   }
 }
+
+pub proof fn sum_is_between(low: (F32, F32), own: (F32, F32), high: (F32, F32)) {
+  require low.0 + low.1 > -F32.infinity(), high.0 + high.1 < F32.infinity()
+  require low.0 <= own.0 <= high.0, low.1 <= own.1 <= high.1
+  claim low.0 + low.1 <= own.0 + own.1 <= high.0 + high.1
+
+  prove low.0.is_finite() and low.1.is_finite() and high.0.is_finite() and high.1.is_finite()
+  prove own.0.is_finite() and own.1.is_finite()
+  prove low.0 + low.1 <= own.0 + low.1
+  prove own.0 + low.1 <= own.0 + own.1
+  prove own.0 + own.1 <= high.0 + own.1
+  prove high.0 + own.1 <= high.0 + high.1
+}
+
+pub proof fn product_is_between(factor: F32, low: F32, own: F32, high: F32) {
+  require factor.is_finite(), low.is_finite(), high.is_finite(), low <= own <= high
+  claim if factor >= 0.0 {
+    factor * low <= factor * own <= factor * high
+  } else {
+    factor * high <= factor * own <= factor * low
+  }
+}
