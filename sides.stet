@@ -1,7 +1,8 @@
 // What the claims mean by a position's side of a plane. No code calls these, so every stage that
 // measures a position is held to the same rounding.
 
-import ./geometry { Plane }
+import ./flags { Flags }
+import ./geometry { Plane, Vertex }
 
 pub spec fn height(position: [F32; 4], plane: Plane) -> F32 {
   opaque
@@ -12,6 +13,8 @@ pub spec fn height(position: [F32; 4], plane: Plane) -> F32 {
 pub spec fn is_outside(position: [F32; 4], plane: Plane) -> Bool { height(position, plane) < 0.0 }
 
 pub spec fn is_inside(position: [F32; 4], planes: [Plane]) -> Bool {
+  opaque
+
   every p in 0..planes.size { not is_outside(position, planes[p]) }
 }
 
@@ -24,7 +27,63 @@ pub spec fn all_finite(numbers: [F32; 4]) -> Bool {
 
 // A clip refuses any other position.
 pub spec fn is_in_reach(position: [F32; 4], planes: [Plane]) -> Bool {
+  opaque
+
   all_finite(position) and every p in 0..planes.size { height(position, planes[p]).is_finite() }
+}
+
+// Where a mesh's vertices are, and the planes that it's clipped by.
+pub spec data Sides { positions: List<[F32; 4]> = [], planes: List<Plane> = [] }
+
+pub spec fn Sides.of<n>(vertices: [Vertex<n>], planes: [Plane]) -> Sides {
+  opaque
+
+  claim result.positions.size == vertices.size and identical(result.planes, planes)
+  claim every v in 0..vertices.size { identical(result.positions[v], vertices[v].position) }
+
+  Sides { positions: vertices.map(vertex => vertex.position), planes }
+}
+
+// A flag for each vertex that's inside every plane.
+pub spec fn Sides.inside(self) -> Flags {
+  opaque
+
+  claim result.items.size == @positions.size
+  claim every v in 0..@positions.size { result.items[v] == is_inside(@positions[v], @planes) }
+
+  Flags { items: @positions.map(position => is_inside(position, @planes)) }
+}
+
+pub spec fn Sides.has_inside(self, vertex: Int) -> Bool { @inside().has(vertex) }
+
+// The number of earlier vertices that are inside.
+pub spec fn Sides.rank(self, vertex: Int) -> Int { @inside().rank(vertex) }
+
+pub spec fn Sides.has_in_reach(self, vertex: Int) -> Bool {
+  0 <= vertex < @positions.size and is_in_reach(@positions[vertex], @planes)
+}
+
+pub spec fn Sides.is_first_out_of_reach(self, vertex: Int) -> Bool {
+  0 <= vertex < @positions.size
+    and not @has_in_reach(vertex)
+    and every v in 0..vertex { @has_in_reach(v) }
+}
+
+pub spec fn has_item<n>(items: [Vertex<n>], at: Int, item: Vertex<n>) -> Bool {
+  0 <= at < items.size and identical(items[at], item)
+}
+
+// Whether those of the first `count` vertices that are inside are at the start of `copies`, in
+// order.
+pub spec fn are_copied<n>(
+  vertices: [Vertex<n>],
+  sides: Sides,
+  copies: [Vertex<n>],
+  count: Int,
+) -> Bool {
+  every v in 0..min(count, vertices.size) {
+    if sides.has_inside(v) { has_item(copies, sides.rank(v), vertices[v]) }
+  }
 }
 
 // It fills the lanes that have no plane.

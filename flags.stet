@@ -1,0 +1,112 @@
+// For proofs about compacting a list. Each item that's wanted has a flag, and its rank is where it
+// goes.
+
+pub spec data Flags { items: List<Bool> }
+
+pub spec fn Flags.has(self, at: Int) -> Bool { 0 <= at < @items.size and @items[at] }
+
+// The number of flags before this place.
+pub spec fn Flags.rank(self, at: Int) -> Int {
+  claim 0 <= result <= max(at, 0)
+
+  if at <= 0 { 0 } else { @rank(at - 1) + Int(@has(at - 1)) }
+}
+
+// Whether `mask` has the 64 flags from `start` on.
+pub spec fn is_mask(mask: u64, flags: Flags, start: Int) -> Bool {
+  opaque
+
+  every k in 0..64 { has_bit(mask, k) == flags.has(start + k) }
+}
+
+pub proof fn ranks_rise(flags: Flags, low: Int, high: Int) {
+  require 0 <= low <= high
+  decreases high - low
+  claim 0 <= flags.rank(high) - flags.rank(low) <= high - low
+  claim if low < high and flags.has(low) { flags.rank(low) < flags.rank(high) }
+  claim if low >= flags.items.size { flags.rank(low) == flags.rank(high) }
+
+  if low < high { ranks_rise(flags, low, high - 1) }
+}
+
+pub proof fn all_ranks_rise(flags: Flags) {
+  claim every high in 0..1 << 32 {
+    every low in 0..=high {
+      flags.rank(low) + Int(low < high and flags.has(low)) <= flags.rank(high)
+        and (low < flags.items.size or flags.rank(low) == flags.rank(high))
+    }
+  } by {
+    ranks_rise(flags, low, high)
+  }
+}
+
+pub proof fn rank_is_within(flags: Flags, at: Int) {
+  claim flags.rank(at) <= flags.rank(flags.items.size) <= flags.items.size
+  claim if at >= flags.items.size { flags.rank(at) == flags.rank(flags.items.size) }
+  claim if flags.has(at) { flags.rank(at) < flags.rank(flags.items.size) }
+
+  if at >= flags.items.size {
+    ranks_rise(flags, flags.items.size, at)
+  } else if at >= 0 {
+    ranks_rise(flags, at, flags.items.size)
+  }
+}
+
+pub proof fn gap_has_one_rank(flags: Flags, low: Int, high: Int) {
+  require 0 <= low <= high, every at in low..high { not flags.has(at) }
+  decreases high - low
+  claim flags.rank(low) == flags.rank(high)
+
+  if low < high { gap_has_one_rank(flags, low, high - 1) }
+}
+
+pub proof fn full_range_has_all(flags: Flags, low: Int, high: Int) {
+  require 0 <= low <= high
+  decreases high - low
+  claim if flags.rank(high) - flags.rank(low) == high - low {
+    every at in low..=high {
+      flags.rank(at) == flags.rank(low) + at - low and (at == high or flags.has(at))
+    }
+  }
+
+  if low < high {
+    ranks_rise(flags, low, high - 1)
+    full_range_has_all(flags, low, high - 1)
+  }
+}
+
+pub proof fn mask_has_rank(mask: u64, flags: Flags, start: Int, count: Int) {
+  require is_mask(mask, flags, start), start >= 0, 0 <= count < 64
+  claim (mask & ((u64(1) << count) - 1)).count_ones()
+    == flags.rank(start + count) - flags.rank(start)
+
+  if count > 0 {
+    mask_has_rank(mask, flags, start, count - 1)
+    one_more_bit(mask, count - 1)
+    prove has_bit(mask, count - 1) == flags.has(start + count - 1)
+  }
+}
+
+pub proof fn mask_has_count(mask: u64, flags: Flags, start: Int) {
+  require is_mask(mask, flags, start), start >= 0
+  claim mask.count_ones() == flags.rank(start + 64) - flags.rank(start)
+
+  mask_has_rank(mask, flags, start, 63)
+  one_more_bit(mask, 63)
+  prove has_bit(mask, 63) == flags.has(start + 63)
+}
+
+proof fn one_more_bit(mask: u64, k: Int) {
+  require 0 <= k < 64
+  claim (mask & ((u64(1) << k) - 1)).count_ones() + Int(has_bit(mask, k))
+    == if k == 63 { mask.count_ones() } else { (mask & ((u64(1) << (k + 1)) - 1)).count_ones() }
+}
+
+pub proof fn full_mask_has_ranks(mask: u64, flags: Flags, start: Int) {
+  require is_mask(mask, flags, start), start >= 0, mask == u64.max_value()
+  claim every at in start..=start + 64 { flags.rank(at) == flags.rank(start) + at - start }
+  claim flags.has(start + 64 - 1)
+
+  mask_has_count(mask, flags, start)
+  full_range_has_all(flags, start, start + 64)
+}
