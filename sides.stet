@@ -2,7 +2,7 @@
 // measures a position is held to the same rounding.
 
 import ./flags { Flags }
-import ./geometry { Plane, Vertex }
+import ./geometry { Plane, Problem, Vertex }
 
 pub spec fn height(position: [F32; 4], plane: Plane) -> F32 {
   opaque
@@ -104,4 +104,57 @@ pub proof fn finite_height_has_finite_position(position: [F32; 4], plane: Plane)
   claim if height(position, plane).is_finite() { all_finite(position) }
 
   unfold height(position, plane)
+}
+
+// Whether the triangle is there, and so are the vertices that it names.
+pub spec fn Sides.has_corners(self, indices: [u32], triangle: Int) -> Bool {
+  0 <= triangle < indices.size / 3
+    and indices[3 * triangle] < @positions.size
+    and indices[3 * triangle + 1] < @positions.size
+    and indices[3 * triangle + 2] < @positions.size
+}
+
+// A flag for each triangle that's wholly inside.
+pub spec fn Sides.whole(self, indices: [u32]) -> Flags {
+  opaque
+
+  claim result.items.size == indices.size / 3
+  claim every t in 0..indices.size / 3 {
+    result.items[t]
+      == (@has_inside(indices[3 * t])
+        and @has_inside(indices[3 * t + 1])
+        and @has_inside(indices[3 * t + 2]))
+  }
+
+  Flags {
+    items: range_list(0, indices.size / 3).map(t => {
+      @has_inside(indices[3 * t])
+        and @has_inside(indices[3 * t + 1])
+        and @has_inside(indices[3 * t + 2])
+    }),
+  }
+}
+
+// Whether three vertices are all outside the same plane.
+pub spec fn Sides.hides(self, a: u32, b: u32, c: u32) -> Bool {
+  opaque
+
+  max(a, max(b, c)) < @positions.size and any p in 0..@planes.size {
+    is_outside(@positions[Int(a)], @planes[p])
+      and is_outside(@positions[Int(b)], @planes[p])
+      and is_outside(@positions[Int(c)], @planes[p])
+  }
+}
+
+pub spec fn Sides.has_hidden(self, indices: [u32], triangle: Int) -> Bool {
+  0 <= triangle < indices.size / 3
+    and @hides(indices[3 * triangle], indices[3 * triangle + 1], indices[3 * triangle + 2])
+}
+
+// Whether `problem` names the first triangle from `start` on that has a bad index.
+pub spec fn Sides.is_first_bad_index(self, indices: [u32], start: Int, problem: Problem) -> Bool {
+  problem is :bad_index(bad)
+    and start <= bad < indices.size / 3
+    and not @has_corners(indices, bad)
+    and every t in start..bad { @has_corners(indices, t) }
 }

@@ -91,6 +91,8 @@ simd fn keep_all<n>(vertices: [Vertex<n>], indices: [u32], edit visible: Visible
 
 fn Work.clip_triangles(edit self, vertices: [Vertex<n>], indices: [u32], edit visible: Visible<n>)
     fails Problem {
+  proved require @marks.are_right(), indices.size % 3 == 0, indices.size / 3 <= max_count
+
   count = indices.size / 3
   if count <= most_sorted_alone {
     @shares[0].sort(indices, 0, count, @marks)

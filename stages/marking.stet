@@ -67,6 +67,8 @@ pub spec fn Marks.are_right(self) -> Bool {
 pub fn Marks.new() -> Marks { Marks {} }
 
 pub inline fn Marks.layer(self, number: Int) -> [u8] {
+  proved require @are_right(), 0 <= number < @layer_count
+  claim never panics
   claim result.size == @vertex_count
   claim every v in 0..@vertex_count { result[v] == @code(number, v) }
 
@@ -91,21 +93,26 @@ pub inline fn Marks.rank(self, vertex: u32) -> u32 {
 // If the vertices from `low` to `high` are all inside, their indexes all go down by the same amount
 // in the output, which this returns.
 pub inline fn Marks.shift(self, low: u32, high: u32) -> u32? {
-  claim if @are_right() and low <= high < @vertex_count and result is some(amount) {
+  proved require @are_right(), low <= high < @vertex_count
+  claim never panics
+  claim if result is some(amount) {
     every v in Int(low)..=Int(high) { @sides.has_inside(v) and @sides.rank(v) == v - amount }
-  } by {
-    ranks_rise(@sides.inside(), low, high)
-    full_range_has_all(@sides.inside(), low, high)
-    block_has_rank(@blocks, @sides, @vertex_count.ceil_div(block_size), high)
   }
 
+  proof ranks_rise(@sides.inside(), low, high)
+  proof full_range_has_all(@sides.inside(), low, high)
+  proof block_has_rank(@blocks, @sides, @vertex_count.ceil_div(block_size), low)
+  proof block_has_rank(@blocks, @sides, @vertex_count.ceil_div(block_size), high)
   first = @rank(low)
   is_last_inside = (@blocks[Int(high) / block_size].inside >> (high & 63)) & 1 == 1
+  prove first == @sides.rank(low) and @rank(high) == @sides.rank(high)
   if is_last_inside & (@rank(high) - first == high - low) { low - first } else { none }
 }
 
 // Returns whether the vertices from `low` to `high` are all outside a plane of the first layer.
 pub inline fn Marks.are_outside(self, low: u32, high: u32, plane_bit: u8) -> Bool {
+  proved require @are_right(), high < @vertex_count
+  claim never panics
   claim if result {
     every v in Int(low)..=Int(high) { @code(0, v) & plane_bit != 0 }
   }

@@ -5,7 +5,7 @@ import ../geometry { Edge, Problem, Vertex }
 import ./cutting { Cutter, Made, Triangle }
 import ./distances { PlaneGroup }
 import ./marking { Marks }
-import ./sorting { Kept, Sorted, block_indices, block_size, each_bit }
+import ./sorting { Kept, Sorted, block_indices, block_size, each_bit, is_run }
 
 // The crossing triangles among this many are cut together, so that their queues stay cached. Shares
 // are made of whole batches, so the result doesn't depend on how a mesh is shared out.
@@ -25,8 +25,10 @@ pub fn Share.new() -> Share<n> {
 
 // Takes the triangles from `start` up to `end`.
 pub fn Share.sort(edit self, indices: [u32], start: Size, end: Size, marks: Marks) fails Problem {
+  proved require marks.are_right(), is_run(indices, start, end)
+
   @first = u32(start)
-  @sorted.sort(indices[3 * start..3 * end], @first, marks)
+  @sorted.sort(indices, start, end, marks)
 }
 
 pub fn Share.cut(

@@ -32,9 +32,15 @@ fn marked(vertices: [Vertex<0>], planes: [Plane]) -> Marks {
 type Group = kept | discarded | crossing
 type SampleIndex = u32 where it < 8
 
-fn sorted(indices: [u32], first: u32) -> Sorted {
+// The triangles get the numbers from `first` on.
+fn sorted(indices: [u32], first: Size) -> Sorted {
   var groups = Sorted.new()
-  groups.sort(indices, first, sample_marks())
+  groups.sort(
+    List.filled(3 * first, u32(0)) + indices,
+    first,
+    first + indices.size / 3,
+    sample_marks(),
+  )
   groups
 }
 
@@ -125,7 +131,7 @@ fn strip(low: u32, high: u32) -> List<u32> {
 
 fn sorted_by(sides: [u8], indices: [u32]) -> Sorted {
   var groups = Sorted.new()
-  groups.sort(indices, 0, marks_of(sides))
+  groups.sort(indices, 0, indices.size / 3, marks_of(sides))
   groups
 }
 

@@ -190,3 +190,75 @@ proof fn block_has_rank(blocks: [Block], sides: Sides, count: Int, vertex: u32) 
   mask_has_rank(blocks[b].inside, sides.inside(), b * block_size, vertex & 63)
   prove has_bit(blocks[b].inside, vertex & 63) == sides.has_inside(b * block_size + (vertex & 63))
 }
+
+pub proof fn codes_tell_inside(marks: Marks, vertex: Int) {
+  require marks.are_right(), 0 <= vertex < marks.vertex_count
+  claim marks.sides.has_inside(vertex)
+    == every l in 0..marks.layer_count { marks.code(l, vertex) == 0 }
+
+  position = marks.sides.positions[vertex]
+  planes = marks.sides.planes
+  layers_have_all_planes(position, planes)
+  prove every l in 0..marks.layer_count {
+    (marks.code(l, vertex) == 0) == is_inside(position, planes_of_layer(planes, l))
+  } by {
+    prove is_code(marks.layers[l][vertex], position, planes_of_layer(planes, l))
+    unfold is_code(marks.layers[l][vertex], position, planes_of_layer(planes, l))
+    unfold is_inside(position, planes_of_layer(planes, l))
+  }
+
+  inside_each_layer(position, planes, marks.layer_count)
+}
+
+proof fn inside_each_layer(position: [F32; 4], planes: [Plane], count: Int) {
+  claim is_inside_layers(position, planes, count)
+    == every l in 0..count { is_inside(position, planes_of_layer(planes, l)) }
+
+  if count > 0 { inside_each_layer(position, planes, count - 1) }
+}
+
+proof fn code_has_bit(position: [F32; 4], planes: [Plane], count: Int, k: Int) {
+  require 0 <= count <= planes.size,
+    0 <= k < layer_planes,
+    k < layer_planes - 1 or count <= layer_planes
+  claim has_bit(code_of(position, planes, count), k)
+    == (k < count and is_outside(position, planes[k]))
+
+  if count > 0 { code_has_bit(position, planes, count - 1, k) }
+}
+
+proof fn bit_is_outside(marks: Marks, layer: Int, k: Int, vertex: Int) {
+  spec p = layer * layer_planes + k
+
+  require marks.are_right(), 0 <= vertex < marks.vertex_count, 0 <= layer < marks.layer_count
+  require 0 <= k < layer_planes, p < 31, has_bit(marks.code(layer, vertex), k)
+
+  claim p < marks.sides.planes.size
+    and is_outside(marks.sides.positions[vertex], marks.sides.planes[p])
+
+  position = marks.sides.positions[vertex]
+  own = planes_of_layer(marks.sides.planes, layer)
+  prove is_code(marks.layers[layer][vertex], position, own)
+  unfold is_code(marks.layers[layer][vertex], position, own)
+  unfold planes_of_layer(marks.sides.planes, layer)
+  code_has_bit(position, own, own.size, k)
+  blank_has_no_sides(position, blank_planes[0])
+}
+
+pub proof fn shared_bit_hides(marks: Marks, layer: Int, a: u32, b: u32, c: u32) {
+  spec shared =
+    marks.code(layer, a) & marks.code(layer, b) & marks.code(layer, c) & single_planes(layer)
+
+  require marks.are_right(), max(a, max(b, c)) < marks.vertex_count, 0 <= layer < marks.layer_count
+
+  claim if shared != 0 { marks.sides.hides(a, b, c) }
+
+  if shared != 0 {
+    k = shared.trailing_zeros()
+    prove k < layer_planes and has_bit(shared, k)
+    bit_is_outside(marks, layer, k, a)
+    bit_is_outside(marks, layer, k, b)
+    bit_is_outside(marks, layer, k, c)
+    unfold marks.sides.hides(a, b, c)
+  }
+}
