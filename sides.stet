@@ -59,6 +59,8 @@ pub spec fn Sides.has_inside(self, vertex: Int) -> Bool { @inside().has(vertex) 
 // The number of earlier vertices that are inside.
 pub spec fn Sides.rank(self, vertex: Int) -> Int { @inside().rank(vertex) }
 
+pub spec fn Sides.inside_count(self) -> Int { @rank(@positions.size) }
+
 pub spec fn Sides.has_in_reach(self, vertex: Int) -> Bool {
   0 <= vertex < @positions.size and is_in_reach(@positions[vertex], @planes)
 }

@@ -5,7 +5,7 @@ import ./geometry { Plane, Problem, Vertex, blank_vertex, max_count }
 import ./stages/bounds { place }
 import ./stages/distances { PlaneGroup, group_planes }
 import ./stages/marking { Marks }
-import ./stages/share { Share, batch_size }
+import ./stages/share { Share, are_for, batch_size, max_share_size }
 import ./stages/sorting { check_indices }
 import ./stages/threads { set_bounds, write_parts }
 
@@ -16,7 +16,6 @@ const most_cut_alone = 256
 // A wave of shares is sorted and cut, and then written while its indices are still in the cache.
 // There are more shares than cores, since some take much longer than others.
 const wave_shares = 16
-const max_share_size = 32768
 
 pub type Work<n> {
   // The most vertices or triangles that a mesh can have. Only tests lower it.
@@ -91,7 +90,9 @@ simd fn keep_all<n>(vertices: [Vertex<n>], indices: [u32], edit visible: Visible
 
 fn Work.clip_triangles(edit self, vertices: [Vertex<n>], indices: [u32], edit visible: Visible<n>)
     fails Problem {
-  proved require @marks.are_right(), indices.size % 3 == 0, indices.size / 3 <= max_count
+  proved require are_for(@marks, @groups, vertices),
+    indices.size % 3 == 0,
+    indices.size / 3 <= max_count
 
   count = indices.size / 3
   if count <= most_sorted_alone {
@@ -112,9 +113,12 @@ fn Work.clip_triangles(edit self, vertices: [Vertex<n>], indices: [u32], edit vi
     groups = @groups[..]
     @shares[..share_count].parallel_each((k, edit share) => {
       start = first + k * share_size
-      share.sort(indices, start, min(start + share_size, count), marks)
-      share.cut(vertices, indices, marks, groups)
+      share.try_clip(vertices, indices, start, min(start + share_size, count), marks, groups)
     })
+
+    for share in @shares[..share_count] {
+      if share.problem is some(problem) { fail problem }
+    }
 
     @write_wave(share_count, indices, edit visible)
   }

@@ -4,12 +4,18 @@
 // loop for its standard case. A piece is cut in place, and a second piece is linked in after it, so
 // a plane costs very little for the pieces that don't cross it.
 
-import ../geometry { Edge, Problem, Vertex }
-import ./distances { PlaneGroup, group_size }
+part proofs/cutting, proofs/linking
+
+import ../flags { rank_is_within }
+import ../geometry { Edge, Problem, Vertex, max_count }
+import ../sides { Sides }
+import ./distances { PlaneGroup, are_grouped, group_size }
 import ./marking { Marks }
-import ./piece { Piece, first_bits_lane, lone_corner_first, next_lane, source_lane }
-import ./points { Corner, PlaneLane, PointId, Points }
-import ./queues { Queue, add_lanes, lanes, lanes_where }
+import ./piece { Piece, first_bits_lane, is_turned_by, lone_corner_first, next_lane, source_lane }
+import ./points {
+  Corner, PlaneLane, PointId, Points, after, all_lanes, has_only_lanes, inside_stays_live, is_next,
+}
+import ./queues { Queue, add_lanes, adds_lanes, lanes, lanes_where }
 
 // The state of a piece that's been cut away. Any other piece's state has a byte of outside bits for
 // each corner.
@@ -23,7 +29,7 @@ pub data Triangle { corners: [u32; 3] = [0; 3], source: u32 = 0 }
 // What's visible of some crossing triangles. New points are numbered from `first_point`, as if they
 // came straight after the given vertices that are inside.
 pub type Made<n> {
-  first_point: Size,
+  pub readonly first_point: Size,
   pub readonly points: Queue<Vertex<n>>,
 
   // These are in the sources' order.
@@ -31,6 +37,34 @@ pub type Made<n> {
 
   // Each edge comes with its plane's number.
   pub readonly edges: List<(Size, Edge)>,
+}
+
+// Whether everything names only vertices that the output has, and planes that there are.
+pub spec fn Made.fits(self, sides: Sides) -> Bool {
+  count = @first_point + @points.size
+  @first_point == sides.inside_count()
+    and count <= max_count
+    and (every i in 0..@pieces.size { @pieces.slots[i].is_below(count) })
+    and every i in 0..@edges.size {
+      @edges[i].0 < sides.planes.size and @edges[i].1.from < count and @edges[i].1.to < count
+    }
+}
+
+pub spec fn Triangle.is_below(self, count: Int) -> Bool {
+  @corners[0] < count and @corners[1] < count and @corners[2] < count
+}
+
+// Whether it's `earlier` with pieces and edges of these sources added, and those pieces are in
+// order.
+pub spec fn Made.adds_to(self, earlier: Made<n>, sources: [u32]) -> Bool {
+  @pieces.extends(earlier.pieces)
+    and earlier.edges.size <= @edges.size
+    and (every i in 0..earlier.edges.size { @edges[i] == earlier.edges[i] })
+    and (every i in earlier.edges.size..@edges.size { sources.has(@edges[i].1.source) })
+    and (every i in earlier.pieces.size..@pieces.size { sources.has(@pieces.slots[i].source) })
+    and every j in earlier.pieces.size..@pieces.size {
+      every i in earlier.pieces.size..j { @pieces.slots[i].source <= @pieces.slots[j].source }
+    }
 }
 
 pub fn Made.new() -> Made<n> {
@@ -55,6 +89,10 @@ type Pieces {
 
   // One for each piece. They're kept apart so that one vector can test eight pieces.
   states: Queue<u32>,
+
+  // Where each piece is in the linked list, and the triangles that they're cut from.
+  places: ProofOnly<Places> = proof_only(Places {}),
+  sources: ProofOnly<List<u32>> = proof_only([]),
 }
 
 inline fn Pieces.reserve(edit self, more: Size) {
@@ -78,10 +116,26 @@ inline fn piece_of(corners: [Corner; 3], source: u32, next: u32) -> Piece {
 }
 
 inline fn state_of(corners: [Corner; 3]) -> u32 {
+  claim result == state_for(corners[0].outside, corners[1].outside, corners[2].outside)
+
   corners[0].outside | (corners[1].outside <<% 8) | (corners[2].outside <<% 16)
 }
 
 inline fn Pieces.standard_case(self, id: Int, plane: PlaneLane) -> Piece {
+  spec own = @all.slots[id]
+  spec count = corners_outside(own, plane)
+
+  proved require 0 <= id < @all.size
+  claim any steps in 0..3 { is_turned_by(result, own, steps) }
+  claim result[source_lane] == own[source_lane] and result[next_lane] == own[next_lane]
+
+  // The first corner is alone on its side of the plane.
+  claim if count == 1 or count == 2 {
+    has_bit(result[4], plane) == (count == 1)
+      and has_bit(result[5], plane) == (count == 2)
+      and has_bit(result[6], plane) == (count == 2)
+  }
+
   piece = @all.item(id)
   outside = lanes_where(k => (piece[k] >> plane) & 1 == 1)
   lone_corner_first(piece, (outside >> first_bits_lane) & 7)
@@ -120,20 +174,37 @@ pub simd fn Cutter.cut(
   groups: [PlaneGroup],
   edit made: Made<n>,
 ) fails Problem {
+  spec sides = marks.sides
+
+  proved require is_batch(sources, vertices, indices, marks),
+    are_grouped(groups, sides.planes),
+    made.fits(sides)
+  claim never panics
+  claim terminates
+  claim if succeeds { made.fits(sides) and made.adds_to(old made, sources) }
+  claim if fails problem { problem is :too_large }
+
   for number, group in groups {
-    bits = if number == 0 {
+    invariant number == 0
+      or (@is_ready(0) and @are_borders_clear() and @is_for(sides, sources, number - 1))
+
+    var crossed = if number == 0 {
       @load(sources, vertices, indices, marks, group)
     } else {
       @measure(group)
     }
 
-    var crossed = (bits | (bits >> 8) | (bits >> 16)) & 0xff
     while crossed != 0 {
+      decreases crossed
+      invariant @is_ready(crossed) and @is_for(sides, sources, number)
+      invariant has_only_lanes(crossed, sides.planes.size - number * group_size)
+
       plane = crossed.trailing_zeros()
+      proof next_plane_is_there(crossed, sides.planes.size - number * group_size)
+      @fill_queues(plane, proof_only(crossed))
+      @cut_one_outside(plane, number * group_size + plane, proof_only(crossed))
+      @cut_two_outside(plane, number * group_size + plane, proof_only(crossed))
       crossed &= crossed - 1
-      @fill_queues(plane)
-      @cut_one_outside(plane, number * group_size + plane)
-      @cut_two_outside(plane, number * group_size + plane)
     }
 
     @trim_borders()
@@ -142,7 +213,7 @@ pub simd fn Cutter.cut(
   @publish(edit made)
 }
 
-// Returns all the pieces' states, or'ed together.
+// Returns a bit for each plane that a corner is outside of.
 simd fn Cutter.load(
   edit self,
   sources: [u32],
@@ -151,133 +222,419 @@ simd fn Cutter.load(
   marks: Marks,
   group: PlaneGroup,
 ) -> u32 {
-  @points.clear(3 * sources.size)
+  spec sides = marks.sides
+
+  proved require is_batch(sources, vertices, indices, marks), group.is_part(0, sides.planes)
+  claim never panics
+  claim @is_ready(result)
+    and @is_for(sides, sources, 0)
+    and has_only_lanes(result, sides.planes.size)
+
+  @points.clear(3 * sources.size, marks.sides)
   @borders.truncate(0)
   @pieces.all.truncate(0)
   @pieces.states.truncate(0)
   @pieces.reserve(sources.size)
+  @pieces.sources = proof_only(sources)
 
-  var bits: u32 = 0
+  var crossed: u32 = 0
   for at, source in sources {
-    var corners = [Corner { id: 0, outside: 0 }; 3]
-    for k in 0..3 {
-      index = indices[3 * Int(source) + k]
-      corners[k] = @points.add_corner(vertices[Int(index)], marks.rank(index), group)
+    invariant @points.is_loading(3 * (sources.size - at))
+      and @points.all.size == 3 * at
+      and identical(@points.sides, sides)
+    invariant @pieces.all.size == at
+      and @pieces.has_room(sources.size - at)
+      and identical(@pieces.sources, sources)
+    invariant has_only_lanes(crossed, sides.planes.size)
+    invariant every i in 0..at {
+      @pieces.all.slots[i][source_lane] == sources[i]
+        and @pieces.all.slots[i][next_lane] == i + 1
+        and is_live(@pieces.all.slots[i], @points, all_lanes)
+        and @pieces.has_state(i)
+        and is_within(@pieces.all.slots[i], crossed)
     }
+
+    corners = [
+      add_corner(edit @points, vertices, indices[3 * Int(source)], marks, group),
+      add_corner(edit @points, vertices, indices[3 * Int(source) + 1], marks, group),
+      add_corner(edit @points, vertices, indices[3 * Int(source) + 2], marks, group),
+    ]
 
     @pieces.add(corners, source, u32(at + 1))
-    bits |= state_of(corners)
+    proof more_lanes(crossed, corners, sides.planes.size)
+    crossed |= corners[0].outside | corners[1].outside | corners[2].outside
   }
 
-  bits
+  @pieces.places = proof_only(Places.in_order(sources.size))
+  proof row_is_linked(@pieces.all.items())
+  proof narrowed_is_live(@pieces, @points, crossed)
+  crossed
 }
 
-// Moves on to a later group of planes. Returns the states of the pieces that are left, or'ed
-// together.
-fn Cutter.measure(edit self, group: PlaneGroup) -> u32 {
-  @points.measure(group)
-  var bits: u32 = 0
-  for id in 0..@pieces.all.size {
-    if @pieces.states.item(id) == gone { continue }
-    piece = @pieces.all.item(id)
-    var corners = [Corner { id: 0, outside: 0 }; 3]
-    for k in 0..3 {
-      corners[k] = Corner { id: piece[k], outside: @points.outside(piece[k]) }
-    }
-
-    @pieces.set(id, corners, piece[source_lane], piece[next_lane])
-    bits |= state_of(corners)
+inline fn add_corner<n>(
+  edit points: Points<n>,
+  vertices: [Vertex<n>],
+  index: u32,
+  marks: Marks,
+  group: PlaneGroup,
+) -> Corner {
+  proved require marks.are_right(),
+    identical(marks.sides, Sides.of(vertices, marks.sides.planes)),
+    identical(points.sides, marks.sides)
+  proved require index < vertices.size,
+    points.is_loading(1),
+    points.all.size < max_count,
+    group.is_part(0, marks.sides.planes)
+  claim never panics
+  claim points.extends(old points) and points.all.size == old points.all.size + 1
+  claim every more in 0..1 << 32 {
+    if (old points).is_loading(more + 1) { points.is_loading(more) }
   }
 
-  bits
+  claim points.has_live(result, all_lanes)
+    and has_only_lanes(result.outside, marks.sides.planes.size)
+
+  proof rank_is_within(marks.sides.inside(), index)
+  points.add_corner(vertices[Int(index)], marks.rank(index), group)
+}
+
+// Moves on to a later group of planes. Returns a bit for each one that a piece is partly outside
+// of.
+fn Cutter.measure(edit self, group: PlaneGroup) -> u32 {
+  spec number = old @points.group_number + 1
+  spec lane_count = old @points.sides.planes.size - number * group_size
+
+  proved require @is_ready(0),
+    @are_borders_clear(),
+    number < 1 << 48,
+    group.is_part(number, @points.sides.planes)
+  claim never panics
+  claim @is_ready(result)
+    and @is_for(old @points.sides, old @pieces.sources, number)
+    and has_only_lanes(result, lane_count)
+
+  @points.measure(group)
+  var crossed: u32 = 0
+  for id in 0..@pieces.all.size {
+    invariant @pieces.has_links_of(old @pieces) and has_only_lanes(crossed, lane_count)
+    invariant every i in 0..@pieces.all.size { has_points(@pieces.all.slots[i], @points) }
+    invariant every i in id..@pieces.all.size {
+      @pieces.all.slots[i] == (old @pieces).all.slots[i]
+        and @pieces.states.slots[i] == (old @pieces).states.slots[i]
+    }
+
+    invariant every i in 0..id {
+      @pieces.states.slots[i] == gone
+        or (is_live(@pieces.all.slots[i], @points, all_lanes)
+          and @pieces.has_state(i)
+          and is_within(@pieces.all.slots[i], crossed))
+    }
+
+    if @pieces.states.item(id) == gone { continue }
+    piece = @pieces.all.item(id)
+    prove is_live(piece, old @points, 0)
+    corners = [@points.corner(piece[0]), @points.corner(piece[1]), @points.corner(piece[2])]
+    @pieces.set(id, corners, piece[source_lane], piece[next_lane])
+    proof more_lanes(crossed, corners, lane_count)
+    crossed |= corners[0].outside | corners[1].outside | corners[2].outside
+  }
+
+  proof same_links_are_linked((old @pieces).all.items(), @pieces.all.items(), @pieces.places)
+  proof narrowed_is_live(@pieces, @points, crossed)
+  crossed
 }
 
 // Queues the pieces that cross a plane, drops those that are wholly outside it, and makes room for
 // what the cuts will add.
-inline fn Cutter.fill_queues(edit self, plane: PlaneLane) fails Problem {
-  count = @pieces.all.size
-  @one_outside.truncate(0)
-  @one_outside.reserve(count + lanes, 0)
-  @two_outside.truncate(0)
-  @two_outside.reserve(count + lanes, 0)
-
-  for at in 0..count by lanes {
-    edit states = @pieces.states.row(at)
-    var outside_count = [u32(0); lanes]
-    for k in 0..lanes {
-      bits = (states[k] >> plane) & 0x01_01_01
-      outside_count[k] = (bits +% (bits >> 8) +% (bits >> 16)) & 3
-      states[k] = if outside_count[k] == 3 { gone } else { states[k] }
-    }
-
-    present = u32(0xff) >> max(0, at + lanes - count)
-    add_lanes(edit @one_outside, u32(at), present & lanes_where(k => outside_count[k] == 1))
-    add_lanes(edit @two_outside, u32(at), present & lanes_where(k => outside_count[k] == 2))
+inline fn Cutter.fill_queues(edit self, plane: PlaneLane, pending: ProofOnly<u32>) fails Problem {
+  proved require @is_ready(pending), is_next(plane, pending)
+  claim never panics
+  claim if fails problem { problem is :too_large }
+  claim if succeeds {
+    @is_like(old self)
+      and is_cutting(@pieces, @points, @borders, plane, pending)
+      and has_room(@pieces, @points, @borders, @one_outside.size, @two_outside.size)
+      and is_queue(@one_outside, 0, @pieces, plane, 1)
+      and is_queue(@two_outside, 0, @pieces, plane, 2)
   }
 
+  queue_crossing(edit @pieces.states, plane, edit @one_outside, edit @two_outside)
+  proof queued_is_cutting(old @pieces, @pieces, @points, plane, pending)
   @pieces.reserve(@one_outside.size)
+  proof same_links_are_linked((old @pieces).all.items(), @pieces.all.items(), @pieces.places)
   @points.reserve(2 * (@one_outside.size + @two_outside.size))
   @borders.reserve(@one_outside.size + @two_outside.size, Border {})
 }
 
-// The lone corner is cut off, which leaves the four-sided `entry, b, c, exit`. If b or c is on the
-// plane, it's the entry or the exit itself, and the piece that would be empty is left out.
-simd fn Cutter.cut_one_outside(edit self, plane: PlaneLane, plane_number: Size) {
-  for queued in @one_outside.items() {
-    id = Int(queued)
-    piece = @pieces.standard_case(id, plane)
-    source = piece[source_lane]
-    b = corner_of(piece, 1)
-    c = corner_of(piece, 2)
-    entry = @points.cut(b.id, piece[0], plane)
-    exit = @points.cut(c.id, piece[0], plane)
+inline fn queue_crossing(
+  edit all: Queue<u32>,
+  plane: PlaneLane,
+  edit one_outside: Queue<u32>,
+  edit two_outside: Queue<u32>,
+) {
+  spec was = old all
 
-    // This is kept even if no piece is left, or a cut that runs along the mesh's own edges would
-    // have gaps in its outline.
-    @borders.add(Border { from: exit.id, to: entry.id, source, plane: plane_number })
+  proved require all.size <= max_count, all.room() >= lanes
+  claim never panics
+  claim all.size == was.size and all.slots.size == was.slots.size
+  claim every i in 0..all.size { all.slots[i] == swept(was.slots[i], plane) }
+  claim lists(one_outside, was, all.size, plane, 1) and lists(two_outside, was, all.size, plane, 2)
 
-    if entry.id != b.id and exit.id != c.id {
-      @pieces.set(id, [entry, b, c], source, u32(@pieces.all.size))
-      @pieces.add([entry, c, exit], source, piece[next_lane])
-    } else if entry.id != b.id {
-      @pieces.set(id, [entry, b, c], source, piece[next_lane])
-    } else if exit.id != c.id {
-      @pieces.set(id, [entry, c, exit], source, piece[next_lane])
-    } else {
-      @pieces.states.item(id) = gone
+  count = all.size
+  one_outside.truncate(0)
+  one_outside.reserve(count + lanes, 0)
+  two_outside.truncate(0)
+  two_outside.reserve(count + lanes, 0)
+
+  for at in 0..count by lanes {
+    invariant all.size == count and all.slots.size == was.slots.size
+    invariant every i in 0..all.slots.size {
+      all.slots[i] == if i < at { swept(was.slots[i], plane) } else { was.slots[i] }
     }
+
+    invariant one_outside.slots.size >= count + lanes
+      and lists(one_outside, was, min(at, count), plane, 1)
+    invariant two_outside.slots.size >= count + lanes
+      and lists(two_outside, was, min(at, count), plane, 2)
+
+    outside_count = sweep(edit all.row(at), plane)
+    present = u32(0xff) >> max(0, at + lanes - count)
+    ones = present & lanes_where(k => outside_count[k] == 1)
+    twos = present & lanes_where(k => outside_count[k] == 2)
+    prove every k in 0..lanes { has_bit(present, k) == (at + k < count) }
+    spec (ones_before, twos_before) = (one_outside, two_outside)
+    add_lanes(edit one_outside, u32(at), ones)
+    add_lanes(edit two_outside, u32(at), twos)
+    proof row_is_listed(ones_before, one_outside, was, at, ones, plane, 1)
+    proof row_is_listed(twos_before, two_outside, was, at, twos, plane, 2)
   }
 }
 
-// Only the tip at the lone corner is left, and nothing is if that corner is on the plane.
-simd fn Cutter.cut_two_outside(edit self, plane: PlaneLane, plane_number: Size) {
-  for queued in @two_outside.items() {
-    id = Int(queued)
-    piece = @pieces.standard_case(id, plane)
-    lone = corner_of(piece, 0)
-    exit = @points.cut(lone.id, piece[1], plane)
-    entry = @points.cut(lone.id, piece[2], plane)
-    if exit.id == lone.id {
-      @pieces.states.item(id) = gone
-    } else {
-      @borders.add(Border {
-        from: exit.id,
-        to: entry.id,
-        source: piece[source_lane],
-        plane: plane_number,
-      })
-
-      @pieces.set(id, [entry, lone, exit], piece[source_lane], piece[next_lane])
-    }
+// Returns how many corners each of a row's pieces has outside a plane, and drops those with three.
+inline fn sweep(edit states: [u32], plane: PlaneLane) -> [u32; lanes] {
+  require states.size == lanes
+  claim every k in 0..lanes {
+    result[k] == count_outside((old states)[k], plane)
+      and states[k] == swept((old states)[k], plane)
   }
+
+  var outside_count = [u32(0); lanes]
+  for k in 0..lanes {
+    invariant every j in 0..k {
+      outside_count[j] == count_outside((old states)[j], plane)
+        and states[j] == swept((old states)[j], plane)
+    }
+
+    invariant every j in k..lanes { states[j] == (old states)[j] }
+
+    bits = (states[k] >> plane) & 0x01_01_01
+    outside_count[k] = (bits +% (bits >> 8) +% (bits >> 16)) & 3
+    prove outside_count[k] == count_outside(states[k], plane) by {
+      unfold count_outside(states[k], plane)
+    }
+
+    states[k] = if outside_count[k] == 3 { gone } else { states[k] }
+  }
+
+  outside_count
+}
+
+// The lone corner is cut off, which leaves the four-sided `entry, b, c, exit`. If b or c is on the
+// plane, it's the entry or the exit itself, and the piece that would be empty is left out.
+simd fn Cutter.cut_one_outside(
+  edit self,
+  plane: PlaneLane,
+  plane_number: Size,
+  pending: ProofOnly<u32>,
+) {
+  proved require is_cutting(@pieces, @points, @borders, plane, pending),
+    plane_number < @points.sides.planes.size
+  proved require has_room(@pieces, @points, @borders, @one_outside.size, @two_outside.size)
+  proved require is_queue(@one_outside, 0, @pieces, plane, 1),
+    is_queue(@two_outside, 0, @pieces, plane, 2)
+  claim never panics
+  claim @is_like(old self) and is_cutting(@pieces, @points, @borders, plane, pending)
+  claim has_room(@pieces, @points, @borders, 0, @two_outside.size)
+    and is_queue(@two_outside, 0, @pieces, plane, 2)
+  claim every i in 0..@pieces.states.size { count_outside(@pieces.states.slots[i], plane) != 1 }
+
+  for done, queued in @one_outside.items() {
+    invariant @is_like(old self) and is_cutting(@pieces, @points, @borders, plane, pending)
+    invariant has_room(@pieces, @points, @borders, @one_outside.size - done, @two_outside.size)
+    invariant is_queue(@one_outside, done, @pieces, plane, 1)
+      and is_queue(@two_outside, 0, @pieces, plane, 2)
+
+    spec before = @pieces
+    cut_off_corner(
+      edit @pieces,
+      edit @points,
+      edit @borders,
+      Int(queued),
+      plane,
+      plane_number,
+      pending,
+    )
+    proof queue_moves_on(@one_outside, done, before, @pieces, queued, plane, 1)
+    proof queue_moves_on(@two_outside, 0, before, @pieces, queued, plane, 2)
+  }
+}
+
+inline fn cut_off_corner<n>(
+  edit pieces: Pieces,
+  edit points: Points<n>,
+  edit borders: Queue<Border>,
+  id: Int,
+  plane: PlaneLane,
+  plane_number: Size,
+  pending: ProofOnly<u32>,
+) {
+  proved require is_cutting(pieces, points, borders, plane, pending),
+    plane_number < points.sides.planes.size
+  proved require has_room(pieces, points, borders, 1, 0),
+    0 <= id < pieces.all.size,
+    count_outside(pieces.states.slots[id], plane) == 1
+  claim never panics
+  claim is_cutting(pieces, points, borders, plane, pending)
+    and pieces.has_cut(old pieces, id, plane, 1)
+  claim has_added(points, old points, borders, old borders)
+
+  spec (pieces_before, points_before, borders_before) = (pieces, points, borders)
+  proof piece_is_live(pieces, points, borders, id, plane, pending)
+  piece = pieces.standard_case(id, plane)
+  prove is_live(piece, points, pending)
+  source = piece[source_lane]
+  b = corner_of(piece, 1)
+  c = corner_of(piece, 2)
+  proof inside_stays_live(points.all.slots[Int(b.id)], plane, pending)
+  proof inside_stays_live(points.all.slots[Int(c.id)], plane, pending)
+  entry = points.cut(b.id, piece[0], plane)
+  exit = points.cut(c.id, piece[0], plane)
+  prove points.has_live(entry, after(pending)) and points.has_live(exit, after(pending))
+  prove points.has_live(b, after(pending)) and points.has_live(c, after(pending))
+
+  // This is kept even if no piece is left, or a cut that runs along the mesh's own edges would
+  // have gaps in its outline.
+  borders.add(Border { from: exit.id, to: entry.id, source, plane: plane_number })
+
+  if entry.id != b.id and exit.id != c.id {
+    pieces.set(id, [entry, b, c], source, u32(pieces.all.size))
+    pieces.add([entry, c, exit], source, piece[next_lane])
+    pieces.places = proof_only(pieces.places.with_one_after(id))
+  } else if entry.id != b.id {
+    pieces.set(id, [entry, b, c], source, piece[next_lane])
+  } else if exit.id != c.id {
+    pieces.set(id, [entry, c, exit], source, piece[next_lane])
+  } else {
+    pieces.states.item(id) = gone
+  }
+
+  proof cut_keeps_pieces(
+    pieces_before, points_before, borders_before, pieces, points, borders, id, plane, pending,
+  )
+}
+
+// Only the tip at the lone corner is left, and nothing is if that corner is on the plane.
+simd fn Cutter.cut_two_outside(
+  edit self,
+  plane: PlaneLane,
+  plane_number: Size,
+  pending: ProofOnly<u32>,
+) {
+  proved require is_cutting(@pieces, @points, @borders, plane, pending),
+    plane_number < @points.sides.planes.size
+  proved require has_room(@pieces, @points, @borders, 0, @two_outside.size),
+    is_queue(@two_outside, 0, @pieces, plane, 2)
+  proved require every i in 0..@pieces.states.size {
+    count_outside(@pieces.states.slots[i], plane) != 1
+  }
+
+  claim never panics
+  claim @is_like(old self) and @is_ready(after(pending))
+
+  for done, queued in @two_outside.items() {
+    invariant @is_like(old self) and is_cutting(@pieces, @points, @borders, plane, pending)
+    invariant has_room(@pieces, @points, @borders, 0, @two_outside.size - done)
+      and is_queue(@two_outside, done, @pieces, plane, 2)
+    invariant every i in 0..@pieces.states.size {
+      count_outside(@pieces.states.slots[i], plane) != 1
+    }
+
+    spec before = @pieces
+    cut_to_tip(edit @pieces, edit @points, edit @borders, Int(queued), plane, plane_number, pending)
+    proof queue_moves_on(@two_outside, done, before, @pieces, queued, plane, 2)
+  }
+
+  proof all_cut_is_ready(@pieces, @points, @borders, plane, pending)
+}
+
+inline fn cut_to_tip<n>(
+  edit pieces: Pieces,
+  edit points: Points<n>,
+  edit borders: Queue<Border>,
+  id: Int,
+  plane: PlaneLane,
+  plane_number: Size,
+  pending: ProofOnly<u32>,
+) {
+  proved require is_cutting(pieces, points, borders, plane, pending),
+    plane_number < points.sides.planes.size
+  proved require has_room(pieces, points, borders, 0, 1),
+    0 <= id < pieces.all.size,
+    count_outside(pieces.states.slots[id], plane) == 2
+  claim never panics
+  claim is_cutting(pieces, points, borders, plane, pending)
+    and pieces.has_cut(old pieces, id, plane, 0)
+  claim has_added(points, old points, borders, old borders)
+
+  spec (pieces_before, points_before, borders_before) = (pieces, points, borders)
+  proof piece_is_live(pieces, points, borders, id, plane, pending)
+  piece = pieces.standard_case(id, plane)
+  prove is_live(piece, points, pending)
+  lone = corner_of(piece, 0)
+  proof inside_stays_live(points.all.slots[Int(lone.id)], plane, pending)
+  exit = points.cut(lone.id, piece[1], plane)
+  entry = points.cut(lone.id, piece[2], plane)
+  prove points.has_live(entry, after(pending))
+    and points.has_live(exit, after(pending))
+    and points.has_live(lone, after(pending))
+  if exit.id == lone.id {
+    pieces.states.item(id) = gone
+  } else {
+    borders.add(Border {
+      from: exit.id,
+      to: entry.id,
+      source: piece[source_lane],
+      plane: plane_number,
+    })
+
+    pieces.set(id, [entry, lone, exit], piece[source_lane], piece[next_lane])
+  }
+
+  proof cut_keeps_pieces(
+    pieces_before, points_before, borders_before, pieces, points, borders, id, plane, pending,
+  )
 }
 
 // Trims every border by the group's planes that come after its own.
 simd fn Cutter.trim_borders(edit self) fails Problem {
+  proved require @is_ready(0)
+  claim never panics
+  claim terminates
+  claim if fails problem { problem is :too_large }
+  claim if succeeds { @is_like(old self) and @is_ready(0) and @are_borders_clear() }
+
   count = @borders.size
   @borders.truncate(0)
   for at in 0..count {
+    invariant @points.is_valid() and @points.extends(old @points)
+    invariant @borders.size <= at and @borders.slots.size == old @borders.slots.size
+    invariant every i in at..count { @borders.slots[i] == (old @borders).slots[i] }
+    invariant every i in 0..@borders.size {
+      @borders.slots[i].fits(@pieces.sources, @points) and @borders.slots[i].is_clear(@points)
+    }
+
     var border = copy @borders.item(at)
+    prove border.fits(@pieces.sources, old @points)
     is_left = trim(edit border, edit @points)
     @borders.add_if(is_left, border)
   }
@@ -285,7 +642,21 @@ simd fn Cutter.trim_borders(edit self) fails Problem {
 
 // Returns false if nothing is left of the border, or just a point.
 inline fn trim<n>(edit border: Border, edit points: Points<n>) -> Bool fails Problem {
+  proved require points.is_valid(), border.has_ends(points)
+  claim never panics
+  claim terminates
+  claim if fails problem { problem is :too_large }
+  claim points.is_valid()
+    and points.extends(old points)
+    and border.source == old border.source
+    and border.plane == old border.plane
+  claim if succeeds and result { border.has_ends(points) and border.is_clear(points) }
+
   loop {
+    invariant points.is_valid() and points.extends(old points) and border.has_ends(points)
+    invariant border.source == old border.source and border.plane == old border.plane
+    decreases 32 - (points.outside(border.from) | points.outside(border.to)).trailing_zeros()
+
     at_start = points.outside(border.from)
     at_end = points.outside(border.to)
 
@@ -295,29 +666,78 @@ inline fn trim<n>(edit border: Border, edit points: Points<n>) -> Bool fails Pro
     plane = (at_start | at_end).trailing_zeros()
     is_start_outside = (at_start >> plane) & 1 == 1
     inside = if is_start_outside { border.to } else { border.from }
+    prove border.from ^ border.to ^ inside == if is_start_outside { border.from } else { border.to }
+    prove plane < group_size and points.outside(inside).trailing_zeros() > plane
     points.reserve(1)
     end = points.cut(inside, border.from ^ border.to ^ inside, plane).id
     if end == inside { return false }
 
     border.from = if is_start_outside { end } else { inside }
     border.to = end ^ inside ^ border.from
+    prove border.to == if is_start_outside { inside } else { end }
   }
 }
 
 simd fn Cutter.publish(edit self, edit made: Made<n>) fails Problem {
+  spec sources = old @pieces.sources
+  spec first = old made.pieces.size
+
+  proved require @is_ready(0), @are_borders_clear(), made.fits(@points.sides)
+  proved require (@points.group_number + 1) * group_size >= @points.sides.planes.size
+  claim never panics
+  claim if succeeds {
+    made.fits(old @points.sides) and made.adds_to(old made, sources)
+  }
+
+  claim if fails problem { problem is :too_large }
+
   @points.publish(made.first_point, edit made.points)
+  spec count = made.first_point + made.points.size
   for border in @borders.items() {
+    invariant old made.edges.size <= made.edges.size
+      and every i in 0..old made.edges.size { made.edges[i] == (old made).edges[i] }
+    invariant every i in old made.edges.size..made.edges.size {
+      sources.has(made.edges[i].1.source)
+        and made.edges[i].0 < (old @points).sides.planes.size
+        and made.edges[i].1.from < count
+        and made.edges[i].1.to < count
+    }
+
+    prove border.fits(sources, old @points) and border.is_clear(old @points)
     from = @points.output_index(border.from)
     to = @points.output_index(border.to)
     made.edges.push((border.plane, Edge { from, to, source: border.source }))
   }
 
   made.pieces.reserve(@pieces.all.size, Triangle {})
+  proof first_is_linked(@pieces.all.items(), @pieces.places)
   var id = 0
-  for _ in 0..@pieces.all.size {
+  for done in 0..@pieces.all.size {
+    invariant made.pieces.extends(old made.pieces) and made.pieces.room() >= @pieces.all.size - done
+    invariant every i in first..made.pieces.size {
+      sources.has(made.pieces.slots[i].source) and made.pieces.slots[i].is_below(count)
+    }
+
+    invariant every j in first..made.pieces.size {
+      every i in first..j { made.pieces.slots[i].source <= made.pieces.slots[j].source }
+    }
+
+    invariant done == @pieces.all.size
+      or (0 <= id < @pieces.all.size
+        and @pieces.places.of(id) == done
+        and every i in first..made.pieces.size {
+          made.pieces.slots[i].source <= @pieces.all.slots[id][source_lane]
+        })
+
     piece = @pieces.all.item(id)
-    var corners = [u32(0); 3]
-    for k in 0..3 { corners[k] = @points.output_index(piece[k]) }
+    proof next_is_linked(@pieces.all.items(), @pieces.places, id)
+    prove has_points(piece, old @points)
+      and (@pieces.states.slots[id] == gone or is_live(piece, old @points, 0))
+    corners = [
+      @points.output_index(piece[0]),
+      @points.output_index(piece[1]),
+      @points.output_index(piece[2]),
+    ]
     made.pieces.add_if(@pieces.states.item(id) != gone, Triangle {
       corners,
       source: piece[source_lane],

@@ -82,7 +82,9 @@ pub inline fn single_planes(layer: Int) -> u8 {
 
 // Returns the number of earlier vertices that are inside, which is an inside one's output index.
 pub inline fn Marks.rank(self, vertex: u32) -> u32 {
-  claim if @are_right() and vertex < @vertex_count { result == @sides.rank(vertex) } by {
+  claim if @are_right() and vertex < @vertex_count { result == @sides.rank(vertex) }
+
+  proof if @are_right() and vertex < @vertex_count {
     block_has_rank(@blocks, @sides, @vertex_count.ceil_div(block_size), vertex)
   }
 

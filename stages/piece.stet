@@ -30,7 +30,7 @@ const shuffles: [Piece; 8] = [
   [0, 1, 2, 3, 4, 5, 6, 7],  // Every corner is outside.
 ]
 
-spec fn is_turned_by(turned: Piece, piece: Piece, steps: Int) -> Bool {
+pub spec fn is_turned_by(turned: Piece, piece: Piece, steps: Int) -> Bool {
   every k in 0..3 {
     turned[k] == piece[(k + steps) % 3]
       and turned[first_bits_lane + k] == piece[first_bits_lane + (k + steps) % 3]

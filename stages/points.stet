@@ -5,10 +5,15 @@
 // That's what lets sorting keep or discard a triangle by its corners alone, and still agree with a
 // neighbor that's cut.
 
-import ../geometry { Problem, Vertex, blank_vertex, max_count }
+part proofs/points
+
+import ../geometry { Plane, Problem, Vertex, blank_vertex, max_count }
+import ../sides { Sides, blank_has_no_sides, height, is_inside, is_outside }
 import ./distances { Distances, PlaneGroup, group_size, outside_bits }
 import ./queues { Queue }
-import ./rounding { at_most_half, stays_inside, stays_outside }
+import ./rounding {
+  at_most_half, infinite_fraction, is_fraction, never_turns_negative, stays_inside, stays_outside,
+}
 
 pub type PointId = u32
 
@@ -19,7 +24,7 @@ pub data Corner { id: PointId, outside: u32 }
 pub type PlaneLane = Int where 0 <= it < group_size
 
 // What cutting needs to know of a point.
-type Point {
+pub data Point {
   distances: Distances = [0.0; group_size],
 
   // A new point is this fraction of the way from `near` to `far`.
@@ -39,14 +44,26 @@ type Point {
 // it's inside.
 type Placed<n> { vertex: Vertex<n>, index: u32 }
 
-pub type Points<n> { all: Queue<Point>, placed: Queue<Placed<n>>, corner_count: Size }
+pub type Points<n> {
+  pub readonly all: Queue<Point>,
+  placed: Queue<Placed<n>>,
+  corner_count: Size,
+
+  // The mesh that the corners are from, and the number of the group that was measured last.
+  pub readonly sides: ProofOnly<Sides> = proof_only(Sides {}),
+  pub readonly group_number: ProofOnly<Int> = proof_only(0),
+}
 
 pub fn Points.new() -> Points<n> {
   Points { all: Queue.new(), placed: Queue.new(), corner_count: 0 }
 }
 
 // Starts again, with room for this many corners.
-pub inline fn Points.clear(edit self, corners: Size) {
+pub inline fn Points.clear(edit self, corners: Size, sides: ProofOnly<Sides>) {
+  claim @is_loading(corners) and @all.size == 0 and identical(@sides, sides)
+
+  @sides = sides
+  @group_number = proof_only(0)
   @all.truncate(0)
   @all.reserve(corners, Point {})
   @placed.truncate(0)
@@ -56,14 +73,25 @@ pub inline fn Points.clear(edit self, corners: Size) {
 
 // Makes room for this many cuts, unless their points' ids might not fit.
 pub inline fn Points.reserve(edit self, cuts: Size) fails Problem {
+  claim @extends(old self) and @all.size == old @all.size
+  claim if (old self).is_valid() { @is_valid() }
+  claim if succeeds { @has_room(cuts) }
+  claim if fails problem { problem is :too_large }
+
   if @all.size + cuts > max_count { fail :too_large }
   @all.reserve(cuts, Point {})
 }
 
 pub inline fn Points.outside(self, point: PointId) -> u32 { @all.item(Int(point)).outside }
 
+pub inline fn Points.corner(self, id: PointId) -> Corner { Corner { id, outside: @outside(id) } }
+
 // Returns the index in the output of a point that's inside, once `publish` has been called.
-pub inline fn Points.output_index(self, point: PointId) -> u32 { @placed.item(Int(point)).index }
+pub inline fn Points.output_index(self, point: PointId) -> u32 {
+  claim result == @index_of(point)
+
+  @placed.item(Int(point)).index
+}
 
 // Adds a triangle's corner, and measures it against the first group of planes. All the corners have
 // to be added before anything is cut.
@@ -73,7 +101,20 @@ pub inline fn Points.add_corner(
   index: u32,
   group: PlaneGroup,
 ) -> Corner {
+  proved require @is_loading(1), @all.size < max_count, group.is_part(0, @sides.planes)
+  proved require if is_inside(vertex.position, @sides.planes) { index < @sides.inside_count() }
+  claim never panics
+  claim @extends(old self) and @all.size == old @all.size + 1 and result.id == old @all.size
+  claim every more in 0..1 << 32 {
+    if (old self).is_loading(more + 1) { @is_loading(more) }
+  }
+
+  claim @is_valid()
+    and @has_live(result, all_lanes)
+    and has_only_lanes(result.outside, @sides.planes.size)
+
   distances = group.measure(vertex.position)
+  proof measured_sides(vertex.position, distances, group, 0, @sides.planes)
   outside = outside_bits(distances)
   @all.add(Point { distances, outside: u8(outside) })
   @placed.add(Placed { vertex, index })
@@ -83,14 +124,55 @@ pub inline fn Points.add_corner(
 
 // Moves on to a later group of planes, by working out every point's distances from them.
 pub simd fn Points.measure(edit self, group: PlaneGroup) {
+  spec planes = old @sides.planes
+  spec number = old @group_number + 1
+  spec lane_count = planes.size - number * group_size
+
+  proved require @is_valid(), number < 1 << 48, group.is_part(number, planes)
+  claim never panics
+  claim @is_valid()
+    and identical(@sides, old @sides)
+    and @group_number == number
+    and @all.size == old @all.size
+  claim every id in 0..@all.size {
+    has_only_lanes(@all.slots[id].outside, lane_count)
+      and (not (old @all).slots[id].is_clear() or @all.slots[id].is_live(all_lanes))
+  }
+
+  @group_number = proof_only(@group_number + 1)
   edit all = @all.items()
   for id in 0..all.size {
+    invariant every i in id..all.size { identical(all[i], (old @all).slots[i]) }
+    invariant every i in 0..id {
+      all[i].near == (old @all).slots[i].near
+        and all[i].far == (old @all).slots[i].far
+        and are_level_after(all[i].distances, lane_count)
+        and has_only_lanes(all[i].outside, lane_count)
+        and (not (old @all).slots[i].is_clear() or all[i].is_live(all_lanes))
+    }
+
+    invariant every i in 0..min(id, @corner_count) {
+      all[i].is_right_for(@placed.slots[i].vertex.position, planes, number)
+    }
+
     // A new point comes after the ends of its edge.
     point = all[id]
     distances = if id < @corner_count {
       group.measure(@placed.item(id).vertex.position)
     } else {
       blend(all[Int(point.near)].distances, all[Int(point.far)].distances, point.fraction)
+    }
+
+    proof if id < @corner_count {
+      measured_sides(@placed.slots[id].vertex.position, distances, group, number, planes)
+    } else {
+      blend_stays_level(
+        all[Int(point.near)].distances,
+        all[Int(point.far)].distances,
+        point.fraction,
+        distances,
+        lane_count,
+      )
     }
 
     all[id] = Point {
@@ -107,42 +189,135 @@ pub simd fn Points.measure(edit self, group: PlaneGroup) {
 // The answer depends only on the two ends' values, and not on the way that a triangle runs along
 // the edge, so neighbors get the same bits.
 pub inline fn Points.cut(edit self, inside: PointId, outside: PointId, plane: PlaneLane) -> Corner {
-  height = @all.item(Int(inside)).distances[plane]
+  spec start = (old @all).slots[Int(inside)]
+  spec end = (old @all).slots[Int(outside)]
+
+  proved require @is_valid(), @has_room(1), max(inside, outside) < @all.size
+  claim never panics
+  claim @is_valid() and @extends(old self) and @all.slots.size == old @all.slots.size
+  claim result.id < @all.size and result.outside == @all.slots[Int(result.id)].outside
+
+  // A new point has passed this plane and the earlier ones.
+  claim if result.id == inside {
+    @all.size == old @all.size
+  } else {
+    result.id == old @all.size
+      and @all.size == old @all.size + 1
+      and @all.slots[Int(result.id)].earlier == 0
+      and result.outside.trailing_zeros() > plane
+  }
+
+  // It isn't outside any plane that both ends are inside, so no plane that's skipped could cut it.
+  claim every pending: u32 {
+    if is_next(plane, pending)
+        and start.is_live(pending)
+        and end.is_live(pending)
+        and not has_bit(start.outside, plane)
+        and has_bit(end.outside, plane) {
+      @has_live(result, after(pending))
+    }
+  }
+
+  rise = @all.item(Int(inside)).distances[plane]
   depth = -@all.item(Int(outside)).distances[plane]
-  if height == 0.0 { return Corner { id: inside, outside: @outside(inside) } }
+  prove every pending: u32 {
+    if is_next(plane, pending) and start.is_live(pending) and not has_bit(start.outside, plane) {
+      start.is_live(after(pending))
+    }
+  } by {
+    inside_stays_live(start, plane, pending)
+  }
+
+  if rise == 0.0 { return Corner { id: inside, outside: @outside(inside) } }
 
   // Starting from the nearer end keeps a long edge's point accurate, and the fraction at most 0.5.
-  near = inside ^ ((inside ^ outside) * u32(depth < height))
+  near = inside ^ ((inside ^ outside) * u32(depth < rise))
   far = inside ^ outside ^ near
-  fraction = nearer_fraction(height, depth)
+  prove (near == inside and far == outside) or (near == outside and far == inside)
+  fraction = nearer_fraction(rise, depth)
 
   distances = blend(@all.item(Int(near)).distances, @all.item(Int(far)).distances, fraction)
   later = outside_bits(distances) & (u32(0xfe) << plane)
   @all.add(Point { distances, near, far, fraction, outside: u8(later) })
+  prove every pending: u32 {
+    if is_next(plane, pending)
+        and start.is_live(pending)
+        and end.is_live(pending)
+        and not has_bit(start.outside, plane)
+        and has_bit(end.outside, plane) {
+      @all.slots[@all.size - 1].is_live(after(pending))
+    }
+  } by {
+    prove not (rise < 0.0) and depth > 0.0 by {
+      unfold start.is_live(pending)
+      unfold end.is_live(pending)
+    }
+
+    blend_is_live(
+      @all.slots[Int(near)],
+      @all.slots[Int(far)],
+      @all.slots[@all.size - 1],
+      plane,
+      pending,
+    )
+  }
+
   Corner { id: u32(@all.size - 1), outside: later }
 }
 
 // Returns how far along an edge a plane is, from the end that's nearer to it.
-inline fn nearer_fraction(height: F32, depth: F32) -> F32 {
-  claim if height.is_finite() and depth.is_finite() and height > 0.0 and depth > 0.0 {
-    0.0 <= result <= 0.5
-  } by {
-    at_most_half(height, depth)
-    at_most_half(depth, height)
+inline fn nearer_fraction(rise: F32, depth: F32) -> F32 {
+  spec are_ordinary = rise.is_finite() and depth.is_finite() and rise > 0.0 and depth > 0.0
+
+  claim if are_ordinary { 0.0 <= result <= 0.5 }
+  claim if not (rise <= 0.0) and depth > 0.0 { is_fraction(result) }
+
+  proof if are_ordinary {
+    at_most_half(rise, depth)
+    at_most_half(depth, rise)
+  } else {
+    infinite_fraction(rise, depth)
   }
 
   // The sum is an F64 so that it can't overflow.
-  F32(F64(if depth < height { depth } else { height }) / (F64(height) + F64(depth)))
+  F32(F64(if depth < rise { depth } else { rise }) / (F64(rise) + F64(depth)))
 }
 
 // Blends the new points' vertices, and adds those that are inside every plane to `vertices`, whose
 // first item has `first_index` in the output.
 pub simd fn Points.publish(edit self, first_index: Size, edit vertices: Queue<Vertex<n>>)
     fails Problem {
+  proved require @is_valid(), (@group_number + 1) * group_size >= @sides.planes.size
+  proved require first_index >= @sides.inside_count(), first_index + vertices.size <= max_count
+  claim never panics
+  claim identical(@all, old @all) and vertices.size >= old vertices.size
+  claim if fails problem { problem is :too_large }
+  claim if succeeds {
+    first_index + vertices.size <= max_count and @are_placed(first_index + vertices.size)
+  }
+
+  prove every id in 0..@corner_count {
+    if @all.slots[id].is_clear() { @placed.slots[id].index < first_index }
+  } by {
+    unfold is_inside(@placed.slots[id].vertex.position, @sides.planes)
+    unfold @all.slots[id].is_right_for(
+      @placed.slots[id].vertex.position,
+      @sides.planes,
+      @group_number,
+    )
+  }
+
   added = @all.items()[@corner_count..]
   vertices.reserve(added.size, blank_vertex<n>())
   @placed.reserve(added.size, Placed { vertex: blank_vertex<n>(), index: 0 })
-  for point in added {
+  for done, point in added {
+    invariant @placed.size == @corner_count + done and @placed.room() >= added.size - done
+    invariant old vertices.size <= vertices.size <= old vertices.size + done
+      and vertices.room() >= added.size - done
+    invariant every id in 0..@placed.size {
+      if @all.slots[id].is_clear() { @placed.slots[id].index < first_index + vertices.size }
+    }
+
     near = @placed.item(Int(point.near)).vertex
     far = @placed.item(Int(point.far)).vertex
     vertex = Vertex {
@@ -158,6 +333,10 @@ pub simd fn Points.publish(edit self, first_index: Size, edit vertices: Queue<Ve
 }
 
 inline fn blend<size>(near: [F32; size], far: [F32; size], fraction: F32) -> [F32; size] {
+  claim every k in 0..size {
+    identical(result[k], near[k] + (fraction * far[k] - fraction * near[k]))
+  }
+
   var blended = near
   for k in 0..size { blended[k] = between(near[k], far[k], fraction) }
   blended

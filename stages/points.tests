@@ -18,7 +18,7 @@ fn group_of(planes: [Plane]) -> PlaneGroup {
 // Returns points 0 and 1, measured against x >= 0 and then y >= 0.
 fn edge(inside: Vertex<1>, outside: Vertex<1>) -> Points<1> {
   var points = Points<1>.new()
-  points.clear(2)
+  points.clear(2, proof_only(Sides.of([inside, outside], [right_of_zero, above_zero])))
   _ = points.add_corner(inside, 0, group_of([right_of_zero, above_zero]))
   _ = points.add_corner(outside, 1, group_of([right_of_zero, above_zero]))
   points.reserve(1)
@@ -26,8 +26,11 @@ fn edge(inside: Vertex<1>, outside: Vertex<1>) -> Points<1> {
 }
 
 fn published(edit points: Points<1>) -> List<Vertex<1>> {
+  // Stet generates calls of this helper, with private fields that no cutting could leave.
+  proved require points.is_valid()
+
   var vertices = Queue<Vertex<1>>.new()
-  points.publish(0, edit vertices)
+  points.publish(2, edit vertices)
   vertices.items().list()
 }
 

@@ -70,3 +70,31 @@ pub proof fn product_is_between(factor: F32, low: F32, own: F32, high: F32) {
     factor * high <= factor * own <= factor * low
   }
 }
+
+// A blend's fraction could only be NaN if a distance had overflowed.
+pub spec fn is_fraction(fraction: F32) -> Bool { fraction.is_nan() or 0.0 <= fraction <= 0.5 }
+
+// This is `stays_inside`, for numbers that needn't be finite.
+pub proof fn never_turns_negative(near: F32, far: F32, fraction: F32) {
+  require is_fraction(fraction), not (near < 0.0), not (far < 0.0)
+  claim not (near + (fraction * far - fraction * near) < 0.0)
+
+  if near.is_finite() and far.is_finite() and not fraction.is_nan() {
+    stays_inside(near, far, fraction)
+  }
+}
+
+pub proof fn infinite_fraction(rise: F32, depth: F32) {
+  spec part = if depth < rise { depth } else { rise }
+
+  claim if not (rise <= 0.0) and depth > 0.0 and not (rise.is_finite() and depth.is_finite()) {
+    is_fraction(F32(F64(part) / (F64(rise) + F64(depth))))
+  }
+
+  if rise.is_nan() {
+    prove (F64(rise) + F64(depth)).is_nan()
+  } else if rise > 0.0 and depth > 0.0 and not (rise.is_finite() and depth.is_finite()) {
+    prove F64(rise) + F64(depth) == F64.infinity()
+    prove (F64(part) / F64.infinity()).is_nan() or F64(part) / F64.infinity() == 0.0
+  }
+}

@@ -2,32 +2,114 @@
 // has, each one writes its own part of the result.
 
 import ../geometry { Edge, Problem, Vertex }
+import ../sides { Sides }
 import ./cutting { Cutter, Made, Triangle }
-import ./distances { PlaneGroup }
+import ./distances { PlaneGroup, are_grouped }
 import ./marking { Marks }
 import ./sorting { Kept, Sorted, block_indices, block_size, each_bit, is_run }
 
 // The crossing triangles among this many are cut together, so that their queues stay cached. Shares
 // are made of whole batches, so the result doesn't depend on how a mesh is shared out.
 pub const batch_size = 512
+pub const max_share_size = 32768
 
 pub type Share<n> {
-  // The number of the share's first triangle.
-  first: u32,
+  // The number of the share's first triangle, and of the one after its last.
+  pub readonly first: u32,
+  pub readonly end: ProofOnly<Int> = proof_only(0),
   pub readonly sorted: Sorted,
   cutter: Cutter<n>,
   pub readonly made: Made<n>,
+
+  // Why the last call of `try_clip` failed, if it did.
+  pub readonly problem: Problem? = none,
+}
+
+pub spec fn Share.is_sorted(self, sides: Sides, indices: [u32]) -> Bool {
+  is_run(indices, @first, @end)
+    and @end - @first <= max_share_size
+    and @sorted.is_right(sides, indices, @first, @end)
+}
+
+pub spec fn Share.is_cut(self, sides: Sides, indices: [u32]) -> Bool {
+  @is_sorted(sides, indices)
+    and @made.fits(sides)
+    and are_cut_from(@made, sides, indices, @first, @end)
+}
+
+// Whether it's all from triangles in this range that aren't kept, and the pieces are in order.
+spec fn are_cut_from<n>(made: Made<n>, sides: Sides, indices: [u32], start: Int, end: Int) -> Bool {
+  (every i in 0..made.pieces.size {
+    start <= made.pieces.slots[i].source < end
+      and not sides.whole(indices).has(made.pieces.slots[i].source)
+  })
+    and (every j in 0..made.pieces.size {
+      every i in 0..j { made.pieces.slots[i].source <= made.pieces.slots[j].source }
+    })
+    and every i in 0..made.edges.size {
+      start <= made.edges[i].1.source < end and not sides.whole(indices).has(made.edges[i].1.source)
+    }
+}
+
+// Whether the marks and the groups are those of this mesh and its planes.
+pub spec fn are_for<n>(marks: Marks, groups: [PlaneGroup], vertices: [Vertex<n>]) -> Bool {
+  marks.are_right()
+    and identical(marks.sides, Sides.of(vertices, marks.sides.planes))
+    and are_grouped(groups, marks.sides.planes)
 }
 
 pub fn Share.new() -> Share<n> {
   Share { first: 0, sorted: Sorted.new(), cutter: Cutter.new(), made: Made.new() }
 }
 
+// Sorts and cuts the triangles from `start` up to `end`. It keeps its failure, since nothing can be
+// proved of a parallel loop whose passes fail.
+pub inline fn Share.try_clip(
+  edit self,
+  vertices: [Vertex<n>],
+  indices: [u32],
+  start: Size,
+  end: Size,
+  marks: Marks,
+  groups: [PlaneGroup],
+) {
+  proved require are_for(marks, groups, vertices),
+    is_run(indices, start, end),
+    end - start <= max_share_size
+  claim never panics
+  claim @has_tried(marks.sides, indices, start, end)
+
+  @problem = {
+    @sort(indices, start, end, marks)
+    @cut(vertices, indices, marks, groups)
+    none
+  } catch problem {
+    problem
+  }
+}
+
+pub spec fn Share.has_tried(self, sides: Sides, indices: [u32], start: Int, end: Int) -> Bool {
+  opaque
+
+  if @problem is some(problem) {
+    problem is :too_large or sides.is_first_bad_index(indices, start, problem)
+  } else {
+    @first == start and @end == end and @is_cut(sides, indices)
+  }
+}
+
 // Takes the triangles from `start` up to `end`.
 pub fn Share.sort(edit self, indices: [u32], start: Size, end: Size, marks: Marks) fails Problem {
-  proved require marks.are_right(), is_run(indices, start, end)
+  proved require marks.are_right(), is_run(indices, start, end), end - start <= max_share_size
+  claim never panics
+  claim if succeeds {
+    @first == start and @end == end and @is_sorted(marks.sides, indices)
+  }
+
+  claim if fails problem { marks.sides.is_first_bad_index(indices, start, problem) }
 
   @first = u32(start)
+  @end = proof_only(end)
   @sorted.sort(indices, start, end, marks)
 }
 
@@ -38,6 +120,17 @@ pub fn Share.cut(
   marks: Marks,
   groups: [PlaneGroup],
 ) fails Problem {
+  spec sides = marks.sides
+
+  proved require are_for(marks, groups, vertices), @is_sorted(sides, indices)
+  claim never panics
+  claim terminates
+  claim if succeeds {
+    @is_cut(sides, indices) and @first == old @first and @end == old @end
+  }
+
+  claim if fails problem { problem is :too_large }
+
   @made.clear(marks.inside_count)
   var rest = @sorted.crossing[..]
 
@@ -47,6 +140,18 @@ pub fn Share.cut(
   }
 
   while rest.first() is some(first) {
+    decreases rest.size
+    invariant rest.size <= @sorted.crossing.size
+      and rest == @sorted.crossing[@sorted.crossing.size - rest.size..]
+    invariant @made.fits(sides)
+      and are_cut_from(
+        @made,
+        sides,
+        indices,
+        @first,
+        if rest.is_empty() { @end } else { Int(rest[0]) },
+      )
+
     count = rest.find_where(source => source / batch_size != first / batch_size) else rest.size
     @cutter.cut(rest[..count], vertices, indices, marks, groups, edit @made)
     rest = rest[count..]
