@@ -1,6 +1,8 @@
 // For proofs about compacting a list. Each item that's wanted has a flag, and its rank is where it
 // goes.
 
+import masks
+
 pub spec data Flags { items: List<Bool> }
 
 pub spec fn Flags.has(self, at: Int) -> Bool { 0 <= at < @items.size and @items[at] }
@@ -109,4 +111,103 @@ pub proof fn full_mask_has_ranks(mask: u64, flags: Flags, start: Int) {
 
   mask_has_count(mask, flags, start)
   full_range_has_all(flags, start, start + 64)
+}
+
+// Whether `mask` has the flags from `low` up to `high`, which are among the 64 from `start` on.
+pub spec fn is_part(mask: u64, flags: Flags, start: Int, low: Int, high: Int) -> Bool {
+  opaque
+
+  claim if result { 0 <= start <= low <= high <= start + 64 }
+
+  0 <= start <= low <= high <= start + 64 and every k in 0..64 {
+    has_bit(mask, k) == (low <= start + k < high and flags.has(start + k))
+  }
+}
+
+pub proof fn mask_is_part(mask: u64, flags: Flags, start: Int) {
+  require is_mask(mask, flags, start), start >= 0
+  claim is_part(mask, flags, start, start, start + 64)
+
+  unfold is_mask(mask, flags, start)
+  unfold is_part(mask, flags, start, start, start + 64)
+}
+
+// One step of a loop over a mask's bits.
+pub proof fn part_goes_on(mask: u64, flags: Flags, start: Int, low: Int, high: Int) {
+  spec first = start + masks.first_set_bit(mask)
+
+  require is_part(mask, flags, start, low, high)
+
+  claim if mask == 0 {
+    flags.rank(low) == flags.rank(high) and every at in low..high { not flags.has(at) }
+  } else {
+    low <= first < high
+      and flags.has(first)
+      and flags.rank(first) == flags.rank(low)
+      and (every at in low..first { not flags.has(at) })
+      and is_part(masks.clear_first_set_bit(mask), flags, start, first + 1, high)
+  }
+
+  unfold is_part(mask, flags, start, low, high)
+  prove every at in low..min(first, high) { not has_bit(mask, at - start) and not flags.has(at) }
+  if mask != 0 {
+    prove has_bit(mask, first - start) and low <= first < high
+    unfold is_part(masks.clear_first_set_bit(mask), flags, start, first + 1, high)
+  }
+
+  gap_has_one_rank(flags, low, min(first, high))
+}
+
+pub proof fn part_has_count(mask: u64, flags: Flags, start: Int, low: Int, high: Int) {
+  require is_part(mask, flags, start, low, high)
+  decreases high - low
+  claim mask.count_ones() == flags.rank(high) - flags.rank(low)
+  claim if mask == u64.max_value() {
+    low == start and high == start + 64 and every at in low..high {
+      flags.has(at) and flags.rank(at) == flags.rank(low) + at - low
+    }
+  }
+
+  part_goes_on(mask, flags, start, low, high)
+  if mask != 0 {
+    prove masks.clear_first_set_bit(mask).count_ones() == mask.count_ones() - 1
+    part_has_count(
+      masks.clear_first_set_bit(mask),
+      flags,
+      start,
+      start + masks.first_set_bit(mask) + 1,
+      high,
+    )
+  }
+
+  full_range_has_all(flags, low, high)
+  if mask == u64.max_value() { ranks_rise(flags, low, high) }
+}
+
+pub proof fn part_splits(mask: u64, flags: Flags, start: Int, low: Int, middle: Int) {
+  spec earlier = mask & ((u64(1) << (middle - start)) - 1)
+
+  require is_part(mask, flags, start, low, start + 64), low <= middle < start + 64
+
+  claim is_part(earlier, flags, start, low, middle)
+    and is_part(mask ^ earlier, flags, start, middle, start + 64)
+
+  prove every k in 0..64 {
+    has_bit(earlier, k) == (has_bit(mask, k) and k < middle - start)
+  }
+
+  prove every k in 0..64 {
+    has_bit(mask ^ earlier, k) == (has_bit(mask, k) and k >= middle - start)
+  }
+
+  unfold is_part(mask, flags, start, low, start + 64)
+  unfold is_part(earlier, flags, start, low, middle)
+  unfold is_part(mask ^ earlier, flags, start, middle, start + 64)
+}
+
+pub proof fn all_flags_keep_their_places(flags: Flags, count: Int) {
+  require every at in 0..count { flags.has(at) }
+  claim every at in 0..=count { flags.rank(at) == at }
+
+  if count > 0 { all_flags_keep_their_places(flags, count - 1) }
 }

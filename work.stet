@@ -143,7 +143,7 @@ fn Work.write_wave(edit self, count: Size, indices: [u32], edit visible: Visible
     edit visible.sources,
     @bounds,
     0,
-    (k, edit part) => shares[k].write_sources(edit part),
+    (k, edit part) => shares[k].write_sources(indices, @marks, edit part),
   )
 
   for edit bound in @bounds { bound *= 3 }

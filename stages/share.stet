@@ -1,12 +1,19 @@
 // A run of a mesh's triangles that one thread sorts and cuts. Once every share knows how much it
 // has, each one writes its own part of the result.
 
-import ../geometry { Edge, Problem, Vertex }
+part proofs/share
+
+import masks
+import ../flags {
+  Flags, is_part, mask_is_part, part_goes_on, part_has_count, part_splits, rank_is_within,
+  ranks_rise,
+}
+import ../geometry { Edge, Problem, Vertex, max_count }
 import ../sides { Sides }
-import ./cutting { Cutter, Made, Triangle }
+import ./cutting { Cutter, Made }
 import ./distances { PlaneGroup, are_grouped }
 import ./marking { Marks }
-import ./sorting { Kept, Sorted, block_indices, block_size, each_bit, is_run }
+import ./sorting { Kept, Shift, Sorted, block_indices, block_size, is_run }
 
 // The crossing triangles among this many are cut together, so that their queues stay cached. Shares
 // are made of whole batches, so the result doesn't depend on how a mesh is shared out.
@@ -158,55 +165,18 @@ pub fn Share.cut(
   }
 }
 
-pub fn Share.triangle_count(self) -> Size { @sorted.kept_count + @made.pieces.size }
+pub inline fn Share.triangle_count(self) -> Int { @sorted.kept_count + @made.pieces.size }
 
-// Visits the visible triangles in their sources' order. Kept ones come as a mask of the block that
-// starts at a given triangle. Each function also gets the place of its first triangle in the share.
-inline fn Share.merge(
-  self,
-  edit out: [u32],
-  write_kept: fn(edit [u32], Int, u32, Kept),
-  write_piece: fn(edit [u32], Int, Triangle),
-) {
-  pieces = @made.pieces.items()
-  var next = 0, at = 0
-  for number, kept in @sorted.kept {
-    start = @first + u32(number * block_size)
-    var left = kept.mask
-    loop {
-      is_last = next == pieces.size or pieces[next].source - start >= block_size
-      earlier = if is_last { left } else { left & ((u64(1) << (pieces[next].source - start)) - 1) }
-      if earlier != 0 {
-        write_kept(edit out, at, start, Kept { ..kept, mask: earlier })
-      }
+// The two lists of the result that have something for each visible triangle.
+type Column = sources | indices
 
-      at += earlier.count_ones()
-      if is_last { break }
+pub simd fn Share.write_sources(self, indices: [u32], marks: Marks, edit sources: [u32]) {
+  proved require marks.are_right(), @is_cut(marks.sides, indices), sources.size == @triangle_count()
+  claim never panics
+  claim terminates
+  claim @has_sources(sources, marks.sides.whole(indices), sources.size, @end)
 
-      left ^= earlier
-      write_piece(edit out, at, pieces[next])
-      at += 1
-      next += 1
-    }
-  }
-}
-
-pub simd fn Share.write_sources(self, edit sources: [u32]) {
-  @merge(
-    edit sources,
-    (edit out, at, start, kept) => {
-      if kept.mask == u64.max_value() {
-        for k, edit source in out[at..at + block_size] { source = start + u32(k) }
-      } else {
-        var to = at
-        each_bit(kept.mask, k => {
-          out[to] = start + u32(k)
-          to += 1
-        })
-      }
-    },
-    (edit out, at, piece) => { out[at] = piece.source },
-  )
+  @merge(:sources, indices, marks, 0, edit sources)
 }
 
 // `earlier` is the number of new points that the shares before this one made.
@@ -217,39 +187,230 @@ pub simd fn Share.write_indices(
   earlier: u32,
   edit visible: [u32],
 ) {
-  @merge(
-    edit visible,
-    (edit out, at, start, kept) => {
-      block = indices[3 * Int(start)..]
-      var to = at
-      match kept.layout {
-        :shifted(shift) => {
-          from = block[..block_indices]
-          edit corners = out[3 * at..][..block_indices]
-          for k in 0..block_indices {
-            corners[k] = from[k] - if from[k] < shift.pivot { shift.low } else { shift.high }
-          }
+  proved require marks.are_right(),
+    @is_cut(marks.sides, indices),
+    visible.size == 3 * @triangle_count()
+  proved require @points_end(earlier) <= max_count
+  claim never panics
+  claim terminates
+  claim @has_indices(visible, marks.sides, indices, earlier, @triangle_count(), @end)
+
+  @merge(:indices, indices, marks, earlier, edit visible)
+}
+
+// Writes a column for the kept triangles and the pieces, in their sources' order.
+inline fn Share.merge(
+  self,
+  column: Column,
+  indices: [u32],
+  marks: Marks,
+  earlier: u32,
+  edit out: [u32],
+) {
+  spec sides = marks.sides
+  spec whole = sides.whole(indices)
+
+  proved require marks.are_right(), @is_cut(sides, indices), @points_end(earlier) <= max_count
+  proved require out.size == column.width() * @triangle_count()
+  claim never panics
+  claim terminates
+  claim @has_column(column, out, sides, indices, earlier, @triangle_count(), @end)
+
+  pieces = @made.pieces.items()
+  var next = 0, at = 0
+  proof nothing_is_written(self, column, out, sides, indices, earlier)
+  for number, kept in @sorted.kept {
+    invariant @is_at(whole, at, next, @first + number * block_size)
+    invariant @has_column(column, out, sides, indices, earlier, at, @first + number * block_size)
+
+    start = @first + u32(number * block_size)
+    var left = kept.mask
+    spec var low = Int(start)
+    proof block_is_there(self, sides, indices, number)
+    loop {
+      decreases pieces.size - next
+      invariant is_part(left, whole, start, low, start + block_size)
+        and @is_at(whole, at, next, low)
+      invariant @has_column(column, out, sides, indices, earlier, at, low)
+      invariant kept.layout is not :shifted(_) or left == u64.max_value()
+
+      is_last = next == pieces.size or pieces[next].source - start >= block_size
+      spec high = if is_last { start + block_size } else { Int(pieces[next].source) }
+      proof part_has_count(left, whole, start, low, start + block_size)
+      proof if not is_last { part_splits(left, whole, start, low, high) }
+      run = if is_last { left } else { left & ((u64(1) << (pieces[next].source - start)) - 1) }
+
+      proof part_has_count(run, whole, start, low, high)
+      proof run_has_room(self, sides, indices, high)
+      spec before = out
+      match column {
+        :sources =>
+          write_kept_sources(edit out, at, start, run, proof_only(Run { whole, low, high }))
+        :indices => write_kept_indices(
+          edit out,
+          at,
+          start,
+          Kept { ..kept, mask: run },
+          indices,
+          marks,
+          proof_only(Run { whole, low, high }),
+        )
+      }
+
+      proof run_is_written(self, column, before, out, sides, indices, earlier, at, next, low, high)
+      at += run.count_ones()
+      if is_last { break }
+
+      spec with_run = out
+      piece = pieces[next]
+      match column {
+        :sources => out[at] = piece.source
+        :indices => for corner in 0..3 {
+          invariant every i in 0..3 * at { out[i] == with_run[i] }
+          invariant every i in 3 * at..3 * at + corner { out[i] < @points_end(earlier) }
+
+          out[3 * at + corner] = @made.placed(piece.corners[corner], earlier)
         }
-        :in_order(lowest) => each_bit(kept.mask, k => {
-          first = marks.rank(lowest + u32(3 * k))
-          edit corners = out[3 * to..3 * to + 3]
-          for corner in 0..3 { corners[corner] = first + u32(corner) }
-          to += 1
-        })
-        :any => each_bit(kept.mask, k => {
-          from = block[3 * k..3 * k + 3]
-          edit corners = out[3 * to..3 * to + 3]
-          for corner in 0..3 { corners[corner] = marks.rank(from[corner]) }
-          to += 1
-        })
       }
-    },
-    (edit out, at, piece) => {
-      for corner in 0..3 {
-        out[3 * at + corner] = @made.placed(piece.corners[corner], earlier)
+
+      proof piece_is_written(self, column, with_run, out, sides, indices, earlier, at, next)
+      left ^= run
+      at += 1
+      next += 1
+      spec low = high
+    }
+  }
+
+  proof all_is_written(self, column, out, sides, indices, earlier, at, next)
+}
+
+// `mask` has some of the kept triangles of the block that begins at triangle `start`.
+inline fn write_kept_sources(edit out: [u32], at: Int, start: u32, mask: u64, run: ProofOnly<Run>) {
+  proved require is_part(mask, run.whole, start, run.low, run.high),
+    start < max_count,
+    0 <= at,
+    at + run.size() <= out.size
+  claim never panics
+  claim terminates
+  claim run.has_sources(out, old out, at)
+
+  proof part_has_count(mask, run.whole, start, run.low, run.high)
+  if mask == u64.max_value() {
+    for k in 0..block_size {
+      invariant every j in 0..at + k {
+        out[j] == if j < at { Int((old out)[j]) } else { start + j - at }
       }
-    },
-  )
+
+      out[at + k] = start + u32(k)
+    }
+
+    return
+  }
+
+  var to = at, left = mask
+  spec var done = Run { ..run, high: run.low }
+  while left != 0 {
+    decreases left
+    invariant is_part(left, run.whole, start, done.high, run.high)
+      and identical(done, Run { ..run, high: done.high })
+    invariant run.low <= done.high
+      and at <= to
+      and to == at + done.size()
+      and done.has_sources(out, old out, at)
+
+    proof part_goes_on(left, run.whole, start, done.high, run.high)
+    source = start + u32(masks.first_set_bit(left))
+    proof ranks_rise(run.whole, source, run.high)
+    out[to] = source
+    left = masks.clear_first_set_bit(left)
+    to += 1
+    spec done = Run { ..run, high: source + 1 }
+  }
+
+  proof part_goes_on(left, run.whole, start, done.high, run.high)
+}
+
+inline fn write_kept_indices(
+  edit out: [u32],
+  at: Int,
+  start: u32,
+  kept: Kept,
+  indices: [u32],
+  marks: Marks,
+  run: ProofOnly<Run>,
+) {
+  spec sides = marks.sides
+
+  proved require marks.are_right(),
+    identical(run.whole, sides.whole(indices)),
+    is_part(kept.mask, run.whole, start, run.low, run.high)
+  proved require kept.layout.fits(sides, indices, start),
+    kept.layout is not :shifted(_) or kept.mask == u64.max_value()
+  proved require start < indices.size / 3, 0 <= at, 3 * (at + run.size()) <= out.size
+  claim never panics
+  claim terminates
+  claim run.has_indices(out, old out, at, sides, indices)
+
+  block = indices[3 * Int(start)..]
+  proof part_has_count(kept.mask, run.whole, start, run.low, run.high)
+  if kept.layout is :shifted(shift) {
+    shift_block(block[..block_indices], shift, edit out[3 * at..][..block_indices], marks.sides)
+    return
+  }
+
+  var to = at, left = kept.mask
+  spec var done = Run { ..run, high: run.low }
+  while left != 0 {
+    decreases left
+    invariant is_part(left, run.whole, start, done.high, run.high)
+      and identical(done, Run { ..run, high: done.high })
+    invariant run.low <= done.high
+      and at <= to
+      and to == at + done.size()
+      and done.has_indices(out, old out, at, sides, indices)
+
+    proof part_goes_on(left, run.whole, start, done.high, run.high)
+    k = masks.first_set_bit(left)
+    proof ranks_rise(run.whole, start + k, run.high)
+    spec before = out
+    edit corners = out[3 * to..3 * to + 3]
+    if kept.layout is :in_order(lowest) {
+      prove indices[3 * (start + k)] == lowest + 3 * k
+        and indices[3 * (start + k) + 1] == lowest + 3 * k + 1
+        and indices[3 * (start + k) + 2] == lowest + 3 * k + 2
+      first = marks.rank(lowest + u32(3 * k))
+      (corners[0], corners[1], corners[2]) = (first, first + 1, first + 2)
+    } else {
+      from = block[3 * k..3 * k + 3]
+      (corners[0], corners[1], corners[2]) =
+        (marks.rank(from[0]), marks.rank(from[1]), marks.rank(from[2]))
+    }
+
+    proof one_more_is_ranked(done, old out, before, out, at, sides, indices, start + k)
+    left = masks.clear_first_set_bit(left)
+    to += 1
+    spec done = Run { ..run, high: start + k + 1 }
+  }
+
+  proof part_goes_on(left, run.whole, start, done.high, run.high)
+}
+
+inline fn shift_block(from: [u32], shift: Shift, edit corners: [u32], sides: ProofOnly<Sides>) {
+  require from.size == block_indices, corners.size == block_indices
+  proved require every i in 0..block_indices { shift.gives_rank(sides, from[i]) }
+  claim never panics
+  claim every i in 0..block_indices {
+    corners[i] == sides.rank(from[i]) and corners[i] < sides.inside_count()
+  }
+
+  for k in 0..block_indices {
+    invariant every i in 0..k {
+      corners[i] == sides.rank(from[i]) and corners[i] < sides.inside_count()
+    }
+
+    proof rank_is_within(sides.inside(), from[k])
+    corners[k] = from[k] - if from[k] < shift.pivot { shift.low } else { shift.high }
+  }
 }
 
 pub fn Share.add_edges(self, earlier: u32, edit cuts: [List<Edge>]) {

@@ -505,11 +505,3 @@ fn first_bad_index(indices: [u32], first: Size, vertex_count: Size) -> Problem {
     else panic("one of the indices is bad")
   :bad_index(first + bad / 3)
 }
-
-pub inline fn each_bit(mask: u64, visit: fn(Int)) {
-  var left = mask
-  while left != 0 {
-    visit(masks.first_set_bit(left))
-    left = masks.clear_first_set_bit(left)
-  }
-}

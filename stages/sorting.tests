@@ -47,7 +47,9 @@ fn sorted(indices: [u32], first: Size) -> Sorted {
 fn Sorted.kept_places(self) -> List<Int> {
   var places = List<Int>()
   for number, kept in @kept {
-    each_bit(kept.mask, at => places.push(number * block_size + at))
+    for at in 0..block_size {
+      if (kept.mask >> at) & 1 == 1 { places.push(number * block_size + at) }
+    }
   }
 
   places
