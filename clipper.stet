@@ -6,7 +6,9 @@
 
 pub module
 
-import ./geometry
+import ./geometry { max_count }
+import ./promises { are_in_order, is_first_fault, is_good_input, is_in_range, keeps_whole }
+import ./sides { Sides, are_copied }
 import ./work { Work, most_sorted_alone }
 
 pub type Vertex<n> = geometry.Vertex<n>
@@ -42,6 +44,29 @@ pub data Counts { kept: Int = 0, discarded: Int = 0, crossing: Int = 0 }
 // Returns the part of a mesh that's inside every plane. Each three indices name the corners of one
 // triangle.
 pub fn clip<n>(vertices: [Vertex<n>], indices: [u32], planes: [Plane]) -> Visible<n> fails Problem {
+  spec sides = Sides.of(vertices, planes)
+
+  // No input crashes the caller, or hangs it.
+  claim never panics
+  claim terminates
+
+  // Bad input is always refused, and the reason is its first fault.
+  claim if succeeds { is_good_input(sides, indices, max_count) }
+  claim if fails problem { is_first_fault(problem, sides, indices, max_count) }
+
+  // The result names nothing that isn't there, and its triangles are in their sources' order.
+  claim if succeeds {
+    is_in_range(result, sides, indices) and are_in_order(result.sources, sides, indices)
+  }
+
+  // The vertices that are inside come first, and a triangle that's wholly inside comes back
+  // exactly.
+  claim if succeeds { are_copied(vertices, sides, result.vertices, vertices.size) }
+  claim if succeeds { keeps_whole(result, sides, vertices, indices) }
+  claim if succeeds {
+    result.counts.kept == sides.whole(indices).rank(indices.size / 3)
+  }
+
   var work = Work<n>.new(), visible = Visible<n> {}
   work.clip(vertices, indices, planes, edit visible)
   visible
@@ -56,12 +81,14 @@ pub type Clipper<n> {
   small: Visible<n>,
   large: Visible<n>,
 }
+  claim @work.limit == max_count
 
 pub fn Clipper.new() -> Clipper<n> {
   Clipper { work: Work.new(), small: Visible {}, large: Visible {} }
 }
 
-// Like the function `clip`, but the result is only lent, until the next call.
+// Like the function `clip`, but the result is only lent, until the next call. proved.stet has its
+// claims.
 pub fn Clipper.clip(
   edit self,
   vertices: [Vertex<n>],

@@ -137,6 +137,10 @@ pub spec fn Sides.whole(self, indices: [u32]) -> Flags {
   }
 }
 
+pub spec fn Sides.are_all_whole(self, indices: [u32]) -> Bool {
+  every t in 0..indices.size / 3 { @whole(indices).has(t) }
+}
+
 // Whether three vertices are all outside the same plane.
 pub spec fn Sides.hides(self, a: u32, b: u32, c: u32) -> Bool {
   opaque

@@ -1,13 +1,20 @@
 // Takes a mesh through the stages, and shares a large one among threads.
 
+part proofs/work
+
 import ./clipper { Counts, Visible }
-import ./geometry { Plane, Problem, Vertex, blank_vertex, max_count }
+import ./flags { Flags, all_flags_keep_their_places, gap_has_one_rank, rank_is_within }
+import ./geometry { Edge, Plane, Problem, Vertex, blank_vertex, max_count }
+import ./promises {
+  are_edges_in_range, is_copy, is_first_fault, is_good_input, is_right, keeps_whole,
+}
+import ./sides { Sides, are_copied, is_inside, is_outside }
 import ./stages/bounds { place }
 import ./stages/distances { PlaneGroup, group_planes }
 import ./stages/marking { Marks }
-import ./stages/share { Share, are_for, batch_size, max_share_size }
+import ./stages/share { Share, are_for, batch_size, can_follow, is_ranked, max_share_size }
 import ./stages/sorting { check_indices }
-import ./stages/threads { set_bounds, write_parts }
+import ./stages/threads { write_parts }
 
 // More triangles than this are worth sharing among threads, as are more crossing ones than this.
 pub const most_sorted_alone = 8192
@@ -19,21 +26,27 @@ const wave_shares = 16
 
 pub type Work<n> {
   // The most vertices or triangles that a mesh can have. Only tests lower it.
-  limit: Int where 0 <= it <= max_count = max_count,
+  pub readonly limit: Int where 0 <= it <= max_count = max_count,
   groups: List<PlaneGroup> = [],
   marks: Marks,
 
   // Only the first few may be in use.
   shares: List<Share<n>>,
   bounds: List<Int> = [],
+  index_bounds: List<Int> = [],
   point_bounds: List<Int> = [],
 
   // How much of the result has been written. Its lists may have old items after that.
   vertex_count: Size = 0,
   triangle_count: Size = 0,
 }
+  claim @shares.size > 0
 
-pub fn Work.new() -> Work<n> { Work { marks: Marks.new(), shares: [Share.new()] } }
+pub fn Work.new() -> Work<n> {
+  claim result.limit == max_count
+
+  Work { marks: Marks.new(), shares: [Share.new()] }
+}
 
 pub fn Work.clip(
   edit self,
@@ -42,15 +55,24 @@ pub fn Work.clip(
   planes: [Plane],
   edit visible: Visible<n>,
 ) fails Problem {
+  spec sides = Sides.of(vertices, planes)
+
+  claim never panics
+  claim terminates
+  claim @limit == old @limit
+  claim if succeeds {
+    is_good_input(sides, indices, @limit) and is_right(visible, sides, vertices, indices)
+  }
+
+  claim if fails problem { is_first_fault(problem, sides, indices, @limit) }
+
   if indices.size % 3 != 0 { fail :partial_triangle }
   count = indices.size / 3
   if max(count, vertices.size) > @limit { fail :too_large }
   if planes.find_where(plane => not plane.is_finite()) is some(bad) { fail :bad_plane(bad) }
 
   group_planes(planes, edit @groups)
-  visible.cuts.grow_to(planes.size, [])
-  visible.cuts.truncate(planes.size)
-  for edit cut in visible.cuts { cut.clear() }
+  clear_cuts(edit visible.cuts, planes.size)
   visible.counts = Counts {}
   @vertex_count = 0
   @triangle_count = 0
@@ -60,23 +82,45 @@ pub fn Work.clip(
     :inside => {
       check_indices(indices, vertices.size)
       keep_all(vertices, indices, edit visible)
+      proof all_inside_is_right(visible, vertices, indices, planes)
       return
     }
-    :outside => check_indices(indices, vertices.size)
+    :outside => {
+      check_indices(indices, vertices.size)
+      proof all_outside_is_written(self, visible, vertices, indices, planes)
+    }
     :unknown => {
       @marks.mark(vertices, planes, edit visible.vertices)
       @vertex_count = @marks.inside_count
+      proof nothing_is_written(self, visible, sides, vertices, indices)
       @clip_triangles(vertices, indices, edit visible)
     }
   }
 
+  spec written = visible
+  proof written_has_corners(
+    visible, sides, vertices, indices, @vertex_count, @triangle_count, count,
+  )
   visible.vertices.truncate(@vertex_count)
   visible.indices.truncate(3 * @triangle_count)
   visible.sources.truncate(@triangle_count)
   visible.counts.discarded = count - visible.counts.kept - visible.counts.crossing
+  proof written_is_right(written, visible, sides, vertices, indices, @vertex_count, @triangle_count)
+}
+
+inline fn clear_cuts(edit cuts: List<List<Edge>>, count: Size) {
+  claim cuts.size == count and every p in 0..count { cuts[p].size == 0 }
+
+  cuts.grow_to(count, [])
+  cuts.truncate(count)
+  for edit cut in cuts { cut.clear() }
 }
 
 simd fn keep_all<n>(vertices: [Vertex<n>], indices: [u32], edit visible: Visible<n>) {
+  proved require indices.size / 3 <= max_count
+  claim never panics
+  claim is_all(visible, vertices, indices) and identical(visible.cuts, old visible.cuts)
+
   visible.vertices.clear()
   visible.vertices.extend(vertices)
   visible.indices.clear()
@@ -90,70 +134,337 @@ simd fn keep_all<n>(vertices: [Vertex<n>], indices: [u32], edit visible: Visible
 
 fn Work.clip_triangles(edit self, vertices: [Vertex<n>], indices: [u32], edit visible: Visible<n>)
     fails Problem {
+  spec sides = old @marks.sides
+
   proved require are_for(@marks, @groups, vertices),
     indices.size % 3 == 0,
     indices.size / 3 <= max_count
+  proved require @vertex_count <= @limit, @has_written(visible, sides, vertices, indices, 0)
+  claim never panics
+  claim terminates
+  claim @limit == old @limit
+  claim if succeeds {
+    @has_written(visible, sides, vertices, indices, indices.size / 3)
+  }
+
+  claim if fails problem { is_late_fault(problem, sides, indices) }
 
   count = indices.size / 3
   if count <= most_sorted_alone {
     @shares[0].sort(indices, 0, count, @marks)
     if @shares[0].sorted.crossing.size <= most_cut_alone or count <= batch_size {
       @shares[0].cut(vertices, indices, @marks, @groups)
-      @write_wave(1, indices, edit visible)
+      prove is_wave(@shares[..1], sides, indices, 0, count)
+      @write_wave(1, indices, edit visible, proof_only(vertices), 0, count)
       return
     }
   }
 
   share_size = min(count.ceil_div(wave_shares).round_up(batch_size), max_share_size)
-  for first in 0..count by wave_shares * share_size {
-    share_count = min((count - first).ceil_div(share_size), wave_shares)
+  prove share_size > 0 and share_size % batch_size == 0
+  var first = 0
+  while first < count {
+    decreases count - first
+    invariant 0 <= first <= count
+      and @limit == old @limit
+      and @vertex_count <= @limit
+      and @shares.size > 0
+    invariant identical(@marks, old @marks) and identical(@groups, old @groups)
+    invariant @has_written(visible, sides, vertices, indices, first)
+
+    end = min(first + wave_shares * share_size, count)
+    share_count = (end - first).ceil_div(share_size)
+    prove 1 <= share_count <= wave_shares
+      and (share_count - 1) * share_size < end - first <= share_count * share_size
     while @shares.size < share_count { @shares.push(Share.new()) }
 
-    marks = @marks
-    groups = @groups[..]
-    @shares[..share_count].parallel_each((k, edit share) => {
-      start = first + k * share_size
-      share.try_clip(vertices, indices, start, min(start + share_size, count), marks, groups)
-    })
-
-    for share in @shares[..share_count] {
-      if share.problem is some(problem) { fail problem }
-    }
-
-    @write_wave(share_count, indices, edit visible)
+    proof written_has_corners(
+      visible, sides, vertices, indices, @vertex_count, @triangle_count, first,
+    )
+    clip_wave(
+      edit @shares[..share_count],
+      vertices,
+      indices,
+      first,
+      end,
+      share_size,
+      @marks,
+      @groups,
+    )
+    @write_wave(share_count, indices, edit visible, proof_only(vertices), first, end)
+    first = end
   }
 }
 
-// Adds what's visible of the first few shares to the result.
-fn Work.write_wave(edit self, count: Size, indices: [u32], edit visible: Visible<n>) fails Problem {
-  shares = @shares[..count]
-  @vertex_count =
-    set_bounds(edit @point_bounds, @vertex_count, count, k => shares[k].made.points.size)
-  if @vertex_count > @limit { fail :too_large }
-  write_parts(
-    edit visible.vertices,
-    @point_bounds,
-    blank_vertex<n>(),
-    (k, edit part) => part.copy_from(shares[k].made.points.items()),
-  )
+// Sorts and cuts the triangles from `first` up to `end`, with `size` of them in each share.
+inline fn clip_wave<n>(
+  edit shares: [Share<n>],
+  vertices: [Vertex<n>],
+  indices: [u32],
+  first: Size,
+  end: Size,
+  size: Size,
+  marks: Marks,
+  groups: [PlaneGroup],
+) fails Problem {
+  spec sides = marks.sides
 
-  @triangle_count =
-    set_bounds(edit @bounds, @triangle_count, count, k => shares[k].triangle_count())
-  write_parts(
-    edit visible.sources,
-    @bounds,
-    0,
-    (k, edit part) => shares[k].write_sources(indices, @marks, edit part),
-  )
+  proved require are_for(marks, groups, vertices),
+    indices.size % 3 == 0,
+    indices.size / 3 <= max_count
+  proved require 0 < size <= max_share_size, size % batch_size == 0, 1 <= shares.size <= wave_shares
+  proved require first + (shares.size - 1) * size < end,
+    end == min(first + shares.size * size, indices.size / 3)
+  proved require every t in 0..first { sides.has_corners(indices, t) }
+  claim never panics
+  claim terminates
+  claim if succeeds { is_wave(shares, sides, indices, first, end) }
+  claim if fails problem { is_late_fault(problem, sides, indices) }
 
-  for edit bound in @bounds { bound *= 3 }
-  write_parts(edit visible.indices, @bounds, 0, (k, edit part) => {
-    shares[k].write_indices(indices, @marks, u32(@point_bounds[k] - @marks.inside_count), edit part)
+  proof starts_are_in_order(first, end, size, shares.size)
+  shares.parallel_each((k, edit share) => {
+    invariant every j in 0..k {
+      shares[j].has_tried(
+        sides,
+        indices,
+        start_of(j, first, end, size),
+        start_of(j + 1, first, end, size),
+      )
+    }
+
+    start = first + k * size
+    prove start == start_of(k, first, end, size)
+      and min(start + size, end) == start_of(k + 1, first, end, size)
+    share.try_clip(vertices, indices, start, min(start + size, end), marks, groups)
   })
 
   for k, share in shares {
-    share.add_edges(u32(@point_bounds[k] - @marks.inside_count), edit visible.cuts)
+    invariant every t in 0..start_of(k, first, end, size) { sides.has_corners(indices, t) }
+    invariant every j in 0..k {
+      shares[j].is_cut(sides, indices)
+        and shares[j].first == start_of(j, first, end, size)
+        and shares[j].end == start_of(j + 1, first, end, size)
+    }
+
+    proof unfold share.has_tried(
+      sides,
+      indices,
+      start_of(k, first, end, size),
+      start_of(k + 1, first, end, size),
+    )
+    if share.problem is some(problem) { fail problem }
+  }
+}
+
+// Adds what's visible of the first few shares, which have the triangles from `first` up to `end`,
+// to the result.
+fn Work.write_wave(
+  edit self,
+  count: Size,
+  indices: [u32],
+  edit visible: Visible<n>,
+  vertices: ProofOnly<List<Vertex<n>>>,
+  first: Size,
+  end: Size,
+) fails Problem {
+  spec sides = old @marks.sides
+
+  proved require @marks.are_right(),
+    count <= @shares.size,
+    is_wave(@shares[..count], sides, indices, first, end)
+  proved require @vertex_count <= @limit, @has_written(visible, sides, vertices, indices, first)
+  claim never panics
+  claim terminates
+  claim @limit == old @limit and identical(@marks, old @marks) and identical(@groups, old @groups)
+  claim if succeeds {
+    @vertex_count <= @limit and @has_written(visible, sides, vertices, indices, end)
+  }
+
+  claim if fails problem { problem is :too_large and not sides.are_all_whole(indices) }
+
+  proof written_has_corners(
+    visible, sides, vertices, indices, @vertex_count, @triangle_count, first,
+  )
+  shares = @shares[..count]
+  set_bounds(
+    shares,
+    @vertex_count,
+    @triangle_count,
+    edit @point_bounds,
+    edit @bounds,
+    @marks.sides,
+    proof_only(indices),
+  )
+  if @point_bounds[count] > @limit { fail :too_large }
+
+  write_points(shares, @point_bounds, edit visible.vertices)
+  write_sources(shares, @bounds, indices, @marks, edit visible.sources)
+  write_indices(
+    shares,
+    @bounds,
+    @point_bounds,
+    indices,
+    @marks,
+    edit @index_bounds,
+    edit visible.indices,
+  )
+  for k, share in shares {
+    invariant visible.cuts.size == sides.planes.size
+      and are_edges_in_range(visible.cuts, @point_bounds[k], sides, indices)
+    invariant visible.counts.kept
+      == sides.whole(indices).rank(if k < count { Int(shares[k].first) } else { end })
+    invariant 0 <= visible.counts.crossing <= if k < count { Int(shares[k].first) } else { end }
+
+    share.add_edges(
+      u32(@point_bounds[k] - @marks.inside_count),
+      edit visible.cuts,
+      @marks.sides,
+      proof_only(indices),
+    )
     visible.counts.kept += share.sorted.kept_count
     visible.counts.crossing += share.sorted.crossing.size
   }
+
+  proof wave_is_written(
+    old visible,
+    visible,
+    shares,
+    @bounds,
+    @point_bounds,
+    sides,
+    vertices,
+    indices,
+    first,
+    end,
+  )
+  @vertex_count = @point_bounds[count]
+  @triangle_count = @bounds[count]
+}
+
+// Finds where each share's new points and triangles start in the result, and where the last one's
+// end.
+inline fn set_bounds<n>(
+  shares: [Share<n>],
+  first_point: Size,
+  first_triangle: Size,
+  edit point_bounds: List<Int>,
+  edit bounds: List<Int>,
+  sides: ProofOnly<Sides>,
+  indices: ProofOnly<List<u32>>,
+) {
+  proved require shares.size <= wave_shares,
+    every k in 0..shares.size { shares[k].is_cut(sides, indices) }
+  proved require first_point <= max_count, first_triangle <= 1 << 48
+  claim never panics
+  claim are_point_bounds(point_bounds, shares) and point_bounds[0] == first_point
+  claim are_bounds(bounds, shares) and bounds[0] == first_triangle
+  claim point_bounds[shares.size] == first_point or not sides.are_all_whole(indices)
+
+  point_bounds.clear()
+  point_bounds.push(first_point)
+  bounds.clear()
+  bounds.push(first_triangle)
+  for k, share in shares {
+    invariant are_point_bounds(point_bounds, shares[..k])
+      and point_bounds[0] == first_point
+      and point_bounds[k] <= (k + 1) * max_count
+    invariant are_bounds(bounds, shares[..k])
+      and bounds[0] == first_triangle
+      and bounds[k] <= (k + 1) << 49
+    invariant point_bounds[k] == first_point or not sides.are_all_whole(indices)
+
+    point_bounds.push(point_bounds[k] + share.made.points.size)
+    bounds.push(bounds[k] + share.triangle_count())
+  }
+}
+
+inline fn write_points<n>(shares: [Share<n>], point_bounds: [Int], edit vertices: List<Vertex<n>>) {
+  proved require shares.size > 0,
+    are_point_bounds(point_bounds, shares),
+    point_bounds[0] <= vertices.size
+  claim never panics
+  claim terminates
+  claim vertices.size >= point_bounds[shares.size]
+    and every v in 0..point_bounds[0] { identical(vertices[v], (old vertices)[v]) }
+
+  write_parts(edit vertices, point_bounds, blank_vertex<n>(), (k, edit part) => {
+    invariant vertices.size >= point_bounds[shares.size]
+      and every v in 0..point_bounds[0] { identical(vertices[v], (old vertices)[v]) }
+
+    part.copy_from(shares[k].made.points.items())
+  })
+}
+
+inline fn write_sources<n>(
+  shares: [Share<n>],
+  bounds: [Int],
+  indices: [u32],
+  marks: Marks,
+  edit sources: List<u32>,
+) {
+  spec whole = marks.sides.whole(indices)
+
+  proved require shares.size > 0,
+    are_bounds(bounds, shares),
+    bounds[0] <= sources.size,
+    marks.are_right()
+  proved require every k in 0..shares.size { shares[k].is_cut(marks.sides, indices) }
+  claim never panics
+  claim terminates
+  claim sources.size >= bounds[shares.size]
+    and every j in 0..bounds[0] { sources[j] == (old sources)[j] }
+  claim every k in 0..shares.size { has_sources_at(shares[k], sources, bounds[k], whole) }
+
+  write_parts(edit sources, bounds, 0, (k, edit part) => {
+    invariant sources.size >= bounds[shares.size]
+      and every j in 0..bounds[0] { sources[j] == (old sources)[j] }
+    invariant every j in 0..k { has_sources_at(shares[j], sources, bounds[j], whole) }
+
+    shares[k].write_sources(indices, marks, edit part)
+  })
+}
+
+inline fn write_indices<n>(
+  shares: [Share<n>],
+  bounds: [Int],
+  point_bounds: [Int],
+  indices: [u32],
+  marks: Marks,
+  edit index_bounds: List<Int>,
+  edit out: List<u32>,
+) {
+  spec sides = marks.sides
+
+  proved require shares.size > 0,
+    are_bounds(bounds, shares),
+    3 * bounds[0] <= out.size,
+    marks.are_right()
+  proved require are_point_bounds(point_bounds, shares),
+    marks.inside_count <= point_bounds[0],
+    point_bounds[shares.size] <= max_count
+  proved require every k in 0..shares.size { shares[k].is_cut(sides, indices) }
+  claim never panics
+  claim terminates
+  claim out.size >= 3 * bounds[shares.size]
+    and every i in 0..3 * bounds[0] { out[i] == (old out)[i] }
+  claim every k in 0..shares.size {
+    has_indices_at(shares[k], out, bounds[k], point_bounds[k], sides, indices)
+  }
+
+  index_bounds.clear()
+  for k, bound in bounds {
+    invariant index_bounds.size == k and every j in 0..k { index_bounds[j] == 3 * bounds[j] }
+
+    index_bounds.push(3 * bound)
+  }
+
+  write_parts(edit out, index_bounds, 0, (k, edit part) => {
+    invariant out.size >= 3 * bounds[shares.size]
+      and every i in 0..3 * bounds[0] { out[i] == (old out)[i] }
+    invariant every j in 0..k {
+      has_indices_at(shares[j], out, bounds[j], point_bounds[j], sides, indices)
+    }
+
+    shares[k].write_indices(indices, marks, u32(point_bounds[k] - marks.inside_count), edit part)
+  })
 }

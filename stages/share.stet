@@ -9,6 +9,7 @@ import ../flags {
   ranks_rise,
 }
 import ../geometry { Edge, Problem, Vertex, max_count }
+import ../promises { are_edges_in_range }
 import ../sides { Sides }
 import ./cutting { Cutter, Made }
 import ./distances { PlaneGroup, are_grouped }
@@ -39,7 +40,8 @@ pub spec fn Share.is_sorted(self, sides: Sides, indices: [u32]) -> Bool {
 }
 
 pub spec fn Share.is_cut(self, sides: Sides, indices: [u32]) -> Bool {
-  @is_sorted(sides, indices)
+  (@made.points.size == 0 or not sides.are_all_whole(indices))
+    and @is_sorted(sides, indices)
     and @made.fits(sides)
     and are_cut_from(@made, sides, indices, @first, @end)
 }
@@ -99,7 +101,8 @@ pub spec fn Share.has_tried(self, sides: Sides, indices: [u32], start: Int, end:
   opaque
 
   if @problem is some(problem) {
-    problem is :too_large or sides.is_first_bad_index(indices, start, problem)
+    (problem is :too_large and not sides.are_all_whole(indices))
+      or sides.is_first_bad_index(indices, start, problem)
   } else {
     @first == start and @end == end and @is_cut(sides, indices)
   }
@@ -136,7 +139,7 @@ pub fn Share.cut(
     @is_cut(sides, indices) and @first == old @first and @end == old @end
   }
 
-  claim if fails problem { problem is :too_large }
+  claim if fails problem { problem is :too_large and not sides.are_all_whole(indices) }
 
   @made.clear(marks.inside_count)
   var rest = @sorted.crossing[..]
@@ -148,6 +151,7 @@ pub fn Share.cut(
 
   while rest.first() is some(first) {
     decreases rest.size
+    invariant @made.points.size == 0 or not sides.are_all_whole(indices)
     invariant rest.size <= @sorted.crossing.size
       and rest == @sorted.crossing[@sorted.crossing.size - rest.size..]
     invariant @made.fits(sides)
@@ -160,6 +164,7 @@ pub fn Share.cut(
       )
 
     count = rest.find_where(source => source / batch_size != first / batch_size) else rest.size
+    prove not sides.whole(indices).has(first)
     @cutter.cut(rest[..count], vertices, indices, marks, groups, edit @made)
     rest = rest[count..]
   }
@@ -413,8 +418,23 @@ inline fn shift_block(from: [u32], shift: Shift, edit corners: [u32], sides: Pro
   }
 }
 
-pub fn Share.add_edges(self, earlier: u32, edit cuts: [List<Edge>]) {
+pub fn Share.add_edges(
+  self,
+  earlier: u32,
+  edit cuts: [List<Edge>],
+  sides: ProofOnly<Sides>,
+  indices: ProofOnly<List<u32>>,
+) {
+  proved require @is_cut(sides, indices),
+    @points_end(earlier) <= max_count,
+    cuts.size == sides.planes.size
+  proved require are_edges_in_range(cuts, @made.first_point + earlier, sides, indices)
+  claim never panics
+  claim are_edges_in_range(cuts, @points_end(earlier), sides, indices)
+
   for (plane, edge) in @made.edges {
+    invariant are_edges_in_range(cuts, @points_end(earlier), sides, indices)
+
     from = @made.placed(edge.from, earlier)
     to = @made.placed(edge.to, earlier)
     cuts[plane].push(Edge { ..edge, from, to })

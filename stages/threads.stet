@@ -1,4 +1,4 @@
-// Helpers for writing a list in parts, which may each go to another thread.
+// Writes a list in parts, which may each go to another thread.
 
 import parallel
 
@@ -17,22 +17,4 @@ pub inline fn write_parts<T: Copy + Owned>(
   } else {
     parallel.parts(edit items, bounds, (k, edit part) => write(k, edit part))
   }
-}
-
-// Replaces `bounds` with those of `count` parts that begin at `start`, and returns where they end.
-pub inline fn set_bounds(
-  edit bounds: List<Int>,
-  start: Int,
-  count: Size,
-  size: fn(Int) -> Int,
-) -> Int {
-  var end = start
-  bounds.clear()
-  bounds.push(end)
-  for k in 0..count {
-    end += size(k)
-    bounds.push(end)
-  }
-
-  end
 }
