@@ -1,8 +1,8 @@
 // What `clip` is proved to do, in terms of its arguments and its result alone.
 
 import ./clipper { Visible }
-import ./geometry { Edge, Problem, Vertex }
-import ./sides { Sides, are_copied }
+import ./geometry { Edge, Plane, Problem, Vertex }
+import ./sides { Sides, all_finite, are_copied }
 
 // Whether the input has none of the faults that `Problem` lists.
 pub spec fn is_good_input(sides: Sides, indices: [u32], limit: Int) -> Bool {
@@ -14,9 +14,11 @@ spec fn has_good_size(sides: Sides, indices: [u32], limit: Int) -> Bool {
   indices.size % 3 == 0 and max(indices.size / 3, sides.positions.size) <= limit
 }
 
+spec fn is_finite(plane: Plane) -> Bool { all_finite([plane.x, plane.y, plane.z, plane.w]) }
+
 spec fn has_good_planes(sides: Sides, indices: [u32], limit: Int) -> Bool {
   has_good_size(sides, indices, limit)
-    and every p in 0..sides.planes.size { sides.planes[p].is_finite() }
+    and every p in 0..sides.planes.size { is_finite(sides.planes[p]) }
 }
 
 spec fn has_good_vertices(sides: Sides, indices: [u32], limit: Int) -> Bool {
@@ -33,7 +35,9 @@ pub spec fn is_first_fault(problem: Problem, sides: Sides, indices: [u32], limit
       and (not has_good_size(sides, indices, limit)
         or (has_good_vertices(sides, indices, limit) and not sides.are_all_whole(indices)))
     :bad_plane(bad) => has_good_size(sides, indices, limit)
-      and sides.planes.find_where(plane => not plane.is_finite()) == bad
+      and 0 <= bad < sides.planes.size
+      and not is_finite(sides.planes[bad])
+      and every p in 0..bad { is_finite(sides.planes[p]) }
     :bad_position(bad) =>
       has_good_planes(sides, indices, limit) and sides.is_first_out_of_reach(bad)
     :bad_index(_) =>
@@ -110,6 +114,7 @@ pub spec fn is_copy<n>(
     }
 }
 
+// All that a clip promises of its result.
 pub spec fn is_right<n>(
   visible: Visible<n>,
   sides: Sides,
