@@ -4,7 +4,7 @@
 // loop for its standard case. A piece is cut in place, and a second piece is linked in after it, so
 // a plane costs very little for the pieces that don't cross it.
 
-part proofs/cutting, proofs/linking
+part proofs/cutting, proofs/linking, proofs/winding
 
 import ../flags { rank_is_within }
 import ../geometry { Edge, Problem, Vertex, max_count }
@@ -498,7 +498,11 @@ inline fn cut_off_corner<n>(
     and pieces.has_cut(old pieces, id, plane, 1)
   claim has_added(points, old points, borders, old borders)
 
+  // What's left of the piece isn't turned over.
+  claim pieces.are_wound_as(old pieces, id, points)
+
   spec (pieces_before, points_before, borders_before) = (pieces, points, borders)
+  spec own = pieces.all.slots[id]
   proof piece_is_live(pieces, points, borders, id, plane, pending)
   piece = pieces.standard_case(id, plane)
   prove is_live(piece, points, pending)
@@ -520,10 +524,14 @@ inline fn cut_off_corner<n>(
     pieces.set(id, [entry, b, c], source, u32(pieces.all.size))
     pieces.add([entry, c, exit], source, piece[next_lane])
     pieces.places = proof_only(pieces.places.with_one_after(id))
+    proof goes_around(pieces.all.slots[id], piece, own, points, 1, 2, 4)
+    proof goes_around(pieces.all.slots[pieces.all.size - 1], piece, own, points, 1, 4, 5)
   } else if entry.id != b.id {
     pieces.set(id, [entry, b, c], source, piece[next_lane])
+    proof goes_around(pieces.all.slots[id], piece, own, points, 1, 2, 4)
   } else if exit.id != c.id {
     pieces.set(id, [entry, c, exit], source, piece[next_lane])
+    proof goes_around(pieces.all.slots[id], piece, own, points, 2, 4, 5)
   } else {
     pieces.states.item(id) = gone
   }
@@ -586,7 +594,11 @@ inline fn cut_to_tip<n>(
     and pieces.has_cut(old pieces, id, plane, 0)
   claim has_added(points, old points, borders, old borders)
 
+  // What's left of the piece isn't turned over.
+  claim pieces.are_wound_as(old pieces, id, points)
+
   spec (pieces_before, points_before, borders_before) = (pieces, points, borders)
+  spec own = pieces.all.slots[id]
   proof piece_is_live(pieces, points, borders, id, plane, pending)
   piece = pieces.standard_case(id, plane)
   prove is_live(piece, points, pending)
@@ -608,6 +620,7 @@ inline fn cut_to_tip<n>(
     })
 
     pieces.set(id, [entry, lone, exit], piece[source_lane], piece[next_lane])
+    proof goes_around(pieces.all.slots[id], piece, own, points, 5, 6, 7)
   }
 
   proof cut_keeps_pieces(

@@ -197,6 +197,10 @@ pub inline fn Points.cut(edit self, inside: PointId, outside: PointId, plane: Pl
   claim @is_valid() and @extends(old self) and @all.slots.size == old @all.slots.size
   claim result.id < @all.size and result.outside == @all.slots[Int(result.id)].outside
 
+  // It's the inside end if that's on the plane, and otherwise a blend of the two ends.
+  claim (result.id == inside) == (start.distances[plane] == 0.0)
+  claim result.id == inside or @is_between(result.id, inside, outside)
+
   // A new point has passed this plane and the earlier ones.
   claim if result.id == inside {
     @all.size == old @all.size

@@ -69,6 +69,13 @@ pub spec fn Points.is_loading(self, more: Int) -> Bool {
     and @placed.room() >= more
 }
 
+// Whether a point is blended from these two.
+pub spec fn Points.is_between(self, id: u32, a: u32, b: u32) -> Bool {
+  id < @all.size
+    and ((@all.slots[Int(id)].near == a and @all.slots[Int(id)].far == b)
+      or (@all.slots[Int(id)].near == b and @all.slots[Int(id)].far == a))
+}
+
 pub spec fn Points.has_room(self, cuts: Int) -> Bool {
   @all.room() >= cuts and @all.size + cuts <= max_count
 }
