@@ -37,8 +37,6 @@ pub proof fn all_ranks_rise(flags: Flags) {
       flags.rank(low) + Int(low < high and flags.has(low)) <= flags.rank(high)
         and (low < flags.items.size or flags.rank(low) == flags.rank(high))
     }
-  } by {
-    ranks_rise(flags, low, high)
   }
 }
 
@@ -46,12 +44,6 @@ pub proof fn rank_is_within(flags: Flags, at: Int) {
   claim flags.rank(at) <= flags.rank(flags.items.size) <= flags.items.size
   claim if at >= flags.items.size { flags.rank(at) == flags.rank(flags.items.size) }
   claim if flags.has(at) { flags.rank(at) < flags.rank(flags.items.size) }
-
-  if at >= flags.items.size {
-    ranks_rise(flags, flags.items.size, at)
-  } else if at >= 0 {
-    ranks_rise(flags, at, flags.items.size)
-  }
 }
 
 pub proof fn gap_has_one_rank(flags: Flags, low: Int, high: Int) {
@@ -71,10 +63,7 @@ pub proof fn full_range_has_all(flags: Flags, low: Int, high: Int) {
     }
   }
 
-  if low < high {
-    ranks_rise(flags, low, high - 1)
-    full_range_has_all(flags, low, high - 1)
-  }
+  if low < high { full_range_has_all(flags, low, high - 1) }
 }
 
 pub proof fn mask_has_rank(mask: u64, flags: Flags, start: Int, count: Int) {
@@ -85,7 +74,6 @@ pub proof fn mask_has_rank(mask: u64, flags: Flags, start: Int, count: Int) {
   if count > 0 {
     mask_has_rank(mask, flags, start, count - 1)
     one_more_bit(mask, count - 1)
-    prove has_bit(mask, count - 1) == flags.has(start + count - 1)
   }
 }
 
@@ -95,7 +83,6 @@ pub proof fn mask_has_count(mask: u64, flags: Flags, start: Int) {
 
   mask_has_rank(mask, flags, start, 63)
   one_more_bit(mask, 63)
-  prove has_bit(mask, 63) == flags.has(start + 63)
 }
 
 proof fn one_more_bit(mask: u64, k: Int) {
@@ -109,7 +96,6 @@ pub proof fn full_mask_has_ranks(mask: u64, flags: Flags, start: Int) {
   claim every at in start..=start + 64 { flags.rank(at) == flags.rank(start) + at - start }
   claim flags.has(start + 64 - 1)
 
-  mask_has_count(mask, flags, start)
   full_range_has_all(flags, start, start + 64)
 }
 
@@ -122,14 +108,6 @@ pub spec fn is_part(mask: u64, flags: Flags, start: Int, low: Int, high: Int) ->
   0 <= start <= low <= high <= start + 64 and every k in 0..64 {
     has_bit(mask, k) == (low <= start + k < high and flags.has(start + k))
   }
-}
-
-pub proof fn mask_is_part(mask: u64, flags: Flags, start: Int) {
-  require is_mask(mask, flags, start), start >= 0
-  claim is_part(mask, flags, start, start, start + 64)
-
-  unfold is_mask(mask, flags, start)
-  unfold is_part(mask, flags, start, start, start + 64)
 }
 
 // One step of a loop over a mask's bits.
@@ -146,13 +124,6 @@ pub proof fn part_goes_on(mask: u64, flags: Flags, start: Int, low: Int, high: I
       and flags.rank(first) == flags.rank(low)
       and (every at in low..first { not flags.has(at) })
       and is_part(masks.clear_first_set_bit(mask), flags, start, first + 1, high)
-  }
-
-  unfold is_part(mask, flags, start, low, high)
-  prove every at in low..min(first, high) { not has_bit(mask, at - start) and not flags.has(at) }
-  if mask != 0 {
-    prove has_bit(mask, first - start) and low <= first < high
-    unfold is_part(masks.clear_first_set_bit(mask), flags, start, first + 1, high)
   }
 
   gap_has_one_rank(flags, low, min(first, high))
@@ -181,7 +152,6 @@ pub proof fn part_has_count(mask: u64, flags: Flags, start: Int, low: Int, high:
   }
 
   full_range_has_all(flags, low, high)
-  if mask == u64.max_value() { ranks_rise(flags, low, high) }
 }
 
 pub proof fn part_splits(mask: u64, flags: Flags, start: Int, low: Int, middle: Int) {
@@ -191,14 +161,6 @@ pub proof fn part_splits(mask: u64, flags: Flags, start: Int, low: Int, middle: 
 
   claim is_part(earlier, flags, start, low, middle)
     and is_part(mask ^ earlier, flags, start, middle, start + 64)
-
-  prove every k in 0..64 {
-    has_bit(earlier, k) == (has_bit(mask, k) and k < middle - start)
-  }
-
-  prove every k in 0..64 {
-    has_bit(mask ^ earlier, k) == (has_bit(mask, k) and k >= middle - start)
-  }
 
   unfold is_part(mask, flags, start, low, start + 64)
   unfold is_part(earlier, flags, start, low, middle)

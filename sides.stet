@@ -104,8 +104,6 @@ pub proof fn blank_has_no_sides(position: [F32; 4], plane: Plane) {
 // An infinity or a NaN spoils every sum and product that it's in.
 pub proof fn finite_height_has_finite_position(position: [F32; 4], plane: Plane) {
   claim if height(position, plane).is_finite() { all_finite(position) }
-
-  unfold height(position, plane)
 }
 
 // Whether the triangle is there, and so are the vertices that it names.

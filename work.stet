@@ -3,11 +3,9 @@
 part proofs/work
 
 import ./clipper { Counts, Visible }
-import ./flags { Flags, all_flags_keep_their_places, gap_has_one_rank, rank_is_within }
+import ./flags { Flags, all_flags_keep_their_places }
 import ./geometry { Edge, Plane, Problem, Vertex, blank_vertex, max_count }
-import ./promises {
-  are_edges_in_range, is_copy, is_first_fault, is_good_input, is_right, keeps_whole,
-}
+import ./promises { are_edges_in_range, is_copy, is_first_fault, is_good_input, is_right }
 import ./sides { Sides, are_copied, is_inside, is_outside }
 import ./stages/bounds { place }
 import ./stages/distances { PlaneGroup, group_planes }
@@ -92,15 +90,11 @@ pub fn Work.clip(
     :unknown => {
       @marks.mark(vertices, planes, edit visible.vertices)
       @vertex_count = @marks.inside_count
-      proof nothing_is_written(self, visible, sides, vertices, indices)
       @clip_triangles(vertices, indices, edit visible)
     }
   }
 
   spec written = visible
-  proof written_has_corners(
-    visible, sides, vertices, indices, @vertex_count, @triangle_count, count,
-  )
   visible.vertices.truncate(@vertex_count)
   visible.indices.truncate(3 * @triangle_count)
   visible.sources.truncate(@triangle_count)
@@ -154,7 +148,6 @@ fn Work.clip_triangles(edit self, vertices: [Vertex<n>], indices: [u32], edit vi
     @shares[0].sort(indices, 0, count, @marks)
     if @shares[0].sorted.crossing.size <= most_cut_alone or count <= batch_size {
       @shares[0].cut(vertices, indices, @marks, @groups)
-      prove is_wave(@shares[..1], sides, indices, 0, count)
       @write_wave(1, indices, edit visible, proof_only(vertices), 0, count)
       return
     }
@@ -165,22 +158,14 @@ fn Work.clip_triangles(edit self, vertices: [Vertex<n>], indices: [u32], edit vi
   var first = 0
   while first < count {
     decreases count - first
-    invariant 0 <= first <= count
-      and @limit == old @limit
-      and @vertex_count <= @limit
-      and @shares.size > 0
-    invariant identical(@marks, old @marks) and identical(@groups, old @groups)
+
+    // The result so far is right for the triangles before this wave.
     invariant @has_written(visible, sides, vertices, indices, first)
 
     end = min(first + wave_shares * share_size, count)
     share_count = (end - first).ceil_div(share_size)
-    prove 1 <= share_count <= wave_shares
-      and (share_count - 1) * share_size < end - first <= share_count * share_size
     while @shares.size < share_count { @shares.push(Share.new()) }
 
-    proof written_has_corners(
-      visible, sides, vertices, indices, @vertex_count, @triangle_count, first,
-    )
     clip_wave(
       edit @shares[..share_count],
       vertices,
@@ -233,8 +218,6 @@ inline fn clip_wave<n>(
     }
 
     start = first + k * size
-    prove start == start_of(k, first, end, size)
-      and min(start + size, end) == start_of(k + 1, first, end, size)
     share.try_clip(vertices, indices, start, min(start + size, end), marks, groups)
   })
 
@@ -246,12 +229,6 @@ inline fn clip_wave<n>(
         and shares[j].end == start_of(j + 1, first, end, size)
     }
 
-    proof unfold share.has_tried(
-      sides,
-      indices,
-      start_of(k, first, end, size),
-      start_of(k + 1, first, end, size),
-    )
     if share.problem is some(problem) { fail problem }
   }
 }
@@ -371,7 +348,6 @@ inline fn set_bounds<n>(
     invariant are_bounds(bounds, shares[..k])
       and bounds[0] == first_triangle
       and bounds[k] <= (k + 1) << 49
-    invariant point_bounds[k] == first_point or not sides.are_all_whole(indices)
 
     point_bounds.push(point_bounds[k] + share.made.points.size)
     bounds.push(bounds[k] + share.triangle_count())
@@ -388,9 +364,6 @@ inline fn write_points<n>(shares: [Share<n>], point_bounds: [Int], edit vertices
     and every v in 0..point_bounds[0] { identical(vertices[v], (old vertices)[v]) }
 
   write_parts(edit vertices, point_bounds, blank_vertex<n>(), (k, edit part) => {
-    invariant vertices.size >= point_bounds[shares.size]
-      and every v in 0..point_bounds[0] { identical(vertices[v], (old vertices)[v]) }
-
     part.copy_from(shares[k].made.points.items())
   })
 }
@@ -416,8 +389,6 @@ inline fn write_sources<n>(
   claim every k in 0..shares.size { has_sources_at(shares[k], sources, bounds[k], whole) }
 
   write_parts(edit sources, bounds, 0, (k, edit part) => {
-    invariant sources.size >= bounds[shares.size]
-      and every j in 0..bounds[0] { sources[j] == (old sources)[j] }
     invariant every j in 0..k { has_sources_at(shares[j], sources, bounds[j], whole) }
 
     shares[k].write_sources(indices, marks, edit part)
@@ -459,8 +430,6 @@ inline fn write_indices<n>(
   }
 
   write_parts(edit out, index_bounds, 0, (k, edit part) => {
-    invariant out.size >= 3 * bounds[shares.size]
-      and every i in 0..3 * bounds[0] { out[i] == (old out)[i] }
     invariant every j in 0..k {
       has_indices_at(shares[j], out, bounds[j], point_bounds[j], sides, indices)
     }

@@ -24,8 +24,6 @@ proof fn starts_are_in_order(first: Int, end: Int, size: Int, count: Int) {
     first <= start_of(k, first, end, size) < end
       and start_of(k, first, end, size) == first + k * size
       and start_of(k + 1, first, end, size) == min(start_of(k, first, end, size) + size, end)
-  } by {
-    cases k
   }
 }
 
@@ -172,31 +170,11 @@ proof fn written_has_corners<n>(
     and are_edges_in_range(visible.cuts, vertex_count, sides, indices)
   claim visible.counts.kept == sides.whole(indices).rank(end)
     and 0 <= visible.counts.crossing <= end
-
-  unfold is_written(visible, sides, vertices, indices, vertex_count, triangle_count, end)
 }
 
 spec fn has_no_cuts<n>(visible: Visible<n>, sides: Sides) -> Bool {
   visible.cuts.size == sides.planes.size
     and every p in 0..visible.cuts.size { visible.cuts[p].size == 0 }
-}
-
-proof fn nothing_is_written<n>(
-  work: Work<n>,
-  visible: Visible<n>,
-  sides: Sides,
-  vertices: [Vertex<n>],
-  indices: [u32],
-) {
-  require work.vertex_count == sides.inside_count(),
-    work.vertex_count <= visible.vertices.size,
-    work.triangle_count == 0
-  require vertices.size == sides.positions.size,
-    are_copied(vertices, sides, visible.vertices, vertices.size)
-  require has_no_cuts(visible, sides), visible.counts.kept == 0, visible.counts.crossing == 0
-  claim work.has_written(visible, sides, vertices, indices, 0)
-
-  unfold is_written(visible, sides, vertices, indices, work.vertex_count, 0, 0)
 }
 
 proof fn all_outside_is_written<n>(
@@ -221,13 +199,7 @@ proof fn all_outside_is_written<n>(
 
   claim work.has_written(visible, sides, vertices, indices, indices.size / 3)
 
-  prove every v in 0..vertices.size { not sides.has_inside(v) } by {
-    unfold is_inside(vertices[v].position, planes)
-  }
-
-  gap_has_one_rank(sides.inside(), 0, vertices.size)
-  gap_has_one_rank(sides.whole(indices), 0, indices.size / 3)
-  unfold is_written(visible, sides, vertices, indices, 0, 0, indices.size / 3)
+  prove every v in 0..vertices.size { not sides.has_inside(v) }
 }
 
 spec fn is_all<n>(visible: Visible<n>, vertices: [Vertex<n>], indices: [u32]) -> Bool {
@@ -253,12 +225,6 @@ proof fn all_inside_is_right<n>(
   claim is_right(visible, sides, vertices, indices)
 
   all_flags_keep_their_places(sides.inside(), vertices.size)
-  all_flags_keep_their_places(sides.whole(indices), indices.size / 3)
-  prove every i in 0..indices.size {
-    sides.has_corners(indices, i / 3) and indices[i] < vertices.size
-  }
-
-  prove every t in 0..indices.size / 3 { is_copy(visible, t, vertices, indices, t) }
 }
 
 proof fn one_share_is_written<n>(
@@ -287,34 +253,6 @@ proof fn one_share_is_written<n>(
     indices,
     share.end,
   )
-
-  own_sources = sources[at..at + count]
-  own_indices = out[3 * at..3 * (at + count)]
-  prove every j in at..at + count {
-    sources[j] == own_sources[j - at] and share.first <= sources[j] < share.end
-  }
-
-  prove every j in at + 1..at + count {
-    can_follow(own_sources[j - at - 1], own_sources[j - at], whole)
-      and can_follow(sources[j - 1], sources[j], whole)
-  }
-
-  prove every i in 3 * at..3 * (at + count) {
-    out[i] == own_indices[i - 3 * at] and out[i] < first_point + share.made.points.size
-  }
-
-  prove every t in 0..share.end {
-    not whole.has(t) or has_kept(sources, out, at + count, sides, indices, t)
-  } by {
-    if t < share.first {
-      unfold has_kept(sources, out, at, sides, indices, t)
-    } else if whole.has(t) {
-      j = at + share.slot(whole, t)
-      prove at <= j < at + count and sources[j] == t and is_ranked(out, j, sides, indices, t)
-    }
-
-    unfold has_kept(sources, out, at + count, sides, indices, t)
-  }
 }
 
 spec fn are_parts<n>(
@@ -412,19 +350,6 @@ proof fn start_stays_written<n>(
   claim are_triangles(
     visible.sources, visible.indices, triangle_count, vertex_count, sides, indices, end,
   )
-
-  unfold is_written(before, sides, vertices, indices, vertex_count, triangle_count, end)
-  prove every v in 0..vertices.size { not sides.has_inside(v) or sides.rank(v) < vertex_count } by {
-    rank_is_within(sides.inside(), v)
-  }
-
-  prove every t in 0..end {
-    not sides.whole(indices).has(t)
-      or has_kept(visible.sources, visible.indices, triangle_count, sides, indices, t)
-  } by {
-    unfold has_kept(before.sources, before.indices, triangle_count, sides, indices, t)
-    unfold has_kept(visible.sources, visible.indices, triangle_count, sides, indices, t)
-  }
 }
 
 proof fn wave_is_written<n>(
@@ -452,7 +377,6 @@ proof fn wave_is_written<n>(
 
   claim is_written(visible, sides, vertices, indices, vertex_count, bounds[shares.size], end)
 
-  written_has_corners(before, sides, vertices, indices, point_bounds[0], bounds[0], first)
   start_stays_written(before, visible, sides, vertices, indices, point_bounds[0], bounds[0], first)
   shares_are_written(
     shares,
@@ -466,7 +390,6 @@ proof fn wave_is_written<n>(
     end,
     shares.size - 1,
   )
-  unfold is_written(visible, sides, vertices, indices, vertex_count, bounds[shares.size], end)
 }
 
 proof fn written_is_right<n>(
@@ -489,26 +412,12 @@ proof fn written_is_right<n>(
 
   claim is_right(visible, sides, vertices, indices)
 
-  written_has_corners(before, sides, vertices, indices, vertex_count, triangle_count, count)
   start_stays_written(
     before, visible, sides, vertices, indices, vertex_count, triangle_count, count,
   )
-  prove every t in 0..count {
-    every j in 0..triangle_count {
-      if sides.whole(indices).has(t)
-          and visible.sources[j] == t
-          and is_ranked(visible.indices, j, sides, indices, t) {
-        is_copy(visible, j, vertices, indices, t)
-      }
-    }
-  }
 
   prove every t in 0..count {
     not sides.whole(indices).has(t)
       or any j in 0..visible.sources.size { is_copy(visible, j, vertices, indices, t) }
-  } by {
-    unfold has_kept(visible.sources, visible.indices, triangle_count, sides, indices, t)
   }
-
-  prove keeps_whole(visible, sides, vertices, indices)
 }

@@ -134,10 +134,6 @@ inline fn place_box(start: [F32; 4], end: [F32; 4], groups: [PlaneGroup]) -> Pla
 
   var all_inside = true, all_outside = false
   for number, group in groups {
-    invariant every g in 0..number {
-      every k in 0..group_size { is_box_in_reach(start, end, groups[g].plane(k)) }
-    }
-
     invariant if all_inside {
       every g in 0..number {
         every k in 0..group_size { not (lowest(start, end, groups[g].plane(k)) < 0.0) }

@@ -196,8 +196,9 @@ pub simd fn Cutter.cut(
 
     while crossed != 0 {
       decreases crossed
+
+      // No piece that's left is outside a plane of this group that isn't in `crossed`.
       invariant @is_ready(crossed) and @is_for(sides, sources, number)
-      invariant has_only_lanes(crossed, sides.planes.size - number * group_size)
 
       plane = crossed.trailing_zeros()
       proof next_plane_is_there(crossed, sides.planes.size - number * group_size)
@@ -245,7 +246,6 @@ simd fn Cutter.load(
     invariant @pieces.all.size == at
       and @pieces.has_room(sources.size - at)
       and identical(@pieces.sources, sources)
-    invariant has_only_lanes(crossed, sides.planes.size)
     invariant every i in 0..at {
       @pieces.all.slots[i][source_lane] == sources[i]
         and @pieces.all.slots[i][next_lane] == i + 1
@@ -316,13 +316,6 @@ fn Cutter.measure(edit self, group: PlaneGroup) -> u32 {
   @points.measure(group)
   var crossed: u32 = 0
   for id in 0..@pieces.all.size {
-    invariant @pieces.has_links_of(old @pieces) and has_only_lanes(crossed, lane_count)
-    invariant every i in 0..@pieces.all.size { has_points(@pieces.all.slots[i], @points) }
-    invariant every i in id..@pieces.all.size {
-      @pieces.all.slots[i] == (old @pieces).all.slots[i]
-        and @pieces.states.slots[i] == (old @pieces).states.slots[i]
-    }
-
     invariant every i in 0..id {
       @pieces.states.slots[i] == gone
         or (is_live(@pieces.all.slots[i], @points, all_lanes)
@@ -332,7 +325,6 @@ fn Cutter.measure(edit self, group: PlaneGroup) -> u32 {
 
     if @pieces.states.item(id) == gone { continue }
     piece = @pieces.all.item(id)
-    prove is_live(piece, old @points, 0)
     corners = [@points.corner(piece[0]), @points.corner(piece[1]), @points.corner(piece[2])]
     @pieces.set(id, corners, piece[source_lane], piece[next_lane])
     proof more_lanes(crossed, corners, lane_count)
@@ -361,7 +353,6 @@ inline fn Cutter.fill_queues(edit self, plane: PlaneLane, pending: ProofOnly<u32
   queue_crossing(edit @pieces.states, plane, edit @one_outside, edit @two_outside)
   proof queued_is_cutting(old @pieces, @pieces, @points, plane, pending)
   @pieces.reserve(@one_outside.size)
-  proof same_links_are_linked((old @pieces).all.items(), @pieces.all.items(), @pieces.places)
   @points.reserve(2 * (@one_outside.size + @two_outside.size))
   @borders.reserve(@one_outside.size + @two_outside.size, Border {})
 }
@@ -387,7 +378,6 @@ inline fn queue_crossing(
   two_outside.reserve(count + lanes, 0)
 
   for at in 0..count by lanes {
-    invariant all.size == count and all.slots.size == was.slots.size
     invariant every i in 0..all.slots.size {
       all.slots[i] == if i < at { swept(was.slots[i], plane) } else { was.slots[i] }
     }
@@ -401,7 +391,6 @@ inline fn queue_crossing(
     present = u32(0xff) >> max(0, at + lanes - count)
     ones = present & lanes_where(k => outside_count[k] == 1)
     twos = present & lanes_where(k => outside_count[k] == 2)
-    prove every k in 0..lanes { has_bit(present, k) == (at + k < count) }
     spec (ones_before, twos_before) = (one_outside, two_outside)
     add_lanes(edit one_outside, u32(at), ones)
     add_lanes(edit two_outside, u32(at), twos)
@@ -420,18 +409,9 @@ inline fn sweep(edit states: [u32], plane: PlaneLane) -> [u32; lanes] {
 
   var outside_count = [u32(0); lanes]
   for k in 0..lanes {
-    invariant every j in 0..k {
-      outside_count[j] == count_outside((old states)[j], plane)
-        and states[j] == swept((old states)[j], plane)
-    }
-
-    invariant every j in k..lanes { states[j] == (old states)[j] }
-
     bits = (states[k] >> plane) & 0x01_01_01
     outside_count[k] = (bits +% (bits >> 8) +% (bits >> 16)) & 3
-    prove outside_count[k] == count_outside(states[k], plane) by {
-      unfold count_outside(states[k], plane)
-    }
+    prove outside_count[k] == count_outside(states[k], plane)
 
     states[k] = if outside_count[k] == 3 { gone } else { states[k] }
   }
@@ -459,12 +439,10 @@ simd fn Cutter.cut_one_outside(
   claim every i in 0..@pieces.states.size { count_outside(@pieces.states.slots[i], plane) != 1 }
 
   for done, queued in @one_outside.items() {
-    invariant @is_like(old self) and is_cutting(@pieces, @points, @borders, plane, pending)
     invariant has_room(@pieces, @points, @borders, @one_outside.size - done, @two_outside.size)
     invariant is_queue(@one_outside, done, @pieces, plane, 1)
       and is_queue(@two_outside, 0, @pieces, plane, 2)
 
-    spec before = @pieces
     cut_off_corner(
       edit @pieces,
       edit @points,
@@ -474,8 +452,6 @@ simd fn Cutter.cut_one_outside(
       plane_number,
       pending,
     )
-    proof queue_moves_on(@one_outside, done, before, @pieces, queued, plane, 1)
-    proof queue_moves_on(@two_outside, 0, before, @pieces, queued, plane, 2)
   }
 }
 
@@ -560,19 +536,14 @@ simd fn Cutter.cut_two_outside(
   claim @is_like(old self) and @is_ready(after(pending))
 
   for done, queued in @two_outside.items() {
-    invariant @is_like(old self) and is_cutting(@pieces, @points, @borders, plane, pending)
     invariant has_room(@pieces, @points, @borders, 0, @two_outside.size - done)
       and is_queue(@two_outside, done, @pieces, plane, 2)
     invariant every i in 0..@pieces.states.size {
       count_outside(@pieces.states.slots[i], plane) != 1
     }
 
-    spec before = @pieces
     cut_to_tip(edit @pieces, edit @points, edit @borders, Int(queued), plane, plane_number, pending)
-    proof queue_moves_on(@two_outside, done, before, @pieces, queued, plane, 2)
   }
-
-  proof all_cut_is_ready(@pieces, @points, @borders, plane, pending)
 }
 
 inline fn cut_to_tip<n>(
@@ -641,13 +612,8 @@ simd fn Cutter.trim_borders(edit self) fails Problem {
   for at in 0..count {
     invariant @points.is_valid() and @points.extends(old @points)
     invariant @borders.size <= at and @borders.slots.size == old @borders.slots.size
-    invariant every i in at..count { @borders.slots[i] == (old @borders).slots[i] }
-    invariant every i in 0..@borders.size {
-      @borders.slots[i].fits(@pieces.sources, @points) and @borders.slots[i].is_clear(@points)
-    }
 
     var border = copy @borders.item(at)
-    prove border.fits(@pieces.sources, old @points)
     is_left = trim(edit border, edit @points)
     @borders.add_if(is_left, border)
   }
@@ -667,7 +633,6 @@ inline fn trim<n>(edit border: Border, edit points: Points<n>) -> Bool fails Pro
 
   loop {
     invariant points.is_valid() and points.extends(old points) and border.has_ends(points)
-    invariant border.source == old border.source and border.plane == old border.plane
     decreases 32 - (points.outside(border.from) | points.outside(border.to)).trailing_zeros()
 
     at_start = points.outside(border.from)
@@ -680,7 +645,6 @@ inline fn trim<n>(edit border: Border, edit points: Points<n>) -> Bool fails Pro
     is_start_outside = (at_start >> plane) & 1 == 1
     inside = if is_start_outside { border.to } else { border.from }
     prove border.from ^ border.to ^ inside == if is_start_outside { border.from } else { border.to }
-    prove plane < group_size and points.outside(inside).trailing_zeros() > plane
     points.reserve(1)
     end = points.cut(inside, border.from ^ border.to ^ inside, plane).id
     if end == inside { return false }
@@ -707,8 +671,6 @@ simd fn Cutter.publish(edit self, edit made: Made<n>) fails Problem {
   @points.publish(made.first_point, edit made.points)
   spec count = made.first_point + made.points.size
   for border in @borders.items() {
-    invariant old made.edges.size <= made.edges.size
-      and every i in 0..old made.edges.size { made.edges[i] == (old made).edges[i] }
     invariant every i in old made.edges.size..made.edges.size {
       sources.has(made.edges[i].1.source)
         and made.edges[i].0 < (old @points).sides.planes.size
@@ -716,7 +678,6 @@ simd fn Cutter.publish(edit self, edit made: Made<n>) fails Problem {
         and made.edges[i].1.to < count
     }
 
-    prove border.fits(sources, old @points) and border.is_clear(old @points)
     from = @points.output_index(border.from)
     to = @points.output_index(border.to)
     made.edges.push((border.plane, Edge { from, to, source: border.source }))
@@ -726,15 +687,6 @@ simd fn Cutter.publish(edit self, edit made: Made<n>) fails Problem {
   proof first_is_linked(@pieces.all.items(), @pieces.places)
   var id = 0
   for done in 0..@pieces.all.size {
-    invariant made.pieces.extends(old made.pieces) and made.pieces.room() >= @pieces.all.size - done
-    invariant every i in first..made.pieces.size {
-      sources.has(made.pieces.slots[i].source) and made.pieces.slots[i].is_below(count)
-    }
-
-    invariant every j in first..made.pieces.size {
-      every i in first..j { made.pieces.slots[i].source <= made.pieces.slots[j].source }
-    }
-
     invariant done == @pieces.all.size
       or (0 <= id < @pieces.all.size
         and @pieces.places.of(id) == done
@@ -743,9 +695,6 @@ simd fn Cutter.publish(edit self, edit made: Made<n>) fails Problem {
         })
 
     piece = @pieces.all.item(id)
-    proof next_is_linked(@pieces.all.items(), @pieces.places, id)
-    prove has_points(piece, old @points)
-      and (@pieces.states.slots[id] == gone or is_live(piece, old @points, 0))
     corners = [
       @points.output_index(piece[0]),
       @points.output_index(piece[1]),

@@ -49,9 +49,6 @@ pub fn group_planes(planes: [Plane], edit groups: List<PlaneGroup>) {
   })
 
   for number, plane in planes {
-    invariant groups.size >= 1 and groups.size * group_size >= planes.size
-    invariant every g in 0..groups.size { groups[g].is_part(g, planes[..number]) }
-
     edit group = groups[number / group_size]
     lane = number % group_size
     group.x[lane] = plane.x
@@ -67,9 +64,6 @@ pub inline fn PlaneGroup.measure(self, position: [F32; 4]) -> Distances {
   [x, y, z, w] = position
   var distances = [F32(0); group_size]
   for k in 0..group_size {
-    invariant every j in 0..k { identical(distances[j], height(position, @plane(j))) }
-
-    proof unfold height(position, @plane(k))
     distances[k] = (@x[k] * x + @y[k] * y) + (@z[k] * z + @w[k] * w)
   }
 
@@ -101,10 +95,6 @@ pub inline fn PlaneGroup.extreme(
 
   var distances = [F32(0); group_size]
   for k in 0..group_size {
-    invariant every j in 0..k {
-      identical(distances[j], corner_height(@plane(j), start, end, pick))
-    }
-
     x = pick(@x[k] * start[0], @x[k] * end[0])
     y = pick(@y[k] * start[1], @y[k] * end[1])
     z = pick(@z[k] * start[2], @z[k] * end[2])

@@ -11,8 +11,7 @@ import ../flags {
   mask_has_count, mask_has_rank, rank_is_within, ranks_rise,
 }
 import ../sides {
-  Sides, are_copied, blank_has_no_sides, finite_height_has_finite_position, has_item, height,
-  is_in_reach, is_inside, is_outside,
+  Sides, are_copied, blank_has_no_sides, has_item, height, is_in_reach, is_inside, is_outside,
 }
 import ./threads { write_parts }
 
@@ -103,11 +102,9 @@ pub inline fn Marks.shift(self, low: u32, high: u32) -> u32? {
 
   proof ranks_rise(@sides.inside(), low, high)
   proof full_range_has_all(@sides.inside(), low, high)
-  proof block_has_rank(@blocks, @sides, @vertex_count.ceil_div(block_size), low)
   proof block_has_rank(@blocks, @sides, @vertex_count.ceil_div(block_size), high)
   first = @rank(low)
   is_last_inside = (@blocks[Int(high) / block_size].inside >> (high & 63)) & 1 == 1
-  prove first == @sides.rank(low) and @rank(high) == @sides.rank(high)
   if is_last_inside & (@rank(high) - first == high - low) { low - first } else { none }
 }
 
@@ -120,8 +117,6 @@ pub inline fn Marks.are_outside(self, low: u32, high: u32, plane_bit: u8) -> Boo
   }
 
   for at in Int(low)..=Int(high) by block_size {
-    invariant every v in Int(low)..min(at, Int(high) + 1) { @code(0, v) & plane_bit != 0 }
-
     // This can reach into the layer's padding.
     codes = @layers[0][at..at + block_size]
     if masks.bitmask_x64(k => codes[k] & plane_bit == 0).trailing_zeros()
@@ -173,7 +168,6 @@ pub fn Marks.mark<n>(
   for start in 0..vertices.size by wave_size {
     spec done = min(start, vertices.size)
 
-    invariant identical(@sides, sides) and @vertex_count == vertices.size and @have_room()
     invariant @have_codes(done) and are_ranked(@blocks, sides, 0, done.ceil_div(block_size))
     invariant @inside_count == sides.rank(done) and inside.size >= @inside_count
     invariant are_copied(vertices, sides, inside, done)
@@ -215,13 +209,6 @@ fn Marks.mark_wave<n>(edit self, wave: [Vertex<n>], start: Size, planes: [Plane]
   edit blocks = @blocks[start / block_size..][..wave.size.ceil_div(block_size)]
   var is_finite = true
   for layer in 0..@layer_count {
-    invariant every l in 0..max_layers { @layers[l].size == (old @layers)[l].size }
-    invariant every l in 0..@layer_count {
-      every v in 0..start + (if l < layer { wave.size } else { 0 }) {
-        is_code(@layers[l][v], @sides.positions[v], planes_of_layer(planes, l))
-      }
-    }
-
     invariant if layer > 0 {
       every i in 0..block_count * block_size {
         is_set(blocks, i) == (i < wave.size and is_inside_layers(wave[i].position, planes, layer))
@@ -297,10 +284,6 @@ inline fn mark_stretches<n>(
           and (is_first or is_set(old blocks, i)))
     }
 
-    invariant every b in k * stretch_blocks..blocks.size {
-      blocks[b].inside == (old blocks)[b].inside
-    }
-
     found[k] = mark_layer(
       wave.chunk_up_to(k, stretch_size),
       planes,
@@ -355,10 +338,6 @@ simd fn mark_layer<n>(
 
   var sums = [F32(0); row_size]
   for number, edit block in blocks {
-    invariant every i in 0..min(number * block_size, vertices.size) {
-      is_code(codes[i], vertices[i].position, planes)
-    }
-
     invariant every i in 0..number * block_size {
       is_set(blocks, i)
         == (i < vertices.size
@@ -366,7 +345,6 @@ simd fn mark_layer<n>(
           and (is_first or is_set(old blocks, i)))
     }
 
-    invariant every b in number..blocks.size { blocks[b].inside == (old blocks)[b].inside }
     invariant if are_finite(sums) {
       every i in 0..min(number * block_size, vertices.size) {
         has_finite_heights(vertices[i].position, planes)
@@ -401,7 +379,6 @@ inline fn mark_block<n>(
   var inside: u64 = 0, at = 0
   while at + row_size <= own.size {
     invariant 0 <= at <= own.size and at % row_size == 0
-    invariant every i in 0..at { is_code(codes[i], own[i].position, planes) }
     invariant every i in 0..block_size {
       has_bit(inside, i) == (i < at and is_inside(own[i].position, planes))
     }
@@ -420,7 +397,6 @@ inline fn mark_block<n>(
   if at < own.size {
     rest = own[at..]
     found = mark_row(rest, planes, edit codes[at..at + row_size], edit sums)
-    proof row_is_added(inside, found, at, rest.size)
     inside |= (found & ((u64(1) << rest.size) - 1)) << at
   }
 
@@ -444,8 +420,6 @@ inline fn mark_row<n>(
 
   var x = [F32(0); row_size], y = [F32(0); row_size], z = [F32(0); row_size], w = [F32(0); row_size]
   for k in 0..row_size {
-    invariant every j in 0..k { identical([x[j], y[j], z[j], w[j]], in_lane(row, j)) }
-
     position = row[min(k, row.size - 1)].position
     (x[k], y[k], z[k], w[k]) = (position[0], position[1], position[2], position[3])
   }
@@ -463,18 +437,6 @@ inline fn mark_row<n>(
 
     spec (outside_before, sums_before) = (outside, sums)
     for k in 0..row_size {
-      invariant every j in 0..row_size {
-        outside[j]
-          == if j < k { code_of(in_lane(row, j), planes, done + 1) } else { outside_before[j] }
-      }
-
-      invariant every j in 0..row_size {
-        identical(
-          sums[j],
-          if j < k { sums_before[j] + height(in_lane(row, j), plane) } else { sums_before[j] },
-        )
-      }
-
       above = distance(plane, x[k], y[k], z[k], w[k])
       sums[k] += above
       outside[k] = if above < 0.0 { outside[k] | bit } else { outside[k] }
@@ -511,12 +473,9 @@ simd fn count_inside(
   var count = earlier
   for number, edit block in blocks {
     invariant count == sides.rank(start + number * block_size)
-    invariant every b in 0..blocks.size { blocks[b].inside == (old blocks)[b].inside }
-    invariant every b in 0..number { blocks[b].before == sides.rank(start + b * block_size) }
 
     proof mask_has_count(block.inside, sides.inside(), start + number * block_size)
     proof rank_is_within(sides.inside(), start + number * block_size)
-    proof rank_is_within(sides.inside(), start + number * block_size + block_size)
     block.before = count
     count += block.inside.count_ones()
   }
@@ -558,9 +517,6 @@ inline fn copy_wave<n>(
 
   bounds.push(end)
   proof all_ranks_rise(sides.inside())
-  prove every j in 0..bounds.size {
-    bounds[j] == sides.rank(start + min(j * stretch_size, wave.size))
-  }
 
   prove every j in 0..bounds.size {
     every i in 0..=j { 0 <= bounds[i] <= bounds[j] <= end }
@@ -632,9 +588,6 @@ simd fn copy_inside<n>(
         }
 
         bit = masks.first_set_bit(left)
-        prove every v in start + next..start + base + bit {
-          not has_bit(left, v - start - base) and not sides.has_inside(v)
-        }
 
         proof gap_has_one_rank(sides.inside(), start + next, start + base + bit)
         out[at] = own[bit]
@@ -642,12 +595,6 @@ simd fn copy_inside<n>(
         at += 1
         spec next = base + bit + 1
       }
-
-      prove every v in start + next..start + base + block_size {
-        not has_bit(left, v - start - base) and not sides.has_inside(v)
-      }
-
-      proof gap_has_one_rank(sides.inside(), start + next, start + base + block_size)
     }
   }
 }

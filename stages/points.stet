@@ -142,17 +142,12 @@ pub simd fn Points.measure(edit self, group: PlaneGroup) {
   @group_number = proof_only(@group_number + 1)
   edit all = @all.items()
   for id in 0..all.size {
-    invariant every i in id..all.size { identical(all[i], (old @all).slots[i]) }
     invariant every i in 0..id {
       all[i].near == (old @all).slots[i].near
         and all[i].far == (old @all).slots[i].far
         and are_level_after(all[i].distances, lane_count)
         and has_only_lanes(all[i].outside, lane_count)
         and (not (old @all).slots[i].is_clear() or all[i].is_live(all_lanes))
-    }
-
-    invariant every i in 0..min(id, @corner_count) {
-      all[i].is_right_for(@placed.slots[i].vertex.position, planes, number)
     }
 
     // A new point comes after the ends of its edge.
@@ -228,8 +223,6 @@ pub inline fn Points.cut(edit self, inside: PointId, outside: PointId, plane: Pl
     if is_next(plane, pending) and start.is_live(pending) and not has_bit(start.outside, plane) {
       start.is_live(after(pending))
     }
-  } by {
-    inside_stays_live(start, plane, pending)
   }
 
   if rise == 0.0 { return Corner { id: inside, outside: @outside(inside) } }
@@ -252,11 +245,6 @@ pub inline fn Points.cut(edit self, inside: PointId, outside: PointId, plane: Pl
       @all.slots[@all.size - 1].is_live(after(pending))
     }
   } by {
-    prove not (rise < 0.0) and depth > 0.0 by {
-      unfold start.is_live(pending)
-      unfold end.is_live(pending)
-    }
-
     blend_is_live(
       @all.slots[Int(near)],
       @all.slots[Int(far)],
@@ -300,24 +288,11 @@ pub simd fn Points.publish(edit self, first_index: Size, edit vertices: Queue<Ve
     first_index + vertices.size <= max_count and @are_placed(first_index + vertices.size)
   }
 
-  prove every id in 0..@corner_count {
-    if @all.slots[id].is_clear() { @placed.slots[id].index < first_index }
-  } by {
-    unfold is_inside(@placed.slots[id].vertex.position, @sides.planes)
-    unfold @all.slots[id].is_right_for(
-      @placed.slots[id].vertex.position,
-      @sides.planes,
-      @group_number,
-    )
-  }
-
   added = @all.items()[@corner_count..]
   vertices.reserve(added.size, blank_vertex<n>())
   @placed.reserve(added.size, Placed { vertex: blank_vertex<n>(), index: 0 })
   for done, point in added {
     invariant @placed.size == @corner_count + done and @placed.room() >= added.size - done
-    invariant old vertices.size <= vertices.size <= old vertices.size + done
-      and vertices.room() >= added.size - done
     invariant every id in 0..@placed.size {
       if @all.slots[id].is_clear() { @placed.slots[id].index < first_index + vertices.size }
     }

@@ -5,7 +5,6 @@ pub proof fn at_most_half(part: F32, rest: F32) {
   claim if part <= rest { 0.0 <= F32(F64(part) / (F64(part) + F64(rest))) <= 0.5 }
 
   prove 1e-46 <= F64(part) <= 1e39
-  prove 1e-46 <= F64(rest) <= 1e39
   prove if part <= rest { 0.0 <= F64(part) / (F64(part) + F64(rest)) <= 0.500000001 }
 }
 
@@ -13,11 +12,9 @@ pub proof fn stays_inside(near: F32, far: F32, fraction: F32) {
   require near.is_finite(), far.is_finite(), 0.0 <= fraction <= 0.5, near >= 0.0, far >= 0.0
   claim near + (fraction * far - fraction * near) >= 0.0
 
-  prove fraction * far >= 0.0
+  // No more than `near` is taken away.
   prove fraction * near <= 1.0 * near
-  prove fraction * far - fraction * near >= 0.0 - fraction * near
   prove fraction * far - fraction * near >= -near
-  prove near + (fraction * far - fraction * near) >= near + -near
 }
 
 pub proof fn stays_outside(near: F32, far: F32, fraction: F32) {
@@ -25,9 +22,9 @@ pub proof fn stays_outside(near: F32, far: F32, fraction: F32) {
   claim near + (fraction * far - fraction * near) < 0.0
 
   half_is_smaller(near)
-  prove fraction * far <= 0.0
   prove fraction * near >= 0.5 * near
-  prove fraction * far - fraction * near <= 0.0 - fraction * near
+
+  // So what's added is too small to bring `near` up to 0.
   prove fraction * far - fraction * near < -near
 }
 
@@ -36,17 +33,9 @@ proof fn half_is_smaller(x: F32) {
   require x < 0.0, x.is_finite()
   claim 0.5 * x > x
 
-  if x >= -1.4e-45 {
-    prove 0.5 * x >= 0.5 * F32(-1.4e-45)
-  } else if x >= -2.8e-45 {
-    prove 0.5 * x >= 0.5 * F32(-2.8e-45)
-  } else if x >= -5.6e-45 {
-    prove 0.5 * x >= 0.5 * F32(-5.6e-45)
-  } else if x >= -1e-30 {
-    prove 0.5 * x > x
-  } else {
-    prove 0.5 * x > x
-  }
+  // Half of the very smallest is a tie, which rounds to 0.
+  if x >= -1.4e-45 { prove 0.5 * x >= 0.5 * F32(-1.4e-45) }
+  cases x >= -2.8e-45, x >= -5.6e-45, x >= -1e-30
 }
 
 pub proof fn sum_is_between(low: (F32, F32), own: (F32, F32), high: (F32, F32)) {
@@ -91,9 +80,7 @@ pub proof fn infinite_fraction(rise: F32, depth: F32) {
     is_fraction(F32(F64(part) / (F64(rise) + F64(depth))))
   }
 
-  if rise.is_nan() {
-    prove (F64(rise) + F64(depth)).is_nan()
-  } else if rise > 0.0 and depth > 0.0 and not (rise.is_finite() and depth.is_finite()) {
+  if rise > 0.0 and depth > 0.0 and not (rise.is_finite() and depth.is_finite()) {
     prove F64(rise) + F64(depth) == F64.infinity()
     prove (F64(part) / F64.infinity()).is_nan() or F64(part) / F64.infinity() == 0.0
   }

@@ -5,8 +5,7 @@ part proofs/share
 
 import masks
 import ../flags {
-  Flags, is_part, mask_is_part, part_goes_on, part_has_count, part_splits, rank_is_within,
-  ranks_rise,
+  Flags, is_part, part_goes_on, part_has_count, part_splits, rank_is_within, ranks_rise,
 }
 import ../geometry { Edge, Problem, Vertex, max_count }
 import ../promises { are_edges_in_range }
@@ -151,7 +150,6 @@ pub fn Share.cut(
 
   while rest.first() is some(first) {
     decreases rest.size
-    invariant @made.points.size == 0 or not sides.are_all_whole(indices)
     invariant rest.size <= @sorted.crossing.size
       and rest == @sorted.crossing[@sorted.crossing.size - rest.size..]
     invariant @made.fits(sides)
@@ -164,7 +162,6 @@ pub fn Share.cut(
       )
 
     count = rest.find_where(source => source / batch_size != first / batch_size) else rest.size
-    prove not sides.whole(indices).has(first)
     @cutter.cut(rest[..count], vertices, indices, marks, groups, edit @made)
     rest = rest[count..]
   }
@@ -301,13 +298,7 @@ inline fn write_kept_sources(edit out: [u32], at: Int, start: u32, mask: u64, ru
 
   proof part_has_count(mask, run.whole, start, run.low, run.high)
   if mask == u64.max_value() {
-    for k in 0..block_size {
-      invariant every j in 0..at + k {
-        out[j] == if j < at { Int((old out)[j]) } else { start + j - at }
-      }
-
-      out[at + k] = start + u32(k)
-    }
+    for k in 0..block_size { out[at + k] = start + u32(k) }
 
     return
   }
@@ -409,11 +400,6 @@ inline fn shift_block(from: [u32], shift: Shift, edit corners: [u32], sides: Pro
   }
 
   for k in 0..block_indices {
-    invariant every i in 0..k {
-      corners[i] == sides.rank(from[i]) and corners[i] < sides.inside_count()
-    }
-
-    proof rank_is_within(sides.inside(), from[k])
     corners[k] = from[k] - if from[k] < shift.pivot { shift.low } else { shift.high }
   }
 }
@@ -433,8 +419,6 @@ pub fn Share.add_edges(
   claim are_edges_in_range(cuts, @points_end(earlier), sides, indices)
 
   for (plane, edge) in @made.edges {
-    invariant are_edges_in_range(cuts, @points_end(earlier), sides, indices)
-
     from = @made.placed(edge.from, earlier)
     to = @made.placed(edge.to, earlier)
     cuts[plane].push(Edge { ..edge, from, to })

@@ -118,9 +118,6 @@ pub simd fn Sorted.sort(edit self, indices: [u32], start: Size, end: Size, marks
   var codes: Codes = [[0; block_size]; 3]
   for first in start..end by block_size {
     invariant @is_right(sides, indices, start, min(first, end))
-    invariant every t in start..min(first, end) {
-      sides.whole(indices).has(t) or sides.has_hidden(indices, t) or @crossing.has(u32(t))
-    }
 
     // This fetches the fourth block from here into the cache.
     for line in 0..block_indices by row_size {
@@ -167,10 +164,6 @@ inline fn add_bits(edit numbers: List<u32>, first: Size, mask: u64) {
       has_bit(mask, numbers[i] - first) and i - known <= numbers[i] - first < next
     }
 
-    invariant every j in known..numbers.size {
-      every i in known..j { numbers[i] < numbers[j] }
-    }
-
     invariant every k in 0..next {
       if has_bit(mask, k) { numbers.has(u32(first + k)) }
     }
@@ -211,25 +204,10 @@ inline fn sort_block(indices: [u32], first: Size, marks: Marks, edit codes: Code
       has_bit(kept, t) == (t < block.size / 3 and is_clear(marks, block, t, layer))
     }
 
-    invariant every t in 0..block_size {
-      if has_bit(left, t) {
-        t < block.size / 3
-      } else {
-        t >= block.size / 3 or sides.has_hidden(block, t)
-      }
-    }
-
     if layout is :in_order(lowest) {
       split(marks.layer(layer)[Int(lowest)..][..block_indices], edit codes)
     } else if not look_up(block, marks.layer(layer), edit codes) {
       fail first_bad_index(indices, first, marks.vertex_count)
-    }
-
-    prove every t in 0..block.size / 3 {
-      are_below(block, t, marks.vertex_count)
-        and codes[0][t] == marks.code(layer, block[3 * t])
-        and codes[1][t] == marks.code(layer, block[3 * t + 1])
-        and codes[2][t] == marks.code(layer, block[3 * t + 2])
     }
 
     // A triangle is discarded if all its corners are outside the same plane.
@@ -294,35 +272,15 @@ inline fn Spans.of(block: [u32]) -> Spans {
       }
     }
 
-    spec was = (lowest, low_end, high_start, highest)
     for k in 0..row_size {
-      invariant every j in 0..row_size {
-        if j < k {
-          lowest[j] == min(was.0[j], block[at + j])
-            and low_end[j] == max(was.1[j], block[at + j] -% pivot)
-            and high_start[j] == min(was.2[j], block[at + j] -% pivot)
-            and highest[j] == max(was.3[j], block[at + j])
-        } else {
-          lowest[j] == was.0[j]
-            and low_end[j] == was.1[j]
-            and high_start[j] == was.2[j]
-            and highest[j] == was.3[j]
-        }
-      }
-
       index = block[at + k]
       lowest[k] = min(lowest[k], index)
       highest[k] = max(highest[k], index)
       high_start[k] = min(high_start[k], index -% pivot)
       low_end[k] = max(low_end[k], index -% pivot)
     }
-
-    prove every k in 0..row_size {
-      is_corner(block, block[at + k]) and (block[at + k] -% pivot) +% pivot == block[at + k]
-    }
   }
 
-  prove is_corner(block, b) and b >= pivot
   proof extremes_hold(
     block,
     pivot,
@@ -416,28 +374,10 @@ inline fn split(corners: [u8], edit codes: Codes) {
   }
 
   for at in 0..block_size by row_size {
-    invariant every c in 0..3 {
-      every t in 0..at { codes[c][t] == corners[3 * t + c] }
-    }
-
     var row = [u8(0); 3 * row_size]
     for k in 0..3 * row_size { row[k] = corners[3 * at + k] }
     for corner in 0..3 {
-      invariant every c in 0..3 {
-        every t in 0..at + (if c < corner { row_size } else { 0 }) {
-          codes[c][t] == corners[3 * t + c]
-        }
-      }
-
-      for k in 0..row_size {
-        invariant every c in 0..3 {
-          every t in 0..at + (if c < corner { row_size } else if c == corner { k } else { 0 }) {
-            codes[c][t] == corners[3 * t + c]
-          }
-        }
-
-        codes[corner][at + k] = row[3 * k + corner]
-      }
+      for k in 0..row_size { codes[corner][at + k] = row[3 * k + corner] }
     }
   }
 }
@@ -454,15 +394,7 @@ inline fn look_up(block: [u32], layer: [u8], edit codes: Codes) -> Bool {
   }
 
   for at in 0..block.size / 3 {
-    invariant every c in 0..3 {
-      every t in 0..at { layer.get(Int(block[3 * t + c])) == codes[c][t] }
-    }
-
     for corner in 0..3 {
-      invariant every c in 0..3 {
-        every t in 0..at + Int(c < corner) { layer.get(Int(block[3 * t + c])) == codes[c][t] }
-      }
-
       codes[corner][at] = layer.get(Int(block[3 * at + corner])) else return false
     }
   }
@@ -480,16 +412,7 @@ pub simd fn check_indices(indices: [u32], vertex_count: Size) fails Problem {
   claim if fails problem { is_first_bad(problem, indices, 0, vertex_count) }
 
   var highest: u32 = 0
-  for at, index in indices {
-    invariant every i in 0..at { indices[i] <= highest }
-    invariant if at == 0 {
-      highest == 0
-    } else {
-      any i in 0..at { indices[i] == highest }
-    }
-
-    highest = max(highest, index)
-  }
+  for index in indices { highest = max(highest, index) }
 
   if indices.size > 0 and highest >= vertex_count { fail first_bad_index(indices, 0, vertex_count) }
 }

@@ -60,8 +60,6 @@ proof fn term_is_between(factor: F32, start: F32, number: F32, end: F32) {
     <= factor * number
     <= greatest(factor * start, factor * end)
 
-  prove factor.is_finite() and start.is_finite() and end.is_finite()
-
   product_is_between(factor, start, number, end)
 }
 

@@ -66,14 +66,6 @@ spec fn Pieces.has_room(self, more: Int) -> Bool {
   @states.size == @all.size and @all.room() >= more and @states.room() >= more + lanes
 }
 
-spec fn Pieces.has_links_of(self, earlier: Pieces) -> Bool {
-  @has_room(0)
-    and @all.size == earlier.all.size
-    and identical(@places, earlier.places)
-    and identical(@sources, earlier.sources)
-    and every i in 0..@all.size { is_linked_alike(@all.slots[i], earlier.all.slots[i]) }
-}
-
 // Whether the piece is gone, or is only outside the pending planes.
 spec fn Pieces.is_fit<n>(self, id: Int, points: Points<n>, pending: u32) -> Bool {
   0 <= id < min(@all.size, @states.size)
@@ -255,41 +247,11 @@ proof fn row_is_listed(
 
   claim lists(queue, states, end, plane, outside)
 
-  prove mask.count_ones() <= end - at by { cases end - at }
+  prove mask.count_ones() <= end - at
   prove every id in 0..end {
     count_outside(states.slots[id], plane) != outside or is_queued(queue, 0, id)
   } by {
     prove id < at or has_bit(mask, id - at) == (count_outside(states.slots[id], plane) == outside)
-    unfold is_queued(before, 0, id)
-    unfold is_queued(queue, 0, id)
-  }
-}
-
-proof fn queue_moves_on(
-  queue: Queue<u32>,
-  done: Int,
-  before: Pieces,
-  pieces: Pieces,
-  id: Int,
-  plane: Int,
-  outside: Int,
-) {
-  spec is_own = count_outside(before.states.slots[id], plane) == outside
-
-  require outside > 0,
-    0 <= id < before.states.size,
-    is_queue(queue, done, before, plane, outside),
-    pieces.has_cut(before, id, plane, 1)
-  require not is_own or (done < queue.size and queue.slots[done] == id)
-
-  claim is_queue(queue, done + Int(is_own), pieces, plane, outside)
-
-  prove every i in 0..pieces.states.size {
-    count_outside(pieces.states.slots[i], plane) != outside
-      or is_queued(queue, done + Int(is_own), i)
-  } by {
-    unfold is_queued(queue, done, i)
-    unfold is_queued(queue, done + Int(is_own), i)
   }
 }
 
@@ -336,9 +298,6 @@ proof fn state_has_count(piece: Piece, plane: Int) {
   require 0 <= plane < group_size, max(piece[4], max(piece[5], piece[6])) <= all_lanes
 
   claim count_outside(state, plane) == corners_outside(piece, plane)
-
-  unfold state_for(piece[4], piece[5], piece[6])
-  unfold count_outside(state, plane)
 }
 
 proof fn queued_is_cutting<n>(
@@ -367,8 +326,6 @@ proof fn queued_is_cutting<n>(
       prove before.is_fit(i, points, pending)
       state_has_count(piece, plane)
       inside_stays_live(points.all.slots[Int(piece[0])], plane, pending)
-      inside_stays_live(points.all.slots[Int(piece[1])], plane, pending)
-      inside_stays_live(points.all.slots[Int(piece[2])], plane, pending)
     }
   }
 }
@@ -389,7 +346,6 @@ proof fn piece_is_live<n>(
     == count_outside(pieces.states.slots[id], plane)
 
   unfold is_cutting(pieces, points, borders, plane, pending)
-  prove pieces.is_fit(id, points, pending)
   state_has_count(pieces.all.slots[id], plane)
 }
 
@@ -402,8 +358,6 @@ proof fn passed_has_none_outside<n>(
 ) {
   require is_next(plane, pending), pieces.is_fit(id, points, after(pending))
   claim count_outside(pieces.states.slots[id], plane) == 0
-
-  prove not has_bit(after(pending), plane)
 
   if pieces.states.slots[id] != gone { state_has_count(pieces.all.slots[id], plane) }
 }
@@ -460,9 +414,7 @@ proof fn cut_keeps_pieces<n>(
     and (pieces.all.size == size or count_outside(pieces.states.slots[size], plane) == 0)
 
   prove is_sound(before, points_before, borders_before)
-      and before.are_fit(points_before, plane, pending) by {
-    unfold is_cutting(before, points_before, borders_before, plane, pending)
-  }
+    and before.are_fit(points_before, plane, pending)
 
   passed_has_none_outside(pieces, points, id, plane, pending)
   if pieces.all.size == size {
@@ -473,26 +425,4 @@ proof fn cut_keeps_pieces<n>(
   }
 
   prove is_sound(pieces, points, borders)
-  prove pieces.are_fit(points, plane, pending)
-  unfold is_cutting(pieces, points, borders, plane, pending)
-}
-
-proof fn all_cut_is_ready<n>(
-  pieces: Pieces,
-  points: Points<n>,
-  borders: Queue<Border>,
-  plane: Int,
-  pending: u32,
-) {
-  require is_cutting(pieces, points, borders, plane, pending)
-  require every i in 0..pieces.states.size {
-    count_outside(pieces.states.slots[i], plane) != 1
-      and count_outside(pieces.states.slots[i], plane) != 2
-  }
-
-  claim is_sound(pieces, points, borders)
-    and after(pending) <= all_lanes
-    and every i in 0..pieces.all.size { pieces.is_fit(i, points, after(pending)) }
-
-  unfold is_cutting(pieces, points, borders, plane, pending)
 }

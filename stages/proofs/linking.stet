@@ -49,20 +49,6 @@ proof fn first_is_linked(pieces: [Piece], places: Places) {
   claim pieces.size == 0 or places.of(0) == 0
 }
 
-proof fn next_is_linked(pieces: [Piece], places: Places, id: Int) {
-  spec next = pieces[id][next_lane]
-
-  require are_linked(pieces, places), 0 <= id < pieces.size
-
-  claim places.of(id) == pieces.size - 1
-    or (next < pieces.size
-      and places.of(next) == places.of(id) + 1
-      and pieces[id][source_lane] <= pieces[Int(next)][source_lane])
-
-  prove leads_on(pieces, places, id) by { unfold are_linked(pieces, places) }
-  unfold leads_on(pieces, places, id)
-}
-
 proof fn row_is_linked(pieces: [Piece]) {
   require every i in 0..pieces.size { pieces[i][next_lane] == i + 1 }
   require every j in 0..pieces.size {
@@ -70,12 +56,6 @@ proof fn row_is_linked(pieces: [Piece]) {
   }
 
   claim are_linked(pieces, Places.in_order(pieces.size))
-
-  prove every i in 0..pieces.size { leads_on(pieces, Places.in_order(pieces.size), i) } by {
-    unfold leads_on(pieces, Places.in_order(pieces.size), i)
-  }
-
-  unfold are_linked(pieces, Places.in_order(pieces.size))
 }
 
 spec fn is_linked_alike(a: Piece, b: Piece) -> Bool {
@@ -87,14 +67,6 @@ proof fn same_links_are_linked(before: [Piece], now: [Piece], places: Places) {
     now.size == before.size,
     every i in 0..now.size { is_linked_alike(before[i], now[i]) }
   claim are_linked(now, places)
-
-  prove every i in 0..now.size { leads_on(now, places, i) } by {
-    next_is_linked(before, places, i)
-    unfold leads_on(now, places, i)
-  }
-
-  unfold are_linked(before, places)
-  unfold are_linked(now, places)
 }
 
 proof fn split_is_linked(before: [Piece], now: [Piece], places: Places, id: Int) {
@@ -109,13 +81,4 @@ proof fn split_is_linked(before: [Piece], now: [Piece], places: Places, id: Int)
   require is_linked_alike(before[id], now[before.size])
 
   claim are_linked(now, moved)
-
-  unfold are_linked(before, places)
-  prove every i in 0..now.size { leads_on(now, moved, i) } by {
-    next_is_linked(before, places, if i == before.size { id } else { i })
-    prove i == id or i == before.size or places.of(i) != places.of(id)
-    unfold leads_on(now, moved, i)
-  }
-
-  unfold are_linked(now, moved)
 }

@@ -89,15 +89,7 @@ proof fn layers_have_planes(position: [F32; 4], planes: [Plane], count: Int) {
     every p in 0..end { height(position, planes[p]).is_finite() }
   }
 
-  if count > 0 {
-    layers_have_planes(position, planes, count - 1)
-    start = (count - 1) * layer_planes
-    own = planes_of_layer(planes, count - 1)
-    prove own.size == end - start and every p in start..end { identical(planes[p], own[p - start]) }
-    prove every k in 0..own.size { identical(own[k], planes[start + k]) }
-    unfold is_inside(position, own)
-    unfold has_finite_heights(position, own)
-  }
+  if count > 0 { layers_have_planes(position, planes, count - 1) }
 }
 
 proof fn layers_have_all_planes(position: [F32; 4], planes: [Plane]) {
@@ -106,18 +98,11 @@ proof fn layers_have_all_planes(position: [F32; 4], planes: [Plane]) {
     is_in_reach(position, planes)
   }
 
-  unfold is_inside(position, planes)
-  unfold is_in_reach(position, planes)
   if planes.size == 0 {
     own = planes_of_layer(planes, 0)
-    prove own.size == 1 and identical(own[0], blank_planes[0])
     blank_has_no_sides(position, own[0])
-    finite_height_has_finite_position(position, own[0])
-    unfold is_inside(position, own)
-    unfold has_finite_heights(position, own)
   } else {
     layers_have_planes(position, planes, layers_for(planes))
-    finite_height_has_finite_position(position, planes[0])
   }
 }
 
@@ -170,10 +155,6 @@ proof fn set_bits_make_mask(blocks: [Block], sides: Sides, start: Int, b: Int) {
   require 0 <= b < blocks.size,
     every i in 0..blocks.size * block_size { is_set(blocks, i) == sides.has_inside(start + i) }
   claim is_mask(blocks[b].inside, sides.inside(), start + b * block_size)
-
-  prove every k in 0..block_size {
-    has_bit(blocks[b].inside, k) == is_set(blocks, b * block_size + k)
-  }
 }
 
 proof fn block_has_rank(blocks: [Block], sides: Sides, count: Int, vertex: u32) {
@@ -186,9 +167,7 @@ proof fn block_has_rank(blocks: [Block], sides: Sides, count: Int, vertex: u32) 
     == ((blocks[Int(vertex) / block_size].inside >> (vertex & 63)) & 1 == 1)
 
   b = Int(vertex) / block_size
-  prove b < blocks.size and is_mask(blocks[b].inside, sides.inside(), b * block_size)
   mask_has_rank(blocks[b].inside, sides.inside(), b * block_size, vertex & 63)
-  prove has_bit(blocks[b].inside, vertex & 63) == sides.has_inside(b * block_size + (vertex & 63))
 }
 
 pub proof fn codes_tell_inside(marks: Marks, vertex: Int) {
@@ -199,13 +178,6 @@ pub proof fn codes_tell_inside(marks: Marks, vertex: Int) {
   position = marks.sides.positions[vertex]
   planes = marks.sides.planes
   layers_have_all_planes(position, planes)
-  prove every l in 0..marks.layer_count {
-    (marks.code(l, vertex) == 0) == is_inside(position, planes_of_layer(planes, l))
-  } by {
-    prove is_code(marks.layers[l][vertex], position, planes_of_layer(planes, l))
-    unfold is_code(marks.layers[l][vertex], position, planes_of_layer(planes, l))
-    unfold is_inside(position, planes_of_layer(planes, l))
-  }
 
   inside_each_layer(position, planes, marks.layer_count)
 }
@@ -238,9 +210,6 @@ proof fn bit_is_outside(marks: Marks, layer: Int, k: Int, vertex: Int) {
 
   position = marks.sides.positions[vertex]
   own = planes_of_layer(marks.sides.planes, layer)
-  prove is_code(marks.layers[layer][vertex], position, own)
-  unfold is_code(marks.layers[layer][vertex], position, own)
-  unfold planes_of_layer(marks.sides.planes, layer)
   code_has_bit(position, own, own.size, k)
   blank_has_no_sides(position, blank_planes[0])
 }
@@ -259,6 +228,5 @@ pub proof fn shared_bit_hides(marks: Marks, layer: Int, a: u32, b: u32, c: u32) 
     bit_is_outside(marks, layer, k, a)
     bit_is_outside(marks, layer, k, b)
     bit_is_outside(marks, layer, k, c)
-    unfold marks.sides.hides(a, b, c)
   }
 }

@@ -106,8 +106,6 @@ spec fn are_level_after(distances: Distances, count: Int) -> Bool {
 proof fn level_has_no_bits(distances: Distances, count: Int) {
   require are_level_after(distances, count)
   claim has_only_lanes(outside_bits(distances), count)
-
-  prove has_only_lanes(outside_bits(distances), count) by { cases max(0, min(count, group_size)) }
 }
 
 proof fn measured_sides(
@@ -131,11 +129,6 @@ proof fn measured_sides(
     number * group_size + k < planes.size or not (distances[k] < 0.0 or distances[k] > 0.0)
   } by {
     blank_has_no_sides(position, group.plane(k))
-  }
-
-  level_has_no_bits(distances, planes.size - number * group_size)
-  prove every p in number * group_size..min((number + 1) * group_size, planes.size) {
-    is_outside(position, planes[p]) == (distances[p - number * group_size] < 0.0)
   }
 }
 
@@ -163,12 +156,6 @@ proof fn blend_stays_level(
 pub proof fn inside_stays_live(point: Point, plane: Int, pending: u32) {
   require is_next(plane, pending), point.is_live(pending), not has_bit(point.outside, plane)
   claim point.is_live(after(pending))
-
-  prove after(pending).trailing_zeros() > pending.trailing_zeros()
-  prove u32(point.outside) & ~after(pending) == 0
-
-  unfold point.is_live(pending)
-  unfold point.is_live(after(pending))
 }
 
 proof fn blend_is_live(near: Point, far: Point, point: Point, plane: Int, pending: u32) {
@@ -180,8 +167,6 @@ proof fn blend_is_live(near: Point, far: Point, point: Point, plane: Int, pendin
   require point.earlier == 0, point.outside == outside_bits(point.distances) & (u32(0xfe) << plane)
   claim point.is_live(after(pending))
 
-  unfold near.is_live(pending)
-  unfold far.is_live(pending)
   prove every k in 0..group_size {
     has_bit(point.outside, k) == (k > plane and point.distances[k] < 0.0)
   }
@@ -194,8 +179,5 @@ proof fn blend_is_live(near: Point, far: Point, point: Point, plane: Int, pendin
     }
   }
 
-  prove point.outside & ~(near.outside | far.outside) == 0
-  prove after(pending).trailing_zeros() > plane
   prove u32(point.outside) & ~after(pending) == 0
-  unfold point.is_live(after(pending))
 }

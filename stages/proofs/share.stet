@@ -162,7 +162,6 @@ proof fn one_more_is_ranked(
   rank_is_within(sides.inside(), indices[3 * triangle])
   rank_is_within(sides.inside(), indices[3 * triangle + 1])
   rank_is_within(sides.inside(), indices[3 * triangle + 2])
-  prove Run { ..run, high: triangle + 1 }.size() == run.size() + 1
 }
 
 proof fn pieces_are_counted<n>(share: Share<n>, triangle: Int, next: Int, count: Int) {
@@ -184,10 +183,6 @@ proof fn block_is_there<n>(share: Share<n>, sides: Sides, indices: [u32], number
     and is_part(kept.mask, sides.whole(indices), start, start, start + block_size)
   claim kept.layout.fits(sides, indices, start)
     and (kept.layout is not :shifted(_) or kept.mask == u64.max_value())
-
-  prove kept.is_right(sides, indices, start)
-  unfold kept.is_right(sides, indices, start)
-  mask_is_part(kept.mask, sides.whole(indices), start)
 }
 
 // The share's last block may reach past its end, but only where the mesh has no triangles.
@@ -200,9 +195,6 @@ proof fn run_has_room<n>(share: Share<n>, sides: Sides, indices: [u32], high: In
     0 <= high <= share.first + share.sorted.kept.size * block_size
   claim share.reaches(indices, high)
     and sides.whole(indices).rank(high) <= sides.whole(indices).rank(share.end)
-
-  rank_is_within(sides.whole(indices), high)
-  if high <= share.end { ranks_rise(sides.whole(indices), high, share.end) }
 }
 
 proof fn nothing_is_written<n>(
@@ -214,8 +206,6 @@ proof fn nothing_is_written<n>(
   earlier: Int,
 ) {
   claim share.has_column(column, out, sides, indices, earlier, 0, share.first)
-
-  unfold share.has_column(column, out, sides, indices, earlier, 0, share.first)
 }
 
 proof fn run_is_written<n>(
@@ -253,17 +243,7 @@ proof fn run_is_written<n>(
     not whole.has(t) or share.slot(whole, t) == at + whole.rank(t) - whole.rank(low)
   } by {
     if whole.has(t) { pieces_are_counted(share, t, next, share.made.pieces.size) }
-    unfold share.slot(whole, t)
   }
-
-  unfold share.has_column(column, before, sides, indices, earlier, at, low)
-  if column is :sources {
-    prove share.has_sources(out, whole, at + run.size(), high)
-  } else {
-    prove share.has_indices(out, sides, indices, earlier, at + run.size(), high)
-  }
-
-  unfold share.has_column(column, out, sides, indices, earlier, at + run.size(), high)
 }
 
 proof fn piece_is_written<n>(
@@ -291,15 +271,6 @@ proof fn piece_is_written<n>(
   }
 
   claim share.has_column(column, out, sides, indices, earlier, at + 1, source)
-
-  unfold share.has_column(column, before, sides, indices, earlier, at, source)
-  if column is :sources {
-    prove share.has_sources(out, sides.whole(indices), at + 1, source)
-  } else {
-    prove share.has_indices(out, sides, indices, earlier, at + 1, source)
-  }
-
-  unfold share.has_column(column, out, sides, indices, earlier, at + 1, source)
 }
 
 proof fn all_is_written<n>(
@@ -319,8 +290,4 @@ proof fn all_is_written<n>(
 
   claim at == share.triangle_count()
     and share.has_column(column, out, sides, indices, earlier, at, share.end)
-
-  rank_is_within(sides.whole(indices), high)
-  unfold share.has_column(column, out, sides, indices, earlier, at, high)
-  unfold share.has_column(column, out, sides, indices, earlier, at, share.end)
 }

@@ -74,8 +74,6 @@ proof fn clear_is_whole(marks: Marks, block: [u32], indices: [u32], first: Int, 
 
   clear_has_no_codes(marks, block, t, marks.layer_count)
   codes_tell_inside(marks, block[3 * t])
-  codes_tell_inside(marks, block[3 * t + 1])
-  codes_tell_inside(marks, block[3 * t + 2])
 }
 
 proof fn looked_up_is_sorted(
@@ -109,19 +107,6 @@ proof fn looked_up_is_sorted(
   whole = marks.sides.whole(indices)
   prove every t in 0..block_size { has_bit(kept.mask, t) == whole.has(first + t) } by {
     if t < block.size / 3 { clear_is_whole(marks, block, indices, first, t) }
-  }
-
-  prove is_mask(kept.mask, whole, first)
-  prove kept.is_right(marks.sides, indices, first)
-  prove every t in 0..block_size {
-    has_bit(left & ~kept.mask, t) == (has_bit(left, t) and not has_bit(kept.mask, t))
-  }
-
-  prove every t in first..first + block.size / 3 {
-    marks.sides.has_corners(indices, t)
-      and (marks.sides.has_hidden(indices, t) or has_bit(left, t - first))
-  } by {
-    clear_is_whole(marks, block, indices, first, t - first)
   }
 }
 
@@ -179,10 +164,6 @@ proof fn extremes_hold(
     high_start: high_start +% pivot,
     highest,
   }.hold(block)
-
-  prove is_spanned(above, pivot, lowest, low_end, high_start, highest)
-  prove is_spanned(low_end +% pivot, pivot, lowest, low_end, high_start, highest)
-  prove is_spanned(high_start +% pivot, pivot, lowest, low_end, high_start, highest)
 }
 
 // Whether every corner is outside the same plane of the first layer.
@@ -198,14 +179,6 @@ proof fn one_bit_hides_all(block: [u32], marks: Marks, shared: u8, bit: u8) {
     bit == shared & ~(shared - 1),
     every i in 0..block.size { marks.code(0, block[i]) & bit != 0 }
   claim share_a_bit(block, marks)
-
-  prove every a: u8 {
-    every b: u8 {
-      every c: u8 {
-        if a & bit != 0 and b & bit != 0 and c & bit != 0 { a & b & c != 0 }
-      }
-    }
-  }
 }
 
 spec fn is_settled(kept: Kept, block: [u32], marks: Marks) -> Bool {
@@ -234,12 +207,6 @@ proof fn settled_is_sorted(kept: Kept, block: [u32], marks: Marks, indices: [u32
       }
   } by {
     own = t - first
-    prove are_below(block, own, marks.vertex_count)
-    clear_is_whole(marks, block, indices, first, own)
-    clear_has_no_codes(marks, block, own, marks.layer_count)
     shared_bit_hides(marks, 0, block[3 * own], block[3 * own + 1], block[3 * own + 2])
   }
-
-  prove is_mask(kept.mask, whole, first)
-  prove kept.is_right(marks.sides, indices, first)
 }

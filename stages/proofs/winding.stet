@@ -62,9 +62,6 @@ proof fn stop_turns<n>(
     is_turned_by(turned, whole, steps),
     is_at_stop(id, stop, turned, points)
   claim is_at_stop(id, stop + 2 * steps, whole, points)
-
-  unfold is_at_stop(id, stop, turned, points)
-  unfold is_at_stop(id, stop + 2 * steps, whole, points)
 }
 
 proof fn goes_around<n>(
@@ -92,6 +89,4 @@ proof fn goes_around<n>(
   stop_turns(part[0], a, turned, whole, points, steps)
   stop_turns(part[1], b, turned, whole, points, steps)
   stop_turns(part[2], c, turned, whole, points, steps)
-  prove is_at_stops(part, whole, points, a + 2 * steps, b + 2 * steps, c + 2 * steps)
-  unfold is_wound_as(part, whole, points)
 }
