@@ -24,4 +24,5 @@
 - The planes' order can change how a triangle is divided, and the last bits of new points.
 - `counts.discarded` is the triangles that are wholly outside one of the first 31 planes. Any other that isn't kept counts as crossing, even if nothing of it is visible.
 - A `Clipper` holds on to the memory that its largest clips needed, until it's dropped.
-- If the input has several faults, the first of these is reported: an incomplete triangle, its size, a plane, a position, an index.
+- If the input has several faults, the first of these is reported: an incomplete triangle, its size, a plane, a position, an index. Of several planes, positions or triangles, it's the first that's named.
+- A mesh is also `too_large` if cutting 512 triangles in a row needs room for more than 2^31 points, even ones that later planes would cut away. Too many points can be reported ahead of a later triangle's bad index.

@@ -36,7 +36,7 @@ fn main() {
 
 A `Visible` has `vertices`, `indices`, `sources` (one for each triangle), `cuts` (a list of edges for each plane) and `counts` of the kept, discarded and crossing triangles. Triangles stay in their sources' order, so blending still works. A point on a plane is inside it. New points are on their plane to within rounding, and their attributes are blended linearly.
 
-A clip fails with a `Problem` if an index is out of range, the last triangle is incomplete, a plane, a position or the distance between them isn't finite, or there are more than 2^31 vertices or triangles.
+A clip fails with a `Problem` if an index is out of range, the last triangle is incomplete, a plane, a position or the distance between them isn't finite, or there are more than 2^31 vertices or triangles, counting the points that cuts make.
 
 demo/main.stet is a small section viewer, which slices a colored ring and draws it:
 
@@ -82,12 +82,33 @@ That times `Clipper.clip` on a million triangles with four attributes. The funct
 Any number of planes is allowed, but each one cuts the pieces that the last one left. A triangle that's crossed by very many can leave about the square of that number: 64 planes around a circle leave some 400 pieces, and 1,024 leave 70,000 and take seconds.
 
 ## What's proved and what's tested
-**Proved:** each shuffle is a rotation, so it never turns a triangle over. It brings the corner that's alone on its side of the plane to the front, and keeps the piece's source number. The test of eight distances at once, which cutting and the box around a small mesh use, flags exactly those that are negative. Working out the distances and the box, marking, sorting, choosing the shuffle and the cut that follows are only tested.
+**Proved of `clip`, and of `Clipper.clip` whatever it clipped before,** for every input. promises.stet and sides.stet have the exact words.
+- It never panics, and always ends. Running out of memory isn't covered, and nor is how long it takes.
+- Bad input is always refused, and the reason is its first fault. Good input is refused only as `too_large`, and only if some triangle isn't wholly inside. That it then really has too many points is only tested.
+- Every index and edge names a vertex of the result, every source is a given triangle, there are three indices for each source, and there's a cut for each plane.
+- The sources are in order.
+- A triangle that's wholly inside comes back exactly once, with the same bits in each corner, and `counts.kept` is the number of those.
+- The result begins with the given vertices that are inside, in their order.
+
+The proofs are for 3, 4 and 8 attributes, and for 4 with a reused `Clipper`. They take a parallel loop's passes in order, and trust std for its threads. "Inside" means that the distance, rounded as sides.stet says, isn't negative.
+
+**Proved of the stages:**
+- The box around a small mesh, marking and cutting all put a given vertex on the same side of a plane.
+- Sorting discards a triangle only if its three corners are outside the same plane.
+- The shuffle that's chosen is a rotation that brings the lone corner to the front. What a cut leaves of a piece has its corners in order around that piece's outline, so it isn't turned over. That's about which points are joined, and not their rounded positions.
+- Cutting outputs no piece with a corner whose distance, measured or blended, was found to be outside a plane.
+- A blend of two finite distances on one side of a plane, from the nearer end, is on that side too.
+
+**The proofs stop at what a cut leaves.** They'd still hold if a crossing triangle lost its pieces or its edges, or a new point were in the wrong place. So covering what's inside, having no cracks, the cuts' edges, the other two counts and matching the plain version are only tested. So are `Plane.through` and `view_planes`.
 
 **Tested:**
-- The pieces, their source numbers and the edges match the plain version in tests/plain.stet bit for bit, on random scenes, on every way that three corners can lie against two planes, on extreme numbers, and, with threads, on a million triangles and on three frames of the viewer's scene.
+- The pieces, their source numbers and the edges match the plain version in tests/plain.stet bit for bit, on random scenes, on meshes that touch a plane to within rounding, on every way that three corners can lie against two planes, on extreme numbers, and, with threads, on a million triangles and on three frames of the viewer's scene.
+- The whole result, with the order of its vertices and its edges, is the same on all the cores and on three, two or one, and from a reused `Clipper` as from a new one.
 - On the random scenes, the counts and the copied vertices match a separate reckoning.
 - By geometry alone, in tests/rules.tests: what's inside is covered once and what's outside isn't, triangles that are wholly inside keep their exact vertices, pieces thicker than rounding keep their facing, and a closed mesh has no cracks and no border but the cuts.
-- A blended number stays between its two ends, and bad input is refused. The refusal of more than 2^31 vertices or triangles isn't tested.
+- A blended number stays between its two ends.
+- `too_large` is tested with a lowered limit, and with indexes that start near the real one. No test has a mesh of 2^31 vertices or triangles.
 
-**Checked at run time:** the package's own indexes and sums, wherever the compiler couldn't show that they're safe. That it never panics and always ends isn't proved.
+**Checked at run time:** a build still tests many of the package's indexes and sums, though the proof above shows that none of those tests can fail.
+
+The lemmas are in flags.stet, stages/rounding.stet, proofs/ and stages/proofs/. `stet doc FILE --code` prints a file without its proofs.
