@@ -53,6 +53,19 @@ test "a plane that's given again and again doesn't multiply the pieces without e
   expect clip(corners, [0, 1, 2], List.filled(200, plane)).sources.size <= 50
 }
 
+test "a view through ten doors, each narrower than the last, is one square" {
+  wall = [vertex(-30, -20, 0), vertex(31, -22, 0), vertex(1, 40, 0)]
+  var doors = List<Plane>()
+  for reach in reverse 3..13 {
+    door = view_planes(:zero_to_one)[..4].map(side => Plane { ..side, w: F32(reach) })
+    doors.extend(door)
+  }
+
+  visible = clip(wall, [0, 1, 2], doors)
+  expect visible.sources.size == 2
+  expect visible.cuts.map(cut => cut.size) == List.filled(36, 0) + [1, 1, 1, 1]
+}
+
 test "bad input is refused with a reason" {
   nowhere = Plane { ..right_of_zero, w: F32.infinity() }
   expect clip(corners, [0, 1], []) fails :partial_triangle
