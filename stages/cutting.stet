@@ -83,6 +83,42 @@ pub inline fn Made.placed(self, corner: u32, earlier: u32) -> u32 {
   corner + earlier * u32(corner >= @first_point)
 }
 
+// After this, each point that's inside has its index in the output.
+inline fn Made.add_points_and_edges(
+  edit self,
+  edit points: Points<n>,
+  borders: Queue<Border>,
+  sources: ProofOnly<List<u32>>,
+) fails Problem {
+  proved require points.is_valid(), @fits(points.sides)
+  proved require all_fit(borders, sources, points), all_clear(borders, points)
+  proved require (points.group_number + 1) * group_size >= points.sides.planes.size
+  claim never panics
+  claim identical(points.all, old points.all) and identical(@pieces, old @pieces)
+  claim if succeeds {
+    @fits(old points.sides)
+      and @adds_to(old self, sources)
+      and points.are_placed(@first_point + @points.size)
+  }
+
+  claim if fails problem { problem is :too_large }
+
+  points.publish(@first_point, edit @points)
+  spec count = @first_point + @points.size
+  for border in borders.items() {
+    invariant every i in old @edges.size..@edges.size {
+      sources.has(@edges[i].1.source)
+        and @edges[i].0 < (old points).sides.planes.size
+        and @edges[i].1.from < count
+        and @edges[i].1.to < count
+    }
+
+    from = points.output_index(border.from)
+    to = points.output_index(border.to)
+    @edges.push((border.plane, Edge { from, to, source: border.source }))
+  }
+}
+
 // Piece 0 starts a linked list of them all.
 type Pieces {
   all: Queue<Piece>,
@@ -186,7 +222,7 @@ pub simd fn Cutter.cut(
 
   for number, group in groups {
     invariant number == 0
-      or (@is_ready(0) and @are_borders_clear() and @is_for(sides, sources, number - 1))
+      or (@is_ready(0) and all_clear(@borders, @points) and @is_for(sides, sources, number - 1))
 
     var crossed = if number == 0 {
       @load(sources, vertices, indices, marks, group)
@@ -208,7 +244,7 @@ pub simd fn Cutter.cut(
       crossed &= crossed - 1
     }
 
-    @trim_borders()
+    trim_borders(edit @borders, edit @points, @pieces.sources)
   }
 
   @publish(edit made)
@@ -305,7 +341,7 @@ fn Cutter.measure(edit self, group: PlaneGroup) -> u32 {
   spec lane_count = old @points.sides.planes.size - number * group_size
 
   proved require @is_ready(0),
-    @are_borders_clear(),
+    all_clear(@borders, @points),
     number < 1 << 48,
     group.is_part(number, @points.sides.planes)
   claim never panics
@@ -600,22 +636,31 @@ inline fn cut_to_tip<n>(
 }
 
 // Trims every border by the group's planes that come after its own.
-simd fn Cutter.trim_borders(edit self) fails Problem {
-  proved require @is_ready(0)
+simd fn trim_borders<n>(
+  edit borders: Queue<Border>,
+  edit points: Points<n>,
+  sources: ProofOnly<List<u32>>,
+) fails Problem {
+  proved require points.is_valid(), all_fit(borders, sources, points)
   claim never panics
   claim terminates
   claim if fails problem { problem is :too_large }
-  claim if succeeds { @is_like(old self) and @is_ready(0) and @are_borders_clear() }
+  claim if succeeds {
+    points.is_valid()
+      and points.extends(old points)
+      and all_fit(borders, sources, points)
+      and all_clear(borders, points)
+  }
 
-  count = @borders.size
-  @borders.truncate(0)
+  count = borders.size
+  borders.truncate(0)
   for at in 0..count {
-    invariant @points.is_valid() and @points.extends(old @points)
-    invariant @borders.size <= at and @borders.slots.size == old @borders.slots.size
+    invariant points.is_valid() and points.extends(old points)
+    invariant borders.size <= at and borders.slots.size == old borders.slots.size
 
-    var border = copy @borders.item(at)
-    is_left = trim(edit border, edit @points)
-    @borders.add_if(is_left, border)
+    var border = copy borders.item(at)
+    is_left = trim(edit border, edit points)
+    borders.add_if(is_left, border)
   }
 }
 
@@ -659,7 +704,7 @@ simd fn Cutter.publish(edit self, edit made: Made<n>) fails Problem {
   spec sources = old @pieces.sources
   spec first = old made.pieces.size
 
-  proved require @is_ready(0), @are_borders_clear(), made.fits(@points.sides)
+  proved require @is_ready(0), all_clear(@borders, @points), made.fits(@points.sides)
   proved require (@points.group_number + 1) * group_size >= @points.sides.planes.size
   claim never panics
   claim if succeeds {
@@ -668,21 +713,7 @@ simd fn Cutter.publish(edit self, edit made: Made<n>) fails Problem {
 
   claim if fails problem { problem is :too_large }
 
-  @points.publish(made.first_point, edit made.points)
-  spec count = made.first_point + made.points.size
-  for border in @borders.items() {
-    invariant every i in old made.edges.size..made.edges.size {
-      sources.has(made.edges[i].1.source)
-        and made.edges[i].0 < (old @points).sides.planes.size
-        and made.edges[i].1.from < count
-        and made.edges[i].1.to < count
-    }
-
-    from = @points.output_index(border.from)
-    to = @points.output_index(border.to)
-    made.edges.push((border.plane, Edge { from, to, source: border.source }))
-  }
-
+  made.add_points_and_edges(edit @points, @borders, @pieces.sources)
   made.pieces.reserve(@pieces.all.size, Triangle {})
   proof first_is_linked(@pieces.all.items(), @pieces.places)
   var id = 0

@@ -96,6 +96,14 @@ spec fn Border.is_clear<n>(self, points: Points<n>) -> Bool {
     and points.all.slots[Int(@to)].is_clear()
 }
 
+spec fn all_fit<n>(borders: Queue<Border>, sources: [u32], points: Points<n>) -> Bool {
+  every i in 0..borders.size { borders.slots[i].fits(sources, points) }
+}
+
+spec fn all_clear<n>(borders: Queue<Border>, points: Points<n>) -> Bool {
+  every i in 0..borders.size { borders.slots[i].is_clear(points) }
+}
+
 // What's true of them all the time.
 spec fn is_sound<n>(pieces: Pieces, points: Points<n>, borders: Queue<Border>) -> Bool {
   points.is_valid()
@@ -106,7 +114,7 @@ spec fn is_sound<n>(pieces: Pieces, points: Points<n>, borders: Queue<Border>) -
       has_points(pieces.all.slots[i], points)
         and pieces.sources.has(pieces.all.slots[i][source_lane])
     })
-    and every i in 0..borders.size { borders.slots[i].fits(pieces.sources, points) }
+    and all_fit(borders, pieces.sources, points)
 }
 
 spec fn is_cutting<n>(
@@ -131,10 +139,6 @@ spec fn Cutter.is_ready(self, pending: u32) -> Bool {
   pending <= all_lanes
     and is_sound(@pieces, @points, @borders)
     and every i in 0..@pieces.all.size { @pieces.is_fit(i, @points, pending) }
-}
-
-spec fn Cutter.are_borders_clear(self) -> Bool {
-  every i in 0..@borders.size { @borders.slots[i].is_clear(@points) }
 }
 
 spec fn Cutter.is_for(self, sides: Sides, sources: [u32], group_number: Int) -> Bool {
