@@ -3,6 +3,7 @@
 ## Open questions about the spec
 - **Does "keeps its source's facing" cover a piece that's thinner than rounding?** New points are rounded to 32-bit floats, so a sliver that's a few rounding steps wide has no reliable normal. Dropping it would open a crack. So it's kept, and its corners wind as its source's do.
 - **Should neighbors share a new point's index too?** The spec asks for identical bits, so each gets its own copy. Welding them would cost a hash lookup for each point.
+- **May a triangle that more than eight planes cross skip the shuffles?** The spec has each crossing triangle cut into one or two pieces. Done for plane after plane, that can leave millions of pieces of one triangle. So such a triangle is cut as one polygon, by the plain version too. The alternative is to refuse it.
 
 ## Rules that must always hold
 1. I get all of my mesh that's inside the planes, once, and nothing that's outside them.
@@ -13,6 +14,7 @@
 6. The pieces and their source numbers are those of the plain version, bit for bit and in the same order.
 7. Bad input is refused with a reason. It never crashes my program or gives me a wrong mesh.
 8. The result doesn't depend on the number of cores, or on what the same `Clipper` clipped before.
+9. However I arrange my planes, a triangle's pieces grow no faster than their number.
 
 ## Other rules that a user would notice
 - A triangle that lies in a plane is kept. One that only touches a plane from outside leaves no piece.
@@ -22,6 +24,7 @@
 - Attributes aren't checked. An infinite or NaN one is copied as it is, and spoils only that attribute of the points that are blended from it.
 - Triangles with no area aren't filtered out.
 - The planes' order can change how a triangle is divided, and the last bits of new points.
+- A plane "crosses" a triangle, for the limit of eight, if any of its corners is outside that plane.
 - `counts.discarded` is the triangles that are wholly outside one of the first 31 planes. Any other that isn't kept counts as crossing, even if nothing of it is visible.
 - A `Clipper` holds on to the memory that its largest clips needed, until it's dropped.
 - If the input has several faults, the first of these is reported: an incomplete triangle, its size, a plane, a position, an index. Of several planes, positions or triangles, it's the first that's named.

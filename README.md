@@ -47,7 +47,7 @@ work.stet takes a mesh through these stages:
 1. stages/bounds.stet measures the box around a small mesh. If that's wholly inside or outside, only the indices are left to check.
 2. stages/marking.stet measures sixteen vertices at once against each plane, and copies those that are inside.
 3. stages/sorting.stet sorts 64 triangles at once into kept, discarded and crossing groups. It can often tell from the ranges of their indices alone.
-4. For each plane, stages/cutting.stet queues the pieces that have one corner outside and those that have two. One shuffle from the table in stages/piece.stet rotates a piece into its standard case, and it's cut into one or two.
+4. For each plane, stages/cutting.stet queues the pieces that have one corner outside and those that have two. One shuffle from the table in stages/piece.stet rotates a piece into its standard case, and it's cut into one or two. A triangle that more than eight planes cross would leave too many pieces that way, so stages/polygon.stet cuts it as one polygon, and divides that at the end.
 5. stages/share.stet merges the kept triangles and the pieces, in their sources' order.
 
 A mesh with thousands of vertices or triangles, or hundreds of crossing ones, is shared among the cores by std's parallel loops. The result is the same on any number of them. `STET_CORES` or your program's `cores.at_most` sets a limit. On a machine whose cores are all busy, one can be faster than several.
@@ -79,7 +79,7 @@ That times `Clipper.clip` on a million triangles with four attributes. The funct
 | Small scattered triangles | 6 | 14% | 26 ms | 10 ms | 420 ms |
 | Large scattered triangles | 6 | 92% | 146 ms | 51 ms | 1,400 ms |
 
-Any number of planes is allowed, but each one cuts the pieces that the last one left. A triangle that's crossed by very many can leave about the square of that number: 64 planes around a circle leave some 400 pieces, and 1,024 leave 70,000 and take seconds.
+Any number of planes is allowed. A triangle that up to eight of them cross leaves at most 256 pieces, and usually a few. One that more of them cross leaves about one piece for each side of what's visible, in a time that grows with the square of their number: 1,024 planes around a circle leave 1,022 pieces and take 4 ms.
 
 ## What's proved and what's tested
 **Proved of `clip`, and of `Clipper.clip` whatever it clipped before,** for every input. promises.stet and sides.stet have the exact words.
@@ -106,6 +106,7 @@ The proofs are for 3, 4 and 8 attributes, and for 4 with a reused `Clipper`. The
 - The whole result, with the order of its vertices and its edges, is the same on all the cores and on three, two or one, and from a reused `Clipper` as from a new one.
 - On the random scenes, the counts and the copied vertices match a separate reckoning.
 - By geometry alone, in tests/rules.tests: what's inside is covered once and what's outside isn't, triangles that are wholly inside keep their exact vertices, pieces thicker than rounding keep their facing, and a closed mesh has no cracks and no border but the cuts.
+- Those rules also hold where polygons meet pieces. With up to 256 planes that close in, turn or repeat, a triangle leaves no more than 256 pieces and one for each plane.
 - A blended number stays between its two ends.
 - `too_large` is tested with a lowered limit, and with indexes that start near the real one. No test has a mesh of 2^31 vertices or triangles.
 

@@ -2,14 +2,15 @@
 //
 // Each plane sorts the pieces into two queues by how many corners are outside, and each queue has a
 // loop for its standard case. A piece is cut in place, and a second piece is linked in after it, so
-// a plane costs very little for the pieces that don't cross it.
+// a plane costs very little for the pieces that don't cross it. polygon.stet has the way to cut
+// a triangle that many planes cross.
 
-part proofs/cutting, proofs/linking, proofs/winding
+part polygon, proofs/cutting, proofs/linking, proofs/polygon, proofs/winding
 
 import ../flags { rank_is_within }
 import ../geometry { Edge, Problem, Vertex, max_count }
 import ../sides { Sides }
-import ./distances { PlaneGroup, are_grouped, group_size }
+import ./distances { PlaneGroup, are_grouped, group_size, outside_bits }
 import ./marking { Marks }
 import ./piece { Piece, first_bits_lane, is_turned_by, lone_corner_first, next_lane, source_lane }
 import ./points {

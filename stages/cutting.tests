@@ -5,16 +5,23 @@ import ./distances { group_planes }
 const right_of_zero = Plane { x: 1.0, y: 0.0, z: 0.0, w: 0.0 }
 const above_zero = Plane { x: 0.0, y: 1.0, z: 0.0, w: 0.0 }
 
-// Gives the cutter one triangle, even if sorting would have kept or discarded it.
-fn cut_triangle(corners: [Vertex<1>; 3], planes: [Plane]) -> plain.Clipped<1> {
+type Way = in_pieces | as_polygon
+
+// Gives a cutter one triangle, even if sorting would have kept or discarded it, or the other cutter
+// would have had it.
+fn cut_triangle(corners: [Vertex<1>; 3], planes: [Plane], way: Way) -> plain.Clipped<1> {
   var groups = List<PlaneGroup>(), marks = Marks.new()
   group_planes(planes, edit groups)
   var vertices = List<Vertex<1>>()
   marks.mark(corners, planes, edit vertices)
 
-  var cutter = Cutter<1>.new(), made = Made<1>.new()
+  var cutter = Cutter<1>.new(), polygon_cutter = PolygonCutter<1>.new(), made = Made<1>.new()
   made.clear(vertices.size)
-  cutter.cut([0], corners, [0, 1, 2], marks, groups, edit made)
+  match way {
+    :in_pieces => cutter.cut([0], corners, [0, 1, 2], marks, groups, edit made)
+    :as_polygon => polygon_cutter.cut(0, corners, [0, 1, 2], marks, groups, edit made)
+  }
+
   vertices.extend(made.points.items())
 
   pieces = made.pieces.items().map((Triangle { corners: [a, b, c], source }) => {
@@ -33,8 +40,9 @@ fn segment(edge: Edge, vertices: [Vertex<1>]) -> plain.Segment<1> {
 fn in_any_order(segments: [plain.Segment<1>]) -> List<Text> { segments.map(s => "{s}").sorted() }
 
 fn expect_as_plain(corners: [Vertex<1>; 3], planes: [Plane]) {
-  actual = cut_triangle(corners, planes)
-  expected = plain.clip(corners, [0, 1, 2], planes)
+  way = each(Way.all)
+  actual = cut_triangle(corners, planes, way)
+  expected = plain.clip(corners, [0, 1, 2], planes, if way is :in_pieces { planes.size } else { 0 })
   expect actual.pieces == expected.pieces
   expect actual.cuts.map(in_any_order) == expected.cuts.map(in_any_order)
 }

@@ -84,6 +84,10 @@ pub inline fn Points.reserve(edit self, cuts: Size) fails Problem {
 
 pub inline fn Points.outside(self, point: PointId) -> u32 { @all.item(Int(point)).outside }
 
+pub inline fn Points.is_outside(self, point: PointId, plane: PlaneLane) -> Bool {
+  (@outside(point) >> plane) & 1 == 1
+}
+
 pub inline fn Points.corner(self, id: PointId) -> Corner { Corner { id, outside: @outside(id) } }
 
 // Returns the index in the output of a point that's inside, once `publish` has been called.

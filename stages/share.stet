@@ -10,7 +10,7 @@ import ../flags {
 import ../geometry { Edge, Problem, Vertex, max_count }
 import ../promises { are_edges_in_range }
 import ../sides { Sides }
-import ./cutting { Cutter, Made }
+import ./cutting { Cutter, Made, PolygonCutter, needs_polygon }
 import ./distances { PlaneGroup, are_grouped }
 import ./marking { Marks }
 import ./sorting { Kept, Shift, Sorted, block_indices, block_size, is_run }
@@ -26,6 +26,7 @@ pub type Share<n> {
   pub readonly end: ProofOnly<Int> = proof_only(0),
   pub readonly sorted: Sorted,
   cutter: Cutter<n>,
+  polygon_cutter: PolygonCutter<n>,
   pub readonly made: Made<n>,
 
   // Why the last call of `try_clip` failed, if it did.
@@ -67,7 +68,13 @@ pub spec fn are_for<n>(marks: Marks, groups: [PlaneGroup], vertices: [Vertex<n>]
 }
 
 pub fn Share.new() -> Share<n> {
-  Share { first: 0, sorted: Sorted.new(), cutter: Cutter.new(), made: Made.new() }
+  Share {
+    first: 0,
+    sorted: Sorted.new(),
+    cutter: Cutter.new(),
+    polygon_cutter: PolygonCutter.new(),
+    made: Made.new(),
+  }
 }
 
 // Sorts and cuts the triangles from `start` up to `end`. It keeps its failure, since nothing can be
@@ -161,9 +168,20 @@ pub fn Share.cut(
         if rest.is_empty() { @end } else { Int(rest[0]) },
       )
 
-    count = rest.find_where(source => source / batch_size != first / batch_size) else rest.size
-    @cutter.cut(rest[..count], vertices, indices, marks, groups, edit @made)
-    rest = rest[count..]
+    if needs_polygon(first, vertices, indices, groups) {
+      @polygon_cutter.cut(first, vertices, indices, marks, groups, edit @made)
+      rest = rest[1..]
+    } else {
+      // A polygon ends a batch early, which keeps the sources in order.
+      others = rest[1..].find_where(source => {
+        source / batch_size != first / batch_size
+          or needs_polygon(source, vertices, indices, groups)
+      })
+
+      count = 1 + (others else rest.size - 1)
+      @cutter.cut(rest[..count], vertices, indices, marks, groups, edit @made)
+      rest = rest[count..]
+    }
   }
 }
 

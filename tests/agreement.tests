@@ -4,7 +4,7 @@ import clipper { Clipper, Counts, Plane, Vertex }
 import random
 import ./comparing { difference, exact_difference, spelled_out }
 import ./plain
-import ./scenes { Scene, any_number, any_scene, any_vertex }
+import ./scenes { Arrangement, Scene, any_number, any_scene, any_vertex }
 
 fn expect_as_plain(edit reused: Clipper<4>, scene: Scene) {
   visible = reused.clip(scene.vertices, scene.indices, scene.planes)
@@ -47,6 +47,12 @@ test "small scenes, one after another in the same clipper" (first: u64, second: 
   var reused = Clipper<4>.new()
   expect_as_plain(edit reused, any_scene(first))
   expect_as_plain(edit reused, any_scene(second))
+}
+
+test "triangles that many planes cross, among others" (seed: u64, arrangement: Arrangement) {
+  var reused = Clipper<4>.new()
+  expect_as_plain(edit reused, any_scene(seed))
+  expect_as_plain(edit reused, scenes.crowded_scene(seed, arrangement))
 }
 
 // Here the box around a mesh is often clear of every plane, or only just not.

@@ -14,18 +14,31 @@ pub data Clipped<n> { pieces: List<Piece<n>>, cuts: List<List<Segment<n>>> }
 type Point<n> { vertex: Vertex<n>, distances: List<F32> }
 type Border<n> { from: Point<n>, to: Point<n>, plane: Int }
 
-pub fn clip<n>(vertices: [Vertex<n>], indices: [u32], planes: [Plane]) -> Clipped<n> {
+// A triangle that more than `most_crossed` planes cross is cut as one polygon.
+pub fn clip<n>(
+  vertices: [Vertex<n>],
+  indices: [u32],
+  planes: [Plane],
+  most_crossed: Int = 8,
+) -> Clipped<n> {
   points = checked_points(vertices, indices, planes)
   var clipped = Clipped<n> { pieces: [], cuts: List.filled(planes.size, []) }
   for source in 0..indices.size / 3 {
-    var triangles = [indices[3 * source..3 * source + 3].map(index => points[Int(index)])].list()
-    var borders = List<Border<n>>()
+    given = indices[3 * source..3 * source + 3].map(index => points[Int(index)])
+    is_crossed = List.filled_by(planes.size, plane => given.any(at => at.distances[plane] < 0.0))
+    is_one_polygon = is_crossed.count(it_is => it_is) > most_crossed
+
+    var shapes = [given].list(), borders = List<Border<n>>()
     for plane in 0..planes.size {
       borders = borders.filter_map(border => trim(border, plane))
-      triangles = triangles.flat_map(triangle => cut(triangle, plane, edit borders))
+      shapes = if is_one_polygon {
+        [cut_polygon(shapes[0], plane, edit borders)].list()
+      } else {
+        shapes.flat_map(triangle => cut(triangle, plane, edit borders))
+      }
     }
 
-    for triangle in triangles {
+    for triangle in shapes.flat_map(shape => fan(shape)) {
       corners = [triangle[0].vertex, triangle[1].vertex, triangle[2].vertex]
       clipped.pieces.push(Piece { corners, source })
     }
@@ -91,9 +104,44 @@ fn cut<n>(corners: [Point<n>], plane: Int, edit borders: List<Border<n>>) -> Lis
     borders.push(Border { from: outline[outline.size - 1], to: outline[0], plane })
   }
 
-  var fan = List<List<Point<n>>>()
-  for k in 2..outline.size { fan.push([outline[0], outline[k - 1], outline[k]]) }
-  fan
+  fan(outline)
+}
+
+// Returns the corners that are left inside the plane, and adds the edges along the cut.
+fn cut_polygon<n>(
+  corners: [Point<n>],
+  plane: Int,
+  edit borders: List<Border<n>>,
+) -> List<Point<n>> {
+  start = corners.find_where(corner => corner.distances[plane] >= 0.0) else return []
+
+  var outline = List<Point<n>>()
+  for k in start..start + corners.size {
+    here = corners[k % corners.size]
+    next = corners[(k + 1) % corners.size]
+    if here.distances[plane] >= 0.0 { outline.push(here) }
+    if here.distances[plane] > 0.0 and next.distances[plane] < 0.0 {
+      outline.push(meet(here, next, plane))
+    }
+
+    if here.distances[plane] < 0.0 and next.distances[plane] >= 0.0 {
+      exit = copy outline[outline.size - 1]
+      if next.distances[plane] > 0.0 {
+        outline.push(meet(next, here, plane))
+        borders.push(Border { from: exit, to: outline[outline.size - 1], plane })
+      } else if outline.size > 1 or (k + 1) % corners.size != start {
+        borders.push(Border { from: exit, to: next, plane })
+      }
+    }
+  }
+
+  if outline.size >= 3 { outline } else { [] }
+}
+
+fn fan<n>(outline: [Point<n>]) -> List<List<Point<n>>> {
+  var triangles = List<List<Point<n>>>()
+  for k in 2..outline.size { triangles.push([outline[0], outline[k - 1], outline[k]]) }
+  triangles
 }
 
 fn trim<n>(border: Border<n>, plane: Int) -> Border<n>? {

@@ -3,7 +3,7 @@
 import clipper { Plane, Vertex, Visible }
 import random
 import ./comparing { bits, spelled_out }
-import ./scenes { Scene, any_scene }
+import ./scenes { Arrangement, Scene, any_scene, crowded_scene }
 
 // The scenes' coordinates are below 5, where a rounding step is under 5e-7, and a point may have
 // been rounded by several cuts.
@@ -50,8 +50,8 @@ fn covers(piece: [Vertex<4>; 3], place: Weights, margin: F64) -> Bool {
   [0, 1, 2].all(k => area(weights(piece[k]), weights(piece[(k + 1) % 3]), place) > margin)
 }
 
-test "a place inside the planes is in one piece, and a place outside is in none" (seed: u64) {
-  scene = with_weights(any_scene(seed))
+fn expect_covered_once(given: Scene, seed: u64) {
+  scene = with_weights(given)
   pieces = spelled_out(clipped(scene)).pieces
   var rng = random.new(seed)
   for source in 0..scene.indices.size / 3 {
@@ -68,6 +68,10 @@ test "a place inside the planes is in one piece, and a place outside is in none"
       }
     }
   }
+}
+
+test "a place inside the planes is in one piece, and a place outside is in none" (seed: u64) {
+  expect_covered_once(any_scene(seed), seed)
 }
 
 test "a piece's corners are inside the planes, and where their attributes say" (seed: u64) {
@@ -104,8 +108,7 @@ fn area_on_axes(corners: [Vertex<4>], across: Int, up: Int) -> F64 {
   area(flat[0], flat[1], flat[2])
 }
 
-test "from every side, a piece that's thicker than rounding faces as its source does" (seed: u64) {
-  scene = any_scene(seed)
+fn expect_same_facing(scene: Scene) {
   for piece in spelled_out(clipped(scene)).pieces {
     for (across, up) in [(0, 1), (1, 2), (2, 0)] {
       own = area_on_axes(piece.corners, across, up)
@@ -114,6 +117,10 @@ test "from every side, a piece that's thicker than rounding faces as its source 
       }
     }
   }
+}
+
+test "from every side, a piece that's thicker than rounding faces as its source does" (seed: u64) {
+  expect_same_facing(any_scene(seed))
 }
 
 type Tally = Map<(List<u32>, List<u32>), Int>
@@ -177,5 +184,15 @@ test "a mesh that lies almost in a plane has no cracks" (seed: u64) {
   }
 
   scene.planes = scenes.any_planes(edit rng, 3) + [Plane { x: 0.9, y: 2.1, z: -3.0, w: 0.3 }]
+  expect_no_cracks(scene, bits)
+}
+
+test "polygons keep the same rules, and meet neighbors that are cut in pieces" (
+  seed: u64,
+  arrangement: Arrangement,
+) {
+  scene = crowded_scene(seed, arrangement)
+  expect_covered_once(scene, seed)
+  expect_same_facing(scene)
   expect_no_cracks(scene, bits)
 }

@@ -67,6 +67,46 @@ pub fn any_planes(edit rng: random.Rng, count: Size) -> List<Plane> {
   })
 }
 
+// - `closing_in`: a few directions take turns, and each plane is nearer than the last.
+// - `turning`: each plane is turned a little from the last, once around a circle.
+// - `repeated`: a few planes take turns, and come back the same to within `wobble`.
+pub type Arrangement = closing_in | turning | repeated | any
+
+// Upright planes around the z axis, which is inside them all.
+pub fn arranged(edit rng: random.Rng, arrangement: Arrangement, count: Size) -> List<Plane> {
+  sides = rng.between(2, 6)
+  start = tau * rng.float()
+  wobble = [0.0, 1e-7, 1e-3][rng.below(3)]
+  List.filled_by(count, number => {
+    progress = F64(number) / F64(count)
+    (lap, reach) = match arrangement {
+      :closing_in => (F64(number % sides) / F64(sides), 0.5 - 0.4 * progress)
+      :turning => (progress, 0.3)
+      :repeated => (F64(number % sides) / F64(sides), 0.3)
+      :any => (rng.float(), 0.1 + 0.4 * rng.float())
+    }
+
+    angle = start + tau * lap
+    Plane {
+      x: F32(angle.cos()) + any_number(edit rng, wobble),
+      y: F32(angle.sin()) + any_number(edit rng, wobble),
+      z: any_number(edit rng, wobble),
+      w: F32(reach),
+    }
+  })
+}
+
+// A coarse ring that's moved until many planes pass through its side. Some of its triangles are cut
+// as polygons, and their neighbors in pieces.
+pub fn crowded_scene(seed: u64, arrangement: Arrangement) -> Scene {
+  var rng = random.new(seed)
+  var scene = torus(edit rng, rng.between(3, 9))
+  for edit vertex in scene.vertices { vertex.position[0] -= 1.1 }
+  scene.planes = arranged(edit rng, arrangement, rng.between(9, 40))
+  if rng.chance(0.2) { scene.snap() }
+  scene
+}
+
 // Rounds every position and plane to halves. Many corners are then exactly on a plane, many
 // distances tie, and some triangles have no area.
 pub fn Scene.snap(edit self) {

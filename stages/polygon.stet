@@ -1,0 +1,245 @@
+// Cuts a triangle that many planes cross. It's kept as one polygon, and only divided at the end.
+//
+// Pieces can't be used for these, since a plane also cuts the sides that earlier cuts left between
+// them. Each plane could double their number, but it only adds a corner to a polygon.
+//
+// A side's new points depend only on its ends and the planes' order. So a polygon meets a neighbor
+// that was cut in pieces, bit for bit.
+
+part of cutting
+
+// This many planes leave at most 256 pieces. It's enough for a view and two section planes.
+const most_planes_for_pieces = 8
+
+// Returns whether too many planes have a corner of the triangle outside them to cut it in pieces.
+pub simd fn needs_polygon<n>(
+  source: u32,
+  vertices: [Vertex<n>],
+  indices: [u32],
+  groups: [PlaneGroup],
+) -> Bool {
+  proved require source < indices.size / 3,
+    every k in 0..3 { indices[3 * source + k] < vertices.size }
+  claim never panics
+  claim terminates
+
+  if groups.size <= most_planes_for_pieces / group_size { return false }
+
+  var count = 0
+  for group in groups {
+    var crossed: u32 = 0
+    for k in 0..3 {
+      crossed |= outside_bits(group.measure(vertices[Int(indices[3 * Int(source) + k])].position))
+    }
+
+    count += crossed.count_ones()
+    if count > most_planes_for_pieces { return true }
+  }
+
+  false
+}
+
+pub type PolygonCutter<n> {
+  points: Points<n>,
+  borders: Queue<Border>,
+
+  // The polygon's corners, in the order that its source winds, and what they were before this
+  // plane.
+  outline: List<PointId> = [],
+  uncut: List<PointId> = [],
+}
+
+pub fn PolygonCutter.new() -> PolygonCutter<n> {
+  PolygonCutter { points: Points.new(), borders: Queue.new() }
+}
+
+// Does what `Cutter.cut` does, for one triangle.
+pub simd fn PolygonCutter.cut(
+  edit self,
+  source: u32,
+  vertices: [Vertex<n>],
+  indices: [u32],
+  marks: Marks,
+  groups: [PlaneGroup],
+  edit made: Made<n>,
+) fails Problem {
+  spec sides = marks.sides
+
+  proved require is_batch([source], vertices, indices, marks),
+    are_grouped(groups, sides.planes),
+    made.fits(sides)
+  claim never panics
+  claim terminates
+  claim if succeeds { made.fits(sides) and made.adds_to(old made, [source]) }
+  claim if fails problem { problem is :too_large }
+
+  for number, group in groups {
+    invariant number == 0
+      or (@is_ready(source, 0) and all_clear(@borders, @points) and @is_for(sides, number - 1))
+
+    if number == 0 {
+      @load(source, vertices, indices, marks, group)
+    } else {
+      @points.measure(group)
+    }
+
+    var crossed = planes_crossed(@outline, @points)
+    while crossed != 0 {
+      decreases crossed
+      invariant @is_ready(source, crossed) and @is_for(sides, number)
+      invariant has_only_lanes(crossed, sides.planes.size - number * group_size)
+
+      plane = crossed.trailing_zeros()
+      proof next_plane_is_there(crossed, sides.planes.size - number * group_size)
+      @cut_by(plane, number * group_size + plane, source, proof_only(crossed))
+      crossed &= crossed - 1
+    }
+
+    trim_borders(edit @borders, edit @points, proof_only([source]))
+  }
+
+  made.add_points_and_edges(edit @points, @borders, proof_only([source]))
+  made.add_fan(@outline, @points, source)
+}
+
+inline fn PolygonCutter.load(
+  edit self,
+  source: u32,
+  vertices: [Vertex<n>],
+  indices: [u32],
+  marks: Marks,
+  group: PlaneGroup,
+) {
+  proved require is_batch([source], vertices, indices, marks), group.is_part(0, marks.sides.planes)
+  claim never panics
+  claim @is_ready(source, all_lanes) and @is_for(marks.sides, 0)
+  claim are_within_lanes(@outline, @points)
+
+  @points.clear(3, marks.sides)
+  @borders.truncate(0)
+  @outline.clear()
+  for k in 0..3 {
+    invariant @points.is_loading(3 - k) and @points.all.size == k and @is_for(marks.sides, 0)
+    invariant are_live(@outline, @points, all_lanes) and are_within_lanes(@outline, @points)
+
+    @outline.push(add_corner(edit @points, vertices, indices[3 * Int(source) + k], marks, group).id)
+  }
+}
+
+// Returns a bit for each plane of the group that a corner is outside of.
+inline fn planes_crossed<n>(outline: [PointId], points: Points<n>) -> u32 {
+  spec lane_count = points.sides.planes.size - points.group_number * group_size
+
+  proved require are_live(outline, points, all_lanes), are_within_lanes(outline, points)
+  claim never panics
+  claim are_live(outline, points, result) and has_only_lanes(result, lane_count)
+
+  var crossed: u32 = 0
+  for done, corner in outline {
+    invariant has_only_lanes(crossed, lane_count)
+    invariant every i in 0..done {
+      u32(points.all.slots[Int(outline[i])].outside) & ~crossed == 0
+    }
+
+    crossed |= points.outside(corner)
+  }
+
+  crossed
+}
+
+inline fn PolygonCutter.cut_by(
+  edit self,
+  plane: PlaneLane,
+  plane_number: Size,
+  source: u32,
+  pending: ProofOnly<u32>,
+) fails Problem {
+  proved require @is_ready(source, pending),
+    is_next(plane, pending),
+    plane_number < @points.sides.planes.size
+  claim never panics
+  claim terminates
+  claim if fails problem { problem is :too_large }
+  claim if succeeds {
+    @is_ready(source, after(pending)) and @points.extends(old @points)
+  }
+
+  swap(edit @outline, edit @uncut)
+  @outline.clear()
+  start = @uncut.find_where(corner => not @points.is_outside(corner, plane)) else return
+  @uncut.rotate_left(start)
+  @points.reserve(@uncut.size)
+  @borders.reserve(@uncut.size, Border {})
+  @keep_inside(plane, plane_number, source, pending)
+
+  // If only a side is left, its border is kept, as it is for a piece.
+  if @outline.size < 3 { @outline.clear() }
+}
+
+// Walks once around `uncut`, whose first corner is inside the plane. Rounding can dent a polygon,
+// so it may leave the plane more than once.
+inline fn PolygonCutter.keep_inside(
+  edit self,
+  plane: PlaneLane,
+  plane_number: Size,
+  source: u32,
+  pending: ProofOnly<u32>,
+) {
+  proved require @is_ready(source, pending),
+    is_next(plane, pending),
+    plane_number < @points.sides.planes.size
+  proved require are_live(@uncut, @points, pending), @outline.size == 0
+  proved require @uncut.size > 0, not @points.is_outside(@uncut[0], plane)
+  proved require @points.has_room(@uncut.size), @borders.room() >= @uncut.size
+  claim never panics
+  claim terminates
+  claim @is_ready(source, after(pending)) and @points.extends(old @points)
+
+  for at, here in @uncut {
+    invariant @is_ready(source, after(pending)) and @points.extends(old @points)
+    invariant @points.has_room(@uncut.size - at) and @borders.room() >= @uncut.size - at
+    invariant at == 0 or @outline.size > 0
+
+    next = @uncut[if at + 1 == @uncut.size { 0 } else { at + 1 }]
+    proof inside_is_live(here, @points, plane, pending)
+    proof inside_is_live(next, @points, plane, pending)
+    if not @points.is_outside(here, plane) {
+      @outline.push(here)
+      if @points.is_outside(next, plane) {
+        exit = @points.cut(here, next, plane).id
+        if exit != here { @outline.push(exit) }
+      }
+    } else if not @points.is_outside(next, plane) {
+      exit = @outline[@outline.size - 1]
+      entry = @points.cut(next, here, plane).id
+      if entry != exit {
+        @borders.add(Border { from: exit, to: entry, source, plane: plane_number })
+      }
+
+      if entry != next { @outline.push(entry) }
+    }
+  }
+}
+
+// Divides a polygon into pieces that all have its first corner.
+inline fn Made.add_fan(edit self, outline: [PointId], points: Points<n>, source: u32) {
+  proved require are_live(outline, points, 0), points.are_placed(@first_point + @points.size)
+  claim never panics
+  claim terminates
+  claim @pieces.extends(old @pieces)
+  claim every i in old @pieces.size..@pieces.size {
+    @pieces.slots[i].source == source and @pieces.slots[i].is_below(@first_point + @points.size)
+  }
+
+  @pieces.reserve(outline.size, Triangle {})
+  for last in 2..outline.size {
+    invariant @pieces.room() >= outline.size - last
+
+    corners = [
+      points.output_index(outline[0]),
+      points.output_index(outline[last - 1]),
+      points.output_index(outline[last]),
+    ]
+    @pieces.add(Triangle { corners, source })
+  }
+}
