@@ -95,7 +95,7 @@ The proofs are for 3, 4 and 8 attributes, and for 4 with a reused `Clipper`. The
 **Proved of the stages:**
 - The box around a small mesh, marking and cutting all put a given vertex on the same side of a plane.
 - Sorting discards a triangle only if its three corners are outside the same plane.
-- The shuffle that's chosen is a rotation that brings the lone corner to the front. What a cut leaves of a piece has its corners in order around that piece's outline, so it isn't turned over. That's about which points are joined, and not their rounded positions.
+- The shuffle that's chosen is a rotation that brings the lone corner to the front. What a cut leaves of a piece has its corners in order around that piece's outline, so it isn't turned over. The same goes for what a plane leaves of a polygon, and for the pieces that it's divided into. That's about which points are joined, and not their rounded positions.
 - When cutting ends, no piece that's left has a corner whose distance, measured or blended, was found to be outside a plane.
 - A blend of two finite distances on one side of a plane, from the nearer end, is on that side too.
 

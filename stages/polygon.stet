@@ -47,6 +47,9 @@ pub type PolygonCutter<n> {
   // plane.
   outline: List<PointId> = [],
   uncut: List<PointId> = [],
+
+  // Where each corner of `outline` is, on the way around `uncut`.
+  stops: ProofOnly<List<Int>> = proof_only([]),
 }
 
 pub fn PolygonCutter.new() -> PolygonCutter<n> {
@@ -195,19 +198,24 @@ inline fn PolygonCutter.keep_inside(
   claim terminates
   claim @is_ready(source, after(pending)) and @points.extends(old @points)
 
-  for at, here in @uncut {
+  // What's left of the polygon isn't turned over.
+  claim identical(@uncut, old @uncut) and @goes_around(2 * @uncut.size)
+
+  @stops = proof_only([])
+  for at in 0..@uncut.size {
     invariant @is_ready(source, after(pending)) and @points.extends(old @points)
     invariant @points.has_room(@uncut.size - at) and @borders.room() >= @uncut.size - at
-    invariant at == 0 or @outline.size > 0
+    invariant (at == 0 or @outline.size > 0) and @goes_around(2 * at)
 
+    here = @uncut[at]
     next = @uncut[if at + 1 == @uncut.size { 0 } else { at + 1 }]
     proof inside_is_live(here, @points, plane, pending)
     proof inside_is_live(next, @points, plane, pending)
     if not @points.is_outside(here, plane) {
-      @outline.push(here)
+      @keep(here, proof_only(2 * at))
       if @points.is_outside(next, plane) {
         exit = @points.cut(here, next, plane).id
-        if exit != here { @outline.push(exit) }
+        if exit != here { @keep(exit, proof_only(2 * at + 1)) }
       }
     } else if not @points.is_outside(next, plane) {
       exit = @outline[@outline.size - 1]
@@ -216,9 +224,14 @@ inline fn PolygonCutter.keep_inside(
         @borders.add(Border { from: exit, to: entry, source, plane: plane_number })
       }
 
-      if entry != next { @outline.push(entry) }
+      if entry != next { @keep(entry, proof_only(2 * at + 1)) }
     }
   }
+}
+
+inline fn PolygonCutter.keep(edit self, corner: PointId, stop: ProofOnly<Int>) {
+  @outline.push(corner)
+  @stops = proof_only(@stops + [stop])
 }
 
 // Divides a polygon into pieces that all have its first corner.
@@ -231,9 +244,18 @@ inline fn Made.add_fan(edit self, outline: [PointId], points: Points<n>, source:
     @pieces.slots[i].source == source and @pieces.slots[i].is_below(@first_point + @points.size)
   }
 
+  // Every corner is used, and each piece has its three in the outline's order.
+  claim @pieces.size == old @pieces.size + max(0, outline.size - 2)
+  claim every last in 2..outline.size {
+    is_fan_piece(@pieces.slots[old @pieces.size + last - 2], outline, points, last)
+  }
+
   @pieces.reserve(outline.size, Triangle {})
   for last in 2..outline.size {
-    invariant @pieces.room() >= outline.size - last
+    invariant @pieces.room() >= outline.size - last and @pieces.size == old @pieces.size + last - 2
+    invariant every k in 2..last {
+      is_fan_piece(@pieces.slots[old @pieces.size + k - 2], outline, points, k)
+    }
 
     corners = [
       points.output_index(outline[0]),

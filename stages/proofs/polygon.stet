@@ -27,6 +27,33 @@ spec fn PolygonCutter.is_for(self, sides: Sides, group_number: Int) -> Bool {
   identical(@points.sides, sides) and @points.group_number == group_number
 }
 
+// Whether the outline's corners come in order around `uncut`, before stop `end`. As for a piece,
+// the stops are a corner, a point on the side after it, the next corner, and so on.
+spec fn PolygonCutter.goes_around(self, end: Int) -> Bool {
+  @stops.size == @outline.size
+    and (every i in 1..@stops.size { @stops[i - 1] < @stops[i] })
+    and every i in 0..@stops.size {
+      @stops[i] < end and is_at_polygon_stop(@outline[i], @stops[i], @uncut, @points)
+    }
+}
+
+spec fn is_at_polygon_stop<n>(id: PointId, stop: Int, whole: [PointId], points: Points<n>) -> Bool {
+  k = stop / 2
+  0 <= stop < 2 * whole.size
+    and if stop % 2 == 0 {
+      id == whole[k]
+    } else {
+      points.is_between(id, whole[k], whole[if k + 1 == whole.size { 0 } else { k + 1 }])
+    }
+}
+
+spec fn is_fan_piece<n>(piece: Triangle, outline: [PointId], points: Points<n>, last: Int) -> Bool {
+  2 <= last < outline.size
+    and piece.corners[0] == points.index_of(outline[0])
+    and piece.corners[1] == points.index_of(outline[last - 1])
+    and piece.corners[2] == points.index_of(outline[last])
+}
+
 proof fn inside_is_live<n>(id: PointId, points: Points<n>, plane: Int, pending: u32) {
   spec point = points.all.slots[Int(id)]
 
