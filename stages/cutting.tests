@@ -72,3 +72,19 @@ test "pieces and borders carry over from one group of planes to the next" {
 
   expect_as_plain(corners, circle)
 }
+
+// No mesh is known to do this, but nothing shows that rounding can't.
+test "a dented polygon has a border for each time that it leaves the plane" {
+  spots: [(F32, F32); 5] = [(0, 1), (0, -1), (2, 1), (4, -1), (4, 3)]
+  corners = spots.map(((x, y)) => Vertex<0> { position: [x, y, 0.0, 1.0], attributes: [] })
+  var groups = List<PlaneGroup>(), cutter = PolygonCutter<0>.new()
+  group_planes([above_zero], edit groups)
+  cutter.points.clear(corners.size, proof_only(Sides.of(corners, [above_zero])))
+  for corner in corners {
+    cutter.outline.push(cutter.points.add_corner(corner, 0, groups[0]).id)
+  }
+
+  cutter.cut_by(0, 0, 0, proof_only(1))
+  expect cutter.outline == [0, 5, 6, 2, 7, 8, 4]
+  expect cutter.borders.items().map(border => (border.from, border.to)) == [(5, 6), (7, 8)]
+}

@@ -179,8 +179,8 @@ inline fn PolygonCutter.cut_by(
   if @outline.size < 3 { @outline.clear() }
 }
 
-// Walks once around `uncut`, whose first corner is inside the plane. Rounding can dent a polygon,
-// so it may leave the plane more than once.
+// Walks once around `uncut`, whose first corner is inside the plane. Rounding may dent a polygon,
+// so it can leave the plane more than once.
 inline fn PolygonCutter.keep_inside(
   edit self,
   plane: PlaneLane,
