@@ -1,9 +1,11 @@
 # Notes
 
 ## Open questions about the spec
-- **Does "keeps its source's facing" cover a piece that's thinner than rounding?** New points are rounded to 32-bit floats, so a sliver that's a few rounding steps wide has no reliable normal. Dropping it would open a crack. So it's kept, and its corners wind as its source's do.
+- **Does "keeps its source's facing" cover a piece that's thinner than rounding?** New points are rounded to 32-bit floats, so a sliver that's a few rounding steps wide has no reliable normal. Dropping it would open a crack. So it's kept, and its corners wind as its source's do. When a plane passes through a corner, about one piece in a hundred is such a sliver and measures as turned over.
 - **Should neighbors share a new point's index too?** The spec asks for identical bits, so each gets its own copy. Welding them would cost a hash lookup for each point.
 - **May a triangle that more than eight planes cross skip the shuffles?** The spec has each crossing triangle cut into one or two pieces. Done for plane after plane, that can leave millions of pieces of one triangle. So such a triangle is cut as one polygon, by the plain version too. The alternative is to refuse it.
+- **Is 32-bit rounding enough for a triangle that dwarfs the view?** Its cuts can be visibly out of place, or it can vanish, with no warning (README.md has the sizes). Measuring and blending in 64 bits would mend that, but would halve each vector's lanes and change the bits of every new point.
+- **Should `Plane.through`'s own point always be inside?** For a slanted plane, rounding leaves it outside about one time in eight. Nudging the plane would keep it, but then opposite normals would no longer give exactly the same cut.
 
 ## Rules that must always hold
 1. I get all of my mesh that's inside the planes, once, and nothing that's outside them.

@@ -36,6 +36,11 @@ fn main() {
 
 A `Visible` has `vertices`, `indices`, `sources` (one for each triangle), `cuts` (a list of edges for each plane) and `counts` of the kept, discarded and crossing triangles. Triangles stay in their sources' order, so blending still works. A point on a plane is inside it. New points are on their plane to within rounding, and their attributes are blended linearly.
 
+Everything is rounded to 32-bit floats, which can show in three ways:
+- A new point can be off by about a ten-millionth of its source triangle's size. So divide a huge floor or sky first. One that's a million times the size of the view is cut about a tenth of the view's reach out of place, and one that's a hundred million times its size usually vanishes.
+- A plane that isn't square to an axis may pass just inside or outside the point that you gave `Plane.through`. So a face that's meant to lie in it may be partly cut away.
+- If a plane is given twice, the edges of its cut may be divided between its two lists.
+
 A clip fails with a `Problem` if an index is out of range, the last triangle is incomplete, a plane, a position or the distance between them isn't finite, or there are more than 2^31 vertices or triangles, counting the points that cuts make.
 
 demo/main.stet is a small section viewer, which slices a colored ring and draws it:
@@ -84,7 +89,8 @@ Any number of planes is allowed. A triangle that up to eight of them cross leave
 ## What's proved and what's tested
 **Proved of `clip`, and of `Clipper.clip` whatever it clipped before,** for every input. promises.stet and sides.stet have the exact words.
 - It never panics, and always ends. Running out of memory isn't covered, and nor is how long it takes.
-- Bad input is always refused, and the reason is its first fault. Good input is refused only as `too_large`, and only if some triangle isn't wholly inside. That it then really has too many points is only tested.
+- Bad input is always refused. Unless the reason is `too_large`, it's the input's first fault.
+- A mesh of an allowed size is only refused as `too_large` if its planes and positions are good, and some triangle isn't wholly inside. That it then really has too many points, and not a bad index or no fault at all, is only tested.
 - Every index and edge names a vertex of the result, every source is a given triangle, there are three indices for each source, and there's a cut for each plane.
 - The sources are in order.
 - A triangle that's wholly inside comes back exactly once, with the same bits in each corner, and `counts.kept` is the number of those.
@@ -99,14 +105,15 @@ The proofs are for 3, 4 and 8 attributes, and for 4 with a reused `Clipper`. The
 - When cutting ends, no piece that's left has a corner whose distance, measured or blended, was found to be outside a plane.
 - A blend of two finite distances on one side of a plane, from the nearer end, is on that side too.
 
-**The proofs stop at what a cut leaves.** They'd still hold if a crossing triangle lost its pieces or its edges, or a new point were in the wrong place. So covering what's inside, having no cracks, the cuts' edges, the other two counts and matching the plain version are only tested. So are `Plane.through` and `view_planes`.
+**The proofs stop at what a cut leaves.** They'd still hold if a crossing triangle lost its pieces or its edges, had far too many, or had a new point in the wrong place. So covering what's inside and nothing outside, having no cracks, the cuts' edges, the number of pieces, the other two counts and matching the plain version are only tested. So are `Plane.through` and `view_planes`.
 
 **Tested:**
 - The pieces, their source numbers and the edges match the plain version in tests/plain.stet bit for bit, on random scenes, on meshes that touch a plane to within rounding, on every way that three corners can lie against two planes, on extreme numbers, and, with threads, on a million triangles and on three frames of the viewer's scene.
 - The whole result, with the order of its vertices and its edges, is the same on all the cores and on three, two or one, and from a reused `Clipper` as from a new one.
 - On the random scenes, the counts and the copied vertices match a separate reckoning.
 - By geometry alone, in tests/rules.tests: what's inside is covered once and what's outside isn't, triangles that are wholly inside keep their exact vertices, pieces thicker than rounding keep their facing, and a closed mesh has no cracks and no border but the cuts.
-- Those rules also hold where polygons meet pieces. With up to 256 planes that close in, turn or repeat, a triangle leaves no more than 256 pieces and one for each plane.
+- Covering, facing and cracks are also tested where polygons meet pieces.
+- With up to 256 planes that close in, turn or repeat, a triangle leaves no more than 256 pieces, and one more for each plane.
 - A blended number stays between its two ends.
 - `too_large` is tested with a lowered limit, and with indexes that start near the real one. No test has a mesh of 2^31 vertices or triangles.
 
