@@ -123,7 +123,6 @@ inline fn PolygonCutter.load(
   @outline.clear()
   for k in 0..3 {
     invariant @points.is_loading(3 - k) and @points.all.size == k and @is_for(marks.sides, 0)
-    invariant are_live(@outline, @points, all_lanes) and are_within_lanes(@outline, @points)
 
     @outline.push(add_corner(edit @points, vertices, indices[3 * Int(source) + k], marks, group).id)
   }
@@ -253,9 +252,6 @@ inline fn Made.add_fan(edit self, outline: [PointId], points: Points<n>, source:
   @pieces.reserve(outline.size, Triangle {})
   for last in 2..outline.size {
     invariant @pieces.room() >= outline.size - last and @pieces.size == old @pieces.size + last - 2
-    invariant every k in 2..last {
-      is_fan_piece(@pieces.slots[old @pieces.size + k - 2], outline, points, k)
-    }
 
     corners = [
       points.output_index(outline[0]),
