@@ -1,22 +1,25 @@
 # Notes
 
 ## Open questions about the spec
-- **Does "keeps its source's facing" cover a piece that's thinner than rounding?** New points are rounded to 32-bit floats, so a sliver that's a few rounding steps wide has no reliable normal. Dropping it would open a crack. So it's kept, and its corners wind as its source's do. When a plane passes through a corner, about one piece in a hundred is such a sliver and measures as turned over.
-- **Should neighbors share a new point's index too?** The spec asks for identical bits, so each gets its own copy. Welding them would cost a hash lookup for each point.
-- **May a triangle that more than eight planes cross skip the shuffles?** The spec has each crossing triangle cut into one or two pieces. Done for plane after plane, that can leave millions of pieces of one triangle. So such a triangle is cut as one polygon, by the plain version too. The alternative is to refuse it.
-- **Is 32-bit rounding enough for a triangle that dwarfs the view?** Its cuts can be visibly out of place, or it can vanish, with no warning (README.md has the sizes). Measuring and blending in 64 bits would mend that, but would halve each vector's lanes and change the bits of every new point.
-- **Should `Plane.through`'s own point always be inside?** For a slanted plane, rounding leaves it outside about one time in eight. Nudging the plane would keep it, but then opposite normals would no longer give exactly the same cut.
+- **What should a heavy tangle of overlapping solids get?** Exact caps for solids that cross each other thousands of times take the square of the cut's size, which the ticket rules out. So such a cap has each outline filled by itself. It's still closed, but a hole in it is covered twice, once each way, even in a solid that overlaps nothing.
 
 ## Rules that must always hold
 1. I get all of my mesh that's inside the planes, once, and nothing that's outside them.
 2. A triangle that's wholly inside comes back with exactly the vertices that I gave it.
-3. No piece is turned over: it faces the way its source does.
+3. No piece is turned over: its corners are in the order that its source's are.
 4. No cracks open. Neighbors that are cut along a shared edge get bit-identical new points.
 5. The edges along the cuts are exactly the border that clipping made, so a closed mesh gives closed outlines.
 6. The pieces and their source numbers are those of the plain version, bit for bit and in the same order.
 7. Bad input is refused with a reason. It never crashes my program or gives me a wrong mesh.
 8. The result doesn't depend on the number of cores, or on what the same `Clipper` clipped before.
 9. However I arrange my planes, a triangle's pieces grow no faster than their number.
+10. A closed mesh comes back closed. The visible triangles and the caps together have no crack, and no corner that stops partway along a neighbor's side, however the planes lie and the numbers round.
+11. Where solids don't overlap, the caps cover the cut faces once and nothing else.
+12. Asking for caps never changes the visible mesh, its sources or its cut edges.
+13. A gap in my mesh is never bridged by a guess.
+14. The time that caps take doesn't grow with the square of the cut's size.
+
+The rules about coverage hold to within the rounding that README.md gives, which stays at 32 bits.
 
 ## Other rules that a user would notice
 - A triangle that lies in a plane is kept. One that only touches a plane from outside leaves no piece.
@@ -24,10 +27,17 @@
 - The edges of a cut are trimmed by the other planes, and run the way the visible piece beside them winds.
 - Every given vertex that's inside is returned, even if no visible triangle uses it. Every given position is checked, too.
 - Attributes aren't checked. An infinite or NaN one is copied as it is, and spoils only that attribute of the points that are blended from it.
-- Triangles with no area aren't filtered out.
+- Triangles with no area aren't filtered out. Slivers thinner than rounding stay, in caps too, whatever their measured normal.
+- Neighbors keep their own copies of a new point, with the same bits.
+- `Plane.through` isn't nudged to keep its own point inside, so opposite planes give the same cut.
 - The planes' order can change how a triangle is divided, and the last bits of new points.
 - A plane "crosses" a triangle, for the limit of eight, if any of its corners is outside that plane.
 - `counts.discarded` is the triangles that are wholly outside one of the first 31 planes. Any other that isn't kept counts as crossing, even if nothing of it is visible.
 - A `Clipper` holds on to the memory that its largest clips needed, until it's dropped.
-- If the input has several faults, the first of these is reported: an incomplete triangle, its size, a plane, a position, an index. Of several planes, positions or triangles, it's the first that's named.
+- If the input has several faults, the first of these is reported: an incomplete triangle, its size, a plane, a position, an index, and for a capped clip a w that isn't 1. Of several planes, positions or triangles, it's the first that's named.
 - A mesh is also `too_large` if cutting 512 triangles in a row needs room for more than 2^31 points, even ones that later planes would cut away. Too many points can be reported ahead of a later triangle's bad index.
+- A capped clip checks every vertex's w, even if no triangle uses it. It's `too_large` if one cap would have more than 2^31 positions.
+- Positions are equal if their numbers are, so 0 and -0 are the same.
+- If a plane is given again, or its exact opposite is, the first entry keeps its whole cap. A repeat gets only slivers, and an opposite gets the cap that faces the other way.
+- An outline never passes through a point twice. Where a cap's border touches itself, it's divided into separate outlines.
+- A cap may have points that aren't on its outlines, where solids overlap or rounding makes its border cross itself.
