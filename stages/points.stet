@@ -262,7 +262,7 @@ pub inline fn Points.cut(edit self, inside: PointId, outside: PointId, plane: Pl
 }
 
 // Returns how far along an edge a plane is, from the end that's nearer to it.
-inline fn nearer_fraction(rise: F32, depth: F32) -> F32 {
+pub inline fn nearer_fraction(rise: F32, depth: F32) -> F32 {
   spec are_ordinary = rise.is_finite() and depth.is_finite() and rise > 0.0 and depth > 0.0
 
   claim if are_ordinary { 0.0 <= result <= 0.5 }
@@ -315,7 +315,7 @@ pub simd fn Points.publish(edit self, first_index: Size, edit vertices: Queue<Ve
   if first_index + vertices.size > max_count { fail :too_large }
 }
 
-inline fn blend<size>(near: [F32; size], far: [F32; size], fraction: F32) -> [F32; size] {
+pub inline fn blend<size>(near: [F32; size], far: [F32; size], fraction: F32) -> [F32; size] {
   claim every k in 0..size {
     identical(result[k], near[k] + (fraction * far[k] - fraction * near[k]))
   }
@@ -326,7 +326,7 @@ inline fn blend<size>(near: [F32; size], far: [F32; size], fraction: F32) -> [F3
 }
 
 // This doesn't subtract `near` from `far`, which could overflow.
-inline fn between(near: F32, far: F32, fraction: F32) -> F32 {
+pub inline fn between(near: F32, far: F32, fraction: F32) -> F32 {
   spec is_ordinary = near.is_finite() and far.is_finite() and 0.0 <= fraction <= 0.5
 
   // If an edge's ends are on one side of a plane, so is every point that's cut from it.

@@ -1,0 +1,112 @@
+// The points that caps are made of. They're measured and blended just as stages/points.stet does
+// it, so they get the visible mesh's bits. But here neighbors share a point, and don't each have a
+// copy.
+
+import ../geometry { Plane }
+import ../sides { height }
+import ../stages/points { between, blend, nearer_fraction }
+import ./loops { PointId, Step }
+
+pub type Position = [F32; 4]
+
+// A new point is this fraction of the way from `near` to `far`.
+type Blend { near: PointId, far: PointId, fraction: F32 }
+
+// `distance` is from the plane that was measured last.
+type Point { position: Position, distance: F32 = 0.0, blend: Blend? = none }
+
+pub type Pool {
+  points: List<Point> = [],
+  by_position: Map<[u32; 3], PointId> = Map(),
+
+  // Where the plane that was measured last cuts each side, from its inside end to its outside one.
+  cuts: Map<Step, PointId> = Map(),
+}
+
+pub fn Pool.new() -> Pool { Pool {} }
+
+pub fn Pool.clear(edit self) {
+  @points.clear()
+  @by_position.clear()
+  @cuts.clear()
+}
+
+pub fn Pool.size(self) -> Size { @points.size }
+pub fn Pool.position(self, point: PointId) -> Position { @points[point].position }
+pub fn Pool.is_outside(self, point: PointId) -> Bool { @points[point].distance < 0.0 }
+pub fn Pool.is_on_plane(self, point: PointId) -> Bool { @points[point].distance == 0.0 }
+
+// Returns the same point for all equal positions.
+pub fn Pool.at(edit self, position: Position) -> PointId {
+  point = @by_position.get_or_insert(key(position), @points.size)
+  if point == @points.size { @points.push(Point { position }) }
+  point
+}
+
+// Returns the same point for all points with equal positions. Their distances may differ, so this
+// is for after the last cut.
+pub fn Pool.welded(edit self, point: PointId) -> PointId {
+  @by_position.get_or_insert(key(@points[point].position), point)
+}
+
+// Adding 0 turns -0 into 0.
+pub fn key(position: Position) -> [u32; 3] {
+  [(position[0] + 0.0).bits(), (position[1] + 0.0).bits(), (position[2] + 0.0).bits()]
+}
+
+pub fn distance(position: Position, plane: Plane) -> F32 {
+  claim identical(result, height(position, plane)) by { unfold height(position, plane) }
+
+  (plane.x * position[0] + plane.y * position[1]) + (plane.z * position[2] + plane.w * position[3])
+}
+
+// Moves on to another plane.
+pub fn Pool.measure(edit self, plane: Plane) {
+  @cuts.clear()
+  for id in 0..@points.size {
+    // A new point comes after the two that it's blended from.
+    @points[id].distance = match @points[id].blend {
+      some(made) => between(@points[made.near].distance, @points[made.far].distance, made.fraction)
+      none => distance(@points[id].position, plane)
+    }
+  }
+}
+
+// Returns the point where a side meets the plane. That's `inside` itself if it's on the plane.
+pub fn Pool.cut(edit self, inside: PointId, outside: PointId) -> PointId {
+  rise = @points[inside].distance
+  depth = -@points[outside].distance
+  if rise == 0.0 { return inside }
+
+  point = @cuts.get_or_insert(Step { from: inside, to: outside }, @points.size)
+  if point < @points.size { return point }
+
+  (near, far) = if depth < rise { (outside, inside) } else { (inside, outside) }
+  @add(Blend { near, far, fraction: nearer_fraction(rise, depth) })
+}
+
+// Returns a new point that's a fraction of the way along a step.
+pub fn Pool.along(edit self, step: Step, fraction: F64) -> PointId {
+  if fraction <= 0.5 {
+    @add(Blend { near: step.from, far: step.to, fraction: F32(fraction) })
+  } else {
+    @add(Blend { near: step.to, far: step.from, fraction: F32(1.0 - fraction) })
+  }
+}
+
+fn Pool.add(edit self, made: Blend) -> PointId {
+  near = @points[made.near]
+  far = @points[made.far]
+  @points.push(Point {
+    position: blend(near.position, far.position, made.fraction),
+    distance: between(near.distance, far.distance, made.fraction),
+    blend: made,
+  })
+
+  @points.size - 1
+}
+
+// Returns the side that a new point was made on.
+pub fn Pool.side_of(self, point: PointId) -> Step? {
+  @points[point].blend.map(made => Step { from: made.near, to: made.far })
+}
