@@ -16,6 +16,8 @@ pub type Spot { x: Coordinate, y: Coordinate, exact: Frozen<Ratio>? = none }
 
 pub fn Spot.new(x: Coordinate, y: Coordinate) -> Spot { Spot { x, y } }
 
+pub fn Spot.rounded(self) -> (Int, Int) { (@x, @y) }
+
 fn Spot.ratio(self) -> Frozen<Ratio> {
   @exact else Frozen.of(Ratio { x: whole(@x), y: whole(@y), scale: whole(1) })
 }

@@ -41,6 +41,7 @@ pub fn Trees.join(edit self, first: Root, second: Root) -> Root {
 pub fn Trees.split(edit self, root: Root, is_early: fn(Int) -> Bool) -> (Root, Root) {
   node = root else return (none, none)
   if is_early(node) {
+    // allow(may-not-terminate): each call goes one level down a shallow tree.
     (early, late) = @split(@nodes[node].right, is_early)
     @nodes[node].right = early
     (root, late)

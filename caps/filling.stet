@@ -1,0 +1,222 @@
+// Fills a cap's border with triangles, by sweeping a line across it.
+//
+// The border can be any set of closed loops. Rounding makes them touch and cross even where solids
+// don't overlap, so nothing is assumed of them. The triangles' sides cancel out, except for exactly
+// the border's steps. They cover each place as often as the border goes around it, and wind the way
+// that it does.
+//
+// The visible mesh has the border's steps too, so a step can't just be divided. Where one has to go
+// through another point, a sliver with no thickness joins its two parts to the whole.
+
+import ../geometry { Plane }
+import ./fronts { Fronts, Gap, Site, Triangle }
+import ./grid { Coordinate, Crossing, Segment, Spot, compare, reach, side }
+import ./loops { PointId, Step }
+import ./pool { Pool, Position }
+import ./tree { Root, Trees }
+
+// A step of the border, put from left to right. `rise` is 1 if it runs that way, and -1 if it
+// doesn't, which is how much more winding there is above it than below.
+type Line { segment: Segment, ends: Step, rise: Int }
+
+// The part of a line that's ahead of `from`, and the gap above it.
+type Strand { line: Int, from: PointId, gap: Gap = Gap.empty() }
+
+// A place ahead of the sweep where a line crosses another.
+type Meeting { crossing: Crossing, line: Int }
+
+fn is_sooner(a: Meeting, b: Meeting) -> Bool { compare(a.crossing.spot, b.crossing.spot) < 0 }
+
+// Working memory. No call affects a later one.
+pub type Filler {
+  // These two are in the order that the sweep reaches them.
+  sites: List<Site> = [],
+  lines: List<Line> = [],
+  meetings: Heap<Meeting> = Heap(),
+
+  // There's a strand for each node. `crossed` has those that the sweep is on, from the bottom up.
+  strands: List<Strand> = [],
+  trees: Trees = Trees.new(),
+  crossed: Root = none,
+
+  // The strands that come to the sweep's site, and those that go on from it.
+  arriving: List<Int> = [],
+  leaving: List<Strand> = [],
+  fronts: Fronts = Fronts.new(),
+}
+
+pub fn Filler.new() -> Filler { Filler {} }
+
+// Adds the triangles that fill a border, which lies in the plane to within rounding.
+pub fn Filler.fill(
+  edit self,
+  border: [Step],
+  plane: Plane,
+  edit pool: Pool,
+  edit triangles: List<Triangle>,
+) {
+  @load(border, Projection.fitting(border, plane, pool), pool)
+  var next_site = 0, next_line = 0
+  while next_site < @sites.size {
+    var site = copy @sites[next_site]
+    if @meetings.peek() is some(meeting) and compare(meeting.crossing.spot, site.spot) < 0 {
+      point = pool.along(@lines[meeting.line].ends, meeting.crossing.fraction)
+      site = Site { spot: meeting.crossing.spot, point }
+    } else {
+      next_site += 1
+    }
+
+    while @meetings.peek() is some(meeting) and compare(meeting.crossing.spot, site.spot) == 0 {
+      @meetings.pop(is_sooner)
+    }
+
+    @leaving.clear()
+    while next_line < @lines.size and @lines[next_line].ends.from == site.point {
+      @leaving.push(Strand { line: next_line, from: site.point })
+      next_line += 1
+    }
+
+    @pass(site)
+  }
+
+  @fronts.publish(edit triangles)
+}
+
+// A view along the axis that's nearest to a plane's normal.
+pub type Projection { across: Int, up: Int, scale: F64 }
+
+// The scale is a power of two, so only a number that's far smaller than the largest loses any bits.
+pub fn Projection.fitting(border: [Step], plane: Plane, pool: Pool) -> Projection {
+  [x, y, z] = [plane.x.abs(), plane.y.abs(), plane.z.abs()]
+  (across, up) = if z >= max(x, y) { (0, 1) } else if y >= x { (2, 0) } else { (1, 2) }
+
+  var largest = F32.smallest_normal()
+  for step in border {
+    position = pool.position(step.from)
+    largest = max(largest, max(position[across].abs(), position[up].abs()))
+  }
+
+  power = F32.from_bits(largest.bits() & F32.infinity().bits())
+  Projection { across, up, scale: F64(reach / 4) / F64(power) }
+}
+
+pub fn Projection.spot(self, position: Position) -> Spot {
+  Spot.new(@coordinate(position[@across]), @coordinate(position[@up]))
+}
+
+fn Projection.coordinate(self, number: F32) -> Coordinate {
+  (F64(number) * @scale).to_int(-reach, reach) else panic("a cap is within its border's box")
+}
+
+fn Filler.load(edit self, border: [Step], projection: Projection, pool: Pool) {
+  @meetings.clear()
+  @strands.clear()
+  @trees.clear()
+  @crossed = none
+  @fronts.clear()
+
+  @sites.clear()
+  for step in border {
+    @sites.push(Site { spot: projection.spot(pool.position(step.from)), point: step.from })
+  }
+
+  @sites.sort_with((a, b) => compare(a.spot, b.spot) < 0)
+  @sites.dedup_by(site => site.spot.rounded())
+
+  @lines.clear()
+  for step in border {
+    from = @site_at(projection.spot(pool.position(step.from)))
+    to = @site_at(projection.spot(pool.position(step.to)))
+
+    // One point stands for all that are at its spot, and slivers join it to the others.
+    if to.point != step.to { @fronts.add_triangle([step.from, step.to, to.point], 1) }
+    if from.point != step.from { @fronts.add_triangle([step.from, to.point, from.point], 1) }
+
+    order = compare(from.spot, to.spot)
+    if order < 0 { @lines.push(line_between(from, to, 1)) }
+    if order > 0 { @lines.push(line_between(to, from, -1)) }
+  }
+
+  @lines.sort_with((a, b) => compare(a.segment.start, b.segment.start) < 0)
+}
+
+fn Filler.site_at(self, spot: Spot) -> Site {
+  @sites[@sites.partition_point(site => compare(site.spot, spot) < 0)]
+}
+
+fn line_between(left: Site, right: Site, rise: Int) -> Line {
+  Line {
+    segment: Segment { start: left.spot, end: right.spot },
+    ends: Step { from: left.point, to: right.point },
+    rise,
+  }
+}
+
+// Moves the sweep past a site. `leaving` has the lines that start there.
+fn Filler.pass(edit self, site: Site) {
+  (below, rest) = @trees.split(@crossed, node => side_of(@lines[@strands[node].line], site) > 0)
+  (through, above) = @trees.split(rest, node => side_of(@lines[@strands[node].line], site) == 0)
+  @arriving.clear()
+  @trees.list(through, edit @arriving)
+
+  floor = @trees.last(below)
+  (lower, upper) = @end_gaps(floor.map(node => @strands[node].gap) else Gap.empty(), site)
+  if floor is some(node) {
+    @strands[node].gap = if @leaving.is_empty() { @fronts.merge(lower, upper) } else { lower }
+  }
+
+  started = @start_gaps(lower.winding, upper, site)
+  @look_ahead(floor, @trees.first(started) else @trees.first(above))
+  @look_ahead(@trees.last(started), @trees.first(above))
+  @crossed = @trees.join(@trees.join(below, started), above)
+}
+
+inline fn side_of(line: Line, site: Site) -> Int {
+  side(line.segment.start, line.segment.end, site.spot)
+}
+
+// Fills the gaps between the arriving strands, and adds those that go on to `leaving`. Returns the
+// gaps that pass below the site and above it.
+fn Filler.end_gaps(edit self, floor: Gap, site: Site) -> (Gap, Gap) {
+  for at, node in @arriving {
+    strand = @strands[node]
+    if at + 1 < @arriving.size { _ = @fronts.add_above(strand.gap, site) }
+
+    line = @lines[strand.line]
+    if line.ends.to != site.point {
+      @fronts.add_triangle([strand.from, line.ends.to, site.point], line.rise)
+      @leaving.push(Strand { line: strand.line, from: site.point })
+    }
+  }
+
+  (lower, upper) = match @arriving.last() {
+    some(node) => (floor, @strands[node].gap)
+    none => @fronts.split(floor)
+  }
+
+  (@fronts.add_above(lower, site), @fronts.add_below(upper, site))
+}
+
+// Returns the leaving strands from the bottom up. The top one has the gap `upper` above it.
+fn Filler.start_gaps(edit self, winding_below: Int, upper: Gap, site: Site) -> Root {
+  @leaving.sort_with((a, b) => @lines[a.line].segment.is_right_of(@lines[b.line].segment))
+
+  var started: Root = none, winding = winding_below
+  for at, strand in @leaving {
+    winding += @lines[strand.line].rise
+    gap = if at + 1 == @leaving.size { upper } else { @fronts.open(site, winding) }
+    @strands.push(Strand { ..strand, gap })
+    started = @trees.join(started, @trees.add())
+  }
+
+  started
+}
+
+// Notes where two strands that have become neighbors will cross, if they do.
+fn Filler.look_ahead(edit self, lower: Int?, upper: Int?) {
+  line = @strands[lower else return].line
+  other = @strands[upper else return].line
+  if @lines[line].segment.crossing(@lines[other].segment) is some(crossing) {
+    @meetings.push(Meeting { crossing, line }, is_sooner)
+  }
+}
