@@ -2,8 +2,8 @@
 //
 // The border can be any set of closed loops. Rounding makes them touch and cross even where solids
 // don't overlap, so nothing is assumed of them. The triangles' sides cancel out, except for exactly
-// the border's steps. They cover each place as often as the border goes around it, and wind the way
-// that it does.
+// the border's steps. Unless it's a heavy tangle, they cover each place as often as the border goes
+// around it, and wind the way that it does.
 //
 // The visible mesh has the border's steps too, so a step can't just be divided. Where one has to go
 // through another point, a sliver with no thickness joins its two parts to the whole.
@@ -11,9 +11,14 @@
 import ../geometry { Plane }
 import ./fronts { Fronts, Gap, Site, Triangle }
 import ./grid { Coordinate, Crossing, Segment, Spot, compare, reach, side }
-import ./loops { PointId, Step }
+import ./loops { PointId, Step, Tracer, around }
 import ./pool { Pool, Position }
 import ./tree { Root, Trees }
+
+// A border takes about one triangle for each step, and a few where solids touch. But loops that
+// cross or nest could take the square of their size, so a sweep gives up after this many.
+const most_for_each_step = 16
+const most_spare = 20_000
 
 // A step of the border, put from left to right. `rise` is 1 if it runs that way, and -1 if it
 // doesn't, which is how much more winding there is above it than below.
@@ -55,6 +60,24 @@ pub fn Filler.fill(
   edit pool: Pool,
   edit triangles: List<Triangle>,
 ) {
+  if @sweep(border, plane, most_for_each_step * border.size + most_spare, edit pool) {
+    @fronts.publish(edit triangles)
+    return
+  }
+
+  // The solids overlap heavily. Each loop is filled by itself, which leaves the same border.
+  var tracer = Tracer.new(), steps = copy border
+  tracer.take_loops(edit steps, points => {
+    if @sweep(around(points), plane, most_for_each_step * points.size, edit pool) {
+      @fronts.publish(edit triangles)
+    } else {
+      for last in 2..points.size { triangles.push([points[0], points[last - 1], points[last]]) }
+    }
+  })
+}
+
+// Returns false if that would take more than `most` triangles.
+fn Filler.sweep(edit self, border: [Step], plane: Plane, most: Int, edit pool: Pool) -> Bool {
   @load(border, Projection.fitting(border, plane, pool), pool)
   var next_site = 0, next_line = 0
   while next_site < @sites.size {
@@ -77,9 +100,10 @@ pub fn Filler.fill(
     }
 
     @pass(site)
+    if @fronts.triangle_count > most { return false }
   }
 
-  @fronts.publish(edit triangles)
+  true
 }
 
 // A view along the axis that's nearest to a plane's normal.

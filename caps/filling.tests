@@ -85,3 +85,20 @@ test "any loops are covered as often as they go around, and in the same directio
     expect layers.filter(layer => layer != 0) == List.filled(winding.abs(), winding.sign())
   }
 }
+
+test "bars that all cross each other are filled one by one" {
+  var drawing = Drawing {}
+  for bar in 0..100 {
+    (near, far) = (F32(2 * bar + 1), F32(2 * bar + 2))
+    drawing.add_loop([(near, 0), (far, 0), (far, 201), (near, 201)])
+    drawing.add_loop([(0, near), (201, near), (201, far), (0, far)])
+  }
+
+  expect drawing.filled().map(triangle => drawing.area(triangle)) == List.filled(400, 100.5)
+}
+
+test "one loop that crosses itself everywhere is still closed, and takes few triangles" {
+  var drawing = Drawing {}
+  drawing.add_loop(List.filled_by(200, at => ((3.1 * F32(at)).cos(), (3.1 * F32(at)).sin())))
+  expect drawing.filled().size == 198
+}
