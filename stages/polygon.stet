@@ -9,7 +9,7 @@
 part of cutting
 
 // This many planes leave at most 256 pieces. It's enough for a view and two section planes.
-const most_planes_for_pieces = 8
+pub const most_planes_for_pieces = 8
 
 // Returns whether too many planes have a corner of the triangle outside them to cut it in pieces.
 pub simd fn needs_polygon<n>(
