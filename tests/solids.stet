@@ -1,0 +1,86 @@
+// Boxes and other solids whose caps are known, for the tests and the benchmark.
+
+import clipper { Plane, Vertex }
+import ./scenes { Scene }
+
+pub type Place = [F32; 3]
+
+pub fn at_most(axis: Int, limit: F32) -> Plane {
+  var normal = [F32(0); 3]
+  normal[axis] = -1.0
+  Plane.through([limit; 3], normal)
+}
+
+pub fn at_least(axis: Int, limit: F32) -> Plane { opposite(at_most(axis, limit)) }
+
+pub fn opposite(plane: Plane) -> Plane {
+  Plane { x: -plane.x, y: -plane.y, z: -plane.z, w: -plane.w }
+}
+
+pub fn empty() -> Scene { Scene { vertices: [], indices: [], planes: [] } }
+
+// Adds a flat, convex face with vertices and a color of its own.
+pub fn add_face(edit scene: Scene, corners: [Place]) {
+  first = u32(scene.vertices.size)
+  for [x, y, z] in corners {
+    scene.vertices.push(Vertex { position: [x, y, z, 1.0], attributes: [F32(first); 4] })
+  }
+
+  for last in 2..corners.size {
+    scene.indices.extend([first, first + u32(last - 1), first + u32(last)])
+  }
+}
+
+// The corners of a box's face, counterclockwise from outside. Faces 0 to 2 are at the low end of
+// each axis, and 3 to 5 at the high end.
+pub fn box_face(low: Place, high: Place, face: Int) -> List<Place> {
+  axis = face % 3
+  (across, up) = ((axis + 1) % 3, (axis + 2) % 3)
+  var corners = List.filled(4, low)
+  for edit corner in corners { corner[axis] = if face < 3 { low[axis] } else { high[axis] } }
+  for k in [1, 2] { corners[k][across] = high[across] }
+  for k in [2, 3] { corners[k][up] = high[up] }
+  if face < 3 { corners.reversed() } else { corners }
+}
+
+// Each face has four vertices of its own.
+pub fn seamed_box(low: Place, high: Place, without: Int? = none) -> Scene {
+  var scene = empty()
+  for face in 0..6 {
+    if face != without { add_face(edit scene, box_face(low, high, face)) }
+  }
+
+  scene
+}
+
+// Makes one vertex of all that have the same position.
+pub fn welded(scene: Scene) -> Scene {
+  var numbers = Map<List<u32>, u32>(), joined = Scene { ..empty(), planes: scene.planes }
+  for index in scene.indices {
+    vertex = scene.vertices[Int(index)]
+    number = numbers.get_or_insert(vertex.position.map(x => x.bits()), u32(joined.vertices.size))
+    if number == joined.vertices.size { joined.vertices.push(vertex) }
+    joined.indices.push(number)
+  }
+
+  joined
+}
+
+pub fn box(low: Place, high: Place) -> Scene { welded(seamed_box(low, high)) }
+pub fn cube(low: F32, high: F32) -> Scene { box([low; 3], [high; 3]) }
+
+pub fn inside_out(take scene: Scene) -> Scene {
+  var turned = scene
+  for at in 0..turned.indices.size by 3 { turned.indices.swap(at, at + 1) }
+  turned
+}
+
+pub fn together(parts: [Scene]) -> Scene {
+  var all = empty()
+  for part in parts {
+    all.indices.extend(part.indices.map(index => index + u32(all.vertices.size)))
+    all.vertices.extend(part.vertices)
+  }
+
+  all
+}
