@@ -2,10 +2,13 @@
 //
 //     visible = clipper.clip(vertices, indices, clipper.view_planes(:zero_to_one))
 //
+// `clip_capped` also closes a solid where it's cut.
+//
 // To clip many meshes, or one in every frame, keep a `Clipper`, which reuses its memory.
 
 pub module
 
+import ./caps/capper { Capper }
 import ./geometry { max_count }
 import ./promises { are_in_order, is_first_fault, is_good_input, is_in_range, keeps_whole }
 import ./sides { Sides, are_copied }
@@ -72,6 +75,34 @@ pub fn clip<n>(vertices: [Vertex<n>], indices: [u32], planes: [Plane]) -> Visibl
   visible
 }
 
+// What closes a solid where one plane cuts it. A position is `[x, y, z, 1]`.
+pub data Cap {
+  // Each is listed once.
+  positions: List<[F32; 4]> = [],
+
+  // Three for each triangle. They wind as the mesh does.
+  indices: List<u32> = [],
+
+  // The cap's border, as loops of indexes into `positions`. A loop's last point is joined to its
+  // first. They run as the cap winds, so a hole's runs the other way.
+  outlines: List<List<u32>> = [],
+
+  // What's left of the cut where it doesn't close. They run as outlines do.
+  open_lines: List<List<[F32; 4]>> = [],
+}
+
+// `visible` is what `clip` returns, and there's a cap for each plane.
+pub data Capped<n> { visible: Visible<n> = Visible {}, caps: List<Cap> = [] }
+
+// Clips a mesh whose every w is 1, and closes it where it's cut.
+pub fn clip_capped<n>(vertices: [Vertex<n>], indices: [u32], planes: [Plane]) -> Capped<n>
+    fails Problem {
+  var capper = Capper.new(), caps = List<Cap>()
+  visible = clip(vertices, indices, planes)
+  capper.cap(vertices, indices, planes, visible, edit caps)
+  Capped { visible, caps }
+}
+
 // Working memory for meshes whose vertices have `n` attributes. No clip affects a later one.
 pub type Clipper<n> {
   work: Work<n>,
@@ -80,11 +111,19 @@ pub type Clipper<n> {
   // meshes have their own result, whose lists the small meshes in between don't shorten.
   small: Visible<n>,
   large: Visible<n>,
+  capper: Capper,
+  capped: Capped<n>,
 }
   claim @work.limit == max_count
 
 pub fn Clipper.new() -> Clipper<n> {
-  Clipper { work: Work.new(), small: Visible {}, large: Visible {} }
+  Clipper {
+    work: Work.new(),
+    small: Visible {},
+    large: Visible {},
+    capper: Capper.new(),
+    capped: Capped {},
+  }
 }
 
 // Like the function `clip`, but the result is only lent, until the next call. proved.stet has its
@@ -105,6 +144,18 @@ pub fn Clipper.clip(
   edit visible = if is_large { @large } else { @small }
   @work.clip(vertices, indices, planes, edit visible)
   visible
+}
+
+// Like the function `clip_capped`, but the result is only lent, until the next call.
+pub fn Clipper.clip_capped(
+  edit self,
+  vertices: [Vertex<n>],
+  indices: [u32],
+  planes: [Plane],
+) -> edit Capped<n> fails Problem {
+  @work.clip(vertices, indices, planes, edit @capped.visible)
+  @capper.cap(vertices, indices, planes, @capped.visible, edit @capped.caps)
+  @capped
 }
 
 // Room that's never written takes no memory, but a list that outgrows its room leaves its old block

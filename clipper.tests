@@ -83,6 +83,7 @@ test message {
   :bad_plane(1)     => "plane 1 isn't finite"
   :bad_position(2)  => "vertex 2 isn't at a finite distance from every plane"
   :bad_index(3)     => "triangle 3 names a vertex that isn't there"
+  :bad_w(4)         => "vertex 4 can't be capped, since its w isn't 1"
   :too_large        => "the mesh has more than 2147483648 vertices or triangles"
 }
 

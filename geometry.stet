@@ -55,13 +55,16 @@ pub const max_count = 1 << 31
 // - `bad_position`: the vertex's position is infinite or NaN, or its distance from a plane is too
 //   large for an F32.
 // - `bad_index`: the triangle names a vertex that isn't there.
+// - `bad_w`: the vertex's w isn't 1. Only a capped clip refuses that.
 // - `too_large`: there would be more than `max_count` vertices, or more source triangles than that.
 //   The points that one batch of cuts makes count too, even if later planes would cut them away.
+//   One cap can't have more positions than that, either.
 pub type Problem =
   | partial_triangle
   | bad_plane(Int)
   | bad_position(Int)
   | bad_index(Int)
+  | bad_w(Int)
   | too_large
 
 Problem is Shown {
@@ -71,6 +74,7 @@ Problem is Shown {
       :bad_plane(plane) => "plane {plane} isn't finite"
       :bad_position(vertex) => "vertex {vertex} isn't at a finite distance from every plane"
       :bad_index(triangle) => "triangle {triangle} names a vertex that isn't there"
+      :bad_w(vertex) => "vertex {vertex} can't be capped, since its w isn't 1"
       :too_large => "the mesh has more than {max_count} vertices or triangles"
     }
   }

@@ -42,6 +42,7 @@ pub spec fn is_first_fault(problem: Problem, sides: Sides, indices: [u32], limit
       has_good_planes(sides, indices, limit) and sides.is_first_out_of_reach(bad)
     :bad_index(_) =>
       has_good_vertices(sides, indices, limit) and sides.is_first_bad_index(indices, 0, problem)
+    :bad_w(_) => false
   }
 }
 

@@ -37,7 +37,10 @@ pub fn box_face(low: Place, high: Place, face: Int) -> List<Place> {
   axis = face % 3
   (across, up) = ((axis + 1) % 3, (axis + 2) % 3)
   var corners = List.filled(4, low)
-  for edit corner in corners { corner[axis] = if face < 3 { low[axis] } else { high[axis] } }
+  for edit corner in corners {
+    corner[axis] = if face < 3 { low[axis] } else { high[axis] }
+  }
+
   for k in [1, 2] { corners[k][across] = high[across] }
   for k in [2, 3] { corners[k][up] = high[up] }
   if face < 3 { corners.reversed() } else { corners }
@@ -83,4 +86,15 @@ pub fn together(parts: [Scene]) -> Scene {
   }
 
   all
+}
+
+pub fn octahedron() -> Scene {
+  var scene = empty()
+  for corner in 0..8 {
+    [x, y, z] = [1, 2, 4].map(bit => if corner & bit == 0 { F32(1) } else { -1.0 }) else continue
+    face: List<Place> = [[x, 0, 0], [0, y, 0], [0, 0, z]]
+    add_face(edit scene, if x * y * z > 0 { face } else { face.reversed() })
+  }
+
+  welded(scene)
 }

@@ -1,0 +1,122 @@
+// Solids whose caps are known.
+
+import clipper { Cap, Capped, Plane }
+import vectors { vec3 }
+import ./measuring {
+  Point, area, area_toward, cap_fault, closing_fault, facing, line_length, loop_length, outlines,
+  volume,
+}
+import ./scenes { Scene }
+import ./solids { at_least, at_most, box, cube, inside_out, seamed_box, together, welded }
+
+const up: Point = vec3(0.0, 0.0, 1.0)
+
+fn is_near(actual: F64, expected: F64) -> Bool { (actual - expected).abs() <= 1e-5 }
+
+fn capped(scene: Scene, planes: [Plane]) -> Capped<4> {
+  made = clipper.clip_capped(scene.vertices, scene.indices, planes)
+  expect made.visible == clipper.clip(scene.vertices, scene.indices, planes)
+  expect made.caps.size == planes.size and made.caps.all(cap => cap_fault(cap) is none)
+  made
+}
+
+fn closed(scene: Scene, planes: [Plane], expected_volume: F64) -> List<Cap> {
+  made = capped(scene, planes)
+  expect closing_fault(made) == none and is_near(volume(made), expected_volume)
+  made.caps
+}
+
+fn expect_area(cap: Cap, size: F64, direction: Point) {
+  expect is_near(area(cap), size) and is_near(area_toward(cap, direction), size)
+}
+
+fn outward(plane: Plane) -> Point { -vec3(plane.x, plane.y, plane.z).to_f64() }
+
+// Each outline's length, which is negative if it runs clockwise as seen from above.
+fn turns(cap: Cap) -> List<F64> {
+  outlines(cap).map(corners => loop_length(corners) * facing(corners).z.sign()).sorted_by(it => it)
+}
+
+test "half a cube has one square cap, which winds as the cube does" {
+  solid = each(cube(0, 2), seamed_box([0; 3], [2; 3]))
+  cap = closed(solid, [at_most(2, 1)], 4)[0]
+  expect_area(cap, 4, up)
+  expect turns(cap) == [8]
+
+  turned = closed(inside_out(solid), [at_most(2, 1)], -4)[0]
+  expect_area(turned, 4, -up)
+  expect turns(turned) == [-8]
+}
+
+test "a cavity stays open, and a cube that's loose in it is filled" {
+  cap = closed(together([cube(0, 6), inside_out(cube(1, 5)), cube(2, 4)]), [at_most(2, 3)], 80)[0]
+  expect_area(cap, 24, up)
+  expect turns(cap) == [-16, 8, 24]
+}
+
+test "three caps meet at a corner inside the cube, in any order" {
+  axes = each([0, 1, 2], [0, 2, 1], [1, 0, 2], [1, 2, 0], [2, 0, 1], [2, 1, 0])
+  planes = axes.map(axis => at_most(axis, 1))
+  for number, cap in closed(cube(0, 2), planes, 1) {
+    expect_area(cap, 1, outward(planes[number]))
+    expect outlines(cap) is [corners] and loop_length(corners) == 4 and corners.has([1, 1, 1, 1])
+  }
+}
+
+test "a section box inside a solid is all caps, and one in a cavity has none" {
+  planes = [0, 1, 2].flat_map(axis => [at_least(axis, 2), at_most(axis, 3)].list())
+  expect capped(cube(0, 6), planes).visible.sources.is_empty()
+  for number, cap in closed(cube(0, 6), planes, 1) { expect_area(cap, 1, outward(planes[number])) }
+
+  expect closed(together([cube(0, 6), inside_out(cube(1, 5))]), planes, 0) == List.filled(6, Cap {})
+}
+
+test "a plane along an octahedron's edges gives an outline of its four corners" {
+  cap = closed(solids.octahedron(), [at_most(2, 0)], 2.0 / 3.0)[0]
+  expect_area(cap, 2, up)
+  expect cap.outlines.map(outline => outline.size) == [4]
+}
+
+test "a cube that has nothing beyond a plane, or only touches it, gets no cap" {
+  expect closed(cube(0, 2), [at_most(2, 2)], 8) == [Cap {}]
+  expect closed(cube(0, 2), [Plane { x: 1, y: 0, z: 1, w: -4 }], 0) == [Cap {}]
+  expect closed(cube(0, 2), [Plane { x: 1, y: 1, z: 1, w: -6 }], 0) == [Cap {}]
+  expect closed(cube(0, 2), [at_most(1, 0.7), Plane { x: 1, y: 0, z: 1, w: -4 }], 0)
+    == [Cap {}, Cap {}]
+}
+
+test "a face that lies in the plane is kept, and capped from behind" {
+  expect capped(cube(0, 2), [at_least(2, 2)]).visible.sources.size == 2
+  expect_area(closed(cube(0, 2), [at_least(2, 2)], 0)[0], 4, -up)
+}
+
+test "cubes that share an edge or a face are capped like any others" {
+  y: F32 = each(2, 0)
+  height: F32 = each(1, 0.3)
+  both = together([cube(0, 2), box([2, y, 0], [4, y + 2, 2])])
+  expect_area(closed(both, [at_most(2, height)], 8.0 * height)[0], 8, up)
+}
+
+fn open_and_whole() -> Scene {
+  together([welded(seamed_box([0; 3], [2; 3], without: 3)), box([3, 0, 0], [5, 2, 2])])
+}
+
+test "a cube with a face missing gets an open line, and a whole one beside it a cap" {
+  cap = capped(open_and_whole(), [at_most(2, 1)]).caps[0]
+  expect_area(cap, 4, up)
+  expect cap.positions.all(position => position[0] >= 3) and cap.outlines.size == 1
+  expect cap.open_lines is [line]
+    and line_length(line) == 6
+    and line.first() == [2, 2, 1, 1]
+    and line.last() == [2, 0, 1, 1]
+}
+
+test "the first w that isn't 1 is refused, after an ordinary clip's refusals" {
+  var scene = open_and_whole()
+  for vertex in [3, 5] { scene.vertices[vertex].position[3] = 2 }
+  planes = [at_most(2, 1)]
+  expect clipper.clip_capped(scene.vertices, scene.indices, planes) fails :bad_w(3)
+  expect clipper.clip_capped(scene.vertices, [], []) fails :bad_w(3)
+  expect clipper.clip_capped(scene.vertices, [0, 1, 99], planes) fails :bad_index(0)
+  expect not clipper.clip(scene.vertices, scene.indices, planes).sources.is_empty()
+}
