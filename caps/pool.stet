@@ -85,6 +85,27 @@ pub fn Pool.cut(edit self, inside: PointId, outside: PointId) -> PointId {
   @add(Blend { near, far, fraction: nearer_fraction(rise, depth) })
 }
 
+// Returns none if that's just a point.
+pub fn Pool.inside_part(edit self, step: Step) -> Step? {
+  part = match (@is_outside(step.from), @is_outside(step.to)) {
+    (false, false) => step
+    (false, true) => Step { ..step, to: @cut(step.from, step.to) }
+    (true, false) => Step { ..step, from: @cut(step.to, step.from) }
+    (true, true) => return none
+  }
+
+  if part.from == part.to { none } else { part }
+}
+
+pub fn Pool.outside_part(edit self, step: Step) -> Step? {
+  match (@is_outside(step.from), @is_outside(step.to)) {
+    (false, false) => none
+    (false, true) => Step { ..step, from: @cut(step.from, step.to) }
+    (true, false) => Step { ..step, to: @cut(step.to, step.from) }
+    (true, true) => step
+  }
+}
+
 // Returns a new point that's a fraction of the way along a step.
 pub fn Pool.along(edit self, step: Step, fraction: F64) -> PointId {
   if fraction <= 0.5 {

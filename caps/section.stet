@@ -53,22 +53,11 @@ pub fn Section.find(edit self, crossers: [Crosser], planes: [Plane], edit pool: 
 fn Section.trim(edit self, cap: Int, own: Plane, plane: Plane, edit pool: Pool) {
   @kept.clear()
   for step in @borders[cap] {
-    if inside_part(step, edit pool) is some(part) { @kept.push(part) }
+    if pool.inside_part(step) is some(part) { @kept.push(part) }
   }
 
   @crease.clear()
-  @creaser.along_line(@borders[cap], @cut, own, plane, edit pool, edit @crease)
+  @creaser.find(@borders[cap], @cut, own, plane, edit pool, edit @crease)
   @kept.extend(@crease)
   swap(edit @borders[cap], edit @kept)
-}
-
-fn inside_part(step: Step, edit pool: Pool) -> Step? {
-  part = match (pool.is_outside(step.from), pool.is_outside(step.to)) {
-    (false, false) => step
-    (false, true) => Step { ..step, to: pool.cut(step.from, step.to) }
-    (true, false) => Step { ..step, from: pool.cut(step.to, step.from) }
-    (true, true) => return none
-  }
-
-  if part.from == part.to { none } else { part }
 }

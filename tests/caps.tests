@@ -120,3 +120,20 @@ test "the first w that isn't 1 is refused, after an ordinary clip's refusals" {
   expect clipper.clip_capped(scene.vertices, [0, 1, 99], planes) fails :bad_index(0)
   expect not clipper.clip(scene.vertices, scene.indices, planes).sources.is_empty()
 }
+
+const slanted = Plane.through([1.0, 1.0, 0.9], [-0.1, -0.2, -1.0])
+
+test "a plane that's given twice is capped once, and so is one that nearly matches" {
+  ring = together([cube(0, 2), inside_out(cube(0.5, 1.5))])
+  scale: F32 = each(1, 3, 0.7)
+  again = Plane { x: scale * slanted.x, y: scale * slanted.y, z: -scale, w: scale * slanted.w }
+  caps = closed(ring, [slanted, again], 3.2)
+  expect is_near(caps.sum(area), 3.0 * outward(slanted).length())
+}
+
+test "opposite planes each get the whole cap" {
+  caps = closed(cube(0, 2), [slanted, solids.opposite(slanted)], 0)
+  size = outward(slanted).length()
+  expect_area(caps[0], 4.0 * size, outward(slanted).scale(1.0 / size))
+  expect_area(caps[1], 4.0 * size, outward(slanted).scale(-1.0 / size))
+}

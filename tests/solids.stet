@@ -1,7 +1,8 @@
 // Boxes and other solids whose caps are known, for the tests and the benchmark.
 
 import clipper { Plane, Vertex }
-import ./scenes { Scene }
+import random
+import ./scenes { Scene, any_number, any_planes }
 
 pub type Place = [F32; 3]
 
@@ -97,4 +98,70 @@ pub fn octahedron() -> Scene {
   }
 
   welded(scene)
+}
+
+// Cubes of side 1 in some of a grid's cells. They touch at faces, edges and corners, and the faces
+// that they share may be divided differently.
+fn blocks(edit rng: random.Rng) -> Scene {
+  var scene = empty()
+  for cell in 0..27 {
+    if rng.chance(0.4) { continue }
+    [x, y, z] = [F32(cell % 3 - 1), F32(cell / 3 % 3 - 1), F32(cell / 9 - 1)]
+    for face in 0..6 {
+      var corners = box_face([x - 0.5, y - 0.5, z - 0.5], [x + 0.5, y + 0.5, z + 0.5], face)
+      corners.rotate_left(rng.below(2))
+      add_face(edit scene, corners)
+    }
+  }
+
+  scene
+}
+
+// A plane that may lie along the blocks' faces or edges, or repeat, oppose or nearly match an
+// earlier one.
+fn awkward_plane(edit rng: random.Rng, earlier: [Plane]) -> Plane {
+  if rng.chance(0.4) and rng.choice(earlier) is some(plane) {
+    scale = [F32(1), 1.0, 3.0, 0.7, -1.0][rng.below(5)]
+    wobble = [0.0, 0.0, 1e-7, 1e-6, 1e-4, 0.1][rng.below(6)]
+    moved = [plane.x, plane.y, plane.z, plane.w].map(x => scale * x + any_number(edit rng, wobble))
+    return Plane { x: moved[0], y: moved[1], z: moved[2], w: moved[3] }
+  }
+
+  if rng.chance(0.5) { return any_planes(edit rng, 1)[0] }
+  normal = List.filled_by(3, _ => F32([0, 0, 1, -1][rng.below(4)]))
+  Plane { x: normal[0], y: normal[1], z: normal[2], w: [F32(0), 0.3, 0.5, 1.0, 1.5][rng.below(5)] }
+}
+
+fn turned(x: F32, y: F32, z: F32, angle: F32) -> Place {
+  [x * angle.cos() - y * angle.sin(), z, -x * angle.sin() - y * angle.cos()]
+}
+
+// Turns the mesh and its planes together, so that what lay in a plane only does to within rounding.
+fn turn(edit scene: Scene, angle: F32) {
+  for edit vertex in scene.vertices {
+    [x, y, z, _] = vertex.position
+    vertex.position[..3].copy_from(turned(x, y, z, angle))
+  }
+
+  for edit plane in scene.planes {
+    [x, y, z] = turned(plane.x, plane.y, plane.z, angle)
+    plane = Plane { x, y, z, w: plane.w }
+  }
+}
+
+// Closed solids near the origin, which face outward and don't overlap, and planes through them.
+pub fn any_solids(seed: u64) -> Scene {
+  var rng = random.new(seed)
+  var scene = match rng.below(4) {
+    0 => scenes.torus(edit rng, rng.between(3, 9))
+    1 => together([cube(-1.5, 1.5), inside_out(cube(-1, 1)), cube(-0.5, 0.5)])
+    else => blocks(edit rng)
+  }
+
+  for _ in 0..[1, 2, 2, 3, 4, 6, 12][rng.below(7)] {
+    scene.planes.push(awkward_plane(edit rng, scene.planes))
+  }
+
+  for _ in 0..rng.below(3) { turn(edit scene, any_number(edit rng, 3.0)) }
+  scene
 }
