@@ -8,6 +8,7 @@ import random
 import system
 import ../tests/comparing { exact_difference }
 import ../tests/scenes { Scene }
+import ../tests/solids
 
 data Disagreement { cores: Int, scene: Int, difference: Text }
 
@@ -36,6 +37,13 @@ fn main() {
   all = shared_scenes()
   expected = all.map(scene => clipper.clip(scene.vertices, scene.indices, scene.planes))
 
+  // Its gap gives it open lines, which come from the clip's own edges.
+  var ring = copy all[0]
+  ring.indices.truncate(ring.indices.size - 3000)
+  ring = Scene { ..solids.together([ring, solids.plate(40)]), planes: ring.planes }
+  ring.planes.push(solids.at_most(2, 0.1))
+  expected_capped = clipper.clip_capped(ring.vertices, ring.indices, ring.planes)
+
   // The limit can only be lowered.
   var reused = Clipper<4>.new()
   for limit in [most, 3, 2, 1] {
@@ -45,6 +53,10 @@ fn main() {
       if exact_difference(visible, expected[number]) is some(difference) {
         fail Disagreement { cores: cores.count(), scene: number, difference }
       }
+    }
+
+    if reused.clip_capped(ring.vertices, ring.indices, ring.planes) != expected_capped {
+      fail Disagreement { cores: cores.count(), scene: all.size, difference: "the caps differ" }
     }
   }
 }

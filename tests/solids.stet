@@ -165,3 +165,40 @@ pub fn any_solids(seed: u64) -> Scene {
   for _ in 0..rng.below(3) { turn(edit scene, any_number(edit rng, 3.0)) }
   scene
 }
+
+// A plate of unit squares, 2 thick. It has a hole at each odd x and odd y, `holes` to a side.
+pub fn plate(holes: Size) -> Scene {
+  size = 2 * holes + 1
+  var scene = empty()
+  for x in 0..size {
+    for y in 0..size {
+      if not is_in_plate(x, y, size) { continue }
+      for face, (dx, dy) in [(-1, 0), (0, -1), (0, 0), (1, 0), (0, 1), (0, 0)] {
+        if face % 3 == 2 or not is_in_plate(x + dx, y + dy, size) {
+          add_face(edit scene, box_face([F32(x), F32(y), 0], [F32(x + 1), F32(y + 1), 2], face))
+        }
+      }
+    }
+  }
+
+  welded(scene)
+}
+
+fn is_in_plate(x: Int, y: Int, size: Int) -> Bool {
+  0 <= x < size and 0 <= y < size and (x % 2 == 0 or y % 2 == 0)
+}
+
+// Bars side by side, which run along the x axis or the y axis. Each is longer than the last.
+pub fn bars(count: Size, along: Int) -> Scene {
+  together(List.filled_by(count, bar => {
+    var low = [F32(2 * bar), F32(2 * bar), 0], high = [F32(2 * bar + 1), F32(2 * bar + 1), 2]
+    low[along] = -1.0 - F32(bar)
+    high[along] = F32(2 * count + bar)
+    box(low, high)
+  }))
+}
+
+// Cubes inside each other, which all face outward.
+pub fn nested(count: Size) -> Scene {
+  together(List.filled_by(count, layer => cube(-2.0 - F32(layer), 2.0 + F32(layer))))
+}

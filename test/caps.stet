@@ -1,0 +1,45 @@
+// Caps large cuts in a built program: a plate with 10,000 holes, and shapes that would take far too
+// long if the time grew with the square of the cut's size.
+
+import clipper { Capped, Plane }
+import ../tests/measuring { area, closing_fault, volume }
+import ../tests/scenes { Scene }
+import ../tests/solids { at_most, bars, together }
+
+data Wrong { scene: Text, what: Text }
+
+fn capped(name: Str, scene: Scene, planes: [Plane], limit: Duration) -> Capped<4> {
+  start = Clock.monotonic()
+  made = clipper.clip_capped(scene.vertices, scene.indices, planes)
+  took = Clock.monotonic() - start
+  if took > limit { fail Wrong { scene: name, what: "it took {took}" } }
+  if closing_fault(made) is some(what) { fail Wrong { scene: name, what } }
+  made
+}
+
+fn check(name: Str, what: Str, actual: F64, expected: F64) {
+  if (actual - expected).abs() > 1e-7 * expected {
+    fail Wrong { scene: name, what: "{what} is {actual}, and not {expected}" }
+  }
+}
+
+fn main() {
+  halfway = at_most(2, 1)
+  plate = solids.plate(100)
+  made = capped("plate", plate, [halfway], 1s)
+  check("plate", "the number of triangles", F64(plate.indices.size / 3), 203_212)
+  check("plate", "the number of cut edges", F64(made.visible.cuts[0].size), 81_608)
+  check("plate", "the area", area(made.caps[0]), 30_401)
+  check("plate", "the number of outlines", F64(made.caps[0].outlines.size), 10_001)
+  check("plate", "the volume", volume(made), 30_401)
+
+  // Each of these takes under a second.
+  for along in [0, 1] {
+    side_by_side = capped("bars", bars(40_000, along), [halfway], 10s)
+    check("bars", "the area", area(side_by_side.caps[0]), 4.8e9)
+  }
+
+  grid = capped("crossed bars", together([bars(5000, 0), bars(5000, 1)]), [halfway], 10s)
+  check("crossed bars", "the area", area(grid.caps[0]), 1.5e8)
+  _ = capped("nested cubes", solids.nested(10_000), [halfway, at_most(0, 1), at_most(1, 1)], 10s)
+}
