@@ -137,3 +137,30 @@ test "opposite planes each get the whole cap" {
   expect_area(caps[0], 4.0 * size, outward(slanted).scale(1.0 / size))
   expect_area(caps[1], 4.0 * size, outward(slanted).scale(-1.0 / size))
 }
+
+test "with several planes, a cube with a face missing gets only open lines, in any order" {
+  scene = together([seamed_box([0; 3], [2; 3], without: 3), box([3, 0, 0], [5, 2, 2])])
+  first = each(0, 1)
+  var planes = [at_most(2, 1), at_most(1, 1)]
+  planes.swap(0, first)
+  for number, cap in capped(scene, planes).caps {
+    expect_area(cap, 2, outward(planes[number]))
+    expect cap.positions.all(position => position[0] >= 3)
+    expect cap.open_lines.map(line_length) == [3]
+  }
+}
+
+test "a tube whose ends no plane passes through is capped as a solid is" {
+  tube = seamed_box([0; 3], [2; 3], without: 5)
+  caps = closed(tube, [at_most(2, 1), Plane { x: -1, y: 0, z: -2, w: 3 }], 3.5)
+  expect_area(caps[0], 2, up)
+}
+
+test "a loop that closes is capped, though the mesh has a corner partway along a side" {
+  var scene = seamed_box([0; 3], [2; 3], without: 3)
+  solids.add_face(edit scene, solids.box_face([0, 0, 0], [2, 2, 0.5], 3))
+  solids.add_face(edit scene, solids.box_face([0, 0, 0.5], [2, 2, 2], 3))
+  cap = capped(scene, [at_most(2, 1)]).caps[0]
+  expect_area(cap, 4, up)
+  expect cap.open_lines.is_empty()
+}

@@ -1,12 +1,14 @@
 // The rules for caps in NOTES.md, checked by geometry in F64 on generated solids and planes.
 
-import clipper { Capped, Clipper, Plane }
+import clipper { Capped, Clipper, Plane, Problem, Vertex }
 import random
 import vectors { vec3 }
 import ./comparing { exact_difference }
-import ./measuring { Face, Point, area, area_toward, closing_fault, faces, facing, point }
+import ./measuring {
+  Face, Point, accounts_for_cuts, area, cap_fault, closing_fault, faces, facing, point,
+}
 import ./scenes { Arrangement, Scene, crowded_scene }
-import ./solids { any_solids, inside_out }
+import ./solids { any_solids, together }
 
 // The scenes' coordinates are below 3, where a rounding step is under 3e-7.
 const tolerance = 1e-5
@@ -109,4 +111,89 @@ test "so it is among many planes, where triangles are cut as polygons" (
   made = capped(scene)
   expect closing_fault(made) == none
   _ = expect_covered_once(scene, made, seed)
+}
+
+test "solids that overlap or cross themselves still come back closed" (seed: u64) {
+  var scene = any_solids(seed), rng = random.new(seed)
+  match rng.below(3) {
+    0 => scene = Scene { ..together([scene, any_solids(seed +% 1)]), planes: scene.planes }
+    1 => scene.snap()
+    else => {
+      scene = solids.welded(scene)
+      for edit vertex in scene.vertices {
+        for k in 0..3 { vertex.position[k] = scenes.any_number(edit rng, 1.5) }
+      }
+    }
+  }
+
+  expect closing_fault(capped(scene)) == none
+}
+
+test "so do solids whose numbers are huge, tiny or both" (seed: u64) {
+  var rng = random.new(seed), scene = scenes.torus(edit rng, 3)
+  sizes: [F32; 7] = [0.0, F32.from_bits(1), F32.smallest_normal(), 1e-20, 0.3, 1.0, 1e18]
+  numbers = List.filled_by(3, _ => sizes[rng.below(7)]).flat_map(size => [size, -size].list())
+  for edit vertex in scene.vertices {
+    for k in 0..3 { vertex.position[k] = numbers[rng.below(6)] }
+  }
+
+  for _ in 0..rng.between(1, 5) {
+    given = List.filled_by(4, _ => sizes[rng.below(7)] * F32(2 * rng.below(2) - 1))
+    scene.planes.push(Plane { x: given[0], y: given[1], z: given[2], w: given[3] })
+  }
+
+  expect closing_fault(capped(scene)) == none
+}
+
+test "any input is refused as a clip refuses it, or has the clip's result and sound caps" (
+  positions: [[F32; 3]],
+  corners: [u8],
+  planes: [Plane],
+) {
+  vertices = positions.map(([x, y, z]) => Vertex<0> { position: [x, y, z, 1.0], attributes: [] })
+  indices = corners.map(corner => u32(Int(corner) % max(1, vertices.size)))
+  visible = clipper.clip(vertices, indices, planes) catch problem {
+    expect clipper.clip_capped(vertices, indices, planes) fails Problem(actual)
+      and actual == problem
+    return
+  }
+
+  made = clipper.clip_capped(vertices, indices, planes)
+  expect exact_difference(made.visible, visible) == none
+  expect made.caps.all(cap => cap_fault(cap) is none)
+}
+
+// Knocks out some triangles, which may leave none of the solids closed.
+fn with_gaps(take scene: Scene, seed: u64) -> Scene {
+  var rng = random.new(seed)
+  share = [0.02, 0.3][rng.below(2)]
+  indices =
+    scene.indices.chunks(3).list().filter(_ => not rng.chance(share)).flat_map(it => copy it)
+  Scene { ..scene, indices }
+}
+
+test "with gaps in the mesh, the cuts' edges are all in outlines and open lines" (seed: u64) {
+  var scene = with_gaps(any_solids(seed), seed)
+  made = capped(scene)
+  expect made.caps.all(cap => cap_fault(cap) is none)
+  expect accounts_for_cuts(made)
+}
+
+test "a closed part is capped the same beside a part with gaps" (seed: u64) {
+  scene = any_solids(seed)
+  var sheet = solids.empty()
+  solids.add_face(edit sheet, [[-2.1, -2.0, -1.7], [2.3, -1.9, 0.2], [0.1, 2.2, 1.9]])
+  beside = capped(Scene { ..together([sheet, scene]), planes: scene.planes })
+  expect (beside.caps.sum(area) - capped(scene).caps.sum(area)).abs() < 100.0 * tolerance
+}
+
+test "a clipper gives what a new one would, whatever it clipped before" (seeds: [u64; 3]) {
+  var reused = Clipper<4>.new()
+  for seed in seeds {
+    scene = if seed % 2 == 0 { any_solids(seed) } else { with_gaps(any_solids(seed), seed) }
+    fresh = capped(scene)
+    expect reused.clip_capped(scene.vertices, scene.indices, scene.planes) == fresh
+    expect reused.clip(scene.vertices, scene.indices, scene.planes) == fresh.visible
+    expect reused.clip_capped(scene.vertices, [0, 1], scene.planes) fails :partial_triangle
+  }
 }

@@ -67,11 +67,15 @@ fn bits(position: [F32; 4]) -> [u32; 3] {
   all
 }
 
+// A side and its reverse cancel out.
+fn add_side(edit tally: Map<Side, Int>, from: [F32; 4], to: [F32; 4], count: Int) {
+  tally.get_or_insert((bits(from), bits(to)), 0) += count
+  tally.get_or_insert((bits(to), bits(from)), 0) -= count
+}
+
 fn add_loop(edit tally: Map<Side, Int>, corners: [[F32; 4]], count: Int) {
   for at, corner in corners {
-    (from, to) = (bits(corner), bits(corners[(at + 1) % corners.size]))
-    tally.get_or_insert((from, to), 0) += count
-    tally.get_or_insert((to, from), 0) -= count
+    add_side(edit tally, corner, corners[(at + 1) % corners.size], count)
   }
 }
 
@@ -106,4 +110,22 @@ pub fn closing_fault<n>(capped: Capped<n>) -> Text? {
   var tally = Map<Side, Int>()
   for face in all_faces(capped) { add_loop(edit tally, face, 1) }
   if tally.any((_, count) => count != 0) { "there's a crack" } else { none }
+}
+
+// Whether the outlines and open lines are the cuts' edges the other way, and creases that cancel.
+pub fn accounts_for_cuts<n>(capped: Capped<n>) -> Bool {
+  var tally = Map<Side, Int>()
+  positions = capped.visible.vertices.map(vertex => vertex.position)
+  for edge in capped.visible.cuts.flatten() {
+    add_side(edit tally, positions[Int(edge.from)], positions[Int(edge.to)], 1)
+  }
+
+  for cap in capped.caps {
+    for outline in outlines(cap) { add_loop(edit tally, outline, 1) }
+    for line in cap.open_lines {
+      for at in 1..line.size { add_side(edit tally, line[at - 1], line[at], 1) }
+    }
+  }
+
+  tally.all((_, count) => count == 0)
 }
