@@ -1,7 +1,8 @@
 # Notes
 
 ## Open questions about the spec
-- **What should a heavy tangle of overlapping solids get?** Exact caps for solids that cross each other thousands of times take the square of the cut's size, which the ticket rules out. So such a cap has each outline filled by itself. It's still closed, but a hole in it is covered twice, once each way, even in a solid that overlaps nothing.
+- **What should a heavy tangle of solids get?** Exact caps for outlines that cross or nest thousands of times take the square of the cut's size, which the ticket rules out. So each outline of the tangle is filled by itself. The result is still closed, but a hole in one of those solids is covered twice, once each way. If the rest of the cap is still too tangled, as when a hundred solids nest, that goes for all of its holes. Rounding alone can make a tangle, where hundreds of solids touch along one line and each has its own ends for it.
+- **Should a hole's loop be capped when the loop around it is open?** The ticket says that loops that close are capped, so it is, and its cap faces the other way. Nothing tells it from a solid that's wound the other way.
 
 ## Rules that must always hold
 1. I get all of my mesh that's inside the planes, once, and nothing that's outside them.

@@ -170,6 +170,7 @@ fn add_shortcuts(path: [PointId], view: Projection, pool: Pool, edit crease: Lis
   if path.size <= 2 or has_shortcut(path, view, pool) {
     crease.push(Step { from: path[0], to: path[path.size - 1] })
   } else {
+    // allow(may-not-terminate): each call has about half of the path.
     add_shortcuts(path[..path.size / 2 + 1], view, pool, edit crease)
     add_shortcuts(path[path.size / 2..], view, pool, edit crease)
   }

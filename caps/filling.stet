@@ -20,9 +20,12 @@ import ./tree { Root, Trees }
 const most_for_each_step = 16
 const most_spare = 20_000
 
+// If it does give up, a step that's divided more often than this is part of the tangle.
+const most_divisions = 4
+
 // A step of the border, put from left to right. `rise` is 1 if it runs that way, and -1 if it
-// doesn't, which is how much more winding there is above it than below.
-type Line { segment: Segment, ends: Step, rise: Int }
+// doesn't, which is how much more winding there is above it than below. `step` is its number.
+type Line { segment: Segment, ends: Step, rise: Int, step: Int, divisions: Int = 0 }
 
 // The part of a line that's ahead of `from`, and the gap above it.
 type Strand { line: Int, from: PointId, gap: Gap = Gap.empty() }
@@ -31,6 +34,8 @@ type Strand { line: Int, from: PointId, gap: Gap = Gap.empty() }
 type Meeting { crossing: Crossing, line: Int }
 
 fn is_sooner(a: Meeting, b: Meeting) -> Bool { compare(a.crossing.spot, b.crossing.spot) < 0 }
+
+type Loops = List<List<PointId>>
 
 // Working memory. No call affects a later one.
 pub type Filler {
@@ -48,6 +53,9 @@ pub type Filler {
   arriving: List<Int> = [],
   leaving: List<Strand> = [],
   fronts: Fronts = Fronts.new(),
+
+  // A survey fills nothing, and drops each line once it's found to be in a tangle.
+  is_survey: Bool = false,
 }
 
 pub fn Filler.new() -> Filler { Filler {} }
@@ -60,27 +68,65 @@ pub fn Filler.fill(
   edit pool: Pool,
   edit triangles: List<Triangle>,
 ) {
-  if @sweep(border, plane, most_for_each_step * border.size + most_spare, edit pool) {
-    @fronts.publish(edit triangles)
-    return
+  if @try_fill(border, plane, most_spare, edit pool, edit triangles) { return }
+
+  // Each loop of the tangle is filled by itself, which leaves the same border. The others stay
+  // together if they can, so that their holes stay open.
+  var (tangled, others) = @find_tangle(border, plane, edit pool)
+  if not @try_fill(others.flat_map(around), plane, most_spare, edit pool, edit triangles) {
+    tangled.append(others)
   }
 
-  // The solids overlap heavily. Each loop is filled by itself, which leaves the same border.
-  var tracer = Tracer.new(), steps = copy border
-  tracer.take_loops(edit steps, points => {
-    if @sweep(around(points), plane, most_for_each_step * points.size, edit pool) {
-      @fronts.publish(edit triangles)
-    } else {
-      for last in 2..points.size { triangles.push([points[0], points[last - 1], points[last]]) }
-    }
-  })
+  for points in tangled {
+    if @try_fill(around(points), plane, 0, edit pool, edit triangles) { continue }
+    for last in 2..points.size { triangles.push([points[0], points[last - 1], points[last]]) }
+  }
 }
 
-// Returns false if that would take more than `most` triangles.
-fn Filler.sweep(edit self, border: [Step], plane: Plane, most: Int, edit pool: Pool) -> Bool {
-  @load(border, Projection.fitting(border, plane, pool), pool)
+// Adds nothing, and returns false, if it would take too many triangles.
+fn Filler.try_fill(
+  edit self,
+  border: [Step],
+  plane: Plane,
+  spare: Int,
+  edit pool: Pool,
+  edit triangles: List<Triangle>,
+) -> Bool {
+  most = most_for_each_step * border.size + spare
+  @load(border, plane, pool)
+  @sweep(most, edit pool)
+  if @fronts.triangle_count > most { return false }
+  @fronts.publish(edit triangles)
+  true
+}
+
+// Returns the border's loops that are in a tangle, and the others.
+fn Filler.find_tangle(edit self, border: [Step], plane: Plane, edit pool: Pool) -> (Loops, Loops) {
+  var tracer = Tracer.new(), steps = copy border, loops = Loops()
+  tracer.take_loops(edit steps, points => loops.push(points))
+  owners = List.filled_by(loops.size, number => List.filled(loops[number].size, number)).flatten()
+
+  @load(loops.flat_map(around), plane, pool)
+  @is_survey = true
+  for edit line in @lines { line.rise = 0 }
+  @sweep(Int.max_value(), edit pool)
+
+  var is_tangled = List.filled(loops.size, false), tangled = Loops(), others = Loops()
+  for line in @lines {
+    if line.divisions > most_divisions { is_tangled[owners[line.step]] = true }
+  }
+
+  for number, points in take loops {
+    if is_tangled[number] { tangled.push(points) } else { others.push(points) }
+  }
+
+  (tangled, others)
+}
+
+// Stops early once it has made more than `most` triangles.
+fn Filler.sweep(edit self, most: Int, edit pool: Pool) {
   var next_site = 0, next_line = 0
-  while next_site < @sites.size {
+  while next_site < @sites.size and @fronts.triangle_count <= most {
     var site = copy @sites[next_site]
     if @meetings.peek() is some(meeting) and compare(meeting.crossing.spot, site.spot) < 0 {
       point = pool.along(@lines[meeting.line].ends, meeting.crossing.fraction)
@@ -100,10 +146,7 @@ fn Filler.sweep(edit self, border: [Step], plane: Plane, most: Int, edit pool: P
     }
 
     @pass(site)
-    if @fronts.triangle_count > most { return false }
   }
-
-  true
 }
 
 // A view along the axis that's nearest to a plane's normal.
@@ -132,7 +175,9 @@ fn Projection.coordinate(self, number: F32) -> Coordinate {
   (F64(number) * @scale).to_int(-reach, reach) else panic("a cap is within its border's box")
 }
 
-fn Filler.load(edit self, border: [Step], projection: Projection, pool: Pool) {
+fn Filler.load(edit self, border: [Step], plane: Plane, pool: Pool) {
+  projection = Projection.fitting(border, plane, pool)
+  @is_survey = false
   @meetings.clear()
   @strands.clear()
   @trees.clear()
@@ -148,7 +193,7 @@ fn Filler.load(edit self, border: [Step], projection: Projection, pool: Pool) {
   @sites.dedup_by(site => site.spot.rounded())
 
   @lines.clear()
-  for step in border {
+  for number, step in border {
     from = @site_at(projection.spot(pool.position(step.from)))
     to = @site_at(projection.spot(pool.position(step.to)))
 
@@ -157,8 +202,8 @@ fn Filler.load(edit self, border: [Step], projection: Projection, pool: Pool) {
     if from.point != step.from { @fronts.add_triangle([step.from, to.point, from.point], 1) }
 
     order = compare(from.spot, to.spot)
-    if order < 0 { @lines.push(line_between(from, to, 1)) }
-    if order > 0 { @lines.push(line_between(to, from, -1)) }
+    if order < 0 { @lines.push(line_between(from, to, 1, number)) }
+    if order > 0 { @lines.push(line_between(to, from, -1, number)) }
   }
 
   @lines.sort_with((a, b) => compare(a.segment.start, b.segment.start) < 0)
@@ -168,11 +213,12 @@ fn Filler.site_at(self, spot: Spot) -> Site {
   @sites[@sites.partition_point(site => compare(site.spot, spot) < 0)]
 }
 
-fn line_between(left: Site, right: Site, rise: Int) -> Line {
+fn line_between(left: Site, right: Site, rise: Int, step: Int) -> Line {
   Line {
     segment: Segment { start: left.spot, end: right.spot },
     ends: Step { from: left.point, to: right.point },
     rise,
+    step,
   }
 }
 
@@ -206,11 +252,12 @@ fn Filler.end_gaps(edit self, floor: Gap, site: Site) -> (Gap, Gap) {
     strand = @strands[node]
     if at + 1 < @arriving.size { _ = @fronts.add_above(strand.gap, site) }
 
-    line = @lines[strand.line]
-    if line.ends.to != site.point {
-      @fronts.add_triangle([strand.from, line.ends.to, site.point], line.rise)
-      @leaving.push(Strand { line: strand.line, from: site.point })
-    }
+    edit line = @lines[strand.line]
+    if line.ends.to == site.point { continue }
+    line.divisions += 1
+    if @is_survey and line.divisions > most_divisions { continue }
+    @fronts.add_triangle([strand.from, line.ends.to, site.point], line.rise)
+    @leaving.push(Strand { line: strand.line, from: site.point })
   }
 
   (lower, upper) = match @arriving.last() {

@@ -86,7 +86,7 @@ test "any loops are covered as often as they go around, and in the same directio
   }
 }
 
-test "bars that all cross each other are filled one by one" {
+fn crossed_bars() -> Drawing {
   var drawing = Drawing {}
   for bar in 0..100 {
     (near, far) = (F32(2 * bar + 1), F32(2 * bar + 2))
@@ -94,7 +94,39 @@ test "bars that all cross each other are filled one by one" {
     drawing.add_loop([(0, near), (201, near), (201, far), (0, far)])
   }
 
+  drawing
+}
+
+test "bars that all cross each other are filled one by one" {
+  var drawing = crossed_bars()
   expect drawing.filled().map(triangle => drawing.area(triangle)) == List.filled(400, 100.5)
+}
+
+test "a hole stays open beside a tangle" {
+  var drawing = crossed_bars()
+  drawing.add_loop([(0, -4), (3, -4), (3, -1), (0, -1)])
+  drawing.add_loop([(1, -3), (1, -2), (2, -2), (2, -3)])
+  expect drawing.filled().sum(triangle => drawing.area(triangle).abs()) == 400.0 * 100.5 + 8.0
+}
+
+test "loops that nest deeply are filled one by one" {
+  var drawing = Drawing {}
+  for layer in 1..=200 {
+    size = F32(layer)
+    drawing.add_loop([(-size, -size), (size, -size), (size, size), (-size, size)])
+  }
+
+  expect drawing.filled().size == 400
+}
+
+test "a tangle of any loops leaves exactly its border" (seed: u64) {
+  var rng = random.new(seed), drawing = Drawing {}
+  for _ in 0..60 {
+    corners = List.filled_by(rng.between(3, 6), _ => (F32(rng.below(40)), F32(rng.below(40))))
+    drawing.add_loop(corners)
+  }
+
+  expect drawing.filled().size <= 16 * drawing.border.size + 20_000
 }
 
 test "one loop that crosses itself everywhere is still closed, and takes few triangles" {

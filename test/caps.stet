@@ -33,7 +33,7 @@ fn main() {
   check("plate", "the number of outlines", F64(made.caps[0].outlines.size), 10_001)
   check("plate", "the volume", volume(made), 30_401)
 
-  // Each of these takes under a second.
+  // Each of these takes a second or less.
   for along in [0, 1] {
     side_by_side = capped("bars", bars(40_000, along), [halfway], 10s)
     check("bars", "the area", area(side_by_side.caps[0]), 4.8e9)
