@@ -1,7 +1,7 @@
 // A section viewer in miniature. It slices a colored ring with two planes, and prints what's left
-// as an SVG picture, with the edges along the cuts in white.
+// as an SVG picture, with a cap on each cut and its outlines in white.
 
-import clipper { Plane, Vertex, Visible }
+import clipper { Cap, Capped, Plane, Vertex }
 import markup
 import math { tau }
 
@@ -37,8 +37,8 @@ fn ring_vertex(around: F32, across: F32) -> Colored {
 }
 
 // Looks down at the ring from in front of it.
-fn project(vertex: Colored) -> Spot {
-  [x, y, z, _] = vertex.position
+fn project(position: [F32; 4]) -> Spot {
+  [x, y, z, _] = position
   Spot { x: 400.0 + 240.0 * x, y: 320.0 - 240.0 * (0.6 * y + 0.8 * z), nearness: 0.6 * z - 0.8 * y }
 }
 
@@ -46,13 +46,19 @@ fn points(spots: [Spot]) -> Text {
   spots.map(spot => "{spot.x.to_fixed(1)},{spot.y.to_fixed(1)}").join(" ")
 }
 
-// Pieces keep their facing, so those that wind the other way on the screen are the ring's inner
-// wall, which is drawn dark.
-fn triangle_shape(corners: [Colored]) -> Shape {
-  spots = corners.map(project)
+// Pieces and caps wind as the ring does, so those that wind the other way on the screen are hidden.
+fn faces_us(spots: [Spot]) -> Bool {
   [a, b, c] = spots else panic("a triangle has three corners")
-  faces_us = (b.x - a.x) * (c.y - a.y) < (b.y - a.y) * (c.x - a.x)
-  brightness: F32 = if faces_us { 255.0 } else { 110.0 }
+  (b.x - a.x) * (c.y - a.y) < (b.y - a.y) * (c.x - a.x)
+}
+
+fn nearness(spots: [Spot]) -> F32 { spots.sum(spot => spot.nearness) / F32(spots.size) }
+
+// The back of a triangle is drawn dark, so a gap in the caps would show.
+fn triangle_shape(corners: [Colored]) -> Shape {
+  spots = corners.map(corner => project(corner.position))
+  is_front = faces_us(spots)
+  brightness: F32 = if is_front { 255.0 } else { 110.0 }
   color = List
     .filled_by(3, channel => {
       mean = corners.sum(corner => corner.attributes[channel]) / 3.0
@@ -61,28 +67,30 @@ fn triangle_shape(corners: [Colored]) -> Shape {
     .join("")
 
   Shape {
-    nearness: (a.nearness + b.nearness + c.nearness) / 3.0,
+    nearness: if is_front { nearness(spots) } else { -F32.infinity() },
     svg: "<polygon points='{points(spots)}' fill='#{color}' stroke='#202430' stroke-width='0.4'/>",
   }
 }
 
-// An edge is brought forward a little, so that it's drawn over the piece beside it.
-fn edge_shape(from: Colored, to: Colored) -> Shape {
-  spots = [project(from), project(to)]
-  Shape {
-    nearness: max(spots[0].nearness, spots[1].nearness) + 0.1,
-    svg: "<polyline points='{points(spots)}' stroke='white' stroke-width='3' stroke-linecap='round'/>",
-  }
+// Both planes face us, so nothing is in front of their caps.
+fn cap_picture(cap: Cap, color: Str) -> Html {
+  spots = cap.positions.map(project)
+  triangles = cap.indices.chunks(3).map(corners => points(corners.map(at => spots[Int(at)])))
+  outlines = cap.outlines.map(outline => points((outline + [outline[0]]).map(at => spots[Int(at)])))
+  """
+    <g fill='{color}' stroke='#202430' stroke-width='0.2'>{triangles.map(polygon)}</g>
+    <g fill='none' stroke='white' stroke-width='3' stroke-linejoin='round'>{outlines.map(polyline)}</g>
+    """
 }
 
-fn picture(visible: Visible<3>) -> Html {
+fn polygon(corners: Text) -> Html { "<polygon points='{corners}'/>" }
+fn polyline(corners: Text) -> Html { "<polyline points='{corners}'/>" }
+
+fn picture(capped: Capped<3>) -> Html {
+  visible = capped.visible
   var shapes = List<Shape>()
   for corners in visible.indices.chunks(3) {
     shapes.push(triangle_shape(corners.map(at => visible.vertices[Int(at)])))
-  }
-
-  for edge in visible.cuts.flatten() {
-    shapes.push(edge_shape(visible.vertices[Int(edge.from)], visible.vertices[Int(edge.to)]))
   }
 
   shapes.sort_by(shape => shape.nearness)
@@ -90,6 +98,8 @@ fn picture(visible: Visible<3>) -> Html {
     <svg xmlns='http://www.w3.org/2000/svg' width='800' height='560'>
     <rect width='800' height='560' fill='#14161c'/>
     {shapes.map(shape => shape.svg)}
+    {cap_picture(capped.caps[0], "#d9822b")}
+    {cap_picture(capped.caps[1], "#f2c14e")}
     </svg>
     """
 }
@@ -101,9 +111,10 @@ fn main() {
     Plane.through([0.0, 0.0, 0.5], [-0.4, 0.0, -1.0]),
   ]
 
-  visible = clipper.clip(vertices, indices, planes)
-  Console.print(picture(visible).text())
+  capped = clipper.clip_capped(vertices, indices, planes)
+  Console.print(picture(capped).text())
 
+  visible = capped.visible
   counts = visible.counts
   Log.line(
     "{counts.kept} triangles kept, {counts.discarded} discarded and {counts.crossing} crossing"
@@ -111,4 +122,5 @@ fn main() {
   Log.line(
     "{visible.sources.size} visible triangles, {visible.cuts.sum(cut => cut.size)} new edges"
   )
+  Log.line("{capped.caps.sum(cap => cap.indices.size / 3)} triangles in caps")
 }
