@@ -37,12 +37,12 @@ fn main() {
   all = shared_scenes()
   expected = all.map(scene => clipper.clip(scene.vertices, scene.indices, scene.planes))
 
-  // Its gap gives it open lines, which come from the clip's own edges.
-  var ring = copy all[0]
-  ring.indices.truncate(ring.indices.size - 3000)
-  ring = Scene { ..solids.together([ring, solids.plate(40)]), planes: ring.planes }
-  ring.planes.push(solids.at_most(2, 0.1))
+  // The ring's gap gives it open lines, which come from the clip's own edges.
+  torn = Scene { ..all[0], indices: all[0].indices[3000..] }
+  planes = torn.planes + [solids.at_most(2, 0.1)]
+  ring = Scene { ..solids.together([torn, solids.plate(40)]), planes }
   expected_capped = clipper.clip_capped(ring.vertices, ring.indices, ring.planes)
+  if expected_capped.caps.all(cap => cap.open_lines.is_empty()) { panic("the gap isn't cut") }
 
   // The limit can only be lowered.
   var reused = Clipper<4>.new()
