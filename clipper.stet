@@ -10,7 +10,10 @@ pub module
 
 import ./caps/capper { Capper }
 import ./geometry { max_count }
-import ./promises { are_in_order, is_first_fault, is_good_input, is_in_range, keeps_whole }
+import ./promises {
+  are_in_order, are_ordinary, is_first_capped_fault, is_first_fault, is_good_input, is_in_range,
+  keeps_whole,
+}
 import ./sides { Sides, are_copied }
 import ./work { Work, most_sorted_alone }
 
@@ -97,6 +100,21 @@ pub data Capped<n> { visible: Visible<n> = Visible {}, caps: List<Cap> = [] }
 // Clips a mesh whose every w is 1, and closes it where it's cut.
 pub fn clip_capped<n>(vertices: [Vertex<n>], indices: [u32], planes: [Plane]) -> Capped<n>
     fails Problem {
+  spec sides = Sides.of(vertices, planes)
+
+  // Asking for caps changes nothing else.
+  claim if succeeds { identical(result.visible, clip(vertices, indices, planes)) }
+  claim if succeeds { result.caps.size == planes.size }
+
+  // Bad input is always refused, and a w comes after the faults that `clip` refuses.
+  claim if succeeds {
+    is_good_input(sides, indices, max_count) and are_ordinary(vertices, vertices.size)
+  }
+
+  claim if fails problem {
+    is_first_capped_fault(problem, sides, vertices, indices, max_count)
+  }
+
   var capper = Capper.new(), caps = List<Cap>()
   visible = clip(vertices, indices, planes)
   capper.cap(vertices, indices, planes, visible, edit caps)
@@ -146,7 +164,8 @@ pub fn Clipper.clip(
   visible
 }
 
-// Like the function `clip_capped`, but the result is only lent, until the next call.
+// Like the function `clip_capped`, but the result is only lent, until the next call. proved.stet
+// has its claims.
 pub fn Clipper.clip_capped(
   edit self,
   vertices: [Vertex<n>],

@@ -1,4 +1,4 @@
-// What `clip` is proved to do, in terms of its arguments and its result alone.
+// What a clip is proved to do, in terms of its arguments and its result alone.
 
 import ./clipper { Visible }
 import ./geometry { Edge, Plane, Problem, Vertex }
@@ -127,4 +127,32 @@ pub spec fn is_right<n>(
     and keeps_whole(visible, sides, vertices, indices)
     and are_copied(vertices, sides, visible.vertices, vertices.size)
     and visible.counts.kept == sides.whole(indices).rank(indices.size / 3)
+}
+
+// Whether the first `count` vertices all have a w of 1.
+pub spec fn are_ordinary<n>(vertices: [Vertex<n>], count: Int) -> Bool {
+  every v in 0..min(count, vertices.size) { vertices[v].position[3] == 1.0 }
+}
+
+// Whether `problem` is why a mesh that a clip accepts can't be capped. This doesn't say how many
+// positions a cap that's `too_large` has.
+pub spec fn is_capping_fault<n>(problem: Problem, vertices: [Vertex<n>]) -> Bool {
+  match problem {
+    :bad_w(bad) =>
+      0 <= bad < vertices.size and are_ordinary(vertices, bad) and vertices[bad].position[3] != 1.0
+    :too_large => are_ordinary(vertices, vertices.size)
+    else => false
+  }
+}
+
+// Whether `problem` is the first fault of a capped clip's input.
+pub spec fn is_first_capped_fault<n>(
+  problem: Problem,
+  sides: Sides,
+  vertices: [Vertex<n>],
+  indices: [u32],
+  limit: Int,
+) -> Bool {
+  is_first_fault(problem, sides, indices, limit)
+    or (is_good_input(sides, indices, limit) and is_capping_fault(problem, vertices))
 }

@@ -1,8 +1,8 @@
-// Claims about `Clipper.clip`, which can't have its own since it lends its result.
+// Claims about a `Clipper`'s methods, which can't have their own since they lend their results.
 
-import ./clipper { Clipper, Visible }
+import ./clipper { Capped, Clipper, Visible }
 import ./geometry { Plane, Problem, Vertex, max_count }
-import ./promises { is_first_fault, is_good_input, is_right }
+import ./promises { are_ordinary, is_first_capped_fault, is_first_fault, is_good_input, is_right }
 import ./sides { Sides }
 
 // A clipper keeps all of `clip`'s promises, whatever it clipped before.
@@ -23,4 +23,26 @@ pub fn clip_again(
   claim if fails problem { is_first_fault(problem, sides, indices, max_count) }
 
   reused.clip(vertices, indices, planes)
+}
+
+// It keeps them when it's asked for caps too, and refuses what `clip_capped` does.
+pub fn cap_again(
+  edit reused: Clipper<4>,
+  vertices: [Vertex<4>],
+  indices: [u32],
+  planes: [Plane],
+) -> Capped<4> fails Problem {
+  spec sides = Sides.of(vertices, planes)
+
+  claim if succeeds { is_right(result.visible, sides, vertices, indices) }
+  claim if succeeds { result.caps.size == planes.size }
+  claim if succeeds {
+    is_good_input(sides, indices, max_count) and are_ordinary(vertices, vertices.size)
+  }
+
+  claim if fails problem {
+    is_first_capped_fault(problem, sides, vertices, indices, max_count)
+  }
+
+  reused.clip_capped(vertices, indices, planes)
 }

@@ -2,6 +2,7 @@
 
 import ../clipper { Cap, Visible }
 import ../geometry { Plane, Problem, Vertex, max_count }
+import ../promises { are_ordinary, is_capping_fault }
 import ./crossing { Crossers }
 import ./filling { Filler }
 import ./fronts { Triangle }
@@ -37,6 +38,12 @@ pub fn Capper.cap<n>(
   visible: Visible<n>,
   edit caps: List<Cap>,
 ) fails Problem {
+  claim if succeeds {
+    are_ordinary(vertices, vertices.size) and caps.size == planes.size
+  }
+
+  claim if fails problem { is_capping_fault(problem, vertices) }
+
   if vertices.find_where(vertex => vertex.position[3] != 1.0) is some(bad) { fail :bad_w(bad) }
 
   @pool.clear()
