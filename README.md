@@ -1,5 +1,5 @@
 # clipper
-A Stet package that trims triangle meshes against planes, such as the six around a view or those of a section. It returns the visible mesh, the source of each of its triangles, and the new edges along each cut.
+A Stet package that trims triangle meshes against planes, such as the six around a view or those of a section. It returns the visible mesh, the source of each of its triangles, and the new edges along each cut. It can also close a cut solid with caps and outlines.
 
 Add it to a project with `stet add PATH/TO/THIS/FOLDER geometry/clipper`. Then:
 
@@ -30,7 +30,8 @@ fn main() {
 | Call | What it does |
 |-|-|
 | `clip(vertices, indices, planes)` | Returns the `Visible` part of a mesh. Each three indices name a triangle. |
-| `Clipper<n>.new()`, and its `clip` | The same, but it reuses its memory and lends you the result. Keep one if you clip in every frame. |
+| `clip_capped(vertices, indices, planes)` | Returns that as `visible`, and one of `caps` for each plane. |
+| `Clipper<n>.new()`, and its `clip` and `clip_capped` | The same, but it reuses its memory and lends you the result. Keep one if you clip in every frame. |
 | `view_planes(:zero_to_one)`, or `:minus_one_to_one` | The six planes of a view, for positions in clip space, before they're divided by w. |
 | `Plane.through(point, normal)` | A plane for ordinary positions, whose w is 1. |
 
@@ -43,9 +44,39 @@ Everything is rounded to 32-bit floats, which can show in three ways:
 
 A clip fails with a `Problem` if an index is out of range, the last triangle is incomplete, a plane, a position or the distance between them isn't finite, or there are more than 2^31 vertices or triangles, counting the points that cuts make.
 
-demo/main.stet is a small section viewer, which slices a colored ring and draws it:
+demo/main.stet is a small section viewer, which slices a colored ring and draws it with its caps:
 
     stet build demo/main.stet -o tmp/demo && tmp/demo > tmp/ring.svg
+
+## Caps
+```stet
+capped = clipper.clip_capped(vertices, indices, planes)
+for cap in capped.caps {
+  Console.print("{cap.indices.size / 3} triangles")
+  for outline in cap.outlines { Console.print("{outline.map(at => cap.positions[Int(at)])}") }
+}
+```
+
+A plane's `Cap` covers the part of it that's inside the other planes and had solid just beyond it. Holes stay open, and islands in them are filled.
+
+| Field | What it has |
+|-|-|
+| `positions` | Each of the cap's positions once, as `[x, y, z, 1]`. A cap has no attributes. |
+| `indices` | Three for each triangle. They wind as the mesh does, whichever way that is. |
+| `outlines` | The cap's border, with the creases where caps meet, as loops of indexes. A loop's last point is joined to its first. They run as the cap winds, so a hole's runs the other way. |
+| `open_lines` | What's left of the cut where it doesn't close, as lists of positions in order. They run as outlines do. |
+
+Corners with equal positions count as one, and a mesh is closed if each side is run as often one way as the other. **A closed mesh comes back closed,** with no open lines: each side of a visible triangle or a cap has an opposite with the same two ends. After an ordinary clip's refusals, the first vertex whose w isn't 1 is refused as `bad_w`.
+
+- Any number of planes works, and their order changes only how caps are divided, and rounding. A plane that's given twice is capped once in all.
+- A face that lies in a plane is kept, and is capped from behind if its solid is cut away. A solid that only touches a plane at a point or along a line gets no cap.
+- Solids that touch may have joined or separate outlines. Where solids overlap, their caps do too. If they cross or nest thousands of times, the holes in their caps may be covered as well (NOTES.md has more).
+- A cap may have slivers with no thickness, which close it where outlines touch or cross.
+- The limits on rounding above hold for caps too. A corner where three caps meet has no source triangle, and can be off by about a ten-millionth of the solid's size.
+
+**A gap is never bridged.** One that no plane passes through makes no difference. If a plane does pass through one, even beyond the other planes, then the part with the gap gets no creases. The loops that close in its visible cut are capped, and the rest are open lines. So with several planes, it gets only open lines wherever its cut runs into another plane. A loop that closes is capped even if it's a hole in one that doesn't, and that cap faces the other way.
+
+Closed parts are capped in full, even if they touch open ones. Where more than two triangles share a side, they're told apart by their indices, then by which of them close by themselves, and last by their order. So if a closed part shares several sides with open ones, give it vertices of its own, without seams, or it may be taken for part of them.
 
 ## How it works
 work.stet takes a mesh through these stages:
@@ -56,6 +87,12 @@ work.stet takes a mesh through these stages:
 5. stages/share.stet merges the kept triangles and the pieces, in their sources' order.
 
 A mesh with thousands of vertices or triangles, or hundreds of crossing ones, is shared among the cores by std's parallel loops. The result is the same on any number of them. `STET_CORES` or your program's `cores.at_most` sets a limit. On a machine whose cores are all busy, one can be faster than several.
+
+Caps come afterward, on one core, and caps/capper.stet takes them through these steps:
+1. caps/crossing.stet finds the triangles that a plane passes through, and caps/leaks.stet sets aside the parts with gaps.
+2. caps/shapes.stet cuts those triangles again, with the same rounding, to get each plane's whole cut.
+3. caps/section.stet trims each cap's border by the later planes, and caps/creases.stet closes it again.
+4. caps/filling.stet fills each border in one sweep, with exact arithmetic, and caps/loops.stet joins it into outlines.
 
 ## Speed
 These times are from a shared AMD EPYC with four cores, and vary with its load. AVX-512 makes little difference, since large meshes mostly wait for memory.
@@ -86,6 +123,18 @@ That times `Clipper.clip` on a million triangles with four attributes. The funct
 
 Any number of planes is allowed. A triangle that up to eight of them cross leaves at most 256 pieces, and usually a few. One that more of them cross leaves about one piece for each side of what's visible, in a time that grows with the square of their number: 1,024 planes around a circle leave 1,022 pieces and take 4 ms.
 
+    stet build bench/caps.stet -o tmp/caps && tmp/caps
+
+That times `Clipper.clip_capped`. For a given number of planes, it takes one more pass over the mesh, and about n log n for a cut of n edges. If a part with a gap is joined to others so that the cut alone can't tell them apart, it also sorts all of the mesh's sides. Such meshes and heavy tangles allocate in each frame, as open lines do.
+
+| Mesh | Planes | Cut edges | Without caps | With caps |
+|-|-:|-:|-:|-:|
+| A ring of a million triangles | 1 | 3,380 | 0.9 ms | 5 ms |
+| A plate with 10,000 holes | 1 | 81,608 | 1.7 ms | 60 ms |
+| The same | 6 | 128,000 | 2.0 ms | 110 ms |
+| A ring of 20,000 triangles | 1,024 | 2,448 | 9 ms | 120 ms |
+| 5,000 bars across 5,000 others | 1 | 80,000 | 1.5 ms | 700 ms |
+
 ## What's proved and what's tested
 **Proved of `clip`, and of `Clipper.clip` whatever it clipped before,** for every input. promises.stet and sides.stet have the exact words.
 - It never panics, and always ends. Running out of memory isn't covered, and nor is how long it takes.
@@ -97,6 +146,12 @@ Any number of planes is allowed. A triangle that up to eight of them cross leave
 - The result begins with the given vertices that are inside, in their order.
 
 The proofs are for 3, 4 and 8 attributes, and for 4 with a reused `Clipper`. They take a parallel loop's passes in order, and trust std for its threads. "Inside" means that the distance, rounded as sides.stet says, isn't negative.
+
+**Proved of `clip_capped`,** for the calls that return or are refused:
+- Its `visible` is exactly what `clip` returns, and there's a cap for each plane. For a reused `Clipper`, it's proved that `visible` keeps the promises above about a result, and only tested that it's the same.
+- Bad input is always refused, as is a w that isn't 1. Unless the reason is `too_large`, it's the input's first fault, and a bad w comes last. That good input isn't refused as `too_large` is only tested.
+
+**Nothing is proved of what's in a cap,** or that capping ends and never panics. Those are only tested.
 
 **Proved of the stages:**
 - The box around a small mesh, marking and cutting all put a given vertex on the same side of a plane.
@@ -115,8 +170,11 @@ The proofs are for 3, 4 and 8 attributes, and for 4 with a reused `Clipper`. The
 - Covering, facing and cracks are also tested where polygons meet pieces.
 - With up to 256 planes that close in, turn or repeat, a triangle leaves no more than 256 pieces, and one more for each plane.
 - A blended number stays between its two ends.
-- `too_large` is tested with a lowered limit, and with indexes that start near the real one. No test has a mesh of 2^31 vertices or triangles.
+- Caps, in tests/caps.tests, on solids whose areas, outlines and volumes are known, and in a built program on the plate and on shapes that would take quadratic time.
+- Caps, in tests/closing.tests, on generated solids that touch or have cavities, with planes that lie along their faces, repeat, oppose or nearly match. The result is closed, the outlines are each cap's border, and rays meet a cap just where they pass through the planes in a solid. Closing is also tested on solids that overlap or cross themselves, and on extreme numbers.
+- Meshes with gaps have each cut edge in an outline or an open line. Caps are the same on any number of cores, and from a reused `Clipper`.
+- `too_large` is tested with a lowered limit, and with indexes that start near the real one. No test has a mesh of 2^31 vertices or triangles, or a cap that's too large.
 
-**Checked at run time:** a build still tests many of the package's indexes and sums, though the proof above shows that none of those tests can fail.
+**Checked at run time:** a build still tests many of the package's indexes and sums, though the proof above shows that none of those tests can fail in an ordinary clip.
 
 The lemmas are in flags.stet, stages/rounding.stet, proofs/ and stages/proofs/. `stet doc FILE --code` prints a file without its proofs.
