@@ -145,7 +145,7 @@ That times `Clipper.clip_capped`. For a given number of planes, it takes one mor
 - A triangle that's wholly inside comes back exactly once, with the same bits in each corner, and `counts.kept` is the number of those.
 - The result begins with the given vertices that are inside, in their order.
 
-The proofs are for 3, 4 and 8 attributes, and for 4 with a reused `Clipper`. They take a parallel loop's passes in order, and trust std for its threads. "Inside" means that the distance, rounded as sides.stet says, isn't negative.
+The proofs are for 1, 3, 4 and 16 attributes, and for 4 with a reused `Clipper`. They take a parallel loop's passes in order, and trust std for its threads. "Inside" means that the distance, rounded as sides.stet says, isn't negative.
 
 **Proved of `clip_capped`,** for the calls that return or are refused:
 - Its `visible` is exactly what `clip` returns, and there's a cap for each plane. For a reused `Clipper`, it's proved that `visible` keeps the promises above about a result, and only tested that it's the same.
