@@ -55,7 +55,7 @@ pub fn key(position: Position) -> [u32; 3] {
 }
 
 pub fn distance(position: Position, plane: Plane) -> F32 {
-  claim identical(result, height(position, plane)) by { unfold height(position, plane) }
+  claim identical(result, height(position, plane))
 
   (plane.x * position[0] + plane.y * position[1]) + (plane.z * position[2] + plane.w * position[3])
 }
