@@ -1,8 +1,7 @@
 # Notes
 
 ## Open questions about the spec
-- **What should a heavy tangle of solids get?** Exact caps for outlines that cross or nest thousands of times take the square of the cut's size, which the ticket rules out. So each outline of the tangle is filled by itself. The result is still closed, but a hole in one of those solids is covered twice, once each way. If the rest of the cap is still too tangled, as when a hundred solids nest, that goes for all of its holes. Rounding alone can make a tangle, where hundreds of solids touch along one line and each has its own ends for it.
-- **Should a hole's loop be capped when the loop around it is open?** The ticket says that loops that close are capped, so it is, and its cap faces the other way. Nothing tells it from a solid that's wound the other way.
+- **Should compacting keep a vertex that a cut edge ends at, if no visible triangle uses it?** The ticket leaves out every vertex that no triangle uses, but then that edge would have no end, which breaks rule 5. So it's kept. That happens where a triangle touches a plane from outside along a side, and where a later plane trims an edge, which gets its own copy of the new point. Moving the edge to a triangle's copy would merge equal vertices.
 
 ## Rules that must always hold
 1. I get all of my mesh that's inside the planes, once, and nothing that's outside them.
@@ -19,14 +18,16 @@
 12. Asking for caps never changes the visible mesh, its sources or its cut edges.
 13. A gap in my mesh is never bridged by a guess.
 14. The time that caps take doesn't grow with the square of the cut's size.
+15. After compacting, every visible triangle has the same three corners, bit for bit and in the same order, and the same source.
+16. Compacting twice gives what compacting once does.
 
-The rules about coverage hold to within the rounding that README.md gives, which stays at 32 bits.
+The rules about coverage hold to within the rounding that README.md gives, which stays at 32 bits. Rule 11 also gives way to README.md's limits on heavy tangles and on holes in open loops, which the owner has accepted.
 
 ## Other rules that a user would notice
 - A triangle that lies in a plane is kept. One that only touches a plane from outside leaves no piece.
 - If a triangle touches a plane from outside along a whole side, that side is one of the cut's edges, with that triangle as its source. Otherwise a section along the mesh's own edges would have gaps.
 - The edges of a cut are trimmed by the other planes, and run the way the visible piece beside them winds.
-- Every given vertex that's inside is returned, even if no visible triangle uses it. Every given position is checked, too.
+- A clip returns every given vertex that's inside, even if no visible triangle uses it, until its result is compacted. Every given position is checked, too.
 - Attributes aren't checked. An infinite or NaN one is copied as it is, and spoils only that attribute of the points that are blended from it.
 - Triangles with no area aren't filtered out. Slivers thinner than rounding stay, in caps too, whatever their measured normal.
 - Neighbors keep their own copies of a new point, with the same bits.
@@ -42,3 +43,6 @@ The rules about coverage hold to within the rounding that README.md gives, which
 - If a plane is given again, or its exact opposite is, the first entry keeps its whole cap. A repeat gets only slivers, and an opposite gets the cap that faces the other way.
 - An outline never passes through a point twice. Where a cap's border touches itself, it's divided into separate outlines.
 - A cap may have points that aren't on its outlines, where solids overlap or rounding makes its border cross itself.
+- In a heavy tangle of solids, each outline is filled by itself, since exact caps would take the square of the cut's size. The result is still closed, but a hole in one of those solids is covered twice, once each way. If the rest of the cap is still too tangled, as when a hundred solids nest, that goes for all of its holes. Rounding alone can make a tangle, where hundreds of solids touch along one line and each has its own ends for it.
+- Compacting counts a triangle with no area as using its corners.
+- If a result has been edited to name several vertices that aren't there, compacting reports the first in its indices, and then the first in its cuts.
