@@ -2,13 +2,15 @@
 //
 //     visible = clipper.clip(vertices, indices, clipper.view_planes(:zero_to_one))
 //
-// `clip_capped` also closes a solid where it's cut.
+// `clip_capped` also closes a solid where it's cut, and `Visible.compact` leaves out the vertices
+// that nothing draws.
 //
 // To clip many meshes, or one in every frame, keep a `Clipper`, which reuses its memory.
 
 pub module
 
 import ./caps/capper { Capper }
+import ./compacting
 import ./geometry { max_count }
 import ./promises {
   are_in_order, are_ordinary, is_first_capped_fault, is_first_fault, is_good_input, is_in_range,
@@ -22,6 +24,7 @@ pub type Plane = geometry.Plane
 pub type DepthRange = geometry.DepthRange
 pub type Edge = geometry.Edge
 pub type Problem = geometry.Problem
+pub type MissingVertex = geometry.MissingVertex
 
 // Returns the left, right, bottom, top, near and far planes of a view, for positions in clip space.
 pub fn view_planes(depth: DepthRange) -> [Plane; 6] { geometry.view_planes(depth) }
@@ -77,6 +80,10 @@ pub fn clip<n>(vertices: [Vertex<n>], indices: [u32], planes: [Plane]) -> Visibl
   work.clip(vertices, indices, planes, edit visible)
   visible
 }
+
+// Leaves out the vertices that no triangle or cut edge uses, and renumbers the indices and the
+// edges' ends to match. The other vertices keep their order, and equal ones aren't merged.
+pub fn Visible.compact(edit self) fails MissingVertex { compacting.compact(edit self) }
 
 // What closes a solid where one plane cuts it. A position is `[x, y, z, 1]`.
 pub data Cap {

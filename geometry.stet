@@ -79,3 +79,11 @@ Problem is Shown {
     }
   }
 }
+
+// Why a result can't be compacted: one of its triangles or edges names a vertex that isn't there.
+// That's never so of a result as a clip returned it.
+pub data MissingVertex { index: u32 }
+
+MissingVertex is Shown {
+  fn text(self) -> Text { "the result names vertex {@index}, which isn't there" }
+}
