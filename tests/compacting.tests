@@ -1,9 +1,11 @@
 // Compacting a result.
 
 import clipper { Clipper, Counts, Edge, MissingVertex, Plane, Vertex, Visible }
+import random
 import ./comparing { difference, exact_difference, spelled_out }
-import ./measuring { area, closing_fault, loop_length, outlines }
-import ./scenes { Scene }
+import ./measuring { accounts_for_cuts, area, closing_fault, loop_length, outlines }
+import ./plain
+import ./scenes { Arrangement, Scene }
 import ./solids { at_least, at_most, box, cube, seamed_box, together }
 
 // Its attributes tell where it is, and new points' do too.
@@ -152,3 +154,45 @@ test "a result that's been edited to name a missing vertex is refused, and left 
 }
 
 expect "{MissingVertex { index: 6 }}" == "the result names vertex 6, which isn't there"
+
+fn expect_compacts(edit reused: Clipper<4>, scene: Scene) {
+  before = clipped(scene)
+  edit visible = reused.clip(scene.vertices, scene.indices, scene.planes)
+  expect exact_difference(visible, before) == none
+
+  visible.compact()
+  expect exact_difference(visible, plain.compacted(before)) == none
+  expect difference(spelled_out(visible), spelled_out(before)) == none
+  expect exact_difference(compacted(visible), visible) == none
+}
+
+// Drops some triangles, and gives some vertices attributes that only their bits tell apart.
+fn thinned(seed: u64, take whole: Scene) -> Scene {
+  var rng = random.new(seed), scene = whole
+  share = rng.float()
+  scene.indices =
+    scene.indices.chunks(3).list().filter(_ => rng.chance(share)).flat_map(it => copy it)
+  for edit corner in scene.vertices {
+    if rng.chance(0.1) {
+      corner.attributes = [-0.0, F32.from_bits(0x7fc0_0123), 0.0, 1.0]
+    }
+  }
+
+  scene
+}
+
+test "parts of random scenes are compacted as the plain version does it, and draw the same" (
+  seed: u64,
+  arrangement: Arrangement,
+) {
+  var reused = Clipper<4>.new()
+  expect_compacts(edit reused, thinned(seed, scenes.any_scene(seed)))
+  expect_compacts(edit reused, thinned(seed, scenes.crowded_scene(seed, arrangement)))
+}
+
+test "a capped solid is still closed, and its caps still meet its cuts" (seed: u64) {
+  scene = solids.any_solids(seed)
+  var capped = clipper.clip_capped(scene.vertices, scene.indices, scene.planes)
+  capped.visible.compact()
+  expect closing_fault(capped) == none and accounts_for_cuts(capped)
+}

@@ -2,7 +2,8 @@
 // one plane at a time, and has no queues, tables or shortcuts. It shares only types with the
 // package. Keep it that way, so that one slip can't change both.
 
-import ../geometry { Plane, Problem, Vertex }
+import ../clipper { Visible }
+import ../geometry { Edge, Plane, Problem, Vertex }
 
 pub data Piece<n> { corners: [Vertex<n>; 3], source: Int }
 pub data Segment<n> { from: Vertex<n>, to: Vertex<n>, source: Int }
@@ -175,3 +176,21 @@ fn meet<n>(inside: Point<n>, outside: Point<n>, plane: Int) -> Point<n> {
 fn move_toward(edit numbers: [F32], targets: [F32], t: F32) {
   for k in 0..numbers.size { numbers[k] += t * targets[k] - t * numbers[k] }
 }
+
+// Lists the indexes that are used, and looks each one up in that list.
+pub fn compacted<n>(visible: Visible<n>) -> Visible<n> {
+  ends = visible.cuts.flatten().flat_map(edge => [edge.from, edge.to].list())
+  kept = Set.of(visible.indices + ends).keys().sorted()
+  Visible {
+    ..visible,
+    vertices: kept.map(index => visible.vertices[Int(index)]),
+    indices: visible.indices.map(index => place_in(kept, index)),
+    cuts: visible.cuts.map(cut => cut.map(edge => Edge {
+      ..edge,
+      from: place_in(kept, edge.from),
+      to: place_in(kept, edge.to),
+    })),
+  }
+}
+
+fn place_in(kept: [u32], index: u32) -> u32 { u32(kept.partition_point(other => other < index)) }
