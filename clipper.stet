@@ -14,7 +14,7 @@ import ./compacting
 import ./geometry { max_count }
 import ./promises {
   are_in_order, are_ordinary, is_first_capped_fault, is_first_fault, is_good_input, is_in_range,
-  keeps_whole,
+  keeps_whole, draws_the_same, has_its_vertices, is_compacted, is_all_drawn, names,
 }
 import ./sides { Sides, are_copied }
 import ./work { Work, most_sorted_alone }
@@ -83,7 +83,29 @@ pub fn clip<n>(vertices: [Vertex<n>], indices: [u32], planes: [Plane]) -> Visibl
 
 // Leaves out the vertices that no triangle or cut edge uses, and renumbers the indices and the
 // edges' ends to match. The other vertices keep their order, and equal ones aren't merged.
-pub fn Visible.compact(edit self) fails MissingVertex { compacting.compact(edit self) }
+pub fn Visible.compact(edit self) fails MissingVertex {
+  claim never panics
+  claim terminates
+
+  // Only a result that names a missing vertex is refused, and it's left as it was.
+  claim succeeds == has_its_vertices(old self)
+  claim if fails problem {
+    identical(self, old self) and problem.index >= @vertices.size and names(self, problem.index)
+  }
+
+  claim if succeeds { is_compacted(self, old self) }
+
+  // No triangle or edge is lost, moved or recolored.
+  claim if succeeds { draws_the_same(self, old self) }
+
+  // Nothing is left to leave out, and a result with nothing to leave out is unchanged.
+  claim if succeeds { is_all_drawn(self) }
+  claim if is_all_drawn(old self) { identical(self, old self) }
+
+  compacting.compact(edit self)
+  proof compacting.leaves_all_drawn(self, old self)
+  proof compacting.all_drawn_is_unchanged(self, old self)
+}
 
 // What closes a solid where one plane cuts it. A position is `[x, y, z, 1]`.
 pub data Cap {

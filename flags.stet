@@ -173,3 +173,10 @@ pub proof fn all_flags_keep_their_places(flags: Flags, count: Int) {
 
   if count > 0 { all_flags_keep_their_places(flags, count - 1) }
 }
+
+// The place of the flag that has this rank, if it's before `end`.
+pub spec fn flag_of_rank(flags: Flags, rank: Int, end: Int) -> Int {
+  claim if 0 <= rank < flags.rank(end) { flags.has(result) and flags.rank(result) == rank }
+
+  if end <= 0 or flags.rank(end - 1) <= rank { end - 1 } else { flag_of_rank(flags, rank, end - 1) }
+}

@@ -1,8 +1,9 @@
-// What a clip is proved to do, in terms of its arguments and its result alone.
+// What clipping and compacting are proved to do, in terms of their arguments and results alone.
 
 import ./clipper { Visible }
+import ./flags { Flags }
 import ./geometry { Edge, Plane, Problem, Vertex }
-import ./sides { Sides, all_finite, are_copied }
+import ./sides { Sides, all_finite, are_copied, has_item }
 
 // Whether the input has none of the faults that `Problem` lists.
 pub spec fn is_good_input(sides: Sides, indices: [u32], limit: Int) -> Bool {
@@ -155,4 +156,89 @@ pub spec fn is_first_capped_fault<n>(
 ) -> Bool {
   is_first_fault(problem, sides, indices, limit)
     or (is_good_input(sides, indices, limit) and is_capping_fault(problem, vertices))
+}
+
+// Whether a triangle or a cut edge has this index.
+pub spec fn names<n>(visible: Visible<n>, index: Int) -> Bool {
+  (any i in 0..visible.indices.size { visible.indices[i] == index })
+    or any p in 0..visible.cuts.size { is_an_end(visible.cuts[p], index) }
+}
+
+spec fn is_an_end(cut: [Edge], index: Int) -> Bool {
+  any i in 0..cut.size { cut[i].from == index or cut[i].to == index }
+}
+
+// Whether every index and edge names a vertex that's there.
+pub spec fn has_its_vertices<n>(visible: Visible<n>) -> Bool {
+  (every i in 0..visible.indices.size { visible.indices[i] < visible.vertices.size })
+    and every p in 0..visible.cuts.size {
+      every i in 0..visible.cuts[p].size {
+        visible.cuts[p][i].from < visible.vertices.size
+          and visible.cuts[p][i].to < visible.vertices.size
+      }
+    }
+}
+
+pub spec fn is_all_drawn<n>(visible: Visible<n>) -> Bool {
+  every v in 0..visible.vertices.size { names(visible, v) }
+}
+
+// A flag for each vertex that a triangle or a cut edge uses.
+pub spec fn drawn<n>(visible: Visible<n>) -> Flags {
+  opaque
+
+  claim result.items.size == visible.vertices.size
+  claim every v in 0..visible.vertices.size { result.items[v] == names(visible, v) }
+
+  Flags { items: range_list(0, visible.vertices.size).map(v => names(visible, v)) }
+}
+
+// Whether `after` is the flagged vertices of `before`, in their order, and no others.
+pub spec fn are_picked<n>(after: [Vertex<n>], before: [Vertex<n>], kept: Flags) -> Bool {
+  after.size == kept.rank(before.size) and every v in 0..before.size {
+    if kept.has(v) { has_item(after, kept.rank(v), before[v]) }
+  }
+}
+
+pub spec fn is_renumbered(after: [Edge], before: [Edge], kept: Flags) -> Bool {
+  after.size == before.size and every i in 0..before.size {
+    after[i].from == kept.rank(before[i].from)
+      and after[i].to == kept.rank(before[i].to)
+      and after[i].source == before[i].source
+  }
+}
+
+// Whether `after` is `before` with just the vertices that are drawn.
+pub spec fn is_compacted<n>(after: Visible<n>, before: Visible<n>) -> Bool {
+  kept = drawn(before)
+  are_picked(after.vertices, before.vertices, kept)
+    and after.indices.size == before.indices.size
+    and (every i in 0..before.indices.size { after.indices[i] == kept.rank(before.indices[i]) })
+    and after.cuts.size == before.cuts.size
+    and (every p in 0..before.cuts.size { is_renumbered(after.cuts[p], before.cuts[p], kept) })
+    and after.sources == before.sources
+    and after.counts == before.counts
+}
+
+// Whether each triangle and each edge has the same source, and the same bits in each corner or end.
+pub spec fn draws_the_same<n>(after: Visible<n>, before: Visible<n>) -> Bool {
+  after.sources == before.sources
+    and after.indices.size == before.indices.size
+    and (every i in 0..before.indices.size {
+      is_same_vertex(after.vertices, after.indices[i], before.vertices, before.indices[i])
+    })
+    and after.cuts.size == before.cuts.size
+    and every p in 0..before.cuts.size {
+      after.cuts[p].size == before.cuts[p].size and every i in 0..before.cuts[p].size {
+        edge = after.cuts[p][i]
+        was = before.cuts[p][i]
+        edge.source == was.source
+          and is_same_vertex(after.vertices, edge.from, before.vertices, was.from)
+          and is_same_vertex(after.vertices, edge.to, before.vertices, was.to)
+      }
+    }
+}
+
+spec fn is_same_vertex<n>(after: [Vertex<n>], at: u32, before: [Vertex<n>], was_at: u32) -> Bool {
+  was_at < before.size and has_item(after, at, before[Int(was_at)])
 }

@@ -1,8 +1,11 @@
-// Claims about a `Clipper`'s methods, which can't have their own since they lend their results.
+// Claims about several calls, and about a `Clipper`'s methods, which can't have their own since
+// they lend their results.
 
 import ./clipper { Capped, Clipper, Visible }
-import ./geometry { Plane, Problem, Vertex, max_count }
-import ./promises { are_ordinary, is_first_capped_fault, is_first_fault, is_good_input, is_right }
+import ./geometry { MissingVertex, Plane, Problem, Vertex, max_count }
+import ./promises {
+  are_ordinary, has_its_vertices, is_first_capped_fault, is_first_fault, is_good_input, is_right,
+}
 import ./sides { Sides }
 
 // A clipper keeps all of `clip`'s promises, whatever it clipped before.
@@ -45,4 +48,25 @@ pub fn cap_again(
   }
 
   reused.clip_capped(vertices, indices, planes)
+}
+
+// What a clip returns can always be compacted.
+pub fn clip_and_compact(vertices: [Vertex<4>], indices: [u32], planes: [Plane]) -> Bool
+    fails Problem {
+  claim if succeeds { result }
+
+  var visible = clipper.clip(vertices, indices, planes)
+  visible.compact() catch _ { return false }
+  true
+}
+
+// Compacting twice gives what compacting once does.
+pub fn compact_twice(edit visible: Visible<4>) -> ProofOnly<Bool> fails MissingVertex {
+  claim if succeeds { result }
+  claim succeeds == has_its_vertices(old visible)
+
+  visible.compact()
+  spec once = visible
+  visible.compact()
+  proof_only(identical(visible, once))
 }
