@@ -121,12 +121,7 @@ fn renumber_cuts(edit cuts: [List<Edge>], places: [u32], kept: ProofOnly<Flags>)
   claim never panics
   claim every p in 0..cuts.size { is_renumbered(cuts[p], (old cuts)[p], kept) }
 
-  for plane, edit cut in cuts {
-    invariant every p in 0..plane { is_renumbered(cuts[p], (old cuts)[p], kept) }
-    invariant every p in plane..cuts.size { identical(cuts[p], (old cuts)[p]) }
-
-    renumber_cut(edit cut, places, kept)
-  }
+  for edit cut in cuts { renumber_cut(edit cut, places, kept) }
 }
 
 inline fn renumber_cut(edit cut: [Edge], places: [u32], kept: ProofOnly<Flags>) {
