@@ -32,6 +32,7 @@ fn main() {
 | `clip(vertices, indices, planes)` | Returns the `Visible` part of a mesh. Each three indices name a triangle. |
 | `clip_capped(vertices, indices, planes)` | Returns that as `visible`, and one of `caps` for each plane. |
 | `Clipper<n>.new()`, and its `clip` and `clip_capped` | The same, but it reuses its memory and lends you the result. Keep one if you clip in every frame. |
+| `visible.compact()` | Leaves out the vertices of a result that nothing draws. |
 | `view_planes(:zero_to_one)`, or `:minus_one_to_one` | The six planes of a view, for positions in clip space, before they're divided by w. |
 | `Plane.through(point, normal)` | A plane for ordinary positions, whose w is 1. |
 
@@ -77,6 +78,29 @@ Corners with equal positions count as one, and a mesh is closed if each side is 
 **A gap is never bridged.** One that no plane passes through makes no difference. If a plane does pass through one, even beyond the other planes, then the part with the gap gets no creases. The loops that close in its visible cut are capped, and the rest are open lines. So with several planes, it gets only open lines wherever its cut runs into another plane. A loop that closes is capped even if it's a hole in one that doesn't, and that cap faces the other way.
 
 Closed parts are capped in full, even if they touch open ones. Where more than two triangles share a side, they're told apart by their indices, then by which of them close by themselves, and last by their order. So if a closed part shares several sides with open ones, give it vertices of its own, without seams, or it may be taken for part of them.
+
+## Compacting
+A clip returns every given vertex that's inside, whether or not a visible triangle uses it. If a thousand cubes share one list of vertices, one cut cube comes back with 4,016. Compacting leaves the 20 that it needs.
+
+```stet
+var visible = clipper.clip(vertices, indices, planes)
+visible.compact()
+
+var capped = clipper.clip_capped(vertices, indices, planes)
+capped.visible.compact()
+
+// With `edit`, a lent result is compacted where it is. That doesn't affect the next clip.
+var reused = clipper.Clipper<3>.new()
+edit lent = reused.clip(vertices, indices, planes)
+lent.compact()
+```
+
+The vertices that are left keep their order and their bits, and equal ones aren't merged. The indices and the ends of the cut edges are renumbered to match. The triangles' order, their sources, the counts and any caps stay as they were.
+
+- **A vertex that a cut edge ends at is kept, even if no triangle uses it,** so outlines stay whole. That can happen where a triangle touches a plane from outside along a side, and where one cut runs into another.
+- It takes time in proportion to the result's size, on one core: about 2 microseconds for that cube, and 5 ms for 1.7 million vertices.
+- It works in place, and the list of vertices keeps its room. Each call allocates four bytes for each vertex until it returns, even for a `Clipper`'s result.
+- If you've edited a result so that it names a vertex that isn't there, it fails with `MissingVertex`, and changes nothing.
 
 ## How it works
 work.stet takes a mesh through these stages:
@@ -153,6 +177,13 @@ The proofs are for 1, 3, 4 and 16 attributes, and for 4 with a reused `Clipper`.
 
 **Nothing is proved of what's in a cap,** or that capping ends and never panics. Those are only tested.
 
+**Proved of `compact`,** for any `Visible` with 4 attributes:
+- It never panics, and always ends. Running out of memory isn't covered, and nor is how long it takes.
+- It refuses just the results that name a missing vertex, and leaves them as they were. It never refuses what a clip returned.
+- The vertices that are left are exactly those that a triangle or a cut edge uses, in their order, with none merged.
+- Every triangle and edge keeps its place, its source, and the bits of each corner or end, in order. The counts don't change.
+- A result with nothing to leave out is unchanged, and compacting twice gives what compacting once does.
+
 **Proved of the stages:**
 - The box around a small mesh, marking and cutting all put a given vertex on the same side of a plane.
 - Sorting discards a triangle only if its three corners are outside the same plane.
@@ -173,6 +204,7 @@ The proofs are for 1, 3, 4 and 16 attributes, and for 4 with a reused `Clipper`.
 - Caps, in tests/caps.tests, on solids whose areas, outlines and volumes are known, and in a built program on the plate and on shapes that would take quadratic time.
 - Caps, in tests/closing.tests, on generated solids that touch or have cavities, with planes that lie along their faces, repeat, oppose or nearly match. The result is closed, the outlines are each cap's border, and rays meet a cap just where they pass through the planes in a solid. Closing is also tested on solids that overlap or cross themselves, and on extreme numbers.
 - Meshes with gaps have each cut edge in an outline or an open line. Caps are the same on any number of cores, and from a reused `Clipper`.
+- Compacting matches a plain version bit for bit, on parts of the random scenes and on up to a million triangles. Capped solids are still closed afterward, and a `Clipper`'s next result is the same as a new one's.
 - `too_large` is tested with a lowered limit, and with indexes that start near the real one. No test has a mesh of 2^31 vertices or triangles, or a cap that's too large.
 
 **Checked at run time:** a build still tests many of the package's indexes and sums, though the proof above shows that none of those tests can fail in an ordinary clip.

@@ -32,7 +32,8 @@ pub fn view_planes(depth: DepthRange) -> [Plane; 6] { geometry.view_planes(depth
 // The part of a mesh that's inside every plane.
 pub data Visible<n> {
   // The given vertices that are inside, in their order, and then the new points. Each piece gets
-  // its own new points, so match those by position and not by index.
+  // its own new points, so match those by position and not by index. `compact` leaves out any that
+  // nothing draws.
   vertices: List<Vertex<n>> = [],
 
   // Three for each visible triangle. Triangles are in their sources' order.
