@@ -160,38 +160,45 @@ That times `Clipper.clip_capped`. For a given number of planes, it takes one mor
 | 5,000 bars across 5,000 others | 1 | 80,000 | 1.5 ms | 700 ms |
 
 ## What's proved and what's tested
-**Proved of `clip`, and of `Clipper.clip` whatever it clipped before,** for every input. promises.stet and sides.stet have the exact words.
-- It never panics, and always ends. Running out of memory isn't covered, and nor is how long it takes.
+The proofs cover refusing bad input, the triangles that are wholly inside, and compacting. **What's left of a triangle that's cut, and what's in a cap, are only tested.**
+
+They're for vertices with 1, 3, 4 or 16 attributes, and just 4 for a reused `Clipper` and for `compact`. None covers time or running out of memory. They trust Stet's standard library to give the same result on several cores as on one. "Inside" goes by a vertex's distance from each plane, rounded to 32 bits. promises.stet and sides.stet have the exact words.
+
+**Proved of `clip`, and of `Clipper.clip` whatever it clipped before:**
+- It never panics, and always ends.
 - Bad input is always refused. Unless the reason is `too_large`, it's the input's first fault.
-- A mesh of an allowed size is only refused as `too_large` if its planes and positions are good, and some triangle isn't wholly inside. That it then really has too many points, and not a bad index or no fault at all, is only tested.
-- Every index and edge names a vertex of the result, every source is a given triangle, there are three indices for each source, and there's a cut for each plane.
-- The sources are in order.
+- Good input is only ever refused as `too_large`, and never if all its triangles are wholly inside. That `too_large` then really means too many points is only tested.
 - A triangle that's wholly inside comes back exactly once, with the same bits in each corner, and `counts.kept` is the number of those.
 - The result begins with the given vertices that are inside, in their order.
+- Every index and edge names a vertex of the result, and every source names a given triangle.
+- There are three indices for each source, the sources are in order, and there's a list of edges for each plane.
 
-The proofs are for 1, 3, 4 and 16 attributes, and for 4 with a reused `Clipper`. They take a parallel loop's passes in order, and trust std for its threads. "Inside" means that the distance, rounded as sides.stet says, isn't negative.
+**Proved of `clip_capped`:**
+- Its `visible` is exactly what `clip` returns, and there's a cap for each plane. With a reused `Clipper`, it's proved that `visible` keeps the promises above, and only tested that it equals `clip`'s.
+- Bad input is always refused, as is a w that isn't 1. Unless the reason is `too_large`, it's the input's first fault, and a bad w comes last.
 
-**Proved of `clip_capped`,** for the calls that return or are refused:
-- Its `visible` is exactly what `clip` returns, and there's a cap for each plane. For a reused `Clipper`, it's proved that `visible` keeps the promises above about a result, and only tested that it's the same.
-- Bad input is always refused, as is a w that isn't 1. Unless the reason is `too_large`, it's the input's first fault, and a bad w comes last. That good input isn't refused as `too_large` is only tested.
+That it always ends, never panics and accepts good input is only tested.
 
-**Nothing is proved of what's in a cap,** or that capping ends and never panics. Those are only tested.
-
-**Proved of `compact`,** for any `Visible` with 4 attributes:
-- It never panics, and always ends. Running out of memory isn't covered, and nor is how long it takes.
+**Proved of `compact`,** even for a result that you've edited:
+- It never panics, and always ends.
 - It refuses just the results that name a missing vertex, and leaves them as they were. It never refuses what a clip returned.
 - The vertices that are left are exactly those that a triangle or a cut edge uses, in their order, with none merged.
 - Every triangle and edge keeps its place, its source, and the bits of each corner or end, in order. The counts don't change.
 - A result with nothing to leave out is unchanged, and compacting twice gives what compacting once does.
 
-**Proved of the stages:**
-- The box around a small mesh, marking and cutting all put a given vertex on the same side of a plane.
+**Proved of single steps within a clip,** but not of its result:
+- Every step agrees on which side of a plane a given vertex is.
 - Sorting discards a triangle only if its three corners are outside the same plane.
-- The shuffle that's chosen is a rotation that brings the lone corner to the front. What a cut leaves of a piece has its corners in order around that piece's outline, so it isn't turned over. The same goes for what a plane leaves of a polygon, and for the pieces that it's divided into. That's about which points are joined, and not their rounded positions.
-- When cutting ends, no piece that's left has a corner whose distance, measured or blended, was found to be outside a plane.
-- A blend of two finite distances on one side of a plane, from the nearer end, is on that side too.
+- Each cut keeps the corners in their order around the piece that it cuts. Handing a triangle to the cuts, and copying its pieces to the result, are only tested.
+- If both ends of an edge are on one side of a plane, a new point between them counts as on that side too.
+- When cutting ends, no corner that's left counts as outside a plane. A new point is judged by its edge's ends, and not by its own position.
 
-**The proofs stop at what a cut leaves.** They'd still hold if a crossing triangle lost its pieces or its edges, had far too many, or had a new point in the wrong place. So covering what's inside and nothing outside, having no cracks, the cuts' edges, the number of pieces, the other two counts and matching the plain version are only tested. So are `Plane.through` and `view_planes`.
+**So these rules are only tested:**
+- The pieces cover what's inside, and nothing outside, with no cracks.
+- Each piece keeps its source's facing, and has the right source number.
+- New points have the right positions and attributes, and the cuts have the right edges.
+- The pieces match the plain version's, and there aren't too many.
+- `counts.discarded`, `counts.crossing`, `Plane.through` and `view_planes` are right.
 
 **Tested:**
 - The pieces, their source numbers and the edges match the plain version in tests/plain.stet bit for bit, on random scenes, on meshes that touch a plane to within rounding, on every way that three corners can lie against two planes, on extreme numbers, and, with threads, on a million triangles and on three frames of the viewer's scene.
