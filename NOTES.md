@@ -1,7 +1,7 @@
 # Notes
 
 ## Open questions about the spec
-- **Should compacting keep a vertex that a cut edge ends at, if no visible triangle uses it?** The ticket leaves out every vertex that no triangle uses, but then that edge would have no end, which breaks rule 5. So it's kept. That happens where a triangle touches a plane from outside along a side, and where a later plane trims an edge, which gets its own copy of the new point. Moving the edge to a triangle's copy would merge equal vertices.
+None.
 
 ## Rules that must always hold
 1. I get all of my mesh that's inside the planes, once, and nothing that's outside them.
