@@ -70,6 +70,20 @@ pub fn welded(scene: Scene) -> Scene {
   joined
 }
 
+// Gives each triangle three vertices of its own.
+pub fn unwelded(scene: Scene) -> Scene {
+  vertices = scene.indices.map(index => scene.vertices[Int(index)])
+  Scene { ..scene, vertices, indices: List.filled_by(vertices.size, at => u32(at)) }
+}
+
+// Puts the triangles in any order, and starts each at any corner.
+pub fn shuffled(edit rng: random.Rng, scene: Scene) -> Scene {
+  var triangles = scene.indices.chunks(3).map(corners => copy corners)
+  rng.shuffle(edit triangles)
+  for edit corners in triangles { corners.rotate_left(rng.below(3)) }
+  Scene { ..scene, indices: triangles.flatten() }
+}
+
 pub fn box(low: Place, high: Place) -> Scene { welded(seamed_box(low, high)) }
 pub fn cube(low: F32, high: F32) -> Scene { box([low; 3], [high; 3]) }
 
