@@ -20,6 +20,7 @@ None.
 14. The time that caps take doesn't grow with the square of the cut's size.
 15. After compacting, every visible triangle has the same three corners, bit for bit and in the same order, and the same source.
 16. Compacting twice gives what compacting once does.
+17. Where a plane passes between a side's ends, it and its exact opposite give the same new point, bit for bit, with the same attributes.
 
 The rules about coverage hold to within the rounding that README.md gives, which stays at 32 bits. Rule 11 also gives way to README.md's limits on heavy tangles and on holes in open loops, which the owner has accepted.
 

@@ -3,7 +3,7 @@
 import clipper { Plane, Vertex }
 import random
 import ./comparing { bits }
-import ./scenes { Scene }
+import ./scenes { Arrangement, Scene, any_number }
 import ./solids { at_most, box, opposite }
 
 // The bits of each end of a plane's cut edges, once each.
@@ -32,4 +32,45 @@ test "a box that's split down its middle has the same eight points on both halve
       expect cut_points(scene, [plane], 0) == in_cut and cap_points(scene, plane) == in_cap
     }
   }
+}
+
+// Corners are at a few levels along the plane's normal, so it halves many sides, and passes through
+// no corner. Their other numbers are arbitrary, so it matters how a blend is rounded.
+fn layered(edit rng: random.Rng) -> (Scene, Plane) {
+  var scene = scenes.scattered(edit rng, 30, 0.1, 1.5), normal = [F32(0); 3]
+  axis = rng.below(3)
+  normal[axis] = any_number(edit rng, 3.0)
+  normal[(axis + 1) % 3] = [F32(0), 1e-20, -1e-20][rng.below(3)]
+  for edit vertex in scene.vertices {
+    vertex.position[axis] = [F32(-1), -0.3, 0.3, 1.0][rng.below(4)]
+  }
+
+  (scene, Plane.through([0; 3], normal))
+}
+
+// The other planes may be enough to put it in a later group, and to have polygons cut.
+test "a plane and its opposite give the same new points, wherever it is among others" (
+  seed: u64,
+  arrangement: Arrangement,
+) {
+  var rng = random.new(seed)
+  (scene, plane) = layered(edit rng)
+  var planes = scenes.arranged(edit rng, arrangement, [0, 0, 2, 20][rng.below(4)])
+  place = rng.between(0, planes.size)
+  planes.insert(place, plane)
+  points = cut_points(scene, planes, place)
+  planes[place] = opposite(plane)
+  expect cut_points(scene, planes, place) == points
+}
+
+test "so do their caps" (seed: u64) {
+  var rng = random.new(seed), scene = scenes.torus(edit rng, 2 * rng.between(2, 5) + 1)
+  axis = rng.below(3)
+  for edit vertex in scene.vertices {
+    vertex.position[axis] = if vertex.position[axis] < 0.0 { -0.7 } else { 0.7 }
+  }
+
+  middle = at_most(axis, 0)
+  ends = cut_points(scene, [middle], 0).map(numbers => copy numbers[..4])
+  for plane in [middle, opposite(middle)] { expect Set.of(ends).has_all(cap_points(scene, plane)) }
 }
