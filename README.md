@@ -36,7 +36,7 @@ fn main() {
 | `view_planes(:zero_to_one)`, or `:minus_one_to_one` | The six planes of a view, for positions in clip space, before they're divided by w. |
 | `Plane.through(point, normal)` | A plane for ordinary positions, whose w is 1. |
 
-A `Visible` has `vertices`, `indices`, `sources` (one for each triangle), `cuts` (a list of edges for each plane) and `counts` of the kept, discarded and crossing triangles. Triangles stay in their sources' order, so blending still works. A point on a plane is inside it. New points are on their plane to within rounding, and their attributes are blended linearly.
+A `Visible` has `vertices`, `indices`, `sources` (one for each triangle), `cuts` (a list of edges for each plane) and `counts` of the kept, discarded and crossing triangles. Triangles stay in their sources' order, so blending still works. A point on a plane is inside it. New points are on their plane to within rounding, and their attributes are blended linearly. A plane and its exact opposite give the same new points, bit for bit, so a part's two halves can be joined by position.
 
 Everything is rounded to 32-bit floats, which can show in three ways:
 - A new point can be off by about a ten-millionth of its source triangle's size. So divide a huge floor or sky first. One that's a million times the size of the view is cut about a tenth of the view's reach out of place, and one that's a hundred million times its size usually vanishes.

@@ -4,7 +4,8 @@
 
 import ../geometry { Plane }
 import ../sides { height }
-import ../stages/points { between, blend, nearer_fraction }
+import ../stages/distances { faces_backward }
+import ../stages/points { between, blend, nearer_fraction, starts_outside }
 import ./loops { PointId, Step }
 
 pub type Position = [F32; 4]
@@ -21,6 +22,7 @@ pub type Pool {
 
   // Where the plane that was measured last cuts each side, from its inside end to its outside one.
   cuts: Map<Step, PointId> = Map(),
+  is_backward: Bool = false,
 }
 
 pub fn Pool.new() -> Pool { Pool {} }
@@ -63,6 +65,7 @@ pub fn distance(position: Position, plane: Plane) -> F32 {
 // Moves on to another plane.
 pub fn Pool.measure(edit self, plane: Plane) {
   @cuts.clear()
+  @is_backward = faces_backward(plane)
   for id in 0..@points.size {
     // A new point comes after the two that it's blended from.
     @points[id].distance = match @points[id].blend {
@@ -81,7 +84,12 @@ pub fn Pool.cut(edit self, inside: PointId, outside: PointId) -> PointId {
   point = @cuts.get_or_insert(Step { from: inside, to: outside }, @points.size)
   if point < @points.size { return point }
 
-  (near, far) = if depth < rise { (outside, inside) } else { (inside, outside) }
+  (near, far) = if starts_outside(rise, depth, @is_backward) {
+    (outside, inside)
+  } else {
+    (inside, outside)
+  }
+
   @add(Blend { near, far, fraction: nearer_fraction(rise, depth) })
 }
 

@@ -9,7 +9,21 @@ pub const group_size = 8
 pub type Distances = [F32; group_size]
 
 // Lanes with no plane hold zeros, which nothing is outside of.
-pub type PlaneGroup { x: Distances, y: Distances, z: Distances, w: Distances }
+pub type PlaneGroup {
+  x: Distances,
+  y: Distances,
+  z: Distances,
+  w: Distances,
+
+  // A bit for each plane that `faces_backward`.
+  pub readonly backward: u32 = 0,
+}
+
+// Tells a plane from its opposite, by the first of its numbers that isn't 0.
+pub fn faces_backward(plane: Plane) -> Bool {
+  [plane.x, plane.y, plane.z, plane.w].first_where(number => number != 0.0) is some(first)
+    and first < 0.0
+}
 
 pub spec fn PlaneGroup.plane(self, lane: Int) -> Plane {
   require 0 <= lane < group_size
@@ -55,6 +69,7 @@ pub fn group_planes(planes: [Plane], edit groups: List<PlaneGroup>) {
     group.y[lane] = plane.y
     group.z[lane] = plane.z
     group.w[lane] = plane.w
+    group.backward |= u32(faces_backward(plane)) << lane
   }
 }
 

@@ -49,6 +49,9 @@ pub type Points<n> {
   placed: Queue<Placed<n>>,
   corner_count: Size,
 
+  // A bit for each plane that faces backward, in the group that was measured last.
+  backward: u32 = 0,
+
   // The mesh that the corners are from, and the number of the group that was measured last.
   pub readonly sides: ProofOnly<Sides> = proof_only(Sides {}),
   pub readonly group_number: ProofOnly<Int> = proof_only(0),
@@ -123,6 +126,7 @@ pub inline fn Points.add_corner(
   @all.add(Point { distances, outside: u8(outside) })
   @placed.add(Placed { vertex, index })
   @corner_count += 1
+  @backward = group.backward
   Corner { id: u32(@corner_count - 1), outside }
 }
 
@@ -144,6 +148,7 @@ pub simd fn Points.measure(edit self, group: PlaneGroup) {
   }
 
   @group_number = proof_only(@group_number + 1)
+  @backward = group.backward
   edit all = @all.items()
   for id in 0..all.size {
     invariant every i in 0..id {
@@ -231,8 +236,8 @@ pub inline fn Points.cut(edit self, inside: PointId, outside: PointId, plane: Pl
 
   if rise == 0.0 { return Corner { id: inside, outside: @outside(inside) } }
 
-  // Starting from the nearer end keeps a long edge's point accurate, and the fraction at most 0.5.
-  near = inside ^ ((inside ^ outside) * u32(depth < rise))
+  is_backward = (@backward >> plane) & 1 == 1
+  near = inside ^ ((inside ^ outside) * u32(starts_outside(rise, depth, is_backward)))
   far = inside ^ outside ^ near
   prove (near == inside and far == outside) or (near == outside and far == inside)
   fraction = nearer_fraction(rise, depth)
@@ -259,6 +264,13 @@ pub inline fn Points.cut(edit self, inside: PointId, outside: PointId, plane: Pl
   }
 
   Corner { id: u32(@all.size - 1), outside: later }
+}
+
+// Whether a new point is blended from its edge's outside end. Starting from the nearer end keeps a
+// long edge's point accurate, and the fraction at most 0.5. A tie can't just go to the inside end,
+// since that's the outside one for the opposite plane, and the point would be rounded differently.
+pub inline fn starts_outside(rise: F32, depth: F32, is_backward: Bool) -> Bool {
+  if depth == rise { is_backward } else { depth < rise }
 }
 
 // Returns how far along an edge a plane is, from the end that's nearer to it.

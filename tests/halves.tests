@@ -2,7 +2,8 @@
 
 import clipper { Plane, Vertex }
 import random
-import ./comparing { bits }
+import ./comparing { bits, difference, spelled_out }
+import ./plain
 import ./scenes { Arrangement, Scene, any_number }
 import ./solids { at_most, box, opposite }
 
@@ -61,6 +62,10 @@ test "a plane and its opposite give the same new points, wherever it is among ot
   points = cut_points(scene, planes, place)
   planes[place] = opposite(plane)
   expect cut_points(scene, planes, place) == points
+
+  visible = clipper.clip(scene.vertices, scene.indices, planes)
+  expected = plain.clip(scene.vertices, scene.indices, planes)
+  expect difference(spelled_out(visible), expected) == none
 }
 
 test "so do their caps" (seed: u64) {

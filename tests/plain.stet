@@ -15,6 +15,9 @@ pub data Clipped<n> { pieces: List<Piece<n>>, cuts: List<List<Segment<n>>> }
 type Point<n> { vertex: Vertex<n>, distances: List<F32> }
 type Border<n> { from: Point<n>, to: Point<n>, plane: Int }
 
+// A plane's number, and whether a tie between an edge's ends goes to the one that's inside it.
+type Knife { plane: Int, prefers_inside: Bool }
+
 // A triangle that more than `most_crossed` planes cross is cut as one polygon.
 pub fn clip<n>(
   vertices: [Vertex<n>],
@@ -23,6 +26,12 @@ pub fn clip<n>(
   most_crossed: Int = 8,
 ) -> Clipped<n> {
   points = checked_points(vertices, indices, planes)
+  knives = List.filled_by(planes.size, plane => {
+    // Of a plane and its opposite, just one comes after zeros in the order of a dictionary.
+    Plane { x, y, z, w } = planes[plane]
+    Knife { plane, prefers_inside: [x, y, z, w].list() > [0.0, 0.0, 0.0, 0.0] }
+  })
+
   var clipped = Clipped<n> { pieces: [], cuts: List.filled(planes.size, []) }
   for source in 0..indices.size / 3 {
     given = indices[3 * source..3 * source + 3].map(index => points[Int(index)])
@@ -30,12 +39,12 @@ pub fn clip<n>(
     is_one_polygon = is_crossed.count(it_is => it_is) > most_crossed
 
     var shapes = [given].list(), borders = List<Border<n>>()
-    for plane in 0..planes.size {
-      borders = borders.filter_map(border => trim(border, plane))
+    for knife in knives {
+      borders = borders.filter_map(border => trim(border, knife))
       shapes = if is_one_polygon {
-        [cut_polygon(shapes[0], plane, edit borders)].list()
+        [cut_polygon(shapes[0], knife, edit borders)].list()
       } else {
-        shapes.flat_map(triangle => cut(triangle, plane, edit borders))
+        shapes.flat_map(triangle => cut(triangle, knife, edit borders))
       }
     }
 
@@ -80,7 +89,12 @@ fn checked_points<n>(vertices: [Vertex<n>], indices: [u32], planes: [Plane]) -> 
 fn all_finite(numbers: [F32]) -> Bool { numbers.all(number => number.is_finite()) }
 
 // Returns the triangles that are left inside the plane, and adds the edge along the cut.
-fn cut<n>(corners: [Point<n>], plane: Int, edit borders: List<Border<n>>) -> List<List<Point<n>>> {
+fn cut<n>(
+  corners: [Point<n>],
+  knife: Knife,
+  edit borders: List<Border<n>>,
+) -> List<List<Point<n>>> {
+  plane = knife.plane
   outside = corners.map(corner => corner.distances[plane] < 0.0)
   if not outside.has(true) { return [copy corners] }
   start = [0, 1, 2].find_where(k => outside[k] and not outside[(k + 1) % 3]) else return []
@@ -91,11 +105,11 @@ fn cut<n>(corners: [Point<n>], plane: Int, edit borders: List<Border<n>>) -> Lis
     here = corners[k % 3]
     next = corners[(k + 1) % 3]
     if here.distances[plane] < 0.0 and next.distances[plane] > 0.0 {
-      outline.push(meet(next, here, plane))
+      outline.push(meet(next, here, knife))
     }
 
     if here.distances[plane] > 0.0 and next.distances[plane] < 0.0 {
-      outline.push(meet(here, next, plane))
+      outline.push(meet(here, next, knife))
     }
 
     if next.distances[plane] >= 0.0 { outline.push(next) }
@@ -111,9 +125,10 @@ fn cut<n>(corners: [Point<n>], plane: Int, edit borders: List<Border<n>>) -> Lis
 // Returns the corners that are left inside the plane, and adds the edges along the cut.
 fn cut_polygon<n>(
   corners: [Point<n>],
-  plane: Int,
+  knife: Knife,
   edit borders: List<Border<n>>,
 ) -> List<Point<n>> {
+  plane = knife.plane
   start = corners.find_where(corner => corner.distances[plane] >= 0.0) else return []
 
   var outline = List<Point<n>>()
@@ -122,13 +137,13 @@ fn cut_polygon<n>(
     next = corners[(k + 1) % corners.size]
     if here.distances[plane] >= 0.0 { outline.push(here) }
     if here.distances[plane] > 0.0 and next.distances[plane] < 0.0 {
-      outline.push(meet(here, next, plane))
+      outline.push(meet(here, next, knife))
     }
 
     if here.distances[plane] < 0.0 and next.distances[plane] >= 0.0 {
       exit = copy outline[outline.size - 1]
       if next.distances[plane] > 0.0 {
-        outline.push(meet(next, here, plane))
+        outline.push(meet(next, here, knife))
         borders.push(Border { from: exit, to: outline[outline.size - 1], plane })
       } else if outline.size > 1 or (k + 1) % corners.size != start {
         borders.push(Border { from: exit, to: next, plane })
@@ -145,23 +160,25 @@ fn fan<n>(outline: [Point<n>]) -> List<List<Point<n>>> {
   triangles
 }
 
-fn trim<n>(border: Border<n>, plane: Int) -> Border<n>? {
-  at_start = border.from.distances[plane]
-  at_end = border.to.distances[plane]
+fn trim<n>(border: Border<n>, knife: Knife) -> Border<n>? {
+  at_start = border.from.distances[knife.plane]
+  at_end = border.to.distances[knife.plane]
   if at_start >= 0.0 and at_end >= 0.0 {
     border
   } else if at_start > 0.0 {
-    Border { ..border, to: meet(border.from, border.to, plane) }
+    Border { ..border, to: meet(border.from, border.to, knife) }
   } else if at_end > 0.0 {
-    Border { ..border, from: meet(border.to, border.from, plane) }
+    Border { ..border, from: meet(border.to, border.from, knife) }
   } else {
     none
   }
 }
 
 // Returns where an edge meets the plane, working from the end that's nearer to it.
-fn meet<n>(inside: Point<n>, outside: Point<n>, plane: Int) -> Point<n> {
-  is_inside_nearer = inside.distances[plane] <= -outside.distances[plane]
+fn meet<n>(inside: Point<n>, outside: Point<n>, knife: Knife) -> Point<n> {
+  plane = knife.plane
+  (height, depth) = (inside.distances[plane], -outside.distances[plane])
+  is_inside_nearer = if knife.prefers_inside { height <= depth } else { height < depth }
   near = if is_inside_nearer { inside } else { outside }
   far = if is_inside_nearer { outside } else { inside }
   t = F32(F64(near.distances[plane]) / (F64(near.distances[plane]) - F64(far.distances[plane])))
