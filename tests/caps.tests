@@ -1,6 +1,7 @@
 // Solids whose caps are known.
 
 import clipper { Cap, Capped, Plane }
+import random
 import vectors { vec3 }
 import ./measuring {
   Point, area, area_toward, cap_fault, closing_fault, facing, line_length, loop_length, outlines,
@@ -163,4 +164,67 @@ test "a loop that closes is capped, though the mesh has a corner partway along a
   cap = capped(scene, [at_most(2, 1)]).caps[0]
   expect_area(cap, 4, up)
   expect cap.open_lines.is_empty()
+}
+
+const quarter = [at_most(2, 1), at_most(1, 1)]
+
+// Carries a face of a cube with seams on past one of its sides, with that face's vertices.
+fn cube_with_flap(face: Int, side: Int, is_turned_over: Bool) -> Scene {
+  var scene = seamed_box([0; 3], [2; 3])
+  corners = List.filled_by(4, k => 4 * face + (side + k) % 4)
+  for (end, across) in [(corners[0], corners[3]), (corners[1], corners[2])] {
+    var vertex = copy scene.vertices[end]
+    for k in 0..3 {
+      vertex.position[k] += (vertex.position[k] - scene.vertices[across].position[k]) / 2.0
+    }
+
+    scene.vertices.push(vertex)
+  }
+
+  (a, b) = (u32(corners[1]), u32(corners[0]))
+  scene.indices.extend(if is_turned_over { [b, a, 24, 24, a, 25] } else { [a, b, 24, a, 24, 25] })
+  scene
+}
+
+test "a cube is capped though a face carries on past any of its sides" {
+  scene = cube_with_flap(each(0..6), each(0..4), each(true, false))
+  for number, cap in capped(scene, quarter).caps {
+    expect_area(cap, 2, outward(quarter[number]))
+    expect cap.outlines.size == 1
+  }
+}
+
+test "only the flap gives an open line" {
+  caps = capped(cube_with_flap(3, 3, false), quarter).caps
+  expect caps[0].open_lines == [[[2, -1, 1, 1], [2, -0.5, 1, 1], [2, 0, 1, 1]]]
+  expect caps[1].open_lines.is_empty()
+}
+
+// Two cubes stand face to face, and open parts touch one side of the first. Returns the open lines.
+fn expect_both_cubes(before: Scene, after: Scene, seed: u64) -> List<List<[F32; 4]>> {
+  cubes = [seamed_box([0; 3], [2; 3]), seamed_box([2, 0, 0], [4, 2, 2])]
+  var rng = random.new(seed), scene = together([before, cubes[0], cubes[1], after])
+  if seed % 4 >= 2 { scene = solids.shuffled(edit rng, scene) }
+  if seed % 2 == 1 { scene = welded(scene) }
+
+  caps = capped(scene, quarter).caps
+  for number, cap in caps {
+    expect_area(cap, 4, outward(quarter[number]))
+    expect cap.positions.all(position => 0 <= position[0] <= 4)
+  }
+
+  expect caps[1].open_lines.is_empty()
+  caps[0].open_lines
+}
+
+test "a cube that stands against another is capped though two sheets touch a side" (seed: u64) {
+  var first = solids.empty(), last = solids.empty()
+  solids.add_face(edit first, [[0, 0, 2], [0, 0, 0], [-1, -2, 0], [-1, -2, 2]])
+  solids.add_face(edit last, [[0, 0, 0], [0, 0, 2], [-2, -1, 2], [-2, -1, 0]])
+  expect is_near(expect_both_cubes(first, last, seed).sum(line_length), 2.0 * F64(5).sqrt())
+}
+
+test "or an open box does" (seed: u64) {
+  open = seamed_box([-2, -2, 0], [0, 0, 2], without: 0)
+  expect expect_both_cubes(open, solids.empty(), seed).map(line_length) == [6]
 }
