@@ -21,6 +21,7 @@ None.
 15. After compacting, every visible triangle has the same three corners, bit for bit and in the same order, and the same source.
 16. Compacting twice gives what compacting once does.
 17. Where a plane passes between a side's ends, it and its exact opposite give the same new point, bit for bit, with the same attributes.
+18. A closed part that shares just one side with open parts is capped in full, whatever its seams, its closed neighbors and the triangles' order.
 
 The rules about coverage hold to within the rounding that README.md gives, which stays at 32 bits. Rule 11 also gives way to README.md's limits on heavy tangles and on holes in open loops, which the owner has accepted.
 

@@ -1,5 +1,6 @@
+import random
 import ../tests/scenes { Scene }
-import ../tests/solids { add_face, at_most, cube, seamed_box, together, welded }
+import ../tests/solids { Place, add_face, at_most, cube, seamed_box, together, welded }
 import ./crossing { Crossers }
 
 // Puts a closed cube before or after an open part, with seams, with vertices of their own, or with
@@ -45,4 +46,91 @@ test "a gap that no plane passes through doesn't matter" {
   crossers.find(scene.vertices, scene.indices, [at_most(2, 1)], edit pool)
   leaks.set_aside(edit crossers.all, scene.vertices, scene.indices, edit pool)
   expect leaks.sources.is_empty()
+}
+
+fn any_corner(edit rng: random.Rng) -> Place {
+  [F32(rng.below(4)), F32(rng.below(4)), F32(rng.below(3))]
+}
+
+// A cube in a cell of the grid. Its faces may be divided either way.
+fn block(edit rng: random.Rng, low: Place, without: Int?) -> Scene {
+  var scene = solids.empty()
+  for face in 0..6 {
+    var corners = solids.box_face(low, [low[0] + 1.0, low[1] + 1.0, low[2] + 1.0], face)
+    corners.rotate_left(rng.below(2))
+    if face != without { add_face(edit scene, corners) }
+  }
+
+  scene
+}
+
+// It starts at a side of the grid, and ends at another or in the air. It may go through cubes, or
+// lie against them.
+fn any_sheet(edit rng: random.Rng) -> Scene {
+  var near = any_corner(edit rng), far = any_corner(edit rng), scene = solids.empty()
+  if rng.chance(0.5) { far[rng.below(2)] += 0.3 }
+  axis = [0, 1, 2, 2, 2][rng.below(5)]
+  far[axis] = near[axis]
+  var corners = [near, near, far, far]
+  for k in [1, 2] { corners[k][axis] += 1.0 }
+  if near != far { add_face(edit scene, corners) }
+  scene
+}
+
+fn sides_of(scene: Scene) -> Set<List<List<Int>>> {
+  ends = scene.indices.map(index => {
+    scene.vertices[Int(index)].position.map(x => F64(10.0 * x).round().to_int_clamped(0, 99))
+  })
+
+  Set.of(List.filled_by(ends.size, at => [ends[at], ends[at - at % 3 + (at + 1) % 3]].sorted()))
+}
+
+// Each corner uses any one of a few vertices at its position.
+fn with_any_seams(edit rng: random.Rng, scene: Scene) -> Scene {
+  one = welded(scene)
+  copies = rng.between(1, 3)
+  Scene {
+    ..together(List.filled(copies, one)),
+    indices: one.indices.map(index => index + u32(rng.below(copies) * one.vertices.size)),
+  }
+}
+
+test "a cube that shares just one side with open parts is never set aside" (seed: u64) {
+  var rng = random.new(seed), cubes = List<Scene>(), open = List<Scene>()
+  (crowding, damage) = ([0.3, 0.6, 1.0][rng.below(3)], [0.0, 0.1, 0.2][rng.below(3)])
+  for cell in 0..18 {
+    low = [F32(cell % 3), F32(cell / 3 % 3), F32(cell / 9)]
+    if not rng.chance(crowding) { continue }
+    if rng.chance(damage) {
+      open.push(block(edit rng, low, rng.below(6)))
+    } else {
+      for _ in 0..1 + Int(rng.chance(0.05)) { cubes.push(block(edit rng, low, none)) }
+    }
+  }
+
+  for _ in 0..rng.below(5) { open.push(any_sheet(edit rng)) }
+  shared = sides_of(together(open))
+  is_promised = cubes.map(part => sides_of(part).intersection(shared).size <= 1)
+
+  var scene = match rng.below(3) {
+    0 => together(cubes + open)
+    1 => together((cubes + open).map(welded))
+    else => with_any_seams(edit rng, together(cubes + open))
+  }
+
+  if rng.chance(0.3) { scene = solids.inside_out(scene) }
+  scene.planes = [at_most(2, 0.6), at_most(1, 1.5), at_most(0, 2.3)][..rng.between(1, 3)].list()
+  if rng.chance(0.5) { solids.turn(edit scene, 0.7) }
+
+  var order = List.filled_by(scene.indices.size / 3, source => source)
+  if rng.chance(0.8) { rng.shuffle(edit order) }
+  indices = order.flat_map(source => copy scene.indices[3 * source..3 * source + 3])
+
+  var pool = Pool.new(), crossers = Crossers.new(), leaks = Leaks.new()
+  crossers.find(scene.vertices, indices, scene.planes, edit pool)
+  leaks.set_aside(edit crossers.all, scene.vertices, indices, edit pool)
+  expect leaks.sources.all(source => is_promised.get(order[source] / 12) != true)
+
+  // No gap is bridged.
+  expect leaks.are_closed(crossers.all)
 }

@@ -151,7 +151,7 @@ fn turned(x: F32, y: F32, z: F32, angle: F32) -> Place {
 }
 
 // Turns the mesh and its planes together, so that what lay in a plane only does to within rounding.
-fn turn(edit scene: Scene, angle: F32) {
+pub fn turn(edit scene: Scene, angle: F32) {
   for edit vertex in scene.vertices {
     [x, y, z, _] = vertex.position
     vertex.position[..3].copy_from(turned(x, y, z, angle))
