@@ -7,13 +7,9 @@
 import graph { UnionFind }
 import ../geometry { Vertex }
 import ./crossing { Crosser, corners_of }
-import ./fronts { Triangle }
 import ./loops { Step, Tracer }
 import ./pool { Pool }
-
-// One triangle's run along a side. The side's ends are named by their points, with the lower first,
-// and by their vertices' indexes.
-type Run { points: (Int, Int), indexes: (u32, u32), is_forward: Bool, source: Int }
+import ./runs { Run, add_runs, are_balanced, peeled }
 
 pub type Leaks {
   // The triangles that were set aside.
@@ -41,17 +37,14 @@ pub fn Leaks.set_aside<n>(
 
   // The triangles along the cuts usually settle it, and the rest of the mesh is much slower to
   // join.
-  var parts = Parts.of(runs)
-  if parts.is_in_doubt {
-    var whole = Parts.of(all_runs(vertices, indices, edit pool))
-    runs.retain(run => whole.is_open(run.source))
-    parts = Parts.of(runs)
+  var verdict = judge(runs)
+  if verdict.is_in_doubt {
+    whole = judge(all_runs(vertices, indices, edit pool))
+    runs.retain(run => whole.open.has(run.source))
+    verdict = judge(runs)
   }
 
-  for crosser in crossers {
-    if parts.is_open(crosser.source) { _ = @sources.add(crosser.source) }
-  }
-
+  @sources = verdict.open
   crossers.retain(crosser => not @sources.has(crosser.source))
 }
 
@@ -79,19 +72,20 @@ fn all_runs<n>(vertices: [Vertex<n>], indices: [u32], edit pool: Pool) -> List<R
   runs
 }
 
-fn add_runs(edit runs: List<Run>, source: Int, corners: Triangle, sides: u8, indices: [u32]) {
-  for k in 0..3 {
-    next = (k + 1) % 3
-    if (sides >> k) & 1 == 0 or corners[k] == corners[next] { continue }
-    is_forward = corners[k] < corners[next]
-    (low, high) = if is_forward { (k, next) } else { (next, k) }
-    runs.push(Run {
-      points: (corners[low], corners[high]),
-      indexes: (indices[3 * source + low], indices[3 * source + high]),
-      is_forward,
-      source,
-    })
+// The triangles of the open parts, and whether a closed part may have been taken for some of them.
+type Verdict { open: Set<Int>, is_in_doubt: Bool }
+
+fn judge(runs: [Run]) -> Verdict {
+  left = peeled(runs)
+  if left.chunks_by(run => run.points).all(side => are_balanced(side)) {
+    closed = Set.of(left.map(run => run.source))
+    open = Set.of(runs.map(run => run.source)).difference(closed)
+    return Verdict { open, is_in_doubt: false }
   }
+
+  var parts = Parts.of(runs)
+  open = Set.of(runs.map(run => run.source).filter(source => parts.is_open(source)))
+  Verdict { open, is_in_doubt: parts.is_in_doubt }
 }
 
 // Each run that's paired with an opposite one joins their triangles. A part is open if it has a run
@@ -132,7 +126,7 @@ fn Parts.pair_off<K: Ordered + Equal + Plain>(
   runs.sort_by(run => (key(run), run.source))
   var left = List<Run>(), waiting = List<Run>()
   for group in runs.chunks_by(run => key(run)) {
-    if group.size > most or 2 * group.count(run => run.is_forward) != group.size {
+    if group.size > most or not are_balanced(group) {
       left.extend(group)
       continue
     }

@@ -1,0 +1,57 @@
+// Which way triangles run along their sides, and what that alone says of where a mesh is open.
+
+import ./fronts { Triangle }
+
+// One triangle's run along a side. The side's ends are named by their points, with the lower first,
+// and by their vertices' indexes.
+pub data Run { points: (Int, Int), indexes: (u32, u32), is_forward: Bool, source: Int }
+
+// Adds a run for each side that has a bit in `sides`.
+pub fn add_runs(edit runs: List<Run>, source: Int, corners: Triangle, sides: u8, indices: [u32]) {
+  for k in 0..3 {
+    next = (k + 1) % 3
+    if (sides >> k) & 1 == 0 or corners[k] == corners[next] { continue }
+    is_forward = corners[k] < corners[next]
+    (low, high) = if is_forward { (k, next) } else { (next, k) }
+    runs.push(Run {
+      points: (corners[low], corners[high]),
+      indexes: (indices[3 * source + low], indices[3 * source + high]),
+      is_forward,
+      source,
+    })
+  }
+}
+
+pub fn are_balanced(runs: [Run]) -> Bool { 2 * runs.count(run => run.is_forward) == runs.size }
+
+// The places of the runs along one side, and how many are left that go backward and forward.
+type Side { runs: List<Int>, counts: [Int; 2] }
+
+// A side that's only run one way is a free rim, and no closed part can have a triangle on it. Takes
+// those triangles away until there's no free rim, and returns the runs that are left, side by side.
+// The given runs have to be in their sources' order.
+pub fn peeled(runs: [Run]) -> List<Run> {
+  places = List.filled_by(runs.size, at => at).sorted_by(at => runs[at].points)
+  var sides = List<Side>(), side_of = List.filled(runs.size, 0)
+  for along in places.chunks_by(at => runs[at].points) {
+    for at in along { side_of[at] = sides.size }
+    forward = along.count(at => runs[at].is_forward)
+    sides.push(Side { runs: copy along, counts: [along.size - forward, forward] })
+  }
+
+  var is_left = List.filled(runs.size, true), waiting = List.filled_by(sides.size, side => side)
+  while waiting.pop() is some(side) {
+    if not sides[side].counts.has(0) { continue }
+    for rim in replace(edit sides[side].runs, []) {
+      // A triangle's runs are next to each other.
+      for at in max(0, rim - 2)..min(rim + 3, runs.size) {
+        if runs[at].source != runs[rim].source or not is_left[at] { continue }
+        is_left[at] = false
+        sides[side_of[at]].counts[Int(runs[at].is_forward)] -= 1
+        waiting.push(side_of[at])
+      }
+    }
+  }
+
+  places.filter(at => is_left[at]).map(at => runs[at])
+}
