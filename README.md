@@ -77,7 +77,7 @@ Corners with equal positions count as one, and a mesh is closed if each side is 
 
 **A gap is never bridged.** One that no plane passes through makes no difference. If a plane does pass through one, even beyond the other planes, then the part with the gap gets no creases. The loops that close in its visible cut are capped, and the rest are open lines. So with several planes, it gets only open lines wherever its cut runs into another plane. A loop that closes is capped even if it's a hole in one that doesn't, and that cap faces the other way.
 
-Closed parts are capped in full, even if they touch open ones. Where more than two triangles share a side, they're told apart by their indices, then by which of them close by themselves, and last by their order. So if a closed part shares several sides with open ones, give it vertices of its own, without seams, or it may be taken for part of them.
+Closed parts are capped in full, even if they touch open ones. Open parts are peeled away from their free rims. If what's left still doesn't close, triangles that share a side are told apart by their indices, then by the solids that they enclose around it, and last by their order. That finds a closed part that shares just one side with open ones. But if a closed part shares several sides with open ones, give it vertices of its own, without seams, or it may be taken for part of them.
 
 ## Compacting
 A clip returns every given vertex that's inside, whether or not a visible triangle uses it. If a thousand cubes share one list of vertices, one cut cube comes back with 4,016. Compacting leaves the 20 that it needs.

@@ -1,8 +1,9 @@
 // Sets aside the parts of a mesh that have a gap where a plane passes. The cuts of the other parts
 // all close, so it's known where those are solid.
 //
-// A closed part has to be told from an open one that touches it. So triangles are joined into parts
-// along the sides that they share, starting with the joins that are the least in doubt.
+// A closed part has to be told from an open one that touches it. Peeling from the free rims usually
+// settles that. If it doesn't, triangles are joined into parts by one clue after another, and each
+// part that closes is kept.
 
 import graph { UnionFind }
 import ../geometry { Vertex }
@@ -10,6 +11,7 @@ import ./crossing { Crosser, corners_of }
 import ./loops { Step, Tracer }
 import ./pool { Pool }
 import ./runs { Run, add_runs, are_balanced, peeled }
+import ./wedges { are_folded, volume_from, wedges }
 
 pub type Leaks {
   // The triangles that were set aside.
@@ -37,11 +39,11 @@ pub fn Leaks.set_aside<n>(
 
   // The triangles along the cuts usually settle it, and the rest of the mesh is much slower to
   // join.
-  var verdict = judge(runs)
+  var verdict = judge(runs, pool)
   if verdict.is_in_doubt {
-    whole = judge(all_runs(vertices, indices, edit pool))
+    whole = judge(all_runs(vertices, indices, edit pool), pool)
     runs.retain(run => whole.open.has(run.source))
-    verdict = judge(runs)
+    verdict = judge(runs, pool)
   }
 
   @sources = verdict.open
@@ -75,44 +77,84 @@ fn all_runs<n>(vertices: [Vertex<n>], indices: [u32], edit pool: Pool) -> List<R
 // The triangles of the open parts, and whether a closed part may have been taken for some of them.
 type Verdict { open: Set<Int>, is_in_doubt: Bool }
 
-fn judge(runs: [Run]) -> Verdict {
-  left = peeled(runs)
-  if left.chunks_by(run => run.points).all(side => are_balanced(side)) {
-    closed = Set.of(left.map(run => run.source))
-    open = Set.of(runs.map(run => run.source)).difference(closed)
-    return Verdict { open, is_in_doubt: false }
+// Ways to join triangles into parts, from the surest to the least sure.
+type Clue = indexes | wedges | order
+
+fn judge(take runs: List<Run>, pool: Pool) -> Verdict {
+  var unsettled = runs, is_in_doubt = false
+  for clue in Clue.all {
+    left = peeled(unsettled)
+    if left.chunks_by(run => run.points).all(side => are_balanced(side)) {
+      closed = Set.of(left.map(run => run.source))
+      unsettled.retain(run => not closed.has(run.source))
+      break
+    }
+
+    var parts = Parts { joined: UnionFind.new() }
+    match clue {
+      :indexes => parts.join_by_indexes(left, pool)
+      :wedges => parts.join_by_wedges(left, pool)
+      :order => is_in_doubt = parts.join_by_order(unsettled)
+    }
+
+    parts.mark_unbalanced(unsettled)
+    unsettled.retain(run => parts.is_open(run.source))
   }
 
-  var parts = Parts.of(runs)
-  open = Set.of(runs.map(run => run.source).filter(source => parts.is_open(source)))
-  Verdict { open, is_in_doubt: parts.is_in_doubt }
+  Verdict { open: Set.of(unsettled.map(run => run.source)), is_in_doubt }
 }
 
-// Each run that's paired with an opposite one joins their triangles. A part is open if it has a run
-// that's left over. `is_in_doubt` says that one is open though it has no free rim.
-type Parts { joined: UnionFind, open: Set<Int> = Set(), is_in_doubt: Bool = false }
+// Triangles that have been joined, and the parts that don't close.
+type Parts { joined: UnionFind, open: Set<Int> = Set() }
 
-fn Parts.of(runs: [Run]) -> Parts {
-  var parts = Parts { joined: UnionFind.new() }, left = copy runs
+// This finds a part that has vertices of its own and no seams, whatever it touches.
+fn Parts.join_by_indexes(edit self, runs: [Run], pool: Pool) {
+  for side in runs.sorted_by(run => run.indexes).chunks_by(run => run.indexes) {
+    // The faces between two solids would close by themselves, and leave both without one.
+    if side is [a, b] and are_balanced(side) and not are_folded(a, b, pool) {
+      _ = @joined.union(a.source, b.source)
+    }
+  }
+}
+
+// This finds each solid that has at most one side that isn't balanced, even if its neighbors have
+// more. The runs have to be side by side.
+fn Parts.join_by_wedges(edit self, runs: [Run], pool: Pool) {
+  // Solids that are connected by their sides are taken to wind the same way.
+  var clusters = UnionFind.new(), volumes = Map<Int, F64>()
+  for run in runs { _ = clusters.union(run.points.0, run.points.1) }
+  for run in runs {
+    origin = clusters.find(run.points.0)
+    volumes.get_or_insert(origin, 0.0) += volume_from(origin, run, pool)
+  }
+
+  for side in runs.chunks_by(run => run.points) {
+    if not are_balanced(side) { continue }
+    volume = volumes.get(clusters.find(side[0].points.0)) else panic("each cluster was measured")
+    for (first, second) in wedges(side, volume < 0.0, pool) { _ = @joined.union(first, second) }
+  }
+}
+
+// Returns whether a part is left open though it has no free rim.
+fn Parts.join_by_order(edit self, runs: [Run]) -> Bool {
+  var left = copy runs
 
   // Sides that only two triangles have are joined first, and then the parts that close by
   // themselves. Where more still meet, triangles that are near in the mesh's order go together.
-  parts.pair_off(edit left, 2, run => run.indexes)
-  parts.pair_off(edit left, 2, run => run.points)
-  labels = parts.joined.labels(1 + (runs.last()?.source else 0))
-  parts.pair_off(edit left, runs.size, run => (run.points, labels[run.source]))
-  parts.pair_off(edit left, runs.size, run => run.points)
+  @pair_off(edit left, 2, run => run.indexes)
+  @pair_off(edit left, 2, run => run.points)
+  labels = @joined.labels(1 + (runs.last()?.source else 0))
+  @pair_off(edit left, runs.size, run => (run.points, labels[run.source]))
+  @pair_off(edit left, runs.size, run => run.points)
 
   // A part with a free rim is open whatever it's joined to. Without it, its neighbors may close.
   for side in left.chunks_by(run => run.points) {
-    if side.all(run => run.is_forward == side[0].is_forward) { parts.mark_open(side) }
+    if side.all(run => run.is_forward == side[0].is_forward) { @mark_open(side) }
   }
 
-  left.retain(run => not parts.is_open(run.source))
-  parts.pair_off(edit left, runs.size, run => run.points)
-  parts.mark_open(left)
-  parts.is_in_doubt = not left.is_empty()
-  parts
+  left.retain(run => not @is_open(run.source))
+  @pair_off(edit left, runs.size, run => run.points)
+  not left.is_empty()
 }
 
 // Sorts the runs into groups by a key. Removes each group that has as many runs one way as the
@@ -146,6 +188,22 @@ fn Parts.pair_off<K: Ordered + Equal + Plain>(
 
 fn Parts.mark_open(edit self, runs: [Run]) {
   for run in runs { _ = @open.add(@joined.find(run.source)) }
+}
+
+// Marks each part that runs along some side more often one way than the other.
+fn Parts.mark_unbalanced(edit self, runs: [Run]) {
+  var tally = Map<((Int, Int), Int), Int>()
+  for run in runs {
+    tally.get_or_insert((run.points, @joined.find(run.source)), 0) += if run.is_forward {
+      1
+    } else {
+      -1
+    }
+  }
+
+  for (_, part), count in tally {
+    if count != 0 { _ = @open.add(part) }
+  }
 }
 
 fn Parts.is_open(edit self, source: Int) -> Bool { @open.has(@joined.find(source)) }

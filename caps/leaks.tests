@@ -1,4 +1,5 @@
 import random
+import ../clipper
 import ../tests/scenes { Scene }
 import ../tests/solids { Place, add_face, at_most, cube, seamed_box, together, welded }
 import ./crossing { Crossers }
@@ -133,4 +134,22 @@ test "a cube that shares just one side with open parts is never set aside" (seed
 
   // No gap is bridged.
   expect leaks.are_closed(crossers.all)
+}
+
+// Peeling leaves the open box's face that's against the second cube, so that cube is in doubt.
+test "a cube isn't lost with a neighbor that stands against an open box" (seed: u64) {
+  var rng = random.new(seed)
+  var row = together([
+    block(edit rng, [0, 0, 0], none),
+    block(edit rng, [1, 0, 0], none),
+    block(edit rng, [2, 0, 0], 3),
+  ])
+
+  if rng.chance(0.5) { row = solids.inside_out(row) }
+  scene = solids.shuffled(edit rng, row)
+  cap = clipper.clip_capped(scene.vertices, scene.indices, [
+    at_most(2, 0.5),
+    at_most(1, 0.5),
+  ]).caps[0]
+  expect cap.positions.has([0, 0.5, 0.5, 1]) and cap.positions.all(position => position[0] <= 2)
 }

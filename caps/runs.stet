@@ -3,8 +3,8 @@
 import ./fronts { Triangle }
 
 // One triangle's run along a side. The side's ends are named by their points, with the lower first,
-// and by their vertices' indexes.
-pub data Run { points: (Int, Int), indexes: (u32, u32), is_forward: Bool, source: Int }
+// and by their vertices' indexes. `apex` is the triangle's other point.
+pub data Run { points: (Int, Int), indexes: (u32, u32), apex: Int, is_forward: Bool, source: Int }
 
 // Adds a run for each side that has a bit in `sides`.
 pub fn add_runs(edit runs: List<Run>, source: Int, corners: Triangle, sides: u8, indices: [u32]) {
@@ -16,6 +16,7 @@ pub fn add_runs(edit runs: List<Run>, source: Int, corners: Triangle, sides: u8,
     runs.push(Run {
       points: (corners[low], corners[high]),
       indexes: (indices[3 * source + low], indices[3 * source + high]),
+      apex: corners[(k + 2) % 3],
       is_forward,
       source,
     })
