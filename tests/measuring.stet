@@ -1,6 +1,6 @@
 // Measures a capped clip by geometry alone, in F64. It shares only types with the package.
 
-import clipper { Cap, Capped }
+import clipper { Cap, Capped, Plane }
 import vectors { Vec3, vec3 }
 
 pub type Point = Vec3<F64>
@@ -42,6 +42,20 @@ pub fn area(cap: Cap) -> F64 {
 
 pub fn area_toward(cap: Cap, direction: Point) -> F64 {
   faces(cap.positions, cap.indices).sum(face => facing(face).dot(direction))
+}
+
+// The thickness of the thickest triangle that faces the side of its plane that was kept.
+pub fn thickest_backward(caps: [Cap], planes: [Plane]) -> F64 {
+  var thickest = 0.0
+  for number, cap in caps {
+    kept = vec3(planes[number].x, planes[number].y, planes[number].z).to_f64()
+    for face in faces(cap.positions, cap.indices) {
+      if facing(face).dot(kept) <= 0.0 { continue }
+      thickest = max(thickest, 4.0 * facing(face).length() / loop_length(face))
+    }
+  }
+
+  thickest
 }
 
 pub fn volume<n>(capped: Capped<n>) -> F64 {

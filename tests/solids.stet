@@ -1,7 +1,9 @@
 // Boxes and other solids whose caps are known, for the tests and the benchmark.
 
 import clipper { Plane, Vertex }
+import math { tau }
 import random
+import vectors { Vec3, vec3 }
 import ./scenes { Scene, any_number, any_planes }
 
 pub type Place = [F32; 3]
@@ -215,4 +217,66 @@ pub fn bars(count: Size, along: Int) -> Scene {
 // Cubes inside each other, which all face outward.
 pub fn nested(count: Size) -> Scene {
   together(List.filled_by(count, layer => cube(-2.0 - F32(layer), 2.0 + F32(layer))))
+}
+
+// It stands along z around `(x, 0)`. Its ends are fans from its first corner, which is toward x.
+pub fn prism(radius: F64, corners: Size, low: F32, high: F32, x: F64 = 0.0) -> Scene {
+  rim = List.filled_by(corners, at => {
+    angle = tau * F64(at) / F64(corners)
+    (F32(x + radius * angle.cos()), F32(radius * angle.sin()))
+  })
+
+  var scene = empty(), top = List<Place>(), bottom = List<Place>()
+  for at, (x0, y0) in rim {
+    (x1, y1) = rim[(at + 1) % corners]
+    add_face(edit scene, [[x0, y0, low], [x1, y1, low], [x1, y1, high], [x0, y0, high]])
+    top.push([x0, y0, high])
+    bottom.push([x0, y0, low])
+  }
+
+  bottom[1..].reverse()
+  add_face(edit scene, top)
+  add_face(edit scene, bottom)
+  welded(scene)
+}
+
+// Pipes inside each other, which don't touch. Each is a prism with an inside-out one for its bore,
+// so all of their ends lie over each other.
+pub fn pipes(count: Size, corners: Size = 24) -> Scene {
+  together(List.filled_by(2 * count, at => {
+    wall = prism(F64(at + 1), corners, -F32(count), F32(count))
+    if at % 2 == 0 { inside_out(wall) } else { wall }
+  }))
+}
+
+// Upright planes through one line, each turned by a degree from the last.
+pub fn fanned(count: Size, x: F32 = 1.0, y: F32 = 2.0) -> List<Plane> {
+  List.filled_by(count, degrees => {
+    angle = F64(degrees).to_radians()
+    Plane.through([x, y, 0], [F32(angle.cos()), F32(angle.sin()), 0])
+  })
+}
+
+// Turns the mesh and its planes about x and then y, by these numbers of degrees.
+pub fn tilted(take scene: Scene, about_x: F64 = 20.0, about_y: F64 = 30.0) -> Scene {
+  var tilting = scene
+  for edit vertex in tilting.vertices {
+    [x, y, z, _] = vertex.position
+    at = tilt(vec3(x, y, z), about_x.to_radians(), about_y.to_radians())
+    vertex.position = [at.x, at.y, at.z, 1]
+  }
+
+  for edit plane in tilting.planes {
+    normal = tilt(vec3(plane.x, plane.y, plane.z), about_x.to_radians(), about_y.to_radians())
+    plane = Plane { x: normal.x, y: normal.y, z: normal.z, w: plane.w }
+  }
+
+  tilting
+}
+
+fn tilt(at: Vec3<F32>, about_x: F64, about_y: F64) -> Vec3<F32> {
+  Vec3 { x, y, z } = at.to_f64()
+  (up, out) = (y * about_x.cos() - z * about_x.sin(), y * about_x.sin() + z * about_x.cos())
+  vec3(x * about_y.cos() + out * about_y.sin(), up, out * about_y.cos() - x * about_y.sin())
+    .to_f32()
 }
