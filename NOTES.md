@@ -14,7 +14,7 @@ None.
 8. The result doesn't depend on the number of cores, or on what the same `Clipper` clipped before.
 9. However I arrange my planes, a triangle's pieces grow no faster than their number.
 10. A closed mesh comes back closed. The visible triangles and the caps together have no crack, and no corner that stops partway along a neighbor's side, however the planes lie and the numbers round.
-11. Where solids don't overlap, the caps cover the cut faces once and nothing else.
+11. A closed solid that overlaps no other has its cut face covered once, with its holes open, whatever else is in the mesh. Caps cover nothing but cut faces.
 12. Asking for caps never changes the visible mesh, its sources or its cut edges.
 13. A gap in my mesh is never bridged by a guess.
 14. The time that caps take doesn't grow with the square of the cut's size.

@@ -1,9 +1,10 @@
 // Caps solids that lie over each other or inside each other, in a built program.
 
-import clipper { Cap }
+import clipper { Cap, Plane }
+import random
 import ../tests/measuring { area, closing_fault, point, thickest_backward }
-import ../tests/scenes { Scene }
-import ../tests/solids { at_most, fanned, pipes, tilted }
+import ../tests/scenes { Scene, any_number }
+import ../tests/solids { at_most, box, fanned, inside_out, pipes, tilted, together }
 
 data Wrong { scene: Text, what: Text }
 
@@ -34,7 +35,49 @@ fn check_both_ways(name: Str, scene: Scene, expected: F64) {
   check_area("{name}, turned", caps_of("{name}, turned", tilted(scene)).sum(area), expected)
 }
 
+// Many faces lie over each other, but no place is in two solids. They're pipes, troughs whose open
+// sides are level, or stacked plates.
+fn any_layers(edit rng: random.Rng) -> Scene {
+  count = rng.between(10, 60)
+  match rng.below(4) {
+    0 => together(List.filled_by(2 * count, at => {
+      size = F32(at + 1)
+      wall = box([-size, -size, -size], [size, 3, size])
+      if at % 2 == 0 { inside_out(wall) } else { wall }
+    }))
+    1 => together(List.filled_by(count, at => {
+      box([-9.0 - F32(at % 7), -9, F32(at - 5)], [9, 9.0 + F32(at % 3), F32(at - 4)])
+    }))
+    else => pipes(count, rng.between(5, 40))
+  }
+}
+
+fn any_cuts(edit rng: random.Rng) -> List<Plane> {
+  if rng.chance(0.3) {
+    return fanned(rng.between(2, 40), any_number(edit rng, 4.0), 2)
+  }
+
+  List.filled_by(
+    rng.between(1, 3),
+    _ => Plane.through(
+      [0.5, 0.2, 0.3],
+      [any_number(edit rng, 1.0), any_number(edit rng, 1.0), any_number(edit rng, 0.3)],
+    ),
+  )
+}
+
+// A closed result whose triangles all face the right way covers each cut face once.
+fn check_any_layers(seed: u64) {
+  var rng = random.new(seed)
+  scene = Scene { ..any_layers(edit rng), planes: any_cuts(edit rng) }
+  expected = caps_of("layers {seed}", scene).sum(area)
+  turned = tilted(scene, 360.0 * rng.float(), 360.0 * rng.float())
+  check_area("layers {seed}, turned", caps_of("layers {seed}, turned", turned).sum(area), expected)
+}
+
 fn main() {
+  for seed in 0..100 { check_any_layers(u64(seed)) }
+
   for (count, expected) in [(17, 1160.63), (40, 6410.90), (100, 40_027.3)] {
     check_both_ways("{count} pipes", Scene { ..pipes(count), planes: [at_most(0, 0.5)] }, expected)
   }
