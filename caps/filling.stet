@@ -12,6 +12,7 @@ import ../geometry { Plane }
 import ./fronts { Fronts, Gap, Site, Triangle }
 import ./grid { Coordinate, Crossing, Segment, Spot, compare, reach, side }
 import ./loops { PointId, Step, Tracer, around }
+import ./merging { Axes, merge }
 import ./pool { Pool, Position }
 import ./tree { Root, Trees }
 
@@ -20,7 +21,11 @@ import ./tree { Root, Trees }
 const most_for_each_step = 16
 const most_spare = 20_000
 
-// If it does give up, a step that's divided more often than this is part of the tangle.
+// Most borders have nothing to merge. So that's only done once a sweep has divided a step for each
+// one that there is, and this many more.
+const spare_divisions = 16
+
+// If a sweep does give up, a step that's divided more often than this is part of the tangle.
 const most_divisions = 4
 
 // A step of the border, put from left to right. `rise` is 1 if it runs that way, and -1 if it
@@ -53,6 +58,7 @@ pub type Filler {
   arriving: List<Int> = [],
   leaving: List<Strand> = [],
   fronts: Fronts = Fronts.new(),
+  divisions: Int = 0,
 
   // A survey fills nothing, and drops each line once it's found to be in a tangle.
   is_survey: Bool = false,
@@ -94,8 +100,13 @@ fn Filler.try_fill(
 ) -> Bool {
   most = most_for_each_step * border.size + spare
   @load(border, plane, pool)
-  @sweep(most, edit pool)
-  if @fronts.triangle_count > most { return false }
+  if not @sweep(most, border.size + spare_divisions, edit pool) {
+    var slivers = List<Triangle>()
+    @load(merge(border, axes_of(plane), pool, edit slivers), plane, pool)
+    if not @sweep(most, most, edit pool) { return false }
+    triangles.extend(slivers)
+  }
+
   @fronts.publish(edit triangles)
   true
 }
@@ -109,7 +120,7 @@ fn Filler.find_tangle(edit self, border: [Step], plane: Plane, edit pool: Pool) 
   @load(loops.flat_map(around), plane, pool)
   @is_survey = true
   for edit line in @lines { line.rise = 0 }
-  @sweep(Int.max_value(), edit pool)
+  _ = @sweep(Int.max_value(), Int.max_value(), edit pool)
 
   var is_tangled = List.filled(loops.size, false), tangled = Loops(), others = Loops()
   for line in @lines {
@@ -123,10 +134,11 @@ fn Filler.find_tangle(edit self, border: [Step], plane: Plane, edit pool: Pool) 
   (tangled, others)
 }
 
-// Stops early once it has made more than `most` triangles.
-fn Filler.sweep(edit self, most: Int, edit pool: Pool) {
+// Gives up, and returns false, once it has made more than `most` triangles, or has divided steps
+// more than `most_divided` times.
+fn Filler.sweep(edit self, most: Int, most_divided: Int, edit pool: Pool) -> Bool {
   var next_site = 0, next_line = 0
-  while next_site < @sites.size and @fronts.triangle_count <= most {
+  while next_site < @sites.size {
     var site = copy @sites[next_site]
     if @meetings.peek() is some(meeting) and compare(meeting.crossing.spot, site.spot) < 0 {
       point = pool.along(@lines[meeting.line].ends, meeting.crossing.fraction)
@@ -146,17 +158,24 @@ fn Filler.sweep(edit self, most: Int, edit pool: Pool) {
     }
 
     @pass(site)
+    if @fronts.triangle_count > most or @divisions > most_divided { return false }
   }
+
+  true
 }
 
-// A view along the axis that's nearest to a plane's normal.
+// A plane is seen along the axis that's nearest to its normal.
+fn axes_of(plane: Plane) -> Axes {
+  [x, y, z] = [plane.x.abs(), plane.y.abs(), plane.z.abs()]
+  if z >= max(x, y) { (0, 1) } else if y >= x { (2, 0) } else { (1, 2) }
+}
+
+// Puts a plane's points in the grid.
 pub type Projection { across: Int, up: Int, scale: F64 }
 
 // The scale is a power of two, so only a number that's far smaller than the largest loses any bits.
 pub fn Projection.fitting(border: [Step], plane: Plane, pool: Pool) -> Projection {
-  [x, y, z] = [plane.x.abs(), plane.y.abs(), plane.z.abs()]
-  (across, up) = if z >= max(x, y) { (0, 1) } else if y >= x { (2, 0) } else { (1, 2) }
-
+  (across, up) = axes_of(plane)
   var largest = F32.smallest_normal()
   for step in border {
     position = pool.position(step.from)
@@ -178,6 +197,7 @@ fn Projection.coordinate(self, number: F32) -> Coordinate {
 fn Filler.load(edit self, border: [Step], plane: Plane, pool: Pool) {
   projection = Projection.fitting(border, plane, pool)
   @is_survey = false
+  @divisions = 0
   @meetings.clear()
   @strands.clear()
   @trees.clear()
@@ -255,6 +275,7 @@ fn Filler.end_gaps(edit self, floor: Gap, site: Site) -> (Gap, Gap) {
     edit line = @lines[strand.line]
     if line.ends.to == site.point { continue }
     line.divisions += 1
+    @divisions += 1
     if @is_survey and line.divisions > most_divisions { continue }
     @fronts.add_triangle([strand.from, line.ends.to, site.point], line.rise)
     @leaving.push(Strand { line: strand.line, from: site.point })

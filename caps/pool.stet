@@ -13,8 +13,9 @@ pub type Position = [F32; 4]
 // A new point is this fraction of the way from `near` to `far`.
 type Blend { near: PointId, far: PointId, fraction: F32 }
 
-// `distance` is from the plane that was measured last.
-type Point { position: Position, distance: F32 = 0.0, blend: Blend? = none }
+// `distance` is from the plane that was measured last. `reach` is the largest coordinate of the
+// vertices that the point comes from.
+type Point { position: Position, reach: F32, distance: F32 = 0.0, blend: Blend? = none }
 
 pub type Pool {
   points: List<Point> = [],
@@ -38,10 +39,19 @@ pub fn Pool.position(self, point: PointId) -> Position { @points[point].position
 pub fn Pool.is_outside(self, point: PointId) -> Bool { @points[point].distance < 0.0 }
 pub fn Pool.is_on_plane(self, point: PointId) -> Bool { @points[point].distance == 0.0 }
 
+// How far rounding may have put a point from a line through others on the same face. It isn't 0.
+pub fn Pool.slack(self, point: PointId) -> F64 {
+  4.0 * F64(F32.epsilon()) * F64(max(@points[point].reach, F32.smallest_normal()))
+}
+
 // Returns the same point for all equal positions.
 pub fn Pool.at(edit self, position: Position) -> PointId {
   point = @by_position.get_or_insert(key(position), @points.size)
-  if point == @points.size { @points.push(Point { position }) }
+  if point == @points.size {
+    reach = max(position[0].abs(), max(position[1].abs(), position[2].abs()))
+    @points.push(Point { position, reach })
+  }
+
   point
 }
 
@@ -128,6 +138,7 @@ fn Pool.add(edit self, made: Blend) -> PointId {
   far = @points[made.far]
   @points.push(Point {
     position: blend(near.position, far.position, made.fraction),
+    reach: max(near.reach, far.reach),
     distance: between(near.distance, far.distance, made.fraction),
     blend: made,
   })

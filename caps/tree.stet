@@ -52,6 +52,28 @@ pub fn Trees.split(edit self, root: Root, is_early: fn(Int) -> Bool) -> (Root, R
   }
 }
 
+// Removes the nodes that are gone from the way to where `split` would divide the sequence. The
+// nodes on both sides of that place are on the way.
+pub fn Trees.pruned(
+  edit self,
+  root: Root,
+  is_gone: fn(Int) -> Bool,
+  is_early: fn(Int) -> Bool,
+) -> Root {
+  var node = try root
+  while is_gone(node) { node = try @join(@nodes[node].left, @nodes[node].right) }
+  if is_early(node) {
+    // allow(may-not-terminate): each call goes one level down a shallow tree.
+    right = @pruned(@nodes[node].right, is_gone, is_early)
+    @nodes[node].right = right
+  } else {
+    left = @pruned(@nodes[node].left, is_gone, is_early)
+    @nodes[node].left = left
+  }
+
+  node
+}
+
 pub fn Trees.first(self, root: Root) -> Int? {
   var node = try root
   while @nodes[node].left is some(left) { node = left }
