@@ -50,6 +50,12 @@ pub fn Creaser.find(
     }
   } else if a.cross(b).length() >= least_steep_sine * a.length() * b.length() {
     @along_line(border, cut, own, plane, edit pool, edit crease)
+  } else if a.dot(b) > 0.0 and not border.any(step => pool.is_well_inside(step.from, b.length())) {
+    // What's left of the cap lies in the new plane too, so that one's cap takes it over. Otherwise
+    // planes through one line would each cut up the slivers of all the earlier ones.
+    for step in border {
+      if pool.inside_part(step) is some(part) { crease.push(part.reversed()) }
+    }
   } else if border.any(step => not pool.is_outside(step.from)) {
     @through_triangles(border, own, edit pool, edit crease)
   }

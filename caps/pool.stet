@@ -44,6 +44,11 @@ pub fn Pool.slack(self, point: PointId) -> F64 {
   4.0 * F64(F32.epsilon()) * F64(max(@points[point].reach, F32.smallest_normal()))
 }
 
+// Whether a point is inside the plane by more than rounding.
+pub fn Pool.is_well_inside(self, point: PointId, normal_length: F64) -> Bool {
+  F64(@points[point].distance) > @slack(point) * normal_length
+}
+
 // Returns the same point for all equal positions.
 pub fn Pool.at(edit self, position: Position) -> PointId {
   point = @by_position.get_or_insert(key(position), @points.size)

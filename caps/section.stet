@@ -58,6 +58,10 @@ fn Section.trim(edit self, cap: Int, own: Plane, plane: Plane, edit pool: Pool) 
 
   @crease.clear()
   @creaser.find(@borders[cap], @cut, own, plane, edit pool, edit @crease)
+
+  // Only a crease that's as large as what's kept can undo it all.
+  may_vanish = @crease.size >= @kept.size
   @kept.extend(@crease)
+  if may_vanish { @tracer.cancel(edit @kept) }
   swap(edit @borders[cap], edit @kept)
 }

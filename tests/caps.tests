@@ -228,3 +228,9 @@ test "or an open box does" (seed: u64) {
   open = seamed_box([-2, -2, 0], [0, 0, 2], without: 0)
   expect expect_both_cubes(open, solids.empty(), seed).map(line_length) == [6]
 }
+
+test "of planes that turn about one line, those in between leave no slivers behind" {
+  scene = solids.tilted(Scene { ..solids.pipes(4), planes: solids.fanned(12) })
+  made = capped(scene, scene.planes)
+  expect closing_fault(made) == none and made.caps[1..10].all(cap => cap == Cap {})
+}
