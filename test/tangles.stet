@@ -2,9 +2,9 @@
 
 import clipper { Cap, Plane }
 import random
-import ../tests/measuring { area, closing_fault, point, thickest_backward }
+import ../tests/measuring { area, closing_fault, layers_at, point, thickest_backward }
 import ../tests/scenes { Scene, any_number }
-import ../tests/solids { at_most, box, fanned, inside_out, pipes, tilted, together }
+import ../tests/solids { at_most, box, fanned, inside_out, pipes, prism, tilted, together }
 
 data Wrong { scene: Text, what: Text }
 
@@ -75,7 +75,37 @@ fn check_any_layers(seed: u64) {
   check_area("layers {seed}, turned", caps_of("layers {seed}, turned", turned).sum(area), expected)
 }
 
+// Returns the cap of solids that are cut at z = 1.
+fn level_cap(name: Str, parts: [Scene], hole: (F32, F32)) -> Cap {
+  cap = caps_of(name, Scene { ..together(parts), planes: [at_most(2, 1)] })[0]
+  if layers_at(cap, hole.0, hole.1) != 0 { fail Wrong { scene: name, what: "a hole is covered" } }
+  cap
+}
+
+fn area_beyond(cap: Cap, x: F32) -> F64 {
+  corners = cap.indices.chunks(3).list().filter(corners => cap.positions[Int(corners[0])][0] > x)
+  area(Cap { ..cap, indices: corners.flat_map(it => copy it) })
+}
+
+fn check_nested() {
+  cylinders = List.filled_by(19, at => prism(F64(at + 1), 256, 0, 2))
+  pipe = [prism(2, 32, 0, 2, x: 100), inside_out(prism(1, 32, 0, 2, x: 100))]
+  beside = level_cap("a pipe beside cylinders", cylinders + pipe, (100, 0))
+  check_area("a pipe beside cylinders", area(beside), 7768.32)
+  check_area("that pipe", area_beyond(beside, 50), 9.364)
+
+  sleeve = [prism(22, 32, 0, 2), inside_out(prism(21, 32, 0, 2))]
+  around = level_cap("a pipe around cylinders", cylinders + sleeve, (20, 0))
+  check_area("a pipe around cylinders", area(around), 7893.18)
+
+  boxes =
+    List.filled_by(2000, at => box([-F32(at + 1), -F32(at + 1), 0], [F32(at + 1), F32(at + 1), 2]))
+  hollow = [box([3000, 0, -1], [3004, 4, 3]), inside_out(box([3001, 1, 0], [3003, 3, 2]))]
+  check_area("a hollow box", area_beyond(level_cap("boxes", boxes + hollow, (3002, 2)), 2500), 12)
+}
+
 fn main() {
+  check_nested()
   for seed in 0..100 { check_any_layers(u64(seed)) }
 
   for (count, expected) in [(17, 1160.63), (40, 6410.90), (100, 40_027.3)] {

@@ -44,6 +44,14 @@ pub fn area_toward(cap: Cap, direction: Point) -> F64 {
   faces(cap.positions, cap.indices).sum(face => facing(face).dot(direction))
 }
 
+// How many of a level cap's triangles are over or under a place, whichever way they face.
+pub fn layers_at(cap: Cap, x: F32, y: F32) -> Int {
+  faces(cap.positions, cap.indices).count(face => {
+    turns = [0, 1, 2].map(k => facing([face[k], face[(k + 1) % 3], [x, y, face[k][2], 1]]).z)
+    facing(face).z != 0.0 and (turns.all(turn => turn >= 0.0) or turns.all(turn => turn <= 0.0))
+  })
+}
+
 // The thickness of the thickest triangle that faces the side of its plane that was kept.
 pub fn thickest_backward(caps: [Cap], planes: [Plane]) -> F64 {
   var thickest = 0.0
