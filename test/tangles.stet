@@ -1,27 +1,34 @@
 // Caps solids that lie over each other or inside each other, in a built program.
 
-import clipper { Cap, Plane }
+import clipper { Cap, Plane, Vertex }
 import random
 import ../tests/measuring { area, closing_fault, layers_at, point, thickest_backward }
 import ../tests/scenes { Scene, any_number }
-import ../tests/solids { at_most, box, fanned, inside_out, pipes, prism, tilted, together }
+import ../tests/solids {
+  at_least, at_most, box, fanned, inside_out, pipes, prism, tilted, together,
+}
 
 data Wrong { scene: Text, what: Text }
 
-fn caps_of(name: Str, scene: Scene) -> List<Cap> {
+fn closed_caps(name: Str, scene: Scene) -> List<Cap> {
   start = Clock.monotonic()
   made = clipper.clip_capped(scene.vertices, scene.indices, scene.planes)
   took = Clock.monotonic() - start
   if took > 3s { fail Wrong { scene: name, what: "it took {took}" } }
   if closing_fault(made) is some(what) { fail Wrong { scene: name, what } }
+  made.caps
+}
 
+// Also checks that only slivers face backward.
+fn caps_of(name: Str, scene: Scene) -> List<Cap> {
+  caps = closed_caps(name, scene)
   reach = scene.vertices.map(vertex => point(vertex.position).length()).max() else 0.0
-  thickness = thickest_backward(made.caps, scene.planes)
+  thickness = thickest_backward(caps, scene.planes)
   if thickness > 1e-6 * reach {
     fail Wrong { scene: name, what: "a triangle that faces backward is {thickness} thick" }
   }
 
-  made.caps
+  caps
 }
 
 fn check_area(name: Str, actual: F64, expected: F64) {
@@ -78,7 +85,10 @@ fn check_any_layers(seed: u64) {
 // Returns the cap of solids that are cut at z = 1.
 fn level_cap(name: Str, parts: [Scene], hole: (F32, F32)) -> Cap {
   cap = caps_of(name, Scene { ..together(parts), planes: [at_most(2, 1)] })[0]
-  if layers_at(cap, hole.0, hole.1) != 0 { fail Wrong { scene: name, what: "a hole is covered" } }
+  if layers_at(cap, at_most(2, 1), [hole.0, hole.1, 1, 1]) != 0 {
+    fail Wrong { scene: name, what: "a hole is covered" }
+  }
+
   cap
 }
 
@@ -104,7 +114,87 @@ fn check_nested() {
   check_area("a hollow box", area_beyond(level_cap("boxes", boxes + hollow, (3002, 2)), 2500), 12)
 }
 
+fn slab(left: F32, near: F32, right: F32, far: F32) -> Scene {
+  box([left, near, 0], [right, far, 2])
+}
+
+// Solids that cross or nest, from 0 to 200 along x and y. One of them has the face from y = 0 to 1
+// at x = 0.
+fn any_tangle(edit rng: random.Rng) -> Scene {
+  kind = rng.below(5)
+  together(
+    [slab(0, 0, 200, 1)] + List.filled_by(198, at => {
+      (step, near) = (F32(at) / 4.0, F32(at / 2 * 2 + 2))
+      match kind {
+        0 => slab(step + 1.0, step + 2.0, 199.0 - step, 199.0 - step)
+        1 => slab(0, 2, 200.0 - step, 200.0 - step)
+        2 => slab(step, step + 2.0, step + 150.0, step + 150.0)
+        3 if at % 2 == 0 => slab(0, near, 200, near + 1.0)
+        4 if at % 2 == 0 => together([
+          slab(0, near, 200, near + 1.0),
+          inside_out(slab(0.5, near + 0.3, 1.5, near + 0.6)),
+        ])
+        else => slab(near, 0, near + 1.0, 200)
+      }
+    })
+  )
+}
+
+// Solids with holes that overlap nothing, and the corners of a box around them. They stand beside
+// the tangle, around it or against it.
+fn any_bystander(edit rng: random.Rng) -> (Scene, [F32; 4]) {
+  gap = F32(rng.below(2))
+  match rng.below(4) {
+    0 => (
+      together([slab(-20, -20, 220, 220), inside_out(slab(-gap, -gap, 200.0 + gap, 200.0 + gap))]),
+      [-21, -21, 0, 221],
+    )
+    1 => (together([slab(-20, -5, -gap, 150), inside_out(slab(-15, 0, -5, 99))]), [-21, -6, 0, 151])
+    2 => (together([slab(-20, 0, -gap, 1), inside_out(slab(-15, 0.2, -5, 0.8))]), [-21, 0, 0, 1])
+    else => (
+      together(List.filled_by(40, at => {
+        wall = slab(-51.0 - F32(at), 0, -49.0 + F32(at), 150)
+        if at % 2 == 0 { inside_out(wall) } else { wall }
+      })),
+      [-91, -1, -9, 151],
+    )
+  }
+}
+
+// Wherever the bystander is, its cap has to be as it would be with no tangle in the mesh.
+fn check_any_bystander(seed: u64) {
+  var rng = random.new(seed)
+  var (bystander, [left, near, right, far]) = any_bystander(edit rng)
+  if rng.chance(0.2) { bystander = inside_out(bystander) }
+  planes = [at_most(2, [F32(1), 0.7][rng.below(2)]), at_least(0, -50.3)][..rng.between(1, 2)].list()
+  places = List.filled_by(40, _ => {
+    (x, y) = (left + (right - left) * F32(rng.float()), near + (far - near) * F32(rng.float()))
+    Vertex<4> { position: [x, y, planes[0].w, 1], attributes: [0; 4] }
+  })
+
+  (about_x, about_y) = if rng.chance(0.5) { (0.0, 0.0) } else { (rng.float(), 360.0 * rng.float()) }
+  alone = tilted(Scene { ..bystander, planes }, 360.0 * about_x, about_y)
+  both = tilted(
+    Scene { ..together([any_tangle(edit rng), bystander]), planes },
+    360.0 * about_x,
+    about_y,
+  )
+  name = "bystander {seed}"
+  (expected, actual) = (closed_caps(name, alone)[0], closed_caps(name, both)[0])
+  for place in tilted(
+    Scene { ..solids.empty(), vertices: places },
+    360.0 * about_x,
+    about_y,
+  ).vertices {
+    layers = layers_at(actual, both.planes[0], place.position)
+    if layers != layers_at(expected, both.planes[0], place.position) {
+      fail Wrong { scene: name, what: "{place.position} is covered {layers} times" }
+    }
+  }
+}
+
 fn main() {
+  for seed in 0..150 { check_any_bystander(u64(seed)) }
   check_nested()
   for seed in 0..100 { check_any_layers(u64(seed)) }
 

@@ -44,11 +44,13 @@ pub fn area_toward(cap: Cap, direction: Point) -> F64 {
   faces(cap.positions, cap.indices).sum(face => facing(face).dot(direction))
 }
 
-// How many of a level cap's triangles are over or under a place, whichever way they face.
-pub fn layers_at(cap: Cap, x: F32, y: F32) -> Int {
+// How many of a cap's triangles cover a place in its plane, whichever way they face.
+pub fn layers_at(cap: Cap, plane: Plane, place: [F32; 4]) -> Int {
+  normal = vec3(plane.x, plane.y, plane.z).to_f64()
   faces(cap.positions, cap.indices).count(face => {
-    turns = [0, 1, 2].map(k => facing([face[k], face[(k + 1) % 3], [x, y, face[k][2], 1]]).z)
-    facing(face).z != 0.0 and (turns.all(turn => turn >= 0.0) or turns.all(turn => turn <= 0.0))
+    turns = [0, 1, 2].map(k => facing([face[k], face[(k + 1) % 3], place]).dot(normal))
+    facing(face).dot(normal) != 0.0
+      and (turns.all(turn => turn >= 0.0) or turns.all(turn => turn <= 0.0))
   })
 }
 
