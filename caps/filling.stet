@@ -12,7 +12,7 @@ import ../geometry { Plane }
 import ./fronts { Fronts, Gap, Site, Triangle }
 import ./grid { Coordinate, Crossing, Segment, Spot, compare, reach, side }
 import ./loops { PointId, Step, Tracer, around }
-import ./merging { Axes, merge }
+import ./merging { Axes, Overlay, merge }
 import ./pool { Pool, Position }
 import ./tree { Root, Trees }
 
@@ -25,12 +25,17 @@ const most_spare = 20_000
 // one that there is, and this many more.
 const spare_divisions = 16
 
-// If a sweep does give up, a step that's divided more often than this is part of the tangle.
-const most_divisions = 4
+// If a sweep does give up, a step is part of a tangle if it's crossed more often than this, or if
+// more solids than this lie over each other beside it.
+const most_strain = 4
+
+// Layers can only be counted once the loops that cross too often are gone.
+type Survey = crossings | layers
 
 // A step of the border, put from left to right. `rise` is 1 if it runs that way, and -1 if it
-// doesn't, which is how much more winding there is above it than below. `step` is its number.
-type Line { segment: Segment, ends: Step, rise: Int, step: Int, divisions: Int = 0 }
+// doesn't, which is how much more winding there is above it than below. `step` is its number, and
+// `depth` is the most layers that there have been beside it.
+type Line { segment: Segment, ends: Step, rise: Int, step: Int, divisions: Int = 0, depth: Int = 0 }
 
 // The part of a line that's ahead of `from`, and the gap above it.
 type Strand { line: Int, from: PointId, gap: Gap = Gap.empty() }
@@ -40,7 +45,7 @@ type Meeting { crossing: Crossing, line: Int }
 
 fn is_sooner(a: Meeting, b: Meeting) -> Bool { compare(a.crossing.spot, b.crossing.spot) < 0 }
 
-type Loops = List<List<PointId>>
+type Loops = List<List<Step>>
 
 // Working memory. No call affects a later one.
 pub type Filler {
@@ -60,8 +65,8 @@ pub type Filler {
   fronts: Fronts = Fronts.new(),
   divisions: Int = 0,
 
-  // A survey fills nothing, and drops each line once it's found to be in a tangle.
-  is_survey: Bool = false,
+  // A survey of crossings fills nothing, and drops each line once it's found to be in a tangle.
+  drops_lines: Bool = false,
 }
 
 pub fn Filler.new() -> Filler { Filler {} }
@@ -76,16 +81,20 @@ pub fn Filler.fill(
 ) {
   if @try_fill(border, plane, most_spare, edit pool, edit triangles) { return }
 
-  // Each loop of the tangle is filled by itself, which leaves the same border. The others stay
+  // Each loop of a tangle is filled by itself, which leaves the same border. The others stay
   // together if they can, so that their holes stay open.
-  var (tangled, others) = @find_tangle(border, plane, edit pool)
-  if not @try_fill(others.flat_map(around), plane, most_spare, edit pool, edit triangles) {
-    tangled.append(others)
+  var tracer = Tracer.new(), steps = copy border, others = Loops(), tangled = Loops()
+  tracer.take_loops(edit steps, points => others.push(around(points)))
+  for survey in Survey.all {
+    found = @take_tangle(edit others, survey, plane, edit pool)
+    if found.is_empty() { continue }
+    tangled.append(found)
+    if @try_fill(others.flatten(), plane, most_spare, edit pool, edit triangles) { others.clear() }
   }
 
-  for points in tangled {
-    if @try_fill(around(points), plane, 0, edit pool, edit triangles) { continue }
-    for last in 2..points.size { triangles.push([points[0], points[last - 1], points[last]]) }
+  for alone in tangled + others {
+    if @try_fill(alone, plane, 0, edit pool, edit triangles) { continue }
+    for step in alone[1..alone.size - 1] { triangles.push([alone[0].from, step.from, step.to]) }
   }
 }
 
@@ -111,27 +120,43 @@ fn Filler.try_fill(
   true
 }
 
-// Returns the border's loops that are in a tangle, and the others.
-fn Filler.find_tangle(edit self, border: [Step], plane: Plane, edit pool: Pool) -> (Loops, Loops) {
-  var tracer = Tracer.new(), steps = copy border, loops = Loops()
-  tracer.take_loops(edit steps, points => loops.push(points))
-  owners = List.filled_by(loops.size, number => List.filled(loops[number].size, number)).flatten()
+// Removes the loops that a survey finds to be in a tangle, and returns them. Steps that only lie
+// over each other don't count, so it surveys their overlay.
+fn Filler.take_tangle(
+  edit self,
+  edit loops: Loops,
+  survey: Survey,
+  plane: Plane,
+  edit pool: Pool,
+) -> Loops {
+  overlay = Overlay.of(loops.flatten(), axes_of(plane), pool)
 
-  @load(loops.flat_map(around), plane, pool)
-  @is_survey = true
-  for edit line in @lines { line.rise = 0 }
-  _ = @sweep(Int.max_value(), Int.max_value(), edit pool)
+  // A sweep only stops where a step starts, and the stretches don't run in loops.
+  ends = overlay.stretches.map(stretch => stretch.ends)
+  @load(ends + ends.map(step => Step { ..step, from: step.to }), plane, pool)
+  @drops_lines = survey is :crossings
+  for edit line in @lines {
+    line.rise *= if @drops_lines { 0 } else { overlay.stretches[line.step].count }
+  }
 
-  var is_tangled = List.filled(loops.size, false), tangled = Loops(), others = Loops()
+  _ = @sweep(Int.max_value(), most_for_each_step * @lines.size, edit pool)
+  var strains = List.filled(overlay.stretches.size, 0)
   for line in @lines {
-    if line.divisions > most_divisions { is_tangled[owners[line.step]] = true }
+    strains[line.step] = match survey {
+      :crossings => line.divisions
+      :layers => if line.depth > most_strain { line.depth } else { 0 }
+    }
   }
 
-  for number, points in take loops {
-    if is_tangled[number] { tangled.push(points) } else { others.push(points) }
+  sums = overlay.sums(strains)
+  var tangled = Loops(), at = 0
+  for steps in replace(edit loops, []) {
+    is_tangled = sums[at..at + steps.size].any(sum => sum > most_strain)
+    at += steps.size
+    if is_tangled { tangled.push(steps) } else { loops.push(steps) }
   }
 
-  (tangled, others)
+  tangled
 }
 
 // Gives up, and returns false, once it has made more than `most` triangles, or has divided steps
@@ -196,7 +221,7 @@ fn Projection.coordinate(self, number: F32) -> Coordinate {
 
 fn Filler.load(edit self, border: [Step], plane: Plane, pool: Pool) {
   projection = Projection.fitting(border, plane, pool)
-  @is_survey = false
+  @drops_lines = false
   @divisions = 0
   @meetings.clear()
   @strands.clear()
@@ -276,7 +301,7 @@ fn Filler.end_gaps(edit self, floor: Gap, site: Site) -> (Gap, Gap) {
     if line.ends.to == site.point { continue }
     line.divisions += 1
     @divisions += 1
-    if @is_survey and line.divisions > most_divisions { continue }
+    if @drops_lines and line.divisions > most_strain { continue }
     @fronts.add_triangle([strand.from, line.ends.to, site.point], line.rise)
     @leaving.push(Strand { line: strand.line, from: site.point })
   }
@@ -295,7 +320,9 @@ fn Filler.start_gaps(edit self, winding_below: Int, upper: Gap, site: Site) -> R
 
   var started: Root = none, winding = winding_below
   for at, strand in @leaving {
-    winding += @lines[strand.line].rise
+    edit line = @lines[strand.line]
+    line.depth = max(line.depth, max(winding.abs(), (winding + line.rise).abs()))
+    winding += line.rise
     gap = if at + 1 == @leaving.size { upper } else { @fronts.open(site, winding) }
     @strands.push(Strand { ..strand, gap })
     started = @trees.join(started, @trees.add())

@@ -116,7 +116,8 @@ test "loops that nest deeply are filled one by one" {
     drawing.add_loop([(-size, -size), (size, -size), (size, size), (-size, size)])
   }
 
-  expect drawing.filled().size == 400
+  // The outer four aren't too deep to fill together, as bands that are covered 1 to 4 times.
+  expect drawing.filled().size == 2 * 196 + 8 * (1 + 2 + 3) + 2 * 4
 }
 
 test "a tangle of any loops leaves exactly its border" (seed: u64) {

@@ -25,25 +25,56 @@ const most_gathered = 4
 // The two coordinates that a border is seen by.
 pub type Axes = (Int, Int)
 
-// `count` is how many more of the border's steps run from its start to its end than back.
-data Stretch { ends: Step, count: Int }
+// `count` is how many more of the border's steps run from its start to its end than back. `steps`
+// is the number of its only step, or of a pair in `joins`, whose numbers follow the steps'.
+pub data Stretch { ends: Step, count: Int, steps: Int }
 
 // Returns what's left of a border, and adds the slivers that make up the difference.
 pub fn merge(border: [Step], axes: Axes, pool: Pool, edit slivers: List<Triangle>) -> List<Step> {
-  var merger = Merger {}
+  var merger = Merger { is_overlay: false, step_count: border.size }
   merger.run(border, axes, pool)
   slivers.extend(merger.slivers)
   merger.stretches.map(part => if part.count > 0 { part.ends } else { part.ends.reversed() })
+}
+
+// A border with all the steps that lie over each other made into one stretch, even if they cancel.
+pub type Overlay {
+  pub readonly stretches: List<Stretch>,
+  joins: List<(Int, Int)>,
+  step_count: Size,
+}
+
+pub fn Overlay.of(border: [Step], axes: Axes, pool: Pool) -> Overlay {
+  var merger = Merger { is_overlay: true, step_count: border.size }
+  merger.run(border, axes, pool)
+  Overlay { stretches: take merger.stretches, joins: take merger.joins, step_count: border.size }
+}
+
+// Given an amount for each stretch, returns the sum along each of the border's steps.
+pub fn Overlay.sums(self, amounts: [Int]) -> List<Int> {
+  var sums = List.filled(@step_count + @joins.size, 0)
+  for number, stretch in @stretches { sums[stretch.steps] += amounts[number] }
+  for number, (first, second) in reverse @joins {
+    sums[first] += sums[@step_count + number]
+    sums[second] += sums[@step_count + number]
+  }
+
+  sums.truncate(@step_count)
+  sums
 }
 
 // `lines` are those that start there, until the sweep passes.
 type Site { point: PointId, place: Vec2<F64>, slack: F64, lines: List<Line> = [] }
 
 // A stretch from an earlier site to a later one.
-type Line { from: Int, to: Int, count: Int }
+type Line { from: Int, to: Int, count: Int, steps: Int }
 
 type Merger {
+  // Outside an overlay, each count is 1 or -1, since a larger one would take that many slivers.
+  is_overlay: Bool,
+  step_count: Size,
   stretches: List<Stretch> = [],
+  joins: List<(Int, Int)> = [],
   slivers: List<Triangle> = [],
 
   // These are for one sweep. There's a strand for each node, and `crossed` has those that the sweep
@@ -61,7 +92,7 @@ fn Merger.run(edit self, border: [Step], axes: Axes, pool: Pool) {
     for site in 0..@sites.size { @pass(site) }
     for line in @strands {
       ends = Step { from: @sites[line.from].point, to: @sites[line.to].point }
-      @stretches.push(Stretch { ends, count: line.count })
+      @stretches.push(Stretch { ends, count: line.count, steps: line.steps })
     }
   }
 }
@@ -69,13 +100,13 @@ fn Merger.run(edit self, border: [Step], axes: Axes, pool: Pool) {
 // One point stands for all that are in the same small square, and slivers join it to the others.
 fn Merger.weld(edit self, border: [Step], axes: Axes, pool: Pool) {
   var firsts = Map<[u64; 3], PointId>()
-  for step in border {
+  for number, step in border {
     from = firsts.get_or_insert(square_of(step.from, axes, pool), step.from)
     to = firsts.get_or_insert(square_of(step.to, axes, pool), step.to)
     if to != step.to { @slivers.push([step.from, step.to, to]) }
     if from != step.from { @slivers.push([step.from, to, from]) }
     if from != to {
-      @stretches.push(Stretch { ends: Step { from, to }, count: 1 })
+      @stretches.push(Stretch { ends: Step { from, to }, count: 1, steps: number })
     }
   }
 }
@@ -117,6 +148,7 @@ fn Merger.load(edit self, axes: Axes, pool: Pool) {
       from: min(from, to),
       to: max(from, to),
       count: stretch.count * (to - from).sign(),
+      steps: stretch.steps,
     }
 
     if @way(line).y.abs() > steepest * @way(line).x {
@@ -186,20 +218,25 @@ fn Merger.gather(edit self, strand: Int?, site: Int) -> Bool {
   true
 }
 
-// Cancels neighbors among the lines that leave one site, as far as the shorter one goes.
+// Merges neighbors among the lines that leave one site, as far as the shorter one goes. Doing each
+// half first keeps the longer lines from all being left to start at the same site again.
 fn Merger.bundle(edit self, lines: [Line]) -> List<Line> {
-  var bundled = List<Line>()
-  for line in lines {
-    if bundled.last() is some(last) and last.count != line.count {
+  if lines.size <= 1 { return copy lines }
+
+  // allow(may-not-terminate): each call has half of the lines.
+  var bundled = @bundle(lines[..lines.size / 2])
+  for next in @bundle(lines[lines.size / 2..]) {
+    var line = next
+    while bundled.last() is some(last) and (@is_overlay or last.count == -line.count) {
       (short, long) = if last.to < line.to { (last, line) } else { (line, last) }
-      if @is_near(long, short.to) {
-        @divide(long, short.to)
-        bundled.truncate(bundled.size - 1)
-        continue
-      }
+      if not @is_near(long, short.to) { break }
+      @divide(long, short.to)
+      @joins.push((short.steps, long.steps))
+      line = Line { ..short, count: short.count + long.count, steps: @step_count + @joins.size - 1 }
+      bundled.truncate(bundled.size - 1)
     }
 
-    bundled.push(line)
+    if @is_overlay or line.count != 0 { bundled.push(line) }
   }
 
   bundled

@@ -7,6 +7,10 @@ fn at(edit pool: Pool, x: F64, y: F64, angle: F64) -> PointId {
   pool.at([place.x, place.y, 0.0, 1.0])
 }
 
+fn length(step: Step, pool: Pool) -> F64 {
+  (place_of(step.to, (0, 1), pool) - place_of(step.from, (0, 1), pool)).length()
+}
+
 // Also checks that the slivers are thin, and make up the difference.
 fn merged(border: [Step], pool: Pool) -> List<Step> {
   var slivers = List<Triangle>(), tracer = Tracer.new()
@@ -37,11 +41,7 @@ test "of nested rectangles that alternate, only the borders of the bands are lef
     border.extend(around(if layer % 2 == 0 { corners } else { corners.reversed() }))
   }
 
-  length = merged(border, pool).sum(step => {
-    (place_of(step.to, (0, 1), pool) - place_of(step.from, (0, 1), pool)).length()
-  })
-
-  expect (length - (24.0 * 18.0 + 24.0)).abs() < 1e-3
+  expect (merged(border, pool).sum(step => length(step, pool)) - (24.0 * 18.0 + 24.0)).abs() < 1e-3
 }
 
 test "any loops differ from what's left of them by slivers" (seed: u64) {
@@ -54,4 +54,23 @@ test "any loops differ from what's left of them by slivers" (seed: u64) {
   }
 
   _ = merged(border, pool)
+}
+
+test "each step of a border is as long as its stretches in the overlay" (seed: u64) {
+  var rng = random.new(seed), pool = Pool.new(), border = List<Step>()
+  angle = rng.float()
+  for _ in 0..10 {
+    border.extend(
+      around(List.filled_by(3, _ => at(edit pool, F64(rng.below(9)), F64(rng.below(2)), angle)))
+    )
+  }
+
+  overlay = Overlay.of(border, (0, 1), pool)
+  lengths = overlay.stretches.map(stretch => {
+    (1e6 * length(stretch.ends, pool)).to_int() else panic("it's short")
+  })
+
+  for number, sum in overlay.sums(lengths) {
+    expect (F64(sum) / 1e6 - length(border[number], pool)).abs() < 1e-4
+  }
 }
