@@ -13,6 +13,7 @@ import ./fronts { Fronts, Gap, Site, Triangle }
 import ./grid { Coordinate, Crossing, Segment, Spot, compare, reach, side }
 import ./loops { PointId, Step, Tracer, around }
 import ./merging { Axes, Overlay, merge }
+import ./nesting { find_owners }
 import ./pool { Pool, Position }
 import ./tree { Root, Trees }
 
@@ -26,15 +27,18 @@ const most_spare = 20_000
 const spare_divisions = 16
 
 // If a sweep does give up, a step is part of a tangle if it's crossed more often than this, or if
-// more solids than this lie over each other beside it.
+// more solids than this lie over each other there.
 const most_strain = 4
+
+// Planes that are a degree apart spread a knot over about this many times a point's slack.
+const speck_slacks = 64.0
 
 // Layers can only be counted once the loops that cross too often are gone.
 type Survey = crossings | layers
 
 // A step of the border, put from left to right. `rise` is 1 if it runs that way, and -1 if it
 // doesn't, which is how much more winding there is above it than below. `step` is its number, and
-// `depth` is the most layers that there have been beside it.
+// `depth` is the most layers that there have been on both sides of it, and one for its own.
 type Line { segment: Segment, ends: Step, rise: Int, step: Int, divisions: Int = 0, depth: Int = 0 }
 
 // The part of a line that's ahead of `from`, and the gap above it.
@@ -45,7 +49,9 @@ type Meeting { crossing: Crossing, line: Int }
 
 fn is_sooner(a: Meeting, b: Meeting) -> Bool { compare(a.crossing.spot, b.crossing.spot) < 0 }
 
-type Loops = List<List<Step>>
+// An outline and its holes. `loop_by_loop` fills each by itself, which covers a hole twice, once
+// each way.
+type Patch { steps: List<Step> = [], has_holes: Bool = false, loop_by_loop: List<Triangle> = [] }
 
 // Working memory. No call affects a later one.
 pub type Filler {
@@ -81,21 +87,48 @@ pub fn Filler.fill(
 ) {
   if @try_fill(border, plane, most_spare, edit pool, edit triangles) { return }
 
-  // Each loop of a tangle is filled by itself, which leaves the same border. The others stay
-  // together if they can, so that their holes stay open.
-  var tracer = Tracer.new(), steps = copy border, others = Loops(), tangled = Loops()
-  tracer.take_loops(edit steps, points => others.push(around(points)))
+  // Each patch of a tangle is filled by itself, which leaves the same border. The others stay
+  // together if they can, since a crease may have joined their loops into odd shapes.
+  var others = @find_patches(border, plane, edit pool), tangled = List<Patch>()
   for survey in Survey.all {
     found = @take_tangle(edit others, survey, plane, edit pool)
     if found.is_empty() { continue }
     tangled.append(found)
-    if @try_fill(others.flatten(), plane, most_spare, edit pool, edit triangles) { others.clear() }
+    steps = others.flat_map(patch => patch.steps)
+    if @try_fill(steps, plane, most_spare, edit pool, edit triangles) { others.clear() }
   }
 
-  for alone in tangled + others {
-    if @try_fill(alone, plane, 0, edit pool, edit triangles) { continue }
-    for step in alone[1..alone.size - 1] { triangles.push([alone[0].from, step.from, step.to]) }
+  tangled.append(others)
+  for patch in tangled {
+    if patch.has_holes and @try_fill(patch.steps, plane, 0, edit pool, edit triangles) { continue }
+    triangles.extend(patch.loop_by_loop)
   }
+}
+
+fn Filler.find_patches(edit self, border: [Step], plane: Plane, edit pool: Pool) -> List<Patch> {
+  var tracer = Tracer.new(), steps = copy border, loops = List<List<PointId>>()
+  tracer.take_loops(edit steps, points => loops.push(points))
+
+  var fills = List<List<Triangle>>()
+  for points in loops {
+    var fill = List<Triangle>()
+    if not @try_fill(around(points), plane, 0, edit pool, edit fill) {
+      for last in 2..points.size { fill.push([points[0], points[last - 1], points[last]]) }
+    }
+
+    fills.push(fill)
+  }
+
+  var patches = List.filled(loops.size, Patch {})
+  for number, owner in find_owners(fills, axes_of(plane), pool) {
+    edit patch = patches[owner]
+    patch.steps.extend(around(loops[number]))
+    patch.loop_by_loop.extend(fills[number])
+    if owner != number { patch.has_holes = true }
+  }
+
+  patches.retain(patch => not patch.steps.is_empty())
+  patches
 }
 
 // Adds nothing, and returns false, if it would take too many triangles.
@@ -120,16 +153,16 @@ fn Filler.try_fill(
   true
 }
 
-// Removes the loops that a survey finds to be in a tangle, and returns them. Steps that only lie
+// Removes the patches that a survey finds to be in a tangle, and returns them. Steps that only lie
 // over each other don't count, so it surveys their overlay.
 fn Filler.take_tangle(
   edit self,
-  edit loops: Loops,
+  edit patches: List<Patch>,
   survey: Survey,
   plane: Plane,
   edit pool: Pool,
-) -> Loops {
-  overlay = Overlay.of(loops.flatten(), axes_of(plane), pool)
+) -> List<Patch> {
+  overlay = Overlay.of(patches.flat_map(patch => patch.steps), axes_of(plane), pool)
 
   // A sweep only stops where a step starts, and the stretches don't run in loops.
   ends = overlay.stretches.map(stretch => stretch.ends)
@@ -142,6 +175,8 @@ fn Filler.take_tangle(
   _ = @sweep(Int.max_value(), most_for_each_step * @lines.size, edit pool)
   var strains = List.filled(overlay.stretches.size, 0)
   for line in @lines {
+    // Where creases join many steps, rounding leaves a knot that's no sign of solids overlapping.
+    if is_speck(line.ends, pool) { continue }
     strains[line.step] = match survey {
       :crossings => line.divisions
       :layers => if line.depth > most_strain { line.depth } else { 0 }
@@ -149,14 +184,19 @@ fn Filler.take_tangle(
   }
 
   sums = overlay.sums(strains)
-  var tangled = Loops(), at = 0
-  for steps in replace(edit loops, []) {
-    is_tangled = sums[at..at + steps.size].any(sum => sum > most_strain)
-    at += steps.size
-    if is_tangled { tangled.push(steps) } else { loops.push(steps) }
+  var tangled = List<Patch>(), at = 0
+  for patch in replace(edit patches, []) {
+    is_tangled = sums[at..at + patch.steps.size].any(sum => sum > most_strain)
+    at += patch.steps.size
+    if is_tangled { tangled.push(patch) } else { patches.push(patch) }
   }
 
   tangled
+}
+
+fn is_speck(step: Step, pool: Pool) -> Bool {
+  (from, to) = (pool.position(step.from), pool.position(step.to))
+  [0, 1, 2].all(k => (F64(to[k]) - from[k]).abs() <= speck_slacks * pool.slack(step.from))
 }
 
 // Gives up, and returns false, once it has made more than `most` triangles, or has divided steps
@@ -321,7 +361,7 @@ fn Filler.start_gaps(edit self, winding_below: Int, upper: Gap, site: Site) -> R
   var started: Root = none, winding = winding_below
   for at, strand in @leaving {
     edit line = @lines[strand.line]
-    line.depth = max(line.depth, max(winding.abs(), (winding + line.rise).abs()))
+    line.depth = max(line.depth, 1 + min(winding.abs(), (winding + line.rise).abs()))
     winding += line.rise
     gap = if at + 1 == @leaving.size { upper } else { @fronts.open(site, winding) }
     @strands.push(Strand { ..strand, gap })
