@@ -10,7 +10,7 @@ import ../geometry { Vertex }
 import ./crossing { Crosser, corners_of }
 import ./loops { Step, Tracer }
 import ./pool { Pool }
-import ./runs { Run, add_runs, are_balanced, peeled }
+import ./runs { Run, add_runs, are_balanced, peel }
 import ./wedges { are_folded, volume_from, wedges }
 
 pub type Leaks {
@@ -81,38 +81,46 @@ type Verdict { open: Set<Int>, is_in_doubt: Bool }
 type Clue = indexes | wedges | order
 
 fn judge(take runs: List<Run>, pool: Pool) -> Verdict {
-  var unsettled = runs, is_in_doubt = false
-  for clue in Clue.all {
-    left = peeled(unsettled)
+  var unsettled = runs, clues = Clue.all.reversed()
+  loop {
+    (left, taken) = peel(unsettled)
     if left.chunks_by(run => run.points).all(side => are_balanced(side)) {
-      closed = Set.of(left.map(run => run.source))
-      unsettled.retain(run => not closed.has(run.source))
-      break
+      return Verdict { open: Set.of(taken.map(run => run.source)), is_in_doubt: false }
     }
+
+    clue = clues.pop()
+      else return Verdict { open: Set.of(unsettled.map(run => run.source)), is_in_doubt: true }
 
     var parts = Parts { joined: UnionFind.new() }
     match clue {
       :indexes => parts.join_by_indexes(left, pool)
       :wedges => parts.join_by_wedges(left, pool)
-      :order => is_in_doubt = parts.join_by_order(unsettled)
+      :order => parts.join_by_order(unsettled)
     }
 
-    parts.mark_unbalanced(unsettled)
+    parts.mark_open(taken)
+    for side in left.chunks_by(run => run.points) { parts.mark_unbalanced(side) }
     unsettled.retain(run => parts.is_open(run.source))
   }
-
-  Verdict { open: Set.of(unsettled.map(run => run.source)), is_in_doubt }
 }
 
 // Triangles that have been joined, and the parts that don't close.
 type Parts { joined: UnionFind, open: Set<Int> = Set() }
 
-// This finds a part that has vertices of its own and no seams, whatever it touches.
+// This finds a part that has vertices of its own and no seams, whatever it touches. The runs have
+// to be side by side.
 fn Parts.join_by_indexes(edit self, runs: [Run], pool: Pool) {
-  for side in runs.sorted_by(run => run.indexes).chunks_by(run => run.indexes) {
-    // The faces between two solids would close by themselves, and leave both without one.
-    if side is [a, b] and are_balanced(side) and not are_folded(a, b, pool) {
-      _ = @joined.union(a.source, b.source)
+  for side in runs.chunks_by(run => run.points) {
+    if side is [a, b] {
+      if a.indexes == b.indexes { _ = @joined.union(a.source, b.source) }
+      continue
+    }
+
+    for same in side.sorted_by(run => run.indexes).chunks_by(run => run.indexes) {
+      // The faces between two solids would close by themselves, and leave both without one.
+      if same is [a, b] and are_balanced(same) and not are_folded(a, b, pool) {
+        _ = @joined.union(a.source, b.source)
+      }
     }
   }
 }
@@ -135,8 +143,7 @@ fn Parts.join_by_wedges(edit self, runs: [Run], pool: Pool) {
   }
 }
 
-// Returns whether a part is left open though it has no free rim.
-fn Parts.join_by_order(edit self, runs: [Run]) -> Bool {
+fn Parts.join_by_order(edit self, runs: [Run]) {
   var left = copy runs
 
   // Sides that only two triangles have are joined first, and then the parts that close by
@@ -154,7 +161,6 @@ fn Parts.join_by_order(edit self, runs: [Run]) -> Bool {
 
   left.retain(run => not @is_open(run.source))
   @pair_off(edit left, runs.size, run => run.points)
-  not left.is_empty()
 }
 
 // Sorts the runs into groups by a key. Removes each group that has as many runs one way as the
@@ -190,19 +196,13 @@ fn Parts.mark_open(edit self, runs: [Run]) {
   for run in runs { _ = @open.add(@joined.find(run.source)) }
 }
 
-// Marks each part that runs along some side more often one way than the other.
-fn Parts.mark_unbalanced(edit self, runs: [Run]) {
-  var tally = Map<((Int, Int), Int), Int>()
-  for run in runs {
-    tally.get_or_insert((run.points, @joined.find(run.source)), 0) += if run.is_forward {
-      1
-    } else {
-      -1
-    }
-  }
-
-  for (_, part), count in tally {
-    if count != 0 { _ = @open.add(part) }
+// Marks each part that runs along a side more often one way than the other.
+fn Parts.mark_unbalanced(edit self, side: [Run]) {
+  if side is [a, b] and @joined.find(a.source) == @joined.find(b.source) { return }
+  var named = side.map(run => Run { ..run, source: @joined.find(run.source) })
+  named.sort_by(run => run.source)
+  for own in named.chunks_by(run => run.source) {
+    if not are_balanced(own) { @mark_open(own) }
   }
 }
 

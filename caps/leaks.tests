@@ -96,7 +96,7 @@ fn with_any_seams(edit rng: random.Rng, scene: Scene) -> Scene {
   }
 }
 
-test "a cube that shares just one side with open parts is never set aside" (seed: u64) {
+fn expect_promised_cubes_kept(seed: u64) {
   var rng = random.new(seed), cubes = List<Scene>(), open = List<Scene>()
   (crowding, damage) = ([0.3, 0.6, 1.0][rng.below(3)], [0.0, 0.1, 0.2][rng.below(3)])
   for cell in 0..18 {
@@ -135,6 +135,13 @@ test "a cube that shares just one side with open parts is never set aside" (seed
   // No gap is bridged.
   expect leaks.are_closed(crossers.all)
 }
+
+test "a cube that shares just one side with open parts is never set aside" (seed: u64) {
+  expect_promised_cubes_kept(seed)
+}
+
+// Two sheets start at one side, and pass through the cubes on either hand to other sides.
+test "even where the triangles along the cut can't settle it" { expect_promised_cubes_kept(96711) }
 
 // Peeling leaves the open box's face that's against the second cube, so that cube is in doubt.
 test "a cube isn't lost with a neighbor that stands against an open box" (seed: u64) {

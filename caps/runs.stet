@@ -25,25 +25,30 @@ pub fn add_runs(edit runs: List<Run>, source: Int, corners: Triangle, sides: u8,
 
 pub fn are_balanced(runs: [Run]) -> Bool { 2 * runs.count(run => run.is_forward) == runs.size }
 
-// The places of the runs along one side, and how many are left that go backward and forward.
-type Side { runs: List<Int>, counts: [Int; 2] }
+// Where one side's runs are in their sorted order, and how many are left that go backward and
+// forward.
+type Side { start: Size, end: Size, counts: [Int; 2] }
 
 // A side that's only run one way is a free rim, and no closed part can have a triangle on it. Takes
-// those triangles away until there's no free rim, and returns the runs that are left, side by side.
-// The given runs have to be in their sources' order.
-pub fn peeled(runs: [Run]) -> List<Run> {
-  places = List.filled_by(runs.size, at => at).sorted_by(at => runs[at].points)
+// those triangles away until there's no free rim. Returns the runs that are left, side by side, and
+// those that were taken. The given runs have to be in their sources' order.
+pub fn peel(runs: [Run]) -> (List<Run>, List<Run>) {
+  var places = List.filled_by(runs.size, at => at)
+  places.sort_by_int(at => (runs[at].points.0 << 32) | runs[at].points.1)
+
   var sides = List<Side>(), side_of = List.filled(runs.size, 0)
   for along in places.chunks_by(at => runs[at].points) {
     for at in along { side_of[at] = sides.size }
+    start = sides.last()?.end else 0
     forward = along.count(at => runs[at].is_forward)
-    sides.push(Side { runs: copy along, counts: [along.size - forward, forward] })
+    sides.push(Side { start, end: start + along.size, counts: [along.size - forward, forward] })
   }
 
   var is_left = List.filled(runs.size, true), waiting = List.filled_by(sides.size, side => side)
   while waiting.pop() is some(side) {
-    if not sides[side].counts.has(0) { continue }
-    for rim in replace(edit sides[side].runs, []) {
+    Side { start, end, counts } = sides[side]
+    if (counts[0] == 0) == (counts[1] == 0) { continue }
+    for rim in places[start..end] {
       // A triangle's runs are next to each other.
       for at in max(0, rim - 2)..min(rim + 3, runs.size) {
         if runs[at].source != runs[rim].source or not is_left[at] { continue }
@@ -54,5 +59,6 @@ pub fn peeled(runs: [Run]) -> List<Run> {
     }
   }
 
-  places.filter(at => is_left[at]).map(at => runs[at])
+  taken = List.filled_by(runs.size, at => at).filter(at => not is_left[at]).map(at => runs[at])
+  (places.filter(at => is_left[at]).map(at => runs[at]), taken)
 }
