@@ -8,11 +8,12 @@
 // The visible mesh has the border's steps too, so a step can't just be divided. Where one has to go
 // through another point, a sliver with no thickness joins its two parts to the whole.
 
+import arrays
 import ../geometry { Plane }
 import ./fronts { Fronts, Gap, Site, Triangle }
 import ./grid { Coordinate, Crossing, Segment, Spot, compare, reach, side }
 import ./loops { PointId, Step, Tracer, around }
-import ./merging { Axes, Overlay, merge }
+import ./merging { Axes, Overlay, merge, place_of }
 import ./nesting { find_owners }
 import ./pool { Pool, Position }
 import ./tree { Root, Trees }
@@ -22,9 +23,9 @@ import ./tree { Root, Trees }
 const most_for_each_step = 16
 const most_spare = 20_000
 
-// Most borders have nothing to merge. So that's only done once a sweep has divided a step for each
-// one that there is, and this many more.
-const spare_divisions = 16
+// Most borders have nothing to merge. So a sweep only stops for that once it has met a graze for
+// each step, and this many more.
+const spare_grazes = 16
 
 // If a sweep does give up, a step is part of a tangle if it's crossed more often than this, or if
 // more solids than this lie over each other there.
@@ -45,16 +46,17 @@ type Line { segment: Segment, ends: Step, rise: Int, step: Int, divisions: Int =
 type Strand { line: Int, from: PointId, gap: Gap = Gap.empty() }
 
 // A place ahead of the sweep where a line crosses another.
-type Meeting { crossing: Crossing, line: Int }
+type Meeting { crossing: Crossing, line: Int, other: Int }
 
 fn is_sooner(a: Meeting, b: Meeting) -> Bool { compare(a.crossing.spot, b.crossing.spot) < 0 }
 
-// An outline and its holes. `loop_by_loop` fills each by itself, which covers a hole twice, once
-// each way.
-type Patch { steps: List<Step> = [], has_holes: Bool = false, loop_by_loop: List<Triangle> = [] }
+// An outline and its holes, and what fills them if they're taken by themselves.
+type Patch { steps: List<Step>, triangles: List<Triangle> }
 
 // Working memory. No call affects a later one.
 pub type Filler {
+  axes: Axes = (0, 1),
+
   // These two are in the order that the sweep reaches them.
   sites: List<Site> = [],
   lines: List<Line> = [],
@@ -69,10 +71,13 @@ pub type Filler {
   arriving: List<Int> = [],
   leaving: List<Strand> = [],
   fronts: Fronts = Fronts.new(),
-  divisions: Int = 0,
+
+  // How often lines that run opposite ways have been divided where they only touch, to within
+  // rounding. A survey counts every division, since nothing else limits its time.
+  grazes: Int = 0,
 
   // A survey of crossings fills nothing, and drops each line once it's found to be in a tangle.
-  drops_lines: Bool = false,
+  survey: Survey? = none,
 }
 
 pub fn Filler.new() -> Filler { Filler {} }
@@ -87,22 +92,46 @@ pub fn Filler.fill(
 ) {
   if @try_fill(border, plane, most_spare, edit pool, edit triangles) { return }
 
-  // Each patch of a tangle is filled by itself, which leaves the same border. The others stay
-  // together if they can, since a crease may have joined their loops into odd shapes.
-  var others = @find_patches(border, plane, edit pool), tangled = List<Patch>()
-  for survey in Survey.all {
-    found = @take_tangle(edit others, survey, plane, edit pool)
-    if found.is_empty() { continue }
-    tangled.append(found)
-    steps = others.flat_map(patch => patch.steps)
-    if @try_fill(steps, plane, most_spare, edit pool, edit triangles) { others.clear() }
+  // Each patch is filled by itself, which leaves the same border. If they all face one way, then no
+  // hole is covered.
+  var patches = @find_patches(border, plane, edit pool)
+  if not face_one_way(patches, axes_of(plane), pool) {
+    // A hole may be in the wrong patch, or a crease may have joined loops into odd shapes. So the
+    // patches that aren't in a tangle are filled together if they can be.
+    for survey in Survey.all {
+      tangled = @take_tangle(edit patches, survey, plane, edit pool)
+      if tangled.is_empty() { continue }
+      for patch in tangled { triangles.extend(patch.triangles) }
+      others = patches.flat_map(patch => patch.steps)
+      if @try_fill(others, plane, most_spare, edit pool, edit triangles) { return }
+    }
   }
 
-  tangled.append(others)
-  for patch in tangled {
-    if patch.has_holes and @try_fill(patch.steps, plane, 0, edit pool, edit triangles) { continue }
-    triangles.extend(patch.loop_by_loop)
+  for patch in patches { triangles.extend(patch.triangles) }
+}
+
+// Adds nothing, and returns false, if it would take too many triangles.
+fn Filler.try_fill(
+  edit self,
+  border: [Step],
+  plane: Plane,
+  spare: Int,
+  edit pool: Pool,
+  edit triangles: List<Triangle>,
+) -> Bool {
+  most = most_for_each_step * border.size + spare
+  @load(border, plane, pool)
+  if not @sweep(most, border.size + spare_grazes, edit pool) {
+    // With so few grazes, it's a real tangle that took the triangles.
+    if most_for_each_step * @grazes <= border.size { return false }
+    var slivers = List<Triangle>()
+    @load(merge(border, @axes, pool, edit slivers), plane, pool)
+    if not @sweep(most, most, edit pool) { return false }
+    triangles.extend(slivers)
   }
+
+  @fronts.publish(edit triangles)
+  true
 }
 
 fn Filler.find_patches(edit self, border: [Step], plane: Plane, edit pool: Pool) -> List<Patch> {
@@ -119,38 +148,37 @@ fn Filler.find_patches(edit self, border: [Step], plane: Plane, edit pool: Pool)
     fills.push(fill)
   }
 
-  var patches = List.filled(loops.size, Patch {})
-  for number, owner in find_owners(fills, axes_of(plane), pool) {
-    edit patch = patches[owner]
-    patch.steps.extend(around(loops[number]))
-    patch.loop_by_loop.extend(fills[number])
-    if owner != number { patch.has_holes = true }
+  var members = List.filled(loops.size, List<Int>()), patches = List<Patch>()
+  for number, owner in find_owners(fills, axes_of(plane), pool) { members[owner].push(number) }
+  for numbers in members {
+    if numbers.is_empty() { continue }
+    var patch = Patch { steps: numbers.flat_map(number => around(loops[number])), triangles: [] }
+
+    // If its holes can't be left open, they're covered twice, once each way.
+    if numbers.size == 1 or not @try_fill(patch.steps, plane, 0, edit pool, edit patch.triangles) {
+      for number in numbers { patch.triangles.extend(fills[number]) }
+    }
+
+    patches.push(patch)
   }
 
-  patches.retain(patch => not patch.steps.is_empty())
   patches
 }
 
-// Adds nothing, and returns false, if it would take too many triangles.
-fn Filler.try_fill(
-  edit self,
-  border: [Step],
-  plane: Plane,
-  spare: Int,
-  edit pool: Pool,
-  edit triangles: List<Triangle>,
-) -> Bool {
-  most = most_for_each_step * border.size + spare
-  @load(border, plane, pool)
-  if not @sweep(most, border.size + spare_divisions, edit pool) {
-    var slivers = List<Triangle>()
-    @load(merge(border, axes_of(plane), pool, edit slivers), plane, pool)
-    if not @sweep(most, most, edit pool) { return false }
-    triangles.extend(slivers)
+// Slivers don't count.
+fn face_one_way(patches: [Patch], axes: Axes, pool: Pool) -> Bool {
+  var has_forward = false, has_backward = false
+  for patch in patches {
+    for corners in patch.triangles {
+      [a, b, c] = arrays.map(corners, point => place_of(point, axes, pool))
+      slack = max(pool.slack(corners[0]), max(pool.slack(corners[1]), pool.slack(corners[2])))
+      doubt = slack * ((b - a).length() + (c - b).length() + (a - c).length())
+      has_forward = has_forward or (b - a).cross(c - a) > doubt
+      has_backward = has_backward or (b - a).cross(c - a) < -doubt
+    }
   }
 
-  @fronts.publish(edit triangles)
-  true
+  not (has_forward and has_backward)
 }
 
 // Removes the patches that a survey finds to be in a tangle, and returns them. Steps that only lie
@@ -167,9 +195,9 @@ fn Filler.take_tangle(
   // A sweep only stops where a step starts, and the stretches don't run in loops.
   ends = overlay.stretches.map(stretch => stretch.ends)
   @load(ends + ends.map(step => Step { ..step, from: step.to }), plane, pool)
-  @drops_lines = survey is :crossings
+  @survey = survey
   for edit line in @lines {
-    line.rise *= if @drops_lines { 0 } else { overlay.stretches[line.step].count }
+    line.rise *= if survey is :crossings { 0 } else { overlay.stretches[line.step].count }
   }
 
   _ = @sweep(Int.max_value(), most_for_each_step * @lines.size, edit pool)
@@ -199,15 +227,17 @@ fn is_speck(step: Step, pool: Pool) -> Bool {
   [0, 1, 2].all(k => (F64(to[k]) - from[k]).abs() <= speck_slacks * pool.slack(step.from))
 }
 
-// Gives up, and returns false, once it has made more than `most` triangles, or has divided steps
-// more than `most_divided` times.
-fn Filler.sweep(edit self, most: Int, most_divided: Int, edit pool: Pool) -> Bool {
+// Gives up, and returns false, once it has made more than `most` triangles, or has met more than
+// `most_grazes`.
+fn Filler.sweep(edit self, most: Int, most_grazes: Int, edit pool: Pool) -> Bool {
   var next_site = 0, next_line = 0
   while next_site < @sites.size {
-    var site = copy @sites[next_site]
+    var site = copy @sites[next_site], is_graze = true
     if @meetings.peek() is some(meeting) and compare(meeting.crossing.spot, site.spot) < 0 {
       point = pool.along(@lines[meeting.line].ends, meeting.crossing.fraction)
       site = Site { spot: meeting.crossing.spot, point }
+      (first, second) = (@lines[meeting.line].ends, @lines[meeting.other].ends)
+      is_graze = has_end_on(first, second, @axes, pool) or has_end_on(second, first, @axes, pool)
     } else {
       next_site += 1
     }
@@ -223,10 +253,32 @@ fn Filler.sweep(edit self, most: Int, most_divided: Int, edit pool: Pool) -> Boo
     }
 
     @pass(site)
-    if @fronts.triangle_count > most or @divisions > most_divided { return false }
+    if is_graze or @survey is not none { @count_grazes(site) }
+    if @fronts.triangle_count > most or @grazes > most_grazes { return false }
   }
 
   true
+}
+
+fn Filler.count_grazes(edit self, site: Site) {
+  var divided = 0, rise = 0
+  for strand in @leaving {
+    if @lines[strand.line].ends.from == site.point { continue }
+    divided += 1
+    rise += @lines[strand.line].rise
+  }
+
+  @grazes += if @survey is none { divided - rise.abs() } else { divided }
+}
+
+// Whether one of a step's ends is on another's line, to within rounding.
+fn has_end_on(step: Step, other: Step, axes: Axes, pool: Pool) -> Bool {
+  start = place_of(other.from, axes, pool)
+  way = place_of(other.to, axes, pool) - start
+  [step.from, step.to].any(end => {
+    slack = max(pool.slack(end), pool.slack(other.from))
+    way.cross(place_of(end, axes, pool) - start).abs() <= slack * way.length()
+  })
 }
 
 // A plane is seen along the axis that's nearest to its normal.
@@ -261,8 +313,9 @@ fn Projection.coordinate(self, number: F32) -> Coordinate {
 
 fn Filler.load(edit self, border: [Step], plane: Plane, pool: Pool) {
   projection = Projection.fitting(border, plane, pool)
-  @drops_lines = false
-  @divisions = 0
+  @axes = axes_of(plane)
+  @survey = none
+  @grazes = 0
   @meetings.clear()
   @strands.clear()
   @trees.clear()
@@ -340,8 +393,7 @@ fn Filler.end_gaps(edit self, floor: Gap, site: Site) -> (Gap, Gap) {
     edit line = @lines[strand.line]
     if line.ends.to == site.point { continue }
     line.divisions += 1
-    @divisions += 1
-    if @drops_lines and line.divisions > most_strain { continue }
+    if @survey == :crossings and line.divisions > most_strain { continue }
     @fronts.add_triangle([strand.from, line.ends.to, site.point], line.rise)
     @leaving.push(Strand { line: strand.line, from: site.point })
   }
@@ -376,6 +428,6 @@ fn Filler.look_ahead(edit self, lower: Int?, upper: Int?) {
   line = @strands[lower else return].line
   other = @strands[upper else return].line
   if @lines[line].segment.crossing(@lines[other].segment) is some(crossing) {
-    @meetings.push(Meeting { crossing, line }, is_sooner)
+    @meetings.push(Meeting { crossing, line, other }, is_sooner)
   }
 }

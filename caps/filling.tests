@@ -116,8 +116,7 @@ test "loops that nest deeply are filled one by one" {
     drawing.add_loop([(-size, -size), (size, -size), (size, size), (-size, size)])
   }
 
-  // The outer four aren't too deep to fill together, as bands that are covered 1 to 4 times.
-  expect drawing.filled().size == 2 * 196 + 8 * (1 + 2 + 3) + 2 * 4
+  expect drawing.filled().size == 400
 }
 
 test "a tangle of any loops leaves exactly its border" (seed: u64) {
