@@ -105,8 +105,7 @@ fn Creaser.along_line(
 }
 
 fn stop(point: PointId, change: Int, direction: Vec3<F64>, pool: Pool) -> Stop {
-  [x, y, z, _] = pool.position(point)
-  Stop { place: vec3(x, y, z).to_f64().dot(direction), point, change }
+  Stop { place: pool.place(point).dot(direction), point, change }
 }
 
 // The ends are matched as brackets are, since solids may overlap. Only the innermost crease goes
@@ -173,13 +172,23 @@ fn straighten(
 }
 
 fn add_shortcuts(path: [PointId], view: Projection, pool: Pool, edit crease: List<Step>) {
-  if path.size <= 2 or has_shortcut(path, view, pool) {
+  if path.size <= 2 or is_straight(path, pool) or has_shortcut(path, view, pool) {
     crease.push(Step { from: path[0], to: path[path.size - 1] })
   } else {
     // allow(may-not-terminate): each call has about half of the path.
     add_shortcuts(path[..path.size / 2 + 1], view, pool, edit crease)
     add_shortcuts(path[path.size / 2..], view, pool, edit crease)
   }
+}
+
+// Whether a path is within rounding of the line between its ends.
+fn is_straight(path: [PointId], pool: Pool) -> Bool {
+  start = pool.place(path[0])
+  way = pool.place(path[path.size - 1]) - start
+  path.all(point => {
+    out = pool.place(point) - start
+    out.length() <= pool.slack(point) or way.cross(out).length() < pool.slack(point) * way.length()
+  })
 }
 
 // Whether the straight line between a path's ends goes through the same triangles as the path. It

@@ -223,8 +223,7 @@ fn Filler.take_tangle(
 }
 
 fn is_speck(step: Step, pool: Pool) -> Bool {
-  (from, to) = (pool.position(step.from), pool.position(step.to))
-  [0, 1, 2].all(k => (F64(to[k]) - from[k]).abs() <= speck_slacks * pool.slack(step.from))
+  (pool.place(step.to) - pool.place(step.from)).length() <= speck_slacks * pool.slack(step.from)
 }
 
 // Gives up, and returns false, once it has made more than `most` triangles, or has met more than

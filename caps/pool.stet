@@ -2,6 +2,7 @@
 // it, so they get the visible mesh's bits. But here neighbors share a point, and don't each have a
 // copy.
 
+import vectors { Vec3, vec3 }
 import ../geometry { Plane }
 import ../sides { height }
 import ../stages/distances { faces_backward }
@@ -38,6 +39,11 @@ pub fn Pool.size(self) -> Size { @points.size }
 pub fn Pool.position(self, point: PointId) -> Position { @points[point].position }
 pub fn Pool.is_outside(self, point: PointId) -> Bool { @points[point].distance < 0.0 }
 pub fn Pool.is_on_plane(self, point: PointId) -> Bool { @points[point].distance == 0.0 }
+
+pub fn Pool.place(self, point: PointId) -> Vec3<F64> {
+  [x, y, z, _] = @points[point].position
+  vec3(x, y, z).to_f64()
+}
 
 // How far rounding may have put a point from a line through others on the same face. It isn't 0.
 pub fn Pool.slack(self, point: PointId) -> F64 {

@@ -2,7 +2,6 @@
 // two of its triangles, and no other triangle is in that wedge unless something overlaps the solid.
 
 import math { tau }
-import vectors { Vec3, vec3 }
 import ./loops { PointId }
 import ./pool { Pool }
 import ./runs { Run }
@@ -14,14 +13,9 @@ type Bearing { angle: F64, slack: F64 }
 // A triangle with no area has no bearing, and mustn't be moved past all of the others.
 const most_slack = 0.1
 
-fn place(point: PointId, pool: Pool) -> Vec3<F64> {
-  [x, y, z, _] = pool.position(point)
-  vec3(x, y, z).to_f64()
-}
-
 fn bearing(run: Run, pool: Pool) -> Bearing {
-  low = place(run.points.0, pool)
-  (along, out) = (place(run.points.1, pool) - low, place(run.apex, pool) - low)
+  low = pool.place(run.points.0)
+  (along, out) = (pool.place(run.points.1) - low, pool.place(run.apex) - low)
   across = along.unit_perpendicular() else panic("a run's ends differ")
   angle = out.dot(along.cross(across)).atan2(out.dot(across) * along.length())
 
@@ -39,9 +33,9 @@ pub fn are_folded(first: Run, second: Run, pool: Pool) -> Bool {
 
 // Six times the volume between a point and a run's triangle. It's negative if that faces the point.
 pub fn volume_from(origin: PointId, run: Run, pool: Pool) -> F64 {
-  from = place(origin, pool)
-  base = (place(run.points.0, pool) - from).cross(place(run.points.1, pool) - from)
-  base.dot(place(run.apex, pool) - from) * if run.is_forward { 1.0 } else { -1.0 }
+  from = pool.place(origin)
+  base = (pool.place(run.points.0) - from).cross(pool.place(run.points.1) - from)
+  base.dot(pool.place(run.apex) - from) * if run.is_forward { 1.0 } else { -1.0 }
 }
 
 // Returns the sources of each wedge's two triangles. The side has to be run as often one way as the

@@ -209,4 +209,13 @@ fn main() {
       expected,
     )
   }
+
+  // Only the first plane and the last keep anything out.
+  close = fanned(40, 1, 1, degrees: 0.01).reversed()
+  outermost = caps_of("two planes", Scene { ..pipes(60), planes: [close[0], close[39]] })
+  check_both_ways(
+    "planes that nearly match",
+    Scene { ..pipes(60), planes: close },
+    outermost.sum(area),
+  )
 }

@@ -249,10 +249,10 @@ pub fn pipes(count: Size, corners: Size = 24) -> Scene {
   }))
 }
 
-// Upright planes through one line, each turned by a degree from the last.
-pub fn fanned(count: Size, x: F32 = 1.0, y: F32 = 2.0) -> List<Plane> {
-  List.filled_by(count, degrees => {
-    angle = F64(degrees).to_radians()
+// Upright planes through one line, each turned by some degrees from the last.
+pub fn fanned(count: Size, x: F32 = 1.0, y: F32 = 2.0, degrees: F64 = 1.0) -> List<Plane> {
+  List.filled_by(count, number => {
+    angle = (F64(number) * degrees).to_radians()
     Plane.through([x, y, 0], [F32(angle.cos()), F32(angle.sin()), 0])
   })
 }
