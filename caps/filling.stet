@@ -8,14 +8,16 @@
 // The visible mesh has the border's steps too, so a step can't just be divided. Where one has to go
 // through another point, a sliver with no thickness joins its two parts to the whole.
 
+part tangles
+
 import arrays
 import ../geometry { Plane }
 import ./fronts { Fronts, Gap, Site, Triangle }
 import ./grid { Coordinate, Crossing, Segment, Spot, compare, reach, side }
 import ./loops { PointId, Step, Tracer, around }
-import ./merging { Axes, Overlay, merge, place_of }
+import ./merging { Overlay, merge }
 import ./nesting { find_owners }
-import ./pool { Pool, Position }
+import ./pool { Axes, Pool, Position }
 import ./tree { Root, Trees }
 
 // A border takes about one triangle for each step, and a few where solids touch. But loops that
@@ -26,16 +28,6 @@ const most_spare = 20_000
 // Most borders have nothing to merge. So a sweep only stops for that once it has met a graze for
 // each step, and this many more.
 const spare_grazes = 16
-
-// If a sweep does give up, a step is part of a tangle if it's crossed more often than this, or if
-// more solids than this lie over each other there.
-const most_strain = 4
-
-// Planes that are a degree apart spread a knot over about this many times a point's slack.
-const speck_slacks = 64.0
-
-// Layers can only be counted once the loops that cross too often are gone.
-type Survey = crossings | layers
 
 // A step of the border, put from left to right. `rise` is 1 if it runs that way, and -1 if it
 // doesn't, which is how much more winding there is above it than below. `step` is its number, and
@@ -49,9 +41,6 @@ type Strand { line: Int, from: PointId, gap: Gap = Gap.empty() }
 type Meeting { crossing: Crossing, line: Int, other: Int }
 
 fn is_sooner(a: Meeting, b: Meeting) -> Bool { compare(a.crossing.spot, b.crossing.spot) < 0 }
-
-// An outline and its holes, and what fills them if they're taken by themselves.
-type Patch { steps: List<Step>, triangles: List<Triangle> }
 
 // Working memory. No call affects a later one.
 pub type Filler {
@@ -91,23 +80,7 @@ pub fn Filler.fill(
   edit triangles: List<Triangle>,
 ) {
   if @try_fill(border, plane, most_spare, edit pool, edit triangles) { return }
-
-  // Each patch is filled by itself, which leaves the same border. If they all face one way, then no
-  // hole is covered.
-  var patches = @find_patches(border, plane, edit pool)
-  if not face_one_way(patches, axes_of(plane), pool) {
-    // A hole may be in the wrong patch, or a crease may have joined loops into odd shapes. So the
-    // patches that aren't in a tangle are filled together if they can be.
-    for survey in Survey.all {
-      tangled = @take_tangle(edit patches, survey, plane, edit pool)
-      if tangled.is_empty() { continue }
-      for patch in tangled { triangles.extend(patch.triangles) }
-      others = patches.flat_map(patch => patch.steps)
-      if @try_fill(others, plane, most_spare, edit pool, edit triangles) { return }
-    }
-  }
-
-  for patch in patches { triangles.extend(patch.triangles) }
+  @fill_tangle(border, plane, edit pool, edit triangles)
 }
 
 // Adds nothing, and returns false, if it would take too many triangles.
@@ -132,98 +105,6 @@ fn Filler.try_fill(
 
   @fronts.publish(edit triangles)
   true
-}
-
-fn Filler.find_patches(edit self, border: [Step], plane: Plane, edit pool: Pool) -> List<Patch> {
-  var tracer = Tracer.new(), steps = copy border, loops = List<List<PointId>>()
-  tracer.take_loops(edit steps, points => loops.push(points))
-
-  var fills = List<List<Triangle>>()
-  for points in loops {
-    var fill = List<Triangle>()
-    if not @try_fill(around(points), plane, 0, edit pool, edit fill) {
-      for last in 2..points.size { fill.push([points[0], points[last - 1], points[last]]) }
-    }
-
-    fills.push(fill)
-  }
-
-  var members = List.filled(loops.size, List<Int>()), patches = List<Patch>()
-  for number, owner in find_owners(fills, axes_of(plane), pool) { members[owner].push(number) }
-  for numbers in members {
-    if numbers.is_empty() { continue }
-    var patch = Patch { steps: numbers.flat_map(number => around(loops[number])), triangles: [] }
-
-    // If its holes can't be left open, they're covered twice, once each way.
-    if numbers.size == 1 or not @try_fill(patch.steps, plane, 0, edit pool, edit patch.triangles) {
-      for number in numbers { patch.triangles.extend(fills[number]) }
-    }
-
-    patches.push(patch)
-  }
-
-  patches
-}
-
-// Slivers don't count.
-fn face_one_way(patches: [Patch], axes: Axes, pool: Pool) -> Bool {
-  var has_forward = false, has_backward = false
-  for patch in patches {
-    for corners in patch.triangles {
-      [a, b, c] = arrays.map(corners, point => place_of(point, axes, pool))
-      slack = max(pool.slack(corners[0]), max(pool.slack(corners[1]), pool.slack(corners[2])))
-      doubt = slack * ((b - a).length() + (c - b).length() + (a - c).length())
-      has_forward = has_forward or (b - a).cross(c - a) > doubt
-      has_backward = has_backward or (b - a).cross(c - a) < -doubt
-    }
-  }
-
-  not (has_forward and has_backward)
-}
-
-// Removes the patches that a survey finds to be in a tangle, and returns them. Steps that only lie
-// over each other don't count, so it surveys their overlay.
-fn Filler.take_tangle(
-  edit self,
-  edit patches: List<Patch>,
-  survey: Survey,
-  plane: Plane,
-  edit pool: Pool,
-) -> List<Patch> {
-  overlay = Overlay.of(patches.flat_map(patch => patch.steps), axes_of(plane), pool)
-
-  // A sweep only stops where a step starts, and the stretches don't run in loops.
-  ends = overlay.stretches.map(stretch => stretch.ends)
-  @load(ends + ends.map(step => Step { ..step, from: step.to }), plane, pool)
-  @survey = survey
-  for edit line in @lines {
-    line.rise *= if survey is :crossings { 0 } else { overlay.stretches[line.step].count }
-  }
-
-  _ = @sweep(Int.max_value(), most_for_each_step * @lines.size, edit pool)
-  var strains = List.filled(overlay.stretches.size, 0)
-  for line in @lines {
-    // Where creases join many steps, rounding leaves a knot that's no sign of solids overlapping.
-    if is_speck(line.ends, pool) { continue }
-    strains[line.step] = match survey {
-      :crossings => line.divisions
-      :layers => if line.depth > most_strain { line.depth } else { 0 }
-    }
-  }
-
-  sums = overlay.sums(strains)
-  var tangled = List<Patch>(), at = 0
-  for patch in replace(edit patches, []) {
-    is_tangled = sums[at..at + patch.steps.size].any(sum => sum > most_strain)
-    at += patch.steps.size
-    if is_tangled { tangled.push(patch) } else { patches.push(patch) }
-  }
-
-  tangled
-}
-
-fn is_speck(step: Step, pool: Pool) -> Bool {
-  (pool.place(step.to) - pool.place(step.from)).length() <= speck_slacks * pool.slack(step.from)
 }
 
 // Gives up, and returns false, once it has made more than `most` triangles, or has met more than
@@ -272,11 +153,11 @@ fn Filler.count_grazes(edit self, site: Site) {
 
 // Whether one of a step's ends is on another's line, to within rounding.
 fn has_end_on(step: Step, other: Step, axes: Axes, pool: Pool) -> Bool {
-  start = place_of(other.from, axes, pool)
-  way = place_of(other.to, axes, pool) - start
+  start = pool.flat_place(other.from, axes)
+  way = pool.flat_place(other.to, axes) - start
   [step.from, step.to].any(end => {
     slack = max(pool.slack(end), pool.slack(other.from))
-    way.cross(place_of(end, axes, pool) - start).abs() <= slack * way.length()
+    way.cross(pool.flat_place(end, axes) - start).abs() <= slack * way.length()
   })
 }
 

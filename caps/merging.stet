@@ -4,14 +4,16 @@
 // Faces that touch leave such steps, and so do the ends of a pipe and of its bore. Filling them
 // exactly would divide each at all of the others' ends, and wherever rounding makes them cross.
 //
+// An overlay merges them whichever way they run, and keeps track of which went where.
+//
 // Every change sends a line through a point that's within rounding of it, and adds the sliver
 // between the two ways. So what's left and the slivers always add up to the border. The sweeps that
 // find those points needn't be exact, since they can only miss some.
 
-import vectors { Vec2, vec2 }
+import vectors { Vec2 }
 import ./fronts { Triangle }
 import ./loops { PointId, Step }
-import ./pool { Pool }
+import ./pool { Axes, Pool }
 import ./tree { Root, Trees }
 
 // A sweep leaves the lines that are steeper than this to the one that goes the other way. Lines
@@ -21,9 +23,6 @@ const steepest = 1.37
 // The most lines on each side of a point that are sent through it. That keeps the slivers' number
 // in proportion to the border's size.
 const most_gathered = 4
-
-// The two coordinates that a border is seen by.
-pub type Axes = (Int, Int)
 
 // `count` is how many more of the border's steps run from its start to its end than back. `steps`
 // is the number of its only step, or of a pair in `joins`, whose numbers follow the steps'.
@@ -114,12 +113,8 @@ fn Merger.weld(edit self, border: [Step], axes: Axes, pool: Pool) {
 // The square's side is a power of two, so points with about the same slack have the same squares.
 fn square_of(point: PointId, axes: Axes, pool: Pool) -> [u64; 3] {
   side = F64.from_bits((pool.slack(point) / 2.0).bits() & F64.infinity().bits())
-  square = place_of(point, axes, pool).map(number => (number / side + 0.5).floor())
+  square = pool.flat_place(point, axes).map(number => (number / side + 0.5).floor())
   [side.bits(), square.x.bits(), square.y.bits()]
-}
-
-pub fn place_of(point: PointId, axes: Axes, pool: Pool) -> Vec2<F64> {
-  vec2(pool.position(point)[axes.0], pool.position(point)[axes.1]).to_f64()
 }
 
 // Starts a sweep, and leaves just the steep stretches in their list.
@@ -135,7 +130,7 @@ fn Merger.load(edit self, axes: Axes, pool: Pool) {
   }
 
   @sites = numbers.map((point, _) => {
-    Site { point, place: place_of(point, axes, pool), slack: pool.slack(point) }
+    Site { point, place: pool.flat_place(point, axes), slack: pool.slack(point) }
   })
 
   @sites.sort_by(site => (site.place.x, site.place.y))

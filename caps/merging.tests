@@ -1,5 +1,6 @@
 import arrays
 import random
+import vectors { vec2 }
 import ./loops { Tracer, around }
 
 fn at(edit pool: Pool, x: F64, y: F64, angle: F64) -> PointId {
@@ -8,7 +9,7 @@ fn at(edit pool: Pool, x: F64, y: F64, angle: F64) -> PointId {
 }
 
 fn length(step: Step, pool: Pool) -> F64 {
-  (place_of(step.to, (0, 1), pool) - place_of(step.from, (0, 1), pool)).length()
+  (pool.flat_place(step.to, (0, 1)) - pool.flat_place(step.from, (0, 1))).length()
 }
 
 // Also checks that the slivers are thin, and make up the difference.
@@ -20,7 +21,7 @@ fn merged(border: [Step], pool: Pool) -> List<Step> {
   expect rest.is_empty() and slivers.size <= 2 * most_gathered * border.size
 
   for sliver in slivers {
-    [a, b, c] = arrays.map(sliver, point => place_of(point, (0, 1), pool))
+    [a, b, c] = arrays.map(sliver, point => pool.flat_place(point, (0, 1)))
     longest = max((b - a).length(), max((c - b).length(), (a - c).length()))
     expect (b - a).cross(c - a).abs() <= 2e-5 * longest
   }

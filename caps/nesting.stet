@@ -6,8 +6,7 @@
 import arrays
 import vectors { Vec2 }
 import ./fronts { Triangle }
-import ./merging { Axes, place_of }
-import ./pool { Pool }
+import ./pool { Axes, Pool }
 
 type Corners = [Vec2<F64>; 3]
 
@@ -17,7 +16,7 @@ fn twice_area(corners: Corners) -> F64 { (corners[1] - corners[0]).cross(corners
 // hole in, or its own number if it isn't a hole.
 pub fn find_owners(fills: [List<Triangle>], axes: Axes, pool: Pool) -> List<Int> {
   shapes =
-    fills.map(fill => fill.map(corners => arrays.map(corners, at => place_of(at, axes, pool))))
+    fills.map(fill => fill.map(corners => arrays.map(corners, at => pool.flat_place(at, axes))))
   areas = shapes.map(shape => shape.sum(twice_area))
   var owners = List.filled_by(fills.size, number => number)
   if areas.all(area => area >= 0.0) or areas.all(area => area <= 0.0) { return owners }

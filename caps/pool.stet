@@ -2,7 +2,7 @@
 // it, so they get the visible mesh's bits. But here neighbors share a point, and don't each have a
 // copy.
 
-import vectors { Vec3, vec3 }
+import vectors { Vec2, Vec3, vec2, vec3 }
 import ../geometry { Plane }
 import ../sides { height }
 import ../stages/distances { faces_backward }
@@ -10,6 +10,9 @@ import ../stages/points { between, blend, nearer_fraction, starts_outside }
 import ./loops { PointId, Step }
 
 pub type Position = [F32; 4]
+
+// The two coordinates that a plane is seen by.
+pub type Axes = (Int, Int)
 
 // A new point is this fraction of the way from `near` to `far`.
 type Blend { near: PointId, far: PointId, fraction: F32 }
@@ -43,6 +46,10 @@ pub fn Pool.is_on_plane(self, point: PointId) -> Bool { @points[point].distance 
 pub fn Pool.place(self, point: PointId) -> Vec3<F64> {
   [x, y, z, _] = @points[point].position
   vec3(x, y, z).to_f64()
+}
+
+pub fn Pool.flat_place(self, point: PointId, axes: Axes) -> Vec2<F64> {
+  vec2(@position(point)[axes.0], @position(point)[axes.1]).to_f64()
 }
 
 // How far rounding may have put a point from a line through others on the same face. It isn't 0.
