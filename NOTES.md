@@ -1,7 +1,7 @@
 # Notes
 
 ## Open questions about the spec
-None.
+- **Is it acceptable that a solid which stands face to face with a heavy tangle, with the same corners, can count as part of it?** It overlaps nothing, so rule 11 would have it covered once. But the two cuts cancel along that face, and leave one outline, which may be too tangled to fill rightly in the time that rule 14 allows. README.md gives it as a limit, as the ticket asks.
 
 ## Rules that must always hold
 1. I get all of my mesh that's inside the planes, once, and nothing that's outside them.
@@ -23,7 +23,7 @@ None.
 17. Where a plane passes between a side's ends, it and its exact opposite give the same new point, bit for bit, with the same attributes.
 18. A closed part that shares just one side with open parts is capped in full, whatever its seams, its closed neighbors and the triangles' order.
 
-The rules about coverage hold to within the rounding that README.md gives, which stays at 32 bits. Rule 11 also gives way to README.md's limits on heavy tangles and on holes in open loops, which the owner has accepted.
+The rules about coverage hold to within the rounding that README.md gives, which stays at 32 bits. Rule 11 also gives way to README.md's limits on heavy tangles, on holes in open loops, and on closed parts that share several sides with open ones.
 
 ## Other rules that a user would notice
 - A triangle that lies in a plane is kept. One that only touches a plane from outside leaves no piece.
@@ -45,6 +45,8 @@ The rules about coverage hold to within the rounding that README.md gives, which
 - If a plane is given again, or its exact opposite is, the first entry keeps its whole cap. A repeat gets only slivers, and an opposite gets the cap that faces the other way.
 - An outline never passes through a point twice. Where a cap's border touches itself, it's divided into separate outlines.
 - A cap may have points that aren't on its outlines, where solids overlap or rounding makes its border cross itself.
-- In a heavy tangle of solids, each outline is filled by itself, since exact caps would take the square of the cut's size. The result is still closed, but a hole in one of those solids is covered twice, once each way. If the rest of the cap is still too tangled, as when a hundred solids nest, that goes for all of its holes. Rounding alone can make a tangle, where hundreds of solids touch along one line and each has its own ends for it.
+- In a heavy tangle of solids, each outline is filled by itself, with the holes that seem to be in it. A hole that crosses its outline is covered backward where it sticks out. An outline that crosses itself too often is filled as a fan, some of which faces backward.
+- If a plane leaves only a sliver of an earlier one's cap, and they're within about 14° of each other, the sliver moves to the later plane's cap.
+- Triangles of open parts that close a surface by their positions count as a closed part, whichever vertices they use.
 - Compacting counts a triangle with no area as using its corners.
 - If a result has been edited to name several vertices that aren't there, compacting reports the first in its indices, and then the first in its cuts.

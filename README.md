@@ -71,9 +71,16 @@ Corners with equal positions count as one, and a mesh is closed if each side is 
 
 - Any number of planes works, and their order changes only how caps are divided, and rounding. A plane that's given twice is capped once in all.
 - A face that lies in a plane is kept, and is capped from behind if its solid is cut away. A solid that only touches a plane at a point or along a line gets no cap.
-- Solids that touch may have joined or separate outlines. Where solids overlap, their caps do too. If they cross or nest thousands of times, the holes in their caps may be covered as well (NOTES.md has more).
-- A cap may have slivers with no thickness, which close it where outlines touch or cross.
+- Solids that touch may have joined or separate outlines. Where solids overlap, their caps do too.
+- A solid that overlaps no other is covered once, with its holes open, whatever else is in the mesh, apart from the limits below. It may be made of shells whose faces cancel, as a pipe is of a prism and an inside-out one.
+- A cap may have slivers no thicker than rounding, facing either way, which close it where outlines touch or cross.
 - The limits on rounding above hold for caps too. A corner where three caps meet has no source triangle, and can be off by about a ten-millionth of the solid's size.
+
+**Heavy tangles have limits,** since exact caps for them would take the square of the cut's size. The result is still closed, but some of a cap can be covered both ways, with no warning. These sizes are the smallest at which that's been seen:
+- Solids that overlap each other in a heavy tangle may have their own holes covered. That took 18 pipes, each shifted a little from the last, so that their walls all cross.
+- A solid that stands face to face with such a tangle, with the same corners, can share its outline, and then counts as part of it. That took 45 bars across 45 others.
+
+**A plane that nearly lies along a face magnifies rounding,** by one over the sine of their angle. Where shells' faces cancel, their cuts then don't quite, and leave strips that wide which face either way. At 0.06° to the ends of 100 turned pipes, which are 400 across, the strips are 0.015 wide. A slanted plane right along those ends cuts each shell's end away in different places, so it can cover the bores in patches.
 
 **A gap is never bridged.** One that no plane passes through makes no difference. If a plane does pass through one, even beyond the other planes, then the part with the gap gets no creases. The loops that close in its visible cut are capped, and the rest are open lines. So with several planes, it gets only open lines wherever its cut runs into another plane. A loop that closes is capped even if it's a hole in one that doesn't, and that cap faces the other way.
 
@@ -113,10 +120,11 @@ work.stet takes a mesh through these stages:
 A mesh with thousands of vertices or triangles, or hundreds of crossing ones, is shared among the cores by std's parallel loops. The result is the same on any number of them. `STET_CORES` or your program's `cores.at_most` sets a limit. On a machine whose cores are all busy, one can be faster than several.
 
 Caps come afterward, on one core, and caps/capper.stet takes them through these steps:
-1. caps/crossing.stet finds the triangles that a plane passes through, and caps/leaks.stet sets aside the parts with gaps.
+1. caps/crossing.stet finds the triangles that a plane passes through, and caps/leaks.stet sets aside the parts with gaps, with help from caps/runs.stet and caps/wedges.stet.
 2. caps/shapes.stet cuts those triangles again, with the same rounding, to get each plane's whole cut.
 3. caps/section.stet trims each cap's border by the later planes, and caps/creases.stet closes it again.
 4. caps/filling.stet fills each border in one sweep, with exact arithmetic, and caps/loops.stet joins it into outlines.
+5. If many of a border's steps lie over each other, caps/merging.stet cancels them first. If a sweep would still take too long, caps/tangles.stet fills each outline by itself, with the holes that caps/nesting.stet finds in it.
 
 ## Speed
 These times are from a shared AMD EPYC with four cores, and vary with its load. AVX-512 makes little difference, since large meshes mostly wait for memory.
@@ -149,7 +157,7 @@ Any number of planes is allowed. A triangle that up to eight of them cross leave
 
     stet build bench/caps.stet -o tmp/caps && tmp/caps
 
-That times `Clipper.clip_capped`. For a given number of planes, it takes one more pass over the mesh, and about n log n for a cut of n edges. If a part with a gap is joined to others so that the cut alone can't tell them apart, it also sorts all of the mesh's sides. Such meshes and heavy tangles allocate in each frame, as open lines do.
+That times `Clipper.clip_capped`. For a given number of planes, it takes one more pass over the mesh, and about n log n for a cut of n edges. If a part with a gap is joined to others so that the cut alone can't tell them apart, it also sorts all of the mesh's sides. Such meshes, heavy tangles and faces that lie over each other allocate in each frame, as open lines do.
 
 | Mesh | Planes | Cut edges | Without caps | With caps |
 |-|-:|-:|-:|-:|
@@ -196,7 +204,7 @@ That it always ends, never panics and accepts good input is only tested.
 **So these rules are only tested:**
 - The pieces cover what's inside, and nothing outside, with no cracks.
 - Each piece keeps its source's facing, and has the right source number.
-- New points have the right positions and attributes, and the cuts have the right edges.
+- New points have the right positions and attributes, which are the same for an opposite plane, and the cuts have the right edges.
 - The pieces match the plain version's, and there aren't too many.
 - `counts.discarded`, `counts.crossing`, `Plane.through` and `view_planes` are right.
 
@@ -208,8 +216,11 @@ That it always ends, never panics and accepts good input is only tested.
 - Covering, facing and cracks are also tested where polygons meet pieces.
 - With up to 256 planes that close in, turn or repeat, a triangle leaves no more than 256 pieces, and one more for each plane.
 - A blended number stays between its two ends.
+- A plane and its opposite give the same points, in tests/halves.tests, on scenes where they halve many sides.
 - Caps, in tests/caps.tests, on solids whose areas, outlines and volumes are known, and in a built program on the plate and on shapes that would take quadratic time.
 - Caps, in tests/closing.tests, on generated solids that touch or have cavities, with planes that lie along their faces, repeat, oppose or nearly match. The result is closed, the outlines are each cap's border, and rays meet a cap just where they pass through the planes in a solid. Closing is also tested on solids that overlap or cross themselves, and on extreme numbers.
+- Caps, in test/tangles.stet, on up to 100 pipes inside each other, on generated solids whose faces lie over each other, and on solids with holes beside, around and against generated tangles.
+- In caps/leaks.tests, a cube that shares just one side with open parts keeps its caps, among generated cubes, open boxes and sheets, with any seams, winding and order.
 - Meshes with gaps have each cut edge in an outline or an open line. Caps are the same on any number of cores, and from a reused `Clipper`.
 - Compacting matches a plain version bit for bit, on parts of the random scenes and on up to a million triangles. Capped solids are still closed afterward, and a `Clipper`'s next result is the same as a new one's.
 - `too_large` is tested with a lowered limit, and with indexes that start near the real one. No test has a mesh of 2^31 vertices or triangles, or a cap that's too large.
