@@ -10,7 +10,6 @@
 
 part tangles
 
-import arrays
 import ../geometry { Plane }
 import ./fronts { Fronts, Gap, Site, Triangle }
 import ./grid { Coordinate, Crossing, Segment, Spot, compare, reach, side }

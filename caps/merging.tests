@@ -1,4 +1,3 @@
-import arrays
 import random
 import vectors { vec2 }
 import ./loops { Tracer, around }
@@ -21,7 +20,7 @@ fn merged(border: [Step], pool: Pool) -> List<Step> {
   expect rest.is_empty() and slivers.size <= 2 * most_gathered * border.size
 
   for sliver in slivers {
-    [a, b, c] = arrays.map(sliver, point => pool.flat_place(point, (0, 1)))
+    [a, b, c] = pool.flat_corners(sliver, (0, 1))
     longest = max((b - a).length(), max((c - b).length(), (a - c).length()))
     expect (b - a).cross(c - a).abs() <= 2e-5 * longest
   }

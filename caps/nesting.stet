@@ -3,7 +3,6 @@
 // Each loop is taken to be in the smallest one that covers a sample of its inside. That's right for
 // a solid that overlaps nothing, whatever tangles are near it, and a guess for one that does.
 
-import arrays
 import vectors { Vec2 }
 import ./fronts { Triangle }
 import ./pool { Axes, Pool }
@@ -15,8 +14,7 @@ fn twice_area(corners: Corners) -> F64 { (corners[1] - corners[0]).cross(corners
 // Each loop is given as the triangles that fill it. Returns the number of the loop that each is a
 // hole in, or its own number if it isn't a hole.
 pub fn find_owners(fills: [List<Triangle>], axes: Axes, pool: Pool) -> List<Int> {
-  shapes =
-    fills.map(fill => fill.map(corners => arrays.map(corners, at => pool.flat_place(at, axes))))
+  shapes = fills.map(fill => fill.map(corners => pool.flat_corners(corners, axes)))
   areas = shapes.map(shape => shape.sum(twice_area))
   var owners = List.filled_by(fills.size, number => number)
   if areas.all(area => area >= 0.0) or areas.all(area => area <= 0.0) { return owners }

@@ -52,6 +52,10 @@ pub fn Pool.flat_place(self, point: PointId, axes: Axes) -> Vec2<F64> {
   vec2(@position(point)[axes.0], @position(point)[axes.1]).to_f64()
 }
 
+pub fn Pool.flat_corners(self, corners: [PointId; 3], axes: Axes) -> [Vec2<F64>; 3] {
+  [@flat_place(corners[0], axes), @flat_place(corners[1], axes), @flat_place(corners[2], axes)]
+}
+
 // How far rounding may have put a point from a line through others on the same face. It isn't 0.
 pub fn Pool.slack(self, point: PointId) -> F64 {
   4.0 * F64(F32.epsilon()) * F64(max(@points[point].reach, F32.smallest_normal()))

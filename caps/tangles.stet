@@ -76,7 +76,7 @@ fn face_one_way(patches: [Patch], axes: Axes, pool: Pool) -> Bool {
   var has_forward = false, has_backward = false
   for patch in patches {
     for corners in patch.triangles {
-      [a, b, c] = arrays.map(corners, point => pool.flat_place(point, axes))
+      [a, b, c] = pool.flat_corners(corners, axes)
       slack = max(pool.slack(corners[0]), max(pool.slack(corners[1]), pool.slack(corners[2])))
       doubt = slack * ((b - a).length() + (c - b).length() + (a - c).length())
       has_forward = has_forward or (b - a).cross(c - a) > doubt
