@@ -33,6 +33,35 @@ test "a plane with no normal keeps everything or nothing" {
   expect clip(corners, [0, 1, 2], [Plane { x: 0.0, y: 0.0, z: 0.0, w: -1.0 }]).sources == []
 }
 
+test "a NaN attribute spoils only that attribute of the new points" {
+  given = [
+    Vertex<3> { position: [-1, 0, 0, 1], attributes: [F32.nan(), 0, 4] },
+    Vertex<3> { position: [1, 0, 0, 1], attributes: [1, 2, 4] },
+    Vertex<3> { position: [1, 2, 0, 1], attributes: [3, 6, 4] },
+  ]
+
+  visible = clip(given, [0, 1, 2], [right_of_zero])
+  expect visible.sources.size == 2 and visible.vertices[..2] == given[1..]
+
+  added = visible.vertices[2..]
+  expect added.map(point => point.position) == [[0, 0, 0, 1], [0, 1, 0, 1]]
+  expect added.all(point => point.attributes[0].is_nan())
+  expect added.map(point => (point.attributes[1], point.attributes[2])) == [(1, 4), (3, 4)]
+}
+
+// The exact x is 1,000,000.28.
+test "far from the origin, a new point is at the nearest 32-bit float" {
+  far = [
+    Vertex<0> { position: [1_000_000, 0, 0, 1], attributes: [] },
+    Vertex<0> { position: [1_000_002, 0, 2, 1], attributes: [] },
+    Vertex<0> { position: [1_000_000, 2, 0, 1], attributes: [] },
+  ]
+
+  visible = clip(far, [0, 1, 2], [Plane.through([0, 0, 0.28], [0, 0, -1])])
+  expect visible.sources.size == 2
+  expect visible.vertices[2..].map(point => point.position[0]) == [1_000_000.25, 1_000_000.25]
+}
+
 // The eye is at w = 0, and the near plane at w = 1. At a height of -1, the floor meets the near and
 // bottom planes along the same line, so rounding decides which of them cuts it.
 test "a floor that reaches behind the eye ends at the near plane, to within rounding" {

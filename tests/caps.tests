@@ -112,6 +112,20 @@ test "a cube with a face missing gets an open line, and a whole one beside it a 
     and line.last() == [2, 0, 1, 1]
 }
 
+test "a gap that's out of view can take a section's caps, and leave no open line" {
+  planes = [0, 1, 2].flat_map(axis => [at_least(axis, 2), at_most(axis, 3)].list())
+  made = capped(seamed_box([0; 3], [6; 3], without: 3), planes)
+  expect made.visible.sources.is_empty() and made.visible.cuts.all(cut => cut.is_empty())
+  expect made.caps == List.filled(6, Cap {})
+}
+
+test "a cavity in an open cube is capped by itself, facing the side that's kept" {
+  hollow = together([seamed_box([0; 3], [6; 3], without: 3), inside_out(cube(2, 4))])
+  cap = capped(hollow, [at_most(2, 3)]).caps[0]
+  expect cap.open_lines.map(line_length) == [18] and turns(cap) == [-8]
+  expect_area(cap, 4, -up)
+}
+
 test "the first w that isn't 1 is refused, after an ordinary clip's refusals" {
   var scene = open_and_whole()
   for vertex in [3, 5] { scene.vertices[vertex].position[3] = 2 }
@@ -120,6 +134,19 @@ test "the first w that isn't 1 is refused, after an ordinary clip's refusals" {
   expect clipper.clip_capped(scene.vertices, [], []) fails :bad_w(3)
   expect clipper.clip_capped(scene.vertices, [0, 1, 99], planes) fails :bad_index(0)
   expect not clipper.clip(scene.vertices, scene.indices, planes).sources.is_empty()
+}
+
+test "a second plane that repeats the first, or has no normal, gets no edges and no cap" {
+  made = capped(cube(0, 2), [at_most(2, 1), each(at_most(2, 1), Plane { x: 0, y: 0, z: 0, w: 1 })])
+  expect made.visible.cuts.map(cut => cut.size) == [8, 0]
+  expect_area(made.caps[0], 4, up)
+  expect turns(made.caps[0]) == [8] and made.caps[1] == Cap {}
+}
+
+test "a plane with no normal that keeps nothing takes an earlier one's edges and cap too" {
+  made = capped(cube(0, 2), [at_most(2, 1), Plane { x: 0, y: 0, z: 0, w: -1 }])
+  expect made.visible.sources.is_empty() and made.visible.cuts.all(cut => cut.is_empty())
+  expect made.caps == [Cap {}, Cap {}]
 }
 
 const slanted = Plane.through([1.0, 1.0, 0.9], [-0.1, -0.2, -1.0])

@@ -71,6 +71,13 @@ test "equal vertices aren't merged" {
   expect visible.vertices.size == 6 and compacted(visible) == visible
 }
 
+test "a triangle with no area keeps its corners" {
+  vertices = [vertex(9, 9), vertex(0, 0), vertex(1, 1), vertex(2, 2), vertex(5, 0)]
+  compact = compacted(clipper.clip(vertices, [1, 2, 3, 4, 4, 4], []))
+  expect compact.vertices == vertices[1..]
+  expect compact.indices == [0, 1, 2, 3, 3, 3] and compact.sources == [0, 1]
+}
+
 test "an empty result is unchanged" {
   visible = clipped(Scene { ..solids.empty(), planes: List.filled(each(0, 2), at_most(0, 1)) })
   expect compacted(visible) == visible
@@ -151,6 +158,20 @@ test "a result that's been edited to name a missing vertex is refused, and left 
   before = copy visible
   expect visible.compact() fails MissingVertex(problem) and problem.index == index
   expect visible == before
+}
+
+test "of several missing vertices, the first in the indices is named, and then the first in the cuts" {
+  original = clipper.clip([vertex(-1, 0), vertex(1, 0), vertex(1, 2)], [0, 1, 2], [at_least(0, 0)])
+  expect original.vertices.size == 4 and original.indices.size == 6 and original.cuts[0].size == 1
+
+  var visible = copy original
+  visible.indices[1] = 9
+  visible.indices[4] = 7
+  visible.cuts[0][0] = Edge { from: 5, to: 4, source: 0 }
+  expect visible.compact() fails MissingVertex { index: 9 }
+
+  visible.indices = original.indices
+  expect visible.compact() fails MissingVertex { index: 5 }
 }
 
 expect "{MissingVertex { index: 6 }}" == "the result names vertex 6, which isn't there"
