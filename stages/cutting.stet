@@ -22,8 +22,8 @@ import ./queues { Queue, add_lanes, adds_lanes, lanes, lanes_where }
 // each corner.
 const gone: u32 = 1 << 31
 
-// An edge along a cut, which later planes may still trim.
-type Border { from: PointId = 0, to: PointId = 0, source: u32 = 0, plane: Size = 0 }
+// An edge along a cut, which later planes may still trim. What's left of it becomes an `Edge`.
+type CutEdge { from: PointId = 0, to: PointId = 0, source: u32 = 0, plane: Size = 0 }
 
 pub data Triangle { corners: [u32; 3] = [0; 3], source: u32 = 0 }
 
@@ -88,11 +88,11 @@ pub inline fn Made.placed(self, corner: u32, earlier: u32) -> u32 {
 inline fn Made.add_points_and_edges(
   edit self,
   edit points: Points<n>,
-  borders: Queue<Border>,
+  cut_edges: Queue<CutEdge>,
   sources: ProofOnly<List<u32>>,
 ) fails Problem {
   proved require points.is_valid(), @fits(points.sides)
-  proved require all_fit(borders, sources, points), all_clear(borders, points)
+  proved require all_fit(cut_edges, sources, points), all_clear(cut_edges, points)
   proved require (points.group_number + 1) * group_size >= points.sides.planes.size
   claim never panics
   claim identical(points.all, old points.all) and identical(@pieces, old @pieces)
@@ -106,7 +106,7 @@ inline fn Made.add_points_and_edges(
 
   points.publish(@first_point, edit @points)
   spec count = @first_point + @points.size
-  for border in borders.items() {
+  for edge in cut_edges.items() {
     invariant every i in old @edges.size..@edges.size {
       sources.has(@edges[i].1.source)
         and @edges[i].0 < (old points).sides.planes.size
@@ -114,9 +114,9 @@ inline fn Made.add_points_and_edges(
         and @edges[i].1.to < count
     }
 
-    from = points.output_index(border.from)
-    to = points.output_index(border.to)
-    @edges.push((border.plane, Edge { from, to, source: border.source }))
+    from = points.output_index(edge.from)
+    to = points.output_index(edge.to)
+    @edges.push((edge.plane, Edge { from, to, source: edge.source }))
   }
 }
 
@@ -187,7 +187,7 @@ pub type Cutter<n> {
   pieces: Pieces,
   one_outside: Queue<u32>,
   two_outside: Queue<u32>,
-  borders: Queue<Border>,
+  cut_edges: Queue<CutEdge>,
 }
 
 pub fn Cutter.new() -> Cutter<n> {
@@ -196,7 +196,7 @@ pub fn Cutter.new() -> Cutter<n> {
     pieces: Pieces { all: Queue.new(), states: Queue.new() },
     one_outside: Queue.new(),
     two_outside: Queue.new(),
-    borders: Queue.new(),
+    cut_edges: Queue.new(),
   }
 }
 
@@ -223,7 +223,7 @@ pub simd fn Cutter.cut(
 
   for number, group in groups {
     invariant number == 0
-      or (@is_ready(0) and all_clear(@borders, @points) and @is_for(sides, sources, number - 1))
+      or (@is_ready(0) and all_clear(@cut_edges, @points) and @is_for(sides, sources, number - 1))
 
     var crossed = if number == 0 {
       @load(sources, vertices, indices, marks, group)
@@ -245,7 +245,7 @@ pub simd fn Cutter.cut(
       crossed &= crossed - 1
     }
 
-    trim_borders(edit @borders, edit @points, @pieces.sources)
+    trim_cut_edges(edit @cut_edges, edit @points, @pieces.sources)
   }
 
   @publish(edit made)
@@ -269,7 +269,7 @@ simd fn Cutter.load(
     and has_only_lanes(result, sides.planes.size)
 
   @points.clear(3 * sources.size, marks.sides)
-  @borders.truncate(0)
+  @cut_edges.truncate(0)
   @pieces.all.truncate(0)
   @pieces.states.truncate(0)
   @pieces.reserve(sources.size)
@@ -342,7 +342,7 @@ fn Cutter.measure(edit self, group: PlaneGroup) -> u32 {
   spec lane_count = old @points.sides.planes.size - number * group_size
 
   proved require @is_ready(0),
-    all_clear(@borders, @points),
+    all_clear(@cut_edges, @points),
     number < 1 << 48,
     group.is_part(number, @points.sides.planes)
   claim never panics
@@ -381,8 +381,8 @@ inline fn Cutter.fill_queues(edit self, plane: PlaneLane, pending: ProofOnly<u32
   claim if fails problem { problem is :too_large }
   claim if succeeds {
     @is_like(old self)
-      and is_cutting(@pieces, @points, @borders, plane, pending)
-      and has_room(@pieces, @points, @borders, @one_outside.size, @two_outside.size)
+      and is_cutting(@pieces, @points, @cut_edges, plane, pending)
+      and has_room(@pieces, @points, @cut_edges, @one_outside.size, @two_outside.size)
       and is_queue(@one_outside, 0, @pieces, plane, 1)
       and is_queue(@two_outside, 0, @pieces, plane, 2)
   }
@@ -391,7 +391,7 @@ inline fn Cutter.fill_queues(edit self, plane: PlaneLane, pending: ProofOnly<u32
   proof queued_is_cutting(old @pieces, @pieces, @points, plane, pending)
   @pieces.reserve(@one_outside.size)
   @points.reserve(2 * (@one_outside.size + @two_outside.size))
-  @borders.reserve(@one_outside.size + @two_outside.size, Border {})
+  @cut_edges.reserve(@one_outside.size + @two_outside.size, CutEdge {})
 }
 
 inline fn queue_crossing(
@@ -464,26 +464,26 @@ simd fn Cutter.cut_one_outside(
   plane_number: Size,
   pending: ProofOnly<u32>,
 ) {
-  proved require is_cutting(@pieces, @points, @borders, plane, pending),
+  proved require is_cutting(@pieces, @points, @cut_edges, plane, pending),
     plane_number < @points.sides.planes.size
-  proved require has_room(@pieces, @points, @borders, @one_outside.size, @two_outside.size)
+  proved require has_room(@pieces, @points, @cut_edges, @one_outside.size, @two_outside.size)
   proved require is_queue(@one_outside, 0, @pieces, plane, 1),
     is_queue(@two_outside, 0, @pieces, plane, 2)
   claim never panics
-  claim @is_like(old self) and is_cutting(@pieces, @points, @borders, plane, pending)
-  claim has_room(@pieces, @points, @borders, 0, @two_outside.size)
+  claim @is_like(old self) and is_cutting(@pieces, @points, @cut_edges, plane, pending)
+  claim has_room(@pieces, @points, @cut_edges, 0, @two_outside.size)
     and is_queue(@two_outside, 0, @pieces, plane, 2)
   claim every i in 0..@pieces.states.size { count_outside(@pieces.states.slots[i], plane) != 1 }
 
   for done, queued in @one_outside.items() {
-    invariant has_room(@pieces, @points, @borders, @one_outside.size - done, @two_outside.size)
+    invariant has_room(@pieces, @points, @cut_edges, @one_outside.size - done, @two_outside.size)
     invariant is_queue(@one_outside, done, @pieces, plane, 1)
       and is_queue(@two_outside, 0, @pieces, plane, 2)
 
     cut_off_corner(
       edit @pieces,
       edit @points,
-      edit @borders,
+      edit @cut_edges,
       Int(queued),
       plane,
       plane_number,
@@ -495,28 +495,28 @@ simd fn Cutter.cut_one_outside(
 inline fn cut_off_corner<n>(
   edit pieces: Pieces,
   edit points: Points<n>,
-  edit borders: Queue<Border>,
+  edit cut_edges: Queue<CutEdge>,
   id: Int,
   plane: PlaneLane,
   plane_number: Size,
   pending: ProofOnly<u32>,
 ) {
-  proved require is_cutting(pieces, points, borders, plane, pending),
+  proved require is_cutting(pieces, points, cut_edges, plane, pending),
     plane_number < points.sides.planes.size
-  proved require has_room(pieces, points, borders, 1, 0),
+  proved require has_room(pieces, points, cut_edges, 1, 0),
     0 <= id < pieces.all.size,
     count_outside(pieces.states.slots[id], plane) == 1
   claim never panics
-  claim is_cutting(pieces, points, borders, plane, pending)
+  claim is_cutting(pieces, points, cut_edges, plane, pending)
     and pieces.has_cut(old pieces, id, plane, 1)
-  claim has_added(points, old points, borders, old borders)
+  claim has_added(points, old points, cut_edges, old cut_edges)
 
   // What's left of the piece isn't turned over.
   claim pieces.are_wound_as(old pieces, id, points)
 
-  spec (pieces_before, points_before, borders_before) = (pieces, points, borders)
+  spec (pieces_before, points_before, cut_edges_before) = (pieces, points, cut_edges)
   spec own = pieces.all.slots[id]
-  proof piece_is_live(pieces, points, borders, id, plane, pending)
+  proof piece_is_live(pieces, points, cut_edges, id, plane, pending)
   piece = pieces.standard_case(id, plane)
   prove is_live(piece, points, pending)
   source = piece[source_lane]
@@ -531,7 +531,7 @@ inline fn cut_off_corner<n>(
 
   // This is kept even if no piece is left, or a cut that runs along the mesh's own edges would
   // have gaps in its outline.
-  borders.add(Border { from: exit.id, to: entry.id, source, plane: plane_number })
+  cut_edges.add(CutEdge { from: exit.id, to: entry.id, source, plane: plane_number })
 
   if entry.id != b.id and exit.id != c.id {
     pieces.set(id, [entry, b, c], source, u32(pieces.all.size))
@@ -550,7 +550,7 @@ inline fn cut_off_corner<n>(
   }
 
   proof cut_keeps_pieces(
-    pieces_before, points_before, borders_before, pieces, points, borders, id, plane, pending,
+    pieces_before, points_before, cut_edges_before, pieces, points, cut_edges, id, plane, pending,
   )
 }
 
@@ -561,9 +561,9 @@ simd fn Cutter.cut_two_outside(
   plane_number: Size,
   pending: ProofOnly<u32>,
 ) {
-  proved require is_cutting(@pieces, @points, @borders, plane, pending),
+  proved require is_cutting(@pieces, @points, @cut_edges, plane, pending),
     plane_number < @points.sides.planes.size
-  proved require has_room(@pieces, @points, @borders, 0, @two_outside.size),
+  proved require has_room(@pieces, @points, @cut_edges, 0, @two_outside.size),
     is_queue(@two_outside, 0, @pieces, plane, 2)
   proved require every i in 0..@pieces.states.size {
     count_outside(@pieces.states.slots[i], plane) != 1
@@ -573,41 +573,49 @@ simd fn Cutter.cut_two_outside(
   claim @is_like(old self) and @is_ready(after(pending))
 
   for done, queued in @two_outside.items() {
-    invariant has_room(@pieces, @points, @borders, 0, @two_outside.size - done)
+    invariant has_room(@pieces, @points, @cut_edges, 0, @two_outside.size - done)
       and is_queue(@two_outside, done, @pieces, plane, 2)
     invariant every i in 0..@pieces.states.size {
       count_outside(@pieces.states.slots[i], plane) != 1
     }
 
-    cut_to_tip(edit @pieces, edit @points, edit @borders, Int(queued), plane, plane_number, pending)
+    cut_to_tip(
+      edit @pieces,
+      edit @points,
+      edit @cut_edges,
+      Int(queued),
+      plane,
+      plane_number,
+      pending,
+    )
   }
 }
 
 inline fn cut_to_tip<n>(
   edit pieces: Pieces,
   edit points: Points<n>,
-  edit borders: Queue<Border>,
+  edit cut_edges: Queue<CutEdge>,
   id: Int,
   plane: PlaneLane,
   plane_number: Size,
   pending: ProofOnly<u32>,
 ) {
-  proved require is_cutting(pieces, points, borders, plane, pending),
+  proved require is_cutting(pieces, points, cut_edges, plane, pending),
     plane_number < points.sides.planes.size
-  proved require has_room(pieces, points, borders, 0, 1),
+  proved require has_room(pieces, points, cut_edges, 0, 1),
     0 <= id < pieces.all.size,
     count_outside(pieces.states.slots[id], plane) == 2
   claim never panics
-  claim is_cutting(pieces, points, borders, plane, pending)
+  claim is_cutting(pieces, points, cut_edges, plane, pending)
     and pieces.has_cut(old pieces, id, plane, 0)
-  claim has_added(points, old points, borders, old borders)
+  claim has_added(points, old points, cut_edges, old cut_edges)
 
   // What's left of the piece isn't turned over.
   claim pieces.are_wound_as(old pieces, id, points)
 
-  spec (pieces_before, points_before, borders_before) = (pieces, points, borders)
+  spec (pieces_before, points_before, cut_edges_before) = (pieces, points, cut_edges)
   spec own = pieces.all.slots[id]
-  proof piece_is_live(pieces, points, borders, id, plane, pending)
+  proof piece_is_live(pieces, points, cut_edges, id, plane, pending)
   piece = pieces.standard_case(id, plane)
   prove is_live(piece, points, pending)
   lone = corner_of(piece, 0)
@@ -620,7 +628,7 @@ inline fn cut_to_tip<n>(
   if exit.id == lone.id {
     pieces.states.item(id) = gone
   } else {
-    borders.add(Border {
+    cut_edges.add(CutEdge {
       from: exit.id,
       to: entry.id,
       source: piece[source_lane],
@@ -632,72 +640,72 @@ inline fn cut_to_tip<n>(
   }
 
   proof cut_keeps_pieces(
-    pieces_before, points_before, borders_before, pieces, points, borders, id, plane, pending,
+    pieces_before, points_before, cut_edges_before, pieces, points, cut_edges, id, plane, pending,
   )
 }
 
-// Trims every border by the group's planes that come after its own.
-simd fn trim_borders<n>(
-  edit borders: Queue<Border>,
+// Trims every cut edge by the group's planes that come after its own.
+simd fn trim_cut_edges<n>(
+  edit cut_edges: Queue<CutEdge>,
   edit points: Points<n>,
   sources: ProofOnly<List<u32>>,
 ) fails Problem {
-  proved require points.is_valid(), all_fit(borders, sources, points)
+  proved require points.is_valid(), all_fit(cut_edges, sources, points)
   claim never panics
   claim terminates
   claim if fails problem { problem is :too_large }
   claim if succeeds {
     points.is_valid()
       and points.extends(old points)
-      and all_fit(borders, sources, points)
-      and all_clear(borders, points)
+      and all_fit(cut_edges, sources, points)
+      and all_clear(cut_edges, points)
   }
 
-  count = borders.size
-  borders.truncate(0)
+  count = cut_edges.size
+  cut_edges.truncate(0)
   for at in 0..count {
     invariant points.is_valid() and points.extends(old points)
-    invariant borders.size <= at and borders.slots.size == old borders.slots.size
+    invariant cut_edges.size <= at and cut_edges.slots.size == old cut_edges.slots.size
 
-    var border = copy borders.item(at)
-    is_left = trim(edit border, edit points)
-    borders.add_if(is_left, border)
+    var edge = copy cut_edges.item(at)
+    is_left = trim(edit edge, edit points)
+    cut_edges.add_if(is_left, edge)
   }
 }
 
-// Returns false if nothing is left of the border, or just a point.
-inline fn trim<n>(edit border: Border, edit points: Points<n>) -> Bool fails Problem {
-  proved require points.is_valid(), border.has_ends(points)
+// Returns false if nothing is left of the cut edge, or just a point.
+inline fn trim<n>(edit edge: CutEdge, edit points: Points<n>) -> Bool fails Problem {
+  proved require points.is_valid(), edge.has_ends(points)
   claim never panics
   claim terminates
   claim if fails problem { problem is :too_large }
   claim points.is_valid()
     and points.extends(old points)
-    and border.source == old border.source
-    and border.plane == old border.plane
-  claim if succeeds and result { border.has_ends(points) and border.is_clear(points) }
+    and edge.source == old edge.source
+    and edge.plane == old edge.plane
+  claim if succeeds and result { edge.has_ends(points) and edge.is_clear(points) }
 
   loop {
-    invariant points.is_valid() and points.extends(old points) and border.has_ends(points)
-    decreases 32 - (points.outside(border.from) | points.outside(border.to)).trailing_zeros()
+    invariant points.is_valid() and points.extends(old points) and edge.has_ends(points)
+    decreases 32 - (points.outside(edge.from) | points.outside(edge.to)).trailing_zeros()
 
-    at_start = points.outside(border.from)
-    at_end = points.outside(border.to)
+    at_start = points.outside(edge.from)
+    at_end = points.outside(edge.to)
 
-    // This is one branch for both the borders that are done and those that are cut away.
+    // This is one branch for both the cut edges that are done and those that are cut away.
     if (at_start | at_end == 0) | (at_start & at_end != 0) { return at_start == 0 }
 
     plane = (at_start | at_end).trailing_zeros()
     is_start_outside = (at_start >> plane) & 1 == 1
-    inside = if is_start_outside { border.to } else { border.from }
-    prove border.from ^ border.to ^ inside == if is_start_outside { border.from } else { border.to }
+    inside = if is_start_outside { edge.to } else { edge.from }
+    prove edge.from ^ edge.to ^ inside == if is_start_outside { edge.from } else { edge.to }
     points.reserve(1)
-    end = points.cut(inside, border.from ^ border.to ^ inside, plane).id
+    end = points.cut(inside, edge.from ^ edge.to ^ inside, plane).id
     if end == inside { return false }
 
-    border.from = if is_start_outside { end } else { inside }
-    border.to = end ^ inside ^ border.from
-    prove border.to == if is_start_outside { inside } else { end }
+    edge.from = if is_start_outside { end } else { inside }
+    edge.to = end ^ inside ^ edge.from
+    prove edge.to == if is_start_outside { inside } else { end }
   }
 }
 
@@ -705,7 +713,7 @@ simd fn Cutter.publish(edit self, edit made: Made<n>) fails Problem {
   spec sources = old @pieces.sources
   spec first = old made.pieces.size
 
-  proved require @is_ready(0), all_clear(@borders, @points), made.fits(@points.sides)
+  proved require @is_ready(0), all_clear(@cut_edges, @points), made.fits(@points.sides)
   proved require (@points.group_number + 1) * group_size >= @points.sides.planes.size
   claim never panics
   claim if succeeds {
@@ -714,7 +722,7 @@ simd fn Cutter.publish(edit self, edit made: Made<n>) fails Problem {
 
   claim if fails problem { problem is :too_large }
 
-  made.add_points_and_edges(edit @points, @borders, @pieces.sources)
+  made.add_points_and_edges(edit @points, @cut_edges, @pieces.sources)
   made.pieces.reserve(@pieces.all.size, Triangle {})
   proof first_is_linked(@pieces.all.items(), @pieces.places)
   var id = 0

@@ -58,7 +58,7 @@ test "every way that three corners can lie against two planes is cut as the plai
   expect_as_plain([any_corner(0), any_corner(1), any_corner(2)], [right_of_zero, above_zero])
 }
 
-test "pieces and borders carry over from one group of planes to the next" {
+test "pieces and cut edges carry over from one group of planes to the next" {
   corners = [
     Vertex<1> { position: [-3.0, -1.0, 0.0, 1.0], attributes: [0.0] },
     Vertex<1> { position: [3.0, -1.0, 0.0, 1.0], attributes: [1.0] },
@@ -74,7 +74,7 @@ test "pieces and borders carry over from one group of planes to the next" {
 }
 
 // No mesh is known to do this, but nothing shows that rounding can't.
-test "a dented polygon has a border for each time that it leaves the plane" {
+test "a dented polygon has a cut edge for each time that it leaves the plane" {
   spots: [(F32, F32); 5] = [(0, 1), (0, -1), (2, 1), (4, -1), (4, 3)]
   corners = spots.map(((x, y)) => Vertex<0> { position: [x, y, 0.0, 1.0], attributes: [] })
   var groups = List<PlaneGroup>(), cutter = PolygonCutter<0>.new()
@@ -86,5 +86,5 @@ test "a dented polygon has a border for each time that it leaves the plane" {
 
   cutter.cut_by(0, 0, 0, proof_only(1))
   expect cutter.outline == [0, 5, 6, 2, 7, 8, 4]
-  expect cutter.borders.items().map(border => (border.from, border.to)) == [(5, 6), (7, 8)]
+  expect cutter.cut_edges.items().map(edge => (edge.from, edge.to)) == [(5, 6), (7, 8)]
 }

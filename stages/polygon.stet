@@ -41,7 +41,7 @@ pub simd fn needs_polygon<n>(
 
 pub type PolygonCutter<n> {
   points: Points<n>,
-  borders: Queue<Border>,
+  cut_edges: Queue<CutEdge>,
 
   // The polygon's corners, in the order that its source winds, and what they were before this
   // plane.
@@ -53,7 +53,7 @@ pub type PolygonCutter<n> {
 }
 
 pub fn PolygonCutter.new() -> PolygonCutter<n> {
-  PolygonCutter { points: Points.new(), borders: Queue.new() }
+  PolygonCutter { points: Points.new(), cut_edges: Queue.new() }
 }
 
 // Does what `Cutter.cut` does, for one triangle.
@@ -78,7 +78,7 @@ pub simd fn PolygonCutter.cut(
 
   for number, group in groups {
     invariant number == 0
-      or (@is_ready(source, 0) and all_clear(@borders, @points) and @is_for(sides, number - 1))
+      or (@is_ready(source, 0) and all_clear(@cut_edges, @points) and @is_for(sides, number - 1))
 
     if number == 0 {
       @load(source, vertices, indices, marks, group)
@@ -98,10 +98,10 @@ pub simd fn PolygonCutter.cut(
       crossed &= crossed - 1
     }
 
-    trim_borders(edit @borders, edit @points, proof_only([source]))
+    trim_cut_edges(edit @cut_edges, edit @points, proof_only([source]))
   }
 
-  made.add_points_and_edges(edit @points, @borders, proof_only([source]))
+  made.add_points_and_edges(edit @points, @cut_edges, proof_only([source]))
   made.add_fan(@outline, @points, source)
 }
 
@@ -119,7 +119,7 @@ inline fn PolygonCutter.load(
   claim are_within_lanes(@outline, @points)
 
   @points.clear(3, marks.sides)
-  @borders.truncate(0)
+  @cut_edges.truncate(0)
   @outline.clear()
   for k in 0..3 {
     invariant @points.is_loading(3 - k) and @points.all.size == k and @is_for(marks.sides, 0)
@@ -171,10 +171,10 @@ inline fn PolygonCutter.cut_by(
   start = @uncut.find_where(corner => not @points.is_outside(corner, plane)) else return
   @uncut.rotate_left(start)
   @points.reserve(@uncut.size)
-  @borders.reserve(@uncut.size, Border {})
+  @cut_edges.reserve(@uncut.size, CutEdge {})
   @keep_inside(plane, plane_number, source, pending)
 
-  // If only a side is left, its border is kept, as it is for a piece.
+  // If only a side is left, its cut edge is kept, as it is for a piece.
   if @outline.size < 3 { @outline.clear() }
 }
 
@@ -192,7 +192,7 @@ inline fn PolygonCutter.keep_inside(
     plane_number < @points.sides.planes.size
   proved require are_live(@uncut, @points, pending), @outline.size == 0
   proved require @uncut.size > 0, not @points.is_outside(@uncut[0], plane)
-  proved require @points.has_room(@uncut.size), @borders.room() >= @uncut.size
+  proved require @points.has_room(@uncut.size), @cut_edges.room() >= @uncut.size
   claim never panics
   claim terminates
   claim @is_ready(source, after(pending)) and @points.extends(old @points)
@@ -203,7 +203,7 @@ inline fn PolygonCutter.keep_inside(
   @stops = proof_only([])
   for at in 0..@uncut.size {
     invariant @is_ready(source, after(pending)) and @points.extends(old @points)
-    invariant @points.has_room(@uncut.size - at) and @borders.room() >= @uncut.size - at
+    invariant @points.has_room(@uncut.size - at) and @cut_edges.room() >= @uncut.size - at
     invariant (at == 0 or @outline.size > 0) and @goes_around(2 * at)
 
     here = @uncut[at]
@@ -220,7 +220,7 @@ inline fn PolygonCutter.keep_inside(
       exit = @outline[@outline.size - 1]
       entry = @points.cut(next, here, plane).id
       if entry != exit {
-        @borders.add(Border { from: exit, to: entry, source, plane: plane_number })
+        @cut_edges.add(CutEdge { from: exit, to: entry, source, plane: plane_number })
       }
 
       if entry != next { @keep(entry, proof_only(2 * at + 1)) }

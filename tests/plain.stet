@@ -13,7 +13,7 @@ pub data Clipped<n> { pieces: List<Piece<n>>, cuts: List<List<Segment<n>>> }
 
 // A vertex, and its distance from each plane.
 type Point<n> { vertex: Vertex<n>, distances: List<F32> }
-type Border<n> { from: Point<n>, to: Point<n>, plane: Int }
+type CutEdge<n> { from: Point<n>, to: Point<n>, plane: Int }
 
 // A plane's number, and whether a tie between an edge's ends goes to the one that's inside it.
 type Knife { plane: Int, prefers_inside: Bool }
@@ -38,13 +38,13 @@ pub fn clip<n>(
     is_crossed = List.filled_by(planes.size, plane => given.any(at => at.distances[plane] < 0.0))
     is_one_polygon = is_crossed.count(it_is => it_is) > most_crossed
 
-    var shapes = [given].list(), borders = List<Border<n>>()
+    var shapes = [given].list(), cut_edges = List<CutEdge<n>>()
     for knife in knives {
-      borders = borders.filter_map(border => trim(border, knife))
+      cut_edges = cut_edges.filter_map(edge => trim(edge, knife))
       shapes = if is_one_polygon {
-        [cut_polygon(shapes[0], knife, edit borders)].list()
+        [cut_polygon(shapes[0], knife, edit cut_edges)].list()
       } else {
-        shapes.flat_map(triangle => cut(triangle, knife, edit borders))
+        shapes.flat_map(triangle => cut(triangle, knife, edit cut_edges))
       }
     }
 
@@ -53,9 +53,9 @@ pub fn clip<n>(
       clipped.pieces.push(Piece { corners, source })
     }
 
-    for border in borders {
-      segment = Segment { from: border.from.vertex, to: border.to.vertex, source }
-      clipped.cuts[border.plane].push(segment)
+    for edge in cut_edges {
+      segment = Segment { from: edge.from.vertex, to: edge.to.vertex, source }
+      clipped.cuts[edge.plane].push(segment)
     }
   }
 
@@ -92,7 +92,7 @@ fn all_finite(numbers: [F32]) -> Bool { numbers.all(number => number.is_finite()
 fn cut<n>(
   corners: [Point<n>],
   knife: Knife,
-  edit borders: List<Border<n>>,
+  edit cut_edges: List<CutEdge<n>>,
 ) -> List<List<Point<n>>> {
   plane = knife.plane
   outside = corners.map(corner => corner.distances[plane] < 0.0)
@@ -116,7 +116,7 @@ fn cut<n>(
   }
 
   if outline.size >= 2 {
-    borders.push(Border { from: outline[outline.size - 1], to: outline[0], plane })
+    cut_edges.push(CutEdge { from: outline[outline.size - 1], to: outline[0], plane })
   }
 
   fan(outline)
@@ -126,7 +126,7 @@ fn cut<n>(
 fn cut_polygon<n>(
   corners: [Point<n>],
   knife: Knife,
-  edit borders: List<Border<n>>,
+  edit cut_edges: List<CutEdge<n>>,
 ) -> List<Point<n>> {
   plane = knife.plane
   start = corners.find_where(corner => corner.distances[plane] >= 0.0) else return []
@@ -144,9 +144,9 @@ fn cut_polygon<n>(
       exit = copy outline[outline.size - 1]
       if next.distances[plane] > 0.0 {
         outline.push(meet(next, here, knife))
-        borders.push(Border { from: exit, to: outline[outline.size - 1], plane })
+        cut_edges.push(CutEdge { from: exit, to: outline[outline.size - 1], plane })
       } else if outline.size > 1 or (k + 1) % corners.size != start {
-        borders.push(Border { from: exit, to: next, plane })
+        cut_edges.push(CutEdge { from: exit, to: next, plane })
       }
     }
   }
@@ -160,15 +160,15 @@ fn fan<n>(outline: [Point<n>]) -> List<List<Point<n>>> {
   triangles
 }
 
-fn trim<n>(border: Border<n>, knife: Knife) -> Border<n>? {
-  at_start = border.from.distances[knife.plane]
-  at_end = border.to.distances[knife.plane]
+fn trim<n>(edge: CutEdge<n>, knife: Knife) -> CutEdge<n>? {
+  at_start = edge.from.distances[knife.plane]
+  at_end = edge.to.distances[knife.plane]
   if at_start >= 0.0 and at_end >= 0.0 {
-    border
+    edge
   } else if at_start > 0.0 {
-    Border { ..border, to: meet(border.from, border.to, knife) }
+    CutEdge { ..edge, to: meet(edge.from, edge.to, knife) }
   } else if at_end > 0.0 {
-    Border { ..border, from: meet(border.to, border.from, knife) }
+    CutEdge { ..edge, from: meet(edge.to, edge.from, knife) }
   } else {
     none
   }

@@ -1,4 +1,4 @@
-// What's true of the pieces and the borders between one plane and the next, and during one.
+// What's true of the pieces and the cut edges between one plane and the next, and during one.
 
 part of cutting
 
@@ -80,32 +80,32 @@ spec fn Pieces.are_fit<n>(self, points: Points<n>, plane: Int, pending: u32) -> 
   }
 }
 
-spec fn Border.has_ends<n>(self, points: Points<n>) -> Bool {
+spec fn CutEdge.has_ends<n>(self, points: Points<n>) -> Bool {
   max(@from, @to) < points.all.size
     and points.all.slots[Int(@from)].earlier == 0
     and points.all.slots[Int(@to)].earlier == 0
 }
 
-spec fn Border.fits<n>(self, sources: [u32], points: Points<n>) -> Bool {
+spec fn CutEdge.fits<n>(self, sources: [u32], points: Points<n>) -> Bool {
   @has_ends(points) and @plane < points.sides.planes.size and sources.has(@source)
 }
 
-spec fn Border.is_clear<n>(self, points: Points<n>) -> Bool {
+spec fn CutEdge.is_clear<n>(self, points: Points<n>) -> Bool {
   max(@from, @to) < points.all.size
     and points.all.slots[Int(@from)].is_clear()
     and points.all.slots[Int(@to)].is_clear()
 }
 
-spec fn all_fit<n>(borders: Queue<Border>, sources: [u32], points: Points<n>) -> Bool {
-  every i in 0..borders.size { borders.slots[i].fits(sources, points) }
+spec fn all_fit<n>(cut_edges: Queue<CutEdge>, sources: [u32], points: Points<n>) -> Bool {
+  every i in 0..cut_edges.size { cut_edges.slots[i].fits(sources, points) }
 }
 
-spec fn all_clear<n>(borders: Queue<Border>, points: Points<n>) -> Bool {
-  every i in 0..borders.size { borders.slots[i].is_clear(points) }
+spec fn all_clear<n>(cut_edges: Queue<CutEdge>, points: Points<n>) -> Bool {
+  every i in 0..cut_edges.size { cut_edges.slots[i].is_clear(points) }
 }
 
 // What's true of them all the time.
-spec fn is_sound<n>(pieces: Pieces, points: Points<n>, borders: Queue<Border>) -> Bool {
+spec fn is_sound<n>(pieces: Pieces, points: Points<n>, cut_edges: Queue<CutEdge>) -> Bool {
   points.is_valid()
     and pieces.has_room(0)
     and pieces.all.size <= points.all.size
@@ -114,13 +114,13 @@ spec fn is_sound<n>(pieces: Pieces, points: Points<n>, borders: Queue<Border>) -
       has_points(pieces.all.slots[i], points)
         and pieces.sources.has(pieces.all.slots[i][source_lane])
     })
-    and all_fit(borders, pieces.sources, points)
+    and all_fit(cut_edges, pieces.sources, points)
 }
 
 spec fn is_cutting<n>(
   pieces: Pieces,
   points: Points<n>,
-  borders: Queue<Border>,
+  cut_edges: Queue<CutEdge>,
   plane: Int,
   pending: u32,
 ) -> Bool {
@@ -131,13 +131,13 @@ spec fn is_cutting<n>(
   }
 
   is_next(plane, pending)
-    and is_sound(pieces, points, borders)
+    and is_sound(pieces, points, cut_edges)
     and pieces.are_fit(points, plane, pending)
 }
 
 spec fn Cutter.is_ready(self, pending: u32) -> Bool {
   pending <= all_lanes
-    and is_sound(@pieces, @points, @borders)
+    and is_sound(@pieces, @points, @cut_edges)
     and every i in 0..@pieces.all.size { @pieces.is_fit(i, @points, pending) }
 }
 
@@ -155,25 +155,25 @@ spec fn Cutter.is_like(self, earlier: Cutter<n>) -> Bool {
 spec fn has_room<n>(
   pieces: Pieces,
   points: Points<n>,
-  borders: Queue<Border>,
+  cut_edges: Queue<CutEdge>,
   ones: Int,
   twos: Int,
 ) -> Bool {
-  pieces.has_room(ones) and points.has_room(2 * (ones + twos)) and borders.room() >= ones + twos
+  pieces.has_room(ones) and points.has_room(2 * (ones + twos)) and cut_edges.room() >= ones + twos
 }
 
 // What one cut may add.
 spec fn has_added<n>(
   points: Points<n>,
   points_before: Points<n>,
-  borders: Queue<Border>,
-  borders_before: Queue<Border>,
+  cut_edges: Queue<CutEdge>,
+  cut_edges_before: Queue<CutEdge>,
 ) -> Bool {
   identical(points.sides, points_before.sides)
     and points.group_number == points_before.group_number
     and points.all.size <= points_before.all.size + 2
     and points.all.slots.size == points_before.all.slots.size
-    and borders.room() >= borders_before.room() - 1
+    and cut_edges.room() >= cut_edges_before.room() - 1
 }
 
 // Whether only piece `id` and at most `added` new ones differ, and those aren't outside the plane.
@@ -337,19 +337,19 @@ proof fn queued_is_cutting<n>(
 proof fn piece_is_live<n>(
   pieces: Pieces,
   points: Points<n>,
-  borders: Queue<Border>,
+  cut_edges: Queue<CutEdge>,
   id: Int,
   plane: Int,
   pending: u32,
 ) {
-  require is_cutting(pieces, points, borders, plane, pending),
+  require is_cutting(pieces, points, cut_edges, plane, pending),
     0 <= id < pieces.all.size,
     count_outside(pieces.states.slots[id], plane) > 0
   claim is_live(pieces.all.slots[id], points, pending) and pieces.all.size <= points.all.size
   claim corners_outside(pieces.all.slots[id], plane)
     == count_outside(pieces.states.slots[id], plane)
 
-  unfold is_cutting(pieces, points, borders, plane, pending)
+  unfold is_cutting(pieces, points, cut_edges, plane, pending)
   state_has_count(pieces.all.slots[id], plane)
 }
 
@@ -370,10 +370,10 @@ proof fn passed_has_none_outside<n>(
 proof fn cut_keeps_pieces<n>(
   before: Pieces,
   points_before: Points<n>,
-  borders_before: Queue<Border>,
+  cut_edges_before: Queue<CutEdge>,
   pieces: Pieces,
   points: Points<n>,
-  borders: Queue<Border>,
+  cut_edges: Queue<CutEdge>,
   id: Int,
   plane: Int,
   pending: u32,
@@ -381,14 +381,14 @@ proof fn cut_keeps_pieces<n>(
   spec size = before.all.size
   spec own = before.all.slots[id]
 
-  require is_cutting(before, points_before, borders_before, plane, pending), 0 <= id < size
+  require is_cutting(before, points_before, cut_edges_before, plane, pending), 0 <= id < size
   require points.is_valid(),
     points.extends(points_before),
     pieces.has_room(0),
     pieces.all.size <= points.all.size
   require identical(pieces.sources, before.sources),
     size <= pieces.all.size <= size + 1,
-    borders.extends(borders_before)
+    cut_edges.extends(cut_edges_before)
   require every i in 0..size {
     i == id
       or (pieces.all.slots[i] == before.all.slots[i]
@@ -407,17 +407,17 @@ proof fn cut_keeps_pieces<n>(
       and has_points(pieces.all.slots[size], points)
   }
 
-  require every i in borders_before.size..borders.size {
-    borders.slots[i].has_ends(points)
-      and borders.slots[i].plane < points.sides.planes.size
-      and borders.slots[i].source == own[source_lane]
+  require every i in cut_edges_before.size..cut_edges.size {
+    cut_edges.slots[i].has_ends(points)
+      and cut_edges.slots[i].plane < points.sides.planes.size
+      and cut_edges.slots[i].source == own[source_lane]
   }
 
-  claim is_cutting(pieces, points, borders, plane, pending)
+  claim is_cutting(pieces, points, cut_edges, plane, pending)
   claim count_outside(pieces.states.slots[id], plane) == 0
     and (pieces.all.size == size or count_outside(pieces.states.slots[size], plane) == 0)
 
-  prove is_sound(before, points_before, borders_before)
+  prove is_sound(before, points_before, cut_edges_before)
     and before.are_fit(points_before, plane, pending)
 
   passed_has_none_outside(pieces, points, id, plane, pending)
@@ -428,5 +428,5 @@ proof fn cut_keeps_pieces<n>(
     split_is_linked(before.all.items(), pieces.all.items(), before.places, id)
   }
 
-  prove is_sound(pieces, points, borders)
+  prove is_sound(pieces, points, cut_edges)
 }

@@ -20,7 +20,7 @@ spec fn are_within_lanes<n>(outline: [PointId], points: Points<n>) -> Bool {
 spec fn PolygonCutter.is_ready(self, source: u32, pending: u32) -> Bool {
   @points.is_valid()
     and are_live(@outline, @points, pending)
-    and all_fit(@borders, [source], @points)
+    and all_fit(@cut_edges, [source], @points)
 }
 
 spec fn PolygonCutter.is_for(self, sides: Sides, group_number: Int) -> Bool {
