@@ -30,9 +30,11 @@ pub type Work<n> {
 
   // Only the first few may be in use.
   shares: List<Share<n>>,
-  bounds: List<Int> = [],
-  index_bounds: List<Int> = [],
-  point_bounds: List<Int> = [],
+
+  // Where each of a wave's shares starts in the result's lists, and then where the last one ends.
+  triangle_offsets: List<Int> = [],
+  index_offsets: List<Int> = [],
+  point_offsets: List<Int> = [],
 
   // How much of the result has been written. Its lists may have old items after that.
   vertex_count: Size = 0,
@@ -263,37 +265,37 @@ fn Work.write_wave(
     visible, sides, vertices, indices, @vertex_count, @triangle_count, first,
   )
   shares = @shares[..count]
-  set_bounds(
+  set_offsets(
     shares,
     @vertex_count,
     @triangle_count,
-    edit @point_bounds,
-    edit @bounds,
+    edit @point_offsets,
+    edit @triangle_offsets,
     @marks.sides,
     proof_only(indices),
   )
-  if @point_bounds[count] > @limit { fail :too_large }
+  if @point_offsets[count] > @limit { fail :too_large }
 
-  write_points(shares, @point_bounds, edit visible.vertices)
-  write_sources(shares, @bounds, indices, @marks, edit visible.sources)
+  write_points(shares, @point_offsets, edit visible.vertices)
+  write_sources(shares, @triangle_offsets, indices, @marks, edit visible.sources)
   write_indices(
     shares,
-    @bounds,
-    @point_bounds,
+    @triangle_offsets,
+    @point_offsets,
     indices,
     @marks,
-    edit @index_bounds,
+    edit @index_offsets,
     edit visible.indices,
   )
   for k, share in shares {
     invariant visible.cuts.size == sides.planes.size
-      and are_edges_in_range(visible.cuts, @point_bounds[k], sides, indices)
+      and are_edges_in_range(visible.cuts, @point_offsets[k], sides, indices)
     invariant visible.counts.kept
       == sides.whole(indices).rank(if k < count { Int(shares[k].first) } else { end })
     invariant 0 <= visible.counts.crossing <= if k < count { Int(shares[k].first) } else { end }
 
     share.add_edges(
-      u32(@point_bounds[k] - @marks.inside_count),
+      u32(@point_offsets[k] - @marks.inside_count),
       edit visible.cuts,
       @marks.sides,
       proof_only(indices),
@@ -306,26 +308,26 @@ fn Work.write_wave(
     old visible,
     visible,
     shares,
-    @bounds,
-    @point_bounds,
+    @triangle_offsets,
+    @point_offsets,
     sides,
     vertices,
     indices,
     first,
     end,
   )
-  @vertex_count = @point_bounds[count]
-  @triangle_count = @bounds[count]
+  @vertex_count = @point_offsets[count]
+  @triangle_count = @triangle_offsets[count]
 }
 
 // Finds where each share's new points and triangles start in the result, and where the last one's
 // end.
-inline fn set_bounds<n>(
+inline fn set_offsets<n>(
   shares: [Share<n>],
   first_point: Size,
   first_triangle: Size,
-  edit point_bounds: List<Int>,
-  edit bounds: List<Int>,
+  edit point_offsets: List<Int>,
+  edit triangle_offsets: List<Int>,
   sides: ProofOnly<Sides>,
   indices: ProofOnly<List<u32>>,
 ) {
@@ -333,44 +335,48 @@ inline fn set_bounds<n>(
     every k in 0..shares.size { shares[k].is_cut(sides, indices) }
   proved require first_point <= max_count, first_triangle <= 1 << 48
   claim never panics
-  claim are_point_bounds(point_bounds, shares) and point_bounds[0] == first_point
-  claim are_bounds(bounds, shares) and bounds[0] == first_triangle
-  claim point_bounds[shares.size] == first_point or not sides.are_all_whole(indices)
+  claim are_point_offsets(point_offsets, shares) and point_offsets[0] == first_point
+  claim are_triangle_offsets(triangle_offsets, shares) and triangle_offsets[0] == first_triangle
+  claim point_offsets[shares.size] == first_point or not sides.are_all_whole(indices)
 
-  point_bounds.clear()
-  point_bounds.push(first_point)
-  bounds.clear()
-  bounds.push(first_triangle)
+  point_offsets.clear()
+  point_offsets.push(first_point)
+  triangle_offsets.clear()
+  triangle_offsets.push(first_triangle)
   for k, share in shares {
-    invariant are_point_bounds(point_bounds, shares[..k])
-      and point_bounds[0] == first_point
-      and point_bounds[k] <= (k + 1) * max_count
-    invariant are_bounds(bounds, shares[..k])
-      and bounds[0] == first_triangle
-      and bounds[k] <= (k + 1) << 49
+    invariant are_point_offsets(point_offsets, shares[..k])
+      and point_offsets[0] == first_point
+      and point_offsets[k] <= (k + 1) * max_count
+    invariant are_triangle_offsets(triangle_offsets, shares[..k])
+      and triangle_offsets[0] == first_triangle
+      and triangle_offsets[k] <= (k + 1) << 49
 
-    point_bounds.push(point_bounds[k] + share.made.points.size)
-    bounds.push(bounds[k] + share.triangle_count())
+    point_offsets.push(point_offsets[k] + share.made.points.size)
+    triangle_offsets.push(triangle_offsets[k] + share.triangle_count())
   }
 }
 
-inline fn write_points<n>(shares: [Share<n>], point_bounds: [Int], edit vertices: List<Vertex<n>>) {
+inline fn write_points<n>(
+  shares: [Share<n>],
+  point_offsets: [Int],
+  edit vertices: List<Vertex<n>>,
+) {
   proved require shares.size > 0,
-    are_point_bounds(point_bounds, shares),
-    point_bounds[0] <= vertices.size
+    are_point_offsets(point_offsets, shares),
+    point_offsets[0] <= vertices.size
   claim never panics
   claim terminates
-  claim vertices.size >= point_bounds[shares.size]
-    and every v in 0..point_bounds[0] { identical(vertices[v], (old vertices)[v]) }
+  claim vertices.size >= point_offsets[shares.size]
+    and every v in 0..point_offsets[0] { identical(vertices[v], (old vertices)[v]) }
 
-  write_parts(edit vertices, point_bounds, blank_vertex<n>(), (k, edit part) => {
+  write_parts(edit vertices, point_offsets, blank_vertex<n>(), (k, edit part) => {
     part.copy_from(shares[k].made.points.items())
   })
 }
 
 inline fn write_sources<n>(
   shares: [Share<n>],
-  bounds: [Int],
+  triangle_offsets: [Int],
   indices: [u32],
   marks: Marks,
   edit sources: List<u32>,
@@ -378,18 +384,22 @@ inline fn write_sources<n>(
   spec whole = marks.sides.whole(indices)
 
   proved require shares.size > 0,
-    are_bounds(bounds, shares),
-    bounds[0] <= sources.size,
+    are_triangle_offsets(triangle_offsets, shares),
+    triangle_offsets[0] <= sources.size,
     marks.are_right()
   proved require every k in 0..shares.size { shares[k].is_cut(marks.sides, indices) }
   claim never panics
   claim terminates
-  claim sources.size >= bounds[shares.size]
-    and every j in 0..bounds[0] { sources[j] == (old sources)[j] }
-  claim every k in 0..shares.size { has_sources_at(shares[k], sources, bounds[k], whole) }
+  claim sources.size >= triangle_offsets[shares.size]
+    and every j in 0..triangle_offsets[0] { sources[j] == (old sources)[j] }
+  claim every k in 0..shares.size {
+    has_sources_at(shares[k], sources, triangle_offsets[k], whole)
+  }
 
-  write_parts(edit sources, bounds, 0, (k, edit part) => {
-    invariant every j in 0..k { has_sources_at(shares[j], sources, bounds[j], whole) }
+  write_parts(edit sources, triangle_offsets, 0, (k, edit part) => {
+    invariant every j in 0..k {
+      has_sources_at(shares[j], sources, triangle_offsets[j], whole)
+    }
 
     shares[k].write_sources(indices, marks, edit part)
   })
@@ -397,43 +407,44 @@ inline fn write_sources<n>(
 
 inline fn write_indices<n>(
   shares: [Share<n>],
-  bounds: [Int],
-  point_bounds: [Int],
+  triangle_offsets: [Int],
+  point_offsets: [Int],
   indices: [u32],
   marks: Marks,
-  edit index_bounds: List<Int>,
+  edit index_offsets: List<Int>,
   edit out: List<u32>,
 ) {
   spec sides = marks.sides
 
   proved require shares.size > 0,
-    are_bounds(bounds, shares),
-    3 * bounds[0] <= out.size,
+    are_triangle_offsets(triangle_offsets, shares),
+    3 * triangle_offsets[0] <= out.size,
     marks.are_right()
-  proved require are_point_bounds(point_bounds, shares),
-    marks.inside_count <= point_bounds[0],
-    point_bounds[shares.size] <= max_count
+  proved require are_point_offsets(point_offsets, shares),
+    marks.inside_count <= point_offsets[0],
+    point_offsets[shares.size] <= max_count
   proved require every k in 0..shares.size { shares[k].is_cut(sides, indices) }
   claim never panics
   claim terminates
-  claim out.size >= 3 * bounds[shares.size]
-    and every i in 0..3 * bounds[0] { out[i] == (old out)[i] }
+  claim out.size >= 3 * triangle_offsets[shares.size]
+    and every i in 0..3 * triangle_offsets[0] { out[i] == (old out)[i] }
   claim every k in 0..shares.size {
-    has_indices_at(shares[k], out, bounds[k], point_bounds[k], sides, indices)
+    has_indices_at(shares[k], out, triangle_offsets[k], point_offsets[k], sides, indices)
   }
 
-  index_bounds.clear()
-  for k, bound in bounds {
-    invariant index_bounds.size == k and every j in 0..k { index_bounds[j] == 3 * bounds[j] }
+  index_offsets.clear()
+  for k, offset in triangle_offsets {
+    invariant index_offsets.size == k
+      and every j in 0..k { index_offsets[j] == 3 * triangle_offsets[j] }
 
-    index_bounds.push(3 * bound)
+    index_offsets.push(3 * offset)
   }
 
-  write_parts(edit out, index_bounds, 0, (k, edit part) => {
+  write_parts(edit out, index_offsets, 0, (k, edit part) => {
     invariant every j in 0..k {
-      has_indices_at(shares[j], out, bounds[j], point_bounds[j], sides, indices)
+      has_indices_at(shares[j], out, triangle_offsets[j], point_offsets[j], sides, indices)
     }
 
-    shares[k].write_indices(indices, marks, u32(point_bounds[k] - marks.inside_count), edit part)
+    shares[k].write_indices(indices, marks, u32(point_offsets[k] - marks.inside_count), edit part)
   })
 }

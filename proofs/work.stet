@@ -36,21 +36,21 @@ spec fn is_wave<n>(shares: [Share<n>], sides: Sides, indices: [u32], first: Int,
     and every k in 1..shares.size { shares[k].first == shares[k - 1].end }
 }
 
-spec fn are_rising(bounds: [Int]) -> Bool {
-  every j in 0..bounds.size {
-    every i in 0..=j { 0 <= bounds[i] <= bounds[j] < 1 << 55 }
+spec fn are_rising(offsets: [Int]) -> Bool {
+  every j in 0..offsets.size {
+    every i in 0..=j { 0 <= offsets[i] <= offsets[j] < 1 << 55 }
   }
 }
 
-spec fn are_point_bounds<n>(bounds: [Int], shares: [Share<n>]) -> Bool {
-  bounds.size == shares.size + 1
-    and are_rising(bounds)
-    and every k in 0..shares.size { bounds[k + 1] == bounds[k] + shares[k].made.points.size }
+spec fn are_point_offsets<n>(offsets: [Int], shares: [Share<n>]) -> Bool {
+  offsets.size == shares.size + 1
+    and are_rising(offsets)
+    and every k in 0..shares.size { offsets[k + 1] == offsets[k] + shares[k].made.points.size }
 }
 
-spec fn are_bounds<n>(bounds: [Int], shares: [Share<n>]) -> Bool {
-  bounds.size == shares.size + 1 and are_rising(bounds) and every k in 0..shares.size {
-    bounds[k + 1] == bounds[k] + shares[k].sorted.kept_count + shares[k].made.pieces.size
+spec fn are_triangle_offsets<n>(offsets: [Int], shares: [Share<n>]) -> Bool {
+  offsets.size == shares.size + 1 and are_rising(offsets) and every k in 0..shares.size {
+    offsets[k + 1] == offsets[k] + shares[k].sorted.kept_count + shares[k].made.pieces.size
   }
 }
 
@@ -259,18 +259,18 @@ spec fn are_parts<n>(
   shares: [Share<n>],
   sources: [u32],
   out: [u32],
-  bounds: [Int],
-  point_bounds: [Int],
+  triangle_offsets: [Int],
+  point_offsets: [Int],
   sides: Sides,
   indices: [u32],
 ) -> Bool {
-  are_bounds(bounds, shares)
-    and are_point_bounds(point_bounds, shares)
+  are_triangle_offsets(triangle_offsets, shares)
+    and are_point_offsets(point_offsets, shares)
     and (every k in 0..shares.size {
-      has_sources_at(shares[k], sources, bounds[k], sides.whole(indices))
+      has_sources_at(shares[k], sources, triangle_offsets[k], sides.whole(indices))
     })
     and every k in 0..shares.size {
-      has_indices_at(shares[k], out, bounds[k], point_bounds[k], sides, indices)
+      has_indices_at(shares[k], out, triangle_offsets[k], point_offsets[k], sides, indices)
     }
 }
 
@@ -278,8 +278,8 @@ proof fn shares_are_written<n>(
   shares: [Share<n>],
   sources: [u32],
   out: [u32],
-  bounds: [Int],
-  point_bounds: [Int],
+  triangle_offsets: [Int],
+  point_offsets: [Int],
   sides: Sides,
   indices: [u32],
   first: Int,
@@ -287,14 +287,14 @@ proof fn shares_are_written<n>(
   last: Int,
 ) {
   require is_wave(shares, sides, indices, first, end),
-    are_parts(shares, sources, out, bounds, point_bounds, sides, indices)
-  require are_triangles(sources, out, bounds[0], point_bounds[0], sides, indices, first),
+    are_parts(shares, sources, out, triangle_offsets, point_offsets, sides, indices)
+  require are_triangles(sources, out, triangle_offsets[0], point_offsets[0], sides, indices, first),
     0 <= last < shares.size
   claim are_triangles(
     sources,
     out,
-    bounds[last + 1],
-    point_bounds[last + 1],
+    triangle_offsets[last + 1],
+    point_offsets[last + 1],
     sides,
     indices,
     shares[last].end,
@@ -305,8 +305,8 @@ proof fn shares_are_written<n>(
       shares,
       sources,
       out,
-      bounds,
-      point_bounds,
+      triangle_offsets,
+      point_offsets,
       sides,
       indices,
       first,
@@ -315,7 +315,15 @@ proof fn shares_are_written<n>(
     )
   }
 
-  one_share_is_written(shares[last], sources, out, bounds[last], point_bounds[last], sides, indices)
+  one_share_is_written(
+    shares[last],
+    sources,
+    out,
+    triangle_offsets[last],
+    point_offsets[last],
+    sides,
+    indices,
+  )
 }
 
 // Whether the start of a result is as it was.
@@ -356,34 +364,61 @@ proof fn wave_is_written<n>(
   before: Visible<n>,
   visible: Visible<n>,
   shares: [Share<n>],
-  bounds: [Int],
-  point_bounds: [Int],
+  triangle_offsets: [Int],
+  point_offsets: [Int],
   sides: Sides,
   vertices: [Vertex<n>],
   indices: [u32],
   first: Int,
   end: Int,
 ) {
-  spec vertex_count = point_bounds[shares.size]
+  spec vertex_count = point_offsets[shares.size]
 
   require is_wave(shares, sides, indices, first, end),
-    are_parts(shares, visible.sources, visible.indices, bounds, point_bounds, sides, indices)
-  require is_written(before, sides, vertices, indices, point_bounds[0], bounds[0], first),
-    begins_alike(before, visible, point_bounds[0], bounds[0])
+    are_parts(
+      shares, visible.sources, visible.indices, triangle_offsets, point_offsets, sides, indices,
+    )
+  require is_written(
+    before,
+    sides,
+    vertices,
+    indices,
+    point_offsets[0],
+    triangle_offsets[0],
+    first,
+  ),
+    begins_alike(before, visible, point_offsets[0], triangle_offsets[0])
   require vertex_count <= visible.vertices.size,
     visible.cuts.size == sides.planes.size,
     are_edges_in_range(visible.cuts, vertex_count, sides, indices)
   require visible.counts.kept == sides.whole(indices).rank(end), 0 <= visible.counts.crossing <= end
 
-  claim is_written(visible, sides, vertices, indices, vertex_count, bounds[shares.size], end)
+  claim is_written(
+    visible,
+    sides,
+    vertices,
+    indices,
+    vertex_count,
+    triangle_offsets[shares.size],
+    end,
+  )
 
-  start_stays_written(before, visible, sides, vertices, indices, point_bounds[0], bounds[0], first)
+  start_stays_written(
+    before,
+    visible,
+    sides,
+    vertices,
+    indices,
+    point_offsets[0],
+    triangle_offsets[0],
+    first,
+  )
   shares_are_written(
     shares,
     visible.sources,
     visible.indices,
-    bounds,
-    point_bounds,
+    triangle_offsets,
+    point_offsets,
     sides,
     indices,
     first,
