@@ -389,7 +389,7 @@ inline fn mark_block<n>(
 
     for k in 0..row_size { own.prefetch(at + k + fetch_ahead) }
     found = mark_row(own[at..at + row_size], planes, edit codes[at..at + row_size], edit sums)
-    proof row_is_added(inside, found, at, row_size)
+    proof row_is_added(inside, found, at)
     inside |= found << at
     at += row_size
   }

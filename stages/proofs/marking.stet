@@ -38,13 +38,12 @@ spec fn is_set(blocks: [Block], vertex: Int) -> Bool {
     and has_bit(blocks[vertex / block_size].inside, vertex % block_size)
 }
 
-proof fn row_is_added(inside: u64, found: u64, at: Int, count: Int) {
-  require 0 <= at <= block_size - row_size, 0 <= count <= row_size, found < 1 << row_size
+proof fn row_is_added(inside: u64, found: u64, at: Int) {
+  require 0 <= at <= block_size - row_size, found < 1 << row_size
   claim found << at < 1 << 64
-  claim if count == row_size { found & ((u64(1) << count) - 1) == found }
   claim every i in 0..block_size {
-    has_bit(inside | ((found & ((u64(1) << count) - 1)) << at), i)
-      == (has_bit(inside, i) or (at <= i < at + count and has_bit(found, i - at)))
+    has_bit(inside | (found << at), i)
+      == (has_bit(inside, i) or (at <= i < at + row_size and has_bit(found, i - at)))
   }
 }
 
