@@ -5,9 +5,8 @@ import ../geometry { Plane, Problem, Vertex, max_count }
 import ../promises { are_ordinary, is_capping_fault }
 import ./crossing { Crossers }
 import ./filling { Filler }
-import ./fronts { Triangle }
 import ./leaks { Leaks }
-import ./loops { PointId, Step, Tracer, around }
+import ./loops { PointId, Step, Tracer, Triangle, around }
 import ./pool { Pool }
 import ./section { Section }
 

@@ -4,9 +4,8 @@
 import vectors { Vec3, vec3 }
 import ../geometry { Plane }
 import ./filling { Filler, Projection }
-import ./fronts { Triangle }
 import ./grid { compare, side }
-import ./loops { PointId, Step, Tracer }
+import ./loops { PointId, Step, Tracer, Triangle }
 import ./pool { Pool, distance }
 import ./shapes { keep_inside }
 

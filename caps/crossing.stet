@@ -4,7 +4,7 @@
 import ../geometry { Plane, Vertex }
 import ../stages/cutting { most_planes_for_pieces }
 import ../stages/distances { PlaneGroup, group_planes, outside_bits }
-import ./fronts { Triangle }
+import ./loops { Triangle }
 import ./pool { Pool, distance }
 
 // Bit k of `crossed_sides` is set if a plane parts corner k from the next one.

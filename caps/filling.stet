@@ -11,9 +11,9 @@
 part tangles
 
 import ../geometry { Plane }
-import ./fronts { Fronts, Gap, Site, Triangle }
+import ./fronts { Fronts, Gap, Site }
 import ./grid { Coordinate, Crossing, Segment, Spot, compare, reach, side }
-import ./loops { PointId, Step, Tracer, around }
+import ./loops { PointId, Step, Tracer, Triangle, around }
 import ./merging { Overlay, merge }
 import ./nesting { find_owners }
 import ./pool { Axes, Pool, Position }

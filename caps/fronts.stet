@@ -5,9 +5,7 @@
 // corner takes all the triangles that it can see from its own end of the front.
 
 import ./grid { Spot, side }
-import ./loops { PointId }
-
-pub type Triangle = [PointId; 3]
+import ./loops { PointId, Triangle }
 
 // A point and its place in the grid.
 pub data Site { spot: Spot, point: PointId }

@@ -1,6 +1,7 @@
 // Joins steps between numbered points into loops and lines. Nothing here knows where a point is.
 
 pub type PointId = Int
+pub type Triangle = [PointId; 3]
 
 pub data Step { from: PointId, to: PointId }
 

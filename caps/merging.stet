@@ -11,8 +11,7 @@
 // find those points needn't be exact, since they can only miss some.
 
 import vectors { Vec2 }
-import ./fronts { Triangle }
-import ./loops { PointId, Step }
+import ./loops { PointId, Step, Triangle }
 import ./pool { Axes, Pool }
 import ./tree { Root, Trees }
 

@@ -4,7 +4,7 @@
 // a solid that overlaps nothing, whatever tangles are near it, and a guess for one that does.
 
 import vectors { Vec2 }
-import ./fronts { Triangle }
+import ./loops { Triangle }
 import ./pool { Axes, Pool }
 
 type Corners = [Vec2<F64>; 3]

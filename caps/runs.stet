@@ -1,6 +1,6 @@
 // Which way triangles run along their sides, and what that alone says of where a mesh is open.
 
-import ./fronts { Triangle }
+import ./loops { Triangle }
 
 // One triangle's run along a side. The side's ends are named by their points, with the lower first,
 // and by their vertices' indexes. `apex` is the triangle's other point.
