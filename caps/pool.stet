@@ -5,8 +5,8 @@
 import vectors { Vec2, Vec3, vec2, vec3 }
 import ../geometry { Plane }
 import ../sides { height }
-import ../stages/distances { faces_backward }
-import ../stages/points { between, blend, nearer_fraction, starts_outside }
+import ../stages/points { between, blend, nearer_fraction }
+import ../stages/ties { starts_outside, ties_go_outside }
 import ./loops { PointId, Step }
 
 pub type Position = [F32; 4]
@@ -25,9 +25,10 @@ pub type Pool {
   points: List<Point> = [],
   by_position: Map<[u32; 3], PointId> = Map(),
 
-  // Where the plane that was measured last cuts each side, from its inside end to its outside one.
+  // The plane that was measured last, and where it cuts each side, from its inside end to its
+  // outside one.
+  plane: Plane = Plane { x: 0, y: 0, z: 0, w: 0 },
   cuts: Map<Step, PointId> = Map(),
-  is_backward: Bool = false,
 }
 
 pub fn Pool.new() -> Pool { Pool {} }
@@ -97,7 +98,7 @@ pub fn distance(position: Position, plane: Plane) -> F32 {
 // Moves on to another plane.
 pub fn Pool.measure(edit self, plane: Plane) {
   @cuts.clear()
-  @is_backward = faces_backward(plane)
+  @plane = plane
   for id in 0..@points.size {
     // A new point comes after the two that it's blended from.
     @points[id].distance = match @points[id].blend {
@@ -116,7 +117,7 @@ pub fn Pool.cut(edit self, inside: PointId, outside: PointId) -> PointId {
   point = @cuts.get_or_insert(Step { from: inside, to: outside }, @points.size)
   if point < @points.size { return point }
 
-  (near, far) = if starts_outside(rise, depth, @is_backward) {
+  (near, far) = if starts_outside(rise, depth, ties_go_outside(@plane)) {
     (outside, inside)
   } else {
     (inside, outside)

@@ -10,11 +10,11 @@ part polygon, proofs/cutting, proofs/linking, proofs/polygon, proofs/winding
 import ../flags { rank_is_within }
 import ../geometry { Edge, Problem, Vertex, max_count }
 import ../sides { Sides }
-import ./distances { PlaneGroup, are_grouped, group_size, outside_bits }
+import ./distances { PlaneGroup, PlaneLane, are_grouped, group_size, outside_bits }
 import ./marking { Marks }
 import ./piece { Piece, first_bits_lane, is_turned_by, lone_corner_first, next_lane, source_lane }
 import ./points {
-  Corner, PlaneLane, PointId, Points, after, all_lanes, has_only_lanes, inside_stays_live, is_next,
+  Corner, PointId, Points, after, all_lanes, has_only_lanes, inside_stays_live, is_next,
 }
 import ./queues { Queue, add_lanes, adds_lanes, lanes, lanes_where }
 
@@ -240,12 +240,12 @@ pub simd fn Cutter.cut(
       plane = crossed.trailing_zeros()
       proof next_plane_is_there(crossed, sides.planes.size - number * group_size)
       @fill_queues(plane, proof_only(crossed))
-      @cut_one_outside(plane, number * group_size + plane, proof_only(crossed))
-      @cut_two_outside(plane, number * group_size + plane, proof_only(crossed))
+      @cut_one_outside(group, plane, number * group_size + plane, proof_only(crossed))
+      @cut_two_outside(group, plane, number * group_size + plane, proof_only(crossed))
       crossed &= crossed - 1
     }
 
-    trim_cut_edges(edit @cut_edges, edit @points, @pieces.sources)
+    trim_cut_edges(edit @cut_edges, edit @points, group, @pieces.sources)
   }
 
   @publish(edit made)
@@ -460,6 +460,7 @@ inline fn sweep(edit states: [u32], plane: PlaneLane) -> [u32; lanes] {
 // plane, it's the entry or the exit itself, and the piece that would be empty is left out.
 simd fn Cutter.cut_one_outside(
   edit self,
+  group: PlaneGroup,
   plane: PlaneLane,
   plane_number: Size,
   pending: ProofOnly<u32>,
@@ -485,6 +486,7 @@ simd fn Cutter.cut_one_outside(
       edit @points,
       edit @cut_edges,
       Int(queued),
+      group,
       plane,
       plane_number,
       pending,
@@ -497,6 +499,7 @@ inline fn cut_off_corner<n>(
   edit points: Points<n>,
   edit cut_edges: Queue<CutEdge>,
   id: Int,
+  group: PlaneGroup,
   plane: PlaneLane,
   plane_number: Size,
   pending: ProofOnly<u32>,
@@ -524,8 +527,8 @@ inline fn cut_off_corner<n>(
   c = corner_of(piece, 2)
   proof inside_stays_live(points.all.slots[Int(b.id)], plane, pending)
   proof inside_stays_live(points.all.slots[Int(c.id)], plane, pending)
-  entry = points.cut(b.id, piece[0], plane)
-  exit = points.cut(c.id, piece[0], plane)
+  entry = points.cut(b.id, piece[0], group, plane)
+  exit = points.cut(c.id, piece[0], group, plane)
   prove points.has_live(entry, after(pending)) and points.has_live(exit, after(pending))
   prove points.has_live(b, after(pending)) and points.has_live(c, after(pending))
 
@@ -557,6 +560,7 @@ inline fn cut_off_corner<n>(
 // Only the tip at the lone corner is left, and nothing is if that corner is on the plane.
 simd fn Cutter.cut_two_outside(
   edit self,
+  group: PlaneGroup,
   plane: PlaneLane,
   plane_number: Size,
   pending: ProofOnly<u32>,
@@ -584,6 +588,7 @@ simd fn Cutter.cut_two_outside(
       edit @points,
       edit @cut_edges,
       Int(queued),
+      group,
       plane,
       plane_number,
       pending,
@@ -596,6 +601,7 @@ inline fn cut_to_tip<n>(
   edit points: Points<n>,
   edit cut_edges: Queue<CutEdge>,
   id: Int,
+  group: PlaneGroup,
   plane: PlaneLane,
   plane_number: Size,
   pending: ProofOnly<u32>,
@@ -620,8 +626,8 @@ inline fn cut_to_tip<n>(
   prove is_live(piece, points, pending)
   lone = corner_of(piece, 0)
   proof inside_stays_live(points.all.slots[Int(lone.id)], plane, pending)
-  exit = points.cut(lone.id, piece[1], plane)
-  entry = points.cut(lone.id, piece[2], plane)
+  exit = points.cut(lone.id, piece[1], group, plane)
+  entry = points.cut(lone.id, piece[2], group, plane)
   prove points.has_live(entry, after(pending))
     and points.has_live(exit, after(pending))
     and points.has_live(lone, after(pending))
@@ -648,6 +654,7 @@ inline fn cut_to_tip<n>(
 simd fn trim_cut_edges<n>(
   edit cut_edges: Queue<CutEdge>,
   edit points: Points<n>,
+  group: PlaneGroup,
   sources: ProofOnly<List<u32>>,
 ) fails Problem {
   proved require points.is_valid(), all_fit(cut_edges, sources, points)
@@ -668,13 +675,14 @@ simd fn trim_cut_edges<n>(
     invariant cut_edges.size <= at and cut_edges.slots.size == old cut_edges.slots.size
 
     var edge = copy cut_edges.item(at)
-    is_left = trim(edit edge, edit points)
+    is_left = trim(edit edge, edit points, group)
     cut_edges.add_if(is_left, edge)
   }
 }
 
 // Returns false if nothing is left of the cut edge, or just a point.
-inline fn trim<n>(edit edge: CutEdge, edit points: Points<n>) -> Bool fails Problem {
+inline fn trim<n>(edit edge: CutEdge, edit points: Points<n>, group: PlaneGroup) -> Bool
+    fails Problem {
   proved require points.is_valid(), edge.has_ends(points)
   claim never panics
   claim terminates
@@ -697,15 +705,13 @@ inline fn trim<n>(edit edge: CutEdge, edit points: Points<n>) -> Bool fails Prob
 
     plane = (at_start | at_end).trailing_zeros()
     is_start_outside = (at_start >> plane) & 1 == 1
-    inside = if is_start_outside { edge.to } else { edge.from }
-    prove edge.from ^ edge.to ^ inside == if is_start_outside { edge.from } else { edge.to }
+    (inside, outside) = if is_start_outside { (edge.to, edge.from) } else { (edge.from, edge.to) }
     points.reserve(1)
-    end = points.cut(inside, edge.from ^ edge.to ^ inside, plane).id
+    end = points.cut(inside, outside, group, plane).id
     if end == inside { return false }
 
     edge.from = if is_start_outside { end } else { inside }
-    edge.to = end ^ inside ^ edge.from
-    prove edge.to == if is_start_outside { inside } else { end }
+    edge.to = if is_start_outside { inside } else { end }
   }
 }
 

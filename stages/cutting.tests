@@ -84,7 +84,7 @@ test "a dented polygon has a cut edge for each time that it leaves the plane" {
     cutter.outline.push(cutter.points.add_corner(corner, 0, groups[0]).id)
   }
 
-  cutter.cut_by(0, 0, 0, proof_only(1))
+  cutter.cut_by(groups[0], 0, 0, 0, proof_only(1))
   expect cutter.outline == [0, 5, 6, 2, 7, 8, 4]
   expect cutter.cut_edges.items().map(edge => (edge.from, edge.to)) == [(5, 6), (7, 8)]
 }

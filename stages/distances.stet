@@ -2,8 +2,12 @@
 
 import ../geometry { Plane }
 import ../sides { height, is_blank }
+import ./ties
 
 pub const group_size = 8
+
+// A plane's place in its group.
+pub type PlaneLane = Int where 0 <= it < group_size
 
 // A position's signed distance from each plane of a group, times the length of the plane's normal.
 pub type Distances = [F32; group_size]
@@ -15,14 +19,12 @@ pub type PlaneGroup {
   z: Distances,
   w: Distances,
 
-  // A bit for each plane that `faces_backward`.
-  pub readonly backward: u32 = 0,
+  // A bit for each plane whose ties go outside, so that a cut needn't work that out.
+  outside_ties: u32 = 0,
 }
 
-// Tells a plane from its opposite, by the first of its numbers that isn't 0.
-pub fn faces_backward(plane: Plane) -> Bool {
-  [plane.x, plane.y, plane.z, plane.w].first_where(number => number != 0.0) is some(first)
-    and first < 0.0
+pub inline fn PlaneGroup.ties_go_outside(self, lane: PlaneLane) -> Bool {
+  (@outside_ties >> lane) & 1 == 1
 }
 
 pub spec fn PlaneGroup.plane(self, lane: Int) -> Plane {
@@ -69,7 +71,7 @@ pub fn group_planes(planes: [Plane], edit groups: List<PlaneGroup>) {
     group.y[lane] = plane.y
     group.z[lane] = plane.z
     group.w[lane] = plane.w
-    group.backward |= u32(faces_backward(plane)) << lane
+    group.outside_ties |= u32(ties.ties_go_outside(plane)) << lane
   }
 }
 

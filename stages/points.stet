@@ -9,19 +9,17 @@ part proofs/points
 
 import ../geometry { Plane, Problem, Vertex, blank_vertex, max_count }
 import ../sides { Sides, blank_has_no_sides, height, is_inside, is_outside }
-import ./distances { Distances, PlaneGroup, group_size, outside_bits }
+import ./distances { Distances, PlaneGroup, PlaneLane, group_size, outside_bits }
 import ./queues { Queue }
 import ./rounding {
   at_most_half, infinite_fraction, is_fraction, never_turns_negative, stays_inside, stays_outside,
 }
+import ./ties { starts_outside }
 
 pub type PointId = u32
 
 // A point, with a bit for each plane of the group that it's outside of.
 pub data Corner { id: PointId, outside: u32 }
-
-// A plane's place in the group that was measured last.
-pub type PlaneLane = Int where 0 <= it < group_size
 
 // What cutting needs to know of a point.
 pub data Point {
@@ -48,9 +46,6 @@ pub type Points<n> {
   pub readonly all: Queue<Point>,
   placed: Queue<Placed<n>>,
   corner_count: Size,
-
-  // A bit for each plane that faces backward, in the group that was measured last.
-  backward: u32 = 0,
 
   // The mesh that the corners are from, and the number of the group that was measured last.
   pub readonly sides: ProofOnly<Sides> = proof_only(Sides {}),
@@ -126,7 +121,6 @@ pub inline fn Points.add_corner(
   @all.add(Point { distances, outside: u8(outside) })
   @placed.add(Placed { vertex, index })
   @corner_count += 1
-  @backward = group.backward
   Corner { id: u32(@corner_count - 1), outside }
 }
 
@@ -148,7 +142,6 @@ pub simd fn Points.measure(edit self, group: PlaneGroup) {
   }
 
   @group_number = proof_only(@group_number + 1)
-  @backward = group.backward
   edit all = @all.items()
   for id in 0..all.size {
     invariant every i in 0..id {
@@ -188,11 +181,18 @@ pub simd fn Points.measure(edit self, group: PlaneGroup) {
   }
 }
 
-// Returns the point where an edge meets a plane. That's `inside` itself if it's on the plane.
+// Returns the point where an edge meets a plane of `group`, which has to be the one that was
+// measured last. That's `inside` itself if it's on the plane.
 //
 // The answer depends only on the two ends' values, and not on the way that a triangle runs along
 // the edge, so neighbors get the same bits.
-pub inline fn Points.cut(edit self, inside: PointId, outside: PointId, plane: PlaneLane) -> Corner {
+pub inline fn Points.cut(
+  edit self,
+  inside: PointId,
+  outside: PointId,
+  group: PlaneGroup,
+  plane: PlaneLane,
+) -> Corner {
   spec start = (old @all).slots[Int(inside)]
   spec end = (old @all).slots[Int(outside)]
 
@@ -236,10 +236,8 @@ pub inline fn Points.cut(edit self, inside: PointId, outside: PointId, plane: Pl
 
   if rise == 0.0 { return Corner { id: inside, outside: @outside(inside) } }
 
-  is_backward = (@backward >> plane) & 1 == 1
-  near = inside ^ ((inside ^ outside) * u32(starts_outside(rise, depth, is_backward)))
-  far = inside ^ outside ^ near
-  prove (near == inside and far == outside) or (near == outside and far == inside)
+  is_outside_near = starts_outside(rise, depth, group.ties_go_outside(plane))
+  (near, far) = if is_outside_near { (outside, inside) } else { (inside, outside) }
   fraction = nearer_fraction(rise, depth)
 
   distances = blend(@all.item(Int(near)).distances, @all.item(Int(far)).distances, fraction)
@@ -264,13 +262,6 @@ pub inline fn Points.cut(edit self, inside: PointId, outside: PointId, plane: Pl
   }
 
   Corner { id: u32(@all.size - 1), outside: later }
-}
-
-// Whether a new point is blended from its edge's outside end. Starting from the nearer end keeps a
-// long edge's point accurate, and the fraction at most 0.5. A tie can't just go to the inside end,
-// since that's the outside one for the opposite plane, and the point would be rounded differently.
-pub inline fn starts_outside(rise: F32, depth: F32, is_backward: Bool) -> Bool {
-  if depth == rise { is_backward } else { depth < rise }
 }
 
 // Returns how far along an edge a plane is, from the end that's nearer to it.

@@ -15,12 +15,14 @@ fn group_of(planes: [Plane]) -> PlaneGroup {
   groups[0]
 }
 
+const quadrant = group_of([right_of_zero, above_zero])
+
 // Returns points 0 and 1, measured against x >= 0 and then y >= 0.
 fn edge(inside: Vertex<1>, outside: Vertex<1>) -> Points<1> {
   var points = Points<1>.new()
   points.clear(2, proof_only(Sides.of([inside, outside], [right_of_zero, above_zero])))
-  _ = points.add_corner(inside, 0, group_of([right_of_zero, above_zero]))
-  _ = points.add_corner(outside, 1, group_of([right_of_zero, above_zero]))
+  _ = points.add_corner(inside, 0, quadrant)
+  _ = points.add_corner(outside, 1, quadrant)
   points.reserve(1)
   points
 }
@@ -36,7 +38,7 @@ fn published(edit points: Points<1>) -> List<Vertex<1>> {
 
 fn meeting(inside: Vertex<1>, outside: Vertex<1>) -> List<Vertex<1>> {
   var points = edge(inside, outside)
-  _ = points.cut(0, 1, 0)
+  _ = points.cut(0, 1, quadrant, 0)
   published(edit points)
 }
 
@@ -47,7 +49,7 @@ test "a cut blends the position and the attributes" {
 
 test "an end that's on the plane is used as it is" {
   var points = edge(vertex(0, 1, 1), vertex(-1, 1, 1))
-  expect points.cut(0, 1, 0).id == 0
+  expect points.cut(0, 1, quadrant, 0).id == 0
   expect published(edit points).is_empty()
 }
 
@@ -60,13 +62,13 @@ test "a very long edge is cut accurately, and the longest doesn't overflow" {
 
 test "a point that's outside a later plane isn't published" {
   var points = edge(vertex(1, 1, 0), vertex(-1, -3, 0))
-  expect points.outside(points.cut(0, 1, 0).id) == 0b10
+  expect points.outside(points.cut(0, 1, quadrant, 0).id) == 0b10
   expect published(edit points).is_empty()
 }
 
 test "nor is one that's outside a later group" {
   var points = edge(vertex(1, 1, 0), vertex(-1, 3, 0))
-  point = points.cut(0, 1, 0).id
+  point = points.cut(0, 1, quadrant, 0).id
   points.measure(group_of([Plane.through([0.0, 1.5, 0.0], [0.0, -1.0, 0.0])]))
   expect points.outside(point) == 0b1
 
@@ -78,7 +80,7 @@ test "points are refused once their ids or their indexes wouldn't fit" {
   var points = edge(vertex(1, 0, 8), vertex(-3, 4, 0))
   expect points.reserve(max_count - 1) fails :too_large
 
-  _ = points.cut(0, 1, 0)
+  _ = points.cut(0, 1, quadrant, 0)
   var vertices = Queue<Vertex<1>>.new()
   if each(true, false) {
     points.publish(max_count - 1, edit vertices)

@@ -94,11 +94,11 @@ pub simd fn PolygonCutter.cut(
 
       plane = crossed.trailing_zeros()
       proof next_plane_is_there(crossed, sides.planes.size - number * group_size)
-      @cut_by(plane, number * group_size + plane, source, proof_only(crossed))
+      @cut_by(group, plane, number * group_size + plane, source, proof_only(crossed))
       crossed &= crossed - 1
     }
 
-    trim_cut_edges(edit @cut_edges, edit @points, proof_only([source]))
+    trim_cut_edges(edit @cut_edges, edit @points, group, proof_only([source]))
   }
 
   made.add_points_and_edges(edit @points, @cut_edges, proof_only([source]))
@@ -151,6 +151,7 @@ inline fn planes_crossed<n>(outline: [PointId], points: Points<n>) -> u32 {
 
 inline fn PolygonCutter.cut_by(
   edit self,
+  group: PlaneGroup,
   plane: PlaneLane,
   plane_number: Size,
   source: u32,
@@ -172,7 +173,7 @@ inline fn PolygonCutter.cut_by(
   @uncut.rotate_left(start)
   @points.reserve(@uncut.size)
   @cut_edges.reserve(@uncut.size, CutEdge {})
-  @keep_inside(plane, plane_number, source, pending)
+  @keep_inside(group, plane, plane_number, source, pending)
 
   // If only a side is left, its cut edge is kept, as it is for a piece.
   if @outline.size < 3 { @outline.clear() }
@@ -182,6 +183,7 @@ inline fn PolygonCutter.cut_by(
 // so it can leave the plane more than once.
 inline fn PolygonCutter.keep_inside(
   edit self,
+  group: PlaneGroup,
   plane: PlaneLane,
   plane_number: Size,
   source: u32,
@@ -213,12 +215,12 @@ inline fn PolygonCutter.keep_inside(
     if not @points.is_outside(here, plane) {
       @keep(here, proof_only(2 * at))
       if @points.is_outside(next, plane) {
-        exit = @points.cut(here, next, plane).id
+        exit = @points.cut(here, next, group, plane).id
         if exit != here { @keep(exit, proof_only(2 * at + 1)) }
       }
     } else if not @points.is_outside(next, plane) {
       exit = @outline[@outline.size - 1]
-      entry = @points.cut(next, here, plane).id
+      entry = @points.cut(next, here, group, plane).id
       if entry != exit {
         @cut_edges.add(CutEdge { from: exit, to: entry, source, plane: plane_number })
       }
