@@ -2,12 +2,13 @@
 // plane hides, since they say which parts of the plane are in the solid.
 
 import ../geometry { Plane, Vertex }
-import ../stages/cutting { most_planes_for_pieces }
+import ../stages/cutting { needs_polygon }
 import ../stages/distances { PlaneGroup, group_planes, outside_bits }
 import ./loops { Triangle }
-import ./pool { Pool, distance }
+import ./pool { Pool }
 
-// Bit k of `crossed_sides` is set if a plane parts corner k from the next one.
+// Bit k of `crossed_sides` is set if a plane parts corner k from the next one. `is_polygon` is
+// the clip's own choice, since a triangle that was cut the other way would get other points.
 pub data Crosser { source: Int, corners: Triangle, crossed_sides: u8, is_polygon: Bool }
 
 pub type Crossers {
@@ -43,7 +44,7 @@ pub fn Crossers.find<n>(
   for source, crossed_sides in @crossed_sides {
     if crossed_sides == 0 { continue }
     corners = corners_of(source, vertices, indices, edit pool)
-    is_polygon = needs_polygon(corners, planes, pool)
+    is_polygon = needs_polygon(u32(source), vertices, indices, @groups)
     @all.push(Crosser { source, corners, crossed_sides, is_polygon })
   }
 }
@@ -76,14 +77,4 @@ pub fn corners_of<n>(
   }
 
   corners
-}
-
-fn needs_polygon(corners: Triangle, planes: [Plane], pool: Pool) -> Bool {
-  var count = 0
-  for plane in planes {
-    count += Int(corners.any(corner => distance(pool.position(corner), plane) < 0.0))
-    if count > most_planes_for_pieces { return true }
-  }
-
-  false
 }
