@@ -3,10 +3,11 @@
 
 import vectors { Vec3, vec3 }
 import ../geometry { Plane }
-import ./filling { Filler, Projection }
+import ./filling { Filler }
 import ./grid { compare, side }
 import ./loops { PointId, Step, Tracer, Triangle }
 import ./pool { Pool, distance }
+import ./projection { Projection }
 import ./shapes { keep_inside }
 
 // Rounding scatters the border's loose ends around the line where two planes meet, by its own size

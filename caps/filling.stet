@@ -12,11 +12,12 @@ part tangles
 
 import ../geometry { Plane }
 import ./fronts { Fronts, Gap, Site }
-import ./grid { Coordinate, Crossing, Segment, Spot, compare, reach, side }
+import ./grid { Crossing, Segment, Spot, compare, side }
 import ./loops { PointId, Step, Tracer, Triangle, around }
 import ./merging { Overlay, merge }
 import ./nesting { find_owners }
-import ./pool { Axes, Pool, Position }
+import ./pool { Axes, Pool }
+import ./projection { Projection, axes_of }
 import ./tree { Root, Trees }
 
 // A border takes about one triangle for each step, and a few where solids touch. But loops that
@@ -160,36 +161,6 @@ fn has_end_on(step: Step, other: Step, axes: Axes, pool: Pool) -> Bool {
   })
 }
 
-// A plane is seen along the axis that's nearest to its normal.
-fn axes_of(plane: Plane) -> Axes {
-  [x, y, z] = [plane.x.abs(), plane.y.abs(), plane.z.abs()]
-  if z >= max(x, y) { (0, 1) } else if y >= x { (2, 0) } else { (1, 2) }
-}
-
-// Puts a plane's points in the grid.
-pub type Projection { across: Int, up: Int, scale: F64 }
-
-// The scale is a power of two, so only a number that's far smaller than the largest loses any bits.
-pub fn Projection.fitting(border: [Step], plane: Plane, pool: Pool) -> Projection {
-  (across, up) = axes_of(plane)
-  var largest = F32.smallest_normal()
-  for step in border {
-    position = pool.position(step.from)
-    largest = max(largest, max(position[across].abs(), position[up].abs()))
-  }
-
-  power = F32.from_bits(largest.bits() & F32.infinity().bits())
-  Projection { across, up, scale: F64(reach / 4) / F64(power) }
-}
-
-pub fn Projection.spot(self, position: Position) -> Spot {
-  Spot.new(@coordinate(position[@across]), @coordinate(position[@up]))
-}
-
-fn Projection.coordinate(self, number: F32) -> Coordinate {
-  (F64(number) * @scale).to_int(-reach, reach) else panic("a cap is within its border's box")
-}
-
 fn Filler.load(edit self, border: [Step], plane: Plane, pool: Pool) {
   projection = Projection.fitting(border, plane, pool)
   @axes = axes_of(plane)
@@ -214,9 +185,8 @@ fn Filler.load(edit self, border: [Step], plane: Plane, pool: Pool) {
     from = @site_at(projection.spot(pool.position(step.from)))
     to = @site_at(projection.spot(pool.position(step.to)))
 
-    // One point stands for all that are at its spot, and slivers join it to the others.
-    if to.point != step.to { @fronts.add_triangle([step.from, step.to, to.point], 1) }
-    if from.point != step.from { @fronts.add_triangle([step.from, to.point, from.point], 1) }
+    // One point stands for all that are at its spot.
+    step.weld_to(Step { from: from.point, to: to.point }, sliver => @fronts.add_triangle(sliver, 1))
 
     order = compare(from.spot, to.spot)
     if order < 0 { @lines.push(line_between(from, to, 1, number)) }

@@ -7,6 +7,13 @@ pub data Step { from: PointId, to: PointId }
 
 pub fn Step.reversed(self) -> Step { Step { from: @to, to: @from } }
 
+// Moving a border's points changes its steps, and slivers make up the difference. This passes `add`
+// the ones for a step that becomes `moved`.
+pub inline fn Step.weld_to(self, moved: Step, add: fn(Triangle)) {
+  if moved.to != @to { add([@from, @to, moved.to]) }
+  if moved.from != @from { add([@from, moved.to, moved.from]) }
+}
+
 // A point's first exit that hasn't been followed, and its place in the path if it's on it.
 type Stop { exit: Int? = none, place: Int? = none }
 

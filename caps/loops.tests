@@ -17,6 +17,18 @@ test "opposite steps cancel one for one" {
   expect in_order(steps) == [(1, 0), (3, 1), (3, 1)]
 }
 
+test "a welded loop and its slivers add up to the loop" (corners: [Few], moves: [Few; 7]) {
+  var rest = List<Step>(), tracer = Tracer.new()
+  for step in around(corners.map(corner => Int(corner))) {
+    moved = Step { from: moves[step.from], to: moves[step.to] }
+    rest.extend([moved, step.reversed()])
+    step.weld_to(moved, sliver => rest.extend(around(sliver)))
+  }
+
+  tracer.cancel(edit rest)
+  expect rest.is_empty()
+}
+
 test "a loop is found though lines run into it and out of it" {
   all = traced(steps_of([(4, 0), (0, 1), (1, 2), (2, 0), (1, 5), (5, 6)]))
   expect all.loops.map(points => points.sorted()) == [[0, 1, 2]]

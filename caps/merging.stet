@@ -101,8 +101,7 @@ fn Merger.weld(edit self, border: [Step], axes: Axes, pool: Pool) {
   for number, step in border {
     from = firsts.get_or_insert(square_of(step.from, axes, pool), step.from)
     to = firsts.get_or_insert(square_of(step.to, axes, pool), step.to)
-    if to != step.to { @slivers.push([step.from, step.to, to]) }
-    if from != step.from { @slivers.push([step.from, to, from]) }
+    step.weld_to(Step { from, to }, sliver => @slivers.push(sliver))
     if from != to {
       @stretches.push(Stretch { ends: Step { from, to }, count: 1, steps: number })
     }
