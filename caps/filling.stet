@@ -11,62 +11,43 @@
 part tangles
 
 import ../geometry { Plane }
-import ./fronts { Fronts, Gap, Site }
-import ./grid { Crossing, Segment, Spot, compare, side }
+import ./fronts { Fronts, Gap }
 import ./loops { PointId, Step, Tracer, Triangle, around }
-import ./merging { Overlay, merge }
+import ./merging { merge }
 import ./nesting { find_owners }
 import ./pool { Axes, Pool }
-import ./projection { Projection, axes_of }
-import ./tree { Root, Trees }
+import ./projection { axes_of }
+import ./surveys { Survey, find_tangled }
+import ./sweep { Site, Sweep }
 
 // A border takes about one triangle for each step, and a few where solids touch. But loops that
 // cross or nest could take the square of their size, so a sweep gives up after this many.
-const most_for_each_step = 16
-const most_spare = 20_000
+const most_triangles_per_step = 16
+const spare_triangles = 20_000
 
-// Most borders have nothing to merge. So a sweep only stops for that once it has met a graze for
-// each step, and this many more.
+// A graze is where lines that run opposite ways are divided though they only touch, to within
+// rounding. Merging such lines avoids that, but most borders have nothing to merge. So the first
+// sweep only stops for it once it has met a graze for each step, and this many more.
 const spare_grazes = 16
 
-// A step of the border, put from left to right. `rise` is 1 if it runs that way, and -1 if it
-// doesn't, which is how much more winding there is above it than below. `step` is its number, and
-// `depth` is the most layers that there have been on both sides of it, and one for its own.
-type Line { segment: Segment, ends: Step, rise: Int, step: Int, divisions: Int = 0, depth: Int = 0 }
+// Merging is only worth trying if there's more than one graze for this many steps. With fewer, it's
+// a real tangle that took the triangles.
+const steps_per_graze = 16
+
+// A sweep gives up once it has made more triangles than this, or met more grazes.
+type Limits { triangles: Int, grazes: Int }
 
 // The part of a line that's ahead of `from`, and the gap above it.
-type Strand { line: Int, from: PointId, gap: Gap = Gap.empty() }
-
-// A place ahead of the sweep where a line crosses another.
-type Meeting { crossing: Crossing, line: Int, other: Int }
-
-fn is_sooner(a: Meeting, b: Meeting) -> Bool { compare(a.crossing.spot, b.crossing.spot) < 0 }
+type Strand { from: PointId, gap: Gap }
 
 // Working memory. No call affects a later one.
 pub type Filler {
-  axes: Axes = (0, 1),
-
-  // These two are in the order that the sweep reaches them.
-  sites: List<Site> = [],
-  lines: List<Line> = [],
-  meetings: Heap<Meeting> = Heap(),
-
-  // There's a strand for each node. `crossed` has those that the sweep is on, from the bottom up.
-  strands: List<Strand> = [],
-  trees: Trees = Trees.new(),
-  crossed: Root = none,
-
-  // The strands that come to the sweep's site, and those that go on from it.
-  arriving: List<Int> = [],
-  leaving: List<Strand> = [],
+  sweep: Sweep = Sweep.new(),
   fronts: Fronts = Fronts.new(),
 
-  // How often lines that run opposite ways have been divided where they only touch, to within
-  // rounding. A survey counts every division, since nothing else limits its time.
+  // One for each of the sweep's lines.
+  strands: List<Strand> = [],
   grazes: Int = 0,
-
-  // A survey of crossings fills nothing, and drops each line once it's found to be in a tangle.
-  survey: Survey? = none,
 }
 
 pub fn Filler.new() -> Filler { Filler {} }
@@ -79,11 +60,12 @@ pub fn Filler.fill(
   edit pool: Pool,
   edit triangles: List<Triangle>,
 ) {
-  if @try_fill(border, plane, most_spare, edit pool, edit triangles) { return }
+  if @try_fill(border, plane, spare_triangles, edit pool, edit triangles) { return }
   @fill_tangle(border, plane, edit pool, edit triangles)
 }
 
-// Adds nothing, and returns false, if it would take too many triangles.
+// Adds nothing, and returns false, if it would take too many triangles. `spare` is how many it may
+// take beyond those for each step.
 fn Filler.try_fill(
   edit self,
   border: [Step],
@@ -92,14 +74,16 @@ fn Filler.try_fill(
   edit pool: Pool,
   edit triangles: List<Triangle>,
 ) -> Bool {
-  most = most_for_each_step * border.size + spare
-  @load(border, plane, pool)
-  if not @sweep(most, border.size + spare_grazes, edit pool) {
-    // With so few grazes, it's a real tangle that took the triangles.
-    if most_for_each_step * @grazes <= border.size { return false }
+  most_triangles = most_triangles_per_step * border.size + spare
+  as_given = Limits { triangles: most_triangles, grazes: border.size + spare_grazes }
+  if not @sweep_across(border, plane, as_given, edit pool) {
+    if steps_per_graze * @grazes <= border.size { return false }
+
+    // After merging, grazes need no limit of their own, since each also takes a triangle.
+    once_merged = Limits { triangles: most_triangles, grazes: Int.max_value() }
     var slivers = List<Triangle>()
-    @load(merge(border, @axes, pool, edit slivers), plane, pool)
-    if not @sweep(most, most, edit pool) { return false }
+    merged = merge(border, axes_of(plane), pool, edit slivers)
+    if not @sweep_across(merged, plane, once_merged, edit pool) { return false }
     triangles.extend(slivers)
   }
 
@@ -107,48 +91,46 @@ fn Filler.try_fill(
   true
 }
 
-// Gives up, and returns false, once it has made more than `most` triangles, or has met more than
-// `most_grazes`.
-fn Filler.sweep(edit self, most: Int, most_grazes: Int, edit pool: Pool) -> Bool {
-  var next_site = 0, next_line = 0
-  while next_site < @sites.size {
-    var site = copy @sites[next_site], is_graze = true
-    if @meetings.peek() is some(meeting) and compare(meeting.crossing.spot, site.spot) < 0 {
-      point = pool.along(@lines[meeting.line].ends, meeting.crossing.fraction)
-      site = Site { spot: meeting.crossing.spot, point }
-      (first, second) = (@lines[meeting.line].ends, @lines[meeting.other].ends)
-      is_graze = has_end_on(first, second, @axes, pool) or has_end_on(second, first, @axes, pool)
-    } else {
-      next_site += 1
+// Leaves the border's triangles in `fronts`. Returns false if it gave up.
+fn Filler.sweep_across(
+  edit self,
+  border: [Step],
+  plane: Plane,
+  most: Limits,
+  edit pool: Pool,
+) -> Bool {
+  @fronts.clear()
+  @sweep.load(border, [], plane, pool, sliver => @fronts.add_triangle(sliver, 1))
+  @strands.clear()
+  @strands.grow_to(@sweep.lines.size, Strand { from: 0, gap: Gap.empty() })
+  @grazes = 0
+
+  axes = axes_of(plane)
+  while @sweep.advance() is some(stop) {
+    match stop {
+      :corner(site) => {
+        @pass(site)
+        @count_grazes()
+      }
+      :meeting(meeting) => {
+        (first, second) = (@sweep.lines[meeting.line].ends, @sweep.lines[meeting.other].ends)
+        point = pool.along(first, meeting.crossing.fraction)
+        @pass(Site { spot: meeting.crossing.spot, point })
+        if has_end_on(first, second, axes, pool) or has_end_on(second, first, axes, pool) {
+          @count_grazes()
+        }
+      }
     }
 
-    while @meetings.peek() is some(meeting) and compare(meeting.crossing.spot, site.spot) == 0 {
-      @meetings.pop(is_sooner)
-    }
-
-    @leaving.clear()
-    while next_line < @lines.size and @lines[next_line].ends.from == site.point {
-      @leaving.push(Strand { line: next_line, from: site.point })
-      next_line += 1
-    }
-
-    @pass(site)
-    if is_graze or @survey is not none { @count_grazes(site) }
-    if @fronts.triangle_count > most or @grazes > most_grazes { return false }
+    if @fronts.triangle_count > most.triangles or @grazes > most.grazes { return false }
   }
 
   true
 }
 
-fn Filler.count_grazes(edit self, site: Site) {
-  var divided = 0, rise = 0
-  for strand in @leaving {
-    if @lines[strand.line].ends.from == site.point { continue }
-    divided += 1
-    rise += @lines[strand.line].rise
-  }
-
-  @grazes += if @survey is none { divided - rise.abs() } else { divided }
+// Counts the lines that the sweep's stop divides, if others among them run the opposite way.
+fn Filler.count_grazes(edit self) {
+  @grazes += @sweep.divided.size - @sweep.divided.sum(line => @sweep.lines[line].direction).abs()
 }
 
 // Whether one of a step's ends is on another's line, to within rounding.
@@ -161,122 +143,42 @@ fn has_end_on(step: Step, other: Step, axes: Axes, pool: Pool) -> Bool {
   })
 }
 
-fn Filler.load(edit self, border: [Step], plane: Plane, pool: Pool) {
-  projection = Projection.fitting(border, plane, pool)
-  @axes = axes_of(plane)
-  @survey = none
-  @grazes = 0
-  @meetings.clear()
-  @strands.clear()
-  @trees.clear()
-  @crossed = none
-  @fronts.clear()
-
-  @sites.clear()
-  for step in border {
-    @sites.push(Site { spot: projection.spot(pool.position(step.from)), point: step.from })
-  }
-
-  @sites.sort_with((a, b) => compare(a.spot, b.spot) < 0)
-  @sites.dedup_by(site => site.spot.rounded())
-
-  @lines.clear()
-  for number, step in border {
-    from = @site_at(projection.spot(pool.position(step.from)))
-    to = @site_at(projection.spot(pool.position(step.to)))
-
-    // One point stands for all that are at its spot.
-    step.weld_to(Step { from: from.point, to: to.point }, sliver => @fronts.add_triangle(sliver, 1))
-
-    order = compare(from.spot, to.spot)
-    if order < 0 { @lines.push(line_between(from, to, 1, number)) }
-    if order > 0 { @lines.push(line_between(to, from, -1, number)) }
-  }
-
-  @lines.sort_with((a, b) => compare(a.segment.start, b.segment.start) < 0)
-}
-
-fn Filler.site_at(self, spot: Spot) -> Site {
-  @sites[@sites.partition_point(site => compare(site.spot, spot) < 0)]
-}
-
-fn line_between(left: Site, right: Site, rise: Int, step: Int) -> Line {
-  Line {
-    segment: Segment { start: left.spot, end: right.spot },
-    ends: Step { from: left.point, to: right.point },
-    rise,
-    step,
-  }
-}
-
-// Moves the sweep past a site. `leaving` has the lines that start there.
+// Fills up to the site where the sweep has stopped.
 fn Filler.pass(edit self, site: Site) {
-  (below, rest) = @trees.split(@crossed, node => side_of(@lines[@strands[node].line], site) > 0)
-  (through, above) = @trees.split(rest, node => side_of(@lines[@strands[node].line], site) == 0)
-  @arriving.clear()
-  @trees.list(through, edit @arriving)
-
-  floor = @trees.last(below)
-  (lower, upper) = @end_gaps(floor.map(node => @strands[node].gap) else Gap.empty(), site)
-  if floor is some(node) {
-    @strands[node].gap = if @leaving.is_empty() { @fronts.merge(lower, upper) } else { lower }
+  (lower, upper) = @end_gaps(@sweep.floor.map(line => @strands[line].gap) else Gap.empty(), site)
+  if @sweep.floor is some(line) {
+    @strands[line].gap = if @sweep.leaving.is_empty() { @fronts.merge(lower, upper) } else { lower }
   }
 
-  started = @start_gaps(lower.winding, upper, site)
-  @look_ahead(floor, @trees.first(started) else @trees.first(above))
-  @look_ahead(@trees.last(started), @trees.first(above))
-  @crossed = @trees.join(@trees.join(below, started), above)
+  @start_gaps(lower.winding, upper, site)
 }
 
-inline fn side_of(line: Line, site: Site) -> Int {
-  side(line.segment.start, line.segment.end, site.spot)
-}
-
-// Fills the gaps between the arriving strands, and adds those that go on to `leaving`. Returns the
+// Fills the gaps between the arriving lines, and adds a sliver for each that goes on. Returns the
 // gaps that pass below the site and above it.
 fn Filler.end_gaps(edit self, floor: Gap, site: Site) -> (Gap, Gap) {
-  for at, node in @arriving {
-    strand = @strands[node]
-    if at + 1 < @arriving.size { _ = @fronts.add_above(strand.gap, site) }
-
-    edit line = @lines[strand.line]
-    if line.ends.to == site.point { continue }
-    line.divisions += 1
-    if @survey == :crossings and line.divisions > most_strain { continue }
-    @fronts.add_triangle([strand.from, line.ends.to, site.point], line.rise)
-    @leaving.push(Strand { line: strand.line, from: site.point })
+  for at, number in @sweep.arriving {
+    strand = @strands[number]
+    line = @sweep.lines[number]
+    if at + 1 < @sweep.arriving.size { _ = @fronts.add_above(strand.gap, site) }
+    if line.ends.to != site.point {
+      @fronts.add_triangle([strand.from, line.ends.to, site.point], line.direction)
+    }
   }
 
-  (lower, upper) = match @arriving.last() {
-    some(node) => (floor, @strands[node].gap)
+  (lower, upper) = match @sweep.arriving.last() {
+    some(line) => (floor, @strands[line].gap)
     none => @fronts.split(floor)
   }
 
   (@fronts.add_above(lower, site), @fronts.add_below(upper, site))
 }
 
-// Returns the leaving strands from the bottom up. The top one has the gap `upper` above it.
-fn Filler.start_gaps(edit self, winding_below: Int, upper: Gap, site: Site) -> Root {
-  @leaving.sort_with((a, b) => @lines[a.line].segment.is_right_of(@lines[b.line].segment))
-
-  var started: Root = none, winding = winding_below
-  for at, strand in @leaving {
-    edit line = @lines[strand.line]
-    line.depth = max(line.depth, 1 + min(winding.abs(), (winding + line.rise).abs()))
-    winding += line.rise
-    gap = if at + 1 == @leaving.size { upper } else { @fronts.open(site, winding) }
-    @strands.push(Strand { ..strand, gap })
-    started = @trees.join(started, @trees.add())
-  }
-
-  started
-}
-
-// Notes where two strands that have become neighbors will cross, if they do.
-fn Filler.look_ahead(edit self, lower: Int?, upper: Int?) {
-  line = @strands[lower else return].line
-  other = @strands[upper else return].line
-  if @lines[line].segment.crossing(@lines[other].segment) is some(crossing) {
-    @meetings.push(Meeting { crossing, line, other }, is_sooner)
+// Opens a gap between each leaving line and the next. The top one has the gap `upper` above it.
+fn Filler.start_gaps(edit self, winding_below: Int, upper: Gap, site: Site) {
+  var winding = winding_below
+  for at, line in @sweep.leaving {
+    winding += @sweep.lines[line].direction
+    gap = if at + 1 == @sweep.leaving.size { upper } else { @fronts.open(site, winding) }
+    @strands[line] = Strand { from: site.point, gap }
   }
 }

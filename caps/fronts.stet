@@ -4,11 +4,9 @@
 // A gap is filled up to its front, which is a path from its lower side to its upper one. Each new
 // corner takes all the triangles that it can see from its own end of the front.
 
-import ./grid { Spot, side }
-import ./loops { PointId, Triangle }
-
-// A point and its place in the grid.
-pub data Site { spot: Spot, point: PointId }
+import ./grid { side }
+import ./loops { Triangle }
+import ./sweep { Site }
 
 // `winding` is how many times the border goes around the gap counterclockwise. A gap that it
 // doesn't go around has no front.

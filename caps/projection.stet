@@ -14,12 +14,13 @@ pub fn axes_of(plane: Plane) -> Axes {
 pub type Projection { across: Int, up: Int, scale: F64 }
 
 // The scale is a power of two, so only a number that's far smaller than the largest loses any bits.
-pub fn Projection.fitting(border: [Step], plane: Plane, pool: Pool) -> Projection {
+pub fn Projection.fitting(steps: [Step], plane: Plane, pool: Pool) -> Projection {
   (across, up) = axes_of(plane)
   var largest = F32.smallest_normal()
-  for step in border {
-    position = pool.position(step.from)
-    largest = max(largest, max(position[across].abs(), position[up].abs()))
+  for step in steps {
+    for position in [pool.position(step.from), pool.position(step.to)] {
+      largest = max(largest, max(position[across].abs(), position[up].abs()))
+    }
   }
 
   power = F32.from_bits(largest.bits() & F32.infinity().bits())

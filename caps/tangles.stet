@@ -2,16 +2,6 @@
 
 part of filling
 
-// A step is part of a tangle if it's crossed more often than this, or if
-// more solids than this lie over each other there.
-const most_strain = 4
-
-// Planes that are a degree apart spread a knot over about this many times a point's slack.
-const speck_slacks = 64.0
-
-// Layers can only be counted once the loops that cross too often are gone.
-type Survey = crossings | layers
-
 // An outline and its holes, and what fills them if they're taken by themselves.
 type Patch { steps: List<Step>, triangles: List<Triangle> }
 
@@ -29,11 +19,11 @@ fn Filler.fill_tangle(
     // A hole may be in the wrong patch, or a crease may have joined loops into odd shapes. So the
     // patches that aren't in a tangle are filled together if they can be.
     for survey in Survey.all {
-      tangled = @take_tangle(edit patches, survey, plane, edit pool)
+      tangled = take_tangle(edit patches, survey, plane, pool)
       if tangled.is_empty() { continue }
       for patch in tangled { triangles.extend(patch.triangles) }
       others = patches.flat_map(patch => patch.steps)
-      if @try_fill(others, plane, most_spare, edit pool, edit triangles) { return }
+      if @try_fill(others, plane, spare_triangles, edit pool, edit triangles) { return }
     }
   }
 
@@ -87,47 +77,15 @@ fn face_one_way(patches: [Patch], axes: Axes, pool: Pool) -> Bool {
   not (has_forward and has_backward)
 }
 
-// Removes the patches that a survey finds to be in a tangle, and returns them. Steps that only lie
-// over each other don't count, so it surveys their overlay.
-fn Filler.take_tangle(
-  edit self,
-  edit patches: List<Patch>,
-  survey: Survey,
-  plane: Plane,
-  edit pool: Pool,
-) -> List<Patch> {
-  overlay = Overlay.of(patches.flat_map(patch => patch.steps), axes_of(plane), pool)
-
-  // A sweep only stops where a step starts, and the stretches don't run in loops.
-  ends = overlay.stretches.map(stretch => stretch.ends)
-  @load(ends + ends.map(step => Step { ..step, from: step.to }), plane, pool)
-  @survey = survey
-  for edit line in @lines {
-    line.rise *= if survey is :crossings { 0 } else { overlay.stretches[line.step].count }
-  }
-
-  _ = @sweep(Int.max_value(), most_for_each_step * @lines.size, edit pool)
-  var strains = List.filled(overlay.stretches.size, 0)
-  for line in @lines {
-    // Where creases join many steps, rounding leaves a knot that's no sign of solids overlapping.
-    if is_speck(line.ends, pool) { continue }
-    strains[line.step] = match survey {
-      :crossings => line.divisions
-      :layers => if line.depth > most_strain { line.depth } else { 0 }
-    }
-  }
-
-  sums = overlay.sums(strains)
+// Removes the patches that a survey finds to be in a tangle, and returns them.
+fn take_tangle(edit patches: List<Patch>, survey: Survey, plane: Plane, pool: Pool) -> List<Patch> {
+  are_tangled = find_tangled(patches.flat_map(patch => patch.steps), survey, plane, pool)
   var tangled = List<Patch>(), at = 0
   for patch in replace(edit patches, []) {
-    is_tangled = sums[at..at + patch.steps.size].any(sum => sum > most_strain)
+    is_tangled = are_tangled[at..at + patch.steps.size].has(true)
     at += patch.steps.size
     if is_tangled { tangled.push(patch) } else { patches.push(patch) }
   }
 
   tangled
-}
-
-fn is_speck(step: Step, pool: Pool) -> Bool {
-  (pool.place(step.to) - pool.place(step.from)).length() <= speck_slacks * pool.slack(step.from)
 }
