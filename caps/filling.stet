@@ -11,9 +11,9 @@
 part tangles
 
 import ../geometry { Plane }
+import ./canceling { cancel_overlaps }
 import ./fronts { Fronts, Gap }
 import ./loops { PointId, Step, Tracer, Triangle, around }
-import ./merging { merge }
 import ./nesting { find_owners }
 import ./pool { Axes, Pool }
 import ./projection { axes_of }
@@ -26,12 +26,12 @@ const most_triangles_per_step = 16
 const spare_triangles = 20_000
 
 // A graze is where lines that run opposite ways are divided though they only touch, to within
-// rounding. Merging such lines avoids that, but most borders have nothing to merge. So the first
+// rounding. Canceling such lines avoids that, but most borders have nothing to cancel. So the first
 // sweep only stops for it once it has met a graze for each step, and this many more.
 const spare_grazes = 16
 
-// Merging is only worth trying if there's more than one graze for this many steps. With fewer, it's
-// a real tangle that took the triangles.
+// Canceling is only worth trying if there's more than one graze for this many steps. With fewer,
+// it's a real tangle that took the triangles.
 const steps_per_graze = 16
 
 // A sweep gives up once it has made more triangles than this, or met more grazes.
@@ -79,11 +79,10 @@ fn Filler.try_fill(
   if not @sweep_across(border, plane, as_given, edit pool) {
     if steps_per_graze * @grazes <= border.size { return false }
 
-    // After merging, grazes need no limit of their own, since each also takes a triangle.
-    once_merged = Limits { triangles: most_triangles, grazes: Int.max_value() }
-    var slivers = List<Triangle>()
-    merged = merge(border, axes_of(plane), pool, edit slivers)
-    if not @sweep_across(merged, plane, once_merged, edit pool) { return false }
+    // After canceling, grazes need no limit of their own, since each also takes a triangle.
+    once_canceled = Limits { triangles: most_triangles, grazes: Int.max_value() }
+    (left, slivers) = cancel_overlaps(border, axes_of(plane), pool)
+    if not @sweep_across(left, plane, once_canceled, edit pool) { return false }
     triangles.extend(slivers)
   }
 

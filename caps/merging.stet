@@ -1,12 +1,7 @@
-// Cancels the steps of a border that lie over each other, to within rounding, and run opposite
-// ways.
+// Merges the steps of a border that lie over each other, to within rounding. canceling.stet and
+// overlay.stet each give it a ledger, which says what may be merged, and keeps what they need.
 //
-// Faces that touch leave such steps, and so do the ends of a pipe and of its bore. Filling them
-// exactly would divide each at all of the others' ends, and wherever rounding makes them cross.
-//
-// An overlay merges them whichever way they run, and keeps track of which went where.
-//
-// Every change sends a line through a point that's within rounding of it, and adds the sliver
+// Every change sends a stretch through a point that's within rounding of it, and reports the sliver
 // between the two ways. So what's left and the slivers always add up to the border. The sweeps that
 // find those points needn't be exact, since they can only miss some.
 
@@ -15,95 +10,79 @@ import ./loops { PointId, Step, Triangle }
 import ./pool { Axes, Pool }
 import ./tree { Root, Trees }
 
-// A sweep leaves the lines that are steeper than this to the one that goes the other way. Lines
+// A sweep leaves the stretches that are steeper than this to the one that goes the other way. Those
 // at just this slope are divided between both, and take more slivers, so it's an unusual one.
 const steepest = 1.37
 
-// The most lines on each side of a point that are sent through it. That keeps the slivers' number
-// in proportion to the border's size.
+// The most stretches on each side of a point that are sent through it. That keeps the slivers'
+// number in proportion to the border's size.
 const most_gathered = 4
 
-// `count` is how many more of the border's steps run from its start to its end than back. `steps`
-// is the number of its only step, or of a pair in `joins`, whose numbers follow the steps'.
-pub data Stretch { ends: Step, count: Int, steps: Int }
+// `count` is how many more of the border's steps run from its start to its end than back.
+pub data Stretch<Label: Plain> { ends: Step, count: Int, label: Label }
 
-// Returns what's left of a border, and adds the slivers that make up the difference.
-pub fn merge(border: [Step], axes: Axes, pool: Pool, edit slivers: List<Triangle>) -> List<Step> {
-  var merger = Merger { is_overlay: false, step_count: border.size }
-  merger.run(border, axes, pool)
-  slivers.extend(merger.slivers)
-  merger.stretches.map(part => if part.count > 0 { part.ends } else { part.ends.reversed() })
+pub trait Ledger {
+  // What a stretch carries for the ledger. Both parts of one that's divided keep it.
+  type Label: Plain
+
+  label_of(self, step: Int) -> Self.Label
+
+  // Whether to merge two stretches that lie over each other, given their counts in one direction.
+  can_join(self, first_count: Int, second_count: Int) -> Bool
+
+  // Returns the label of the stretch that they make, or none to leave that out.
+  join(edit self, first: Self.Label, second: Self.Label) -> Self.Label?
+  add_sliver(edit self, sliver: Triangle)
 }
 
-// A border with all the steps that lie over each other made into one stretch, even if they cancel.
-pub type Overlay {
-  pub readonly stretches: List<Stretch>,
-  joins: List<(Int, Int)>,
-  step_count: Size,
-}
-
-pub fn Overlay.of(border: [Step], axes: Axes, pool: Pool) -> Overlay {
-  var merger = Merger { is_overlay: true, step_count: border.size }
-  merger.run(border, axes, pool)
-  Overlay { stretches: take merger.stretches, joins: take merger.joins, step_count: border.size }
-}
-
-// Given an amount for each stretch, returns the sum along each of the border's steps.
-pub fn Overlay.sums(self, amounts: [Int]) -> List<Int> {
-  var sums = List.filled(@step_count + @joins.size, 0)
-  for number, stretch in @stretches { sums[stretch.steps] += amounts[number] }
-  for number, (first, second) in reverse @joins {
-    sums[first] += sums[@step_count + number]
-    sums[second] += sums[@step_count + number]
+pub fn merge<L: Ledger>(
+  border: [Step],
+  axes: Axes,
+  pool: Pool,
+  edit ledger: L,
+) -> List<Stretch<L.Label>> {
+  var merger = Merger<L> {}
+  merger.weld(border, axes, pool, edit ledger)
+  for view in [axes, (axes.1, axes.0)] {
+    merger.load(view, pool)
+    for junction in 0..merger.junctions.size { merger.pass(junction, edit ledger) }
+    merger.unload()
   }
 
-  sums.truncate(@step_count)
-  sums
+  take merger.stretches
 }
 
-// `lines` are those that start there, until the sweep passes.
-type Site { point: PointId, place: Vec2<F64>, slack: F64, lines: List<Line> = [] }
+// A point where stretches start or end. `legs` are those that start there, until the sweep passes.
+type Junction<Label: Plain> {
+  point: PointId,
+  place: Vec2<F64>,
+  slack: F64,
+  legs: List<Leg<Label>> = [],
+}
 
-// A stretch from an earlier site to a later one.
-type Line { from: Int, to: Int, count: Int, steps: Int }
+// A stretch during a sweep, put from an earlier junction to a later one.
+type Leg<Label: Plain> { from: Int, to: Int, count: Int, label: Label }
 
-type Merger {
-  // Outside an overlay, each count is 1 or -1, since a larger one would take that many slivers.
-  is_overlay: Bool,
-  step_count: Size,
-  stretches: List<Stretch> = [],
-  joins: List<(Int, Int)> = [],
-  slivers: List<Triangle> = [],
+type Merger<L: Ledger> {
+  stretches: List<Stretch<L.Label>> = [],
 
-  // These are for one sweep. There's a strand for each node, and `crossed` has those that the sweep
-  // is on, from the bottom up, with some that have ended. Lines that cross keep their first order.
-  sites: List<Site> = [],
-  strands: List<Line> = [],
+  // These are for one sweep. `passed` has a leg for each node, and `crossed` has those that the
+  // sweep is on, from the bottom up, with some that have ended. Legs that cross keep their order.
+  junctions: List<Junction<L.Label>> = [],
+  passed: List<Leg<L.Label>> = [],
   trees: Trees = Trees.new(),
   crossed: Root = none,
 }
 
-fn Merger.run(edit self, border: [Step], axes: Axes, pool: Pool) {
-  @weld(border, axes, pool)
-  for view in [axes, (axes.1, axes.0)] {
-    @load(view, pool)
-    for site in 0..@sites.size { @pass(site) }
-    for line in @strands {
-      ends = Step { from: @sites[line.from].point, to: @sites[line.to].point }
-      @stretches.push(Stretch { ends, count: line.count, steps: line.steps })
-    }
-  }
-}
-
-// One point stands for all that are in the same small square, and slivers join it to the others.
-fn Merger.weld(edit self, border: [Step], axes: Axes, pool: Pool) {
+// One point stands for all that are in the same small square.
+fn Merger.weld(edit self, border: [Step], axes: Axes, pool: Pool, edit ledger: L) {
   var firsts = Map<[u64; 3], PointId>()
   for number, step in border {
     from = firsts.get_or_insert(square_of(step.from, axes, pool), step.from)
     to = firsts.get_or_insert(square_of(step.to, axes, pool), step.to)
-    step.weld_to(Step { from, to }, sliver => @slivers.push(sliver))
+    step.weld_to(Step { from, to }, sliver => ledger.add_sliver(sliver))
     if from != to {
-      @stretches.push(Stretch { ends: Step { from, to }, count: 1, steps: number })
+      @stretches.push(Stretch { ends: Step { from, to }, count: 1, label: ledger.label_of(number) })
     }
   }
 }
@@ -117,7 +96,7 @@ fn square_of(point: PointId, axes: Axes, pool: Pool) -> [u64; 3] {
 
 // Starts a sweep, and leaves just the steep stretches in their list.
 fn Merger.load(edit self, axes: Axes, pool: Pool) {
-  @strands.clear()
+  @passed.clear()
   @trees.clear()
   @crossed = none
 
@@ -127,110 +106,132 @@ fn Merger.load(edit self, axes: Axes, pool: Pool) {
     numbers[stretch.ends.to] = 0
   }
 
-  @sites = numbers.map((point, _) => {
-    Site { point, place: pool.flat_place(point, axes), slack: pool.slack(point) }
+  @junctions = numbers.map((point, _) => {
+    Junction { point, place: pool.flat_place(point, axes), slack: pool.slack(point) }
   })
 
-  @sites.sort_by(site => (site.place.x, site.place.y))
-  for number, site in @sites { numbers[site.point] = number }
+  @junctions.sort_by(junction => (junction.place.x, junction.place.y))
+  for number, junction in @junctions { numbers[junction.point] = number }
 
   for stretch in replace(edit @stretches, []) {
-    from = numbers.get(stretch.ends.from) else panic("each end has a site")
-    to = numbers.get(stretch.ends.to) else panic("each end has a site")
-    line = Line {
+    from = numbers.get(stretch.ends.from) else panic("each end has a junction")
+    to = numbers.get(stretch.ends.to) else panic("each end has a junction")
+    leg = Leg {
       from: min(from, to),
       to: max(from, to),
       count: stretch.count * (to - from).sign(),
-      steps: stretch.steps,
+      label: stretch.label,
     }
 
-    if @way(line).y.abs() > steepest * @way(line).x {
+    if @way(leg).y.abs() > steepest * @way(leg).x {
       @stretches.push(stretch)
     } else {
-      @sites[line.from].lines.push(line)
+      @junctions[leg.from].legs.push(leg)
     }
   }
 }
 
-fn Merger.pass(edit self, site: Int) {
+// Ends a sweep, and puts its legs back among the stretches.
+fn Merger.unload(edit self) {
+  for leg in @passed {
+    ends = Step { from: @junctions[leg.from].point, to: @junctions[leg.to].point }
+    @stretches.push(Stretch { ends, count: leg.count, label: leg.label })
+  }
+}
+
+fn Merger.pass(edit self, junction: Int, edit ledger: L) {
   living = @trees.pruned(
     @crossed,
-    node => @strands[node].to <= site,
-    node => rise(@sites, @strands[node], site) > 0.0,
+    node => @passed[node].to <= junction,
+    node => height_over(@junctions, @passed[node], junction) > 0.0,
   )
 
-  var (below, above) = @trees.split(living, node => rise(@sites, @strands[node], site) > 0.0)
+  var (below, above) =
+    @trees.split(living, node => height_over(@junctions, @passed[node], junction) > 0.0)
   for _ in 0..most_gathered {
-    if not @gather(@trees.last(below), site) { break }
-    below = @trees.pruned(below, node => @strands[node].to <= site, _ => true)
+    if not @gather(@trees.last(below), junction, edit ledger) { break }
+    below = @trees.pruned(below, node => @passed[node].to <= junction, _ => true)
   }
 
   for _ in 0..most_gathered {
-    if not @gather(@trees.first(above), site) { break }
-    above = @trees.pruned(above, node => @strands[node].to <= site, _ => false)
+    if not @gather(@trees.first(above), junction, edit ledger) { break }
+    above = @trees.pruned(above, node => @passed[node].to <= junction, _ => false)
   }
 
-  var leaving = replace(edit @sites[site].lines, [])
-  leaving.sort_by(line => @way(line).y.atan2(@way(line).x))
-  for line in @bundle(leaving) {
-    @strands.push(line)
+  var leaving = replace(edit @junctions[junction].legs, [])
+  leaving.sort_by(leg => @way(leg).y.atan2(@way(leg).x))
+  for leg in @bundle(leaving, edit ledger) {
+    @passed.push(leg)
     below = @trees.join(below, @trees.add())
   }
 
   @crossed = @trees.join(below, above)
 }
 
-// How far a site is above a line, times the line's length.
-fn rise(sites: [Site], line: Line, site: Int) -> F64 {
-  start = sites[line.from].place
-  (sites[line.to].place - start).cross(sites[site].place - start)
+// How far a junction is above a leg, times the leg's length.
+fn height_over<Label: Plain>(junctions: [Junction<Label>], leg: Leg<Label>, junction: Int) -> F64 {
+  start = junctions[leg.from].place
+  (junctions[leg.to].place - start).cross(junctions[junction].place - start)
 }
 
-fn Merger.way(self, line: Line) -> Vec2<F64> { @sites[line.to].place - @sites[line.from].place }
-
-// Whether a line is within rounding of a site that's between its ends.
-fn Merger.is_near(self, line: Line, site: Int) -> Bool {
-  slack = max(@sites[site].slack, max(@sites[line.from].slack, @sites[line.to].slack))
-  rise(@sites, line, site).abs() <= slack * @way(line).length()
+fn Merger.way(self, leg: Leg<L.Label>) -> Vec2<F64> {
+  @junctions[leg.to].place - @junctions[leg.from].place
 }
 
-// Leaves the rest of a line to start at a site along it.
-fn Merger.divide(edit self, line: Line, site: Int) {
-  if line.to == site { return }
-  (from, to, via) = (@sites[line.from].point, @sites[line.to].point, @sites[site].point)
-  @slivers.push(if line.count > 0 { [from, to, via] } else { [to, from, via] })
-  @sites[site].lines.push(Line { ..line, from: site })
+// Whether a leg is within rounding of a junction that's between its ends.
+fn Merger.is_near(self, leg: Leg<L.Label>, junction: Int) -> Bool {
+  slack = max(@junctions[junction].slack, max(@junctions[leg.from].slack, @junctions[leg.to].slack))
+  height_over(@junctions, leg, junction).abs() <= slack * @way(leg).length()
 }
 
-// Ends a strand at the site, if it passes that near.
-fn Merger.gather(edit self, strand: Int?, site: Int) -> Bool {
-  node = strand else return false
-  if not @is_near(@strands[node], site) { return false }
-  @divide(@strands[node], site)
-  @strands[node].to = site
+// Leaves the rest of a leg to start at a junction along it.
+fn Merger.divide(edit self, leg: Leg<L.Label>, junction: Int, edit ledger: L) {
+  if leg.to == junction { return }
+  (from, to, via) =
+    (@junctions[leg.from].point, @junctions[leg.to].point, @junctions[junction].point)
+  ledger.add_sliver(if leg.count > 0 { [from, to, via] } else { [to, from, via] })
+  @junctions[junction].legs.push(Leg { ..leg, from: junction })
+}
+
+// Ends a leg at the junction, if it passes that near.
+fn Merger.gather(edit self, nearest: Int?, junction: Int, edit ledger: L) -> Bool {
+  node = nearest else return false
+  if not @is_near(@passed[node], junction) { return false }
+  @divide(@passed[node], junction, edit ledger)
+  @passed[node].to = junction
   true
 }
 
-// Merges neighbors among the lines that leave one site, as far as the shorter one goes. Doing each
-// half first keeps the longer lines from all being left to start at the same site again.
-fn Merger.bundle(edit self, lines: [Line]) -> List<Line> {
-  if lines.size <= 1 { return copy lines }
+// Merges neighbors among the legs that leave one junction, as far as the shorter one goes. Doing
+// each half first keeps the longer legs from all being left to start at the same junction again.
+fn Merger.bundle(edit self, legs: [Leg<L.Label>], edit ledger: L) -> List<Leg<L.Label>> {
+  if legs.size <= 1 { return copy legs }
 
-  // allow(may-not-terminate): each call has half of the lines.
-  var bundled = @bundle(lines[..lines.size / 2])
-  for next in @bundle(lines[lines.size / 2..]) {
-    var line = next
-    while bundled.last() is some(last) and (@is_overlay or last.count == -line.count) {
-      (short, long) = if last.to < line.to { (last, line) } else { (line, last) }
-      if not @is_near(long, short.to) { break }
-      @divide(long, short.to)
-      @joins.push((short.steps, long.steps))
-      line = Line { ..short, count: short.count + long.count, steps: @step_count + @joins.size - 1 }
-      bundled.truncate(bundled.size - 1)
-    }
-
-    if @is_overlay or line.count != 0 { bundled.push(line) }
+  // allow(may-not-terminate): each call has half of the legs.
+  var bundled = @bundle(legs[..legs.size / 2], edit ledger)
+  for next in @bundle(legs[legs.size / 2..], edit ledger) {
+    @add_to_bundle(edit bundled, next, edit ledger)
   }
 
   bundled
+}
+
+// Merges a leg with the bundle's last ones for as long as it can, and adds what's left of it.
+fn Merger.add_to_bundle(
+  edit self,
+  edit bundled: List<Leg<L.Label>>,
+  next: Leg<L.Label>,
+  edit ledger: L,
+) {
+  var leg = next
+  while bundled.last() is some(last) and ledger.can_join(last.count, leg.count) {
+    (short, long) = if last.to < leg.to { (last, leg) } else { (leg, last) }
+    if not @is_near(long, short.to) { break }
+    @divide(long, short.to, edit ledger)
+    bundled.truncate(bundled.size - 1)
+    label = ledger.join(short.label, long.label) else return
+    leg = Leg { ..short, count: short.count + long.count, label }
+  }
+
+  bundled.push(leg)
 }

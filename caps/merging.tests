@@ -1,6 +1,8 @@
 import random
 import vectors { vec2 }
+import ./canceling { cancel_overlaps }
 import ./loops { Tracer, around }
+import ./overlay { Overlay }
 
 fn at(edit pool: Pool, x: F64, y: F64, angle: F64) -> PointId {
   place = vec2(x, y).rotate(vec2(angle.cos(), angle.sin())).to_f32()
@@ -13,8 +15,8 @@ fn length(step: Step, pool: Pool) -> F64 {
 
 // Also checks that the slivers are thin, and make up the difference.
 fn merged(border: [Step], pool: Pool) -> List<Step> {
-  var slivers = List<Triangle>(), tracer = Tracer.new()
-  left = merge(border, (0, 1), pool, edit slivers)
+  var tracer = Tracer.new()
+  (left, slivers) = cancel_overlaps(border, (0, 1), pool)
   var rest = left + slivers.flat_map(corners => around(corners)) + border.map(it => it.reversed())
   tracer.cancel(edit rest)
   expect rest.is_empty() and slivers.size <= 2 * most_gathered * border.size

@@ -2,7 +2,7 @@
 
 import ../geometry { Plane }
 import ./loops { Step }
-import ./merging { Overlay, Stretch }
+import ./overlay { Overlay }
 import ./pool { Pool }
 import ./projection { axes_of }
 import ./sweep { Sweep }
@@ -32,7 +32,7 @@ pub fn find_tangled(border: [Step], survey: Survey, plane: Plane, pool: Pool) ->
   sweep.load(steps, steps.map(step => step.to), plane, pool, _ => {})
   line_strains = match survey {
     :crossings => count_divisions(edit sweep)
-    :layers => count_layers(edit sweep, overlay.stretches).map(strain_of_layers)
+    :layers => count_layers(edit sweep, overlay).map(strain_of_layers)
   }
 
   var strains = List.filled(steps.size, 0)
@@ -61,14 +61,14 @@ fn count_divisions(edit sweep: Sweep) -> List<Int> {
 }
 
 // Returns the most layers that there are on both sides of each line, and one for its own.
-fn count_layers(edit sweep: Sweep, stretches: [Stretch]) -> List<Int> {
+fn count_layers(edit sweep: Sweep, overlay: Overlay) -> List<Int> {
   var layers = List.filled(sweep.lines.size, 0), winding_above = List.filled(sweep.lines.size, 0)
   var divisions = 0
   while divisions <= most_divisions_per_line * sweep.lines.size and sweep.advance() is not none {
     divisions += sweep.divided.size
     var below = sweep.floor.map(line => winding_above[line]) else 0
     for line in sweep.leaving {
-      above = below + sweep.lines[line].direction * stretches[sweep.lines[line].step].count
+      above = below + sweep.lines[line].direction * overlay.stretches[sweep.lines[line].step].count
       layers[line] = max(layers[line], 1 + min(below.abs(), above.abs()))
       winding_above[line] = above
       below = above
