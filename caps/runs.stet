@@ -25,16 +25,25 @@ pub fn add_runs(edit runs: List<Run>, source: Int, corners: Triangle, sides: u8,
 
 pub fn are_balanced(runs: [Run]) -> Bool { 2 * runs.count(run => run.is_forward) == runs.size }
 
+// A side that's only run one way is a free rim, and no closed part can have a triangle on it.
+pub fn is_free_rim(side: [Run]) -> Bool { side.all(run => run.is_forward == side[0].is_forward) }
+
+// Orders sides as their `points` do, but as one number, which is faster to sort a whole mesh
+// by. The points are given vertices, so their numbers are below `max_count`, and fit in 31 bits.
+inline fn Run.side_number(self) -> Int { (@points.0 << 32) | @points.1 }
+
+// The runs that are left are sorted by side, and those that were taken are in their given order.
+pub data Peeled { left: List<Run>, taken: List<Run> }
+
 // Where one side's runs are in their sorted order, and how many are left that go backward and
 // forward.
 type Side { start: Size, end: Size, counts: [Int; 2] }
 
-// A side that's only run one way is a free rim, and no closed part can have a triangle on it. Takes
-// those triangles away until there's no free rim. Returns the runs that are left, side by side, and
-// those that were taken. The given runs have to be in their sources' order.
-pub fn peel(runs: [Run]) -> (List<Run>, List<Run>) {
+// Takes away the triangles on free rims, until there's no free rim. The runs have to be in their
+// sources' order.
+pub fn peel(runs: [Run]) -> Peeled {
   var places = List.filled_by(runs.size, at => at)
-  places.sort_by_int(at => (runs[at].points.0 << 32) | runs[at].points.1)
+  places.sort_by_int(at => runs[at].side_number())
 
   var sides = List<Side>(), side_of = List.filled(runs.size, 0)
   for along in places.chunks_by(at => runs[at].points) {
@@ -59,6 +68,10 @@ pub fn peel(runs: [Run]) -> (List<Run>, List<Run>) {
     }
   }
 
-  taken = List.filled_by(runs.size, at => at).filter(at => not is_left[at]).map(at => runs[at])
-  (places.filter(at => is_left[at]).map(at => runs[at]), taken)
+  var taken = List<Run>()
+  for at, run in runs {
+    if not is_left[at] { taken.push(run) }
+  }
+
+  Peeled { left: places.filter(at => is_left[at]).map(at => runs[at]), taken }
 }
