@@ -2,8 +2,7 @@ import ./stages/marking { stretch_size }
 import ./stages/share { batch_size }
 import ./tests/comparing { difference, spelled_out }
 import ./tests/plain
-
-const right_of_zero = Plane { x: 1.0, y: 0.0, z: 0.0, w: 0.0 }
+import ./tests/planes { right_of_zero }
 
 fn vertex(x: F32, y: F32, shade: F32) -> Vertex<1> {
   Vertex { position: [x, y, 0.0, 1.0], attributes: [shade] }

@@ -1,4 +1,4 @@
-const right_of_zero = Plane { x: 1.0, y: 0.0, z: 0.0, w: 0.0 }
+import ./tests/planes { right_of_zero }
 
 fn vertex(x: F32, y: F32) -> Vertex<0> { Vertex { position: [x, y, 0.0, 1.0], attributes: [] } }
 

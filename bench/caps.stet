@@ -4,8 +4,9 @@ import clipper { Clipper, Plane }
 import math { tau }
 import random
 import ../tests/measuring { closing_fault }
+import ../tests/planes { at_least, at_most }
 import ../tests/scenes { Scene }
-import ../tests/solids { at_least, at_most, bars, together }
+import ../tests/solids { bars, together }
 
 data NotClosed { scene: Text, fault: Text }
 

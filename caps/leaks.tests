@@ -1,7 +1,8 @@
 import random
 import ../clipper
+import ../tests/planes { at_most }
 import ../tests/scenes { Scene }
-import ../tests/solids { Place, add_face, at_most, cube, seamed_box, together, welded }
+import ../tests/solids { Place, add_face, cube, seamed_box, together, welded }
 import ./crossing { Crossers }
 
 // Puts a closed cube before or after an open part, with seams, with vertices of their own, or with

@@ -1,5 +1,6 @@
+import ../tests/planes { at_least, at_most }
 import ../tests/scenes { Scene }
-import ../tests/solids { at_least, at_most, cube }
+import ../tests/solids { cube }
 import ./crossing { Crossers }
 import ./loops { PointId }
 

@@ -1,4 +1,3 @@
-import ../clipper
 import ../tests/scenes { Arrangement, Scene }
 import ./crossing { Crossers }
 import ./pool { key }
@@ -14,7 +13,7 @@ fn expect_same_last_cut(scene: Scene) {
     shapes.cut(edit pool, edit steps)
   }
 
-  visible = clipper.clip(scene.vertices, scene.indices, scene.planes)
+  visible = scene.clipped()
   keys = visible.vertices.map(vertex => key(vertex.position))
   expected =
     (visible.cuts.last() else return).map(edge => (keys[Int(edge.to)], keys[Int(edge.from)]))

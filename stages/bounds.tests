@@ -1,7 +1,7 @@
 import ../geometry { Plane }
+import ../tests/planes { right_of_zero }
 import ./distances { group_planes }
 
-const right_of_zero = Plane { x: 1.0, y: 0.0, z: 0.0, w: 0.0 }
 const no_normal = Plane { x: 0.0, y: 0.0, z: 0.0, w: 0.0 }
 
 fn along_x(xs: [F32]) -> List<Vertex<3>> {

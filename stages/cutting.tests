@@ -1,9 +1,7 @@
 import ../geometry { Plane }
 import ../tests/plain
+import ../tests/planes { above_zero, right_of_zero }
 import ./distances { group_planes }
-
-const right_of_zero = Plane { x: 1.0, y: 0.0, z: 0.0, w: 0.0 }
-const above_zero = Plane { x: 0.0, y: 1.0, z: 0.0, w: 0.0 }
 
 type Way = in_pieces | as_polygon
 

@@ -1,9 +1,7 @@
 import random
 import ../geometry { Plane }
+import ../tests/planes { above_zero, right_of_zero }
 import ./distances { group_planes }
-
-const right_of_zero = Plane { x: 1.0, y: 0.0, z: 0.0, w: 0.0 }
-const above_zero = Plane { x: 0.0, y: 1.0, z: 0.0, w: 0.0 }
 
 fn vertex(x: F32, y: F32, shade: F32) -> Vertex<1> {
   Vertex { position: [x, y, 0.0, 1.0], attributes: [shade] }

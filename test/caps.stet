@@ -1,21 +1,11 @@
 // Caps large cuts in a built program: a plate with 10,000 holes, and shapes that would take far too
 // long if the time grew with the square of the cut's size.
 
-import clipper { Capped, Plane }
-import ../tests/measuring { area, closing_fault, volume }
+import ../tests/checking { Wrong, capped_within }
+import ../tests/measuring { area, volume }
+import ../tests/planes { at_most }
 import ../tests/scenes { Scene }
-import ../tests/solids { at_most, bars, together }
-
-data Wrong { scene: Text, what: Text }
-
-fn capped(name: Str, scene: Scene, planes: [Plane], limit: Duration) -> Capped<4> {
-  start = Clock.monotonic()
-  made = clipper.clip_capped(scene.vertices, scene.indices, planes)
-  took = Clock.monotonic() - start
-  if took > limit { fail Wrong { scene: name, what: "it took {took}" } }
-  if closing_fault(made) is some(what) { fail Wrong { scene: name, what } }
-  made
-}
+import ../tests/solids { bars, together }
 
 fn check(name: Str, what: Str, actual: F64, expected: F64) {
   if (actual - expected).abs() > 1e-7 * expected {
@@ -26,7 +16,7 @@ fn check(name: Str, what: Str, actual: F64, expected: F64) {
 fn main() {
   halfway = at_most(2, 1)
   plate = solids.plate(100)
-  made = capped("plate", plate, [halfway], 1s)
+  made = capped_within(1s, "plate", Scene { ..plate, planes: [halfway] })
   check("plate", "the number of triangles", F64(plate.indices.size / 3), 203_212)
   check("plate", "the number of cut edges", F64(made.visible.cuts[0].size), 81_608)
   check("plate", "the area", area(made.caps[0]), 30_401)
@@ -35,11 +25,18 @@ fn main() {
 
   // Each of these takes a second or less.
   for along in [0, 1] {
-    side_by_side = capped("bars", bars(40_000, along), [halfway], 10s)
+    side_by_side = capped_within(10s, "bars", Scene { ..bars(40_000, along), planes: [halfway] })
     check("bars", "the area", area(side_by_side.caps[0]), 4.8e9)
   }
 
-  grid = capped("crossed bars", together([bars(5000, 0), bars(5000, 1)]), [halfway], 10s)
+  grid = capped_within(10s, "crossed bars", Scene {
+    ..together([bars(5000, 0), bars(5000, 1)]),
+    planes: [halfway],
+  })
+
   check("crossed bars", "the area", area(grid.caps[0]), 1.5e8)
-  _ = capped("nested cubes", solids.nested(10_000), [halfway, at_most(0, 1), at_most(1, 1)], 10s)
+  _ = capped_within(10s, "nested cubes", Scene {
+    ..solids.nested(10_000),
+    planes: [halfway, at_most(0, 1), at_most(1, 1)],
+  })
 }

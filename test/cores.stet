@@ -7,6 +7,7 @@ import io
 import random
 import system
 import ../tests/comparing { exact_difference }
+import ../tests/planes { at_most }
 import ../tests/scenes { Scene }
 import ../tests/solids
 
@@ -35,13 +36,13 @@ fn main() {
   }
 
   all = shared_scenes()
-  expected = all.map(scene => clipper.clip(scene.vertices, scene.indices, scene.planes))
+  expected = all.map(scene => scene.clipped())
 
   // The ring's gap gives it open lines, which come from the clip's own edges.
   torn = Scene { ..all[0], indices: all[0].indices[3000..] }
-  planes = torn.planes + [solids.at_most(2, 0.1)]
+  planes = torn.planes + [at_most(2, 0.1)]
   ring = Scene { ..solids.together([torn, solids.plate(40)]), planes }
-  expected_capped = clipper.clip_capped(ring.vertices, ring.indices, ring.planes)
+  expected_capped = ring.capped()
   if expected_capped.caps.all(cap => cap.open_lines.is_empty()) { panic("the gap isn't cut") }
 
   // The limit can only be lowered.

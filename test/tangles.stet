@@ -2,26 +2,17 @@
 
 import clipper { Cap, Plane, Vertex }
 import random
-import ../tests/measuring { area, closing_fault, layers_at, point, thickest_backward }
+import ../tests/checking { Wrong, capped_within }
+import ../tests/measuring { area, layers_at, point, thickest_backward }
+import ../tests/planes { at_least, at_most, fanned }
 import ../tests/scenes { Scene, any_number }
-import ../tests/solids {
-  at_least, at_most, box, fanned, inside_out, pipes, prism, tilted, together,
-}
+import ../tests/solids { box, inside_out, pipes, prism, tilted, together }
 
-data Wrong { scene: Text, what: Text }
+const time_limit = 3s
 
-fn closed_caps(name: Str, scene: Scene) -> List<Cap> {
-  start = Clock.monotonic()
-  made = clipper.clip_capped(scene.vertices, scene.indices, scene.planes)
-  took = Clock.monotonic() - start
-  if took > 3s { fail Wrong { scene: name, what: "it took {took}" } }
-  if closing_fault(made) is some(what) { fail Wrong { scene: name, what } }
-  made.caps
-}
-
-// Also checks that only slivers face backward.
+// Checks that the result is closed, and that only slivers face backward.
 fn caps_of(name: Str, scene: Scene) -> List<Cap> {
-  caps = closed_caps(name, scene)
+  caps = capped_within(time_limit, name, scene).caps
   reach = scene.vertices.map(vertex => point(vertex.position).length()).max() else 0.0
   thickness = thickest_backward(caps, scene.planes)
   if thickness > 1e-6 * reach {
@@ -180,7 +171,8 @@ fn check_any_bystander(seed: u64) {
     about_y,
   )
   name = "bystander {seed}"
-  (expected, actual) = (closed_caps(name, alone)[0], closed_caps(name, both)[0])
+  expected = capped_within(time_limit, name, alone).caps[0]
+  actual = capped_within(time_limit, name, both).caps[0]
   for place in tilted(
     Scene { ..solids.empty(), vertices: places },
     360.0 * about_x,

@@ -13,7 +13,7 @@ fn expect_as_plain(edit reused: Clipper<4>, scene: Scene) {
   expect visible.counts == counted(scene)
 
   // What the clipper did before doesn't even change the order of the vertices or the edges.
-  fresh = clipper.clip(scene.vertices, scene.indices, scene.planes)
+  fresh = scene.clipped()
   expect exact_difference(visible, fresh) == none
 
   inside = scene.vertices.filter(vertex => not scene.planes.any(plane => is_outside(vertex, plane)))

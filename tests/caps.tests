@@ -4,11 +4,12 @@ import clipper { Cap, Capped, Plane }
 import random
 import vectors { vec3 }
 import ./measuring {
-  Point, area, area_toward, cap_fault, closing_fault, facing, line_length, loop_length, outlines,
-  volume,
+  Point, area, area_toward, cap_fault, closing_fault, facing, line_length, loop_length, normal,
+  outlines, volume,
 }
+import ./planes { at_least, at_most, fanned, opposite }
 import ./scenes { Scene }
-import ./solids { at_least, at_most, box, cube, inside_out, seamed_box, together, welded }
+import ./solids { box, cube, inside_out, seamed_box, together, welded }
 
 const up: Point = vec3(0.0, 0.0, 1.0)
 
@@ -31,7 +32,7 @@ fn expect_area(cap: Cap, size: F64, direction: Point) {
   expect is_near(area(cap), size) and is_near(area_toward(cap, direction), size)
 }
 
-fn outward(plane: Plane) -> Point { -vec3(plane.x, plane.y, plane.z).to_f64() }
+fn outward(plane: Plane) -> Point { -normal(plane) }
 
 // Each outline's length, which is negative if it runs clockwise as seen from above.
 fn turns(cap: Cap) -> List<F64> {
@@ -160,7 +161,7 @@ test "a plane that's given twice is capped once, and so is one that nearly match
 }
 
 test "opposite planes each get the whole cap" {
-  caps = closed(cube(0, 2), [slanted, solids.opposite(slanted)], 0)
+  caps = closed(cube(0, 2), [slanted, opposite(slanted)], 0)
   size = outward(slanted).length()
   expect_area(caps[0], 4.0 * size, outward(slanted).scale(1.0 / size))
   expect_area(caps[1], 4.0 * size, outward(slanted).scale(-1.0 / size))
@@ -257,7 +258,7 @@ test "or an open box does" (seed: u64) {
 }
 
 test "of planes that turn about one line, those in between leave no slivers behind" {
-  scene = solids.tilted(Scene { ..solids.pipes(4), planes: solids.fanned(12) })
+  scene = solids.tilted(Scene { ..solids.pipes(4), planes: fanned(12) })
   made = capped(scene, scene.planes)
   expect closing_fault(made) == none and made.caps[1..10].all(cap => cap == Cap {})
 }

@@ -5,19 +5,13 @@ import random
 import vectors { vec3 }
 import ./comparing { exact_difference }
 import ./measuring {
-  Face, Point, accounts_for_cuts, area, cap_fault, closing_fault, faces, facing, point,
+  Face, Point, accounts_for_cuts, area, cap_fault, closing_fault, faces, facing, normal, point,
 }
 import ./scenes { Arrangement, Scene, crowded_scene }
 import ./solids { any_solids, together }
 
 // The scenes' coordinates are below 3, where a rounding step is under 3e-7.
 const tolerance = 1e-5
-
-fn capped(scene: Scene) -> Capped<4> {
-  clipper.clip_capped(scene.vertices, scene.indices, scene.planes)
-}
-
-fn normal(plane: Plane) -> Point { vec3(plane.x, plane.y, plane.z).to_f64() }
 
 type Ray { origin: Point, direction: Point }
 
@@ -92,14 +86,14 @@ fn expect_covered_once(scene: Scene, made: Capped<4>, seed: u64) -> Int {
 
 test "closed solids come back closed, with their cut faces covered once" (seed: u64) {
   scene = any_solids(seed)
-  made = capped(scene)
+  made = scene.capped()
   expect closing_fault(made) == none
   _ = expect_covered_once(scene, made, seed)
 }
 
 test "the rays do meet caps" {
   scenes = List.filled_by(20, seed => any_solids(u64(seed)))
-  expect scenes.sum(scene => expect_covered_once(scene, capped(scene), 1)) > 100
+  expect scenes.sum(scene => expect_covered_once(scene, scene.capped(), 1)) > 100
 }
 
 test "so it is among many planes, where triangles are cut as polygons" (
@@ -108,7 +102,7 @@ test "so it is among many planes, where triangles are cut as polygons" (
 ) {
   var scene = any_solids(seed), rng = random.new(seed)
   scene.planes = scenes.arranged(edit rng, arrangement, rng.between(9, 40))
-  made = capped(scene)
+  made = scene.capped()
   expect closing_fault(made) == none
   _ = expect_covered_once(scene, made, seed)
 }
@@ -126,7 +120,7 @@ test "solids that overlap or cross themselves still come back closed" (seed: u64
     }
   }
 
-  expect closing_fault(capped(scene)) == none
+  expect closing_fault(scene.capped()) == none
 }
 
 test "so do solids whose numbers are huge, tiny or both" (seed: u64) {
@@ -142,7 +136,7 @@ test "so do solids whose numbers are huge, tiny or both" (seed: u64) {
     scene.planes.push(Plane { x: given[0], y: given[1], z: given[2], w: given[3] })
   }
 
-  expect closing_fault(capped(scene)) == none
+  expect closing_fault(scene.capped()) == none
 }
 
 test "any input is refused as a clip refuses it, or has the clip's result and sound caps" (
@@ -174,7 +168,7 @@ fn with_gaps(take scene: Scene, seed: u64) -> Scene {
 
 test "with gaps in the mesh, the cuts' edges are all in outlines and open lines" (seed: u64) {
   var scene = with_gaps(any_solids(seed), seed)
-  made = capped(scene)
+  made = scene.capped()
   expect made.caps.all(cap => cap_fault(cap) is none)
   expect accounts_for_cuts(made)
 }
@@ -183,15 +177,15 @@ test "a closed part is capped the same beside a part with gaps" (seed: u64) {
   scene = any_solids(seed)
   var sheet = solids.empty()
   solids.add_face(edit sheet, [[-2.1, -2.0, -1.7], [2.3, -1.9, 0.2], [0.1, 2.2, 1.9]])
-  beside = capped(Scene { ..together([sheet, scene]), planes: scene.planes })
-  expect (beside.caps.sum(area) - capped(scene).caps.sum(area)).abs() < 100.0 * tolerance
+  beside = Scene { ..together([sheet, scene]), planes: scene.planes }.capped()
+  expect (beside.caps.sum(area) - scene.capped().caps.sum(area)).abs() < 100.0 * tolerance
 }
 
 test "a clipper gives what a new one would, whatever it clipped before" (seeds: [u64; 3]) {
   var reused = Clipper<4>.new()
   for seed in seeds {
     scene = if seed % 2 == 0 { any_solids(seed) } else { with_gaps(any_solids(seed), seed) }
-    fresh = capped(scene)
+    fresh = scene.capped()
     expect reused.clip_capped(scene.vertices, scene.indices, scene.planes) == fresh
     expect reused.clip(scene.vertices, scene.indices, scene.planes) == fresh.visible
     expect reused.clip_capped(scene.vertices, [0, 1], scene.planes) fails :partial_triangle

@@ -5,15 +5,14 @@ import random
 import ./comparing { difference, exact_difference, spelled_out }
 import ./measuring { accounts_for_cuts, area, closing_fault, loop_length, outlines }
 import ./plain
+import ./planes { at_least, at_most }
 import ./scenes { Arrangement, Scene }
-import ./solids { at_least, at_most, box, cube, seamed_box, together }
+import ./solids { box, cube, seamed_box, together }
 
 // Its attributes tell where it is, and new points' do too.
 fn vertex(x: F32, y: F32) -> Vertex<4> {
   Vertex { position: [x, y, 0.0, 1.0], attributes: [x, y, x + y, 7.0] }
 }
-
-fn clipped(scene: Scene) -> Visible<4> { clipper.clip(scene.vertices, scene.indices, scene.planes) }
 
 fn compacted<n>(take visible: Visible<n>) -> Visible<n> {
   var compact = visible
@@ -53,7 +52,7 @@ test "the vertices that are left keep their order, and not the order of their us
 }
 
 test "a cut triangle's indices and edge are renumbered" {
-  visible = clipped(among_strays)
+  visible = among_strays.clipped()
   expect visible.vertices.size == 6 and compacted(visible) == without_strays
 }
 
@@ -79,13 +78,13 @@ test "a triangle with no area keeps its corners" {
 }
 
 test "an empty result is unchanged" {
-  visible = clipped(Scene { ..solids.empty(), planes: List.filled(each(0, 2), at_most(0, 1)) })
+  visible = Scene { ..solids.empty(), planes: List.filled(each(0, 2), at_most(0, 1)) }.clipped()
   expect compacted(visible) == visible
 }
 
 test "one cube of a thousand keeps 20 vertices" {
   scene = one_of_many()
-  visible = clipped(scene)
+  visible = scene.clipped()
   compact = compacted(visible)
   expect visible.vertices.size == 4016 and compact.vertices.size == 20
   expect compact.vertices[..4] == scene.vertices[4000..4008].filter(at => at.position[2] == 0.0)
@@ -117,7 +116,7 @@ test "compacting a lent result doesn't affect the next clip" {
   expect first.vertices.size == 20
 
   again = reused.clip(scene.vertices, scene.indices, scene.planes)
-  expect again.vertices.size == 4016 and exact_difference(again, clipped(scene)) == none
+  expect again.vertices.size == 4016 and exact_difference(again, scene.clipped()) == none
 
   edit last = reused.clip(among_strays.vertices, among_strays.indices, among_strays.planes)
   last.compact()
@@ -135,12 +134,10 @@ test "an edge with no triangle beside it keeps its ends" {
 
 // The first is cut along its bottom face, and the second's first cut is trimmed by its second.
 test "an outline stays whole where its edges have their own copies of the triangles' corners" {
-  visible = clipped(
-    each(
-      Scene { ..seamed_box([0; 3], [2; 3]), planes: [at_most(2, 0)] },
-      Scene { ..cube(0, 2), planes: [at_most(2, 1), at_most(0, 0.5)] },
-    )
-  )
+  visible = each(
+    Scene { ..seamed_box([0; 3], [2; 3]), planes: [at_most(2, 0)] },
+    Scene { ..cube(0, 2), planes: [at_most(2, 1), at_most(0, 0.5)] },
+  ).clipped()
 
   expect visible.cuts[0].any(edge => not visible.indices.has(edge.from))
   expect compacted(visible) == visible
@@ -148,7 +145,7 @@ test "an outline stays whole where its edges have their own copies of the triang
 
 test "a result that's been edited to name a missing vertex is refused, and left as it was" {
   index = each(6, u32.max_value())
-  var visible = clipped(among_strays)
+  var visible = among_strays.clipped()
   match each(0..3) {
     0 => visible.indices[5] = index
     1 => visible.cuts[0][0].from = index
@@ -177,7 +174,7 @@ test "of several missing vertices, the first in the indices is named, and then t
 expect "{MissingVertex { index: 6 }}" == "the result names vertex 6, which isn't there"
 
 fn expect_compacts(edit reused: Clipper<4>, scene: Scene) {
-  before = clipped(scene)
+  before = scene.clipped()
   edit visible = reused.clip(scene.vertices, scene.indices, scene.planes)
   expect exact_difference(visible, before) == none
 
@@ -213,7 +210,7 @@ test "parts of random scenes are compacted as the plain version does it, and dra
 
 test "a capped solid is still closed, and its caps still meet its cuts" (seed: u64) {
   scene = solids.any_solids(seed)
-  var capped = clipper.clip_capped(scene.vertices, scene.indices, scene.planes)
+  var capped = scene.capped()
   capped.visible.compact()
   expect closing_fault(capped) == none and accounts_for_cuts(capped)
 }

@@ -4,8 +4,9 @@ import clipper { Plane, Vertex }
 import random
 import ./comparing { bits, difference, spelled_out }
 import ./plain
+import ./planes { at_most, opposite }
 import ./scenes { Arrangement, Scene, any_number }
-import ./solids { at_most, box, opposite }
+import ./solids { box }
 
 // The bits of each end of a plane's cut edges, once each.
 fn cut_points(scene: Scene, planes: [Plane], plane: Int) -> Set<List<u32>> {

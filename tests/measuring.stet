@@ -11,6 +11,8 @@ type Side = ([u32; 3], [u32; 3])
 
 pub fn point(position: [F32; 4]) -> Point { vec3(position[0], position[1], position[2]).to_f64() }
 
+pub fn normal(plane: Plane) -> Point { vec3(plane.x, plane.y, plane.z).to_f64() }
+
 pub fn faces(positions: [[F32; 4]], indices: [u32]) -> List<Face> {
   List.filled_by(indices.size / 3, at => [
     positions[Int(indices[3 * at])],
@@ -46,10 +48,9 @@ pub fn area_toward(cap: Cap, direction: Point) -> F64 {
 
 // How many of a cap's triangles cover a place in its plane, whichever way they face.
 pub fn layers_at(cap: Cap, plane: Plane, place: [F32; 4]) -> Int {
-  normal = vec3(plane.x, plane.y, plane.z).to_f64()
   faces(cap.positions, cap.indices).count(face => {
-    turns = [0, 1, 2].map(k => facing([face[k], face[(k + 1) % 3], place]).dot(normal))
-    facing(face).dot(normal) != 0.0
+    turns = [0, 1, 2].map(k => facing([face[k], face[(k + 1) % 3], place]).dot(normal(plane)))
+    facing(face).dot(normal(plane)) != 0.0
       and (turns.all(turn => turn >= 0.0) or turns.all(turn => turn <= 0.0))
   })
 }
@@ -58,7 +59,7 @@ pub fn layers_at(cap: Cap, plane: Plane, place: [F32; 4]) -> Int {
 pub fn thickest_backward(caps: [Cap], planes: [Plane]) -> F64 {
   var thickest = 0.0
   for number, cap in caps {
-    kept = vec3(planes[number].x, planes[number].y, planes[number].z).to_f64()
+    kept = normal(planes[number])
     for face in faces(cap.positions, cap.indices) {
       if facing(face).dot(kept) <= 0.0 { continue }
       thickest = max(thickest, 4.0 * facing(face).length() / loop_length(face))

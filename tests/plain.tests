@@ -1,9 +1,8 @@
 // Cases that were worked out by hand, so that the plain version can be trusted as a reference.
 
-type Spot = (F32, F32)
+import ./planes { above_zero, right_of_zero }
 
-const right_of_zero = Plane { x: 1.0, y: 0.0, z: 0.0, w: 0.0 }
-const above_zero = Plane { x: 0.0, y: 1.0, z: 0.0, w: 0.0 }
+type Spot = (F32, F32)
 
 fn spot(vertex: Vertex<0>) -> Spot { (vertex.position[0], vertex.position[1]) }
 

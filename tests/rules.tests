@@ -1,6 +1,6 @@
 // The rules in NOTES.md, checked by geometry in F64, with no help from the plain version.
 
-import clipper { Plane, Vertex, Visible }
+import clipper { Plane, Vertex }
 import random
 import ./comparing { bits, spelled_out }
 import ./scenes { Arrangement, Scene, any_scene, crowded_scene }
@@ -11,8 +11,6 @@ const tolerance = 1e-5
 
 // A place in a source triangle, as the weights of its second and third corners.
 type Weights = (F64, F64)
-
-fn clipped(scene: Scene) -> Visible<4> { clipper.clip(scene.vertices, scene.indices, scene.planes) }
 
 fn Scene.corners(self, source: Int) -> List<Vertex<4>> {
   @indices[3 * source..3 * source + 3].map(index => @vertices[Int(index)])
@@ -52,7 +50,7 @@ fn covers(piece: [Vertex<4>; 3], place: Weights, margin: F64) -> Bool {
 
 fn expect_covered_once(given: Scene, seed: u64) {
   scene = with_weights(given)
-  pieces = spelled_out(clipped(scene)).pieces
+  pieces = spelled_out(scene.clipped()).pieces
   var rng = random.new(seed)
   for source in 0..scene.indices.size / 3 {
     own = pieces.filter(piece => piece.source == source)
@@ -76,7 +74,7 @@ test "a place inside the planes is in one piece, and a place outside is in none"
 
 test "a piece's corners are inside the planes, and where their attributes say" (seed: u64) {
   scene = with_weights(any_scene(seed))
-  for piece in spelled_out(clipped(scene)).pieces {
+  for piece in spelled_out(scene.clipped()).pieces {
     for corner in piece.corners {
       at = position(corner)
       expect scene.planes.all(plane => distance(plane, at) >= -tolerance)
@@ -92,7 +90,7 @@ test "a triangle that's wholly inside comes back once, with its exact vertices" 
   scene.snap()  // Its distances are then exact, and many are 0.
   for edit vertex in scene.vertices { vertex.attributes[..2].copy_from([-0.0, F32.nan()]) }
 
-  pieces = spelled_out(clipped(scene)).pieces
+  pieces = spelled_out(scene.clipped()).pieces
   for source in 0..scene.indices.size / 3 {
     corners = scene.corners(source)
     if corners.all(corner => scene.planes.all(plane => distance(plane, position(corner)) >= 0.0)) {
@@ -109,7 +107,7 @@ fn area_on_axes(corners: [Vertex<4>], across: Int, up: Int) -> F64 {
 }
 
 fn expect_same_facing(scene: Scene) {
-  for piece in spelled_out(clipped(scene)).pieces {
+  for piece in spelled_out(scene.clipped()).pieces {
     for (across, up) in [(0, 1), (1, 2), (2, 0)] {
       own = area_on_axes(piece.corners, across, up)
       if own.abs() > tolerance {
@@ -133,7 +131,7 @@ fn add_edge(edit tally: Tally, from: List<u32>, to: List<u32>) {
 
 // In a closed mesh, each side of a piece has to meet a neighbor's side or an edge of a cut.
 fn expect_no_cracks(scene: Scene, key: fn(Vertex<4>) -> List<u32>) {
-  visible = spelled_out(clipped(scene))
+  visible = spelled_out(scene.clipped())
   var tally = Tally()
   for piece in visible.pieces {
     for k in 0..3 {

@@ -1,10 +1,13 @@
 // Meshes and planes for the tests and the benchmark.
 
-import clipper { Plane, Vertex }
+import clipper { Capped, Plane, Vertex, Visible }
 import math { tau }
 import random
 
 pub data Scene { vertices: List<Vertex<4>>, indices: List<u32>, planes: List<Plane> }
+
+pub fn Scene.clipped(self) -> Visible<4> { clipper.clip(@vertices, @indices, @planes) }
+pub fn Scene.capped(self) -> Capped<4> { clipper.clip_capped(@vertices, @indices, @planes) }
 
 // Returns a number from `-reach` to `reach`.
 pub fn any_number(edit rng: random.Rng, reach: F64) -> F32 {

@@ -8,18 +8,6 @@ import ./scenes { Scene, any_number, any_planes }
 
 pub type Place = [F32; 3]
 
-pub fn at_most(axis: Int, limit: F32) -> Plane {
-  var normal = [F32(0); 3]
-  normal[axis] = -1.0
-  Plane.through([limit; 3], normal)
-}
-
-pub fn at_least(axis: Int, limit: F32) -> Plane { opposite(at_most(axis, limit)) }
-
-pub fn opposite(plane: Plane) -> Plane {
-  Plane { x: -plane.x, y: -plane.y, z: -plane.z, w: -plane.w }
-}
-
 pub fn empty() -> Scene { Scene { vertices: [], indices: [], planes: [] } }
 
 // Adds a flat, convex face with vertices and a color of its own.
@@ -247,14 +235,6 @@ pub fn pipes(count: Size, corners: Size = 24) -> Scene {
     wall = prism(F64(at + 1), corners, -F32(count), F32(count))
     if at % 2 == 0 { inside_out(wall) } else { wall }
   }))
-}
-
-// Upright planes through one line, each turned by some degrees from the last.
-pub fn fanned(count: Size, x: F32 = 1.0, y: F32 = 2.0, degrees: F64 = 1.0) -> List<Plane> {
-  List.filled_by(count, number => {
-    angle = (F64(number) * degrees).to_radians()
-    Plane.through([x, y, 0], [F32(angle.cos()), F32(angle.sin()), 0])
-  })
 }
 
 // Turns the mesh and its planes about x and then y, by these numbers of degrees.
