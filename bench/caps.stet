@@ -23,17 +23,11 @@ fn workloads() -> List<(Text, Scene)> {
   })
 
   [
-    ("a ring of a million triangles, one plane", Scene { ..torus, planes: [slanted] }),
-    ("a plate with 10,000 holes, one plane", Scene { ..plate, planes: [halfway] }),
-    ("the plate, a section box", Scene { ..plate, planes: box }),
-    (
-      "a ring of 20,000 triangles, 1,024 planes",
-      Scene { ..scenes.torus(edit rng, 100), planes: round },
-    ),
-    (
-      "5,000 bars across 5,000 others",
-      Scene { ..together([bars(5000, 0), bars(5000, 1)]), planes: [halfway] },
-    ),
+    ("a ring of a million triangles, one plane", Scene(torus, [slanted])),
+    ("a plate with 10,000 holes, one plane", Scene(plate, [halfway])),
+    ("the plate, a section box", Scene(plate, box)),
+    ("a ring of 20,000 triangles, 1,024 planes", Scene(scenes.torus(edit rng, 100), round)),
+    ("5,000 bars across 5,000 others", Scene(together([bars(5000, 0), bars(5000, 1)]), [halfway])),
   ]
 }
 

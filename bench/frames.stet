@@ -2,7 +2,8 @@
 // argument gives the number of frames. The checksum depends on the order of everything that's read.
 
 import clipper { Clipper, Plane, Visible }
-import ../tests/viewer { Mesh, World }
+import ../tests/scenes { Mesh }
+import ../tests/viewer { World }
 
 // What all the frames did with one kind of mesh.
 type Tally {

@@ -16,16 +16,10 @@ fn workloads(count: Size) -> List<(Text, Scene)> {
   section = Plane.through([0.0, 0.0, 0.1], [0.2, 0.1, -1.0])
   torus = scenes.torus(edit rng, (count / 2).isqrt())
   [
-    ("a smooth mesh, one plane", Scene { ..torus, planes: [section] }),
-    ("a smooth mesh, six planes", Scene { ..torus, planes: view }),
-    (
-      "small scattered triangles",
-      Scene { ..scenes.scattered(edit rng, count, 1.3, 0.1), planes: view },
-    ),
-    (
-      "large scattered triangles",
-      Scene { ..scenes.scattered(edit rng, count, 0.5, 1.5), planes: view },
-    ),
+    ("a smooth mesh, one plane", Scene(torus, [section])),
+    ("a smooth mesh, six planes", Scene(torus, view)),
+    ("small scattered triangles", Scene(scenes.scattered(edit rng, count, 1.3, 0.1), view)),
+    ("large scattered triangles", Scene(scenes.scattered(edit rng, count, 0.5, 1.5), view)),
   ]
 }
 

@@ -1,13 +1,13 @@
 import ../tests/planes { at_least, at_most }
-import ../tests/scenes { Scene }
+import ../tests/scenes { Mesh }
 import ../tests/solids { cube }
 import ./crossing { Crossers }
 import ./loops { PointId }
 
 // Returns each border's length, and checks that it closes.
-fn border_lengths(scene: Scene, planes: [Plane]) -> List<F32> {
+fn border_lengths(mesh: Mesh<4>, planes: [Plane]) -> List<F32> {
   var pool = Pool.new(), crossers = Crossers.new(), section = Section.new(), tracer = Tracer.new()
-  crossers.find(scene.vertices, scene.indices, planes, edit pool)
+  crossers.find(mesh.vertices, mesh.indices, planes, edit pool)
   section.find(crossers.all, planes, edit pool)
 
   var lengths = List<F32>()

@@ -16,7 +16,7 @@ fn check(name: Str, what: Str, actual: F64, expected: F64) {
 fn main() {
   halfway = at_most(2, 1)
   plate = solids.plate(100)
-  made = capped_within(1s, "plate", Scene { ..plate, planes: [halfway] })
+  made = capped_within(1s, "plate", Scene(plate, [halfway]))
   check("plate", "the number of triangles", F64(plate.indices.size / 3), 203_212)
   check("plate", "the number of cut edges", F64(made.visible.cuts[0].size), 81_608)
   check("plate", "the area", area(made.caps[0]), 30_401)
@@ -25,18 +25,17 @@ fn main() {
 
   // Each of these takes a second or less.
   for along in [0, 1] {
-    side_by_side = capped_within(10s, "bars", Scene { ..bars(40_000, along), planes: [halfway] })
+    side_by_side = capped_within(10s, "bars", Scene(bars(40_000, along), [halfway]))
     check("bars", "the area", area(side_by_side.caps[0]), 4.8e9)
   }
 
-  grid = capped_within(10s, "crossed bars", Scene {
-    ..together([bars(5000, 0), bars(5000, 1)]),
-    planes: [halfway],
-  })
+  grid =
+    capped_within(10s, "crossed bars", Scene(together([bars(5000, 0), bars(5000, 1)]), [halfway]))
 
   check("crossed bars", "the area", area(grid.caps[0]), 1.5e8)
-  _ = capped_within(10s, "nested cubes", Scene {
-    ..solids.nested(10_000),
-    planes: [halfway, at_most(0, 1), at_most(1, 1)],
-  })
+  _ = capped_within(10s, "nested cubes", Scene(solids.nested(10_000), [
+    halfway,
+    at_most(0, 1),
+    at_most(1, 1),
+  ]))
 }

@@ -8,7 +8,7 @@ import random
 import system
 import ../tests/comparing { exact_difference }
 import ../tests/planes { at_most }
-import ../tests/scenes { Scene }
+import ../tests/scenes { Mesh, Scene }
 import ../tests/solids
 
 data Disagreement { cores: Int, scene: Int, difference: Text }
@@ -18,13 +18,10 @@ fn shared_scenes() -> List<Scene> {
   var rng = random.new(1)
   view = clipper.view_planes(:minus_one_to_one).list()
   [
-    Scene { ..scenes.torus(edit rng, 600), planes: view },
-    Scene { ..scenes.scattered(edit rng, 530_000, 1.3, 0.05), planes: view },
-    Scene {
-      ..scenes.scattered(edit rng, 20_000, 0.5, 1.0),
-      planes: scenes.any_planes(edit rng, 35),
-    },
-    Scene { ..scenes.scattered(edit rng, 2000, 0.5, 1.5), planes: view },
+    Scene(scenes.torus(edit rng, 600), view),
+    Scene(scenes.scattered(edit rng, 530_000, 1.3, 0.05), view),
+    Scene(scenes.scattered(edit rng, 20_000, 0.5, 1.0), scenes.any_planes(edit rng, 35)),
+    Scene(scenes.scattered(edit rng, 2000, 0.5, 1.5), view),
   ]
 }
 
@@ -39,9 +36,8 @@ fn main() {
   expected = all.map(scene => scene.clipped())
 
   // The ring's gap gives it open lines, which come from the clip's own edges.
-  torn = Scene { ..all[0], indices: all[0].indices[3000..] }
-  planes = torn.planes + [at_most(2, 0.1)]
-  ring = Scene { ..solids.together([torn, solids.plate(40)]), planes }
+  torn = Mesh { vertices: all[0].vertices, indices: all[0].indices[3000..] }
+  ring = Scene(solids.together([torn, solids.plate(40)]), all[0].planes + [at_most(2, 0.1)])
   expected_capped = ring.capped()
   if expected_capped.caps.all(cap => cap.open_lines.is_empty()) { panic("the gap isn't cut") }
 

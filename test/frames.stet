@@ -4,7 +4,8 @@
 import clipper { Clipper, Plane }
 import ../tests/comparing { difference, spelled_out }
 import ../tests/plain
-import ../tests/viewer { Mesh, World }
+import ../tests/scenes { Mesh }
+import ../tests/viewer { World }
 
 data Disagreement { difference: Text }
 

@@ -5,7 +5,7 @@ import random
 import ../tests/checking { Wrong, capped_within }
 import ../tests/measuring { area, layers_at, point, thickest_backward }
 import ../tests/planes { at_least, at_most, fanned }
-import ../tests/scenes { Scene, any_number }
+import ../tests/scenes { Mesh, Scene, any_number }
 import ../tests/solids { box, inside_out, pipes, prism, tilted, together }
 
 const time_limit = 3s
@@ -35,7 +35,7 @@ fn check_both_ways(name: Str, scene: Scene, expected: F64) {
 
 // Many faces lie over each other, but no place is in two solids. They're pipes, troughs whose open
 // sides are level, or stacked plates.
-fn any_layers(edit rng: random.Rng) -> Scene {
+fn any_layers(edit rng: random.Rng) -> Mesh<4> {
   count = rng.between(10, 60)
   match rng.below(4) {
     0 => together(List.filled_by(2 * count, at => {
@@ -67,15 +67,15 @@ fn any_cuts(edit rng: random.Rng) -> List<Plane> {
 // A closed result whose triangles all face the right way covers each cut face once.
 fn check_any_layers(seed: u64) {
   var rng = random.new(seed)
-  scene = Scene { ..any_layers(edit rng), planes: any_cuts(edit rng) }
+  scene = Scene(any_layers(edit rng), any_cuts(edit rng))
   expected = caps_of("layers {seed}", scene).sum(area)
   turned = tilted(scene, 360.0 * rng.float(), 360.0 * rng.float())
   check_area("layers {seed}, turned", caps_of("layers {seed}, turned", turned).sum(area), expected)
 }
 
 // Returns the cap of solids that are cut at z = 1.
-fn level_cap(name: Str, parts: [Scene], hole: (F32, F32)) -> Cap {
-  cap = caps_of(name, Scene { ..together(parts), planes: [at_most(2, 1)] })[0]
+fn level_cap(name: Str, parts: [Mesh<4>], hole: (F32, F32)) -> Cap {
+  cap = caps_of(name, Scene(together(parts), [at_most(2, 1)]))[0]
   if layers_at(cap, at_most(2, 1), [hole.0, hole.1, 1, 1]) != 0 {
     fail Wrong { scene: name, what: "a hole is covered" }
   }
@@ -105,13 +105,13 @@ fn check_nested() {
   check_area("a hollow box", area_beyond(level_cap("boxes", boxes + hollow, (3002, 2)), 2500), 12)
 }
 
-fn slab(left: F32, near: F32, right: F32, far: F32) -> Scene {
+fn slab(left: F32, near: F32, right: F32, far: F32) -> Mesh<4> {
   box([left, near, 0], [right, far, 2])
 }
 
 // Solids that cross or nest, from 0 to 200 along x and y. One of them has the face from y = 0 to 1
 // at x = 0.
-fn any_tangle(edit rng: random.Rng) -> Scene {
+fn any_tangle(edit rng: random.Rng) -> Mesh<4> {
   kind = rng.below(5)
   together(
     [slab(0, 0, 200, 1)] + List.filled_by(198, at => {
@@ -133,7 +133,7 @@ fn any_tangle(edit rng: random.Rng) -> Scene {
 
 // Solids with holes that overlap nothing, and the corners of a box around them. They stand beside
 // the tangle, around it or against it.
-fn any_bystander(edit rng: random.Rng) -> (Scene, [F32; 4]) {
+fn any_bystander(edit rng: random.Rng) -> (Mesh<4>, [F32; 4]) {
   gap = F32(rng.below(2))
   match rng.below(4) {
     0 => (
@@ -164,20 +164,13 @@ fn check_any_bystander(seed: u64) {
   })
 
   (about_x, about_y) = if rng.chance(0.5) { (0.0, 0.0) } else { (rng.float(), 360.0 * rng.float()) }
-  alone = tilted(Scene { ..bystander, planes }, 360.0 * about_x, about_y)
-  both = tilted(
-    Scene { ..together([any_tangle(edit rng), bystander]), planes },
-    360.0 * about_x,
-    about_y,
-  )
+  alone = tilted(Scene(bystander, planes), 360.0 * about_x, about_y)
+  both =
+    tilted(Scene(together([any_tangle(edit rng), bystander]), planes), 360.0 * about_x, about_y)
   name = "bystander {seed}"
   expected = capped_within(time_limit, name, alone).caps[0]
   actual = capped_within(time_limit, name, both).caps[0]
-  for place in tilted(
-    Scene { ..solids.empty(), vertices: places },
-    360.0 * about_x,
-    about_y,
-  ).vertices {
+  for place in tilted(Scene(Mesh { vertices: places }, []), 360.0 * about_x, about_y).vertices {
     layers = layers_at(actual, both.planes[0], place.position)
     if layers != layers_at(expected, both.planes[0], place.position) {
       fail Wrong { scene: name, what: "{place.position} is covered {layers} times" }
@@ -191,23 +184,15 @@ fn main() {
   for seed in 0..100 { check_any_layers(u64(seed)) }
 
   for (count, expected) in [(17, 1160.63), (40, 6410.90), (100, 40_027.3)] {
-    check_both_ways("{count} pipes", Scene { ..pipes(count), planes: [at_most(0, 0.5)] }, expected)
+    check_both_ways("{count} pipes", Scene(pipes(count), [at_most(0, 0.5)]), expected)
   }
 
   for (count, expected) in [(5, 1066.61), (20, 1042.54), (30, 1018.40)] {
-    check_both_ways(
-      "pipes and {count} planes",
-      Scene { ..pipes(16), planes: fanned(count) },
-      expected,
-    )
+    check_both_ways("pipes and {count} planes", Scene(pipes(16), fanned(count)), expected)
   }
 
   // Only the first plane and the last keep anything out.
   close = fanned(40, 1, 1, degrees: 0.01).reversed()
-  outermost = caps_of("two planes", Scene { ..pipes(60), planes: [close[0], close[39]] })
-  check_both_ways(
-    "planes that nearly match",
-    Scene { ..pipes(60), planes: close },
-    outermost.sum(area),
-  )
+  outermost = caps_of("two planes", Scene(pipes(60), [close[0], close[39]]))
+  check_both_ways("planes that nearly match", Scene(pipes(60), close), outermost.sum(area))
 }

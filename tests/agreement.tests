@@ -89,14 +89,13 @@ test "a mesh that touches a plane with a corner of its box" (seed: u64) {
 
 test "scenes of several batches" {
   var rng = random.new(1), reused = Clipper<4>.new()
-  var scene = match each(0..3) {
+  mesh = match each(0..3) {
     0 => scenes.torus(edit rng, 29)
     1 => scenes.scattered(edit rng, 1024, 1.2, 0.2)
     else => scenes.scattered(edit rng, 1025, 0.5, 2.0)
   }
 
-  scene.planes = clipper.view_planes(:minus_one_to_one).list()
-  expect_as_plain(edit reused, scene)
+  expect_as_plain(edit reused, Scene(mesh, clipper.view_planes(:minus_one_to_one)))
 }
 
 // The lists of a large result keep their old items until they're overwritten.
@@ -110,7 +109,7 @@ test "meshes that are shared among threads, with small ones in between" {
 
   view = clipper.view_planes(:minus_one_to_one).list()
   for planes in [view[..1].list(), view, []] {
-    expect_as_plain(edit reused, Scene { ..large, planes })
+    expect_as_plain(edit reused, Scene(large, planes))
     expect_as_plain(edit reused, any_scene(u64(planes.size)))
   }
 }

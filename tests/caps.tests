@@ -8,22 +8,22 @@ import ./measuring {
   outlines, volume,
 }
 import ./planes { at_least, at_most, fanned, opposite }
-import ./scenes { Scene }
+import ./scenes { Mesh, Scene }
 import ./solids { box, cube, inside_out, seamed_box, together, welded }
 
 const up: Point = vec3(0.0, 0.0, 1.0)
 
 fn is_near(actual: F64, expected: F64) -> Bool { (actual - expected).abs() <= 1e-5 }
 
-fn capped(scene: Scene, planes: [Plane]) -> Capped<4> {
-  made = clipper.clip_capped(scene.vertices, scene.indices, planes)
-  expect made.visible == clipper.clip(scene.vertices, scene.indices, planes)
+fn capped(mesh: Mesh<4>, planes: [Plane]) -> Capped<4> {
+  made = clipper.clip_capped(mesh.vertices, mesh.indices, planes)
+  expect made.visible == clipper.clip(mesh.vertices, mesh.indices, planes)
   expect made.caps.size == planes.size and made.caps.all(cap => cap_fault(cap) is none)
   made
 }
 
-fn closed(scene: Scene, planes: [Plane], expected_volume: F64) -> List<Cap> {
-  made = capped(scene, planes)
+fn closed(mesh: Mesh<4>, planes: [Plane], expected_volume: F64) -> List<Cap> {
+  made = capped(mesh, planes)
   expect closing_fault(made) == none and is_near(volume(made), expected_volume)
   made.caps
 }
@@ -99,7 +99,7 @@ test "cubes that share an edge or a face are capped like any others" {
   expect_area(closed(both, [at_most(2, height)], 8.0 * height)[0], 8, up)
 }
 
-fn open_and_whole() -> Scene {
+fn open_and_whole() -> Mesh<4> {
   together([welded(seamed_box([0; 3], [2; 3], without: 3)), box([3, 0, 0], [5, 2, 2])])
 }
 
@@ -128,13 +128,13 @@ test "a cavity in an open cube is capped by itself, facing the side that's kept"
 }
 
 test "the first w that isn't 1 is refused, after an ordinary clip's refusals" {
-  var scene = open_and_whole()
-  for vertex in [3, 5] { scene.vertices[vertex].position[3] = 2 }
+  var mesh = open_and_whole()
+  for vertex in [3, 5] { mesh.vertices[vertex].position[3] = 2 }
   planes = [at_most(2, 1)]
-  expect clipper.clip_capped(scene.vertices, scene.indices, planes) fails :bad_w(3)
-  expect clipper.clip_capped(scene.vertices, [], []) fails :bad_w(3)
-  expect clipper.clip_capped(scene.vertices, [0, 1, 99], planes) fails :bad_index(0)
-  expect not clipper.clip(scene.vertices, scene.indices, planes).sources.is_empty()
+  expect clipper.clip_capped(mesh.vertices, mesh.indices, planes) fails :bad_w(3)
+  expect clipper.clip_capped(mesh.vertices, [], []) fails :bad_w(3)
+  expect clipper.clip_capped(mesh.vertices, [0, 1, 99], planes) fails :bad_index(0)
+  expect not clipper.clip(mesh.vertices, mesh.indices, planes).sources.is_empty()
 }
 
 test "a second plane that repeats the first, or has no normal, gets no edges and no cap" {
@@ -168,11 +168,11 @@ test "opposite planes each get the whole cap" {
 }
 
 test "with several planes, a cube with a face missing gets only open lines, in any order" {
-  scene = together([seamed_box([0; 3], [2; 3], without: 3), box([3, 0, 0], [5, 2, 2])])
+  mesh = together([seamed_box([0; 3], [2; 3], without: 3), box([3, 0, 0], [5, 2, 2])])
   first = each(0, 1)
   var planes = [at_most(2, 1), at_most(1, 1)]
   planes.swap(0, first)
-  for number, cap in capped(scene, planes).caps {
+  for number, cap in capped(mesh, planes).caps {
     expect_area(cap, 2, outward(planes[number]))
     expect cap.positions.all(position => position[0] >= 3)
     expect cap.open_lines.map(line_length) == [3]
@@ -186,10 +186,10 @@ test "a tube whose ends no plane passes through is capped as a solid is" {
 }
 
 test "a loop that closes is capped, though the mesh has a corner partway along a side" {
-  var scene = seamed_box([0; 3], [2; 3], without: 3)
-  solids.add_face(edit scene, solids.box_face([0, 0, 0], [2, 2, 0.5], 3))
-  solids.add_face(edit scene, solids.box_face([0, 0, 0.5], [2, 2, 2], 3))
-  cap = capped(scene, [at_most(2, 1)]).caps[0]
+  var mesh = seamed_box([0; 3], [2; 3], without: 3)
+  solids.add_face(edit mesh, solids.box_face([0, 0, 0], [2, 2, 0.5], 3))
+  solids.add_face(edit mesh, solids.box_face([0, 0, 0.5], [2, 2, 2], 3))
+  cap = capped(mesh, [at_most(2, 1)]).caps[0]
   expect_area(cap, 4, up)
   expect cap.open_lines.is_empty()
 }
@@ -197,26 +197,26 @@ test "a loop that closes is capped, though the mesh has a corner partway along a
 const quarter = [at_most(2, 1), at_most(1, 1)]
 
 // Carries a face of a cube with seams on past one of its sides, with that face's vertices.
-fn cube_with_flap(face: Int, side: Int, is_turned_over: Bool) -> Scene {
-  var scene = seamed_box([0; 3], [2; 3])
+fn cube_with_flap(face: Int, side: Int, is_turned_over: Bool) -> Mesh<4> {
+  var mesh = seamed_box([0; 3], [2; 3])
   corners = List.filled_by(4, k => 4 * face + (side + k) % 4)
   for (end, across) in [(corners[0], corners[3]), (corners[1], corners[2])] {
-    var vertex = copy scene.vertices[end]
+    var vertex = copy mesh.vertices[end]
     for k in 0..3 {
-      vertex.position[k] += (vertex.position[k] - scene.vertices[across].position[k]) / 2.0
+      vertex.position[k] += (vertex.position[k] - mesh.vertices[across].position[k]) / 2.0
     }
 
-    scene.vertices.push(vertex)
+    mesh.vertices.push(vertex)
   }
 
   (a, b) = (u32(corners[1]), u32(corners[0]))
-  scene.indices.extend(if is_turned_over { [b, a, 24, 24, a, 25] } else { [a, b, 24, a, 24, 25] })
-  scene
+  mesh.indices.extend(if is_turned_over { [b, a, 24, 24, a, 25] } else { [a, b, 24, a, 24, 25] })
+  mesh
 }
 
 test "a cube is capped though a face carries on past any of its sides" {
-  scene = cube_with_flap(each(0..6), each(0..4), each(true, false))
-  for number, cap in capped(scene, quarter).caps {
+  mesh = cube_with_flap(each(0..6), each(0..4), each(true, false))
+  for number, cap in capped(mesh, quarter).caps {
     expect_area(cap, 2, outward(quarter[number]))
     expect cap.outlines.size == 1
   }
@@ -229,13 +229,13 @@ test "only the flap gives an open line" {
 }
 
 // Two cubes stand face to face, and open parts touch one side of the first. Returns the open lines.
-fn expect_both_cubes(before: Scene, after: Scene, seed: u64) -> List<List<[F32; 4]>> {
+fn expect_both_cubes(before: Mesh<4>, after: Mesh<4>, seed: u64) -> List<List<[F32; 4]>> {
   cubes = [seamed_box([0; 3], [2; 3]), seamed_box([2, 0, 0], [4, 2, 2])]
-  var rng = random.new(seed), scene = together([before, cubes[0], cubes[1], after])
-  if seed % 4 >= 2 { scene = solids.shuffled(edit rng, scene) }
-  if seed % 2 == 1 { scene = welded(scene) }
+  var rng = random.new(seed), mesh = together([before, cubes[0], cubes[1], after])
+  if seed % 4 >= 2 { mesh = solids.shuffled(edit rng, mesh) }
+  if seed % 2 == 1 { mesh = welded(mesh) }
 
-  caps = capped(scene, quarter).caps
+  caps = capped(mesh, quarter).caps
   for number, cap in caps {
     expect_area(cap, 4, outward(quarter[number]))
     expect cap.positions.all(position => 0 <= position[0] <= 4)
@@ -246,7 +246,7 @@ fn expect_both_cubes(before: Scene, after: Scene, seed: u64) -> List<List<[F32; 
 }
 
 test "a cube that stands against another is capped though two sheets touch a side" (seed: u64) {
-  var first = solids.empty(), last = solids.empty()
+  var first = Mesh<4> {}, last = Mesh<4> {}
   solids.add_face(edit first, [[0, 0, 2], [0, 0, 0], [-1, -2, 0], [-1, -2, 2]])
   solids.add_face(edit last, [[0, 0, 0], [0, 0, 2], [-2, -1, 2], [-2, -1, 0]])
   expect is_near(expect_both_cubes(first, last, seed).sum(line_length), 2.0 * F64(5).sqrt())
@@ -254,11 +254,11 @@ test "a cube that stands against another is capped though two sheets touch a sid
 
 test "or an open box does" (seed: u64) {
   open = seamed_box([-2, -2, 0], [0, 0, 2], without: 0)
-  expect expect_both_cubes(open, solids.empty(), seed).map(line_length) == [6]
+  expect expect_both_cubes(open, Mesh<4> {}, seed).map(line_length) == [6]
 }
 
 test "of planes that turn about one line, those in between leave no slivers behind" {
-  scene = solids.tilted(Scene { ..solids.pipes(4), planes: fanned(12) })
-  made = capped(scene, scene.planes)
+  scene = solids.tilted(Scene(solids.pipes(4), fanned(12)))
+  made = capped(scene.mesh(), scene.planes)
   expect closing_fault(made) == none and made.caps[1..10].all(cap => cap == Cap {})
 }

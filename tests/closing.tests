@@ -7,7 +7,7 @@ import ./comparing { exact_difference }
 import ./measuring {
   Face, Point, accounts_for_cuts, area, cap_fault, closing_fault, faces, facing, normal, point,
 }
-import ./scenes { Arrangement, Scene, crowded_scene }
+import ./scenes { Arrangement, Mesh, Scene, crowded_scene }
 import ./solids { any_solids, together }
 
 // The scenes' coordinates are below 3, where a rounding step is under 3e-7.
@@ -110,10 +110,10 @@ test "so it is among many planes, where triangles are cut as polygons" (
 test "solids that overlap or cross themselves still come back closed" (seed: u64) {
   var scene = any_solids(seed), rng = random.new(seed)
   match rng.below(3) {
-    0 => scene = Scene { ..together([scene, any_solids(seed +% 1)]), planes: scene.planes }
+    0 => scene = Scene(together([scene.mesh(), any_solids(seed +% 1).mesh()]), scene.planes)
     1 => scene.snap()
     else => {
-      scene = solids.welded(scene)
+      scene = Scene(solids.welded(scene.mesh()), scene.planes)
       for edit vertex in scene.vertices {
         for k in 0..3 { vertex.position[k] = scenes.any_number(edit rng, 1.5) }
       }
@@ -124,7 +124,7 @@ test "solids that overlap or cross themselves still come back closed" (seed: u64
 }
 
 test "so do solids whose numbers are huge, tiny or both" (seed: u64) {
-  var rng = random.new(seed), scene = scenes.torus(edit rng, 3)
+  var rng = random.new(seed), scene = Scene(scenes.torus(edit rng, 3), [])
   sizes: [F32; 7] = [0.0, F32.from_bits(1), F32.smallest_normal(), 1e-20, 0.3, 1.0, 1e18]
   numbers = List.filled_by(3, _ => sizes[rng.below(7)]).flat_map(size => [size, -size].list())
   for edit vertex in scene.vertices {
@@ -175,9 +175,9 @@ test "with gaps in the mesh, the cuts' edges are all in outlines and open lines"
 
 test "a closed part is capped the same beside a part with gaps" (seed: u64) {
   scene = any_solids(seed)
-  var sheet = solids.empty()
+  var sheet = Mesh<4> {}
   solids.add_face(edit sheet, [[-2.1, -2.0, -1.7], [2.3, -1.9, 0.2], [0.1, 2.2, 1.9]])
-  beside = Scene { ..together([sheet, scene]), planes: scene.planes }.capped()
+  beside = Scene(together([sheet, scene.mesh()]), scene.planes).capped()
   expect (beside.caps.sum(area) - scene.capped().caps.sum(area)).abs() < 100.0 * tolerance
 }
 

@@ -6,7 +6,7 @@ import ./comparing { difference, exact_difference, spelled_out }
 import ./measuring { accounts_for_cuts, area, closing_fault, loop_length, outlines }
 import ./plain
 import ./planes { at_least, at_most }
-import ./scenes { Arrangement, Scene }
+import ./scenes { Arrangement, Mesh, Scene }
 import ./solids { box, cube, seamed_box, together }
 
 // Its attributes tell where it is, and new points' do too.
@@ -38,7 +38,11 @@ const without_strays = Visible<4> {
 fn one_of_many() -> Scene {
   all = together(List.filled_by(1000, k => box([F32(3 * k), 0, 0], [F32(3 * k + 2), 2, 2])))
   expect all.vertices.size == 8000
-  Scene { ..all, indices: all.indices[36 * 500..36 * 501], planes: [at_most(2, 1)] }
+  Scene {
+    vertices: all.vertices,
+    indices: all.indices[36 * 500..36 * 501],
+    planes: [at_most(2, 1)],
+  }
 }
 
 test "the vertices that are left keep their order, and not the order of their use" {
@@ -78,7 +82,7 @@ test "a triangle with no area keeps its corners" {
 }
 
 test "an empty result is unchanged" {
-  visible = Scene { ..solids.empty(), planes: List.filled(each(0, 2), at_most(0, 1)) }.clipped()
+  visible = Scene(Mesh<4> {}, List.filled(each(0, 2), at_most(0, 1))).clipped()
   expect compacted(visible) == visible
 }
 
@@ -135,8 +139,8 @@ test "an edge with no triangle beside it keeps its ends" {
 // The first is cut along its bottom face, and the second's first cut is trimmed by its second.
 test "an outline stays whole where its edges have their own copies of the triangles' corners" {
   visible = each(
-    Scene { ..seamed_box([0; 3], [2; 3]), planes: [at_most(2, 0)] },
-    Scene { ..cube(0, 2), planes: [at_most(2, 1), at_most(0, 0.5)] },
+    Scene(seamed_box([0; 3], [2; 3]), [at_most(2, 0)]),
+    Scene(cube(0, 2), [at_most(2, 1), at_most(0, 0.5)]),
   ).clipped()
 
   expect visible.cuts[0].any(edge => not visible.indices.has(edge.from))

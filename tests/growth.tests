@@ -11,11 +11,11 @@ test "a triangle leaves at most 256 pieces and edges, and one more for each plan
   var rng = random.new(seed)
   planes = scenes.arranged(edit rng, arrangement, 256)
   for _ in 0..4 {
-    scene = scenes.scattered(edit rng, 1, 0.2, 3.0)
+    mesh = scenes.scattered(edit rng, 1, 0.2, 3.0)
 
     // The counts rise gently at first, so that runaway growth fails before it fills the memory.
     for count in [8, 12, 16, 20, 24, 32, 48, 64, 128, 256] {
-      visible = clipper.clip(scene.vertices, scene.indices, planes[..count])
+      visible = clipper.clip(mesh.vertices, mesh.indices, planes[..count])
       limit = 256 + count
       expect visible.sources.size <= limit
       expect visible.cuts.sum(cut => cut.size) <= limit

@@ -155,8 +155,7 @@ fn position_bits(vertex: Vertex<4>) -> List<u32> { vertex.position.map(x => x.bi
 
 test "a closed mesh has no cracks, and its only border is the cuts" (seed: u64, is_snapped: Bool) {
   var rng = random.new(seed)
-  var scene = scenes.torus(edit rng, rng.between(3, 9))
-  scene.planes = any_scene(seed).planes
+  var scene = Scene(scenes.torus(edit rng, rng.between(3, 9)), any_scene(seed).planes)
   if is_snapped { scene.snap() }
 
   expect_no_cracks(scene, bits)
@@ -167,8 +166,7 @@ test "a closed mesh has no cracks, and its only border is the cuts" (seed: u64, 
 
 test "neighbors meet though they're in different batches" {
   var rng = random.new(2)
-  var scene = scenes.torus(edit rng, 33)
-  scene.planes = scenes.any_planes(edit rng, 10)
+  scene = Scene(scenes.torus(edit rng, 33), scenes.any_planes(edit rng, 10))
   expect_no_cracks(scene, bits)
 }
 
@@ -176,13 +174,13 @@ test "neighbors meet though they're in different batches" {
 // would disagree with both ends of their edge, and a discarded triangle would leave a gap.
 test "a mesh that lies almost in a plane has no cracks" (seed: u64) {
   var rng = random.new(seed)
-  var scene = scenes.torus(edit rng, 8)
-  for edit vertex in scene.vertices {
+  var mesh = scenes.torus(edit rng, 8)
+  for edit vertex in mesh.vertices {
     vertex.position[2] = 0.3 * vertex.position[0] + 0.7 * vertex.position[1] + 0.1
   }
 
-  scene.planes = scenes.any_planes(edit rng, 3) + [Plane { x: 0.9, y: 2.1, z: -3.0, w: 0.3 }]
-  expect_no_cracks(scene, bits)
+  planes = scenes.any_planes(edit rng, 3) + [Plane { x: 0.9, y: 2.1, z: -3.0, w: 0.3 }]
+  expect_no_cracks(Scene(mesh, planes), bits)
 }
 
 test "polygons keep the same rules, and meet neighbors that are cut in pieces" (

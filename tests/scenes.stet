@@ -4,8 +4,17 @@ import clipper { Capped, Plane, Vertex, Visible }
 import math { tau }
 import random
 
+pub data Mesh<n> { vertices: List<Vertex<n>> = [], indices: List<u32> = [] }
+
+// Everything that a clip is given. A helper that has no use for planes takes just a mesh.
 pub data Scene { vertices: List<Vertex<4>>, indices: List<u32>, planes: List<Plane> }
 
+pub fn Scene.new(take mesh: Mesh<4>, take planes: List<Plane>) -> Scene {
+  Mesh { vertices, indices } = take mesh
+  Scene { vertices, indices, planes }
+}
+
+pub fn Scene.mesh(self) -> Mesh<4> { Mesh { vertices: @vertices, indices: @indices } }
 pub fn Scene.clipped(self) -> Visible<4> { clipper.clip(@vertices, @indices, @planes) }
 pub fn Scene.capped(self) -> Capped<4> { clipper.clip_capped(@vertices, @indices, @planes) }
 
@@ -22,7 +31,7 @@ pub fn any_vertex(edit rng: random.Rng, position: [F32; 4]) -> Vertex<4> {
 
 // Triangles that share no vertices, at random places up to `reach` from the origin along each axis.
 // Each corner is up to `size` from its triangle's place.
-pub fn scattered(edit rng: random.Rng, count: Size, reach: F64, size: F64) -> Scene {
+pub fn scattered(edit rng: random.Rng, count: Size, reach: F64, size: F64) -> Mesh<4> {
   var vertices = List<Vertex<4>>()
   for _ in 0..count {
     place = List.filled_by(3, _ => any_number(edit rng, reach))
@@ -33,12 +42,12 @@ pub fn scattered(edit rng: random.Rng, count: Size, reach: F64, size: F64) -> Sc
     }
   }
 
-  Scene { vertices, indices: List.filled_by(3 * count, index => u32(index)), planes: [] }
+  Mesh { vertices, indices: List.filled_by(3 * count, index => u32(index)) }
 }
 
 // A closed ring around the z axis, of `2 * side * side` triangles that face outward. It reaches 1.4
 // from the axis.
-pub fn torus(edit rng: random.Rng, side: Size) -> Scene {
+pub fn torus(edit rng: random.Rng, side: Size) -> Mesh<4> {
   var vertices = List<Vertex<4>>(), indices = List<u32>()
   for i in 0..side {
     for j in 0..side {
@@ -57,7 +66,7 @@ pub fn torus(edit rng: random.Rng, side: Size) -> Scene {
     }
   }
 
-  Scene { vertices, indices, planes: [] }
+  Mesh { vertices, indices }
 }
 
 // Planes that face any way, with the origin inside them.
@@ -103,9 +112,9 @@ pub fn arranged(edit rng: random.Rng, arrangement: Arrangement, count: Size) -> 
 // as polygons, and their neighbors in pieces.
 pub fn crowded_scene(seed: u64, arrangement: Arrangement) -> Scene {
   var rng = random.new(seed)
-  var scene = torus(edit rng, rng.between(3, 9))
-  for edit vertex in scene.vertices { vertex.position[0] -= 1.1 }
-  scene.planes = arranged(edit rng, arrangement, rng.between(9, 40))
+  var mesh = torus(edit rng, rng.between(3, 9))
+  for edit vertex in mesh.vertices { vertex.position[0] -= 1.1 }
+  var scene = Scene(mesh, arranged(edit rng, arrangement, rng.between(9, 40)))
   if rng.chance(0.2) { scene.snap() }
   scene
 }
@@ -132,17 +141,17 @@ fn to_half(number: F32) -> F32 { (2.0 * number).round() / 2.0 }
 // Returns a small scene of any of the kinds above, sometimes with perspective or a repeated plane.
 pub fn any_scene(seed: u64) -> Scene {
   var rng = random.new(seed)
-  var scene = if rng.chance(0.5) {
+  var mesh = if rng.chance(0.5) {
     torus(edit rng, rng.between(3, 7))
   } else {
     scattered(edit rng, rng.below(50), 1.0, 2.0 * rng.float())
   }
 
   if rng.chance(0.3) {
-    for edit vertex in scene.vertices { vertex.position[3] += any_number(edit rng, 1.5) }
+    for edit vertex in mesh.vertices { vertex.position[3] += any_number(edit rng, 1.5) }
   }
 
-  scene.planes = any_planes(edit rng, [0, 1, 1, 2, 3, 6, 8, 9, 17, 35][rng.below(10)])
+  var scene = Scene(mesh, any_planes(edit rng, [0, 1, 1, 2, 3, 6, 8, 9, 17, 35][rng.below(10)]))
   if rng.chance(0.3) { scene.planes.extend(clipper.view_planes(:zero_to_one)) }
   if rng.chance(0.2) and rng.choice(scene.planes) is some(again) { scene.planes.push(again) }
   if rng.chance(0.4) { scene.snap() }

@@ -4,9 +4,7 @@
 import clipper { Plane, Vertex }
 import math { tau }
 import random
-import ./scenes { any_number }
-
-pub data Mesh<n> { vertices: List<Vertex<n>> = [], indices: List<u32> = [] }
+import ./scenes { Mesh, any_number }
 
 // Each part has one of the three sizes of vertex.
 pub data World {
@@ -36,11 +34,11 @@ fn any_place(edit rng: random.Rng, reach: F64) -> Place {
   [any_number(edit rng, reach), any_number(edit rng, reach), any_number(edit rng, reach / 3.0)]
 }
 
-fn Mesh.add_vertex(edit self, edit rng: random.Rng, place: Place, offset: Place) {
+fn add_vertex<n>(edit mesh: Mesh<n>, edit rng: random.Rng, place: Place, offset: Place) {
   var vertex = Vertex<n> { position: [F32(1); 4], attributes: [F32(0); n] }
   for k in 0..3 { vertex.position[k] = place[k] + offset[k] }
   for edit attribute in vertex.attributes { attribute = F32(rng.float()) }
-  @vertices.push(vertex)
+  mesh.vertices.push(vertex)
 }
 
 // A closed ring of `2 * rows * columns` triangles that share their vertices.
@@ -54,7 +52,11 @@ fn ring<n>(edit rng: random.Rng, place: Place, radius: F64, rows: Int, columns: 
       across = tau * F64(j) / F64(columns)
       out = radius * (1.0 + 0.4 * across.cos())
       up = radius * 0.4 * across.sin()
-      mesh.add_vertex(edit rng, place, [F32(out * around.cos()), F32(out * around.sin()), F32(up)])
+      add_vertex(edit mesh, edit rng, place, [
+        F32(out * around.cos()),
+        F32(out * around.sin()),
+        F32(up),
+      ])
 
       a = u32(i * columns + j)
       b = u32((i + 1) % rows * columns + j)
@@ -79,7 +81,9 @@ fn scattered<n>(edit rng: random.Rng, count: Size, reach: F64, size: F64) -> Mes
   mesh.vertices.reserve_exact(3 * count)
   for _ in 0..count {
     place = any_place(edit rng, reach)
-    for _ in 0..3 { mesh.add_vertex(edit rng, place, any_place(edit rng, size)) }
+    for _ in 0..3 {
+      add_vertex(edit mesh, edit rng, place, any_place(edit rng, size))
+    }
   }
 
   mesh
