@@ -4,6 +4,7 @@ import clipper { Clipper, Plane }
 import math { tau }
 import random
 import ../tests/measuring { closing_fault }
+import ../tests/meshes
 import ../tests/planes { at_least, at_most }
 import ../tests/scenes { Scene }
 import ../tests/solids { bars, together }
@@ -12,7 +13,7 @@ data NotClosed { scene: Text, fault: Text }
 
 fn workloads() -> List<(Text, Scene)> {
   var rng = random.new(1)
-  (plate, torus) = (solids.plate(100), scenes.torus(edit rng, 708))
+  (plate, torus) = (solids.plate(100), meshes.torus(edit rng, 708))
   halfway = at_most(2, 1)
   slanted = Plane.through([0.0, 0.0, 0.1], [0.2, 0.1, -1.0])
   box = [halfway, at_least(2, 0.5)]
@@ -26,7 +27,7 @@ fn workloads() -> List<(Text, Scene)> {
     ("a ring of a million triangles, one plane", Scene(torus, [slanted])),
     ("a plate with 10,000 holes, one plane", Scene(plate, [halfway])),
     ("the plate, a section box", Scene(plate, box)),
-    ("a ring of 20,000 triangles, 1,024 planes", Scene(scenes.torus(edit rng, 100), round)),
+    ("a ring of 20,000 triangles, 1,024 planes", Scene(meshes.torus(edit rng, 100), round)),
     ("5,000 bars across 5,000 others", Scene(together([bars(5000, 0), bars(5000, 1)]), [halfway])),
   ]
 }

@@ -2,7 +2,7 @@
 // argument gives the number of frames. The checksum depends on the order of everything that's read.
 
 import clipper { Clipper, Plane, Visible }
-import ../tests/scenes { Mesh }
+import ../tests/meshes { Mesh }
 import ../tests/viewer { World }
 
 // What all the frames did with one kind of mesh.

@@ -5,6 +5,7 @@ import clipper { Clipper, Plane }
 import random
 import extra/timing
 import ../tests/comparing { difference, spelled_out }
+import ../tests/meshes
 import ../tests/plain
 import ../tests/scenes { Scene }
 
@@ -14,12 +15,12 @@ fn workloads(count: Size) -> List<(Text, Scene)> {
   var rng = random.new(1)
   view = clipper.view_planes(:minus_one_to_one).list()
   section = Plane.through([0.0, 0.0, 0.1], [0.2, 0.1, -1.0])
-  torus = scenes.torus(edit rng, (count / 2).isqrt())
+  torus = meshes.torus(edit rng, (count / 2).isqrt())
   [
     ("a smooth mesh, one plane", Scene(torus, [section])),
     ("a smooth mesh, six planes", Scene(torus, view)),
-    ("small scattered triangles", Scene(scenes.scattered(edit rng, count, 1.3, 0.1), view)),
-    ("large scattered triangles", Scene(scenes.scattered(edit rng, count, 0.5, 1.5), view)),
+    ("small scattered triangles", Scene(meshes.scattered<4>(edit rng, count, 1.3, 0.1), view)),
+    ("large scattered triangles", Scene(meshes.scattered<4>(edit rng, count, 0.5, 1.5), view)),
   ]
 }
 

@@ -1,8 +1,9 @@
 import random
 import ../clipper
+import ../tests/meshes { Mesh, Place }
 import ../tests/planes { at_most }
-import ../tests/scenes { Mesh, Scene }
-import ../tests/solids { Place, add_face, cube, seamed_box, together, welded }
+import ../tests/scenes { Scene }
+import ../tests/solids { add_face, cube, seamed_box, together, welded }
 import ./crossing { Crossers }
 
 // Puts a closed cube before or after an open part, with seams, with vertices of their own, or with

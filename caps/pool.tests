@@ -1,5 +1,6 @@
 import random
 import ../clipper
+import ../tests/meshes
 import ../tests/scenes
 
 test "equal positions are one point, whatever the sign of a zero" {
@@ -13,7 +14,7 @@ test "equal positions are one point, whatever the sign of a zero" {
 
 test "a side that's cut by plane after plane has the ends that a clip gives it" (seed: u64) {
   var rng = random.new(seed), pool = Pool.new()
-  vertices = scenes.scattered(edit rng, 1, 0.1, 3.0).vertices
+  vertices = meshes.scattered<4>(edit rng, 1, 0.1, 3.0).vertices
   planes = scenes.any_planes(edit rng, 4)
   var ends = [pool.at(vertices[0].position), pool.at(vertices[1].position)]
   for plane in planes {

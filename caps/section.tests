@@ -1,5 +1,5 @@
+import ../tests/meshes { Mesh }
 import ../tests/planes { at_least, at_most }
-import ../tests/scenes { Mesh }
 import ../tests/solids { cube }
 import ./crossing { Crossers }
 import ./loops { PointId }

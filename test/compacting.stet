@@ -4,14 +4,14 @@
 import clipper { Clipper }
 import random
 import ../tests/comparing { exact_difference }
+import ../tests/meshes
 import ../tests/plain
-import ../tests/scenes
 
 data Wrong { triangles: Int, what: Text }
 
 fn main() {
   var rng = random.new(1), reused = Clipper<4>.new()
-  mesh = scenes.scattered(edit rng, 1_000_000, 1.3, 0.1)
+  mesh = meshes.scattered<4>(edit rng, 1_000_000, 1.3, 0.1)
   planes = clipper.view_planes(:minus_one_to_one)
   for triangles in [500_000, 10_000, 1_000_000] {
     indices = mesh.indices.last_items(3 * triangles)

@@ -7,8 +7,9 @@ import io
 import random
 import system
 import ../tests/comparing { exact_difference }
+import ../tests/meshes { Mesh }
 import ../tests/planes { at_most }
-import ../tests/scenes { Mesh, Scene }
+import ../tests/scenes { Scene }
 import ../tests/solids
 
 data Disagreement { cores: Int, scene: Int, difference: Text }
@@ -18,10 +19,10 @@ fn shared_scenes() -> List<Scene> {
   var rng = random.new(1)
   view = clipper.view_planes(:minus_one_to_one).list()
   [
-    Scene(scenes.torus(edit rng, 600), view),
-    Scene(scenes.scattered(edit rng, 530_000, 1.3, 0.05), view),
-    Scene(scenes.scattered(edit rng, 20_000, 0.5, 1.0), scenes.any_planes(edit rng, 35)),
-    Scene(scenes.scattered(edit rng, 2000, 0.5, 1.5), view),
+    Scene(meshes.torus(edit rng, 600), view),
+    Scene(meshes.scattered<4>(edit rng, 530_000, 1.3, 0.05), view),
+    Scene(meshes.scattered<4>(edit rng, 20_000, 0.5, 1.0), scenes.any_planes(edit rng, 35)),
+    Scene(meshes.scattered<4>(edit rng, 2000, 0.5, 1.5), view),
   ]
 }
 

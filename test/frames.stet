@@ -3,8 +3,8 @@
 
 import clipper { Clipper, Plane }
 import ../tests/comparing { difference, spelled_out }
+import ../tests/meshes { Mesh }
 import ../tests/plain
-import ../tests/scenes { Mesh }
 import ../tests/viewer { World }
 
 data Disagreement { difference: Text }

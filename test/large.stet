@@ -3,12 +3,13 @@
 import clipper
 import random
 import ../tests/comparing { difference, spelled_out }
+import ../tests/meshes
 import ../tests/plain
 import ../tests/scenes
 
 fn main() -> u8 {
   var rng = random.new(1)
-  mesh = scenes.torus(edit rng, 708)
+  mesh = meshes.torus(edit rng, 708)
   planes = clipper.view_planes(:zero_to_one).list() + scenes.any_planes(edit rng, 3)
   visible = clipper.clip(mesh.vertices, mesh.indices, planes)
   expected = plain.clip(mesh.vertices, mesh.indices, planes)

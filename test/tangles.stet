@@ -4,8 +4,9 @@ import clipper { Cap, Plane, Vertex }
 import random
 import ../tests/checking { Wrong, capped_within }
 import ../tests/measuring { area, layers_at, point, thickest_backward }
+import ../tests/meshes { Mesh, any_number }
 import ../tests/planes { at_least, at_most, fanned }
-import ../tests/scenes { Mesh, Scene, any_number }
+import ../tests/scenes { Scene }
 import ../tests/solids { box, inside_out, pipes, prism, tilted, together }
 
 const time_limit = 3s

@@ -3,8 +3,9 @@
 import clipper { Clipper, Counts, Plane, Vertex }
 import random
 import ./comparing { difference, exact_difference, spelled_out }
+import ./meshes { any_number, any_vertex }
 import ./plain
-import ./scenes { Arrangement, Scene, any_number, any_scene, any_vertex }
+import ./scenes { Arrangement, Scene, any_scene }
 
 fn expect_as_plain(edit reused: Clipper<4>, scene: Scene) {
   visible = reused.clip(scene.vertices, scene.indices, scene.planes)
@@ -76,7 +77,7 @@ test "a mesh that touches a plane with a corner of its box" (seed: u64) {
     corner = [any_number(edit rng, 2.0), any_number(edit rng, 2.0), any_number(edit rng, 2.0)]
     normal = [any_number(edit rng, 1.0), any_number(edit rng, 1.0), any_number(edit rng, 1.0)]
     side: F32 = if rng.chance(0.5) { 1.0 } else { -1.0 }
-    var vertices = List.filled(3, any_vertex(edit rng, [corner[0], corner[1], corner[2], 1.0]))
+    var vertices = List.filled(3, any_vertex<4>(edit rng, corner, [0; 3]))
     for edit vertex in vertices[1..] {
       for k in 0..3 { vertex.position[k] += side * normal[k] * F32(rng.float()) }
     }
@@ -90,9 +91,9 @@ test "a mesh that touches a plane with a corner of its box" (seed: u64) {
 test "scenes of several batches" {
   var rng = random.new(1), reused = Clipper<4>.new()
   mesh = match each(0..3) {
-    0 => scenes.torus(edit rng, 29)
-    1 => scenes.scattered(edit rng, 1024, 1.2, 0.2)
-    else => scenes.scattered(edit rng, 1025, 0.5, 2.0)
+    0 => meshes.torus(edit rng, 29)
+    1 => meshes.scattered<4>(edit rng, 1024, 1.2, 0.2)
+    else => meshes.scattered<4>(edit rng, 1025, 0.5, 2.0)
   }
 
   expect_as_plain(edit reused, Scene(mesh, clipper.view_planes(:minus_one_to_one)))
@@ -102,9 +103,9 @@ test "scenes of several batches" {
 test "meshes that are shared among threads, with small ones in between" {
   var rng = random.new(2), reused = Clipper<4>.new()
   large = if each(true, false) {
-    scenes.torus(edit rng, 92)
+    meshes.torus(edit rng, 92)
   } else {
-    scenes.scattered(edit rng, 8300, 1.2, 0.05)
+    meshes.scattered<4>(edit rng, 8300, 1.2, 0.05)
   }
 
   view = clipper.view_planes(:minus_one_to_one).list()

@@ -7,8 +7,9 @@ import ./measuring {
   Point, area, area_toward, cap_fault, closing_fault, facing, line_length, loop_length, normal,
   outlines, volume,
 }
+import ./meshes { Mesh }
 import ./planes { at_least, at_most, fanned, opposite }
-import ./scenes { Mesh, Scene }
+import ./scenes { Scene }
 import ./solids { box, cube, inside_out, seamed_box, together, welded }
 
 const up: Point = vec3(0.0, 0.0, 1.0)

@@ -7,7 +7,8 @@ import ./comparing { exact_difference }
 import ./measuring {
   Face, Point, accounts_for_cuts, area, cap_fault, closing_fault, faces, facing, normal, point,
 }
-import ./scenes { Arrangement, Mesh, Scene, crowded_scene }
+import ./meshes { Mesh }
+import ./scenes { Arrangement, Scene, crowded_scene }
 import ./solids { any_solids, together }
 
 // The scenes' coordinates are below 3, where a rounding step is under 3e-7.
@@ -115,7 +116,7 @@ test "solids that overlap or cross themselves still come back closed" (seed: u64
     else => {
       scene = Scene(solids.welded(scene.mesh()), scene.planes)
       for edit vertex in scene.vertices {
-        for k in 0..3 { vertex.position[k] = scenes.any_number(edit rng, 1.5) }
+        for k in 0..3 { vertex.position[k] = meshes.any_number(edit rng, 1.5) }
       }
     }
   }
@@ -124,7 +125,7 @@ test "solids that overlap or cross themselves still come back closed" (seed: u64
 }
 
 test "so do solids whose numbers are huge, tiny or both" (seed: u64) {
-  var rng = random.new(seed), scene = Scene(scenes.torus(edit rng, 3), [])
+  var rng = random.new(seed), scene = Scene(meshes.torus(edit rng, 3), [])
   sizes: [F32; 7] = [0.0, F32.from_bits(1), F32.smallest_normal(), 1e-20, 0.3, 1.0, 1e18]
   numbers = List.filled_by(3, _ => sizes[rng.below(7)]).flat_map(size => [size, -size].list())
   for edit vertex in scene.vertices {

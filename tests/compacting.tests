@@ -4,9 +4,10 @@ import clipper { Clipper, Counts, Edge, MissingVertex, Plane, Vertex, Visible }
 import random
 import ./comparing { difference, exact_difference, spelled_out }
 import ./measuring { accounts_for_cuts, area, closing_fault, loop_length, outlines }
+import ./meshes { Mesh }
 import ./plain
 import ./planes { at_least, at_most }
-import ./scenes { Arrangement, Mesh, Scene }
+import ./scenes { Arrangement, Scene }
 import ./solids { box, cube, seamed_box, together }
 
 // Its attributes tell where it is, and new points' do too.

@@ -2,6 +2,7 @@
 
 import clipper
 import random
+import ./meshes
 import ./scenes { Arrangement }
 
 test "a triangle leaves at most 256 pieces and edges, and one more for each plane" (
@@ -11,7 +12,7 @@ test "a triangle leaves at most 256 pieces and edges, and one more for each plan
   var rng = random.new(seed)
   planes = scenes.arranged(edit rng, arrangement, 256)
   for _ in 0..4 {
-    mesh = scenes.scattered(edit rng, 1, 0.2, 3.0)
+    mesh = meshes.scattered<4>(edit rng, 1, 0.2, 3.0)
 
     // The counts rise gently at first, so that runaway growth fails before it fills the memory.
     for count in [8, 12, 16, 20, 24, 32, 48, 64, 128, 256] {

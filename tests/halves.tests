@@ -3,9 +3,10 @@
 import clipper { Plane, Vertex }
 import random
 import ./comparing { bits, difference, spelled_out }
+import ./meshes { Mesh, any_number }
 import ./plain
 import ./planes { at_most, opposite }
-import ./scenes { Arrangement, Mesh, any_number }
+import ./scenes { Arrangement }
 import ./solids { box }
 
 // The bits of each end of a plane's cut edges, once each.
@@ -39,7 +40,7 @@ test "a box that's split down its middle has the same eight points on both halve
 // Corners are at a few levels along the plane's normal, so it halves many sides, and passes through
 // no corner. Their other numbers are arbitrary, so it matters how a blend is rounded.
 fn layered(edit rng: random.Rng) -> (Mesh<4>, Plane) {
-  var mesh = scenes.scattered(edit rng, 30, 0.1, 1.5), normal = [F32(0); 3]
+  var mesh = meshes.scattered<4>(edit rng, 30, 0.1, 1.5), normal = [F32(0); 3]
   axis = rng.below(3)
   normal[axis] = any_number(edit rng, 3.0)
   normal[(axis + 1) % 3] = [F32(0), 1e-20, -1e-20][rng.below(3)]
@@ -70,7 +71,7 @@ test "a plane and its opposite give the same new points, wherever it is among ot
 }
 
 test "so do their caps" (seed: u64) {
-  var rng = random.new(seed), mesh = scenes.torus(edit rng, 2 * rng.between(2, 5) + 1)
+  var rng = random.new(seed), mesh = meshes.torus(edit rng, 2 * rng.between(2, 5) + 1)
   axis = rng.below(3)
   for edit vertex in mesh.vertices {
     vertex.position[axis] = if vertex.position[axis] < 0.0 { -0.7 } else { 0.7 }

@@ -3,6 +3,7 @@
 import clipper { Plane, Vertex }
 import random
 import ./comparing { bits, spelled_out }
+import ./meshes
 import ./scenes { Arrangement, Scene, any_scene, crowded_scene }
 
 // The scenes' coordinates are below 5, where a rounding step is under 5e-7, and a point may have
@@ -155,7 +156,7 @@ fn position_bits(vertex: Vertex<4>) -> List<u32> { vertex.position.map(x => x.bi
 
 test "a closed mesh has no cracks, and its only border is the cuts" (seed: u64, is_snapped: Bool) {
   var rng = random.new(seed)
-  var scene = Scene(scenes.torus(edit rng, rng.between(3, 9)), any_scene(seed).planes)
+  var scene = Scene(meshes.torus(edit rng, rng.between(3, 9)), any_scene(seed).planes)
   if is_snapped { scene.snap() }
 
   expect_no_cracks(scene, bits)
@@ -166,7 +167,7 @@ test "a closed mesh has no cracks, and its only border is the cuts" (seed: u64, 
 
 test "neighbors meet though they're in different batches" {
   var rng = random.new(2)
-  scene = Scene(scenes.torus(edit rng, 33), scenes.any_planes(edit rng, 10))
+  scene = Scene(meshes.torus(edit rng, 33), scenes.any_planes(edit rng, 10))
   expect_no_cracks(scene, bits)
 }
 
@@ -174,7 +175,7 @@ test "neighbors meet though they're in different batches" {
 // would disagree with both ends of their edge, and a discarded triangle would leave a gap.
 test "a mesh that lies almost in a plane has no cracks" (seed: u64) {
   var rng = random.new(seed)
-  var mesh = scenes.torus(edit rng, 8)
+  var mesh = meshes.torus(edit rng, 8)
   for edit vertex in mesh.vertices {
     vertex.position[2] = 0.3 * vertex.position[0] + 0.7 * vertex.position[1] + 0.1
   }

@@ -1,10 +1,9 @@
-// Meshes and planes for the tests and the benchmark.
+// Meshes together with planes, for the tests and the benchmarks.
 
 import clipper { Capped, Plane, Vertex, Visible }
 import math { tau }
 import random
-
-pub data Mesh<n> { vertices: List<Vertex<n>> = [], indices: List<u32> = [] }
+import ./meshes { Mesh, any_number, scattered, torus }
 
 // Everything that a clip is given. A helper that has no use for planes takes just a mesh.
 pub data Scene { vertices: List<Vertex<4>>, indices: List<u32>, planes: List<Plane> }
@@ -17,57 +16,6 @@ pub fn Scene.new(take mesh: Mesh<4>, take planes: List<Plane>) -> Scene {
 pub fn Scene.mesh(self) -> Mesh<4> { Mesh { vertices: @vertices, indices: @indices } }
 pub fn Scene.clipped(self) -> Visible<4> { clipper.clip(@vertices, @indices, @planes) }
 pub fn Scene.capped(self) -> Capped<4> { clipper.clip_capped(@vertices, @indices, @planes) }
-
-// Returns a number from `-reach` to `reach`.
-pub fn any_number(edit rng: random.Rng, reach: F64) -> F32 {
-  F32((2.0 * rng.float() - 1.0) * reach)
-}
-
-pub fn any_vertex(edit rng: random.Rng, position: [F32; 4]) -> Vertex<4> {
-  var attributes = [F32(0); 4]
-  for edit attribute in attributes { attribute = F32(rng.float()) }
-  Vertex { position, attributes }
-}
-
-// Triangles that share no vertices, at random places up to `reach` from the origin along each axis.
-// Each corner is up to `size` from its triangle's place.
-pub fn scattered(edit rng: random.Rng, count: Size, reach: F64, size: F64) -> Mesh<4> {
-  var vertices = List<Vertex<4>>()
-  for _ in 0..count {
-    place = List.filled_by(3, _ => any_number(edit rng, reach))
-    for _ in 0..3 {
-      var position = [F32(1); 4]
-      for k in 0..3 { position[k] = place[k] + any_number(edit rng, size) }
-      vertices.push(any_vertex(edit rng, position))
-    }
-  }
-
-  Mesh { vertices, indices: List.filled_by(3 * count, index => u32(index)) }
-}
-
-// A closed ring around the z axis, of `2 * side * side` triangles that face outward. It reaches 1.4
-// from the axis.
-pub fn torus(edit rng: random.Rng, side: Size) -> Mesh<4> {
-  var vertices = List<Vertex<4>>(), indices = List<u32>()
-  for i in 0..side {
-    for j in 0..side {
-      around = tau * F64(i) / F64(side)
-      across = tau * F64(j) / F64(side)
-      radius = 1.0 + 0.4 * across.cos()
-      x = F32(radius * around.cos())
-      y = F32(radius * around.sin())
-      vertices.push(any_vertex(edit rng, [x, y, F32(0.4 * across.sin()), 1.0]))
-
-      a = u32(i * side + j)
-      b = u32((i + 1) % side * side + j)
-      c = u32((i + 1) % side * side + (j + 1) % side)
-      d = u32(i * side + (j + 1) % side)
-      indices.extend([a, b, c, a, c, d])
-    }
-  }
-
-  Mesh { vertices, indices }
-}
 
 // Planes that face any way, with the origin inside them.
 pub fn any_planes(edit rng: random.Rng, count: Size) -> List<Plane> {
@@ -144,7 +92,7 @@ pub fn any_scene(seed: u64) -> Scene {
   var mesh = if rng.chance(0.5) {
     torus(edit rng, rng.between(3, 7))
   } else {
-    scattered(edit rng, rng.below(50), 1.0, 2.0 * rng.float())
+    scattered<4>(edit rng, rng.below(50), 1.0, 2.0 * rng.float())
   }
 
   if rng.chance(0.3) {

@@ -4,9 +4,8 @@ import clipper { Plane, Vertex }
 import math { tau }
 import random
 import vectors { Vec3, vec3 }
-import ./scenes { Mesh, Scene, any_number, any_planes }
-
-pub type Place = [F32; 3]
+import ./meshes { Mesh, Place, any_number }
+import ./scenes { Scene, any_planes }
 
 // Adds a flat, convex face with vertices and a color of its own.
 pub fn add_face(edit mesh: Mesh<4>, corners: [Place]) {
@@ -155,7 +154,7 @@ pub fn turn(edit scene: Scene, angle: F32) {
 pub fn any_solids(seed: u64) -> Scene {
   var rng = random.new(seed)
   mesh = match rng.below(4) {
-    0 => scenes.torus(edit rng, rng.between(3, 9))
+    0 => meshes.torus(edit rng, rng.between(3, 9))
     1 => together([cube(-1.5, 1.5), inside_out(cube(-1, 1)), cube(-0.5, 0.5)])
     else => blocks(edit rng)
   }

@@ -2,9 +2,11 @@
 // reaches about 50 from the origin, and z is up.
 
 import clipper { Plane, Vertex }
-import math { tau }
 import random
-import ./scenes { Mesh, any_number }
+import ./meshes { Mesh, Place, any_place, ring, scattered }
+
+// The scene is this many times as wide as it is tall.
+const flatness = 3.0
 
 // Each part has one of the three sizes of vertex.
 pub data World {
@@ -16,8 +18,6 @@ pub data World {
   walls: Mesh<3>,
 }
 
-type Place = [F32; 3]
-
 pub fn World.new() -> World {
   var rng = random.new(1)
   World {
@@ -25,68 +25,21 @@ pub fn World.new() -> World {
     colored_parts: List.filled_by(334, _ => any_part<3>(edit rng)),
     tinted_parts: List.filled_by(333, _ => any_part<4>(edit rng)),
     textured_parts: List.filled_by(333, _ => any_part<8>(edit rng)),
-    leaves: scattered<4>(edit rng, 200_000, 45.0, 0.8),
-    walls: scattered<3>(edit rng, 3000, 20.0, 60.0),
+    leaves: scattered<4>(edit rng, 200_000, 45.0, 0.8, flatness),
+    walls: scattered<3>(edit rng, 3000, 20.0, 60.0, flatness),
   }
-}
-
-fn any_place(edit rng: random.Rng, reach: F64) -> Place {
-  [any_number(edit rng, reach), any_number(edit rng, reach), any_number(edit rng, reach / 3.0)]
-}
-
-fn add_vertex<n>(edit mesh: Mesh<n>, edit rng: random.Rng, place: Place, offset: Place) {
-  var vertex = Vertex<n> { position: [F32(1); 4], attributes: [F32(0); n] }
-  for k in 0..3 { vertex.position[k] = place[k] + offset[k] }
-  for edit attribute in vertex.attributes { attribute = F32(rng.float()) }
-  mesh.vertices.push(vertex)
-}
-
-// A closed ring of `2 * rows * columns` triangles that share their vertices.
-fn ring<n>(edit rng: random.Rng, place: Place, radius: F64, rows: Int, columns: Int) -> Mesh<n> {
-  var mesh = Mesh<n> {}
-  mesh.vertices.reserve_exact(rows * columns)
-  mesh.indices.reserve_exact(6 * rows * columns)
-  for i in 0..rows {
-    for j in 0..columns {
-      around = tau * F64(i) / F64(rows)
-      across = tau * F64(j) / F64(columns)
-      out = radius * (1.0 + 0.4 * across.cos())
-      up = radius * 0.4 * across.sin()
-      add_vertex(edit mesh, edit rng, place, [
-        F32(out * around.cos()),
-        F32(out * around.sin()),
-        F32(up),
-      ])
-
-      a = u32(i * columns + j)
-      b = u32((i + 1) % rows * columns + j)
-      c = u32((i + 1) % rows * columns + (j + 1) % columns)
-      d = u32(i * columns + (j + 1) % columns)
-      mesh.indices.extend([a, b, c, a, c, d])
-    }
-  }
-
-  mesh
 }
 
 // A ring of 12 to 2,000 triangles.
 fn any_part<n>(edit rng: random.Rng) -> Mesh<n> {
   columns = 2 + rng.below(30)
-  ring<n>(edit rng, any_place(edit rng, 45.0), 0.5 + 2.0 * rng.float(), columns + 1, columns)
-}
-
-// Triangles that share no vertices. Each corner is up to `size` from its triangle's place.
-fn scattered<n>(edit rng: random.Rng, count: Size, reach: F64, size: F64) -> Mesh<n> {
-  var mesh = Mesh<n> { indices: List.filled_by(3 * count, index => u32(index)) }
-  mesh.vertices.reserve_exact(3 * count)
-  for _ in 0..count {
-    place = any_place(edit rng, reach)
-    for _ in 0..3 {
-      add_vertex(edit mesh, edit rng, place, any_place(edit rng, size))
-    }
-  }
-
-  mesh
+  ring<n>(
+    edit rng,
+    any_place(edit rng, 45.0, flatness),
+    0.5 + 2.0 * rng.float(),
+    columns + 1,
+    columns,
+  )
 }
 
 // Frames take turns at a perspective view, a section plane and a section box, which all move.
