@@ -3,7 +3,7 @@ import ../clipper
 import ../tests/meshes { Mesh, Place }
 import ../tests/planes { at_most }
 import ../tests/scenes { Scene }
-import ../tests/solids { add_face, cube, seamed_box, together, welded }
+import ../tests/solids { add_face, block, cube, seamed_box, together, welded }
 import ./crossing { Crossers }
 
 // Puts a closed cube before or after an open part, with seams, with vertices of their own, or with
@@ -53,18 +53,6 @@ test "a gap that no plane passes through doesn't matter" {
 
 fn any_corner(edit rng: random.Rng) -> Place {
   [F32(rng.below(4)), F32(rng.below(4)), F32(rng.below(3))]
-}
-
-// A cube in a cell of the grid. Its faces may be divided either way.
-fn block(edit rng: random.Rng, low: Place, without: Int?) -> Mesh<4> {
-  var mesh = Mesh<4> {}
-  for face in 0..6 {
-    var corners = solids.box_face(low, [low[0] + 1.0, low[1] + 1.0, low[2] + 1.0], face)
-    corners.rotate_left(rng.below(2))
-    if face != without { add_face(edit mesh, corners) }
-  }
-
-  mesh
 }
 
 // It starts at a side of the grid, and ends at another or in the air. It may go through cubes, or

@@ -101,18 +101,29 @@ pub fn octahedron() -> Mesh<4> {
   welded(mesh)
 }
 
-// Cubes of side 1 in some of a grid's cells. They touch at faces, edges and corners, and the faces
+fn add_block(edit rng: random.Rng, edit mesh: Mesh<4>, low: Place, without: Int?) {
+  for face in 0..6 {
+    var corners = box_face(low, [low[0] + 1.0, low[1] + 1.0, low[2] + 1.0], face)
+    corners.rotate_left(rng.below(2))
+    if face != without { add_face(edit mesh, corners) }
+  }
+}
+
+// A cube of side 1, whose faces may each be divided either way.
+pub fn block(edit rng: random.Rng, low: Place, without: Int?) -> Mesh<4> {
+  var mesh = Mesh<4> {}
+  add_block(edit rng, edit mesh, low, without)
+  mesh
+}
+
+// Blocks in some of a grid's cells. They touch at faces, edges and corners, and the faces
 // that they share may be divided differently.
 fn blocks(edit rng: random.Rng) -> Mesh<4> {
   var mesh = Mesh<4> {}
   for cell in 0..27 {
     if rng.chance(0.4) { continue }
-    [x, y, z] = [F32(cell % 3 - 1), F32(cell / 3 % 3 - 1), F32(cell / 9 - 1)]
-    for face in 0..6 {
-      var corners = box_face([x - 0.5, y - 0.5, z - 0.5], [x + 0.5, y + 0.5, z + 0.5], face)
-      corners.rotate_left(rng.below(2))
-      add_face(edit mesh, corners)
-    }
+    low = [F32(cell % 3) - 1.5, F32(cell / 3 % 3) - 1.5, F32(cell / 9) - 1.5]
+    add_block(edit rng, edit mesh, low, none)
   }
 
   mesh
