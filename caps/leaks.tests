@@ -4,6 +4,7 @@ import ../tests/meshes { Mesh, Place }
 import ../tests/planes { at_most }
 import ../tests/scenes { Scene }
 import ../tests/solids { add_face, block, cube, seamed_box, together, welded }
+import ../tests/turning { turned }
 import ./crossing { Crossers }
 
 // Puts a closed cube before or after an open part, with seams, with vertices of their own, or with
@@ -112,7 +113,7 @@ fn expect_promised_cubes_kept(seed: u64) {
   if rng.chance(0.3) { mesh = solids.inside_out(mesh) }
   planes = [at_most(2, 0.6), at_most(1, 1.5), at_most(0, 2.3)][..rng.between(1, 3)].list()
   var scene = Scene(mesh, planes)
-  if rng.chance(0.5) { solids.turn(edit scene, 0.7) }
+  if rng.chance(0.5) { scene = turned(scene, :tumble(0.7)) }
 
   var order = List.filled_by(scene.indices.size / 3, source => source)
   if rng.chance(0.8) { rng.shuffle(edit order) }

@@ -1,13 +1,14 @@
 // Caps solids that lie over each other or inside each other, in a built program.
 
-import clipper { Cap, Plane, Vertex }
+import clipper { Cap, Plane }
 import random
 import ../tests/checking { Wrong, capped_within }
 import ../tests/measuring { area, layers_at, point, thickest_backward }
 import ../tests/meshes { Mesh, any_number }
 import ../tests/planes { at_least, at_most, fanned }
 import ../tests/scenes { Scene }
-import ../tests/solids { box, inside_out, pipes, prism, tilted, together }
+import ../tests/solids { box, inside_out, pipes, prism, together }
+import ../tests/turning { Turn, turned }
 
 const time_limit = 3s
 
@@ -31,7 +32,7 @@ fn check_area(name: Str, actual: F64, expected: F64) {
 
 fn check_both_ways(name: Str, scene: Scene, expected: F64) {
   check_area(name, caps_of(name, scene).sum(area), expected)
-  check_area("{name}, turned", caps_of("{name}, turned", tilted(scene)).sum(area), expected)
+  check_area("{name}, turned", caps_of("{name}, turned", turned(scene)).sum(area), expected)
 }
 
 // Many faces lie over each other, but no place is in two solids. They're pipes, troughs whose open
@@ -70,8 +71,8 @@ fn check_any_layers(seed: u64) {
   var rng = random.new(seed)
   scene = Scene(any_layers(edit rng), any_cuts(edit rng))
   expected = caps_of("layers {seed}", scene).sum(area)
-  turned = tilted(scene, 360.0 * rng.float(), 360.0 * rng.float())
-  check_area("layers {seed}, turned", caps_of("layers {seed}, turned", turned).sum(area), expected)
+  tilted = turned(scene, :tilt(360.0 * rng.float(), 360.0 * rng.float()))
+  check_area("layers {seed}, turned", caps_of("layers {seed}, turned", tilted).sum(area), expected)
 }
 
 // Returns the cap of solids that are cut at z = 1.
@@ -161,20 +162,22 @@ fn check_any_bystander(seed: u64) {
   planes = [at_most(2, [F32(1), 0.7][rng.below(2)]), at_least(0, -50.3)][..rng.between(1, 2)].list()
   places = List.filled_by(40, _ => {
     (x, y) = (left + (right - left) * F32(rng.float()), near + (far - near) * F32(rng.float()))
-    Vertex<4> { position: [x, y, planes[0].w, 1], attributes: [0; 4] }
+    [x, y, planes[0].w]
   })
 
   (about_x, about_y) = if rng.chance(0.5) { (0.0, 0.0) } else { (rng.float(), 360.0 * rng.float()) }
-  alone = tilted(Scene(bystander, planes), 360.0 * about_x, about_y)
-  both =
-    tilted(Scene(together([any_tangle(edit rng), bystander]), planes), 360.0 * about_x, about_y)
+  turn = Turn.tilt(360.0 * about_x, about_y)
+  alone = turned(Scene(bystander, planes), turn)
+  both = turned(Scene(together([any_tangle(edit rng), bystander]), planes), turn)
   name = "bystander {seed}"
   expected = capped_within(time_limit, name, alone).caps[0]
   actual = capped_within(time_limit, name, both).caps[0]
-  for place in tilted(Scene(Mesh { vertices: places }, []), 360.0 * about_x, about_y).vertices {
-    layers = layers_at(actual, both.planes[0], place.position)
-    if layers != layers_at(expected, both.planes[0], place.position) {
-      fail Wrong { scene: name, what: "{place.position} is covered {layers} times" }
+  for place in places {
+    [x, y, z] = turn.applied_to(place)
+    position = [x, y, z, 1]
+    layers = layers_at(actual, both.planes[0], position)
+    if layers != layers_at(expected, both.planes[0], position) {
+      fail Wrong { scene: name, what: "{position} is covered {layers} times" }
     }
   }
 }

@@ -11,6 +11,7 @@ import ./meshes { Mesh }
 import ./planes { at_least, at_most, fanned, opposite }
 import ./scenes { Scene }
 import ./solids { box, cube, inside_out, seamed_box, together, welded }
+import ./turning
 
 const up: Point = vec3(0.0, 0.0, 1.0)
 
@@ -259,7 +260,7 @@ test "or an open box does" (seed: u64) {
 }
 
 test "of planes that turn about one line, those in between leave no slivers behind" {
-  scene = solids.tilted(Scene(solids.pipes(4), fanned(12)))
+  scene = turning.turned(Scene(solids.pipes(4), fanned(12)))
   made = capped(scene.mesh(), scene.planes)
   expect closing_fault(made) == none and made.caps[1..10].all(cap => cap == Cap {})
 }

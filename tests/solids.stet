@@ -3,9 +3,9 @@
 import clipper { Plane, Vertex }
 import math { tau }
 import random
-import vectors { Vec3, vec3 }
 import ./meshes { Mesh, Place, any_number }
 import ./scenes { Scene, any_planes }
+import ./turning { turned }
 
 // Adds a flat, convex face with vertices and a color of its own.
 pub fn add_face(edit mesh: Mesh<4>, corners: [Place]) {
@@ -144,23 +144,6 @@ fn awkward_plane(edit rng: random.Rng, earlier: [Plane]) -> Plane {
   Plane { x: normal[0], y: normal[1], z: normal[2], w: [F32(0), 0.3, 0.5, 1.0, 1.5][rng.below(5)] }
 }
 
-fn turned(x: F32, y: F32, z: F32, angle: F32) -> Place {
-  [x * angle.cos() - y * angle.sin(), z, -x * angle.sin() - y * angle.cos()]
-}
-
-// Turns the mesh and its planes together, so that what lay in a plane only does to within rounding.
-pub fn turn(edit scene: Scene, angle: F32) {
-  for edit vertex in scene.vertices {
-    [x, y, z, _] = vertex.position
-    vertex.position[..3].copy_from(turned(x, y, z, angle))
-  }
-
-  for edit plane in scene.planes {
-    [x, y, z] = turned(plane.x, plane.y, plane.z, angle)
-    plane = Plane { x, y, z, w: plane.w }
-  }
-}
-
 // Closed solids near the origin, which face outward and don't overlap, and planes through them.
 pub fn any_solids(seed: u64) -> Scene {
   var rng = random.new(seed)
@@ -175,7 +158,7 @@ pub fn any_solids(seed: u64) -> Scene {
     scene.planes.push(awkward_plane(edit rng, scene.planes))
   }
 
-  for _ in 0..rng.below(3) { turn(edit scene, any_number(edit rng, 3.0)) }
+  for _ in 0..rng.below(3) { scene = turned(scene, :tumble(any_number(edit rng, 3.0))) }
   scene
 }
 
@@ -244,28 +227,4 @@ pub fn pipes(count: Size, corners: Size = 24) -> Mesh<4> {
     wall = prism(F64(at + 1), corners, -F32(count), F32(count))
     if at % 2 == 0 { inside_out(wall) } else { wall }
   }))
-}
-
-// Turns the mesh and its planes about x and then y, by these numbers of degrees.
-pub fn tilted(take scene: Scene, about_x: F64 = 20.0, about_y: F64 = 30.0) -> Scene {
-  var tilting = scene
-  for edit vertex in tilting.vertices {
-    [x, y, z, _] = vertex.position
-    at = tilt(vec3(x, y, z), about_x.to_radians(), about_y.to_radians())
-    vertex.position = [at.x, at.y, at.z, 1]
-  }
-
-  for edit plane in tilting.planes {
-    normal = tilt(vec3(plane.x, plane.y, plane.z), about_x.to_radians(), about_y.to_radians())
-    plane = Plane { x: normal.x, y: normal.y, z: normal.z, w: plane.w }
-  }
-
-  tilting
-}
-
-fn tilt(at: Vec3<F32>, about_x: F64, about_y: F64) -> Vec3<F32> {
-  Vec3 { x, y, z } = at.to_f64()
-  (up, out) = (y * about_x.cos() - z * about_x.sin(), y * about_x.sin() + z * about_x.cos())
-  vec3(x * about_y.cos() + out * about_y.sin(), up, out * about_y.cos() - x * about_y.sin())
-    .to_f32()
 }
