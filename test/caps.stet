@@ -29,13 +29,9 @@ fn main() {
     check("bars", "the area", area(side_by_side.caps[0]), 4.8e9)
   }
 
-  grid =
-    capped_within(10s, "crossed bars", Scene(together([bars(5000, 0), bars(5000, 1)]), [halfway]))
+  grid = Scene(together([bars(5000, 0), bars(5000, 1)]), [halfway])
+  check("crossed bars", "the area", area(capped_within(10s, "crossed bars", grid).caps[0]), 1.5e8)
 
-  check("crossed bars", "the area", area(grid.caps[0]), 1.5e8)
-  _ = capped_within(10s, "nested cubes", Scene(solids.nested(10_000), [
-    halfway,
-    at_most(0, 1),
-    at_most(1, 1),
-  ]))
+  nested = Scene(solids.nested(10_000), [halfway, at_most(0, 1), at_most(1, 1)])
+  _ = capped_within(10s, "nested cubes", nested)
 }

@@ -162,7 +162,7 @@ test "a result that's been edited to name a missing vertex is refused, and left 
   expect visible == before
 }
 
-test "of several missing vertices, the first in the indices is named, and then the first in the cuts" {
+test "of several missing vertices, the first in the indices is named, or else in the cuts" {
   original = clipper.clip([vertex(-1, 0), vertex(1, 0), vertex(1, 2)], [0, 1, 2], [at_least(0, 0)])
   expect original.vertices.size == 4 and original.indices.size == 6 and original.cuts[0].size == 1
 

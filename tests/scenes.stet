@@ -86,7 +86,8 @@ pub fn Scene.snap(edit self) {
 
 fn to_half(number: F32) -> F32 { (2.0 * number).round() / 2.0 }
 
-// Returns a small scene of any of the kinds above, sometimes with perspective or a repeated plane.
+// Returns a small scene of a ring or scattered triangles, sometimes with perspective or a repeated
+// plane.
 pub fn any_scene(seed: u64) -> Scene {
   var rng = random.new(seed)
   var mesh = if rng.chance(0.5) {

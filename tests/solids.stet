@@ -75,9 +75,9 @@ pub fn box(low: Place, high: Place) -> Mesh<4> { welded(seamed_box(low, high)) }
 pub fn cube(low: F32, high: F32) -> Mesh<4> { box([low; 3], [high; 3]) }
 
 pub fn inside_out(take mesh: Mesh<4>) -> Mesh<4> {
-  var turned = mesh
-  for at in 0..turned.indices.size by 3 { turned.indices.swap(at, at + 1) }
-  turned
+  var flipped = mesh
+  for at in 0..flipped.indices.size by 3 { flipped.indices.swap(at, at + 1) }
+  flipped
 }
 
 pub fn together(parts: [Mesh<4>]) -> Mesh<4> {
@@ -116,8 +116,8 @@ pub fn block(edit rng: random.Rng, low: Place, without: Int?) -> Mesh<4> {
   mesh
 }
 
-// Blocks in some of a grid's cells. They touch at faces, edges and corners, and the faces
-// that they share may be divided differently.
+// Blocks in some of a grid's cells. They touch at faces, edges and corners, and the faces that they
+// share may be divided differently.
 fn blocks(edit rng: random.Rng) -> Mesh<4> {
   var mesh = Mesh<4> {}
   for cell in 0..27 {
